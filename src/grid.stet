@@ -1,0 +1,108 @@
+// Converts between times and sample positions. Rates are exact fractions, so nothing drifts however
+// long a recording is.
+import ./spans { Span }
+import ./utc
+
+// A miniSEED header gives a rate as a product or a quotient of two 16-bit numbers.
+type Term = Int where 1 <= it <= 1 << 30
+
+// So many samples in so many seconds, in lowest terms. Times are kept to the microsecond, which is
+// too coarse to place samples that are less than 10 apart.
+pub type Rate { pub readonly samples: Term, pub readonly seconds: Term }
+  where samples <= seconds * 100_000 and seconds <= samples * 86_400
+
+pub Rate is Equal
+
+// Returns none unless the rate is from one sample a day to 100 kHz.
+pub fn Rate.of(samples: Int, seconds: Int) -> Rate? {
+  if samples <= 0 or seconds <= 0 { return none }
+  common = samples.gcd(seconds)
+  top = try Term.of(samples / common)
+  bottom = try Term.of(seconds / common)
+  if top > bottom * 100_000 or bottom > top * 86_400 { return none }
+  Rate { samples: top, seconds: bottom }
+}
+
+pub fn Rate.hertz(self) -> F64 { F64(@samples) / F64(@seconds) }
+
+// The time that `samples` samples take.
+fn Rate.micros(self) -> Int { @seconds * utc.second }
+
+fn Rate.half_period(self) -> Int { @micros() / @samples / 2 }
+
+// The times at which a clock takes its samples. Position 0 is at the origin.
+pub data Grid { rate: Rate, origin: Int }
+
+// The positions from `first` up to but not including `end`.
+pub data Positions { first: Int, end: Int }
+
+pub fn Positions.size(self) -> Int { @end - @first }
+
+pub spec fn Grid.exact_time(self, position: Int) -> Int {
+  @origin + (position * @rate.seconds * 1_000_000).floor_div(@rate.samples)
+}
+
+pub fn Grid.time_of(self, position: Int) -> Int {
+  claim result == @exact_time(position)
+
+  @origin + (position.mul_div(@rate.micros(), @rate.samples, :floor) else panic("a time fits"))
+}
+
+// Returns the first position at or after this time.
+fn Grid.first_from(self, time: Int) -> Int {
+  claim every position: Int { (position >= result) == (@exact_time(position) >= time) }
+
+  (time - @origin).mul_div(@rate.samples, @rate.micros(), :ceiling) else panic("a position fits")
+}
+
+pub fn Grid.positions_in(self, span: Span) -> Positions {
+  claim every position: Int {
+    (result.first <= position < result.end) == (span.start <= @exact_time(position) < span.end)
+  }
+
+  Positions { first: @first_from(span.start), end: @first_from(span.end) }
+}
+
+// Returns the time that these samples stand for, from half a period before the first to half a
+// period after the last. A gap between two such spans is therefore safe to ask an archive for, even
+// if its clock differs a little.
+pub fn Grid.span_of(self, positions: Positions) -> Span {
+  require positions.first < positions.end
+  claim every position: Int {
+    (result.start <= @exact_time(position) < result.end)
+      == (positions.first <= position < positions.end)
+  }
+
+  half = @rate.half_period()
+  prove every position: Int {
+    (@exact_time(position) >= @exact_time(positions.first) - half) == (position >= positions.first)
+  } by {
+    far_apart(self, position, positions.first, half)
+  }
+
+  prove every position: Int {
+    (@exact_time(position) >= @exact_time(positions.end) - half) == (position >= positions.end)
+  } by {
+    far_apart(self, position, positions.end, half)
+  }
+
+  Span { start: @time_of(positions.first) - half, end: @time_of(positions.end) - half }
+}
+
+// Any earlier sample is more than half a period earlier.
+proof fn far_apart(grid: Grid, a: Int, b: Int, half: Int) {
+  require 0 <= half and half * 2 * grid.rate.samples <= grid.rate.seconds * 1_000_000
+  claim (grid.exact_time(a) >= grid.exact_time(b) - half) == (a >= b)
+}
+
+// Returns the position that's within a quarter of a period of this time, if there is one. That
+// allows for a clock's jitter, and never leaves a doubt about which position is meant.
+pub fn Grid.position_near(self, time: Int) -> Int? {
+  claim if result is some(position) {
+    (@exact_time(position) - time).abs() * 4 * @rate.samples <= @rate.seconds * 1_000_000
+  }
+
+  tolerance = @rate.half_period() / 2
+  position = @first_from(time - tolerance)
+  if @time_of(position) <= time + tolerance { position } else { none }
+}
