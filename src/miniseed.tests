@@ -1,0 +1,97 @@
+import ./sample_records { encode_record }
+
+const start = 1_583_020_799_123_456  // 2020-02-29T23:59:59.123456Z
+
+fn sound() -> List<u8> { encode_record("XX.ONE..BHZ", start, 40, [1, -2, 3]) }
+
+// The sound record, with other bytes written at each of these offsets.
+fn altered(changes: [(Int, List<u8>)]) -> List<u8> {
+  var bytes = sound()
+  for (at, replacement) in changes {
+    for i, byte in replacement { bytes[at + i] = byte }
+  }
+
+  bytes
+}
+
+fn only_record(bytes: [u8]) -> Record {
+  reply = read(bytes)
+  expect reply.skipped == [] and reply.records.size == 1
+  reply.records[0]
+}
+
+test "a record gives its channel, time, rate and values" {
+  rate = Rate.of(40, 1) else panic("a valid rate")
+  expect only_record(sound())
+    == Record { channel: "XX.ONE..BHZ", start, rate, values: [1.0, -2.0, 3.0] }
+}
+
+test "a little-endian record reads the same" {
+  var bytes = altered([(53, [0])])
+  for at in [20, 22, 28, 30, 32, 34, 44, 46, 48, 50, 56, 58] { bytes[at..at + 2].reverse() }
+  for at in [64, 68, 72] { bytes[at..at + 4].reverse() }
+  expect only_record(bytes) == only_record(sound())
+}
+
+test "16-bit integers and both sizes of float are read" {
+  expect only_record(altered([(52, [1])])).values == [0.0, 1.0, -1.0]
+
+  one = (30, copy [u8(0), 1][..])
+  expect only_record(altered([one, (52, [4]), (64, [0xbf, 0xc0, 0, 0])])).values == [-1.5]
+  expect only_record(altered([one, (52, [5]), (64, [0x40, 4, 0, 0, 0, 0, 0, 0])])).values == [2.5]
+}
+
+test "a clock correction is applied unless it already was" {
+  expect only_record(altered([(40, [0xff, 0xff, 0xff, 0xfe])])).start == start - 200
+  expect only_record(altered([(40, [0xff, 0xff, 0xff, 0xfe]), (36, [2])])).start == start
+}
+
+test "a negative factor or multiplier divides" {
+  expect nominal_rate(4, 10) == Rate.of(40, 1) and nominal_rate(5, -2) == Rate.of(5, 2)
+  expect nominal_rate(-10, 1) == Rate.of(1, 10) and nominal_rate(-10, -6) == Rate.of(1, 60)
+}
+
+fn measured_at(hertz: F32) -> List<u8> {
+  altered([(56, [0, 100]), (60, copy hertz.bits().be_bytes()[..])])
+}
+
+test "a measured rate that's close to the nominal one is accepted" {
+  expect only_record(measured_at(39.9999)).rate.hertz() == 40.0
+}
+
+test "a bad record is skipped, and the next one is read" {
+  (bad, problem) = each(
+    (altered([(24, [24])]), Problem.bad_time),
+    (altered([(20, [0x07, 0xe5, 1, 110])]), Problem.bad_time),  // day 366 of 2021
+    (altered([(32, [0, 0])]), Problem.bad_rate),
+    (measured_at(20.0), Problem.drifting),
+    (altered([(38, [0x10])]), Problem.padded),
+    (altered([(52, [0])]), Problem.odd_encoding),
+    (altered([(52, [11])]), Problem.damaged_samples),
+    (altered([(52, [4])]), Problem.damaged_samples),  // -2 has the bits of a NaN
+    (altered([(30, [0, 113])]), Problem.cut_off),
+  )
+  expect read(bad + sound())
+    == Reply { records: [only_record(sound())], skipped: [Skipped { offset: 0, problem }] }
+}
+
+test "the records before a break are kept" {
+  (rest, problem) = each(
+    (copy sound()[..511], Problem.cut_off),
+    (copy sound()[..20], Problem.cut_off),
+    (copy "<html>".repeat(20).bytes, Problem.not_miniseed),
+    (altered([(58, [0, 48])]), Problem.not_miniseed),  // The blockettes go in a circle.
+    (altered([(46, [0, 56])]), Problem.not_miniseed),  // None of them gives the size.
+  )
+  expect read(sound() + rest)
+    == Reply { records: [only_record(sound())], skipped: [Skipped { offset: 512, problem }] }
+}
+
+type Offset = Int where 0 <= it < 128
+
+test "no damage makes the reader panic" (changes: List<(Offset, u8)>, is_steim: Bool) {
+  var bytes = altered([(52, [if is_steim { 11 } else { 3 }])]) + sound()
+  for (at, byte) in changes { bytes[at] = byte }
+  reply = read(bytes)
+  expect reply.records.size + reply.skipped.size >= 1
+}
