@@ -1,0 +1,82 @@
+// Reads an archive's account of which instrument each channel had when, in the text format of the
+// FDSN station service.
+import json { Json }
+import ./spans { Span }
+import ./timeline { Timeline }
+import ./utc
+
+// The settings that decide what a sample's value means. Samples are comparable only if all match.
+pub data Instrument is Json {
+  sensor: Text,
+  scale: F64,             // counts for each of the units
+  scale_frequency: F64?,  // in Hz
+  units: Text,
+  azimuth: F64?,
+  dip: F64?,
+  depth: F64?,  // in meters
+}
+
+// A span in which a channel had one instrument. `channel` is a full name such as IU.ANMO.00.BHZ.
+pub data Epoch { channel: Text, span: Span, instrument: Instrument, hertz: F64? }
+
+pub data BadLine { number: Int }
+
+fn optional_number(cell: Str, bad: BadLine) -> F64? {
+  if cell.is_empty() { return none }
+  number = cell.to_float() else fail bad
+  if not number.is_finite() { fail bad }
+  number
+}
+
+// Returns none for an epoch that has no length, or no scale. Two instruments of unknown scale can't
+// be taken to be the same.
+fn parse_epoch(line: Str, bad: BadLine) -> Epoch? {
+  cells = line.split('|').map(cell => cell.trim())
+  if cells.size != 17 { fail bad }
+  [network, station, location, code] = cells[..4] else fail bad
+  [depth, azimuth, dip, sensor, scale, frequency, units, hertz, from, to] = cells[7..] else fail bad
+  start = utc.parse(from) else fail bad
+  end = if to.is_empty() { Int.max_value() } else { utc.parse(to) else fail bad }
+
+  Epoch {
+    channel: "{network}.{station}.{if location == "--" { "" } else { location }}.{code}",
+    span: try Span.of(start, end),
+    instrument: Instrument {
+      sensor,
+      scale: try optional_number(scale, bad),
+      scale_frequency: optional_number(frequency, bad),
+      units: units.lower_ascii(),
+      azimuth: optional_number(azimuth, bad),
+      dip: optional_number(dip, bad),
+      depth: optional_number(depth, bad),
+    },
+    hertz: optional_number(hertz, bad),
+  }
+}
+
+fn Epoch.contradicts(self, other: Epoch) -> Bool {
+  @channel == other.channel and (@instrument != other.instrument or @hertz != other.hertz)
+}
+
+// Where two epochs of a channel overlap and disagree, neither can be trusted.
+fn without_contradictions(epochs: [Epoch]) -> List<Epoch> {
+  epochs.flat_map(epoch => {
+    var disputed = Timeline.new()
+    for at, other in epochs {
+      if epoch.contradicts(other) { disputed.fill(other.span, at) }
+    }
+
+    disputed.gaps(epoch.span).map(span => Epoch { ..epoch, span })
+  })
+}
+
+// One bad line spoils the whole text, since that line might have contradicted the others.
+pub fn parse(text: Str) -> List<Epoch> {
+  var epochs = List<Epoch>()
+  for index, line in text.lines() {
+    if line.is_blank() or line.starts_with("#") { continue }
+    if parse_epoch(line, BadLine { number: index + 1 }) is some(epoch) { epochs.push(epoch) }
+  }
+
+  without_contradictions(epochs)
+}

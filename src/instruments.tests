@@ -1,0 +1,49 @@
+fn line(scale: Str, from: Int, to: Int, code: Str = "BHZ") -> Text {
+  times = "{utc.format(from)}|{utc.format(to)}"
+  "XX|ONE|--|{code}|0|0|0||||STS-2|{scale}||m/s||{times}\n"
+}
+
+fn spans_of(text: Str) -> List<(Int, Int)> { parse(text).map(e => (e.span.start, e.span.end)) }
+
+test "an epoch gives its channel, its time and its instrument" {
+  text = """
+    #Network | Station | Location | Channel | Latitude | Longitude | Elevation | Depth | Azimuth
+    IU|ANMO|00|BHZ|34.9|-106.5|1671.0|145.0|0.0|-90.0|KS-54000|3.27508E9|0.02|M/S|20.0|1970-01-01T00:00:01.0000|
+    """
+  instrument = Instrument {
+    sensor: "KS-54000",
+    scale: 3_275_080_000.0,
+    scale_frequency: 0.02,
+    units: "m/s",
+    azimuth: 0.0,
+    dip: -90.0,
+    depth: 145.0,
+  }
+
+  span = Span { start: 1_000_000, end: Int.max_value() }
+  expect parse(text) == [Epoch { channel: "IU.ANMO.00.BHZ", span, instrument, hertz: 20.0 }]
+}
+
+test "a number is the same however it's written, and so is a blank location" {
+  expect parse(line("1.5E3", 0, 9)) == parse(line("1500", 0, 9).replace("--", "  "))
+}
+
+test "an epoch with no scale or no length describes nothing" {
+  expect parse(line("", 0, 9) + line("1", 5, 5)) == []
+}
+
+test "where a channel's epochs disagree, neither counts" {
+  expect spans_of(line("1", 0, 9) + line("2", 3, 5)) == [(0, 3), (5, 9)]
+  expect spans_of(line("1", 0, 9) + line("1", 3, 5)) == [(0, 9), (3, 5)]
+  expect spans_of(line("1", 0, 9) + line("2", 3, 5, "BHN")) == [(0, 9), (3, 5)]
+}
+
+test "a line that can't be read spoils the text" {
+  bad = each(
+    "<html>",
+    line("NaN", 0, 9),
+    line("big", 0, 9),
+    line("1", 0, 9).replace("1970", "then"),
+  )
+  expect parse(line("1", 0, 9) + bad) fails BadLine { number: 2 }
+}
