@@ -63,6 +63,14 @@ pub fn Timeline.cut(self, span: Span) -> List<Entry> {
     every i in 0..j { result[i].span.end <= result[j].span.start }
   }
 
+  claim every part in result {
+    span.start <= part.span.start and part.span.end <= span.end and any entry in @entries {
+      entry.label == part.label
+        and entry.span.start <= part.span.start
+        and part.span.end <= entry.span.end
+    }
+  }
+
   var found = List<Entry>()
   for at in @first_after(span.start)..@entries.size {
     shared = @entries[at].span.overlap(span) else break
@@ -83,6 +91,10 @@ pub fn Timeline.fill(edit self, span: Span, label: Label) {
       }
   }
 
+  claim every time: Int {
+    @is_labeled(time) == ((old self).is_labeled(time) or span.has(time))
+  }
+
   spec before = @entries
   gaps = @gaps(span)
   for at, gap in gaps {
@@ -95,6 +107,10 @@ pub fn Timeline.fill(edit self, span: Span, label: Label) {
       every entry in @entries {
         entry.span.end <= gaps[i].start or gaps[i].end <= entry.span.start
       }
+    }
+
+    invariant every time: Int {
+      @is_labeled(time) == ((old self).is_labeled(time) or covers(gaps[..at], time))
     }
 
     @insert(gap, label)

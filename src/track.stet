@@ -1,0 +1,176 @@
+// The samples that have been accepted for one channel. Each time belongs to at most one piece.
+import ./grid { Grid, Positions }
+import ./instruments { Instrument }
+import ./spans { Span, covers }
+import ./timeline { Label, Timeline, has_label }
+
+// An archive's place in the list. The best one's is 0.
+pub type Rank = Size
+
+// Samples may be spliced only if their setups are equal.
+pub data Setup { grid: Grid, instrument: Instrument }
+
+// Consecutive samples from one archive, with a value for each position in the span.
+pub type Piece {
+  pub readonly archive: Rank,
+  pub readonly setup: Setup,
+  pub readonly span: Span,
+  pub readonly first: Int,  // the position of the first value
+  pub readonly values: List<F64>,
+}
+  claim every position: Int {
+    (@span.start <= @setup.grid.exact_time(position) < @span.end)
+      == (@first <= position < @first + @values.size)
+  }
+
+// Makes a piece of those values that are in the span, where `values[0]` is at position `first`.
+// Returns none if there aren't any.
+pub fn Piece.cut(archive: Rank, setup: Setup, first: Int, values: [F64], span: Span) -> Piece? {
+  require not values.is_empty()
+
+  // Each value stays at its position.
+  claim if result is some(piece) {
+    piece.archive == archive
+      and identical(piece.setup, setup)
+      and piece.first >= first
+      and piece.first + piece.values.size <= first + values.size
+      and identical(
+        piece.values[..],
+        values[piece.first - first..piece.first - first + piece.values.size],
+      )
+  }
+
+  shared = try setup.grid.span_of(Positions { first, end: first + values.size }).overlap(span)
+  kept = setup.grid.positions_in(shared)
+  if kept.size() <= 0 { return none }
+  Piece {
+    archive,
+    setup,
+    span: shared,
+    first: kept.first,
+    values: values[kept.first - first..kept.end - first],
+  }
+}
+
+pub type Track {
+  pub readonly pieces: List<Piece> = [],
+  pub readonly owners: Timeline = Timeline.new(),
+}
+  // A time belongs only to a piece that covers it.
+  claim every time: Int, label: Label {
+    if has_label(@owners.entries, time, label) {
+      label < @pieces.size and @pieces[label].span.has(time)
+    }
+  }
+  // Every time that a piece covers has an owner, which is from that archive or a better one.
+  claim every piece in @pieces {
+    every time: Int {
+      if piece.span.has(time) { @owners.is_labeled(time) }
+    }
+  }
+  claim every time: Int, label: Label {
+    if has_label(@owners.entries, time, label) and label < @pieces.size {
+      every piece in @pieces {
+        if piece.span.has(time) { @pieces[label].archive <= piece.archive }
+      }
+    }
+  }
+  claim every j in 0..@pieces.size {
+    every i in 0..j { @pieces[i].archive <= @pieces[j].archive }
+  }
+
+pub fn Track.new() -> Track { Track {} }
+
+// Gives the piece the time that's still free. Pieces have to come in order of rank.
+pub fn Track.add(edit self, take piece: Piece) {
+  require if @pieces.last() is some(last) { last.archive <= piece.archive }
+  claim identical(@pieces, old @pieces + [old piece])
+
+  // No value is ever replaced.
+  claim every time: Int, label: Label {
+    if has_label(old @owners.entries, time, label) { has_label(@owners.entries, time, label) }
+  }
+
+  @owners.fill(piece.span, @pieces.size)
+  @pieces.push(piece)
+}
+
+// Returns the parts of the span that no piece covers.
+pub fn Track.gaps(self, span: Span) -> List<Span> {
+  claim every time: Int {
+    covers(result, time) == (span.has(time) and not any piece in @pieces { piece.span.has(time) })
+  }
+
+  @owners.gaps(span)
+}
+
+// The part of a piece that's in use.
+pub type Run {
+  pub readonly piece: read Piece,
+  pub readonly span: Span,
+  pub readonly positions: Positions,
+}
+  // It has the positions whose times are in its span, and the piece has a value for each.
+  claim every position: Int {
+    (@positions.first <= position < @positions.end)
+      == (@span.start <= @piece.setup.grid.exact_time(position) < @span.end)
+  }
+  claim @piece.first <= @positions.first < @positions.end <= @piece.first + @piece.values.size
+
+// Returns none if the piece has no sample in the span.
+fn Piece.run(self, span: Span) -> Run? {
+  proved require @span.has(span.start) and @span.has(span.end - 1)
+  claim if result is some(run) { identical(run.piece, self) and run.span == span }
+
+  positions = @setup.grid.positions_in(span)
+  if positions.size() <= 0 { return none }
+  prove @span.start <= @setup.grid.exact_time(positions.first) < @span.end
+  prove @span.start <= @setup.grid.exact_time(positions.end - 1) < @span.end
+  Run { piece: self, span, positions }
+}
+
+pub fn Run.values(self) -> [F64] {
+  @piece.values[@positions.first - @piece.first..@positions.end - @piece.first]
+}
+
+// Returns the samples in the span, in order of time.
+pub fn Track.runs(self, span: Span) -> List<Run> {
+  // No time is in two runs.
+  claim every j in 0..result.size {
+    every i in 0..j { result[i].span.end <= result[j].span.start }
+  }
+
+  // Every run is from a piece that was added.
+  claim every run in result {
+    any piece in @pieces { identical(piece, run.piece) }
+  }
+
+  // No better archive has a piece for any of a run's time.
+  claim every run in result {
+    every piece in @pieces {
+      every time: Int {
+        if run.span.has(time) and piece.span.has(time) { run.piece.archive <= piece.archive }
+      }
+    }
+  }
+
+  var runs = List<Run>()
+  entries = @owners.cut(span)
+  for at, entry in entries {
+    invariant every run in runs {
+      every i in at..entries.size { run.span.end <= entries[i].span.start }
+    }
+
+    prove has_label(entries, entry.span.start, entry.label)
+    prove has_label(entries, entry.span.end - 1, entry.label)
+    if @pieces[entry.label].run(entry.span) is some(run) { runs.push(run) }
+  }
+
+  runs
+}
+
+// Returns the setup of the piece that has this time.
+pub fn Track.setup_at(self, time: Int) -> Setup? {
+  entry = try @owners.cut(Span { start: time, end: time + 1 }).first()
+  @pieces[entry.label].setup
+}
