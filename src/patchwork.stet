@@ -1,0 +1,190 @@
+// Patches one station's channels together from the archives' replies, and decides which pieces
+// belong. Nothing here waits, so the result depends only on what each archive sent.
+import ./grid { Grid, Positions, Rate }
+import ./instruments { Epoch, Instrument }
+import ./miniseed { Record }
+import ./spans { Span }
+import ./timeline { Timeline }
+import ./track { Piece, Rank, Setup, Track }
+
+pub type Reason =
+  | undescribed  // The archive doesn't say which instrument took these samples at this rate.
+  | different_rate
+  | different_instrument
+  | off_grid  // The samples fall between the positions of those next to the gap.
+
+pub data Refusal { archive: Rank, reason: Reason, span: Span }
+
+// How a channel was set up, whatever its clock said.
+data Setting { rate: Rate, instrument: Instrument }
+
+fn setting_of(setup: Setup) -> Setting {
+  Setting { rate: setup.grid.rate, instrument: setup.instrument }
+}
+
+// A span that's missing, and the setups of the pieces that it lies between.
+data Gap { span: Span, neighbors: List<Setup> }
+
+pub type Channel {
+  pub readonly name: Text,
+  pub readonly track: Track = Track.new(),
+  pub readonly refusals: List<Refusal> = [],
+
+  // The best archive that supplies samples from an epoch settles the setting for all of that epoch.
+  settled: Timeline = Timeline.new(),
+  settings: List<Setting> = [],
+}
+
+fn has_samples(grid: Grid, span: Span) -> Bool { grid.positions_in(span).size() > 0 }
+
+// Whether the gap is only the time between two samples, as at the edge of a window or an epoch.
+fn Channel.is_sliver(self, gap: Gap) -> Bool {
+  @settled.gaps(gap.span).is_empty() and @settled.cut(gap.span).all(part => {
+    kin = gap.neighbors.filter(setup => setting_of(setup) == @settings[part.label])
+    not kin.is_empty() and not kin.any(setup => has_samples(setup.grid, part.span))
+  })
+}
+
+fn Channel.gaps(self, span: Span) -> List<Gap> {
+  @track.gaps(span)
+    .map(gap => Gap {
+      span: gap,
+      neighbors: [gap.start - 1, gap.end].filter_map(time => @track.setup_at(time)),
+    })
+    .filter(gap => not @is_sliver(gap))
+}
+
+// Returns the parts of the span in which samples are missing.
+pub fn Channel.holes(self, span: Span) -> List<Span> { @gaps(span).map(gap => gap.span) }
+
+// One record's values, placed on a grid.
+data Offer { archive: Rank, grid: Grid, first: Int, values: [F64] }
+
+// A record may fit two grids. It's better to close the gap than to continue the previous record,
+// and better to do that than to line up with another channel.
+fn likely_grids(gap: Gap, previous: Grid?, in_use: [Grid]) -> List<Grid> {
+  var grids = gap.neighbors.map(setup => setup.grid)
+  if previous is some(grid) { grids.push(grid) }
+  grids.extend(in_use)
+  grids
+}
+
+// Puts the record on the first of these grids that it fits, or else on a new one.
+fn place(archive: Rank, record: Record, grids: [Grid]) -> Offer {
+  from record
+
+  for grid in grids {
+    if grid.rate == record.rate and grid.position_near(record.start) is some(first) {
+      return Offer { archive, grid, first, values: record.values }
+    }
+  }
+
+  Offer {
+    archive,
+    grid: Grid { rate: record.rate, origin: record.start },
+    first: 0,
+    values: record.values,
+  }
+}
+
+fn Offer.span(self) -> Span {
+  @grid.span_of(Positions { first: @first, end: @first + @values.size })
+}
+
+fn Channel.refuse(edit self, offer: Offer, span: Span, reason: Reason) {
+  if has_samples(offer.grid, span) {
+    @refusals.push(Refusal { archive: offer.archive, reason, span })
+  }
+}
+
+// Says why samples with this setup can't go in a part of the gap that has this setting.
+fn objection(setup: Setup, settled: Setting, gap: Gap) -> Reason? {
+  if setup.grid.rate != settled.rate { return :different_rate }
+  if setup.instrument != settled.instrument { return :different_instrument }
+  kin = gap.neighbors.filter(neighbor => setting_of(neighbor) == settled)
+  if kin.is_empty() or kin.has(setup) { none } else { :off_grid }
+}
+
+// An epoch's rate is written in decimal, so it's only close to one such as 1/60.
+fn describes_rate(epoch: Epoch, rate: Rate) -> Bool {
+  hertz = epoch.hertz else return true
+  (hertz / rate.hertz() - 1.0).abs() < 0.001
+}
+
+// Accepts or refuses the offer's samples in a span that's inside both the gap and the epoch.
+fn Channel.consider(edit self, offer: Offer, span: Span, epoch: Epoch, gap: Gap) {
+  if not describes_rate(epoch, offer.grid.rate) { return @refuse(offer, span, :undescribed) }
+
+  setup = Setup { grid: offer.grid, instrument: epoch.instrument }
+  if @settled.gaps(span).any(unsettled => has_samples(offer.grid, unsettled)) {
+    @settled.fill(epoch.span, @settings.size)
+    @settings.push(setting_of(setup))
+  }
+
+  for part in @settled.cut(span) {
+    if objection(setup, @settings[part.label], gap) is some(reason) {
+      @refuse(offer, part.span, reason)
+    } else if Piece.cut(offer.archive, setup, offer.first, offer.values, part.span) is some(piece) {
+      @track.add(piece)
+    }
+  }
+}
+
+fn Channel.patch(
+  edit self,
+  archive: Rank,
+  gaps: [Gap],
+  records: [Record],
+  epochs: [Epoch],
+  edit grids: List<Grid>,
+) {
+  var described = Timeline.new()
+  for at, epoch in epochs {
+    if epoch.channel == @name { described.fill(epoch.span, at) }
+  }
+
+  var previous: Grid? = none
+  for record in records {
+    if record.channel != @name { continue }
+    for gap in gaps[gaps.partition_point(gap => gap.span.end <= record.start)..] {
+      offer = place(archive, record, likely_grids(gap, previous, grids))
+      span = offer.span().overlap(gap.span) else break
+      previous = offer.grid
+
+      piece_count = @track.pieces.size
+      for part in described.gaps(span) { @refuse(offer, part, :undescribed) }
+      for part in described.cut(span) { @consider(offer, part.span, epochs[part.label], gap) }
+      if @track.pieces.size > piece_count { grids.push_unique(offer.grid) }
+    }
+  }
+}
+
+// The station's three channels over one span.
+pub type Patchwork {
+  pub readonly span: Span,
+  pub readonly channels: List<Channel>,
+
+  // The grids that are in use. Sharing them is what aligns the channels.
+  grids: List<Grid> = [],
+}
+
+pub fn Patchwork.new(span: Span, channel_names: [Text]) -> Patchwork {
+  Patchwork { span, channels: channel_names.map(name => Channel { name }) }
+}
+
+// A span of one channel, by its full name.
+pub data Request { channel: Text, span: Span }
+
+pub fn Patchwork.missing(self) -> List<Request> {
+  @channels.flat_map(channel => channel.holes(@span)
+    .map(span => Request { channel: channel.name, span }))
+}
+
+// Fills what's missing from one archive's reply, and ignores the rest of it. Archives have to come
+// in order of rank. Where an archive's own records overlap, the one that starts first wins.
+pub fn Patchwork.patch(edit self, archive: Rank, take records: List<Record>, epochs: [Epoch]) {
+  records.sort_by_int(record => record.start)
+  for edit channel in @channels {
+    channel.patch(archive, channel.gaps(@span), records, epochs, edit @grids)
+  }
+}
