@@ -1,0 +1,71 @@
+import ./sample_replies { empty_patchwork, epochs, ms, record }
+
+fn at(seconds: Str) -> Text { "1970-01-01T00:00:{seconds}Z" }
+
+// Z has two records from the best archive, one from the next, a hole and one more sample. N is
+// whole.
+fn findings() -> Findings {
+  var work = empty_patchwork(0, 5000)
+  best = [record(0, [1]), record(1000, [-2]), record(4000, [5]), record(0, [6, 7, 8, 9, 0], "N")]
+  work.patch(0, best, epochs())
+  work.patch(1, [record(2000, [0]), record(3000, [0])], epochs(scale: 2))
+  work.patch(2, [record(2000, [2_147_483_647])], epochs())
+
+  station = Station {
+    network: "XX",
+    station: "ONE",
+    location: "",
+    band: "BH",
+    directions: none,
+    latitude: 0.0,
+    longitude: 0.0,
+  }
+
+  Findings { station, archives: ["best", "odd", "last"], work, troubles: [] }
+}
+
+fn manifest_for(window: Span) -> Manifest {
+  found = findings()
+  describe("quake", window, sets.sets_in(found.work, window), found)
+}
+
+test "a set is written with an empty cell for each missing sample" {
+  found = findings()
+  var csv = List<u8>()
+  write_csv(sets.sets_in(found.work, ms(0, 5000))[0], found.station, bytes => csv.extend(bytes))
+  expect csv.utf8() == """
+    time,BHZ,BHN,BHE
+    1970-01-01T00:00:00.000000Z,1,6,
+    1970-01-01T00:00:01.000000Z,-2,7,
+    1970-01-01T00:00:02.000000Z,2147483647,8,
+    1970-01-01T00:00:03.000000Z,,9,
+    1970-01-01T00:00:04.000000Z,5,0,
+
+    """
+}
+
+test "the manifest gives the source of each span, the holes and the refusals" {
+  manifest = manifest_for(ms(0, 5000))
+  [set] = manifest.sets else panic("there's one set")
+  expect set.file == "XX.ONE..BH.1.csv" and set.rows == 5 and set.sample_rate == 1.0
+  expect set.columns.map(column => column.channel) == ["BHZ", "BHN"]
+  expect set.columns[0].sources == [
+    Source { archive: "best", first_row: 0, rows: 2, start: at("00.000000") },
+    Source { archive: "last", first_row: 2, rows: 1, start: at("02.000000") },
+    Source { archive: "best", first_row: 4, rows: 1, start: at("04.000000") },
+  ]
+  expect manifest.holes == [
+    Hole { channel: "BHZ", start: at("02.500000"), end: at("03.500000") },
+    Hole { channel: "BHE", start: at("00.000000"), end: at("05.000000") },
+  ]
+  (start, end) = (at("01.500000"), at("03.500000"))
+  expect manifest.refused
+    == [Refused { channel: "BHZ", archive: "odd", reason: :different_instrument, start, end }]
+}
+
+test "a manifest covers only its own window" {
+  manifest = manifest_for(ms(4000, 5000))
+  expect manifest.sets[0].columns[0].sources
+    == [Source { archive: "best", first_row: 0, rows: 1, start: at("04.000000") }]
+  expect manifest.holes.map(hole => hole.channel) == ["BHE"] and manifest.refused == []
+}
