@@ -1,0 +1,70 @@
+import ./sample_records { encode_record }
+import ./sample_replies { ms }
+
+const description = "XX|ONE||BHZ|0|0|0|0|0|-90|STS-2|1500|1|m/s|1|1970-01-01T00:00:00|\n"
+
+fn one_record() -> List<u8> { encode_record("XX.ONE..BHZ", 0, 1, [7, 8]) }
+
+fn ok(body: [u8], maybe_truncated: Bool = false) -> web.SendResult {
+  :response(web.Response { status: 200, body, maybe_truncated })
+}
+
+// Asks for two gaps, and returns the answer and the requests that were sent.
+fn ask_with(replies: List<web.SendResult>) -> (Answer, List<web.SentRequest>) {
+  var http = web.FakeHttp { replies }
+  requests = [ms(0, 1500), ms(2500, 4000)].map(span => Request { channel: "XX.ONE..BHZ", span })
+  answer = with Http = edit http {
+    Archive.new("best", "https://archive.example", 30s).ask(requests, ms(0, 9000))
+  }
+
+  (answer, http.sent)
+}
+
+test "all the gaps go in one request, and the instruments are asked for next" {
+  (answer, sent) = ask_with([ok(one_record()), ok(description)])
+  expect answer.records.size == 1 and answer.epochs.size == 1 and answer.problems == []
+  expect sent.map(request => request.url) == [
+    "https://archive.example/fdsnws/dataselect/1/query",
+    "https://archive.example/fdsnws/station/1/query",
+  ]
+  expect sent[0].body.utf8() == """
+    XX ONE -- BHZ 1970-01-01T00:00:00.000000 1970-01-01T00:00:01.500000
+    XX ONE -- BHZ 1970-01-01T00:00:02.500000 1970-01-01T00:00:04.000000
+
+    """
+  expect sent[1].body.utf8() == """
+    level=channel
+    format=text
+    XX ONE -- BHZ 1970-01-01T00:00:00.000000 1970-01-01T00:00:09.000000
+
+    """
+}
+
+test "an archive that has nothing isn't a problem, but a wrong address is" {
+  (nothing, sent) = ask_with([web.reply(204)])
+  expect nothing == Answer {} and sent.size == 1
+  expect ask_with([web.reply(404)]).0.problems == ["dataselect service: answered 404"]
+}
+
+test "a busy archive is tried three times" {
+  (answer, _) = ask_with([web.reply(503), web.reply(500), ok(one_record()), ok(description)])
+  expect answer.records.size == 1 and answer.problems == []
+
+  (failed, sent) = ask_with([web.reply(503), web.reply(503), web.reply(503)])
+  expect failed.problems.size == 1 and sent.size == 3
+}
+
+test "the sound part of a damaged reply is kept" {
+  (answer, _) = ask_with([ok(one_record() + one_record()[..100]), ok(description)])
+  expect answer.records.size == 1 and answer.epochs.size == 1
+  expect answer.problems == ["skipped 1 record, first at byte 512: it's cut off"]
+}
+
+test "a description that's unreadable, or may be cut off, isn't used" {
+  (reply, problem) = each(
+    (ok("<html>"), "station service: can't read line 1"),
+    (ok(description.trim(), maybe_truncated: true), "station service: the reply may be cut off"),
+  )
+  (answer, _) = ask_with([ok(one_record()), reply])
+  expect answer.epochs == [] and answer.problems == [problem]
+}
