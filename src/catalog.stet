@@ -65,6 +65,11 @@ pub fn Station.channels(self) -> List<Text> {
   (@directions else "ZNE").bytes.map(c => "{@band}{Char(c)}")
 }
 
+// Such as IU.ANMO.00.BHZ, which is how an archive's replies name a channel.
+pub fn Station.full_channel_names(self) -> List<Text> {
+  @channels().map(code => "{@network}.{@station}.{@location}.{code}")
+}
+
 pub data Repeated { name: Text }
 
 pub Repeated is Shown {

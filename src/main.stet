@@ -1,9 +1,13 @@
 // The quakepatch command. README.md describes its inputs, outputs and exit codes.
 import cli
 import io
+import json { Json }
+import settings
 import system
-import ./catalog { Quake, Station }
-import ./plan { Job }
+import ./archive { Archive }
+import ./catalog
+import ./fetch
+import ./plan { Plan }
 import ./utc
 
 // Assembles continuous recordings of earthquakes from several archives.
@@ -18,14 +22,25 @@ data Options {
 Options is cli.Cli { command as "COMMAND" }
 
 type Command =
-  | plan  // print the spans that would be requested
+  | plan                 // print the spans that would be requested
+  | fetch(FetchOptions)  // request them, and write the recordings
+
+data FetchOptions is cli.Cli {
+  archives: cli.File,     // a JSON file of archives, with the best first
+  out: cli.File,          // a new or empty folder for the recordings
+  jobs: JobCount = 4,     // how many spans to fetch at once
+  timeout: Timeout = 1m,  // how long an archive may be silent
+}
+
+type JobCount = Int where it >= 1
+type Timeout = Duration where it > 0s, "must be more than 0s"
+
+data ArchiveEntry is Json { name: catalog.Name, url: system.Setting }
 
 // The ways that a run can stop early. Each one holds the message for the user.
 type Failure = bad_input(Text) | write_failed(Text)
 
-data Work { quakes: List<Quake>, stations: List<Station>, jobs: List<Job> }
-
-fn read_work(options: Options) -> Work {
+fn read_plan(options: Options) -> Plan {
   quakes = catalog.parse_quakes(io.read_text(options.quakes.path())) catch e {
     fail Failure.bad_input("--quakes: {e}")
   }
@@ -36,10 +51,10 @@ fn read_work(options: Options) -> Work {
 
   margins = plan.Margins { before: options.before, after: options.after }
   jobs = plan.jobs_for(quakes, stations, margins) catch e { fail Failure.bad_input("{e}") }
-  Work { quakes, stations, jobs }
+  Plan { quakes, stations, jobs }
 }
 
-fn print_plan(work: Work) {
+fn print_plan(work: Plan) {
   io.with_stdout(
     add => for job in work.jobs {
       station = work.stations[job.station].id()
@@ -51,13 +66,57 @@ fn print_plan(work: Work) {
   }
 }
 
-fn run(options: Options) -> u8 {
-  work = read_work(options)
-  match options.command {
-    :plan => print_plan(work)
+fn read_archives(timeout: Duration) -> List<Archive> {
+  entries = settings.load(() => {
+    :fetch(options) = cli.given<Options>().command else panic("only fetch has archives")
+    settings.read_json<List<ArchiveEntry>>(options.archives.path())
+  }) catch e {
+    fail Failure.bad_input("--archives: {e}")
   }
 
-  0
+  if entries.is_empty() { fail Failure.bad_input("--archives: the list is empty") }
+  catalog.refuse_repeats(entries.map(entry => entry.name)) catch e {
+    fail Failure.bad_input("--archives: {e}")
+  }
+
+  entries.map(entry => {
+    bad_url = Failure.bad_input("--archives: {entry.name} needs a plain http or https URL")
+    url = settings.parse_url(entry.url) else fail bad_url
+    Archive.new(entry.name, url, timeout) catch _ { fail bad_url }
+  })
+}
+
+// Takes the folder for this run alone. It has to be empty, so that a run on a day when an archive
+// is down can't replace good recordings with worse ones.
+fn claim_folder(out: Path) -> io.Lock {
+  (lock, names) = {
+    io.make_folders(out)
+    (io.lock("{out}/", 0s), io.list_names(out))
+  } catch e {
+    fail Failure.write_failed("--out: {e}")
+  }
+
+  if not names.is_empty() { fail Failure.bad_input("--out: the folder isn't empty") }
+  lock
+}
+
+fn fetch_all(work: Plan, options: FetchOptions) -> fetch.Outcome {
+  archives = read_archives(options.timeout)
+  _lock = claim_folder(options.out.path())
+  fetch.run(work, archives, options.out.path(), options.jobs) catch e {
+    fail Failure.write_failed("{e}")
+  }
+}
+
+fn run(options: Options) -> u8 {
+  work = read_plan(options)
+  match options.command {
+    :plan => {
+      print_plan(work)
+      0
+    }
+    :fetch(fetch_options) => fetch_all(work, fetch_options).exit_code
+  }
 }
 
 fn report(exit_code: u8, message: Str) -> u8 {

@@ -1,7 +1,10 @@
-// These tests run the real main on a simulated machine.
-import server/scenarios { CommandResult, run_command, write_file }
+// These tests run the real main on a simulated machine, against three fake archives.
+import server/scenarios { CommandResult, Peers, peer_address, read_file, run_command, write_file }
+import ./fake_archives { FakeArchives, Holding }
+import ./recording { Manifest }
 
 with scenarios
+with Peers = FakeArchives {}
 
 // The stations are right above the earthquakes, so with these margins each window is the ten
 // seconds after its earthquake.
@@ -20,9 +23,44 @@ const stations_csv = """
   XX,TWO,,BH,10,20
   """
 
+const fetch_command = "fetch {inputs} --archives archives.json --out out"
+
 fn with_tool(scene: fn()) {
-  files: [(Str, [u8])] = [("quakes.csv", quakes_csv), ("stations.csv", stations_csv)]
+  entries = ["a", "b", "c"].map(
+    name => json.object().put("name", name).put("url", peer_address(name)).finish()
+  )
+  archives = "[{entries.join(",")}]"
+  files: [(Str, [u8])] = [
+    ("quakes.csv", quakes_csv),
+    ("stations.csv", stations_csv),
+    ("archives.json", archives),
+  ]
   scenarios.run(main, autostart: false, files: files, scene)
+}
+
+// The best archive has two gaps, and the others fill one each. They disagree on every value.
+fn stock_archives() {
+  Peers.holdings["a"] = Holding { base: 100, ranges: [(0, 3), (5, 8), (9, 80)] }
+  Peers.holdings["b"] = Holding { base: 200, ranges: [(0, 7)] }
+  Peers.holdings["c"] = Holding { base: 300, ranges: [(0, 80)] }
+}
+
+const patched = "100 101 102 203 204 105 106 107 308 109"
+
+// The first set's values for one direction, which are the same for the other two.
+fn values(recording_name: Str) -> Text {
+  csv = read_file("out/{recording_name}.1.csv") else panic("{recording_name} has no samples")
+  csv.lines()[1..]
+    .map(line => {
+      [_, z, n, e] = line.split(',').list() else panic("a row has four cells")
+      expect z == n and z == e
+      if z.is_empty() { "_" } else { z }
+    })
+    .join(" ")
+}
+
+fn manifest(recording_name: Str) -> Manifest {
+  json.decode<Manifest>(read_file("out/{recording_name}.json") else panic("there's no manifest"))
 }
 
 test "the plan combines the windows that overlap" {
@@ -42,5 +80,85 @@ test "a mistake in a list is reported with its place" {
     write_file("quakes.csv", quakes_csv.replace("10,20", "100,20"))
     stderr = "quakepatch: --quakes: latitude: must be from -90 to 90, on line 2\n"
     expect run_command("plan {inputs}") == CommandResult { exit_code: 2, stderr }
+  })
+}
+
+test "each recording is patched from the archives in order of rank" {
+  with_tool(() => {
+    stock_archives()
+    run = run_command(fetch_command)
+    expect run.exit_code == 0 and run.stderr == "" and run.stdout.lines().size == 6
+    expect run.stdout.contains("later XX.TWO..BH: 1 set, 0 holes\n")
+    for station in ["XX.ONE.00.BH", "XX.TWO..BH"] {
+      expect values("main/{station}") == patched
+      expect values("aftershock/{station}") == "105 106 107 308 109 110 111 112 113 114"
+      expect values("later/{station}") == "160 161 162 163 164 165 166 167 168 169"
+    }
+
+    sources = manifest("main/XX.ONE.00.BH").sets[0].columns[2].sources
+    expect sources.map(source => "{source.archive}{source.rows}").join(" ") == "a3 b2 a3 c1 a1"
+  })
+}
+
+test "overlapping windows are asked for once, and a lower archive only for the gaps" {
+  with_tool(() => {
+    stock_archives()
+    expect run_command(fetch_command).exit_code == 0
+    expect Peers.asked.filter(line => line.contains("TWO -- BHN")).sorted() == [
+      "a XX TWO -- BHN 00:00.000000 00:15.000000",
+      "a XX TWO -- BHN 01:00.000000 01:10.000000",
+      "b XX TWO -- BHN 00:02.500000 00:04.500000",
+      "b XX TWO -- BHN 00:07.500000 00:08.500000",
+      "c XX TWO -- BHN 00:07.500000 00:08.500000",
+    ]
+    expect Peers.asked.size == 5 * 3 * 2
+  })
+}
+
+test "what no archive can supply with the same instrument stays a hole" {
+  with_tool(() => {
+    stock_archives()
+    Peers.holdings["c"] = Holding { base: 300, ranges: [(0, 80)], scale: 3000 }
+    expect run_command(fetch_command).exit_code == 1
+    expect values("main/XX.ONE.00.BH") == "100 101 102 203 204 105 106 107 _ 109"
+    found = manifest("main/XX.ONE.00.BH")
+    expect found.holes.size == 3 and found.holes[0].start == "2020-01-01T00:00:07.500000Z"
+    expect found.refused.map(refused => "{refused.archive} {refused.reason}")[0]
+      == "c different_instrument"
+  })
+}
+
+test "a recording that no archive has is all holes" {
+  with_tool(() => {
+    expect run_command(fetch_command).exit_code == 1
+    expect manifest("main/XX.ONE.00.BH").sets == []
+      and manifest("main/XX.ONE.00.BH").holes.size == 3
+  })
+}
+
+test "earlier recordings are never replaced" {
+  with_tool(() => {
+    stock_archives()
+    expect run_command(fetch_command).exit_code == 0
+    Peers.holdings.clear()
+    expect run_command(fetch_command)
+      == CommandResult { exit_code: 2, stderr: "quakepatch: --out: the folder isn't empty\n" }
+    expect manifest("main/XX.ONE.00.BH").holes == []
+  })
+}
+
+test "a bad list of archives is refused" {
+  (archives, message) = each(
+    ("[]", "the list is empty"),
+    (`[{"name":"a","url":"ftp://a.example"}]`, "a needs a plain http or https URL"),
+    (
+      `[{"name":"a","url":"http://a.example"},{"name":"a","url":"http://b.example"}]`,
+      `"a" is listed twice`,
+    ),
+  )
+  with_tool(() => {
+    write_file("archives.json", archives)
+    expect run_command(fetch_command)
+      == CommandResult { exit_code: 2, stderr: "quakepatch: --archives: {message}\n" }
   })
 }

@@ -19,6 +19,8 @@ pub data Window { quake: Size, span: Span }
 // A span that's fetched from one station as a whole, and the windows that are cut from it.
 pub data Job { station: Size, span: Span, windows: List<Window> }
 
+pub data Plan { quakes: List<Quake>, stations: List<Station>, jobs: List<Job> }
+
 pub data OutOfRange { quake: Text }
 
 pub OutOfRange is Shown {

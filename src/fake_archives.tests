@@ -1,0 +1,59 @@
+// Archives for the tests of main. They hold the same seconds for every station and channel.
+import server/scenarios { FakeResponse, PeerRequest, Peers }
+import ./sample_records { encode_record }
+import ./utc
+
+pub const midnight = 1_577_836_800 * utc.second  // of 2020-01-01
+
+// An archive has a sample at each second in `ranges`, whose value is `base` plus that second.
+pub data Holding { base: Int, ranges: List<(Int, Int)>, scale: Int = 1500 }
+
+// `asked` has each line of each request for samples, after the archive's name.
+pub shared data FakeArchives { holdings: Map<Text, Holding> = Map(), asked: List<Text> = [] }
+
+// Like a real archive, it sends each record that touches the span whole.
+fn records_for(holding: Holding, line: Str) -> List<u8> {
+  [network, station, location, code, from, to] = line.words().list() else panic("a bad line")
+  channel = "{network}.{station}.{location.replace("--", "")}.{code}"
+  (start, end) = (utc.parse(from) else panic("a bad start"), utc.parse(to) else panic("a bad end"))
+
+  var body = List<u8>()
+  for (low, high) in holding.ranges {
+    for first in low..high by 4 {
+      size = min(4, high - first)
+      at = midnight + first * utc.second
+      if at > end or at + (size - 1) * utc.second < start { continue }
+      body.append(
+        encode_record(channel, at, 1, List.filled_by(size, i => holding.base + first + i))
+      )
+    }
+  }
+
+  body
+}
+
+fn epoch_for(holding: Holding, line: Str) -> Text {
+  codes = line.words().list()[..4].join("|")
+  "{codes}|10|20|0|0|0|0|STS-2|{holding.scale}|1|m/s|1|2000-01-01T00:00:00|\n"
+}
+
+pub FakeArchives is Peers {
+  fn respond(edit self, request: PeerRequest) -> FakeResponse {
+    holding = @holdings.get(request.peer) else return FakeResponse { status: 204 }
+    lines = request.body.lines().filter(line => not line.contains("="))
+    match request.route {
+      ["POST", "fdsnws", "dataselect", "1", "query"] => {
+        for line in lines {
+          @asked.push("{request.peer} {line.replace("2020-01-01T00:", "")}")
+        }
+
+        body = lines.flat_map(line => records_for(holding, line))
+        FakeResponse { status: if body.is_empty() { 204 } else { 200 }, binary_body: body }
+      }
+      ["POST", "fdsnws", "station", "1", "query"] => {
+        FakeResponse { body: lines.map(line => epoch_for(holding, line)).join("") }
+      }
+      else => FakeResponse { status: 404 }
+    }
+  }
+}

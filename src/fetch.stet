@@ -1,0 +1,60 @@
+// Runs the jobs. Several run at once, but each asks its archives one after another, since what it
+// asks of one depends on what the better ones had. So no reply can overtake a better archive's.
+import io
+import tasks
+import ./archive { Archive }
+import ./catalog { Station }
+import ./patchwork { Patchwork }
+import ./plan { Job, Plan }
+import ./recording { Findings, Manifest, Trouble }
+import ./spans { Span }
+
+// From the best to the worst.
+pub table Outcome | exit_code: u8 {
+  complete        | 0
+  has_holes       | 1
+  had_trouble     | 3
+}
+
+fn outcome_of(manifest: Manifest) -> Outcome {
+  if not manifest.troubles.is_empty() { return :had_trouble }
+  if manifest.holes.is_empty() { :complete } else { :has_holes }
+}
+
+fn worst(outcomes: [Outcome]) -> Outcome { outcomes.max_by(outcome => Int(outcome)) else :complete }
+
+fn gather(station: Station, span: Span, archives: [Archive]) -> Findings {
+  var work = Patchwork.new(span, station.full_channel_names()), troubles = List<Trouble>()
+  for rank, source in archives {
+    requests = work.missing()
+    if requests.is_empty() { break }
+
+    archive.Answer { records, epochs, problems } = take source.ask(requests, span)
+    work.patch(rank, records, epochs)
+    for problem in problems { troubles.push(Trouble { archive: source.name, problem }) }
+  }
+
+  Findings { station, archives: archives.map(source => source.name), work, troubles }
+}
+
+// Such as "tohoku IU.ANMO.00.BH: 1 set, 2 holes; mirror: dataselect service: answered 503".
+fn summary(manifest: Manifest) -> Text {
+  sets = manifest.sets.size.with_noun("set", "sets")
+  holes = manifest.holes.size.with_noun("hole", "holes")
+  troubles = manifest.troubles.map(trouble => "; {trouble.archive}: {trouble.problem}").join("")
+  "{manifest.quake} {manifest.station}: {sets}, {holes}{troubles}\n"
+}
+
+fn run_job(job: Job, work: Plan, archives: [Archive], out: Path) -> Outcome {
+  found = gather(work.stations[job.station], job.span, archives)
+  worst(job.windows.map(window => {
+    manifest = recording.save(out, work.quakes[window.quake], window.span, found)
+    io.write_stdout(summary(manifest))
+    outcome_of(manifest)
+  }))
+}
+
+// An archive's failure is recorded and the work goes on, but a failure to write stops every job.
+pub fn run(work: Plan, archives: [Archive], out: Path, max_jobs: Int) -> Outcome {
+  worst(tasks.map(work.jobs, max_tasks: max_jobs, job => run_job(job, work, archives, out)))
+}
