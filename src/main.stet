@@ -93,6 +93,10 @@ fn claim_folder(out: Path) -> io.Lock {
     io.make_folders(out)
     (io.lock("{out}/", 0s), io.list_names(out))
   } catch e {
+    if e.reason is :busy {
+      fail Failure.bad_input("--out: another run is using the folder")
+    }
+
     fail Failure.write_failed("--out: {e}")
   }
 

@@ -1,5 +1,8 @@
 // These tests run the real main on a simulated machine, against three fake archives.
-import server/scenarios { CommandResult, Peers, peer_address, read_file, run_command, write_file }
+import tasks
+import server/scenarios {
+  CommandResult, Peers, peer_address, read_file, run_command, set_peer, write_file,
+}
 import ./fake_archives { FakeArchives, Holding }
 import ./recording { Manifest }
 
@@ -160,5 +163,105 @@ test "a bad list of archives is refused" {
     write_file("archives.json", archives)
     expect run_command(fetch_command)
       == CommandResult { exit_code: 2, stderr: "quakepatch: --archives: {message}\n" }
+  })
+}
+
+// ## Delays and failures
+
+test "the best archive wins however slow it is, and the jobs wait for it together" {
+  with_tool(() => {
+    stock_archives()
+    set_peer("a", :slow(20s))
+    started = Clock.monotonic()
+    expect run_command(fetch_command).exit_code == 0
+    expect values("main/XX.ONE.00.BH") == patched and values("main/XX.TWO..BH") == patched
+
+    // Each of the four jobs makes two calls to it.
+    expect 40s <= Clock.monotonic() - started < 45s
+  })
+}
+
+test "no more jobs run at once than were asked for" {
+  with_tool(() => {
+    stock_archives()
+    set_peer("a", :slow(20s))
+    started = Clock.monotonic()
+    expect run_command("{fetch_command} --jobs 2").exit_code == 0
+    expect 80s <= Clock.monotonic() - started < 85s
+  })
+}
+
+test "when an archive fails, the others stand in and the user is told" {
+  with_tool(() => {
+    stock_archives()
+    set_peer("a", each(:down, :stall, :drop, :status(503), :status(404)))
+    run = run_command(fetch_command)
+    expect run.exit_code == 3 and run.stdout.contains("1 set, 0 holes; a: dataselect service: ")
+    expect values("main/XX.ONE.00.BH") == "200 201 202 203 204 205 206 307 308 309"
+    expect manifest("main/XX.ONE.00.BH").troubles.map(trouble => trouble.archive) == ["a"]
+  })
+}
+
+// One earthquake at two stations keeps the simulations short.
+fn with_two_jobs(scene: fn()) {
+  with_tool(() => {
+    write_file("quakes.csv", quakes_csv.lines()[..2].join("\n"))
+    stock_archives()
+    scene()
+  })
+}
+
+// Checks that each value is the one that its stated source holds for that second, and that only
+// trouble can change the outcome.
+fn expect_honest(recording_name: Str) {
+  found = manifest(recording_name)
+  if found.troubles.is_empty() {
+    expect values(recording_name) == patched and found.holes == []
+  }
+
+  set = found.sets.first() else return
+
+  var expected = List.filled(set.rows, copy "_")
+  for source in set.columns[0].sources {
+    first = ((utc.parse(source.start) else panic("a time")) - fake_archives.midnight) / utc.second
+    base = (Peers.holdings.get(source.archive) else panic("a known archive")).base
+    for i in 0..source.rows { expected[source.first_row + i] = "{base + first + i}" }
+  }
+
+  expect values(recording_name) == expected.join(" ")
+}
+
+test "whatever fails, a recording that has a manifest is whole and honest" {
+  set_time_limit(120s)
+  with_two_jobs(() => {
+    run = simulate(() => run_command(fetch_command))
+    for name in ["main/XX.ONE.00.BH", "main/XX.TWO..BH"] {
+      if run.exit_code is 0 | 1 | 3 or read_file("out/{name}.json") is not none {
+        expect_honest(name)
+      }
+
+      if run.exit_code == 0 { expect values(name) == patched }
+    }
+  })
+}
+
+test "flaky archives never put a value in the wrong place" {
+  set_time_limit(120s)
+  with_two_jobs(() => {
+    for name in ["a", "b", "c"] { set_peer(name, :flaky(60)) }
+    run = simulate(only: [], () => run_command(fetch_command))
+    names = ["main/XX.ONE.00.BH", "main/XX.TWO..BH"]
+    for name in names { expect_honest(name) }
+    expect run.exit_code
+      == if names.all(name => manifest(name).troubles.is_empty()) { 0 } else { 3 }
+  })
+}
+
+test "of two runs into one folder, only one writes" {
+  set_time_limit(120s)
+  with_two_jobs(() => {
+    runs = simulate(only: [], () => tasks.map_index(2, _ => run_command(fetch_command)))
+    expect runs.map(run => run.exit_code).sorted() == [0, 2]
+    expect values("main/XX.ONE.00.BH") == patched and values("main/XX.TWO..BH") == patched
   })
 }
