@@ -16,6 +16,7 @@ pub table Problem | message: Str {
   cut_off         | "it's cut off"
   bad_time        | "its start time is impossible"
   bad_rate        | "its sampling rate is out of range"
+  leap_second     | "it has a leap second, whose samples have no time of their own"
   drifting        | "its measured sampling rate is too far from the nominal one"
   padded          | "it's marked as padded with values that weren't measured"
   odd_encoding    | "its encoding isn't supported"
@@ -28,6 +29,7 @@ pub data Reply { records: List<Record>, skipped: List<Skipped> }
 
 const header_size = 48
 const is_corrected_flag: u8 = 0x02
+const leap_second_flags: u8 = 0x30
 const is_padded_flag: u8 = 0x10
 
 // Some bytes, and the order of the numbers in them.
@@ -108,6 +110,9 @@ fn read_start(header: Fields, layout: Layout) -> Int {
   if date.year != new_year.year or hour > 23 or minute > 59 or second > 60 or ticks > 9999 {
     fail Problem.bad_time
   }
+
+  // Times here leave out leap seconds, so the samples after one would be a second out of place.
+  if second == 60 or (header.u8(36) & leap_second_flags) != 0 { fail Problem.leap_second }
 
   is_corrected = (header.u8(36) & is_corrected_flag) != 0
   correction = if is_corrected { 0 } else { Int(i32.wrap(header.u32(40))) }

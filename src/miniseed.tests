@@ -63,6 +63,8 @@ test "a bad record is skipped, and the next one is read" {
   (bad, problem) = each(
     (altered([(24, [24])]), Problem.bad_time),
     (altered([(20, [0x07, 0xe5, 1, 110])]), Problem.bad_time),  // day 366 of 2021
+    (altered([(26, [60])]), Problem.leap_second),
+    (altered([(36, [0x10])]), Problem.leap_second),
     (altered([(32, [0, 0])]), Problem.bad_rate),
     (measured_at(20.0), Problem.drifting),
     (altered([(38, [0x10])]), Problem.padded),
