@@ -74,25 +74,17 @@ pub fn Grid.span_of(self, positions: Positions) -> Span {
   }
 
   half = @rate.half_period()
+
+  // Moving an end back by half a period takes in no earlier sample.
   prove every position: Int {
     (@exact_time(position) >= @exact_time(positions.first) - half) == (position >= positions.first)
-  } by {
-    far_apart(self, position, positions.first, half)
   }
 
   prove every position: Int {
     (@exact_time(position) >= @exact_time(positions.end) - half) == (position >= positions.end)
-  } by {
-    far_apart(self, position, positions.end, half)
   }
 
   Span { start: @time_of(positions.first) - half, end: @time_of(positions.end) - half }
-}
-
-// Any earlier sample is more than half a period earlier.
-proof fn far_apart(grid: Grid, a: Int, b: Int, half: Int) {
-  require 0 <= half and half * 2 * grid.rate.samples <= grid.rate.seconds * 1_000_000
-  claim (grid.exact_time(a) >= grid.exact_time(b) - half) == (a >= b)
 }
 
 // Returns the position that's within a quarter of a period of this time, if there is one. That

@@ -42,6 +42,7 @@ pub fn merge(spans: [Span]) -> List<Span> {
   sorted = spans.sorted_by(span => span.start)
   var merged = List<Span>()
   for at, span in sorted {
+    // The spans so far are enclosed. Later ones start no earlier, so only the last has to grow.
     invariant every done in sorted[..at] { encloses(merged, done) }
     invariant every m in merged {
       every i in at..sorted.size { m.start <= sorted[i].start }

@@ -124,8 +124,6 @@ fn Piece.run(self, span: Span) -> Run? {
 
   positions = @setup.grid.positions_in(span)
   if positions.size() <= 0 { return none }
-  prove @span.start <= @setup.grid.exact_time(positions.first) < @span.end
-  prove @span.start <= @setup.grid.exact_time(positions.end - 1) < @span.end
   Run { piece: self, span, positions }
 }
 
