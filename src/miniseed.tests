@@ -41,6 +41,13 @@ test "16-bit integers and both sizes of float are read" {
   expect only_record(altered([one, (52, [5]), (64, [0x40, 4, 0, 0, 0, 0, 0, 0])])).values == [2.5]
 }
 
+test "the encoding says which level of Steim compression it is" {
+  // One frame, which starts at 0 and ends at 5. Its fourth word is two differences at level one.
+  frame: List<u8> = [2, 0, 0, 0, 0, 0, 0, 0, 0, 0, 0, 5, 0, 0, 0, 5]
+  expect only_record(altered([(30, [0, 2]), (52, [10]), (64, frame)])).values == [0.0, 5.0]
+  expect read(altered([(30, [0, 2]), (52, [11]), (64, frame)])).records == []
+}
+
 test "a clock correction is applied unless it already was" {
   expect only_record(altered([(40, [0xff, 0xff, 0xff, 0xfe])])).start == start - 200
   expect only_record(altered([(40, [0xff, 0xff, 0xff, 0xfe]), (36, [2])])).start == start
