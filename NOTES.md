@@ -4,6 +4,7 @@
 - **Which archives?** SPEC.md names no protocol. The program speaks the FDSN web services that the public seismic archives share: dataselect for samples, in miniSEED 2, and station for instruments, as text.
 - **What if a better archive is down?** After its retries, the next archive is asked in its place. The recording and the exit code both say so, since a later run might give other values.
 - **What if the instrument really changes during a window?** Both parts are kept, as separate sets. But a lower archive's piece that contradicts a better archive's instrument is refused, even if that leaves a hole.
+- **Which instrument settings count?** The sensor's name, its scale and that scale's frequency and units, and its azimuth, dip and depth. They have to match exactly, so archives that round a scale or spell a sensor differently aren't spliced. The full response (poles and zeros) isn't compared.
 
 ## Rules that must always hold
 1. A sample position never has two values.
@@ -12,3 +13,18 @@
 4. Where archives disagree, I get the higher-ranked one's value, however slowly it answered.
 5. Every earthquake's window is asked for, overlapping windows are asked for once, and a lower archive is asked only for what's still missing.
 6. Every span that I get names the archive that it came from.
+
+## Other rules
+- The best archive that supplies samples from an instrument's epoch settles the rate and instrument for all of that epoch. An archive that has only a description settles nothing.
+- An epoch with no scale describes nothing, and neither do two epochs of one archive where they overlap and disagree.
+- A record within a quarter of a period of a set's times is given those times. Values are never resampled. If an archive's own clock steps or drifts further, a new set starts.
+- Directions whose rates or clocks differ go in separate sets, which may overlap in time.
+- Where one archive's records overlap, the one that starts first wins.
+- A sample stands for half a period on each side of it, so holes and requests begin and end between samples.
+- A set runs from its first sample to its last. What's missing outside that is listed only as a hole.
+- A record is skipped, and counts as trouble, if it's damaged, is marked as padded, has a leap second in it, has a measured rate that strays by a quarter of a period within the record, or has a rate outside one sample a day to 100 kHz.
+- Samples may be 16-bit or 32-bit integers, floats, Steim-1 or Steim-2. Older encodings and miniSEED 3 count as trouble.
+- The whole records of a reply that breaks off are used.
+- Only 204 or an empty reply means that an archive has nothing. A 404 or a redirect is trouble.
+- A trouble is listed in every recording that's cut from the same combined span.
+- `fetch` prints a line for each recording as it's saved, so their order varies.
