@@ -19,7 +19,7 @@ Then run:
 - **Earthquakes** have an `id`, a `time`, a `latitude`, a `longitude` and a `depth` in km. Other columns are ignored, so a CSV from the USGS catalog will do.
 - **Stations** have a `network`, `station`, `location`, `band`, `latitude` and `longitude`. `directions` is optional, and is ZNE by default.
 - **A window** opens `--before` (1m) ahead of a wave that goes straight there at 13.8 km/s, and closes `--after` (2m) behind one that follows the surface at 2.5 km/s.
-- **`--jobs`** (4) spans are fetched at once. Each is held in memory, where a day of three channels at 100 Hz takes about 350 MB. An archive may be silent for `--timeout` (1m), and a call is tried three times.
+- **`--jobs`** (4) spans are fetched at once. Each is held in memory, where a day of three channels at 100 Hz takes about 350 MB. An archive may be silent for `--timeout` (1m), and a call is tried up to three times.
 
 ## What it writes
 
