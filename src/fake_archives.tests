@@ -5,8 +5,17 @@ import ./utc
 
 pub const midnight = 1_577_836_800 * utc.second  // of 2020-01-01
 
-// An archive has a sample at each second in `ranges`, whose value is `base` plus that second.
-pub data Holding { base: Int, ranges: List<(Int, Int)>, scale: Int = 1500 }
+// An archive has the seconds in its ranges. A sample's value is `base` plus its number, counting
+// from midnight.
+pub data Holding {
+  base: Int,
+  ranges: List<(Int, Int)>,
+  late_ranges: List<(Int, Int)> = [],  // Their samples are 0.02 s after the usual times.
+  drift: Int = 0,                      // the microseconds that its clock gains in each second
+  scale: Int = 1500,
+  hertz: Int = 1,
+  record_seconds: Int = 4,
+}
 
 // `asked` has each line of each request for samples, after the archive's name.
 pub shared data FakeArchives { holdings: Map<Text, Holding> = Map(), asked: List<Text> = [] }
@@ -18,14 +27,15 @@ fn records_for(holding: Holding, line: Str) -> List<u8> {
   (start, end) = (utc.parse(from) else panic("a bad start"), utc.parse(to) else panic("a bad end"))
 
   var body = List<u8>()
-  for (low, high) in holding.ranges {
-    for first in low..high by 4 {
-      size = min(4, high - first)
-      at = midnight + first * utc.second
-      if at > end or at + (size - 1) * utc.second < start { continue }
-      body.append(
-        encode_record(channel, at, 1, List.filled_by(size, i => holding.base + first + i))
-      )
+  for (ranges, delay) in [(holding.ranges, 0), (holding.late_ranges, 20_000)] {
+    for (low, high) in ranges {
+      for first in low..high by holding.record_seconds {
+        size = min(holding.record_seconds, high - first) * holding.hertz
+        at = midnight + first * (utc.second + holding.drift) + delay
+        if at > end or at + (size - 1) * utc.second / holding.hertz < start { continue }
+        values = List.filled_by(size, i => holding.base + first * holding.hertz + i)
+        body.append(encode_record(channel, at, holding.hertz, values))
+      }
     }
   }
 
@@ -34,7 +44,7 @@ fn records_for(holding: Holding, line: Str) -> List<u8> {
 
 fn epoch_for(holding: Holding, line: Str) -> Text {
   codes = line.words().list()[..4].join("|")
-  "{codes}|10|20|0|0|0|0|STS-2|{holding.scale}|1|m/s|1|2000-01-01T00:00:00|\n"
+  "{codes}|10|20|0|0|0|0|STS-2|{holding.scale}|1|m/s|{holding.hertz}|2000-01-01T00:00:00|\n"
 }
 
 pub FakeArchives is Peers {

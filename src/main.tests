@@ -166,6 +166,116 @@ test "a bad list of archives is refused" {
   })
 }
 
+// ## Clocks that step or drift
+
+fn at_20_hertz(ranges: List<(Int, Int)>, late_ranges: List<(Int, Int)> = []) -> Holding {
+  Holding { base: 0, ranges, late_ranges, hertz: 20, record_seconds: 20 }
+}
+
+// Each record starts 20.00024 s after the one before.
+fn drifting(ranges: List<(Int, Int)>) -> Holding { Holding { ..at_20_hertz(ranges), drift: 12 } }
+
+fn seconds_at(time: Str) -> F64 {
+  F64((utc.parse(time) else panic("a time")) - fake_archives.midnight) / 1e6
+}
+
+// Fetches one window from archives a, b and c. Returns the exit code, and then the sets, holes and
+// refusals of Z, having checked that the other directions are alike.
+fn fetch_window(seconds: Int, holdings: [Holding]) -> List<Text> {
+  write_file("quakes.csv", quakes_csv.lines()[..2].join("\n"))
+  write_file("stations.csv", stations_csv.lines()[..2].join("\n"))
+  for rank, holding in holdings { Peers.holdings[["a", "b", "c"][rank]] = holding }
+  run = run_command(fetch_command.replace("--after 9s", "--after {seconds - 1}s"))
+  found = manifest("main/XX.ONE.00.BH")
+
+  reports = ["BHZ", "BHN", "BHE"].map(code => {
+    var lines: List<Text> = ["exit {run.exit_code}"]
+    for set in found.sets {
+      column = set.columns.first_where(column => column.channel == code) else panic("no {code}")
+      sources = column.sources.map(source => "{source.archive} {source.rows}").join(", ")
+      lines.push("set at {seconds_at(set.start)}: {sources}")
+    }
+
+    for hole in found.holes.filter(hole => hole.channel == code) {
+      lines.push("hole {seconds_at(hole.start)} to {seconds_at(hole.end)}")
+    }
+
+    for refused in found.refused.filter(refused => refused.channel == code) {
+      lines.push("refused {refused.archive} {refused.reason}")
+    }
+
+    lines
+  })
+
+  expect reports[1] == reports[0] and reports[2] == reports[0]
+  reports[0]
+}
+
+test "what follows a power cut is kept, though the clock came back shifted" {
+  with_tool(() => {
+    expect fetch_window(600, [at_20_hertz([(0, 100)]), at_20_hertz([(0, 100)], [(110, 600)])])
+      == ["exit 1", "set at 0: a 2000", "set at 110.02: b 9800", "hole 99.975 to 109.995"]
+    csv = read_file("out/main/XX.ONE.00.BH.2.csv") else panic("there's no second set")
+    expect csv.lines()[1] == "2020-01-01T00:01:50.020000Z,2200,2200,2200"
+  })
+}
+
+test "a better archive's first record costs none of a drifting hour" {
+  with_tool(() => {
+    expect fetch_window(3600, [drifting([(0, 20)]), drifting([(0, 3600)])]) == [
+      "exit 0",
+      "set at 0: a 400, b 20800",
+      "set at 1060.01272: b 21200",
+      "set at 2120.02544: b 20400",
+      "set at 3140.05: b 9199",
+    ]
+  })
+}
+
+test "nor do its first and last records, though they share their positions" {
+  with_tool(() => {
+    expect fetch_window(3600, [drifting([(0, 20), (3580, 3600)]), drifting([(0, 3600)])]) == [
+      "exit 0",
+      "set at 0: a 400, b 20800",
+      "set at 1060.01272: b 21200",
+      "set at 2120.02544: b 20400",
+      "set at 3140.05: b 8800, a 399",
+    ]
+  })
+}
+
+test "what comes before a better archive's samples is kept, though the clock stepped" {
+  with_tool(() => {
+    expect fetch_window(600, [at_20_hertz([(500, 600)]), at_20_hertz([(500, 600)], [(0, 490)])])
+      == ["exit 1", "set at 0.02: b 9800", "set at 500: a 2000", "hole 489.995 to 499.975"]
+  })
+}
+
+test "an archive that's late all through a gap in steady samples is refused" {
+  with_tool(() => {
+    best = at_20_hertz([(0, 100), (200, 600)])
+    expect fetch_window(600, [best, at_20_hertz([], [(0, 600)]), at_20_hertz([(0, 600)])])
+      == ["exit 0", "set at 0: a 2000, c 2000, a 8000", "refused b off_grid"]
+  })
+}
+
+test "once late samples are kept, a lower archive isn't asked for their time" {
+  with_tool(() => {
+    best = at_20_hertz([(0, 100)])
+    expect fetch_window(600, [best, at_20_hertz([], [(0, 600)]), at_20_hertz([(0, 600)])])
+      == ["exit 0", "set at 0: a 2000", "set at 100.02: b 10000"]
+    expect not Peers.asked.any(line => line.starts_with("c "))
+  })
+}
+
+test "late samples from another instrument are still refused" {
+  with_tool(() => {
+    mirror = Holding { ..at_20_hertz([(0, 100)], [(110, 600)]), scale: 3000 }
+    expect fetch_window(600, [at_20_hertz([(0, 100)]), mirror])
+      == ["exit 1", "set at 0: a 2000", "hole 99.975 to 600", "refused b different_instrument"]
+  })
+}
+
 // ## Delays and failures
 
 test "the best archive wins however slow it is, and the jobs wait for it together" {
