@@ -108,59 +108,174 @@ test "an archive's own overlaps and clock steps give each time one value" {
     == [(0, 1), (1000, 2), (2000, 3), (2600, 4), (3600, 5), (4600, 6), (5600, 7)]
 }
 
+test "one sample in the gap that lines up saves the archive's others, before or after it" {
+  var work = with_gap()
+  (first, second) = each((2000, 3400), (1600, 3000))
+  work.patch(1, [record(first, [22]), record(second, [23])], epochs())
+  expect work.samples()[2..4] == [(first, 22, 1), (second, 23, 1)] and work.reasons() == []
+}
+
+test "a sample outside the gap, in another channel or at another rate saves none" {
+  other =
+    each(record(1000, [1]), record(4000, [1]), record(3000, [1], "N"), record(3000, [1], hertz: 2))
+  var work = with_gap()
+  work.patch(1, [record(2400, [22]), other], epochs())
+  expect work.values() == [10, 11, 14] and work.reasons().has(:off_grid)
+}
+
+test "nothing is off the grid unless both sides have its instrument" {
+  var work = empty_patchwork(0, 5000)
+  change = each(1500, 3500)
+  described = epochs(1, 1, ms(0, change)) + epochs(2, 1, ms(change, 9000))
+  work.patch(0, [record(0, [10, 11]), record(4000, [14])], described)
+  work.patch(1, [record(2400, [22, 23])], described)
+  expect work.values() == [10, 11, 22, 23, 14] and work.reasons() == []
+}
+
+test "samples that are kept don't get the times of ones that were refused" {
+  var work = empty_patchwork(0, 5000)
+  work.patch(0, [record(0, [10]), record(2000, [12])], epochs())
+  work.patch(1, [record(1300, [21]), record(3450, [23])], epochs())
+  expect work.samples() == [(0, 10, 0), (2000, 12, 0), (3450, 23, 1)]
+}
+
+test "a record that lost all its samples to another isn't a side of a gap" {
+  var work = empty_patchwork(0, 5000)
+  work.patch(0, [record(0, [10]), record(400, [0]), record(3400, [13])], epochs())
+  work.patch(1, [record(1000, [21, 22])], epochs())
+  expect work.values() == [10, 21, 22, 13] and work.reasons() == []
+}
+
 // ## A model
 
-// In this world an archive has one instrument and one clock, and samples once a second.
+// In this world an archive has one instrument and samples once a second, but each record may be on
+// another clock. Times are in tenths of a second, and the span is 12 seconds long.
 type Second = Int where -2 <= it <= 14
 type Length = Int where 1 <= it <= 6
-type Kind = usual | jittery | other_scale | other_phase
-data Holding { kind: Kind, records: List<(Second, Length)> }
+
+// Only the first two line up with each other.
+table Timing | phase: Int {
+  usual      | 0
+  jittery    | 1
+  late       | 4
+  later      | 7
+}
+
+data Sent { first: Second, size: Length, timing: Timing }
+data Holding { has_other_scale: Bool, records: List<Sent> }
 
 fn Holding.scale(self) -> Int {
-  if @kind is :other_scale { 2 } else { 1 }
+  if @has_other_scale { 2 } else { 1 }
 }
 
-fn Holding.phase(self) -> Int {
-  match @kind {
-    :jittery => 100
-    :other_phase => 500
-    else => 0
-  }
+fn Sent.start(self) -> Int { @first * 10 + @timing.phase }
+
+data Model {
+  phases: List<Int?> = List.filled(120, none),  // of the samples that stand for each tenth
+  scale: Int? = none,
+  samples: List<(Int, Int, Int)> = [],
+  off_grid: Set<Int> = Set(),  // the archives that were refused so
 }
 
-fn Holding.has(self, second: Int) -> Bool {
-  @records.any(((first, size)) => first <= second < first + size)
-}
-
-test "each second has the value of the best archive that has it and belongs" (
-  holdings: List<Holding>,
-) {
-  var work = empty_patchwork(0, 12_000)
-  for rank, holding in holdings {
-    records = holding.records.map(((first, size)) => {
-      record(first * 1000 + holding.phase(), List.filled_by(size, i => rank * 100 + first + i))
-    })
-
-    work.patch(rank, records, epochs(holding.scale()))
-  }
-
-  var expected = List<(Int, Int, Int)>()
-  if holdings.first_where(h => h.records.any(((first, size)) => first < 12 and first + size > 0))
-      is some(best) {
-    for second in 0..12 {
-      rank = holdings.find_where(h => {
-        h.has(second) and h.scale() == best.scale() and (h.phase() - best.phase()).abs() <= 250
-      }) else continue
-
-      expected.push((second * 1000 + best.phase(), rank * 100 + second, rank))
+fn Model.free(self, from: Int, to: Int) -> List<(Int, Int)> {
+  var stretches = List<(Int, Int)>()
+  for time in from..to {
+    if @phases[time] is not none { continue }
+    if edit stretches.last() is some(last) and last.1 == time {
+      last.1 += 1
+    } else {
+      stretches.push((time, time + 1))
     }
   }
 
-  expect work.samples() == expected
-  phase = (expected.first()?.0 else 0) % 1000
-  for second in 0..12 {
-    time = second * 1000 + phase
-    expect work.holes().any(hole => hole.has(time * 1000))
-      != expected.any(sample => sample.0 == time)
+  stretches
+}
+
+fn Model.sides(self, from: Int, to: Int) -> List<Int> {
+  [from - 1, to].filter_map(time => if 0 <= time < 120 { @phases[time] } else { none })
+}
+
+// The free stretches in which the samples beside them would have had another.
+fn Model.holes(self) -> List<(Int, Int)> {
+  @free(0, 120).filter(((from, to)) => {
+    sides = @sides(from, to)
+    sides.is_empty()
+      or List.filled_by(to - from, i => (from + i) % 10).any(phase => sides.has(phase))
+  })
+}
+
+// A record has the times of the kept samples that it lines up with, or else its own.
+fn Model.phase_for(self, sent: Sent) -> Int {
+  own = sent.timing.phase
+  @phases.filter_map(phase => phase).first_where(phase => (phase - own).abs() <= 2) else own
+}
+
+fn Model.seconds_in(self, sent: Sent, from: Int, to: Int) -> List<Int> {
+  List
+    .filled_by(sent.size, i => sent.first + i)
+    .filter(second => from <= second * 10 + @phase_for(sent) < to)
+}
+
+fn Model.keep(edit self, rank: Int, sent: Sent, gap_start: Int, gap_end: Int) {
+  phase = @phase_for(sent)
+  start = sent.first * 10 + phase - 5
+  for (from, to) in @free(max(start, gap_start), min(start + sent.size * 10, gap_end)) {
+    for second in @seconds_in(sent, from, to) {
+      @samples.push((second * 1000 + phase * 100, rank * 100 + second, rank))
+      for time in from..to { @phases[time] = phase }
+    }
   }
+}
+
+fn Model.patch(edit self, rank: Int, holding: Holding) {
+  if @scale is some(scale) and scale != holding.scale() { return }
+  for (from, to) in @holes() {
+    offered = holding.records.filter(sent => not @seconds_in(sent, from, to).is_empty())
+    if offered.is_empty() { continue }
+    @scale = holding.scale()
+
+    if @sides(from, to) is [left, right]
+        and left == right
+        and offered.all(sent => @phase_for(sent) != left) {
+      @off_grid.add(rank)
+    } else {
+      for sent in offered.sorted_by(sent => sent.start()) { @keep(rank, sent, from, to) }
+    }
+  }
+}
+
+fn expect_as_modeled(holdings: [Holding]) {
+  var work = empty_patchwork(0, 12_000), model = Model {}
+  for rank, holding in holdings {
+    records = holding.records.map(sent => {
+      record(sent.start() * 100, List.filled_by(sent.size, i => rank * 100 + sent.first + i))
+    })
+
+    work.patch(rank, records, epochs(holding.scale()))
+    model.patch(rank, holding)
+  }
+
+  expect work.samples() == model.samples.sorted()
+  expect work.holes() == model.holes().map(((from, to)) => ms(from * 100, to * 100))
+  off_grid = work.channels[0].refusals.filter(refusal => refusal.reason is :off_grid)
+  expect Set.of(off_grid.map(refusal => Int(refusal.archive))) == model.off_grid
+}
+
+test "each time has the value of the best archive that has it and belongs" (
+  holdings: List<Holding>,
+) {
+  expect_as_modeled(holdings)
+}
+
+// Generated replies seldom leave a gap with samples on both sides, so these always do.
+test "a gap between a better archive's samples is filled or refused as the model says" (
+  left: Timing,
+  right: Timing,
+  lower: List<Holding>,
+) {
+  records: List<Sent> = [
+    Sent { first: 1, size: 2, timing: left },
+    Sent { first: 8, size: 2, timing: right },
+  ]
+  expect_as_modeled([Holding { has_other_scale: false, records }] + lower)
 }
