@@ -5,19 +5,23 @@
 - **What if a better archive is down?** After its retries, the next archive is asked in its place. The recording and the exit code both say so, since a later run might give other values.
 - **What if the instrument really changes during a window?** Both parts are kept, as separate sets. But a lower archive's piece that contradicts a better archive's instrument is refused, even if that leaves a hole.
 - **Which instrument settings count?** The sensor's name, its scale and that scale's frequency and units, and its azimuth, dip and depth. They have to match exactly, so archives that round a scale or spell a sensor differently aren't spliced. The full response (poles and zeros) isn't compared.
+- **Which of an archive's samples can save it from `off_grid`?** Any in the gap that has the sides' rate and lines up, even if that sample is itself refused for its instrument or loses to an overlapping record. A sample at another rate doesn't count, since a faster rate meets some positions whatever its clock says.
+- **Does a clock that steps back cost samples?** Where it repeats time, yes. A sample within half a period of one that's already kept counts as a second value for that time, and is left out, as it is between archives.
 
 ## Rules that must always hold
 1. A sample position never has two values.
 2. Every number that I get was sent by an archive for that channel and that time. A gap stays empty, and is listed as a hole.
 3. Pieces with different sampling rates or instrument settings are never spliced.
-4. Where archives disagree, I get the higher-ranked one's value, however slowly it answered.
+4. Where archives disagree, I get the higher-ranked one's accepted samples, however slowly it answered.
 5. Every earthquake's window is asked for, overlapping windows are asked for once, and a lower archive is asked only for what's still missing.
 6. Every span that I get names the archive that it came from.
+7. A station's clock stepping or drifting never costs me samples, except by the `off_grid` refusal that README.md gives.
+8. Samples that don't line up are never in one set.
 
 ## Other rules
 - The best archive that supplies samples from an instrument's epoch settles the rate and instrument for all of that epoch. An archive that has only a description settles nothing.
 - An epoch with no scale describes nothing, and neither do two epochs of one archive where they overlap and disagree.
-- A record within a quarter of a period of a set's times is given those times. Values are never resampled. If an archive's own clock steps or drifts further, a new set starts.
+- A record within a quarter of a period of a set's times is given those times. Values are never resampled. If the clock steps or drifts further, within an archive or between two, a new set starts.
 - Directions whose rates or clocks differ go in separate sets, which may overlap in time.
 - Where one archive's records overlap, the one that starts first wins.
 - A sample stands for half a period on each side of it, so holes and requests begin and end between samples.

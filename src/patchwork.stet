@@ -11,7 +11,7 @@ pub type Reason =
   | undescribed  // The archive doesn't say which instrument took these samples at this rate.
   | different_rate
   | different_instrument
-  | off_grid  // The samples fall between the positions of those next to the gap.
+  | off_grid  // The gap's sides share their positions, and the archive has no sample on those.
 
 pub data Refusal { archive: Rank, reason: Reason, span: Span }
 
@@ -69,16 +69,7 @@ fn likely_grids(gap: Gap, previous: Grid?, in_use: [Grid]) -> List<Grid> {
   grids
 }
 
-// Puts the record on the first of these grids that it fits, or else on a new one.
-fn place(archive: Rank, record: Record, grids: [Grid]) -> Offer {
-  from record
-
-  for grid in grids {
-    if grid.rate == record.rate and grid.position_near(record.start) is some(first) {
-      return Offer { archive, grid, first, values: record.values }
-    }
-  }
-
+fn at_own_times(archive: Rank, record: Record) -> Offer {
   Offer {
     archive,
     grid: Grid { rate: record.rate, origin: record.start },
@@ -87,8 +78,38 @@ fn place(archive: Rank, record: Record, grids: [Grid]) -> Offer {
   }
 }
 
+// Returns none unless the samples line up with the grid.
+fn Offer.moved_to(self, grid: Grid) -> Offer? {
+  if grid.rate != @grid.rate { return none }
+  Offer { ..self, grid, first: try grid.position_near(@grid.time_of(@first)) }
+}
+
+// Puts the samples on the first of these grids that they fit, or else leaves them where they are.
+fn place(sent: Offer, grids: [Grid]) -> Offer {
+  for grid in grids {
+    if sent.moved_to(grid) is some(moved) { return moved }
+  }
+
+  sent
+}
+
 fn Offer.span(self) -> Span {
   @grid.span_of(Positions { first: @first, end: @first + @values.size })
+}
+
+fn Offer.has_samples_in(self, span: Span) -> Bool {
+  @span().overlap(span) is some(shared) and has_samples(@grid, shared)
+}
+
+// Returns the setting whose samples are refused as off the grid in this gap, if any are. `offers`
+// is all that one archive has there. If the sides differ, or one of those lines up with them, then
+// the station's own clock may have stepped or drifted.
+fn Gap.off_grid_setting(self, offers: [Offer]) -> Setting? {
+  [before, after] = @neighbors else return none
+  if before != after { return none }
+  lines_up =
+    offers.any(sent => sent.moved_to(before.grid) is some(moved) and moved.has_samples_in(@span))
+  if lines_up { none } else { setting_of(before) }
 }
 
 fn Channel.refuse(edit self, offer: Offer, span: Span, reason: Reason) {
@@ -97,12 +118,11 @@ fn Channel.refuse(edit self, offer: Offer, span: Span, reason: Reason) {
   }
 }
 
-// Says why samples with this setup can't go in a part of the gap that has this setting.
-fn objection(setup: Setup, settled: Setting, gap: Gap) -> Reason? {
+// Says why samples with this setup can't go in a part of a gap that has the `settled` setting.
+fn objection(setup: Setup, settled: Setting, off_grid: Setting?) -> Reason? {
   if setup.grid.rate != settled.rate { return :different_rate }
   if setup.instrument != settled.instrument { return :different_instrument }
-  kin = gap.neighbors.filter(neighbor => setting_of(neighbor) == settled)
-  if kin.is_empty() or kin.has(setup) { none } else { :off_grid }
+  if off_grid == settled { :off_grid } else { none }
 }
 
 // An epoch's rate is written in decimal, so it's only close to one such as 1/60.
@@ -111,8 +131,17 @@ fn describes_rate(epoch: Epoch, rate: Rate) -> Bool {
   (hertz / rate.hertz() - 1.0).abs() < 0.001
 }
 
-// Accepts or refuses the offer's samples in a span that's inside both the gap and the epoch.
-fn Channel.consider(edit self, offer: Offer, span: Span, epoch: Epoch, gap: Gap) {
+// Takes only free time in which the offer has samples, so that a gap's sides always have some.
+fn Channel.keep(edit self, offer: Offer, setup: Setup, span: Span) {
+  for free in @track.gaps(span) {
+    if Piece.cut(offer.archive, setup, offer.first, offer.values, free) is some(piece) {
+      @track.add(piece)
+    }
+  }
+}
+
+// Accepts or refuses the offer's samples in a span that's inside both a gap and the epoch.
+fn Channel.consider(edit self, offer: Offer, span: Span, epoch: Epoch, off_grid: Setting?) {
   if not describes_rate(epoch, offer.grid.rate) { return @refuse(offer, span, :undescribed) }
 
   setup = Setup { grid: offer.grid, instrument: epoch.instrument }
@@ -122,12 +151,29 @@ fn Channel.consider(edit self, offer: Offer, span: Span, epoch: Epoch, gap: Gap)
   }
 
   for part in @settled.cut(span) {
-    if objection(setup, @settings[part.label], gap) is some(reason) {
+    if objection(setup, @settings[part.label], off_grid) is some(reason) {
       @refuse(offer, part.span, reason)
-    } else if Piece.cut(offer.archive, setup, offer.first, offer.values, part.span) is some(piece) {
-      @track.add(piece)
+    } else {
+      @keep(offer, setup, part.span)
     }
   }
+}
+
+// Returns the channel's records that reach into each gap, at their own times.
+fn Channel.offers_by_gap(self, archive: Rank, gaps: [Gap], records: [Record]) -> List<List<Offer>> {
+  from records
+
+  var offers = List.filled(gaps.size, List<Offer>())
+  for record in records {
+    if record.channel != @name { continue }
+    sent = at_own_times(archive, record)
+    for at in gaps.partition_point(gap => gap.span.end <= record.start)..gaps.size {
+      if sent.span().end <= gaps[at].span.start { break }
+      offers[at].push(sent)
+    }
+  }
+
+  offers
 }
 
 fn Channel.patch(
@@ -143,18 +189,21 @@ fn Channel.patch(
     if epoch.channel == @name { described.fill(epoch.span, at) }
   }
 
-  var previous: Grid? = none
-  for record in records {
-    if record.channel != @name { continue }
-    for gap in gaps[gaps.partition_point(gap => gap.span.end <= record.start)..] {
-      offer = place(archive, record, likely_grids(gap, previous, grids))
-      span = offer.span().overlap(gap.span) else break
-      previous = offer.grid
+  for at, offers in @offers_by_gap(archive, gaps, records) {
+    gap = gaps[at]
+    off_grid = gap.off_grid_setting(offers)
+    var previous: Grid? = none  // of the last record that was kept or refused in this gap
+    for sent in offers {
+      offer = place(sent, likely_grids(gap, previous, grids))
+      span = offer.span().overlap(gap.span) else continue
 
-      piece_count = @track.pieces.size
+      (piece_count, refusal_count) = (@track.pieces.size, @refusals.size)
       for part in described.gaps(span) { @refuse(offer, part, :undescribed) }
-      for part in described.cut(span) { @consider(offer, part.span, epochs[part.label], gap) }
-      if @track.pieces.size > piece_count { grids.push_unique(offer.grid) }
+      for part in described.cut(span) { @consider(offer, part.span, epochs[part.label], off_grid) }
+
+      is_kept = @track.pieces.size > piece_count
+      if is_kept { grids.push_unique(offer.grid) }
+      if is_kept or @refusals.size > refusal_count { previous = offer.grid }
     }
   }
 }
