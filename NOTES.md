@@ -1,10 +1,6 @@
 # Notes
 
 ## Open questions
-- **Which archives?** SPEC.md names no protocol. The program speaks the FDSN web services that the public seismic archives share: dataselect for samples, in miniSEED 2, and station for instruments, as text.
-- **What if a better archive is down?** After its retries, the next archive is asked in its place. The recording and the exit code both say so, since a later run might give other values.
-- **What if the instrument really changes during a window?** Both parts are kept, as separate sets. But a lower archive's piece that contradicts a better archive's instrument is refused, even if that leaves a hole.
-- **Which instrument settings count?** The sensor's name, its scale and that scale's frequency and units, and its azimuth, dip and depth. They have to match exactly, so archives that round a scale or spell a sensor differently aren't spliced. The full response (poles and zeros) isn't compared.
 - **Which of an archive's samples can save it from `off_grid`?** Any in the gap that has the sides' rate and lines up, even if that sample is itself refused for its instrument or loses to an overlapping record. A sample at another rate doesn't count, since a faster rate meets some positions whatever its clock says.
 - **Does a clock that steps back cost samples?** Where it repeats time, yes. A sample within half a period of one that's already kept counts as a second value for that time, and is left out, as it is between archives.
 
@@ -19,6 +15,10 @@
 8. Samples that don't line up are never in one set.
 
 ## Other rules
+- Archives are asked through the FDSN web services: dataselect for samples, in miniSEED 2, and station for instruments, as text.
+- If a better archive is still down after its retries, the next is asked in its place. The recording says so, and the exit code is 3.
+- If the instrument really changes during a window, both parts are kept, as separate sets. But a lower archive's piece that contradicts a better archive's instrument is refused, even if that leaves a hole.
+- The instrument settings that count are the sensor's name, its scale and that scale's frequency and units, and its azimuth, dip and depth. They have to match exactly, so archives that round a scale or spell a sensor differently aren't spliced. The full response (poles and zeros) isn't compared.
 - The best archive that supplies samples from an instrument's epoch settles the rate and instrument for all of that epoch. An archive that has only a description settles nothing.
 - An epoch with no scale describes nothing, and neither do two epochs of one archive where they overlap and disagree.
 - A record within a quarter of a period of a set's times is given those times. Values are never resampled. If the clock steps or drifts further, within an archive or between two, a new set starts.
