@@ -244,6 +244,20 @@ test "nor do its first and last records, though they share their positions" {
   })
 }
 
+// Records 0 and 104 are almost half a period apart, and record 157 is the first that fits record
+// 0's positions again. Moving it there would put it more than half a period out of step with
+// record 156.
+test "a drifting clock loses no sample and leaves no hole where a new set starts" {
+  drift = each(-12, 12)
+  with_tool(() => {
+    best = Holding { ..at_20_hertz([(0, 20), (2080, 2100)]), drift }
+    expect fetch_window(3200, [best, Holding { ..at_20_hertz([(0, 3300)]), drift }])[0] == "exit 0"
+
+    found = manifest("main/XX.ONE.00.BH")
+    expect found.sets.sum(set => set.rows) == if drift < 0 { 64_001 } else { 63_999 }
+  })
+}
+
 test "what comes before a better archive's samples is kept, though the clock stepped" {
   with_tool(() => {
     expect fetch_window(600, [at_20_hertz([(500, 600)]), at_20_hertz([(500, 600)], [(0, 490)])])
