@@ -279,3 +279,72 @@ test "a gap between a better archive's samples is filled or refused as the model
   ]
   expect_as_modeled([Holding { has_other_scale: false, records }] + lower)
 }
+
+// ## One clock that drifts
+
+// A record follows the one before it, except that the clock slips by under a quarter of a period.
+// The third archive has every record, and the better ones have some.
+type Slip = Int where -249 <= it <= 249  // in milliseconds
+data Recorded { slip: Slip, size: Length, held: (Bool, Bool) }
+
+fn Recorded.is_in(self, rank: Int) -> Bool { [@held.0, @held.1, true][rank] }
+
+// Each value is its sample's number, so `times[value]` is when it was taken.
+fn expect_all_kept(recorded: [Recorded]) {
+  var times = List<Int>(), records = List<Record>()
+  for part in recorded {
+    (first, start) = (times.size, (times.last() else 0) + 1000 + part.slip)
+    records.push(record(start, List.filled_by(part.size, i => first + i)))
+    for i in 0..part.size { times.push(start + i * 1000) }
+  }
+
+  end = (times.last() else 0) + 1000
+  var work = empty_patchwork(0, end)
+  for rank in 0..3 {
+    var held = List<Record>()
+    for at, part in recorded {
+      if part.is_in(rank) { held.push(records[at]) }
+    }
+
+    work.patch(rank, held, epochs(span: work.span))
+  }
+
+  // A sample comes once, from the best archive that has it and wasn't refused.
+  refusals = work.channels[0].refusals
+  var expected = List<(Int, Int)>(), value = 0
+  for part in recorded {
+    for _ in 0..part.size {
+      rank = [0, 1, 2].first_where(rank => {
+        part.is_in(rank) and not refusals.any(refusal => {
+          refusal.archive == rank and refusal.span.has(times[value] * 1000)
+        })
+      })
+
+      if rank is some(best) { expected.push((value, best)) }
+      value += 1
+    }
+  }
+
+  expect refusals.all(refusal => refusal.reason is :off_grid)
+  expect work.samples().map(sample => (sample.1, sample.2)) == expected
+  expect work.samples().all(sample => (sample.0 - times[sample.1]).abs() <= 250)
+  if expected.size == times.size {
+    expect work.holes().all(hole => hole.start == 0 or hole.end == work.span.end)
+  }
+}
+
+test "a clock that wanders costs no sample and opens no hole" (recorded: List<Recorded>) {
+  expect_all_kept(recorded)
+}
+
+test "nor does one that drifts steadily, whichever two records the best archive has" {
+  for slip in -240..=240 by 10 {
+    for second in 0..12 {
+      for first in 0..=second {
+        expect_all_kept(List.filled_by(12, at => {
+          Recorded { slip: Slip(slip), size: 2, held: (at == first or at == second, false) }
+        }))
+      }
+    }
+  }
+}
