@@ -2,7 +2,7 @@
 
 ## Open questions
 - **Which of an archive's samples can save it from `off_grid`?** Any in the gap that has the sides' rate and lines up, even if that sample is itself refused for its instrument or loses to an overlapping record. A sample at another rate doesn't count, since a faster rate meets some positions whatever its clock says.
-- **Does a clock that steps back cost samples?** Where it repeats time, yes. A sample within half a period of one that's already kept counts as a second value for that time, and is left out, as it is between archives.
+- **Does a clock that steps back cost samples?** It can, where rule 7 meets the rule that each time has one value. A sample within half a period of a kept sample's written time counts as a second value for that time, and is left out, within an archive as between two. So a step back of under a quarter of a period loses nothing, and a longer one loses the samples that overlap. Nor is an archive asked for a lone sample between kept ones that are under one and a half periods apart, since that looks like a step.
 
 ## Rules that must always hold
 1. A sample position never has two values.
@@ -11,7 +11,7 @@
 4. Where archives disagree, I get the higher-ranked one's accepted samples, however slowly it answered.
 5. Every earthquake's window is asked for, overlapping windows are asked for once, and a lower archive is asked only for what's still missing.
 6. Every span that I get names the archive that it came from.
-7. A station's clock stepping or drifting never costs me samples, except by the `off_grid` refusal that README.md gives.
+7. A station's clock stepping or drifting never costs me samples, except by the `off_grid` refusal that README.md gives. The open question above has its limit.
 8. Samples that don't line up are never in one set.
 
 ## Other rules
@@ -22,6 +22,8 @@
 - The best archive that supplies samples from an instrument's epoch settles the rate and instrument for all of that epoch. An archive that has only a description settles nothing.
 - An epoch with no scale describes nothing, and neither do two epochs of one archive where they overlap and disagree.
 - A record within a quarter of a period of a set's times is given those times. Values are never resampled. If the clock steps or drifts further, within an archive or between two, a new set starts.
+- A record isn't moved to a set's times if that would drop a sample or open a hole where its first or last sample meets another set. It takes other times that it lines up with, or keeps its own.
+- A window has the samples whose written times are in it, so one that was taken within a quarter of a period of its edge may fall on either side.
 - Directions whose rates or clocks differ go in separate sets, which may overlap in time.
 - Where one archive's records overlap, the one that starts first wins.
 - A sample stands for half a period on each side of it, so holes and requests begin and end between samples.

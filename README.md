@@ -57,7 +57,8 @@ Samples line up if they're within a quarter of a period. `off_grid` is judged fo
 ## What's only tested
 
 - Working out the windows, and turning gaps into requests and listed holes.
-- Reading miniSEED and instrument descriptions, placing a record in time, and deciding whether to accept it. The last two are compared with a model on generated replies.
+- Reading miniSEED and instrument descriptions, placing a record in time, and deciding whether to accept it. The last two, with the rule for `off_grid`, are compared with a model on generated replies.
+- That a clock which slips by under a quarter of a period from record to record costs no samples and opens no hole, except by `off_grid`. It's tried on generated clocks. NOTES.md has the limit for a clock that steps back.
 - That no accepted sample is left out of the sets, and what's written in the files.
 - Slow, flaky and failing archives, crashes, and two runs at once, in simulation. test/fetch.py checks every cell of a two-hour recording that the built program fetches over HTTP.
 

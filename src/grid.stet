@@ -87,6 +87,12 @@ pub fn Grid.span_of(self, positions: Positions) -> Span {
   Span { start: @time_of(positions.first) - half, end: @time_of(positions.end) - half }
 }
 
+// Returns the positions whose samples stand for any of this span.
+pub fn Grid.nearest_to(self, span: Span) -> Positions {
+  half = @rate.half_period()
+  Positions { first: @first_from(span.start + half + 1) - 1, end: @first_from(span.end + half) }
+}
+
 // Returns the position that's within a quarter of a period of this time, if there is one. That
 // allows for a clock's jitter, and never leaves a doubt about which position is meant.
 pub fn Grid.position_near(self, time: Int) -> Int? {

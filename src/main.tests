@@ -254,7 +254,7 @@ test "a drifting clock loses no sample and leaves no hole where a new set starts
     expect fetch_window(3200, [best, Holding { ..at_20_hertz([(0, 3300)]), drift }])[0] == "exit 0"
 
     found = manifest("main/XX.ONE.00.BH")
-    expect found.sets.sum(set => set.rows) == if drift < 0 { 64_001 } else { 63_999 }
+    expect found.sets.sum(set => set.rows) == if drift < 0 { 64_001 } else { 64_000 }
   })
 }
 

@@ -84,10 +84,36 @@ fn Offer.moved_to(self, grid: Grid) -> Offer? {
   Offer { ..self, grid, first: try grid.position_near(@grid.time_of(@first)) }
 }
 
+type Edge = first | last
+
+// The time of the sample at this edge, and the period from there outward.
+fn Offer.edge(self, edge: Edge) -> (Int, Span) {
+  end = @first + @values.size
+  (first, last) = (@grid.time_of(@first), @grid.time_of(end - 1))
+  match edge {
+    :first => (first, Span { start: @grid.time_of(@first - 1), end: first + 1 })
+    :last => (last, Span { start: last, end: @grid.time_of(end) })
+  }
+}
+
+// Where one set ends and the next starts, the samples on each side may have been moved in opposite
+// directions. That can add up to over half a period, which would drop a sample or open a hole. So
+// an edge that meets kept samples has to stay nearest to the same positions of theirs.
+fn Channel.breaks_seam(self, sent: Offer, moved: Offer, gap: Span) -> Bool {
+  Edge.all.any(edge => {
+    (time, reach) = sent.edge(edge)
+    if not gap.has(time) or @track.setup_at(time) is not none { return false }
+    met = @track.setup_near(time, reach)?.grid else return false
+    met.rate == sent.grid.rate and met.nearest_to(moved.edge(edge).1) != met.nearest_to(reach)
+  })
+}
+
 // Puts the samples on the first of these grids that they fit, or else leaves them where they are.
-fn place(sent: Offer, grids: [Grid]) -> Offer {
+fn Channel.place(self, sent: Offer, grids: [Grid], gap: Span) -> Offer {
+  from sent
+
   for grid in grids {
-    if sent.moved_to(grid) is some(moved) { return moved }
+    if sent.moved_to(grid) is some(moved) and not @breaks_seam(sent, moved, gap) { return moved }
   }
 
   sent
@@ -194,7 +220,7 @@ fn Channel.patch(
     off_grid = gap.off_grid_setting(offers)
     var previous: Grid? = none  // of the last record that was kept or refused in this gap
     for sent in offers {
-      offer = place(sent, likely_grids(gap, previous, grids))
+      offer = @place(sent, likely_grids(gap, previous, grids), gap.span)
       span = offer.span().overlap(gap.span) else continue
 
       (piece_count, refusal_count) = (@track.pieces.size, @refusals.size)

@@ -146,6 +146,13 @@ test "a record that lost all its samples to another isn't a side of a gap" {
   expect work.values() == [10, 21, 22, 13] and work.reasons() == []
 }
 
+test "a record that lines up is spliced, though it ends a period from the span's end" {
+  var work = empty_patchwork(0, 3000)
+  work.patch(0, [record(100, [10]), record(2700, [12])], epochs())
+  work.patch(1, [record(1000, [21, 22])], epochs())
+  expect work.samples() == [(100, 10, 0), (1100, 21, 1), (2100, 22, 1), (2700, 12, 0)]
+}
+
 // ## A model
 
 // In this world an archive has one instrument and samples once a second, but each record may be on
@@ -289,6 +296,13 @@ data Recorded { slip: Slip, size: Length, held: (Bool, Bool) }
 
 fn Recorded.is_in(self, rank: Int) -> Bool { [@held.0, @held.1, true][rank] }
 
+// Better archives' samples that are under one and a half periods apart look like a step of the
+// clock, so nobody is asked for a lone sample between them.
+fn Patchwork.has_no_room_for(self, value: Int, rank: Int) -> Bool {
+  sides = @samples().filter(sample => (sample.1 - value).abs() == 1 and sample.2 < rank)
+  sides is [before, after] and after.0 - before.0 < 1500
+}
+
 // Each value is its sample's number, so `times[value]` is when it was taken.
 fn expect_all_kept(recorded: [Recorded]) {
   var times = List<Int>(), records = List<Record>()
@@ -320,7 +334,10 @@ fn expect_all_kept(recorded: [Recorded]) {
         })
       })
 
-      if rank is some(best) { expected.push((value, best)) }
+      if rank is some(best) and not work.has_no_room_for(value, best) {
+        expected.push((value, best))
+      }
+
       value += 1
     }
   }
@@ -335,6 +352,13 @@ fn expect_all_kept(recorded: [Recorded]) {
 
 test "a clock that wanders costs no sample and opens no hole" (recorded: List<Recorded>) {
   expect_all_kept(recorded)
+}
+
+test "nor does one that wanders between records of one sample" {
+  slips: List<Slip> = [0, -37, -232, -232, -37, -232, -232, -89, -232, -232, -232, -232, -232]
+  expect_all_kept(List.filled_by(slips.size, at => {
+    Recorded { slip: slips[at], size: 1, held: (false, at == 3) }
+  }))
 }
 
 test "nor does one that drifts steadily, whichever two records the best archive has" {

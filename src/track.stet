@@ -169,6 +169,11 @@ pub fn Track.runs(self, span: Span) -> List<Run> {
 
 // Returns the setup of the piece that has this time.
 pub fn Track.setup_at(self, time: Int) -> Setup? {
-  entry = try @owners.cut(Span { start: time, end: time + 1 }).first()
+  @setup_near(time, Span { start: time, end: time + 1 })
+}
+
+// Returns the setup of the piece in the span that's closest to this time, which is one of its ends.
+pub fn Track.setup_near(self, time: Int, span: Span) -> Setup? {
+  entry = try @owners.cut(span).min_by(entry => (entry.span.start - time).abs())
   @pieces[entry.label].setup
 }
