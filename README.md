@@ -34,7 +34,7 @@ Then run:
 | `off_grid` | The gap has samples on both sides, which have its rate and instrument and share the same positions, and none of its archive's samples in that gap lines up with those positions. |
 | `undescribed` | Its own archive doesn't say which instrument took samples at that time and rate. |
 
-Samples line up if they're within a quarter of a period. `off_grid` is judged for each channel, on the whole combined span. Any other samples that have the right rate and instrument, but don't line up with those beside their gap, are kept in a set of their own, at their own times and with their source, since a station's clock may step or drift.
+Samples line up if they're within a quarter of a period. `off_grid` is judged for each channel, on the whole combined span. Any other samples that have the right rate and instrument, but don't line up with those beside their gap, are kept in a set of their own, at their own times and with their source, since a station's clock may step or drift. As in any set, a written time may be up to a quarter of a period from the one that the archive sent.
 
 **The program can't know whose clock was right.** Once samples are kept, lower archives aren't asked for that time, even if theirs would have lined up. So a set of its own may mean that an archive's times are wrong, and `off_grid` may refuse a clock that really stepped and came back.
 

@@ -78,6 +78,23 @@ test "the plan combines the windows that overlap" {
   })
 }
 
+test "the plan has the whole of a long window, and joins windows that only touch" {
+  (minutes, after, expected) = each(
+    (["00:00"], 599, ["00:00:00 00:10:00 q"]),
+    (["00:00"], 3599, ["00:00:00 01:00:00 q"]),
+    (["00:00", "10:00", "20:01"], 599, ["00:00:00 00:20:00 q r", "00:20:01 00:30:01 s"]),
+  )
+  with_tool(() => {
+    quakes =
+      List.filled_by(minutes.size, at => "{["q", "r", "s"][at]},2020-01-01T00:{minutes[at]}Z,0,0,0")
+    write_file("quakes.csv", "{quakes_csv.lines()[0]}\n{quakes.join("\n")}")
+    write_file("stations.csv", "{stations_csv.lines()[0]}\nXX,ONE,,BH,0,0")
+    run = run_command("plan {inputs.replace("--after 9s", "--after {after}s")}")
+    shown = run.stdout.replace("2020-01-01T", "").replace(".000000Z", "")
+    expect run.exit_code == 0 and shown == expected.map(line => "XX.ONE..BH {line}\n").join("")
+  })
+}
+
 test "a mistake in a list is reported with its place" {
   with_tool(() => {
     write_file("quakes.csv", quakes_csv.replace("10,20", "100,20"))
@@ -232,7 +249,7 @@ test "a better archive's first record costs none of a drifting hour" {
   })
 }
 
-test "nor do its first and last records, though they share their positions" {
+test "a drifting hour is kept between a first and a last record that share their positions" {
   with_tool(() => {
     expect fetch_window(3600, [drifting([(0, 20), (3580, 3600)]), drifting([(0, 3600)])]) == [
       "exit 0",

@@ -354,14 +354,14 @@ test "a clock that wanders costs no sample and opens no hole" (recorded: List<Re
   expect_all_kept(recorded)
 }
 
-test "nor does one that wanders between records of one sample" {
+test "a clock that wanders between records of one sample costs none" {
   slips: List<Slip> = [0, -37, -232, -232, -37, -232, -232, -89, -232, -232, -232, -232, -232]
   expect_all_kept(List.filled_by(slips.size, at => {
     Recorded { slip: slips[at], size: 1, held: (false, at == 3) }
   }))
 }
 
-test "nor does one that drifts steadily, whichever two records the best archive has" {
+test "a steady drift costs no sample, whichever two records the best archive has" {
   for slip in -240..=240 by 10 {
     for second in 0..12 {
       for first in 0..=second {
