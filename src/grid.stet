@@ -93,12 +93,15 @@ pub fn Grid.nearest_to(self, span: Span) -> Positions {
   Positions { first: @first_from(span.start + half + 1) - 1, end: @first_from(span.end + half) }
 }
 
+// Whether the time is within a quarter of a period of this position.
+pub spec fn Grid.lines_up(self, position: Int, time: Int) -> Bool {
+  (@exact_time(position) - time).abs() * 4 * @rate.samples <= @rate.seconds * 1_000_000
+}
+
 // Returns the position that's within a quarter of a period of this time, if there is one. That
 // allows for a clock's jitter, and never leaves a doubt about which position is meant.
 pub fn Grid.position_near(self, time: Int) -> Int? {
-  claim if result is some(position) {
-    (@exact_time(position) - time).abs() * 4 * @rate.samples <= @rate.seconds * 1_000_000
-  }
+  claim every position: Int { (result == position) == @lines_up(position, time) }
 
   tolerance = @rate.half_period() / 2
   position = @first_from(time - tolerance)

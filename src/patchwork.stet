@@ -80,6 +80,15 @@ fn at_own_times(archive: Rank, record: Record) -> Offer {
 
 // Returns none unless the samples line up with the grid.
 fn Offer.moved_to(self, grid: Grid) -> Offer? {
+  claim (result is not none)
+    == (grid.rate == @grid.rate and any at: Int { grid.lines_up(at, @grid.exact_time(@first)) })
+
+  // Only the times change, and the first by no more than a quarter of a period.
+  claim if result is some(moved) {
+    identical(moved, Offer { ..self, grid, first: moved.first })
+      and grid.lines_up(moved.first, @grid.exact_time(@first))
+  }
+
   if grid.rate != @grid.rate { return none }
   Offer { ..self, grid, first: try grid.position_near(@grid.time_of(@first)) }
 }
