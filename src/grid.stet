@@ -42,6 +42,10 @@ pub spec fn Grid.exact_time(self, position: Int) -> Int {
   @origin + (position * @rate.seconds * 1_000_000).floor_div(@rate.samples)
 }
 
+pub spec fn Grid.is_in(self, position: Int, span: Span) -> Bool {
+  span.start <= @exact_time(position) < span.end
+}
+
 pub fn Grid.time_of(self, position: Int) -> Int {
   claim result == @exact_time(position)
 

@@ -23,10 +23,23 @@ pub type Piece {
       == (@first <= position < @first + @values.size)
   }
 
+// Whether the piece has a value at this position.
+pub spec fn Piece.has(self, position: Int) -> Bool { @first <= position < @first + @values.size }
+
 // Makes a piece of those values that are in the span, where `values[0]` is at position `first`.
 // Returns none if there aren't any.
 pub fn Piece.cut(archive: Rank, setup: Setup, first: Int, values: [F64], span: Span) -> Piece? {
   require not values.is_empty()
+
+  // It has every position whose time is in the span, and takes no time outside it.
+  claim every position: Int {
+    (result is some(piece) and piece.has(position))
+      == (first <= position < first + values.size and setup.grid.is_in(position, span))
+  }
+
+  claim if result is some(piece) {
+    not piece.values.is_empty() and span.start <= piece.span.start and piece.span.end <= span.end
+  }
 
   // Each value stays at its position.
   claim if result is some(piece) {
@@ -117,10 +130,15 @@ pub type Run {
   }
   claim @piece.first <= @positions.first < @positions.end <= @piece.first + @piece.values.size
 
+pub spec fn Run.has(self, position: Int) -> Bool { @positions.first <= position < @positions.end }
+
 // Returns none if the piece has no sample in the span.
 fn Piece.run(self, span: Span) -> Run? {
   proved require @span.has(span.start) and @span.has(span.end - 1)
   claim if result is some(run) { identical(run.piece, self) and run.span == span }
+  claim every position: Int {
+    if @setup.grid.is_in(position, span) { result is not none }
+  }
 
   positions = @setup.grid.positions_in(span)
   if positions.size() <= 0 { return none }
@@ -131,8 +149,26 @@ pub fn Run.values(self) -> [F64] {
   @piece.values[@positions.first - @piece.first..@positions.end - @piece.first]
 }
 
+// Whether the time of this piece's sample is in the span, and belongs to that piece.
+pub spec fn Track.owns(self, label: Label, position: Int, span: Span) -> Bool {
+  label < @pieces.size
+    and @pieces[label].setup.grid.is_in(position, span)
+    and has_label(@owners.entries, @pieces[label].setup.grid.exact_time(position), label)
+}
+
+pub spec fn has_sample(runs: [Run], piece: Piece, position: Int) -> Bool {
+  any run in runs { identical(run.piece, piece) and run.has(position) }
+}
+
 // Returns the samples in the span, in order of time.
 pub fn Track.runs(self, span: Span) -> List<Run> {
+  // No sample in the span is left out, and no run reaches outside it.
+  claim every label: Label, position: Int {
+    if @owns(label, position, span) { has_sample(result, @pieces[label], position) }
+  }
+
+  claim every run in result { span.start <= run.span.start and run.span.end <= span.end }
+
   // No time is in two runs.
   claim every j in 0..result.size {
     every i in 0..j { result[i].span.end <= result[j].span.start }
@@ -157,6 +193,13 @@ pub fn Track.runs(self, span: Span) -> List<Run> {
   for at, entry in entries {
     invariant every run in runs {
       every i in at..entries.size { run.span.end <= entries[i].span.start }
+    }
+
+    invariant every label: Label, position: Int {
+      if @owns(label, position, span)
+          and has_label(entries[..at], @pieces[label].setup.grid.exact_time(position), label) {
+        has_sample(runs, @pieces[label], position)
+      }
     }
 
     prove has_label(entries, entry.span.start, entry.label)
