@@ -2,8 +2,8 @@
 // direction. A change of setup in any direction starts a new table.
 import ./grid { Grid, Positions }
 import ./patchwork { Patchwork }
-import ./spans { Span }
-import ./track { Run, Setup }
+import ./spans { Span, covers }
+import ./track { Piece, Run, Setup, has_sample }
 
 // Runs of one channel that are spliced together.
 pub type Column { pub readonly runs: List<Run> }
@@ -20,6 +20,8 @@ fn Column.last(self) -> read Run { @runs[@runs.size - 1] }
 
 // Adds the run and returns true if it belongs at the end of this column.
 fn Column.splice(edit self, take run: Run) -> Bool {
+  claim identical(@runs, if result { old @runs + [old run] } else { old @runs })
+
   if run.piece.setup != @setup() or run.positions.first < @last().positions.end { return false }
   @runs.push(run)
   true
@@ -43,8 +45,24 @@ pub fn Column.value_at(self, position: Int) -> F64? {
 }
 
 fn columns_of(take runs: List<Run>) -> List<Column> {
+  claim every piece: Piece, position: Int {
+    has_sample(old runs, piece, position)
+      == any column in result { has_sample(column.runs, piece, position) }
+  }
+
+  claim every column in result {
+    every run in column.runs {
+      any given in old runs { identical(given, run) }
+    }
+  }
+
   var columns = List<Column>()
-  for run in take runs {
+  for at, run in take runs {
+    invariant every piece: Piece, position: Int {
+      has_sample((old runs)[..at], piece, position)
+        == any column in columns { has_sample(column.runs, piece, position) }
+    }
+
     if edit columns.last() is some(column) and column.splice(run) { continue }
     columns.push(Column { runs: [run] })
   }
@@ -59,8 +77,25 @@ pub type SampleSet { pub readonly grid: Grid, pub readonly columns: List<Column?
     if slot is some(column) { column.setup().grid == @grid }
   }
 
+// Whether the set has this sample of the piece, in the column for this direction.
+pub spec fn SampleSet.has(self, direction: Size, piece: Piece, position: Int) -> Bool {
+  @columns.get(direction) is some(some(column)) and has_sample(column.runs, piece, position)
+}
+
+pub spec fn any_has(sets: [SampleSet], direction: Size, piece: Piece, position: Int) -> Bool {
+  any set in sets { set.has(direction, piece, position) }
+}
+
 // The rows, which run from the first sample of any column to the last.
 pub fn SampleSet.positions(self) -> Positions {
+  claim every slot in @columns {
+    if slot is some(column) {
+      every run in column.runs {
+        result.first <= run.positions.first and run.positions.end <= result.end
+      }
+    }
+  }
+
   first = @columns.filter_map(slot => slot?.runs[0].positions.first).min()
   end = @columns.filter_map(slot => slot?.last().positions.end).max()
   Positions {
@@ -71,6 +106,12 @@ pub fn SampleSet.positions(self) -> Positions {
 
 // Adds the column to the set that has its grid and has room for it, or else to a new one.
 fn add_column(edit sets: List<SampleSet>, direction: Size, take column: Column) {
+  claim every other: Size, piece: Piece, position: Int {
+    any_has(sets, other, piece, position)
+      == (any_has(old sets, other, piece, position)
+        or (other == direction and has_sample((old column).runs, piece, position)))
+  }
+
   grid = column.setup().grid
   if sets.find_where(set => set.grid == grid and set.columns[direction] is none) is some(at) {
     sets[at].columns[direction] = column
@@ -83,17 +124,26 @@ fn add_column(edit sets: List<SampleSet>, direction: Size, take column: Column) 
 
 // Cuts the window into as few parts as leave no channel with a change of setup inside a part.
 fn split_at_changes(work: Patchwork, window: Span) -> List<Span> {
+  claim every time: Int { covers(result, time) == window.has(time) }
+
   // A change may be cut anywhere from the end of one column to the start of the next.
   var changes = List<(Int, Int)>()
   for channel in work.channels {
+    invariant every change in changes { change.1 < window.end }
+
     columns = columns_of(channel.track.runs(window))
     for i in 1..columns.size {
+      invariant every change in changes { change.1 < window.end }
+
       changes.push((columns[i - 1].last().span.end, columns[i].runs[0].span.start))
     }
   }
 
   var parts = List<Span>(), start = window.start
   for (earliest, latest) in changes.sorted_by(change => change.1) {
+    invariant window.start <= start < window.end
+    invariant every time: Int { covers(parts, time) == (window.start <= time < start) }
+
     if start >= earliest { continue }
     parts.push(Span { start, end: latest })
     start = latest
@@ -103,12 +153,47 @@ fn split_at_changes(work: Patchwork, window: Span) -> List<Span> {
   parts
 }
 
+pub spec fn is_accepted(work: Patchwork, direction: Size, piece: Piece, position: Int) -> Bool {
+  direction < work.channels.size and work.channels[direction].track.supplies(piece, position)
+}
+
+fn add_runs(edit sets: List<SampleSet>, direction: Size, take runs: List<Run>) {
+  claim every other: Size, piece: Piece, position: Int {
+    any_has(sets, other, piece, position)
+      == (any_has(old sets, other, piece, position)
+        or (other == direction and has_sample(old runs, piece, position)))
+  }
+
+  columns = columns_of(runs)
+  spec all = columns
+  for at, column in take columns {
+    invariant every other: Size, piece: Piece, position: Int {
+      any_has(sets, other, piece, position)
+        == (any_has(old sets, other, piece, position)
+          or (other == direction
+            and any done in all[..at] { has_sample(done.runs, piece, position) }))
+    }
+
+    add_column(edit sets, direction, column)
+  }
+}
+
 fn sets_in_part(work: Patchwork, part: Span) -> List<SampleSet> {
+  claim every direction: Size, piece: Piece, position: Int {
+    any_has(result, direction, piece, position)
+      == (is_accepted(work, direction, piece, position) and piece.setup.grid.is_in(position, part))
+  }
+
   var sets = List<SampleSet>()
   for direction, channel in work.channels {
-    for column in take columns_of(channel.track.runs(part)) {
-      add_column(edit sets, direction, column)
+    invariant every other: Size, piece: Piece, position: Int {
+      any_has(sets, other, piece, position)
+        == (other < direction
+          and is_accepted(work, other, piece, position)
+          and piece.setup.grid.is_in(position, part))
     }
+
+    add_runs(edit sets, direction, channel.track.runs(part))
   }
 
   sets.sort_by(set => set.grid.time_of(set.positions().first))
@@ -117,5 +202,32 @@ fn sets_in_part(work: Patchwork, part: Span) -> List<SampleSet> {
 
 // Returns the samples in the window, in order of time.
 pub fn sets_in(work: Patchwork, window: Span) -> List<SampleSet> {
-  split_at_changes(work, window).flat_map(part => sets_in_part(work, part))
+  // They have every accepted sample in the window, under its own direction, and no other.
+  claim every direction: Size, piece: Piece, position: Int {
+    any_has(result, direction, piece, position)
+      == (is_accepted(work, direction, piece, position)
+        and piece.setup.grid.is_in(position, window))
+  }
+
+  var sets = List<SampleSet>()
+  parts = split_at_changes(work, window)
+  prove every grid: Grid, position: Int {
+    grid.is_in(position, window) == any part in parts { grid.is_in(position, part) }
+  } by {
+    prove if Int.min_value() <= grid.exact_time(position) <= Int.max_value() {
+      covers(parts, grid.exact_time(position)) == grid.is_in(position, window)
+    }
+  }
+
+  for at, part in parts {
+    invariant every direction: Size, piece: Piece, position: Int {
+      any_has(sets, direction, piece, position)
+        == (is_accepted(work, direction, piece, position)
+          and any done in parts[..at] { piece.setup.grid.is_in(position, done) })
+    }
+
+    sets.append(sets_in_part(work, part))
+  }
+
+  sets
 }

@@ -149,11 +149,14 @@ pub fn Run.values(self) -> [F64] {
   @piece.values[@positions.first - @piece.first..@positions.end - @piece.first]
 }
 
-// Whether the time of this piece's sample is in the span, and belongs to that piece.
-pub spec fn Track.owns(self, label: Label, position: Int, span: Span) -> Bool {
-  label < @pieces.size
-    and @pieces[label].setup.grid.is_in(position, span)
-    and has_label(@owners.entries, @pieces[label].setup.grid.exact_time(position), label)
+// Whether the piece has a sample at this position, and that sample's time belongs to it.
+pub spec fn Track.supplies(self, piece: Piece, position: Int) -> Bool {
+  opaque
+
+  piece.has(position) and any label in 0..@pieces.size {
+    identical(@pieces[label], piece)
+      and has_label(@owners.entries, piece.setup.grid.exact_time(position), label)
+  }
 }
 
 pub spec fn has_sample(runs: [Run], piece: Piece, position: Int) -> Bool {
@@ -163,8 +166,9 @@ pub spec fn has_sample(runs: [Run], piece: Piece, position: Int) -> Bool {
 // Returns the samples in the span, in order of time.
 pub fn Track.runs(self, span: Span) -> List<Run> {
   // No sample in the span is left out, and no run reaches outside it.
-  claim every label: Label, position: Int {
-    if @owns(label, position, span) { has_sample(result, @pieces[label], position) }
+  claim every piece: Piece, position: Int {
+    has_sample(result, piece, position)
+      == (@supplies(piece, position) and piece.setup.grid.is_in(position, span))
   }
 
   claim every run in result { span.start <= run.span.start and run.span.end <= span.end }
@@ -195,16 +199,32 @@ pub fn Track.runs(self, span: Span) -> List<Run> {
       every i in at..entries.size { run.span.end <= entries[i].span.start }
     }
 
-    invariant every label: Label, position: Int {
-      if @owns(label, position, span)
-          and has_label(entries[..at], @pieces[label].setup.grid.exact_time(position), label) {
-        has_sample(runs, @pieces[label], position)
+    invariant every label in 0..@pieces.size {
+      every position: Int {
+        if @pieces[label].has(position)
+            and has_label(entries[..at], @pieces[label].setup.grid.exact_time(position), label) {
+          has_sample(runs, @pieces[label], position)
+        }
+      }
+    }
+
+    invariant every run in runs {
+      every position: Int {
+        if run.has(position) { @supplies(run.piece, position) }
       }
     }
 
     prove has_label(entries, entry.span.start, entry.label)
     prove has_label(entries, entry.span.end - 1, entry.label)
-    if @pieces[entry.label].run(entry.span) is some(run) { runs.push(run) }
+    if @pieces[entry.label].run(entry.span) is some(run) {
+      prove every position: Int {
+        if run.has(position) {
+          has_label(entries, run.piece.setup.grid.exact_time(position), entry.label)
+        }
+      }
+
+      runs.push(run)
+    }
   }
 
   runs
