@@ -3,7 +3,7 @@
 import ./grid { Grid, Positions }
 import ./patchwork { Patchwork }
 import ./spans { Span, covers }
-import ./track { Piece, Run, Setup, has_sample }
+import ./track { Piece, Run, Setup, has_sample, runs_at }
 
 // Runs of one channel that are spliced together.
 pub type Column { pub readonly runs: List<Run> }
@@ -56,8 +56,16 @@ fn columns_of(take runs: List<Run>) -> List<Column> {
     }
   }
 
+  claim every time: Int {
+    result.sum(column => runs_at(column.runs, time)) == runs_at(old runs, time)
+  }
+
   var columns = List<Column>()
   for at, run in take runs {
+    invariant every time: Int {
+      columns.sum(column => runs_at(column.runs, time)) == runs_at((old runs)[..at], time)
+    }
+
     invariant every piece: Piece, position: Int {
       has_sample((old runs)[..at], piece, position)
         == any column in columns { has_sample(column.runs, piece, position) }
@@ -86,6 +94,15 @@ pub spec fn any_has(sets: [SampleSet], direction: Size, piece: Piece, position: 
   any set in sets { set.has(direction, piece, position) }
 }
 
+spec fn SampleSet.runs_at(self, direction: Size, time: Int) -> Int {
+  if @columns.get(direction) is some(some(column)) { runs_at(column.runs, time) } else { 0 }
+}
+
+// How many times the sets give this direction a value for this time.
+pub spec fn values_at(sets: [SampleSet], direction: Size, time: Int) -> Int {
+  sets.sum(set => set.runs_at(direction, time))
+}
+
 // The rows, which run from the first sample of any column to the last.
 pub fn SampleSet.positions(self) -> Positions {
   claim every slot in @columns {
@@ -112,6 +129,12 @@ fn add_column(edit sets: List<SampleSet>, direction: Size, take column: Column) 
         or (other == direction and has_sample((old column).runs, piece, position)))
   }
 
+  claim every other: Size, time: Int {
+    values_at(sets, other, time)
+      == values_at(old sets, other, time)
+        + if other == direction { runs_at((old column).runs, time) } else { 0 }
+  }
+
   grid = column.setup().grid
   if sets.find_where(set => set.grid == grid and set.columns[direction] is none) is some(at) {
     sets[at].columns[direction] = column
@@ -125,6 +148,9 @@ fn add_column(edit sets: List<SampleSet>, direction: Size, take column: Column) 
 // Cuts the window into as few parts as leave no channel with a change of setup inside a part.
 fn split_at_changes(work: Patchwork, window: Span) -> List<Span> {
   claim every time: Int { covers(result, time) == window.has(time) }
+  claim every j in 0..result.size {
+    every i in 0..j { result[i].end <= result[j].start }
+  }
 
   // A change may be cut anywhere from the end of one column to the start of the next.
   var changes = List<(Int, Int)>()
@@ -164,9 +190,21 @@ fn add_runs(edit sets: List<SampleSet>, direction: Size, take runs: List<Run>) {
         or (other == direction and has_sample(old runs, piece, position)))
   }
 
+  claim every other: Size, time: Int {
+    values_at(sets, other, time)
+      == values_at(old sets, other, time)
+        + if other == direction { runs_at(old runs, time) } else { 0 }
+  }
+
   columns = columns_of(runs)
   spec all = columns
   for at, column in take columns {
+    invariant every other: Size, time: Int {
+      values_at(sets, other, time)
+        == values_at(old sets, other, time)
+          + if other == direction { all[..at].sum(done => runs_at(done.runs, time)) } else { 0 }
+    }
+
     invariant every other: Size, piece: Piece, position: Int {
       any_has(sets, other, piece, position)
         == (any_has(old sets, other, piece, position)
@@ -184,8 +222,16 @@ fn sets_in_part(work: Patchwork, part: Span) -> List<SampleSet> {
       == (is_accepted(work, direction, piece, position) and piece.setup.grid.is_in(position, part))
   }
 
+  claim every direction: Size, time: Int {
+    values_at(result, direction, time) <= if part.has(time) { 1 } else { 0 }
+  }
+
   var sets = List<SampleSet>()
   for direction, channel in work.channels {
+    invariant every other: Size, time: Int {
+      values_at(sets, other, time) <= if other < direction and part.has(time) { 1 } else { 0 }
+    }
+
     invariant every other: Size, piece: Piece, position: Int {
       any_has(sets, other, piece, position)
         == (other < direction
@@ -209,6 +255,9 @@ pub fn sets_in(work: Patchwork, window: Span) -> List<SampleSet> {
         and piece.setup.grid.is_in(position, window))
   }
 
+  // No direction has two values for one time, even in different sets.
+  claim every direction: Size, time: Int { values_at(result, direction, time) <= 1 }
+
   var sets = List<SampleSet>()
   parts = split_at_changes(work, window)
   prove every grid: Grid, position: Int {
@@ -224,6 +273,10 @@ pub fn sets_in(work: Patchwork, window: Span) -> List<SampleSet> {
       any_has(sets, direction, piece, position)
         == (is_accepted(work, direction, piece, position)
           and any done in parts[..at] { piece.setup.grid.is_in(position, done) })
+    }
+
+    invariant every direction: Size, time: Int {
+      values_at(sets, direction, time) <= if covers(parts[..at], time) { 1 } else { 0 }
     }
 
     sets.append(sets_in_part(work, part))

@@ -163,6 +163,11 @@ pub spec fn has_sample(runs: [Run], piece: Piece, position: Int) -> Bool {
   any run in runs { identical(run.piece, piece) and run.has(position) }
 }
 
+// How many of the runs stand for this time.
+pub spec fn runs_at(runs: [Run], time: Int) -> Int {
+  runs.count(run => run.span.start <= time < run.span.end)
+}
+
 // Returns the samples in the span, in order of time.
 pub fn Track.runs(self, span: Span) -> List<Run> {
   // No sample in the span is left out, and no run reaches outside it.
@@ -174,6 +179,10 @@ pub fn Track.runs(self, span: Span) -> List<Run> {
   claim every run in result { span.start <= run.span.start and run.span.end <= span.end }
 
   // No time is in two runs.
+  claim every time: Int {
+    runs_at(result, time) <= if span.has(time) { 1 } else { 0 }
+  }
+
   claim every j in 0..result.size {
     every i in 0..j { result[i].span.end <= result[j].span.start }
   }
