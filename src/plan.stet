@@ -59,10 +59,59 @@ pub fn window(quake: Quake, station: Station, margins: Margins) -> Span {
   Span { start, end }
 }
 
+// Whether the job's span is all of its windows' time, and no more.
+pub spec fn Job.fits_windows(self) -> Bool {
+  (every wanted in @windows {
+    @span.start <= wanted.span.start and wanted.span.end <= @span.end
+  })
+    and every time: Int {
+      if @span.has(time) {
+        any wanted in @windows { wanted.span.has(time) }
+      }
+    }
+}
+
+// How many windows the jobs have for this earthquake at this station.
+pub spec fn times_planned(jobs: [Job], station: Int, quake: Int) -> Int {
+  jobs.sum(job => if job.station == station { job.windows.count(w => w.quake == quake) } else { 0 })
+}
+
 // Returns one job for each run of windows that overlap or touch.
 fn combine(station: Size, windows: [Window]) -> List<Job> {
-  var jobs = spans.merge(windows.map(w => w.span)).map(span => Job { station, span, windows: [] })
-  for wanted in windows {
+  claim every quake: Size {
+    times_planned(result, station, quake) == windows.count(w => w.quake == quake)
+  }
+
+  claim every job in result {
+    job.station == station and job.fits_windows() and every w in job.windows { windows.has(w) }
+  }
+
+  claim every j in 0..result.size {
+    every i in 0..j { result[i].span.end < result[j].span.start }
+  }
+
+  merged = spans.merge(windows.map(w => w.span))
+  var jobs = merged.map(span => Job { station, span, windows: [] })
+  for done, wanted in windows {
+    invariant jobs.size == merged.size
+      and every i, job in jobs { job.station == station and job.span == merged[i] }
+    invariant every quake: Size {
+      times_planned(jobs, station, quake) == windows[..done].count(w => w.quake == quake)
+    }
+
+    invariant every job in jobs {
+      every w in job.windows {
+        windows.has(w) and job.span.start <= w.span.start and w.span.end <= job.span.end
+      }
+    }
+
+    invariant every job in jobs {
+      every w in windows[..done] {
+        if job.span.start < w.span.end and w.span.start < job.span.end { job.windows.has(w) }
+      }
+    }
+
+    prove spans.encloses(merged, wanted.span)
     at = jobs.partition_point(job => job.span.end < wanted.span.end)
     jobs[at].windows.push(wanted)
   }
@@ -70,14 +119,72 @@ fn combine(station: Size, windows: [Window]) -> List<Job> {
   jobs
 }
 
+// Whether this is its earthquake's window at the station.
+pub spec fn Window.is_for(self, quakes: [Quake], station: Station, margins: Margins) -> Bool {
+  opaque
+
+  @quake < quakes.size and window(quakes[@quake], station, margins) returns span and span == @span
+}
+
+fn windows_at(station: Station, quakes: [Quake], margins: Margins) -> List<Window> {
+  claim if succeeds {
+    (every quake in 0..quakes.size { result.count(w => w.quake == quake) == 1 })
+      and every w in result { w.is_for(quakes, station, margins) }
+  }
+
+  var windows = List<Window>()
+  for at, quake in quakes {
+    invariant every other in 0..quakes.size {
+      windows.count(w => w.quake == other) == if other < at { 1 } else { 0 }
+    }
+
+    invariant every w in windows { w.is_for(quakes, station, margins) }
+
+    windows.push(Window { quake: at, span: window(quake, station, margins) })
+  }
+
+  windows
+}
+
 pub fn jobs_for(quakes: [Quake], stations: [Station], margins: Margins) -> List<Job> {
+  // Each earthquake is in exactly one job at each station.
+  claim if succeeds {
+    every station in 0..stations.size {
+      every quake in 0..quakes.size { times_planned(result, station, quake) == 1 }
+    }
+  }
+
+  // It has its own window there, and the job asks for just its windows' time.
+  claim if succeeds {
+    every job in result {
+      job.station < stations.size
+        and job.fits_windows()
+        and every w in job.windows { w.is_for(quakes, stations[job.station], margins) }
+    }
+  }
+
+  // No time is in two of a station's jobs.
+  claim if succeeds {
+    every j in 0..result.size {
+      every i in 0..j {
+        if result[i].station == result[j].station { result[i].span.end < result[j].span.start }
+      }
+    }
+  }
+
   var jobs = List<Job>()
   for at, station in stations {
-    windows = List.filled_by(quakes.size, quake => {
-      Window { quake, span: window(quakes[quake], station, margins) }
-    })
+    invariant every job in jobs {
+      job.station < at
+        and job.fits_windows()
+        and every w in job.windows { w.is_for(quakes, stations[job.station], margins) }
+    }
 
-    jobs.append(combine(at, windows))
+    invariant every done in 0..at {
+      every quake in 0..quakes.size { times_planned(jobs, done, quake) == 1 }
+    }
+
+    jobs.append(combine(at, windows_at(station, quakes, margins)))
   }
 
   jobs
