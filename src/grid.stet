@@ -46,6 +46,10 @@ pub spec fn Grid.is_in(self, position: Int, span: Span) -> Bool {
   span.start <= @exact_time(position) < span.end
 }
 
+pub spec fn Grid.has_position_at(self, time: Int) -> Bool {
+  any position: Int { @exact_time(position) == time }
+}
+
 pub fn Grid.time_of(self, position: Int) -> Int {
   claim result == @exact_time(position)
 

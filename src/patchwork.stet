@@ -3,8 +3,8 @@
 import ./grid { Grid, Positions, Rate }
 import ./instruments { Epoch, Instrument }
 import ./miniseed { Record }
-import ./spans { Span }
-import ./timeline { Timeline }
+import ./spans { Span, covers }
+import ./timeline { Timeline, has_label }
 import ./track { Piece, Rank, Setup, Track }
 
 pub type Reason =
@@ -35,27 +35,148 @@ pub type Channel {
   settings: List<Setting> = [],
 }
 
-fn has_samples(grid: Grid, span: Span) -> Bool { grid.positions_in(span).size() > 0 }
+fn has_samples(grid: Grid, span: Span) -> Bool {
+  claim result == any position: Int { grid.is_in(position, span) }
+
+  grid.positions_in(span).size() > 0
+}
+
+// Whether the gap's sides show that no sample with this setting was taken at this time. That takes
+// a side with the setting, and no such side may have a position there.
+spec fn Gap.rules_out(self, setting: Setting, time: Int) -> Bool {
+  (any side in @neighbors { setting_of(side) == setting }) and every side in @neighbors {
+    if setting_of(side) == setting { not side.grid.has_position_at(time) }
+  }
+}
+
+fn Gap.rules_out_all(self, setting: Setting, part: Span) -> Bool {
+  claim result == every time: Int {
+    if part.has(time) { @rules_out(setting, time) }
+  }
+
+  prove part.has(part.start)
+  prove if @rules_out(setting, part.start) {
+    any side in @neighbors { setting_of(side) == setting }
+  }
+
+  prove every side in @neighbors {
+    every position: Int {
+      if side.grid.is_in(position, part) {
+        part.has(side.grid.exact_time(position))
+          and side.grid.has_position_at(side.grid.exact_time(position))
+      }
+    }
+  }
+
+  @neighbors.any(side => setting_of(side) == setting)
+    and not @neighbors.any(side => setting_of(side) == setting and has_samples(side.grid, part))
+}
+
+// A sample may be missing at any time in a gap, unless the setting for that time is settled and the
+// gap's sides rule it out.
+spec fn Channel.may_lack_sample(self, gap: Gap, time: Int) -> Bool {
+  gap.span.has(time) and not any label in 0..@settings.size {
+    has_label(@settled.entries, time, label) and gap.rules_out(@settings[label], time)
+  }
+}
 
 // Whether the gap is only the time between two samples, as at the edge of a window or an epoch.
 fn Channel.is_sliver(self, gap: Gap) -> Bool {
-  @settled.gaps(gap.span).is_empty() and @settled.cut(gap.span).all(part => {
-    kin = gap.neighbors.filter(setup => setting_of(setup) == @settings[part.label])
-    not kin.is_empty() and not kin.any(setup => has_samples(setup.grid, part.span))
-  })
+  claim result == not any time: Int { @may_lack_sample(gap, time) }
+
+  unsettled = @settled.gaps(gap.span)
+  if unsettled.first() is some(first) {
+    prove covers(unsettled, first.start) and @may_lack_sample(gap, first.start)
+    return false
+  }
+
+  parts = @settled.cut(gap.span)
+  for at, part in parts {
+    invariant every done in parts[..at] {
+      every time: Int {
+        if done.span.has(time) { not @may_lack_sample(gap, time) }
+      }
+    }
+
+    prove every time: Int {
+      if part.span.has(time) { has_label(parts, time, part.label) }
+    }
+
+    if not gap.rules_out_all(@settings[part.label], part.span) {
+      prove every time: Int {
+        if part.span.has(time) and not gap.rules_out(@settings[part.label], time) {
+          @may_lack_sample(gap, time)
+        }
+      }
+
+      return false
+    }
+  }
+
+  true
+}
+
+fn Channel.with_sides(self, gap: Span) -> Gap {
+  claim result.span == gap
+  claim every setup: Setup {
+    (any side in result.neighbors { identical(side, setup) })
+      == (@track.has_setup_at(gap.start - 1, setup) or @track.has_setup_at(gap.end, setup))
+  }
+
+  Gap { span: gap, neighbors: [gap.start - 1, gap.end].filter_map(time => @track.setup_at(time)) }
 }
 
 fn Channel.gaps(self, span: Span) -> List<Gap> {
-  @track.gaps(span)
-    .map(gap => Gap {
-      span: gap,
-      neighbors: [gap.start - 1, gap.end].filter_map(time => @track.setup_at(time)),
-    })
-    .filter(gap => not @is_sliver(gap))
+  @track.gaps(span).map(gap => @with_sides(gap)).filter(gap => not @is_sliver(gap))
+}
+
+spec fn Gap.skips_a_position(self) -> Bool {
+  @neighbors.is_empty() or any side in @neighbors {
+    (any position: Int { side.grid.is_in(position, @span) }) and every other in @neighbors {
+      other.grid == side.grid or setting_of(other) == setting_of(side)
+    }
+  }
+}
+
+proof fn skipped_is_lacking(channel: Channel, gap: Gap) {
+  require gap.skips_a_position()
+  claim any time: Int { channel.may_lack_sample(gap, time) }
+
+  prove if gap.neighbors.is_empty() { channel.may_lack_sample(gap, gap.span.start) }
+  prove every side in gap.neighbors {
+    every position: Int {
+      if side.grid.is_in(position, gap.span) and every other in gap.neighbors {
+        other.grid == side.grid or setting_of(other) == setting_of(side)
+      } {
+        channel.may_lack_sample(gap, side.grid.exact_time(position))
+      }
+    }
+  }
 }
 
 // Returns the parts of the span in which samples are missing.
-pub fn Channel.holes(self, span: Span) -> List<Span> { @gaps(span).map(gap => gap.span) }
+pub fn Channel.holes(self, span: Span) -> List<Span> {
+  // A hole is a whole gap, and a gap is a hole if a sample may be missing anywhere in it.
+  claim every hole in result { @track.gaps(span).has(hole) }
+  claim every gap in @track.gaps(span) {
+    result.has(gap) == any time: Int { @may_lack_sample(@with_sides(gap), time) }
+  }
+
+  // A time that has been supplied is never asked for again, or listed as missing.
+  claim every time: Int {
+    if covers(result, time) { span.has(time) and not @track.has_time(time) }
+  }
+
+  // Whatever has been settled, a gap is a hole if it has no sides, or if their clock has a position
+  // in it. If the clock stepped but the setting is the same, either side's position is enough.
+  claim every gap in @track.gaps(span) {
+    if @with_sides(gap).skips_a_position() { result.has(gap) }
+  } by {
+    skipped_is_lacking(self, @with_sides(gap))
+  }
+
+  @gaps(span).map(gap => gap.span)
+}
 
 // One record's values, placed on a grid.
 data Offer { archive: Rank, grid: Grid, first: Int, values: [F64] }
@@ -260,6 +381,17 @@ pub fn Patchwork.new(span: Span, channel_names: [Text]) -> Patchwork {
 pub data Request { channel: Text, span: Span }
 
 pub fn Patchwork.missing(self) -> List<Request> {
+  // Every hole is asked for, under its own channel's name, and nothing else is.
+  claim every channel in @channels {
+    every hole in channel.holes(@span) { result.has(Request { channel: channel.name, span: hole }) }
+  }
+
+  claim every request in result {
+    any channel in @channels {
+      channel.name == request.channel and channel.holes(@span).has(request.span)
+    }
+  }
+
   @channels.flat_map(channel => channel.holes(@span)
     .map(span => Request { channel: channel.name, span }))
 }

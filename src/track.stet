@@ -108,10 +108,18 @@ pub fn Track.add(edit self, take piece: Piece) {
   @pieces.push(piece)
 }
 
+pub spec fn Track.has_time(self, time: Int) -> Bool {
+  any piece in @pieces { piece.span.has(time) }
+}
+
 // Returns the parts of the span that no piece covers.
 pub fn Track.gaps(self, span: Span) -> List<Span> {
   claim every time: Int {
-    covers(result, time) == (span.has(time) and not any piece in @pieces { piece.span.has(time) })
+    covers(result, time) == (span.has(time) and not @has_time(time))
+  }
+
+  claim every j in 0..result.size {
+    every i in 0..j { result[i].end < result[j].start }
   }
 
   @owners.gaps(span)
@@ -239,8 +247,20 @@ pub fn Track.runs(self, span: Span) -> List<Run> {
   runs
 }
 
+pub spec fn Track.has_setup_at(self, time: Int, setup: Setup) -> Bool {
+  any entry in @owners.entries {
+    entry.span.start <= time < entry.span.end
+      and entry.label < @pieces.size
+      and identical(@pieces[entry.label].setup, setup)
+  }
+}
+
 // Returns the setup of the piece that has this time.
 pub fn Track.setup_at(self, time: Int) -> Setup? {
+  claim every setup: Setup {
+    (result is some(found) and identical(found, setup)) == @has_setup_at(time, setup)
+  }
+
   @setup_near(time, Span { start: time, end: time + 1 })
 }
 
