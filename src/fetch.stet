@@ -24,8 +24,26 @@ fn outcome_of(manifest: Manifest) -> Outcome {
 fn worst(outcomes: [Outcome]) -> Outcome { outcomes.max_by(outcome => Int(outcome)) else :complete }
 
 fn gather(station: Station, span: Span, archives: [Archive]) -> Findings {
+  // Each archive in turn is asked for just what's missing, and its answer gets its own rank.
+  claim before Patchwork.patch(so_far, rank, records, epochs) {
+    rank == Patchwork.patch.calls.size
+      and rank < archives.size
+      and last Archive.ask(source, requests, _) returned answer
+      and source.name == archives[rank].name
+      and requests == so_far.missing()
+      and identical(records, answer.records)
+      and identical(epochs, answer.epochs[..])
+  }
+
+  // No answer is dropped, and no hole is given up on until every archive has been asked.
+  claim Patchwork.patch.calls.size == Archive.ask.calls.size
+  claim result.work.missing().is_empty() or Archive.ask.calls.size == archives.size
+  claim result.archives == archives.map(source => source.name)
+
   var work = Patchwork.new(span, station.full_channel_names()), troubles = List<Trouble>()
   for rank, source in archives {
+    invariant Patchwork.patch.calls.size == rank and Archive.ask.calls.size == rank
+
     requests = work.missing()
     if requests.is_empty() { break }
 
