@@ -7,6 +7,7 @@ import ./instruments { Instrument }
 import ./patchwork { Channel, Patchwork, Reason }
 import ./sets { Column, SampleSet }
 import ./spans { Span }
+import ./track { Piece }
 import ./utc
 
 // Rows count from 0, and don't include the header.
@@ -130,24 +131,70 @@ fn describe(quake: Str, window: Span, sample_sets: [SampleSet], found: Findings)
   }
 }
 
+fn number(value: F64) -> Text { "{value}" }
+
 // A missing sample is an empty cell, so the rows stay evenly spaced.
+fn cell(set: SampleSet, direction: Size, position: Int) -> Text {
+  claim every piece: Piece {
+    if set.has(direction, piece, position) {
+      result == number(piece.values[position - piece.first])
+    }
+  }
+
+  claim result.is_empty() or any piece: Piece { set.has(direction, piece, position) }
+
+  if set.value_at(direction, position) is some(value) { number(value) } else { "" }
+}
+
+fn row_at(set: SampleSet, position: Int) -> Text {
+  spec time = utc.format(set.grid.time_of(position))
+  claim result
+    == "{time},{cell(set, 0, position)},{cell(set, 1, position)},{cell(set, 2, position)}\n"
+
+  var row = utc.format(set.grid.time_of(position))
+  for direction in 0..3 {
+    row.push(',')
+    row.add(cell(set, direction, position))
+  }
+
+  row.push('\n')
+  row
+}
+
+// A claim can't name a closure's calls, so the rows go through this.
+fn add_row<E>(row: Str, add: fn([u8]) fails E) { add(row) }
+
 fn write_csv<E>(set: SampleSet, station: Station, add: fn([u8]) fails E) {
+  // Each of the set's positions gets one row, in order.
+  claim before add_row(row, _) {
+    row == row_at(set, set.positions().first + add_row.calls.size)
+  }
+
+  claim if succeeds { add_row.calls.size == set.positions().size() }
+
   add("time,{station.channels().join(",")}\n")
   rows = set.positions()
   for position in rows.first..rows.end {
-    var row = utc.format(set.grid.time_of(position))
-    for slot in set.columns {
-      row.push(',')
-      if slot?.value_at(position) is some(value) { row.add("{value}") }
-    }
+    invariant add_row.calls.size == position - rows.first
 
-    row.push('\n')
-    add(row)
+    add_row(row_at(set, position), add)
   }
 }
 
 // Saves the manifest last, so that a recording which has one is whole, even after a crash.
 pub fn save(out: Path, quake: Quake, window: Span, found: Findings) -> Manifest {
+  // Each of the window's sets is written once, in the order in which the manifest lists them.
+  claim before write_csv(set, _, _) {
+    sets.sets_in(found.work, window).get(write_csv.calls.size) is some(next)
+      and identical(set, next)
+  }
+
+  claim before io.save(_, _, _) {
+    write_csv.calls.size == sets.sets_in(found.work, window).size
+  }
+
+  claim if succeeds { io.save returned _ }
+
   sample_sets = sets.sets_in(found.work, window)
   manifest = describe(quake.id, window, sample_sets, found)
 

@@ -90,6 +90,21 @@ pub spec fn SampleSet.has(self, direction: Size, piece: Piece, position: Int) ->
   @columns.get(direction) is some(some(column)) and has_sample(column.runs, piece, position)
 }
 
+pub fn SampleSet.value_at(self, direction: Size, position: Int) -> F64? {
+  // A cell has the value of the set's sample there, and is empty if there's none.
+  claim every piece: Piece {
+    if @has(direction, piece, position) {
+      result is some(value) and identical(value, piece.values[position - piece.first])
+    }
+  }
+
+  claim if result is not none {
+    any piece: Piece { @has(direction, piece, position) }
+  }
+
+  @columns[direction]?.value_at(position)
+}
+
 pub spec fn any_has(sets: [SampleSet], direction: Size, piece: Piece, position: Int) -> Bool {
   any set in sets { set.has(direction, piece, position) }
 }
