@@ -7,7 +7,7 @@ import ./instruments { Instrument }
 import ./patchwork { Channel, Patchwork, Reason }
 import ./sets { Column, SampleSet }
 import ./spans { Span }
-import ./track { Piece }
+import ./track { Piece, Run }
 import ./utc
 
 // Rows count from 0, and don't include the header.
@@ -49,10 +49,45 @@ pub data Findings {
   troubles: List<Trouble>,
 }
 
+spec fn credits(sources: [Source], row: Int, archive: Str) -> Bool {
+  any source in sources {
+    source.first_row <= row < source.first_row + source.rows and source.archive == archive
+  }
+}
+
+spec fn came_from(runs: [Run], position: Int, archive: Str, archives: [Text]) -> Bool {
+  any run in runs {
+    run.has(position)
+      and run.piece.archive < archives.size
+      and archives[run.piece.archive] == archive
+  }
+}
+
 // Joins the adjacent runs that came from the same archive.
 fn sources_of(column: Column, first_position: Int, archives: [Text]) -> List<Source> {
+  // A row is credited to the archive that its value came from, and an empty cell to none.
+  claim every position: Int, archive: Text {
+    credits(result, position - first_position, archive)
+      == came_from(column.runs, position, archive, archives)
+  }
+
+  claim every j in 0..result.size {
+    every i in 0..j { result[i].first_row + result[i].rows <= result[j].first_row }
+  }
+
   var sources = List<Source>()
-  for run in column.runs {
+  for at, run in column.runs {
+    invariant every position: Int, archive: Text {
+      credits(sources, position - first_position, archive)
+        == came_from(column.runs[..at], position, archive, archives)
+    }
+
+    invariant every source in sources {
+      source.rows > 0 and every i in at..column.runs.size {
+        first_position + source.first_row + source.rows <= column.runs[i].positions.first
+      }
+    }
+
     archive = archives[run.piece.archive]
     first_row = run.positions.first - first_position
     if edit sources.last() is some(last)
@@ -68,7 +103,44 @@ fn sources_of(column: Column, first_position: Int, archives: [Text]) -> List<Sou
   sources
 }
 
+// Whether the entry gives the name, the instrument and the sources of this direction's column.
+spec fn ColumnEntry.describes(
+  self,
+  set: SampleSet,
+  direction: Size,
+  first_position: Int,
+  found: Findings,
+) -> Bool {
+  set.columns.get(direction) is some(some(column))
+    and identical(@instrument, column.setup().instrument)
+    and every position: Int, archive: Text {
+      credits(@sources, position - first_position, archive)
+        == came_from(column.runs, position, archive, found.archives)
+    }
+}
+
 fn describe_set(set: SampleSet, number: Int, found: Findings) -> SetEntry {
+  spec codes = found.station.channels()
+  spec positions = set.positions()
+
+  // It has an entry for each of the set's columns, and for no other.
+  claim every direction, code in codes {
+    if set.columns.get(direction) is some(some(_)) {
+      any entry in result.columns {
+        entry.channel == code and entry.describes(set, direction, positions.first, found)
+      }
+    }
+  }
+
+  claim every entry in result.columns {
+    any direction, code in codes {
+      entry.channel == code and entry.describes(set, direction, positions.first, found)
+    }
+  }
+
+  claim result.rows == positions.size()
+    and result.start == utc.format(set.grid.time_of(positions.first))
+
   rows = set.positions()
   var columns = List<ColumnEntry>()
   for direction, channel in found.station.channels() {
@@ -108,14 +180,37 @@ fn refusals_in(channel: Channel, code: Str, window: Span, archives: [Text]) -> L
   refused
 }
 
+fn hole_entry(code: Str, hole: Span) -> Hole {
+  Hole { channel: code, start: utc.format(hole.start), end: utc.format(hole.end) }
+}
+
 fn describe(quake: Str, window: Span, sample_sets: [SampleSet], found: Findings) -> Manifest {
+  spec codes = found.station.channels()
+
+  // Each channel's holes in the window are listed, and nothing else is.
+  claim every direction, code in codes {
+    every hole in found.work.channels[direction].holes(window) {
+      result.holes.has(hole_entry(code, hole))
+    }
+  }
+
+  claim every entry in result.holes {
+    any direction, code in codes {
+      any hole in found.work.channels[direction].holes(window) { entry == hole_entry(code, hole) }
+    }
+  }
+
+  claim result.sets.size == sample_sets.size
+  claim every at, set in sample_sets {
+    identical(result.sets[at], describe_set(set, at + 1, found))
+  }
+
+  claim result.troubles == found.troubles
+
   var holes = List<Hole>(), refused = List<Refused>()
   for direction, code in found.station.channels() {
     channel = found.work.channels[direction]
-    for hole in channel.holes(window) {
-      holes.push(Hole { channel: code, start: utc.format(hole.start), end: utc.format(hole.end) })
-    }
-
+    for hole in channel.holes(window) { holes.push(hole_entry(code, hole)) }
     refused.append(refusals_in(channel, code, window, found.archives))
   }
 
@@ -181,29 +276,39 @@ fn write_csv<E>(set: SampleSet, station: Station, add: fn([u8]) fails E) {
   }
 }
 
+fn save_set(folder: Path, file: Str, set: SampleSet, station: Station) {
+  claim before write_csv(written, _, _) { identical(written, set) }
+  claim if succeeds { write_csv returned _ }
+
+  io.save_with("{folder}/{file}", add => write_csv(set, station, add))
+}
+
+fn Manifest.text(self) -> Text { json.pretty(json.encode(self)) + "\n" }
+
 // Saves the manifest last, so that a recording which has one is whole, even after a crash.
 pub fn save(out: Path, quake: Quake, window: Span, found: Findings) -> Manifest {
-  // Each of the window's sets is written once, in the order in which the manifest lists them.
-  claim before write_csv(set, _, _) {
-    sets.sets_in(found.work, window).get(write_csv.calls.size) is some(next)
-      and identical(set, next)
+  spec wanted = sets.sets_in(found.work, window)
+  spec described = describe(quake.id, window, wanted, found)
+
+  // Each of the window's sets is saved once, in the file that the manifest gives for it.
+  claim before save_set(_, file, set, _) {
+    save_set.calls.size < wanted.size
+      and identical(set, wanted[save_set.calls.size])
+      and file == described.sets[save_set.calls.size].file
   }
 
-  claim before io.save(_, _, _) {
-    write_csv.calls.size == sets.sets_in(found.work, window).size
+  claim before io.save(_, text, _) {
+    save_set.calls.size == wanted.size and save_set never failed and text == described.text().bytes
   }
 
-  claim if succeeds { io.save returned _ }
+  claim if succeeds { io.save returned _ and identical(result, described) }
 
   sample_sets = sets.sets_in(found.work, window)
   manifest = describe(quake.id, window, sample_sets, found)
 
   folder: Path = "{out}/{quake.id}"
   io.make_folders(folder)
-  for at, set in sample_sets {
-    io.save_with("{folder}/{manifest.sets[at].file}", add => write_csv(set, found.station, add))
-  }
-
-  io.save("{folder}/{manifest.station}.json", json.pretty(json.encode(manifest)) + "\n")
+  for at, set in sample_sets { save_set(folder, manifest.sets[at].file, set, found.station) }
+  io.save("{folder}/{manifest.station}.json", manifest.text())
   manifest
 }
