@@ -17,11 +17,18 @@ pub table Outcome | exit_code: u8 {
 }
 
 fn outcome_of(manifest: Manifest) -> Outcome {
+  claim (result is :complete) == (manifest.holes.is_empty() and manifest.troubles.is_empty())
+
   if not manifest.troubles.is_empty() { return :had_trouble }
   if manifest.holes.is_empty() { :complete } else { :has_holes }
 }
 
-fn worst(outcomes: [Outcome]) -> Outcome { outcomes.max_by(outcome => Int(outcome)) else :complete }
+fn worst(outcomes: [Outcome]) -> Outcome {
+  claim every outcome in outcomes { outcome.exit_code <= result.exit_code }
+  claim result is :complete or outcomes.has(result)
+
+  outcomes.max_by(outcome => Int(outcome)) else :complete
+}
 
 fn gather(station: Station, span: Span, archives: [Archive]) -> Findings {
   // Each archive in turn is asked for just what's missing, and its answer gets its own rank.
@@ -64,6 +71,23 @@ fn summary(manifest: Manifest) -> Text {
 }
 
 fn run_job(job: Job, work: Plan, archives: [Archive], out: Path) -> Outcome {
+  // The job's span is fetched once, and each of its windows is saved under its own earthquake.
+  claim before gather(station, span, _) {
+    gather never called
+      and span == job.span
+      and work.stations.get(job.station) is some(wanted)
+      and identical(station, wanted)
+  }
+
+  claim before recording.save(_, quake, span, _) {
+    job.windows.get(recording.save.calls.size) is some(window)
+      and span == window.span
+      and work.quakes.get(window.quake) is some(wanted)
+      and identical(quake, wanted)
+  }
+
+  claim if succeeds { recording.save.calls.size == job.windows.size }
+
   found = gather(work.stations[job.station], job.span, archives)
   worst(job.windows.map(window => {
     manifest = recording.save(out, work.quakes[window.quake], window.span, found)
