@@ -34,6 +34,17 @@ pub type Channel {
   settled: Timeline = Timeline.new(),
   settings: List<Setting> = [],
 }
+  // A piece is accepted only for time that's free, so all of its samples are used.
+  claim every label, piece in @track.pieces {
+    every time: Int {
+      if piece.span.has(time) { has_label(@track.owners.entries, time, label) }
+    }
+  }
+
+pub proof fn every_accepted_sample_is_used(channel: Channel, piece: Piece, position: Int) {
+  claim channel.track.supplies(piece, position)
+    == (piece.has(position) and any kept in channel.track.pieces { identical(kept, piece) })
+}
 
 fn has_samples(grid: Grid, span: Span) -> Bool {
   claim result == any position: Int { grid.is_in(position, span) }
@@ -287,9 +298,57 @@ fn describes_rate(epoch: Epoch, rate: Rate) -> Bool {
   (hertz / rate.hertz() - 1.0).abs() < 0.001
 }
 
+spec fn Offer.has(self, position: Int) -> Bool { @first <= position < @first + @values.size }
+
+spec fn piece_is_from(piece: Piece, offer: Offer, setup: Setup, span: Span) -> Bool {
+  piece.archive == offer.archive
+    and identical(piece.setup, setup)
+    and piece.is_cut_from(offer.first, offer.values)
+    and span.start <= piece.span.start
+    and piece.span.end <= span.end
+}
+
 // Takes only free time in which the offer has samples, so that a gap's sides always have some.
 fn Channel.keep(edit self, offer: Offer, setup: Setup, span: Span) {
-  for free in @track.gaps(span) {
+  // Every sample whose time was free is kept.
+  claim every position: Int {
+    if offer.has(position) and setup.grid.is_in(position, span) {
+      @track.has_time(setup.grid.exact_time(position))
+    }
+  }
+
+  claim @track.extends(old @track)
+  claim every piece in @track.pieces[old @track.pieces.size..] {
+    piece_is_from(piece, offer, setup, span)
+  }
+
+  claim identical(self, Channel { ..old self, track: @track })
+
+  gaps = @track.gaps(span)
+  for at, free in gaps {
+    invariant every label, piece in @track.pieces {
+      every time: Int {
+        if piece.span.has(time) { has_label(@track.owners.entries, time, label) }
+      }
+    }
+
+    invariant every time: Int {
+      if covers(gaps[at..], time) { not @track.has_time(time) }
+    }
+
+    invariant @track.extends(old @track)
+    invariant every piece in @track.pieces[old @track.pieces.size..] {
+      piece_is_from(piece, offer, setup, span)
+    }
+
+    invariant every position: Int {
+      if offer.has(position) and setup.grid.is_in(position, span) {
+        @track.has_time(setup.grid.exact_time(position))
+          or covers(gaps[at..], setup.grid.exact_time(position))
+      }
+    }
+
+    prove covers(gaps, free.start) and covers(gaps, free.end - 1)
     if Piece.cut(offer.archive, setup, offer.first, offer.values, free) is some(piece) {
       @track.add(piece)
     }

@@ -26,6 +26,13 @@ pub type Piece {
 // Whether the piece has a value at this position.
 pub spec fn Piece.has(self, position: Int) -> Bool { @first <= position < @first + @values.size }
 
+// Whether its values are some of these, at the same positions. `values[0]` is at position `first`.
+pub spec fn Piece.is_cut_from(self, first: Int, values: [F64]) -> Bool {
+  first <= @first
+    and @first + @values.size <= first + values.size
+    and identical(@values[..], values[@first - first..@first - first + @values.size])
+}
+
 // Makes a piece of those values that are in the span, where `values[0]` is at position `first`.
 // Returns none if there aren't any.
 pub fn Piece.cut(archive: Rank, setup: Setup, first: Int, values: [F64], span: Span) -> Piece? {
@@ -43,14 +50,7 @@ pub fn Piece.cut(archive: Rank, setup: Setup, first: Int, values: [F64], span: S
 
   // Each value stays at its position.
   claim if result is some(piece) {
-    piece.archive == archive
-      and identical(piece.setup, setup)
-      and piece.first >= first
-      and piece.first + piece.values.size <= first + values.size
-      and identical(
-        piece.values[..],
-        values[piece.first - first..piece.first - first + piece.values.size],
-      )
+    piece.archive == archive and identical(piece.setup, setup) and piece.is_cut_from(first, values)
   }
 
   shared = try setup.grid.span_of(Positions { first, end: first + values.size }).overlap(span)
@@ -94,10 +94,22 @@ pub type Track {
 
 pub fn Track.new() -> Track { Track {} }
 
+// Whether it still has the earlier track's pieces, with any new ones after them.
+pub spec fn Track.extends(self, earlier: Track) -> Bool {
+  earlier.pieces.size <= @pieces.size
+    and every i, piece in earlier.pieces { identical(@pieces[i], piece) }
+}
+
 // Gives the piece the time that's still free. Pieces have to come in order of rank.
 pub fn Track.add(edit self, take piece: Piece) {
   require if @pieces.last() is some(last) { last.archive <= piece.archive }
   claim identical(@pieces, old @pieces + [old piece])
+
+  claim every time: Int {
+    if (old piece).span.has(time) and not (old self).has_time(time) {
+      has_label(@owners.entries, time, old @pieces.size)
+    }
+  }
 
   // No value is ever replaced.
   claim every time: Int, label: Label {
