@@ -4,7 +4,7 @@ import ./grid { Grid, Positions, Rate }
 import ./instruments { Epoch, Instrument }
 import ./miniseed { Record }
 import ./spans { Span, covers }
-import ./timeline { Timeline, has_label }
+import ./timeline { Label, Timeline, has_label }
 import ./track { Piece, Rank, Setup, Track }
 
 pub type Reason =
@@ -249,9 +249,18 @@ fn Channel.breaks_seam(self, sent: Offer, moved: Offer, gap: Span) -> Bool {
   })
 }
 
+// Whether these are the same samples, and the first is within a quarter of a period of its time.
+spec fn Offer.is_move_of(self, sent: Offer) -> Bool {
+  @archive == sent.archive
+    and identical(@values, sent.values)
+    and @grid.rate == sent.grid.rate
+    and @grid.lines_up(@first, sent.grid.exact_time(sent.first))
+}
+
 // Puts the samples on the first of these grids that they fit, or else leaves them where they are.
 fn Channel.place(self, sent: Offer, grids: [Grid], gap: Span) -> Offer {
   from sent
+  claim result.is_move_of(sent)
 
   for grid in grids {
     if sent.moved_to(grid) is some(moved) and not @breaks_seam(sent, moved, gap) { return moved }
@@ -280,6 +289,8 @@ fn Gap.off_grid_setting(self, offers: [Offer]) -> Setting? {
 }
 
 fn Channel.refuse(edit self, offer: Offer, span: Span, reason: Reason) {
+  claim identical(self, Channel { ..old self, refusals: @refusals })
+
   if has_samples(offer.grid, span) {
     @refusals.push(Refusal { archive: offer.archive, reason, span })
   }
@@ -357,6 +368,16 @@ fn Channel.keep(edit self, offer: Offer, setup: Setup, span: Span) {
 
 // Accepts or refuses the offer's samples in a span that's inside both a gap and the epoch.
 fn Channel.consider(edit self, offer: Offer, span: Span, epoch: Epoch, off_grid: Setting?) {
+  claim @name == old @name and @track.extends(old @track)
+  claim every i in old @track.pieces.size..@track.pieces.size {
+    piece_is_from(
+      @track.pieces[i],
+      offer,
+      Setup { grid: offer.grid, instrument: epoch.instrument },
+      span,
+    )
+  }
+
   if not describes_rate(epoch, offer.grid.rate) { return @refuse(offer, span, :undescribed) }
 
   setup = Setup { grid: offer.grid, instrument: epoch.instrument }
@@ -366,6 +387,11 @@ fn Channel.consider(edit self, offer: Offer, span: Span, epoch: Epoch, off_grid:
   }
 
   for part in @settled.cut(span) {
+    invariant @name == old @name and @track.extends(old @track)
+    invariant every i in old @track.pieces.size..@track.pieces.size {
+      piece_is_from(@track.pieces[i], offer, setup, span)
+    }
+
     if objection(setup, @settings[part.label], off_grid) is some(reason) {
       @refuse(offer, part.span, reason)
     } else {
@@ -374,15 +400,73 @@ fn Channel.consider(edit self, offer: Offer, span: Span, epoch: Epoch, off_grid:
   }
 }
 
+spec fn Offer.is_among(self, records: [Record], channel: Str, archive: Rank) -> Bool {
+  any record in records {
+    record.channel == channel and identical(self, at_own_times(archive, record))
+  }
+}
+
+// Whether the piece is part of one of the channel's records, at that record's rate. The record's
+// start may have been moved by up to a quarter of a period.
+pub spec fn was_sent(piece: Piece, channel: Str, records: [Record]) -> Bool {
+  opaque
+
+  any record in records {
+    record.channel == channel and record.rate == piece.setup.grid.rate and any first: Int {
+      piece.setup.grid.lines_up(first, record.start) and piece.is_cut_from(first, record.values)
+    }
+  }
+}
+
+// Whether one of the channel's epochs has the piece's instrument, for all of the piece's time.
+pub spec fn was_described(piece: Piece, channel: Str, epochs: [Epoch]) -> Bool {
+  opaque
+
+  any epoch in epochs {
+    epoch.channel == channel
+      and identical(epoch.instrument, piece.setup.instrument)
+      and epoch.span.start <= piece.span.start
+      and piece.span.end <= epoch.span.end
+  }
+}
+
+// Whether the channel has kept its pieces, and any new ones are from this archive's reply.
+pub spec fn Channel.is_patch_of(
+  self,
+  earlier: Channel,
+  archive: Rank,
+  records: [Record],
+  epochs: [Epoch],
+) -> Bool {
+  @name == earlier.name
+    and @track.extends(earlier.track)
+    and every i in earlier.track.pieces.size..@track.pieces.size {
+      @track.pieces[i].archive == archive
+        and was_sent(@track.pieces[i], @name, records)
+        and was_described(@track.pieces[i], @name, epochs)
+    }
+}
+
 // Returns the channel's records that reach into each gap, at their own times.
 fn Channel.offers_by_gap(self, archive: Rank, gaps: [Gap], records: [Record]) -> List<List<Offer>> {
   from records
+  claim every in_gap in result {
+    every sent in in_gap { sent.is_among(records, @name, archive) }
+  }
 
   var offers = List.filled(gaps.size, List<Offer>())
   for record in records {
+    invariant every in_gap in offers {
+      every offer in in_gap { offer.is_among(records, @name, archive) }
+    }
+
     if record.channel != @name { continue }
     sent = at_own_times(archive, record)
     for at in gaps.partition_point(gap => gap.span.end <= record.start)..gaps.size {
+      invariant every in_gap in offers {
+        every offer in in_gap { offer.is_among(records, @name, archive) }
+      }
+
       if sent.span().end <= gaps[at].span.start { break }
       offers[at].push(sent)
     }
@@ -399,22 +483,51 @@ fn Channel.patch(
   epochs: [Epoch],
   edit grids: List<Grid>,
 ) {
+  claim @is_patch_of(old self, archive, records, epochs)
+
   var described = Timeline.new()
   for at, epoch in epochs {
+    invariant every time: Int, label: Label {
+      if has_label(described.entries, time, label) {
+        label < epochs.size and epochs[label].channel == @name and epochs[label].span.has(time)
+      }
+    }
+
     if epoch.channel == @name { described.fill(epoch.span, at) }
   }
 
   for at, offers in @offers_by_gap(archive, gaps, records) {
+    invariant @is_patch_of(old self, archive, records, epochs)
+
     gap = gaps[at]
     off_grid = gap.off_grid_setting(offers)
     var previous: Grid? = none  // of the last record that was kept or refused in this gap
     for sent in offers {
+      invariant @is_patch_of(old self, archive, records, epochs)
+
       offer = @place(sent, likely_grids(gap, previous, grids), gap.span)
       span = offer.span().overlap(gap.span) else continue
 
       (piece_count, refusal_count) = (@track.pieces.size, @refusals.size)
-      for part in described.gaps(span) { @refuse(offer, part, :undescribed) }
-      for part in described.cut(span) { @consider(offer, part.span, epochs[part.label], off_grid) }
+      for part in described.gaps(span) {
+        invariant @is_patch_of(old self, archive, records, epochs)
+
+        @refuse(offer, part, :undescribed)
+      }
+
+      parts = described.cut(span)
+      for part in parts {
+        invariant @is_patch_of(old self, archive, records, epochs)
+
+        prove has_label(parts, part.span.start, part.label)
+        prove has_label(parts, part.span.end - 1, part.label)
+        spec count = @track.pieces.size
+        @consider(offer, part.span, epochs[part.label], off_grid)
+        prove every i in count..@track.pieces.size { was_sent(@track.pieces[i], @name, records) }
+        prove every i in count..@track.pieces.size {
+          was_described(@track.pieces[i], @name, epochs)
+        }
+      }
 
       is_kept = @track.pieces.size > piece_count
       if is_kept { grids.push_unique(offer.grid) }
@@ -458,7 +571,17 @@ pub fn Patchwork.missing(self) -> List<Request> {
 // Fills what's missing from one archive's reply, and ignores the rest of it. Archives have to come
 // in order of rank. Where an archive's own records overlap, the one that starts first wins.
 pub fn Patchwork.patch(edit self, archive: Rank, take records: List<Record>, epochs: [Epoch]) {
+  // Nothing is lost, and each new value was sent for its channel, time, rate and instrument.
+  claim @span == old @span and @channels.size == old @channels.size
+  claim every i, channel in @channels {
+    channel.is_patch_of(old @channels[i], archive, old records, epochs)
+  }
+
   records.sort_by_int(record => record.start)
+  prove every piece: Piece, name: Text {
+    if was_sent(piece, name, records) { was_sent(piece, name, old records) }
+  }
+
   for edit channel in @channels {
     channel.patch(archive, channel.gaps(@span), records, epochs, edit @grids)
   }
