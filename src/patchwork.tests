@@ -1,3 +1,4 @@
+import ./patch_model { Account, Reply, Samples, expect_as_modeled }
 import ./sample_replies { empty_patchwork, epochs, ms, record }
 
 // Each of Z's samples, as its time in milliseconds, its value and its archive.
@@ -153,14 +154,12 @@ test "a record that lines up is spliced, though it ends a period from the span's
   expect work.samples() == [(100, 10, 0), (1100, 21, 1), (2100, 22, 1), (2700, 12, 0)]
 }
 
-// ## A model
+// ## Compared with the model
 
-// In this world an archive has one instrument and samples once a second, but each record may be on
-// another clock. Times are in tenths of a second, and the span is 12 seconds long.
 type Second = Int where -2 <= it <= 14
 type Length = Int where 1 <= it <= 6
 
-// Only the first two line up with each other.
+// In tenths of a period. Only the first two line up with each other.
 table Timing | phase: Int {
   usual      | 0
   jittery    | 1
@@ -169,109 +168,28 @@ table Timing | phase: Int {
 }
 
 data Sent { first: Second, size: Length, timing: Timing }
+
+fn Sent.samples(self, direction: Size, period: Int) -> Samples {
+  start = (@first * 10).floor_div(period) * period + @timing.phase * period / 10
+  Samples { direction, start, period, size: @size }
+}
+
+// This archive has one instrument and samples once a second, but each record may be on another
+// clock.
 data Holding { has_other_scale: Bool, records: List<Sent> }
 
-fn Holding.scale(self) -> Int {
-  if @has_other_scale { 2 } else { 1 }
-}
-
-fn Sent.start(self) -> Int { @first * 10 + @timing.phase }
-
-data Model {
-  phases: List<Int?> = List.filled(120, none),  // of the samples that stand for each tenth
-  scale: Int? = none,
-  samples: List<(Int, Int, Int)> = [],
-  off_grid: Set<Int> = Set(),  // the archives that were refused so
-}
-
-fn Model.free(self, from: Int, to: Int) -> List<(Int, Int)> {
-  var stretches = List<(Int, Int)>()
-  for time in from..to {
-    if @phases[time] is not none { continue }
-    if edit stretches.last() is some(last) and last.1 == time {
-      last.1 += 1
-    } else {
-      stretches.push((time, time + 1))
-    }
+fn Holding.reply(self) -> Reply {
+  scale = if @has_other_scale { 2 } else { 1 }
+  Reply {
+    records: @records.map(sent => sent.samples(0, 10)),
+    accounts: [Account { direction: 0, from: -990, to: 990, scale, period: 10 }],
   }
-
-  stretches
-}
-
-fn Model.sides(self, from: Int, to: Int) -> List<Int> {
-  [from - 1, to].filter_map(time => if 0 <= time < 120 { @phases[time] } else { none })
-}
-
-// The free stretches in which the samples beside them would have had another.
-fn Model.holes(self) -> List<(Int, Int)> {
-  @free(0, 120).filter(((from, to)) => {
-    sides = @sides(from, to)
-    sides.is_empty()
-      or List.filled_by(to - from, i => (from + i) % 10).any(phase => sides.has(phase))
-  })
-}
-
-// A record has the times of the kept samples that it lines up with, or else its own.
-fn Model.phase_for(self, sent: Sent) -> Int {
-  own = sent.timing.phase
-  @phases.filter_map(phase => phase).first_where(phase => (phase - own).abs() <= 2) else own
-}
-
-fn Model.seconds_in(self, sent: Sent, from: Int, to: Int) -> List<Int> {
-  List
-    .filled_by(sent.size, i => sent.first + i)
-    .filter(second => from <= second * 10 + @phase_for(sent) < to)
-}
-
-fn Model.keep(edit self, rank: Int, sent: Sent, gap_start: Int, gap_end: Int) {
-  phase = @phase_for(sent)
-  start = sent.first * 10 + phase - 5
-  for (from, to) in @free(max(start, gap_start), min(start + sent.size * 10, gap_end)) {
-    for second in @seconds_in(sent, from, to) {
-      @samples.push((second * 1000 + phase * 100, rank * 100 + second, rank))
-      for time in from..to { @phases[time] = phase }
-    }
-  }
-}
-
-fn Model.patch(edit self, rank: Int, holding: Holding) {
-  if @scale is some(scale) and scale != holding.scale() { return }
-  for (from, to) in @holes() {
-    offered = holding.records.filter(sent => not @seconds_in(sent, from, to).is_empty())
-    if offered.is_empty() { continue }
-    @scale = holding.scale()
-
-    if @sides(from, to) is [left, right]
-        and left == right
-        and offered.all(sent => @phase_for(sent) != left) {
-      @off_grid.add(rank)
-    } else {
-      for sent in offered.sorted_by(sent => sent.start()) { @keep(rank, sent, from, to) }
-    }
-  }
-}
-
-fn expect_as_modeled(holdings: [Holding]) {
-  var work = empty_patchwork(0, 12_000), model = Model {}
-  for rank, holding in holdings {
-    records = holding.records.map(sent => {
-      record(sent.start() * 100, List.filled_by(sent.size, i => rank * 100 + sent.first + i))
-    })
-
-    work.patch(rank, records, epochs(holding.scale()))
-    model.patch(rank, holding)
-  }
-
-  expect work.samples() == model.samples.sorted()
-  expect work.holes() == model.holes().map(((from, to)) => ms(from * 100, to * 100))
-  off_grid = work.channels[0].refusals.filter(refusal => refusal.reason is :off_grid)
-  expect Set.of(off_grid.map(refusal => Int(refusal.archive))) == model.off_grid
 }
 
 test "each time has the value of the best archive that has it and belongs" (
   holdings: List<Holding>,
 ) {
-  expect_as_modeled(holdings)
+  expect_as_modeled(holdings.map(holding => holding.reply()))
 }
 
 // Generated replies seldom leave a gap with samples on both sides, so these always do.
@@ -284,7 +202,8 @@ test "a gap between a better archive's samples is filled or refused as the model
     Sent { first: 1, size: 2, timing: left },
     Sent { first: 8, size: 2, timing: right },
   ]
-  expect_as_modeled([Holding { has_other_scale: false, records }] + lower)
+  holdings = [Holding { has_other_scale: false, records }] + lower
+  expect_as_modeled(holdings.map(holding => holding.reply()))
 }
 
 // ## One clock that drifts

@@ -1,0 +1,263 @@
+// A slow model of how replies are patched together, written from the rules in README.md and
+// NOTES.md. It keeps a slot for each tenth of a second, and shares no code with the program.
+import ./grid { Rate }
+import ./instruments { Epoch }
+import ./miniseed { Record }
+import ./patchwork { Channel, Patchwork, Reason, Request }
+import ./sample_replies { empty_patchwork, epochs, ms }
+
+// Times are in tenths of a second, and the span runs from 0 to this.
+const span_end = 120
+const names: List<Text> = ["Z", "N", "E"]
+
+// One record. Two that line up with a third have to line up with each other.
+pub data Samples { direction: Size, start: Int, period: Int, size: Int }
+
+// What an archive says of a channel for a time. One archive's accounts don't overlap.
+pub data Account { direction: Size, from: Int, to: Int, scale: Int, period: Int? }
+
+fn Account.has(self, time: Int) -> Bool { @from <= time < @to }
+
+pub data Reply { records: List<Samples>, accounts: List<Account> }
+
+// A value says which archive, record and sample it is.
+fn value_of(rank: Int, record: Int, sample: Int) -> Int { rank * 100_000 + record * 100 + sample }
+
+data Times { period: Int, phase: Int }
+
+fn Times.has(self, time: Int) -> Bool { (time - @phase).floor_mod(@period) == 0 }
+fn Times.between(self, from: Int, to: Int) -> List<Int> { tenths(from, to).filter(t => @has(t)) }
+
+// How far the record has to move to have these times, if it lines up with them.
+fn Times.shift_for(self, sent: Samples) -> Int? {
+  if sent.period != @period { return none }
+  tenths(-@period, @period).first_where(by => @has(sent.start + by) and by.abs() * 4 <= @period)
+}
+
+fn tenths(from: Int, to: Int) -> List<Int> { List.filled_by(max(to - from, 0), i => from + i) }
+
+// Cuts the time wherever the key changes.
+fn stretches(from: Int, to: Int, key: fn(Int) -> Int?) -> List<(Int, Int)> {
+  var found = List<(Int, Int)>()
+  for time in from..to {
+    if time > from and key(time) == key(time - 1) {
+      found[found.size - 1].1 += 1
+    } else {
+      found.push((time, time + 1))
+    }
+  }
+
+  found
+}
+
+data Kept { times: Times, scale: Int }
+data Settled { by_value: Int, period: Int, scale: Int }
+data Sample { time: Int, value: Int, rank: Int, period: Int, scale: Int }
+
+fn Settled.allows(self, kept: Kept) -> Bool {
+  @period == kept.times.period and @scale == kept.scale
+}
+
+// One channel.
+data Lane {
+  kept: List<Kept?> = List.filled(span_end, none),
+  settled: List<Settled?> = List.filled(span_end, none),
+  samples: List<Sample> = [],
+  refused: List<(Int, Reason, Int)> = [],  // by archive, reason and tenth
+}
+
+fn Lane.free(self, from: Int, to: Int) -> List<(Int, Int)> {
+  stretches(from, to, time => @kept[time].map(_ => 1)).filter(part => @kept[part.0] is none)
+}
+
+fn Lane.sides(self, from: Int, to: Int) -> List<Kept> {
+  [from - 1, to].filter_map(time => if 0 <= time < span_end { @kept[time] } else { none })
+}
+
+// The free stretches in which a sample may have been taken.
+fn Lane.holes(self) -> List<(Int, Int)> {
+  @free(0, span_end).filter(((from, to)) => tenths(from, to).any(time => {
+    settled = @settled[time] else return true
+    alike = @sides(from, to).filter(side => settled.allows(side))
+    alike.is_empty() or alike.any(side => side.times.has(time))
+  }))
+}
+
+// A record at the times that it's given.
+data Placed { rank: Int, first_value: Int, start: Int, times: Times }
+
+fn Placed.value_at(self, time: Int) -> Int { @first_value + (time - @start) / @times.period }
+
+fn Lane.refuse(edit self, placed: Placed, from: Int, to: Int, reason: Reason) {
+  if placed.times.between(from, to).is_empty() { return }
+  for time in from..to { @refused.push((placed.rank, reason, time)) }
+}
+
+fn Lane.keep(edit self, placed: Placed, from: Int, to: Int, scale: Int) {
+  (rank, period) = (placed.rank, placed.times.period)
+  for (start, end) in @free(from, to) {
+    for time in placed.times.between(start, end) {
+      @samples.push(Sample { time, value: placed.value_at(time), rank, period, scale })
+      for slot in start..end { @kept[slot] = Kept { times: placed.times, scale } }
+    }
+  }
+}
+
+// A described sample settles all of its account's time that isn't settled yet.
+fn Lane.settle(edit self, placed: Placed, from: Int, to: Int, told: Account) {
+  first = placed.times.between(from, to).first_where(time => @settled[time] is none) else return
+  (by_value, period) = (placed.value_at(first), placed.times.period)
+  for time in max(told.from, 0)..min(told.to, span_end) {
+    if @settled[time] is none {
+      @settled[time] = Settled { by_value, period, scale: told.scale }
+    }
+  }
+}
+
+// `steady` is what both sides of the gap have, if the archive has no sample that lines up with it.
+fn Lane.judge(edit self, placed: Placed, from: Int, to: Int, told: Account?, steady: Kept?) {
+  period = placed.times.period
+  account = told else return @refuse(placed, from, to, :undescribed)
+  if (account.period else period) != period { return @refuse(placed, from, to, :undescribed) }
+
+  @settle(placed, from, to, account)
+  for (start, end) in stretches(from, to, time => @settled[time]?.by_value) {
+    settled = @settled[start] else continue
+    if settled.period != period {
+      @refuse(placed, start, end, :different_rate)
+    } else if settled.scale != account.scale {
+      @refuse(placed, start, end, :different_instrument)
+    } else if steady is some(side) and settled.allows(side) {
+      @refuse(placed, start, end, :off_grid)
+    } else {
+      @keep(placed, start, end, account.scale)
+    }
+  }
+}
+
+fn Lane.steady_side(self, from: Int, to: Int, offered: [Samples]) -> Kept? {
+  [left, right] = @sides(from, to) else return none
+  lines_up = offered.any(sent => {
+    start = sent.start + (left.times.shift_for(sent) else return false)
+    tenths(0, sent.size).any(i => from <= start + i * sent.period < to)
+  })
+
+  if left == right and not lines_up { left } else { none }
+}
+
+data Model { lanes: List<Lane> = List.filled(3, Lane {}) }
+
+// A record has the times of the kept samples that it lines up with, in any direction, or else those
+// of the record before it in the gap, or else its own.
+fn Model.place(self, rank: Int, number: Int, sent: Samples, previous: Times?) -> Placed {
+  var known = @lanes.flat_map(lane => lane.kept.filter_map(kept => kept?.times))
+  if previous is some(times) { known.push(times) }
+  start = sent.start + (known.filter_map(times => times.shift_for(sent)).first() else 0)
+  times = Times { period: sent.period, phase: start.floor_mod(sent.period) }
+  Placed { rank, first_value: value_of(rank, number, 0), start, times }
+}
+
+fn Model.fill(edit self, rank: Int, reply: Reply, direction: Size, from: Int, to: Int) {
+  accounts = reply.accounts.filter(account => account.direction == direction)
+  numbers = tenths(0, reply.records.size)
+    .filter(at => reply.records[at].direction == direction and reply.records[at].start < to)
+    .sorted_by(at => reply.records[at].start)
+  steady = @lanes[direction].steady_side(from, to, numbers.map(at => reply.records[at]))
+
+  var previous: Times? = none
+  for number in numbers {
+    sent = reply.records[number]
+    placed = @place(rank, number, sent, previous)
+
+    // A sample stands for half a period on each side of it.
+    start = placed.start - sent.period / 2
+    end = start + sent.size * sent.period
+    edit lane = @lanes[direction]
+    verdicts = lane.samples.size + lane.refused.size
+    parts =
+      stretches(max(start, from), min(end, to), time => accounts.find_where(told => told.has(time)))
+    for (first, last) in parts {
+      lane.judge(placed, first, last, accounts.first_where(told => told.has(first)), steady)
+    }
+
+    if lane.samples.size + lane.refused.size > verdicts { previous = placed.times }
+  }
+}
+
+fn Model.patch(edit self, rank: Int, reply: Reply) {
+  for direction in 0..3 {
+    for (from, to) in @lanes[direction].holes() { @fill(rank, reply, direction, from, to) }
+  }
+}
+
+fn Model.missing(self) -> List<Request> {
+  tenths(0, 3).flat_map(direction => @lanes[direction].holes().map(((from, to)) => {
+    Request { channel: names[direction], span: ms(from * 100, to * 100) }
+  }))
+}
+
+// ## The program, in the model's terms
+
+const tenth = 100_000
+
+fn patch(edit work: Patchwork, rank: Size, reply: Reply) {
+  records = List.filled_by(reply.records.size, number => {
+    sent = reply.records[number]
+    Record {
+      channel: names[sent.direction],
+      start: sent.start * tenth,
+      rate: Rate.of(10, sent.period) else panic("a valid rate"),
+      values: List.filled_by(sent.size, i => F64(value_of(rank, number, i))),
+    }
+  })
+
+  described = reply.accounts.map(told => Epoch {
+    ..epochs(told.scale, 1, ms(told.from * 100, told.to * 100))[told.direction],
+    hertz: told.period.map(period => 10.0 / F64(period)),
+  })
+
+  work.patch(rank, records, described)
+}
+
+fn whole(number: F64) -> Int { number.to_int() else panic("a whole number") }
+
+fn samples_of(channel: Channel) -> List<Sample> {
+  channel.track.runs(ms(0, span_end * 100)).flat_map(run => {
+    setup = run.piece.setup
+    List.filled_by(run.values().size, i => Sample {
+      time: setup.grid.time_of(run.positions.first + i) / tenth,
+      value: whole(run.values()[i]),
+      rank: run.piece.archive,
+      period: 10 * setup.grid.rate.seconds / setup.grid.rate.samples,
+      scale: whole(setup.instrument.scale),
+    })
+  })
+}
+
+fn refusals_of(channel: Channel) -> List<(Int, Reason, Int)> {
+  channel.refusals.flat_map(refusal => {
+    tenths(refusal.span.start / tenth, refusal.span.end / tenth)
+      .map(time => (Int(refusal.archive), refusal.reason, time))
+  })
+}
+
+// Compares the requests after each archive, and then every sample and every refusal.
+pub fn expect_as_modeled(replies: [Reply]) {
+  var work = empty_patchwork(0, span_end * 100), model = Model {}
+  for rank, reply in replies {
+    asked = work.missing()
+    patch(edit work, rank, reply)
+    model.patch(rank, reply)
+    expect work.missing() == model.missing()
+
+    // A hole never grows, so each archive was asked for all that's listed in the end.
+    expect work.missing().all(left => asked.any(request => {
+      request.channel == left.channel and request.span.overlap(left.span) == left.span
+    }))
+  }
+
+  for direction, lane in model.lanes {
+    expect samples_of(work.channels[direction]) == lane.samples.sorted_by(sample => sample.time)
+    expect Set.of(refusals_of(work.channels[direction])) == Set.of(lane.refused)
+  }
+}
