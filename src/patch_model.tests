@@ -241,8 +241,9 @@ fn refusals_of(channel: Channel) -> List<(Int, Reason, Int)> {
   })
 }
 
-// Compares the requests after each archive, and then every sample and every refusal.
-pub fn expect_as_modeled(replies: [Reply]) {
+// Compares the requests after each archive, and then every sample and every refusal. Returns what
+// the program made of the replies.
+pub fn expect_as_modeled(replies: [Reply]) -> Patchwork {
   var work = empty_patchwork(0, span_end * 100), model = Model {}
   for rank, reply in replies {
     asked = work.missing()
@@ -260,4 +261,6 @@ pub fn expect_as_modeled(replies: [Reply]) {
     expect samples_of(work.channels[direction]) == lane.samples.sorted_by(sample => sample.time)
     expect Set.of(refusals_of(work.channels[direction])) == Set.of(lane.refused)
   }
+
+  work
 }

@@ -1,3 +1,4 @@
+import random { Rng }
 import ./patch_model { Account, Reply, Samples, expect_as_modeled }
 import ./sample_replies { empty_patchwork, epochs, ms, record }
 
@@ -189,7 +190,7 @@ fn Holding.reply(self) -> Reply {
 test "each time has the value of the best archive that has it and belongs" (
   holdings: List<Holding>,
 ) {
-  expect_as_modeled(holdings.map(holding => holding.reply()))
+  _ = expect_as_modeled(holdings.map(holding => holding.reply()))
 }
 
 // Generated replies seldom leave a gap with samples on both sides, so these always do.
@@ -203,7 +204,124 @@ test "a gap between a better archive's samples is filled or refused as the model
     Sent { first: 8, size: 2, timing: right },
   ]
   holdings = [Holding { has_other_scale: false, records }] + lower
-  expect_as_modeled(holdings.map(holding => holding.reply()))
+  _ = expect_as_modeled(holdings.map(holding => holding.reply()))
+}
+
+// ## A station whose instrument and rate change
+
+// Replies that are drawn freely nearly always contradict each other. So these start from one true
+// history for each direction, which has a change about every four seconds.
+fn draw_history(edit rng: Rng, direction: Size) -> List<Account> {
+  var history = List<Account>(), from = -40
+  while from < 160 {
+    to = from + rng.between(1, 80)
+    (scale, period) = (direction * 10 + rng.between(1, 2), if rng.chance(0.3) { 20 } else { 10 })
+    history.push(Account { direction, from, to, scale, period })
+    from = to
+  }
+
+  history
+}
+
+// Mostly the truth, but an epoch may be left out, cut short, or given another scale or no rate.
+fn draw_account(edit rng: Rng, truth: Account) -> Account? {
+  match rng.below(12) {
+    0 => none
+    1 => Account { ..truth, to: rng.between(truth.from + 1, truth.to) }
+    2 => Account { ..truth, scale: 3 }
+    3 | 4 => Account { ..truth, period: none }
+    else => truth
+  }
+}
+
+// Mostly at the true rate and on the archive's own clock. A record may run on past a change.
+fn draw_record(edit rng: Rng, history: [Account], clock: Timing) -> Samples {
+  timing = if rng.chance(0.8) { clock } else { Timing.all[rng.below(4)] }
+  sent = Sent { first: Second(rng.between(-2, 14)), size: Length(rng.between(1, 3)), timing }
+  truth = history.first_where(account => sent.first * 10 < account.to) else panic("a long history")
+  period = truth.period else panic("the truth has a rate")
+  sent.samples(truth.direction, if rng.chance(0.1) { 30 - period } else { period })
+}
+
+fn draw_replies(seed: u64) -> List<Reply> {
+  var rng = random.new(seed), replies = List<Reply>()
+  histories = List.filled_by(3, direction => draw_history(edit rng, direction))
+  for _ in 0..rng.between(1, 4) {
+    var reply = Reply { records: [], accounts: [] }
+    clock = Timing.all[rng.below(4)]
+    for history in histories {
+      if rng.chance(0.1) {
+        reply.accounts.append(draw_history(edit rng, history[0].direction))
+      } else {
+        reply.accounts.append(history.filter_map(truth => draw_account(edit rng, truth)))
+      }
+
+      for _ in 0..rng.below(9) { reply.records.push(draw_record(edit rng, history, clock)) }
+    }
+
+    rng.shuffle(edit reply.records)
+    replies.push(reply)
+  }
+
+  replies
+}
+
+test "changes of instrument and rate within an archive are judged as the model says" (seed: u64) {
+  _ = expect_as_modeled(draw_replies(seed))
+}
+
+test "the drawn replies reach every reason for a refusal, and changes within an archive" {
+  var reasons = List<Reason>(), new_rates = 0, new_instruments = 0
+  for seed in 0..300 {
+    for channel in expect_as_modeled(draw_replies(u64(seed))).channels {
+      reasons.append(channel.refusals.map(refusal => refusal.reason))
+      pieces = channel.track.pieces
+      for i in 1..pieces.size {
+        if pieces[i].archive != pieces[i - 1].archive { continue }
+        (before, after) = (pieces[i - 1].setup, pieces[i].setup)
+        if before.grid.rate != after.grid.rate { new_rates += 1 }
+        if before.instrument != after.instrument { new_instruments += 1 }
+      }
+    }
+  }
+
+  for reason in Reason.all { expect reasons.count(other => other == reason) >= 20 }
+  expect new_rates >= 100 and new_instruments >= 100
+}
+
+// Cuts each epoch's samples into records, all on one clock.
+fn draw_true_records(edit rng: Rng, truth: Account) -> List<Samples> {
+  period = truth.period else panic("the truth has a rate")
+  var records = List<Samples>(), start = truth.from.ceil_div(period) * period
+  while start < truth.to {
+    size = min(rng.between(1, 3), (truth.to - start).ceil_div(period))
+    records.push(Samples { direction: truth.direction, start, period, size })
+    start += size * period
+  }
+
+  records
+}
+
+// This doesn't rely on the model's rules, so it would show a fault that they share with the code.
+test "where every archive tells the truth, no change costs a sample or hides a hole" (seed: u64) {
+  var rng = random.new(seed)
+  accounts = [0, 1, 2].flat_map(direction => draw_history(edit rng, Size(direction)))
+  taken = accounts.flat_map(truth => draw_true_records(edit rng, truth))
+  replies = List.filled_by(3, _ => Reply { records: taken.filter(_ => rng.chance(0.4)), accounts })
+  work = expect_as_modeled(replies)
+
+  expect work.channels.all(channel => channel.refusals.is_empty())
+  for sent in taken {
+    channel = work.channels[sent.direction]
+    best = replies.find_where(reply => reply.records.has(sent))
+    for i in 0..sent.size {
+      time = (sent.start + i * sent.period) * 100_000
+      if not work.span.has(time) { continue }
+      runs = channel.track.runs(Span { start: time, end: time + 1 })
+      expect runs.first().map(run => Int(run.piece.archive)) == best
+      expect channel.holes(work.span).any(hole => hole.has(time)) == (best is none)
+    }
+  }
 }
 
 // ## One clock that drifts
