@@ -1,4 +1,5 @@
-// Archives for the tests of main. They hold the same seconds for every station and channel.
+// Archives for the tests of main. They hold the same seconds for every station and channel, and
+// the same values too, unless a channel has an offset.
 import server/scenarios { FakeResponse, PeerRequest, Peers }
 import ./sample_records { encode_record }
 import ./utc
@@ -15,6 +16,8 @@ pub data Holding {
   scale: Int = 1500,
   hertz: Int = 1,
   record_seconds: Int = 4,
+  offsets: Map<Text, Int> = Map(),  // added to the values of a channel such as XX.ONE.00.BHZ
+  new_scale_at: Int? = none,        // the second from which the scale is doubled
 }
 
 // `asked` has each line of each request for samples, after the archive's name.
@@ -26,6 +29,7 @@ fn records_for(holding: Holding, line: Str) -> List<u8> {
   channel = "{network}.{station}.{location.replace("--", "")}.{code}"
   (start, end) = (utc.parse(from) else panic("a bad start"), utc.parse(to) else panic("a bad end"))
 
+  base = holding.base + (holding.offsets.get(channel) else 0)
   var body = List<u8>()
   for (ranges, delay) in [(holding.ranges, 0), (holding.late_ranges, 20_000)] {
     for (low, high) in ranges {
@@ -33,7 +37,7 @@ fn records_for(holding: Holding, line: Str) -> List<u8> {
         size = min(holding.record_seconds, high - first) * holding.hertz
         at = midnight + first * (utc.second + holding.drift) + delay
         if at > end or at + (size - 1) * utc.second / holding.hertz < start { continue }
-        values = List.filled_by(size, i => holding.base + first * holding.hertz + i)
+        values = List.filled_by(size, i => base + first * holding.hertz + i)
         body.append(encode_record(channel, at, holding.hertz, values))
       }
     }
@@ -42,9 +46,21 @@ fn records_for(holding: Holding, line: Str) -> List<u8> {
   body
 }
 
-fn epoch_for(holding: Holding, line: Str) -> Text {
-  codes = line.words().list()[..4].join("|")
-  "{codes}|10|20|0|0|0|0|STS-2|{holding.scale}|1|m/s|{holding.hertz}|2000-01-01T00:00:00|\n"
+// Like a real archive, it sends only the epochs that touch the span.
+fn epochs_for(holding: Holding, line: Str) -> Text {
+  words = line.words().list()
+  sensor = "{words[..4].join("|")}|10|20|0|0|0|0|STS-2"
+  earlier = "{sensor}|{holding.scale}|1|m/s|{holding.hertz}|2000-01-01T00:00:00|"
+  second = holding.new_scale_at else return "{earlier}\n"
+  change = utc.format(midnight + second * utc.second).trim_suffix("Z")
+
+  var text = ""
+  if words[4] <= change { text.add("{earlier}{change}\n") }
+  if words[5] >= change {
+    text.add("{sensor}|{holding.scale * 2}|1|m/s|{holding.hertz}|{change}|\n")
+  }
+
+  text
 }
 
 pub FakeArchives is Peers {
@@ -61,7 +77,7 @@ pub FakeArchives is Peers {
         FakeResponse { status: if body.is_empty() { 204 } else { 200 }, binary_body: body }
       }
       ["POST", "fdsnws", "station", "1", "query"] => {
-        FakeResponse { body: lines.map(line => epoch_for(holding, line)).join("") }
+        FakeResponse { body: lines.map(line => epochs_for(holding, line)).join("") }
       }
       else => FakeResponse { status: 404 }
     }

@@ -50,9 +50,9 @@ fn stock_archives() {
 
 const patched = "100 101 102 203 204 105 106 107 308 109"
 
-// The first set's values for one direction, which are the same for the other two.
-fn values(recording_name: Str) -> Text {
-  csv = read_file("out/{recording_name}.1.csv") else panic("{recording_name} has no samples")
+// A set's values for one direction, which are the same for the other two.
+fn values(recording_name: Str, set: Int = 1) -> Text {
+  csv = read_file("out/{recording_name}.{set}.csv") else panic("{recording_name} has no samples")
   csv.lines()[1..]
     .map(line => {
       [_, z, n, e] = line.split(',').list() else panic("a row has four cells")
@@ -145,6 +145,59 @@ test "what no archive can supply with the same instrument stays a hole" {
     expect found.holes.size == 3 and found.holes[0].start == "2020-01-01T00:00:07.500000Z"
     expect found.refused.map(refused => "{refused.archive} {refused.reason}")[0]
       == "c different_instrument"
+  })
+}
+
+test "each station and direction gets its own channel's values" {
+  with_tool(() => {
+    stations = """
+      network,station,location,band,directions,latitude,longitude
+      XX,ONE,00,BH,,10,20
+      XX,ONE,10,BH,2Z1,10,20
+      """
+    write_file("stations.csv", stations)
+    codes = ["00.BHZ", "00.BHN", "00.BHE", "10.BH2", "10.BHZ", "10.BH1"]
+    offsets = Map.of_pairs(List.filled_by(6, at => ("XX.ONE.{codes[at]}", (at + 1) * 1000)))
+    Peers.holdings["a"] = Holding { base: 100, ranges: [(0, 1)], offsets }
+    Peers.holdings["b"] = Holding { base: 200, ranges: [(0, 2)], offsets }
+    expect run_command(fetch_command).exit_code == 1
+    expect read_file("out/main/XX.ONE.00.BH.1.csv") == """
+      time,BHZ,BHN,BHE
+      2020-01-01T00:00:00.000000Z,1100,2100,3100
+      2020-01-01T00:00:01.000000Z,1201,2201,3201
+
+      """
+    expect read_file("out/main/XX.ONE.10.BH.1.csv") == """
+      time,BH2,BHZ,BH1
+      2020-01-01T00:00:00.000000Z,4100,5100,6100
+      2020-01-01T00:00:01.000000Z,4201,5201,6201
+
+      """
+  })
+}
+
+test "a change of instrument gives two files, and a gap on each side of it is filled" {
+  with_tool(() => {
+    stock_archives()
+    for _, edit holding in Peers.holdings { holding.new_scale_at = 6 }
+    expect run_command(fetch_command).exit_code == 0
+    found = manifest("main/XX.ONE.00.BH")
+    expect found.sets.map(set => (set.file, set.columns[0].instrument.scale))
+      == [("XX.ONE.00.BH.1.csv", 1500.0), ("XX.ONE.00.BH.2.csv", 3000.0)]
+    expect values("main/XX.ONE.00.BH") == "100 101 102 203 204 105"
+    expect values("main/XX.ONE.00.BH", 2) == "106 107 308 109"
+    expect found.sets[1].columns[0].sources.map(source => source.archive) == ["a", "c", "a"]
+  })
+}
+
+test "a hole in any one recording gives exit code 1" {
+  (second, quake) = each((2, "main"), (12, "aftershock"), (62, "later"))
+  with_tool(() => {
+    Peers.holdings["a"] = Holding { base: 100, ranges: [(0, second), (second + 1, 80)] }
+    expect run_command(fetch_command).exit_code == 1
+    for name in ["main", "aftershock", "later"] {
+      expect manifest("{name}/XX.TWO..BH").holes.size == if name == quake { 3 } else { 0 }
+    }
   })
 }
 
@@ -340,6 +393,17 @@ test "when an archive fails, the others stand in and the user is told" {
     expect run.exit_code == 3 and run.stdout.contains("1 set, 0 holes; a: dataselect service: ")
     expect values("main/XX.ONE.00.BH") == "200 201 202 203 204 205 206 307 308 309"
     expect manifest("main/XX.ONE.00.BH").troubles.map(trouble => trouble.archive) == ["a"]
+  })
+}
+
+test "a trouble names the archive that had it, and only where that archive was needed" {
+  with_tool(() => {
+    stock_archives()
+    set_peer("b", :status(404))
+    expect run_command(fetch_command).exit_code == 3
+    expect values("main/XX.ONE.00.BH") == "100 101 102 303 304 105 106 107 308 109"
+    expect manifest("main/XX.ONE.00.BH").troubles.map(trouble => trouble.archive) == ["b"]
+    expect manifest("later/XX.ONE.00.BH").troubles == []
   })
 }
 
