@@ -40,6 +40,19 @@ test "all the gaps go in one request, and the instruments are asked for next" {
     """
 }
 
+test "however many gaps there are, each is asked for" {
+  var http = web.FakeHttp { replies: [web.reply(204)] }
+  requests =
+    List.filled_by(10_000, at => Request { channel: "XX.ONE..BHZ", span: ms(at * 2, at * 2 + 1) })
+  _ = with Http = edit http {
+    Archive.new("best", "https://archive.example", 30s).ask(requests, ms(0, 20_000))
+  }
+
+  lines = http.sent[0].body.utf8_lossy().lines().map(line => copy line)
+  expect Set.of(lines).size == 10_000
+  expect lines.last() == "XX ONE -- BHZ 1970-01-01T00:00:19.998000 1970-01-01T00:00:19.999000"
+}
+
 test "an archive that has nothing isn't a problem, but a wrong address is" {
   (nothing, sent) = ask_with([web.reply(204)])
   expect nothing == Answer {} and sent.size == 1

@@ -38,6 +38,11 @@ test "where a channel's epochs disagree, neither counts" {
   expect spans_of(line("1", 0, 9) + line("2", 3, 5, "BHN")) == [(0, 9), (3, 5)]
 }
 
+test "epochs that disagree only on the rate don't count either" {
+  faster = line("1", 3, 5).replace("m/s||", "m/s|40|")
+  expect spans_of(line("1", 0, 9).replace("m/s||", "m/s|20|") + faster) == [(0, 3), (5, 9)]
+}
+
 test "a line that can't be read spoils the text" {
   bad = each(
     "<html>",

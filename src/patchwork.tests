@@ -68,6 +68,16 @@ test "every one of an instrument's settings has to match" {
   expect work.reasons() == [:different_instrument]
 }
 
+test "an epoch describes a rate that it gives to within a thousandth" {
+  (hertz, is_described) =
+    each((0.016666667, true), (0.01667, true), (0.0167, false), (0.0166, false))
+  rate = Rate.of(1, 60) else panic("a valid rate")
+  var work = empty_patchwork(0, 5000)
+  work.patch(0, [Record { ..record(0, [1]), rate }], [Epoch { ..epochs()[0], hertz }])
+  expect work.values() == if is_described { [1] } else { [] }
+  expect work.reasons() == if is_described { [] } else { [:undescribed] }
+}
+
 test "a change of instrument in the middle of a record leaves nothing to ask for" {
   var work = empty_patchwork(0, 4000)
   change = each(1200, 1500, 1800, 2000)

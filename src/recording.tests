@@ -1,3 +1,6 @@
+import ./grid { Rate }
+import ./instruments { Epoch }
+import ./miniseed { Record }
 import ./sample_replies { empty_patchwork, epochs, ms, record }
 
 fn at(seconds: Str) -> Text { "1970-01-01T00:00:{seconds}Z" }
@@ -68,4 +71,40 @@ test "a manifest covers only its own window" {
   expect manifest.sets[0].columns[0].sources
     == [Source { archive: "best", first_row: 0, rows: 1, start: at("04.000000") }]
   expect manifest.holes.map(hole => hole.channel) == ["BHE"] and manifest.refused == []
+}
+
+test "a window that begins inside a record gives its source the time of its first row" {
+  [set] = manifest_for(ms(2500, 5000)).sets else panic("there's one set")
+  expect set.start == at("03.000000")
+  expect set.columns.map(column => column.sources) == [
+    [Source { archive: "best", first_row: 1, rows: 1, start: at("04.000000") }],
+    [Source { archive: "best", first_row: 0, rows: 2, start: at("03.000000") }],
+  ]
+}
+
+test "a slow channel's rate is given in hertz" {
+  rate = Rate.of(1, 10) else panic("a valid rate")
+  var work = empty_patchwork(0, 20_000)
+  work.patch(0, [Record { ..record(0, [1, 2]), rate }], [Epoch { ..epochs()[0], hertz: 0.1 }])
+  entry = describe_set(sets.sets_in(work, work.span)[0], 1, Findings { ..findings(), work })
+  expect entry.sample_rate == 0.1 and entry.rows == 2
+}
+
+fn expect_reads_back(value: F64) {
+  var work = empty_patchwork(0, 1000)
+  work.patch(0, [Record { ..record(0, [0]), values: [value] }], epochs())
+  row = row_at(sets.sets_in(work, work.span)[0], 0)
+  [_, written, "", "\n"] = row.split(',').list() else panic("a row has four cells")
+  expect written.to_float() == value
+}
+
+// A record that has an infinity or a NaN is skipped as damaged.
+type Finite = F64 where it.is_finite()
+
+test "a cell reads back as exactly the value that was sent" (value: Finite) {
+  expect_reads_back(value)
+}
+
+test "a tiny, a huge or a single-precision value loses no digits" {
+  expect_reads_back(each(5e-324, -1.25e-9, F64(F32.from_bits(0x3dcccccd)), -0.0, F64.max_value()))
 }

@@ -47,6 +47,12 @@ test "directions with different rates or clocks are in different sets" {
   expect shown(work, work.span) == ["0: 12 __ __", "0: ___ 123 ___", "400: __ __ 12"]
 }
 
+test "sets are in order of their first sample, whichever direction has it" {
+  var work = empty_patchwork(0, 4000)
+  work.patch(0, [record(2000, [1]), record(400, [2], "E")], epochs())
+  expect shown(work, work.span) == ["400: _ _ 2", "2000: 1 _ _"]
+}
+
 test "adjacent epochs with the same instrument are spliced" {
   var work = empty_patchwork(0, 4000)
   work.patch(0, [record(0, [1, 2, 3, 4])], epochs(1, 1, ms(0, 1800)) + epochs(1, 1, ms(1800, 9000)))
