@@ -42,6 +42,10 @@ fn gather(station: Station, span: Span, archives: [Archive]) -> Findings {
       and identical(epochs, answer.epochs[..])
   }
 
+  // The work is for this station's channels, in their order, over the whole span.
+  claim result.work.span == span and identical(result.station, station)
+  claim result.work.channels.map(channel => channel.name) == station.full_channel_names()
+
   // No answer is dropped, and no hole is given up on until every archive has been asked.
   claim Patchwork.patch.calls.size == Archive.ask.calls.size
   claim result.work.missing().is_empty() or Archive.ask.calls.size == archives.size
@@ -50,6 +54,9 @@ fn gather(station: Station, span: Span, archives: [Archive]) -> Findings {
   var work = Patchwork.new(span, station.full_channel_names()), troubles = List<Trouble>()
   for rank, source in archives {
     invariant Patchwork.patch.calls.size == rank and Archive.ask.calls.size == rank
+
+    invariant work.span == span
+      and work.channels.map(channel => channel.name) == station.full_channel_names()
 
     requests = work.missing()
     if requests.is_empty() { break }
@@ -79,8 +86,9 @@ fn run_job(job: Job, work: Plan, archives: [Archive], out: Path) -> Outcome {
       and identical(station, wanted)
   }
 
-  claim before recording.save(_, quake, span, _) {
-    job.windows.get(recording.save.calls.size) is some(window)
+  claim before recording.save(_, quake, span, found) {
+    (last gather returned fetched and identical(found, fetched))
+      and job.windows.get(recording.save.calls.size) is some(window)
       and span == window.span
       and work.quakes.get(window.quake) is some(wanted)
       and identical(quake, wanted)

@@ -123,6 +123,8 @@ fn describe_set(set: SampleSet, number: Int, found: Findings) -> SetEntry {
   spec codes = found.station.channels()
   spec positions = set.positions()
 
+  claim identical(result.sample_rate, set.grid.rate.hertz())
+
   // It has an entry for each of the set's columns, and for no other.
   claim every direction, code in codes {
     if set.columns.get(direction) is some(some(_)) {
@@ -291,8 +293,9 @@ pub fn save(out: Path, quake: Quake, window: Span, found: Findings) -> Manifest 
   spec described = describe(quake.id, window, wanted, found)
 
   // Each of the window's sets is saved once, in the file that the manifest gives for it.
-  claim before save_set(_, file, set, _) {
+  claim before save_set(_, file, set, station) {
     save_set.calls.size < wanted.size
+      and identical(station, found.station)
       and identical(set, wanted[save_set.calls.size])
       and file == described.sets[save_set.calls.size].file
   }

@@ -128,6 +128,15 @@ pub fn SampleSet.positions(self) -> Positions {
     }
   }
 
+  // The first and the last row each have a sample.
+  claim any slot in @columns {
+    slot is some(column) and column.runs[0].positions.first == result.first
+  }
+
+  claim any slot in @columns {
+    slot is some(column) and column.last().positions.end == result.end
+  }
+
   first = @columns.filter_map(slot => slot?.runs[0].positions.first).min()
   end = @columns.filter_map(slot => slot?.last().positions.end).max()
   Positions {
