@@ -20,13 +20,16 @@
 - If the instrument really changes during a window, both parts are kept, as separate sets. But a lower archive's piece that contradicts a better archive's instrument is refused, even if that leaves a hole.
 - The instrument settings that count are the sensor's name, its scale and that scale's frequency and units, and its azimuth, dip and depth. They have to match exactly, so archives that round a scale or spell a sensor differently aren't spliced. The full response (poles and zeros) isn't compared.
 - The best archive that supplies samples from an instrument's epoch settles the rate and instrument for all of that epoch. An archive that has only a description settles nothing.
+- If an epoch gives no rate, the first samples that are supplied from it settle the rate. Later ones at another rate are refused as `different_rate`, even from the same archive.
 - An epoch with no scale describes nothing, and neither do two epochs of one archive where they overlap and disagree.
 - A record within a quarter of a period of a set's times is given those times. Values are never resampled. If the clock steps or drifts further, within an archive or between two, a new set starts.
 - A record isn't moved to a set's times if that would drop a sample or open a hole where its first or last sample meets another set. It takes other times that it lines up with, or keeps its own.
+- A record that lines up with no kept samples takes the times of the record before it in the same gap, if it lines up with those, even if that record was refused.
 - A window has the samples whose written times are in it, so one that was taken within a quarter of a period of its edge may fall on either side.
 - Directions whose rates or clocks differ go in separate sets, which may overlap in time.
 - Where one archive's records overlap, the one that starts first wins.
 - A sample stands for half a period on each side of it, so holes and requests begin and end between samples.
+- A gap that's only the time between two samples is neither asked for nor listed. It counts as that only if, all through it, a side has the settled rate and instrument, and no such side has a position there. A window is judged by its own sides, so one that ends between a change of instrument and the next sample lists that time as a hole, though nothing is missing.
 - A set runs from its first sample to its last. What's missing outside that is listed only as a hole.
 - A record is skipped, and counts as trouble, if it's damaged, is marked as padded, has a leap second in it, has a measured rate that strays by a quarter of a period within the record, or has a rate outside one sample a day to 100 kHz.
 - Samples may be 16-bit or 32-bit integers, floats, Steim-1 or Steim-2. Older encodings and miniSEED 3 count as trouble.

@@ -95,6 +95,29 @@ test "a change to a slower rate leaves nothing to ask for" {
   expect work.values() == [1, 2, 3] and work.holes() == []
 }
 
+test "a window that ends between a change and the next sample lists that time as a hole" {
+  var work = empty_patchwork(0, 3000)
+  described = epochs(1, 1, ms(0, 800)) + epochs(2, 1, ms(800, 9000))
+  work.patch(0, [record(0, [1]), record(1600, [2, 3])], described)
+  expect work.holes() == [] and work.channels[0].holes(ms(0, 1000)) == [ms(500, 1000)]
+}
+
+test "in an epoch that gives no rate, the archive's first samples settle it" {
+  var work = empty_patchwork(0, 3000)
+  work.patch(
+    0,
+    [record(0, [1]), record(1000, [2, 3], hertz: 2)],
+    [Epoch { ..epochs()[0], hertz: none }],
+  )
+  expect work.values() == [1] and work.reasons() == [:different_rate]
+}
+
+test "a record that follows a refused one in the same gap may take its times" {
+  var work = empty_patchwork(0, 3000)
+  work.patch(0, [record(100, [1]), record(1000, [2])], epochs(1, 1, ms(700, 9000)))
+  expect work.samples() == [(1100, 2, 0)] and work.reasons() == [:undescribed]
+}
+
 test "a lower archive may have another instrument only after the better one's epoch" {
   var work = empty_patchwork(0, 4000)
   work.patch(0, [record(0, [10])], epochs(1, 1, ms(0, 2000)))

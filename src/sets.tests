@@ -73,9 +73,7 @@ fn Archive.scale_at(self, micros: Int) -> Int {
 }
 
 // A value says which archive, record and sample it is, so that it can be traced back.
-test "every cell was sent for its channel, time, rate and instrument, and none is lost" (
-  archives: List<Archive>,
-) {
+fn patched(archives: [Archive]) -> Patchwork {
   var work = empty_patchwork(0, 8000)
   for rank, archive in archives {
     records = List.filled_by(archive.sent.size, at => {
@@ -90,6 +88,13 @@ test "every cell was sent for its channel, time, rate and instrument, and none i
     work.patch(rank, records, described)
   }
 
+  work
+}
+
+test "every cell was sent for its channel, time, rate and instrument, and none is lost" (
+  archives: List<Archive>,
+) {
+  work = patched(archives)
   var seen = Set<Int>(), times = Set<(Int, Int)>()
   for set in sets_in(work, work.span) {
     for direction, slot in set.columns {
@@ -113,4 +118,26 @@ test "every cell was sent for its channel, time, rate and instrument, and none i
 
   expect seen.size
     == work.channels.sum(channel => channel.track.runs(work.span).sum(run => run.values().size))
+}
+
+type Tenth = Int where 0 <= it <= 80
+
+test "in any window, an empty cell between two values is in a listed hole" (
+  archives: List<Archive>,
+  from: Tenth,
+  to: Tenth,
+) {
+  work = patched(archives)
+  for window in [work.span, ms(min(from, to) * 100, max(from, to) * 100 + 1)] {
+    for set in sets_in(work, window) {
+      for direction, slot in set.columns {
+        column = slot else continue
+        holes = work.channels[direction].holes(window)
+        for position in column.runs[0].positions.first..column.last().positions.end {
+          time = set.grid.time_of(position)
+          expect (column.value_at(position) is none) == holes.any(hole => hole.has(time))
+        }
+      }
+    }
+  }
 }
