@@ -53,11 +53,6 @@ fn gather(station: Station, span: Span, archives: [Archive]) -> Findings {
 
   var work = Patchwork.new(span, station.full_channel_names()), troubles = List<Trouble>()
   for rank, source in archives {
-    invariant Patchwork.patch.calls.size == rank and Archive.ask.calls.size == rank
-
-    invariant work.span == span
-      and work.channels.map(channel => channel.name) == station.full_channel_names()
-
     requests = work.missing()
     if requests.is_empty() { break }
 

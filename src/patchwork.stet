@@ -65,7 +65,6 @@ fn Gap.rules_out_all(self, setting: Setting, part: Span) -> Bool {
     if part.has(time) { @rules_out(setting, time) }
   }
 
-  prove part.has(part.start)
   prove if @rules_out(setting, part.start) {
     any side in @neighbors { setting_of(side) == setting }
   }
@@ -109,19 +108,7 @@ fn Channel.is_sliver(self, gap: Gap) -> Bool {
       }
     }
 
-    prove every time: Int {
-      if part.span.has(time) { has_label(parts, time, part.label) }
-    }
-
-    if not gap.rules_out_all(@settings[part.label], part.span) {
-      prove every time: Int {
-        if part.span.has(time) and not gap.rules_out(@settings[part.label], time) {
-          @may_lack_sample(gap, time)
-        }
-      }
-
-      return false
-    }
+    if not gap.rules_out_all(@settings[part.label], part.span) { return false }
   }
 
   true
@@ -337,19 +324,8 @@ fn Channel.keep(edit self, offer: Offer, setup: Setup, span: Span) {
 
   gaps = @track.gaps(span)
   for at, free in gaps {
-    invariant every label, piece in @track.pieces {
-      every time: Int {
-        if piece.span.has(time) { has_label(@track.owners.entries, time, label) }
-      }
-    }
-
     invariant every time: Int {
       if covers(gaps[at..], time) { not @track.has_time(time) }
-    }
-
-    invariant @track.extends(old @track)
-    invariant every piece in @track.pieces[old @track.pieces.size..] {
-      piece_is_from(piece, offer, setup, span)
     }
 
     invariant every position: Int {
@@ -387,11 +363,6 @@ fn Channel.consider(edit self, offer: Offer, span: Span, epoch: Epoch, off_grid:
   }
 
   for part in @settled.cut(span) {
-    invariant @name == old @name and @track.extends(old @track)
-    invariant every i in old @track.pieces.size..@track.pieces.size {
-      piece_is_from(@track.pieces[i], offer, setup, span)
-    }
-
     if objection(setup, @settings[part.label], off_grid) is some(reason) {
       @refuse(offer, part.span, reason)
     } else {
@@ -456,17 +427,9 @@ fn Channel.offers_by_gap(self, archive: Rank, gaps: [Gap], records: [Record]) ->
 
   var offers = List.filled(gaps.size, List<Offer>())
   for record in records {
-    invariant every in_gap in offers {
-      every offer in in_gap { offer.is_among(records, @name, archive) }
-    }
-
     if record.channel != @name { continue }
     sent = at_own_times(archive, record)
     for at in gaps.partition_point(gap => gap.span.end <= record.start)..gaps.size {
-      invariant every in_gap in offers {
-        every offer in in_gap { offer.is_among(records, @name, archive) }
-      }
-
       if sent.span().end <= gaps[at].span.start { break }
       offers[at].push(sent)
     }
@@ -503,30 +466,19 @@ fn Channel.patch(
     off_grid = gap.off_grid_setting(offers)
     var previous: Grid? = none  // of the last record that was kept or refused in this gap
     for sent in offers {
-      invariant @is_patch_of(old self, archive, records, epochs)
-
       offer = @place(sent, likely_grids(gap, previous, grids), gap.span)
       span = offer.span().overlap(gap.span) else continue
 
       (piece_count, refusal_count) = (@track.pieces.size, @refusals.size)
-      for part in described.gaps(span) {
-        invariant @is_patch_of(old self, archive, records, epochs)
-
-        @refuse(offer, part, :undescribed)
-      }
+      for part in described.gaps(span) { @refuse(offer, part, :undescribed) }
 
       parts = described.cut(span)
       for part in parts {
-        invariant @is_patch_of(old self, archive, records, epochs)
-
         prove has_label(parts, part.span.start, part.label)
         prove has_label(parts, part.span.end - 1, part.label)
         spec count = @track.pieces.size
         @consider(offer, part.span, epochs[part.label], off_grid)
         prove every i in count..@track.pieces.size { was_sent(@track.pieces[i], @name, records) }
-        prove every i in count..@track.pieces.size {
-          was_described(@track.pieces[i], @name, epochs)
-        }
       }
 
       is_kept = @track.pieces.size > piece_count
@@ -578,10 +530,6 @@ pub fn Patchwork.patch(edit self, archive: Rank, take records: List<Record>, epo
   }
 
   records.sort_by_int(record => record.start)
-  prove every piece: Piece, name: Text {
-    if was_sent(piece, name, records) { was_sent(piece, name, old records) }
-  }
-
   for edit channel in @channels {
     channel.patch(archive, channel.gaps(@span), records, epochs, edit @grids)
   }

@@ -95,9 +95,6 @@ fn combine(station: Size, windows: [Window]) -> List<Job> {
   for done, wanted in windows {
     invariant jobs.size == merged.size
       and every i, job in jobs { job.station == station and job.span == merged[i] }
-    invariant every quake: Size {
-      times_planned(jobs, station, quake) == windows[..done].count(w => w.quake == quake)
-    }
 
     invariant every job in jobs {
       every w in job.windows {

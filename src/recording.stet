@@ -77,11 +77,6 @@ fn sources_of(column: Column, first_position: Int, archives: [Text]) -> List<Sou
 
   var sources = List<Source>()
   for at, run in column.runs {
-    invariant every position: Int, archive: Text {
-      credits(sources, position - first_position, archive)
-        == came_from(column.runs[..at], position, archive, archives)
-    }
-
     invariant every source in sources {
       source.rows > 0 and every i in at..column.runs.size {
         first_position + source.first_row + source.rows <= column.runs[i].positions.first

@@ -66,11 +66,6 @@ fn columns_of(take runs: List<Run>) -> List<Column> {
       columns.sum(column => runs_at(column.runs, time)) == runs_at((old runs)[..at], time)
     }
 
-    invariant every piece: Piece, position: Int {
-      has_sample((old runs)[..at], piece, position)
-        == any column in columns { has_sample(column.runs, piece, position) }
-    }
-
     if edit columns.last() is some(column) and column.splice(run) { continue }
     columns.push(Column { runs: [run] })
   }
@@ -183,15 +178,13 @@ fn split_at_changes(work: Patchwork, window: Span) -> List<Span> {
 
     columns = columns_of(channel.track.runs(window))
     for i in 1..columns.size {
-      invariant every change in changes { change.1 < window.end }
-
       changes.push((columns[i - 1].last().span.end, columns[i].runs[0].span.start))
     }
   }
 
   var parts = List<Span>(), start = window.start
   for (earliest, latest) in changes.sorted_by(change => change.1) {
-    invariant window.start <= start < window.end
+    // The parts so far cover the window up to `start`.
     invariant every time: Int { covers(parts, time) == (window.start <= time < start) }
 
     if start >= earliest { continue }

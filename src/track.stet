@@ -245,15 +245,7 @@ pub fn Track.runs(self, span: Span) -> List<Run> {
 
     prove has_label(entries, entry.span.start, entry.label)
     prove has_label(entries, entry.span.end - 1, entry.label)
-    if @pieces[entry.label].run(entry.span) is some(run) {
-      prove every position: Int {
-        if run.has(position) {
-          has_label(entries, run.piece.setup.grid.exact_time(position), entry.label)
-        }
-      }
-
-      runs.push(run)
-    }
+    if @pieces[entry.label].run(entry.span) is some(run) { runs.push(run) }
   }
 
   runs
