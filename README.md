@@ -48,18 +48,39 @@ Samples line up if they're within a quarter of a period. `off_grid` is judged fo
 
 ## What's proved
 
-- Merging spans cuts and loses none of them, adds no time, and leaves no time in two of the results.
-- Among a channel's accepted pieces, each time belongs to one piece, from the best archive that has it, and no later piece takes it away. That pieces arrive in order of rank is checked on every call.
+The proofs start from the records and epochs that were read from the replies, and end at the rows and the manifest that are handed over to be saved. They're about calls that return, so they don't rule out a panic.
+
+**The plan**
+- Each earthquake has its window in exactly one of a station's jobs. A job's span is all of its windows' time and no more, and no time is in two of a station's jobs.
+- Unless writing fails, a job saves one recording for each of its windows, under that window's earthquake.
+
+**Requests and holes**
 - A channel's gaps are exactly the time that no accepted piece covers.
+- Every gap is a hole, unless it's only the time between two samples, by the rule in NOTES.md. A gap is always a hole if it has no samples beside it. It is too if the samples on one side have a position in it, unless the other side differs both in its times and in its rate or instrument.
+- The archives are taken in order of rank, and each gets the holes that remain, and nothing else, as its requests. No hole is given up on until every archive has had its turn.
+- The manifest lists each hole in its window, and no other.
+
+**Accepted samples**
+- A record is recognized as lining up with other samples exactly when it has their rate, and starts within a quarter of a period of one of their positions.
+- Every accepted piece is part of a record that its archive sent for that channel, with the same rate and the same values in the same order. The record's start has moved by at most a quarter of a period, and one of that archive's epochs gives the piece's instrument for all of its time.
+- Cutting a record down to a piece keeps every sample in the time that it's cut to.
+- Among a channel's accepted pieces, each time belongs to one piece, from the best archive that has it, and no later piece takes it away. That pieces arrive in order of rank is checked on every call.
+
+**Sets and files**
+- A window's sets have every accepted sample whose time is in the window, under its own direction, and no other. No direction has two values for one time, even in different sets.
 - All the samples in a column have the same rate, instrument and clock, and the columns of a set share their times.
-- A column has at most one value at a position. That value is the one that its piece has there, and a position in a gap has none. Cutting a record down to a piece moves no value.
+- A set gets one row for each position from its first sample to its last, in order. A row has its time and a cell for each direction, which has that sample's value, or is empty if there's none.
+- The manifest gives each set's rate and number of rows, and each column's instrument. It credits each value's row to the archive that the value came from, and an empty cell to none.
+- The manifest is saved only after each of its sets has been saved.
 
 ## What's only tested
 
-- Working out the windows, and turning gaps into requests and listed holes.
-- Reading miniSEED and instrument descriptions, placing a record in time, and deciding whether to accept it. The last two, with the rule for `off_grid`, are compared with a model on generated replies.
+- Working out a window's times, and running every job.
+- Wording the requests, and reading miniSEED, instrument descriptions and the input lists.
+- **Which pieces are accepted.** A program that refused them all would pass the proofs. Choosing a record's times, settling an epoch's rate and instrument, and each reason for a refusal are compared with a model on generated replies. Those have three directions, two rates, four clocks, and changes of rate and instrument within an archive. Apart from the model, generated archives that all tell the truth have to lose no sample at a change.
 - That a clock which slips by under a quarter of a period from record to record costs no samples and opens no hole, except by `off_grid`. It's tried on generated clocks. NOTES.md has the limit for a clock that steps back.
-- That no accepted sample is left out of the sets, and what's written in the files.
+- That samples which belong together share a set, that the sets are in order, and that an empty cell between two values is in a listed hole.
+- How numbers and times are spelled, the header row, the files' names, the JSON, a source's `start`, the lists of refusals and troubles, and the exit code.
 - Slow, flaky and failing archives, crashes, and two runs at once, in simulation. test/fetch.py checks every cell of a two-hour recording that the built program fetches over HTTP.
 
 The tests' archives were written from the published formats. The program hasn't been run against a real archive.

@@ -41,6 +41,7 @@ pub type Channel {
     }
   }
 
+// This ties the claims on runs and sets, which speak of owned time, to the pieces themselves.
 pub proof fn every_accepted_sample_is_used(channel: Channel, piece: Piece, position: Int) {
   claim channel.track.supplies(piece, position)
     == (piece.has(position) and any kept in channel.track.pieces { identical(kept, piece) })
@@ -128,6 +129,8 @@ fn Channel.gaps(self, span: Span) -> List<Gap> {
   @track.gaps(span).map(gap => @with_sides(gap)).filter(gap => not @is_sliver(gap))
 }
 
+// Whether a sample is plainly missing: the gap has no sides, or a side has a position in it, and
+// the other side has the same times or the same setting.
 spec fn Gap.skips_a_position(self) -> Bool {
   @neighbors.is_empty() or any side in @neighbors {
     (any position: Int { side.grid.is_in(position, @span) }) and every other in @neighbors {
@@ -165,8 +168,7 @@ pub fn Channel.holes(self, span: Span) -> List<Span> {
     if covers(result, time) { span.has(time) and not @track.has_time(time) }
   }
 
-  // Whatever has been settled, a gap is a hole if it has no sides, or if their clock has a position
-  // in it. If the clock stepped but the setting is the same, either side's position is enough.
+  // Whatever has been settled, a sample that's plainly missing is never passed over.
   claim every gap in @track.gaps(span) {
     if @with_sides(gap).skips_a_position() { result.has(gap) }
   } by {
@@ -308,7 +310,7 @@ spec fn piece_is_from(piece: Piece, offer: Offer, setup: Setup, span: Span) -> B
 
 // Takes only free time in which the offer has samples, so that a gap's sides always have some.
 fn Channel.keep(edit self, offer: Offer, setup: Setup, span: Span) {
-  // Every sample whose time was free is kept.
+  // Afterward, none of its samples in the span is in a gap.
   claim every position: Int {
     if offer.has(position) and setup.grid.is_in(position, span) {
       @track.has_time(setup.grid.exact_time(position))
@@ -523,7 +525,7 @@ pub fn Patchwork.missing(self) -> List<Request> {
 // Fills what's missing from one archive's reply, and ignores the rest of it. Archives have to come
 // in order of rank. Where an archive's own records overlap, the one that starts first wins.
 pub fn Patchwork.patch(edit self, archive: Rank, take records: List<Record>, epochs: [Epoch]) {
-  // Nothing is lost, and each new value was sent for its channel, time, rate and instrument.
+  // No piece is lost, and each new value was sent for its channel, time, rate and instrument.
   claim @span == old @span and @channels.size == old @channels.size
   claim every i, channel in @channels {
     channel.is_patch_of(old @channels[i], archive, old records, epochs)
