@@ -42,6 +42,9 @@ fn gather(station: Station, span: Span, archives: [Archive]) -> Findings {
       and identical(epochs, answer.epochs[..])
   }
 
+  // Instruments are asked for over the whole span, so every gap's epochs are among them.
+  claim before Archive.ask(_, _, whole) { whole == span }
+
   // The work is for this station's channels, in their order, over the whole span.
   claim result.work.span == span and identical(result.station, station)
   claim result.work.channels.map(channel => channel.name) == station.full_channel_names()
