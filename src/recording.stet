@@ -225,7 +225,8 @@ fn describe(quake: Str, window: Span, sample_sets: [SampleSet], found: Findings)
 
 fn number(value: F64) -> Text { "{value}" }
 
-// A missing sample is an empty cell, so the rows stay evenly spaced.
+// A missing sample is an empty cell, so the rows stay evenly spaced. Only claims call this, since
+// `row_at` is faster if it doesn't make a Text for each cell.
 fn cell(set: SampleSet, direction: Size, position: Int) -> Text {
   claim every piece: Piece {
     if set.has(direction, piece, position) {
@@ -246,7 +247,7 @@ fn row_at(set: SampleSet, position: Int) -> Text {
   var row = utc.format(set.grid.time_of(position))
   for direction in 0..3 {
     row.push(',')
-    row.add(cell(set, direction, position))
+    if set.value_at(direction, position) is some(value) { row.add("{value}") }
   }
 
   row.push('\n')
