@@ -190,6 +190,19 @@ test "a change of instrument gives two files, and a gap on each side of it is fi
   })
 }
 
+test "a mirror that doesn't know of a change of instrument isn't spliced across it" {
+  with_tool(() => {
+    Peers.holdings["a"] = Holding { base: 100, ranges: [(0, 4)], new_scale_at: 6 }
+    Peers.holdings["b"] = Holding { base: 200, ranges: [(0, 80)] }
+    Peers.holdings["c"] = Holding { base: 300, ranges: [(0, 80)], new_scale_at: 6 }
+    expect run_command(fetch_command).exit_code == 0
+    expect values("main/XX.ONE.00.BH") == "100 101 102 103 204 205"
+    expect values("main/XX.ONE.00.BH", 2) == "306 307 308 309"
+    expect manifest("main/XX.ONE.00.BH").refused.map(piece => (piece.archive, piece.reason))[0]
+      == ("b", :different_instrument)
+  })
+}
+
 test "a hole in any one recording gives exit code 1" {
   (second, quake) = each((2, "main"), (12, "aftershock"), (62, "later"))
   with_tool(() => {
