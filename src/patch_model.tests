@@ -16,7 +16,7 @@ pub data Samples { direction: Size, start: Int, period: Int, size: Int }
 // What an archive says of a channel for a time. One archive's accounts don't overlap.
 pub data Account { direction: Size, from: Int, to: Int, scale: Int, period: Int? }
 
-fn Account.has(self, time: Int) -> Bool { @from <= time < @to }
+pub fn Account.has(self, time: Int) -> Bool { @from <= time < @to }
 
 pub data Reply { records: List<Samples>, accounts: List<Account> }
 

@@ -322,6 +322,28 @@ test "the drawn replies reach every reason for a refusal, and changes within an 
   expect new_rates >= 100 and new_instruments >= 100
 }
 
+// This judges the samples by the replies alone, so it holds the model's rules to account too.
+test "no sample has an instrument that a better supplier of its channel denies" (seed: u64) {
+  replies = draw_replies(seed)
+  work = expect_as_modeled(replies)
+  for direction, channel in work.channels {
+    runs = channel.track.runs(work.span)
+    for run in runs {
+      for position in run.positions.first..run.positions.end {
+        tenth = run.piece.setup.grid.time_of(position) / 100_000
+
+        // Going down the ranks, an archive has to agree before one that supplied samples denies it.
+        for rank, reply in replies {
+          told = reply.accounts.first_where(told => told.direction == direction and told.has(tenth))
+            else continue
+          if F64(told.scale) == run.piece.setup.instrument.scale { break }
+          expect not runs.any(other => other.piece.archive == rank)
+        }
+      }
+    }
+  }
+}
+
 // Cuts each epoch's samples into records, all on one clock.
 fn draw_true_records(edit rng: Rng, truth: Account) -> List<Samples> {
   period = truth.period else panic("the truth has a rate")
