@@ -19,7 +19,7 @@
 - If a better archive is still down after its retries, the next is asked in its place. The recording says so, and the exit code is 3.
 - If the instrument really changes during a window, both parts are kept, as separate sets. But a lower archive's piece that contradicts a better archive's instrument is refused, even if that leaves a hole.
 - The instrument settings that count are the sensor's name, its scale and that scale's frequency and units, and its azimuth, dip and depth. They have to match exactly, so archives that round a scale or spell a sensor differently aren't spliced. The full response (poles and zeros) isn't compared.
-- The best archive that supplies samples from an instrument's epoch settles the rate and instrument for all of that epoch. An archive that has only a description settles nothing.
+- The best archive that supplies samples from an instrument's epoch settles the rate and instrument for all of that epoch. It also settles the instrument for its other epochs of that channel, where the first samples with that instrument settle the rate. An archive that supplies none of a channel's samples in a combined span settles nothing there.
 - If an epoch gives no rate, the first samples that are supplied from it settle the rate. Later ones at another rate are refused as `different_rate`, even from the same archive.
 - An epoch with no scale describes nothing, and neither do two epochs of one archive where they overlap and disagree.
 - A record within a quarter of a period of a set's times is given those times. Values are never resampled. If the clock steps or drifts further, within an archive or between two, a new set starts.

@@ -51,7 +51,10 @@ fn stretches(from: Int, to: Int, key: fn(Int) -> Int?) -> List<(Int, Int)> {
 }
 
 data Kept { times: Times, scale: Int }
-data Settled { by_value: Int, period: Int, scale: Int }
+
+// The tenths that were settled together have the same id.
+data Settled { id: Int, period: Int?, scale: Int }
+
 data Sample { time: Int, value: Int, rank: Int, period: Int, scale: Int }
 
 fn Settled.allows(self, kept: Kept) -> Bool {
@@ -103,13 +106,24 @@ fn Lane.keep(edit self, placed: Placed, from: Int, to: Int, scale: Int) {
   }
 }
 
-// A described sample settles all of its account's time that isn't settled yet.
-fn Lane.settle(edit self, placed: Placed, from: Int, to: Int, told: Account) {
-  first = placed.times.between(from, to).first_where(time => @settled[time] is none) else return
-  (by_value, period) = (placed.value_at(first), placed.times.period)
+fn Lane.settle_rest_of(edit self, told: Account, period: Int?) {
+  id = @settled.count(slot => slot is not none)
   for time in max(told.from, 0)..min(told.to, span_end) {
-    if @settled[time] is none {
-      @settled[time] = Settled { by_value, period, scale: told.scale }
+    if @settled[time] is none { @settled[time] = Settled { id, period, scale: told.scale } }
+  }
+}
+
+// A described sample settles all of its account's time that isn't settled yet. Where only its scale
+// is settled, it settles the period.
+fn Lane.settle(edit self, placed: Placed, from: Int, to: Int, told: Account) {
+  period = placed.times.period
+  for time in placed.times.between(from, to) {
+    if @settled[time] is none { @settle_rest_of(told, period) }
+    found = copy @settled[time] else panic("it's settled now")
+    if found.period is none and found.scale == told.scale {
+      for edit slot in @settled {
+        if slot == found { slot = Settled { ..found, period } }
+      }
     }
   }
 }
@@ -121,9 +135,9 @@ fn Lane.judge(edit self, placed: Placed, from: Int, to: Int, told: Account?, ste
   if (account.period else period) != period { return @refuse(placed, from, to, :undescribed) }
 
   @settle(placed, from, to, account)
-  for (start, end) in stretches(from, to, time => @settled[time]?.by_value) {
+  for (start, end) in stretches(from, to, time => @settled[time]?.id) {
     settled = @settled[start] else continue
-    if settled.period != period {
+    if (settled.period else period) != period {
       @refuse(placed, start, end, :different_rate)
     } else if settled.scale != account.scale {
       @refuse(placed, start, end, :different_instrument)
@@ -187,6 +201,13 @@ fn Model.fill(edit self, rank: Int, reply: Reply, direction: Size, from: Int, to
 fn Model.patch(edit self, rank: Int, reply: Reply) {
   for direction in 0..3 {
     for (from, to) in @lanes[direction].holes() { @fill(rank, reply, direction, from, to) }
+
+    // An archive that supplied samples settles the scale for the rest of its accounts.
+    edit lane = @lanes[direction]
+    if not lane.samples.any(sample => sample.rank == rank) { continue }
+    for told in reply.accounts {
+      if told.direction == direction { lane.settle_rest_of(told, none) }
+    }
   }
 }
 

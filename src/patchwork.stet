@@ -15,8 +15,9 @@ pub type Reason =
 
 pub data Refusal { archive: Rank, reason: Reason, span: Span }
 
-// How a channel was set up, whatever its clock said.
-data Setting { rate: Rate, instrument: Instrument }
+// How a channel was set up, whatever its clock said. Only samples can settle the rate, since an
+// epoch gives it roughly or not at all.
+data Setting { rate: Rate?, instrument: Instrument }
 
 fn setting_of(setup: Setup) -> Setting {
   Setting { rate: setup.grid.rate, instrument: setup.instrument }
@@ -31,6 +32,7 @@ pub type Channel {
   pub readonly refusals: List<Refusal> = [],
 
   // The best archive that supplies samples from an epoch settles the setting for all of that epoch.
+  // An archive that supplies any samples settles the instrument for its other epochs too.
   settled: Timeline = Timeline.new(),
   settings: List<Setting> = [],
 }
@@ -287,7 +289,7 @@ fn Channel.refuse(edit self, offer: Offer, span: Span, reason: Reason) {
 
 // Says why samples with this setup can't go in a part of a gap that has the `settled` setting.
 fn objection(setup: Setup, settled: Setting, off_grid: Setting?) -> Reason? {
-  if setup.grid.rate != settled.rate { return :different_rate }
+  if settled.rate is some(rate) and setup.grid.rate != rate { return :different_rate }
   if setup.instrument != settled.instrument { return :different_instrument }
   if off_grid == settled { :off_grid } else { none }
 }
@@ -344,6 +346,14 @@ fn Channel.keep(edit self, offer: Offer, setup: Setup, span: Span) {
   }
 }
 
+// Gives the setting to whatever part of the span isn't settled yet.
+fn Channel.settle(edit self, span: Span, setting: Setting) {
+  claim identical(self, Channel { ..old self, settled: @settled, settings: @settings })
+
+  @settled.fill(span, @settings.size)
+  @settings.push(setting)
+}
+
 // Accepts or refuses the offer's samples in a span that's inside both a gap and the epoch.
 fn Channel.consider(edit self, offer: Offer, span: Span, epoch: Epoch, off_grid: Setting?) {
   claim @name == old @name and @track.extends(old @track)
@@ -360,11 +370,15 @@ fn Channel.consider(edit self, offer: Offer, span: Span, epoch: Epoch, off_grid:
 
   setup = Setup { grid: offer.grid, instrument: epoch.instrument }
   if @settled.gaps(span).any(unsettled => has_samples(offer.grid, unsettled)) {
-    @settled.fill(epoch.span, @settings.size)
-    @settings.push(setting_of(setup))
+    @settle(epoch.span, setting_of(setup))
   }
 
   for part in @settled.cut(span) {
+    if @settings[part.label] == Setting { rate: none, instrument: epoch.instrument }
+        and has_samples(offer.grid, part.span) {
+      @settings[part.label] = setting_of(setup)
+    }
+
     if objection(setup, @settings[part.label], off_grid) is some(reason) {
       @refuse(offer, part.span, reason)
     } else {
@@ -461,6 +475,7 @@ fn Channel.patch(
     if epoch.channel == @name { described.fill(epoch.span, at) }
   }
 
+  earlier_pieces = @track.pieces.size
   for at, offers in @offers_by_gap(archive, gaps, records) {
     invariant @is_patch_of(old self, archive, records, epochs)
 
@@ -486,6 +501,13 @@ fn Channel.patch(
       is_kept = @track.pieces.size > piece_count
       if is_kept { grids.push_unique(offer.grid) }
       if is_kept or @refusals.size > refusal_count { previous = offer.grid }
+    }
+  }
+
+  // Otherwise a lower archive that doesn't know of a change could be spliced across it.
+  if @track.pieces.size > earlier_pieces {
+    for entry in described.entries {
+      @settle(entry.span, Setting { rate: none, instrument: epochs[entry.label].instrument })
     }
   }
 }

@@ -129,6 +129,16 @@ test "a lower archive may have another instrument only after the better one's ep
   expect work.holes() == [ms(500, 2000)]
 }
 
+test "in an epoch that a better archive only describes, the first fitting samples settle the rate" {
+  var work = empty_patchwork(0, 5000)
+  work.patch(0, [record(0, [10])], epochs(1, 1, ms(0, 1000)) + epochs(2, 1, ms(1000, 9000)))
+  work.patch(1, [record(1000, [21, 21], hertz: 2)], epochs(1, 2))
+  work.patch(2, [record(1000, [31])], epochs(2))
+  work.patch(3, [record(4000, [44, 44], hertz: 2)], epochs(2, 2))
+  expect work.values() == [10, 31] and work.reasons().last() == :different_rate
+  expect work.channels[0].refusals.any(refusal => refusal.reason is :different_instrument)
+}
+
 test "an archive that has no samples settles nothing" {
   var work = empty_patchwork(0, 2000)
   work.patch(0, [record(50_000, [1])], epochs(1))
