@@ -198,6 +198,17 @@ test "a record that lines up is spliced, though it ends a period from the span's
   expect work.samples() == [(100, 10, 0), (1100, 21, 1), (2100, 22, 1), (2700, 12, 0)]
 }
 
+// The mirror's record starts with a sample that the best archive has, and almost lines up with the
+// samples after the gap.
+test "a drifting sample is kept once where two archives' records overlap" {
+  way = each(-1, 1)
+  var work = empty_patchwork(0, 6000)
+  best = [record(0, [0]), record(1000 + way * 200, [1, 2]), record(5000 + way * 550, [5])]
+  work.patch(0, best, epochs())
+  work.patch(1, [record(2000 + way * 320, [2, 3, 4])], epochs())
+  expect work.values() == [0, 1, 2, 3, 4, 5]
+}
+
 // ## Compared with the model
 
 type Second = Int where -2 <= it <= 14
