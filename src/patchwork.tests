@@ -485,3 +485,34 @@ test "a steady drift costs no sample, whichever two records the best archive has
     }
   }
 }
+
+// Each archive cuts the same 60 samples into records in its own way, and may have some twice. The
+// clock slips by under a quarter of a period in the longest record.
+test "however archives cut a drifting clock's samples into records, each is kept once" (seed: u64) {
+  var rng = random.new(seed), work = empty_patchwork(0, 70_000)
+  period = 1000 + rng.between(-40, 40)
+  for rank, share in [0.4, 0.4, 1.0] {
+    var records = List<Record>()
+    for _ in 0..rng.between(1, 2) {
+      var first = 0
+      while first < 60 {
+        values = List.filled_by(min(rng.between(1, 6), 60 - first), i => first + i)
+        if rng.chance(share) { records.push(record(1000 + first * period, values)) }
+        first += values.size
+      }
+    }
+
+    work.patch(rank, records, epochs())
+  }
+
+  expected = List.filled_by(60, value => value).filter(value => {
+    time = (1000 + value * period) * 1000
+    is_refused = work.channels[0].refusals.any(piece => piece.archive == 2 and piece.span.has(time))
+    work.values().has(value) or not (is_refused or work.has_no_room_for(value, 2))
+  })
+
+  expect work.values() == expected
+  if expected.size == 60 {
+    expect work.holes().all(hole => hole.start == 0 or hole.end == work.span.end)
+  }
+}
