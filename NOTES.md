@@ -23,7 +23,7 @@
 - If an epoch gives no rate, the first samples that are supplied from it settle the rate. Later ones at another rate are refused as `different_rate`, even from the same archive.
 - An epoch with no scale describes nothing, and neither do two epochs of one archive where they overlap and disagree.
 - A record within a quarter of a period of a set's times is given those times. Values are never resampled. If the clock steps or drifts further, within an archive or between two, a new set starts.
-- A record isn't moved to a set's times if that would drop a sample or open a hole where its first or last sample meets another set. It takes other times that it lines up with, or keeps its own.
+- A record isn't moved to a set's times if that would drop or repeat a sample, or open a hole, where it meets or overlaps another set. It takes other times that it lines up with, or keeps its own.
 - A record that lines up with no kept samples takes the times of the record before it in the same gap, if it lines up with those, even if that record was refused.
 - A window has the samples whose written times are in it, so one that was taken within a quarter of a period of its edge may fall on either side.
 - Directions whose rates or clocks differ go in separate sets, which may overlap in time.

@@ -216,27 +216,19 @@ fn Offer.moved_to(self, grid: Grid) -> Offer? {
   Offer { ..self, grid, first: try grid.position_near(@grid.time_of(@first)) }
 }
 
-type Edge = first | last
-
-// The time of the sample at this edge, and the period from there outward.
-fn Offer.edge(self, edge: Edge) -> (Int, Span) {
-  end = @first + @values.size
-  (first, last) = (@grid.time_of(@first), @grid.time_of(end - 1))
-  match edge {
-    :first => (first, Span { start: @grid.time_of(@first - 1), end: first + 1 })
-    :last => (last, Span { start: last, end: @grid.time_of(end) })
-  }
+// The time from a period before the first sample to a period after the last.
+fn Offer.reach(self) -> Span {
+  Span { start: @grid.time_of(@first - 1), end: @grid.time_of(@first + @values.size) }
 }
 
 // Where one set ends and the next starts, the samples on each side may have been moved in opposite
-// directions. That can add up to over half a period, which would drop a sample or open a hole. So
-// an edge that meets kept samples has to stay nearest to the same positions of theirs.
+// directions. That can add up to over half a period, which would drop or repeat a sample, or open a
+// hole. So an offer that meets or overlaps kept samples, in the gap or at its sides, has to stay
+// nearest to the same positions of theirs.
 fn Channel.breaks_seam(self, sent: Offer, moved: Offer, gap: Span) -> Bool {
-  Edge.all.any(edge => {
-    (time, reach) = sent.edge(edge)
-    if not gap.has(time) or @track.setup_at(time) is not none { return false }
-    met = @track.setup_near(time, reach)?.grid else return false
-    met.rate == sent.grid.rate and met.nearest_to(moved.edge(edge).1) != met.nearest_to(reach)
+  near = sent.reach().overlap(Span { start: gap.start - 1, end: gap.end + 1 }) else return false
+  @track.grids_in(near).any(met => {
+    met.rate == sent.grid.rate and met.nearest_to(moved.reach()) != met.nearest_to(sent.reach())
   })
 }
 

@@ -265,11 +265,11 @@ pub fn Track.setup_at(self, time: Int) -> Setup? {
     (result is some(found) and identical(found, setup)) == @has_setup_at(time, setup)
   }
 
-  @setup_near(time, Span { start: time, end: time + 1 })
+  entry = try @owners.cut(Span { start: time, end: time + 1 }).first()
+  @pieces[entry.label].setup
 }
 
-// Returns the setup of the piece in the span that's closest to this time, which is one of its ends.
-pub fn Track.setup_near(self, time: Int, span: Span) -> Setup? {
-  entry = try @owners.cut(span).min_by(entry => (entry.span.start - time).abs())
-  @pieces[entry.label].setup
+// Returns the grid of each piece that has any of this time.
+pub fn Track.grids_in(self, span: Span) -> List<Grid> {
+  @owners.cut(span).map(entry => @pieces[entry.label].setup.grid)
 }
