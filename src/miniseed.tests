@@ -96,6 +96,20 @@ test "the records before a break are kept" {
     == Reply { records: [only_record(sound())], skipped: [Skipped { offset: 512, problem }] }
 }
 
+test "a damaged header costs only its own record" {
+  expect read(sound() + altered([(22, [0, 0])]) + sound()) == Reply {
+    records: [only_record(sound()), only_record(sound())],
+    skipped: [Skipped { offset: 512, problem: :not_miniseed }],
+  }
+}
+
+test "a record that's cut short doesn't take the next one's header for its samples" {
+  expect read(concat([sound()[..68], sound()])) == Reply {
+    records: [only_record(sound())],
+    skipped: [Skipped { offset: 0, problem: :cut_off }],
+  }
+}
+
 type Offset = Int where 0 <= it < 128
 
 test "no damage makes the reader panic" (changes: List<(Offset, u8)>, is_steim: Bool) {
