@@ -110,6 +110,37 @@ test "a record that's cut short doesn't take the next one's header for its sampl
   }
 }
 
+type Length = Int where 1 <= it < 512
+
+// What may lie between two sound records.
+type Damage = cut_short(Length) | only_end(Length) | blank(Length) | no_size | junk(List<u8>)
+
+fn Damage.bytes(self) -> List<u8> {
+  full = encode_record("XX.ONE..BHZ", 0, 40, List.filled(112, 7))
+  match self {
+    :cut_short(size) => copy full[..size]
+    :only_end(size) => copy full[512 - size..]
+    :blank(size) => List.filled(size, u8(' '))
+    :no_size => altered([(54, [0])])
+    :junk(bytes) => bytes
+  }
+}
+
+test "whatever lies between the sound records, they're all read and nothing else is" (
+  damages: List<Damage>,
+) {
+  var bytes = List<u8>(), expected = List<Record>(), offsets = List<Size>()
+  for at, damage in damages {
+    if not damage.bytes().is_empty() { offsets.push(bytes.size) }
+    record = encode_record("XX.ONE..BHZ", start + at * utc.second, 40, [at])
+    bytes.append(damage.bytes() + record)
+    expected.push(only_record(record))
+  }
+
+  reply = read(bytes)
+  expect reply.records == expected and reply.skipped.map(skipped => skipped.offset) == offsets
+}
+
 type Offset = Int where 0 <= it < 128
 
 test "no damage makes the reader panic" (changes: List<(Offset, u8)>, is_steim: Bool) {
