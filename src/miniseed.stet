@@ -92,7 +92,6 @@ fn read_layout(header: Fields) -> Layout {
   }
 
   if layout.size <= previous { fail Problem.not_miniseed }
-  if layout.size > header.bytes.size { fail Problem.cut_off }
   layout
 }
 
@@ -142,7 +141,11 @@ fn read_values(data: Fields, encoding: u8, count: Size) -> List<F64> {
 }
 
 // Returns none for a record that has no samples.
-fn read_record(header: Fields, layout: Layout) -> Record? {
+fn read_record(bytes: [u8]) -> Record? {
+  header = read_header(bytes)
+  layout = read_layout(header)
+  if layout.size > bytes.size { fail Problem.cut_off }
+
   count = Size(header.u16(30))
   if count == 0 { return none }
   if (header.u8(38) & is_padded_flag) != 0 { fail Problem.padded }
@@ -165,25 +168,39 @@ fn read_record(header: Fields, layout: Layout) -> Record? {
   Record { channel: read_channel(header), start: read_start(header, layout), rate, values }
 }
 
-// Reads every record that's sound. After one whose size is unknown, the rest can't be found.
+// Returns none unless the bytes begin with a header.
+fn stated_size(bytes: [u8]) -> Int? {
+  (read_layout(read_header(bytes)).size) catch _ { none }
+}
+
+// How many of the bytes are the first record, or the damage in its place. A record's own size is
+// trusted if another header or the end of the reply follows. Otherwise it may have been cut short,
+// so it ends at any header that comes sooner. That one has to begin with a sequence number, or it
+// might just be borrowing the record's last bytes.
+fn first_size(bytes: [u8]) -> Int {
+  stated = stated_size(bytes)
+  limit = min(stated else bytes.size, bytes.size)
+  if stated == bytes.size or stated_size(bytes[limit..]) is not none { return limit }
+  for at in 1..limit {
+    if stated_size(bytes[at..]) is none { continue }
+    if stated is none or bytes[at..][..6].all(byte => byte.is_digit()) { return at }
+  }
+
+  limit
+}
+
+// Reads every record that's sound.
 pub fn read(bytes: [u8]) -> Reply {
   var reply = Reply { records: [], skipped: [] }, offset: Size = 0
   while offset < bytes.size {
-    (header, layout) = {
-      found = read_header(bytes[offset..])
-      (found, read_layout(found))
-    } catch problem {
-      reply.skipped.push(Skipped { offset, problem })
-      break
-    }
-
-    found = read_record(header, layout) catch problem {
+    size = first_size(bytes[offset..])
+    found = read_record(bytes[offset..][..size]) catch problem {
       reply.skipped.push(Skipped { offset, problem })
       none
     }
 
     if take found is some(record) { reply.records.push(record) }
-    offset += layout.size
+    offset += size
   }
 
   reply

@@ -110,6 +110,10 @@ test "a record that's cut short doesn't take the next one's header for its sampl
   }
 }
 
+test "a record that has lost its first bytes doesn't cost the one before it" {
+  expect read(concat([sound(), sound()[each(1..=6)..]])).records == [only_record(sound())]
+}
+
 type Length = Int where 1 <= it < 512
 
 // What may lie between two sound records.
