@@ -9,6 +9,11 @@ fn ok(body: [u8], maybe_truncated: Bool = false) -> web.SendResult {
   :response(web.Response { status: 200, body, maybe_truncated })
 }
 
+// A reply whose connection breaks after this much of its body.
+fn broken(body: [u8]) -> web.SendResult {
+  :response(web.Response { status: 200, body, truncated: true })
+}
+
 // Asks for two gaps, and returns the answer and the requests that were sent.
 fn ask_with(replies: List<web.SendResult>) -> (Answer, List<web.SentRequest>) {
   var http = web.FakeHttp { replies }
@@ -71,6 +76,12 @@ test "the sound part of a damaged reply is kept" {
   (answer, _) = ask_with([ok(one_record() + one_record()[..100]), ok(description)])
   expect answer.records.size == 1 and answer.epochs.size == 1
   expect answer.problems == ["skipped 1 record, first at byte 512: it's cut off"]
+}
+
+test "the records of a reply that broke off are kept, though the next tries fail" {
+  (answer, _) = ask_with([broken(one_record()), web.reply(503), web.reply(503), ok(description)])
+  expect answer.records.size == 1 and answer.epochs.size == 1
+  expect answer.problems == ["dataselect service: answered 503"]
 }
 
 test "a description that's unreadable, or may be cut off, isn't used" {
