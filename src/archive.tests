@@ -84,6 +84,35 @@ test "the records of a reply that broke off are kept, though the next tries fail
   expect answer.problems == ["dataselect service: answered 503"]
 }
 
+type RecordCount = Int where 0 <= it <= 4
+
+// One try at a reply of four records.
+type Try = whole | breaks_after(RecordCount) | busy
+
+fn Try.record_count(self) -> Int {
+  match self {
+    :whole => 4
+    :breaks_after(count) => count
+    :busy => 0
+  }
+}
+
+test "however the tries end, each record that arrived is kept once" (tries: [Try; 3]) {
+  made = tries[..(tries.find(:whole) else 2) + 1]
+  replies = made.map(attempt => {
+    body = List.filled(attempt.record_count(), one_record()).flat_map(bytes => bytes)
+    match attempt {
+      :whole => ok(body)
+      :breaks_after(_) => broken(body)
+      :busy => web.reply(503)
+    }
+  })
+
+  (answer, _) = ask_with(replies + [ok(description)])
+  expect answer.records.size == made.map(attempt => attempt.record_count()).max()
+  expect answer.problems.is_empty() == made.has(:whole)
+}
+
 test "a description that's unreadable, or may be cut off, isn't used" {
   (reply, problem) = each(
     (ok("<html>"), "station service: can't read line 1"),
