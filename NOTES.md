@@ -34,7 +34,7 @@
 - A record is skipped, and counts as trouble, if it's damaged, is marked as padded, has a leap second in it, has a measured rate that strays by a quarter of a period within the record, or has a rate outside one sample a day to 100 kHz.
 - After damage, reading goes on from the next header, and the whole damaged stretch counts as one skipped record. miniSEED 2 has no checksum but Steim's last sample, so damage that leaves a record looking sound isn't noticed.
 - Samples may be 16-bit or 32-bit integers, floats, Steim-1 or Steim-2. Older encodings and miniSEED 3 count as trouble.
-- The whole records of a reply that breaks off are used.
+- If no try at a reply arrives whole, the whole records of the longest are used.
 - Only 204 or an empty reply means that an archive has nothing. A 404 or a redirect is trouble.
 - A trouble is listed in every recording that's cut from the same combined span.
 - `fetch` prints a line for each recording as it's saved, so their order varies.

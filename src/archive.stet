@@ -24,7 +24,7 @@ fn selection_line(channel: Str, span: Span) -> Text {
   "{codes} {utc.format(span.start).trim_suffix("Z")} {utc.format(span.end).trim_suffix("Z")}\n"
 }
 
-// After a `problem`, the body is as much as arrived.
+// After a `problem`, the body is the most that arrived in any one try.
 data Download { body: List<u8>, maybe_truncated: Bool = false, problem: Text? = none }
 
 fn Archive.query(self, service: Str, selection: Str) -> Download {
@@ -37,8 +37,9 @@ fn Archive.query(self, service: Str, selection: Str) -> Download {
     retry_truncated: true,
   }
 
-  var received = List<u8>()
+  var received = List<u8>(), longest = List<u8>()
   outcome = web.with_retries(request, retry, () => {
+    if received.size > longest.size { swap(edit received, edit longest) }
     received.clear()
     var call = @api.open("/fdsnws/{service}/1/query", request) catch failure { return failure }
     var piece = List<u8>()
@@ -51,7 +52,10 @@ fn Archive.query(self, service: Str, selection: Str) -> Download {
     :response(response) if response.status is 200 | 204 => {
       Download { body: received, maybe_truncated: response.maybe_truncated }
     }
-    else => Download { body: received, problem: "{service} service: {outcome.describe()}" }
+    else => {
+      if received.size > longest.size { longest = received }
+      Download { body: longest, problem: "{service} service: {outcome.describe()}" }
+    }
   }
 }
 
