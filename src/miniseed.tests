@@ -66,6 +66,22 @@ test "a measured rate that's close to the nominal one is accepted" {
   expect only_record(measured_at(39.9999)).rate.hertz() == 40.0
 }
 
+// A record at a nominal 40 Hz, whose values count up from 0.
+fn long_record(size: Int, measured: F32) -> List<u8> {
+  var bytes = measured_at(measured)
+  bytes.truncate(64)
+  bytes[30..32].copy_from(u16(size).be_bytes())
+  bytes[54] = 15
+  for value in 0..size { bytes.put_be32(u32(value)) }
+  bytes.grow_to(1 << 15, 0)
+  bytes
+}
+
+test "a long record isn't lost because its clock was measured to be a little slow" {
+  reply = read(long_record(6000, 39.998))
+  expect reply.skipped == [] and reply.records.sum(record => record.values.size) == 6000
+}
+
 test "a bad record is skipped, and the next one is read" {
   (bad, problem) = each(
     (altered([(24, [24])]), Problem.bad_time),
