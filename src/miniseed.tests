@@ -82,6 +82,26 @@ test "a long record isn't lost because its clock was measured to be a little slo
   expect reply.skipped == [] and reply.records.sum(record => record.values.size) == 6000
 }
 
+type SampleCount = Int where 1 <= it <= 8000
+type PartsPerMillion = Int where -990 <= it <= 990
+
+test "whatever a clock's measured drift, each sample is read, near its measured time" (
+  size: SampleCount,
+  drift: PartsPerMillion,
+) {
+  measured = F32(40.0 + F64(drift) * 40e-6)
+  reply = read(long_record(size, measured))
+  expect reply.skipped == []
+  expect reply.records.flat_map(record => record.values) == List.filled_by(size, i => F64(i))
+  for record in reply.records {
+    expect record.rate.hertz() == 40.0
+    for i, value in record.values {
+      given = F64(record.start - start + i * 25_000)
+      expect (given - value * 1e6 / F64(measured)).abs() <= 25_000.0 / 4.0
+    }
+  }
+}
+
 test "a bad record is skipped, and the next one is read" {
   (bad, problem) = each(
     (altered([(24, [24])]), Problem.bad_time),
