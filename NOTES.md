@@ -31,7 +31,8 @@
 - A sample stands for half a period on each side of it, so holes and requests begin and end between samples.
 - A gap that's only the time between two samples is neither asked for nor listed. It counts as that only if, all through it, a side has the settled rate and instrument, and no such side has a position there. A window is judged by its own sides, so one that ends between a change of instrument and the next sample lists that time as a hole, though nothing is missing.
 - A set runs from its first sample to its last. What's missing outside that is listed only as a hole.
-- A record is skipped, and counts as trouble, if it's damaged, is marked as padded, has a leap second in it, has a measured rate that strays by a quarter of a period within the record, or has a rate outside one sample a day to 100 kHz.
+- A record is skipped, and counts as trouble, if it's damaged, is marked as padded, has a leap second in it, or has a rate outside one sample a day to 100 kHz.
+- If a record's measured rate strays by over a quarter of a period within it, it's treated as several shorter records from a drifting clock. But if that rate is also over a thousandth from the nominal one, the record is skipped.
 - After damage, reading goes on from the next header, and the whole damaged stretch counts as one skipped record. miniSEED 2 has no checksum but Steim's last sample, so damage that leaves a record looking sound isn't noticed.
 - Samples may be 16-bit or 32-bit integers, floats, Steim-1 or Steim-2. Older encodings and miniSEED 3 count as trouble.
 - If no try at a reply arrives whole, the whole records of the longest are used.

@@ -32,6 +32,12 @@ const is_corrected_flag: u8 = 0x02
 const leap_second_flags: u8 = 0x30
 const is_padded_flag: u8 = 0x10
 
+// In periods. A rate that slips by more for each sample is another rate, and not a drifting clock.
+const max_slip = 0.001
+
+// In periods. This is well under the quarter by which a clock may slip without losing a sample.
+const slip_per_part = 0.125
+
 // Some bytes, and the order of the numbers in them.
 data Fields { bytes: [u8], order: ByteOrder }
 
@@ -140,24 +146,35 @@ fn read_values(data: Fields, encoding: u8, count: Size) -> List<F64> {
   }
 }
 
-// Returns none for a record that has no samples.
-fn read_record(bytes: [u8]) -> Record? {
+// The nominal rate is used, as long as it puts the last sample within a quarter of a period of its
+// measured time. A longer record is cut into parts that each start at their measured time, as if
+// the drifting clock had written shorter ones.
+fn Record.split_by_drift(take self, measured_hertz: F64) -> List<Record> {
+  slip = (@rate.hertz() / measured_hertz - 1.0).abs()  // in periods, for each sample
+  if F64(@values.size - 1) * slip <= 0.25 { return [self] }
+  if not (slip <= max_slip) { fail Problem.drifting }
+
+  size = (slip_per_part / slip).floor().to_int() else panic("the slip isn't tiny")
+  List.filled_by(@values.size.ceil_div(size), part => {
+    first = part * size
+    elapsed = F64(first * utc.second) / measured_hertz
+    start = @start + (elapsed.round().to_int() else panic("the rate is near the nominal one"))
+    Record { channel: @channel, start, rate: @rate, values: @values[first..].first_items(size) }
+  })
+}
+
+// Returns a record's samples, which may be none, or may be in several parts.
+fn read_record(bytes: [u8]) -> List<Record> {
   header = read_header(bytes)
   layout = read_layout(header)
   if layout.size > bytes.size { fail Problem.cut_off }
 
   count = Size(header.u16(30))
-  if count == 0 { return none }
+  if count == 0 { return [] }
   if (header.u8(38) & is_padded_flag) != 0 { fail Problem.padded }
 
   rate = nominal_rate(Int(i16.wrap(header.u16(32))), Int(i16.wrap(header.u16(34))))
     else fail Problem.bad_rate
-
-  // The nominal rate is used, as long as it puts the last sample within a quarter of a period.
-  if layout.measured_rate is some(measured) {
-    drift = F64(count - 1) * (rate.hertz() / measured - 1.0)
-    if not (drift.abs() <= 0.25) { fail Problem.drifting }
-  }
 
   data_at = Int(header.u16(44))
   if not (header_size <= data_at < layout.size) { fail Problem.damaged_samples }
@@ -165,7 +182,8 @@ fn read_record(bytes: [u8]) -> Record? {
   values = read_values(data, layout.encoding, count)
   if not values.all(value => value.is_finite()) { fail Problem.damaged_samples }
 
-  Record { channel: read_channel(header), start: read_start(header, layout), rate, values }
+  record = Record { channel: read_channel(header), start: read_start(header, layout), rate, values }
+  if layout.measured_rate is some(hertz) { record.split_by_drift(hertz) } else { [record] }
 }
 
 // Returns none unless the bytes begin with a header.
@@ -196,10 +214,10 @@ pub fn read(bytes: [u8]) -> Reply {
     size = first_size(bytes[offset..])
     found = read_record(bytes[offset..][..size]) catch problem {
       reply.skipped.push(Skipped { offset, problem })
-      none
+      []
     }
 
-    if take found is some(record) { reply.records.push(record) }
+    reply.records.append(found)
     offset += size
   }
 

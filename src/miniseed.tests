@@ -93,10 +93,13 @@ test "whatever a clock's measured drift, each sample is read, near its measured 
   reply = read(long_record(size, measured))
   expect reply.skipped == []
   expect reply.records.flat_map(record => record.values) == List.filled_by(size, i => F64(i))
+
+  // The measured rate takes the place of the blockette that had the start's last two digits.
+  sent_start = start - start % 100
   for record in reply.records {
     expect record.rate.hertz() == 40.0
     for i, value in record.values {
-      given = F64(record.start - start + i * 25_000)
+      given = F64(record.start - sent_start + i * 25_000)
       expect (given - value * 1e6 / F64(measured)).abs() <= 25_000.0 / 4.0
     }
   }
