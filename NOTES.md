@@ -1,8 +1,13 @@
 # Notes
 
 ## Open questions
+- **Should a better archive's description count where it has no samples at all?** It isn't asked for one. So if it has none of a channel's samples in a combined span, a mirror that doesn't know of a change of gain gives one set across the change, with exit code 0. Asking would catch that, but would refuse every mirror that spells the sensor differently.
+- **Should a reply that gives no length count as trouble?** If such a reply is cut off between two records, it looks whole, and a lower archive stands in with exit code 0. Counting it would give exit code 3 for every such server.
+- **Should requests reach a little past a span's edges?** They don't. A sample that's taken just outside may have its written time inside, and an archive that trims to the request doesn't send it. That gives a hole of one sample and exit code 1, as in about one in twelve tried channels with a drifting clock. The hole at a change of instrument, below, has a like cause.
+- **Should an archive's own change of rate within an epoch start a new set?** The later samples are refused as `different_rate`, even for a change from 20 to 19.999 Hz, and even if the epoch gives no rate.
+- **Should the directions change sets together when a clock drifts?** Each goes by its own records, and prefers to continue its own set. In tried hours that drift by up to 30 parts in a million, up to 2% of the rows usually lacked a direction that was in another set, and once 16%. Keeping them together would mean cutting records at each other's changes.
 - **Which of an archive's samples can save it from `off_grid`?** Any in the gap that has the sides' rate and lines up, even if that sample is itself refused for its instrument or loses to an overlapping record. A sample at another rate doesn't count, since a faster rate meets some positions whatever its clock says.
-- **Does a clock that steps back cost samples?** It can, where rule 7 meets the rule that each time has one value. A sample within half a period of a kept sample's written time counts as a second value for that time, and is left out, within an archive as between two. So a step back of under a quarter of a period loses nothing, and a longer one loses the samples that overlap. Nor is an archive asked for a lone sample between kept ones that are under one and a half periods apart, since that looks like a step.
+- **Does a clock that steps back cost samples?** It can, where rule 7 meets the rule that each time has one value. A sample within half a period of a kept sample's written time counts as a second value for that time, and is left out, within an archive as between two. So a step back of under a quarter of a period loses nothing, and a longer one loses the samples that overlap. Nothing in the recording says so, and after a step of whole periods the set just carries on. Nor is an archive asked for a lone sample between kept ones that are under one and a half periods apart, since that looks like a step.
 
 ## Rules that must always hold
 1. A sample position never has two values.
@@ -11,7 +16,7 @@
 4. Where archives disagree, I get the higher-ranked one's accepted samples, however slowly it answered.
 5. Every earthquake's window is asked for, overlapping windows are asked for once, and a lower archive is asked only for what's still missing.
 6. Every span that I get names the archive that it came from.
-7. A station's clock stepping or drifting never costs me samples, except by the `off_grid` refusal that README.md gives. The open question above has its limit.
+7. A station's clock stepping or drifting never costs me samples, except by the `off_grid` refusal that README.md gives. The open questions above have its limits.
 8. Samples that don't line up are never in one set.
 
 ## Other rules

@@ -34,7 +34,9 @@ Then run:
 | `off_grid` | The gap has samples on both sides, which have its rate and instrument and share the same positions, and none of its archive's samples in that gap lines up with those positions. |
 | `undescribed` | Its own archive doesn't say which instrument took samples at that time and rate. |
 
-Samples line up if they're within a quarter of a period. `off_grid` is judged for each channel, on the whole combined span. Any other samples that have the right rate and instrument, but don't line up with those beside their gap, are kept in a set of their own, at their own times and with their source, since a station's clock may step or drift. As in any set, a written time may be up to a quarter of a period from the one that the archive sent.
+Samples line up if they're within a quarter of a period. `off_grid` is judged for each channel, on the whole combined span. Any other samples that have the right rate and instrument, but don't line up with those beside their gap, are kept in a set of their own, at their own times and with their source, since a station's clock may step or drift. As in any set, a written time may be up to a quarter of a period from the one that the archive sent. If a record gives a measured rate, its later samples may be up to another quarter from their measured times.
+
+Where a clock drifts, each direction moves to a new set at the start of one of its own records. So for a while, samples that were taken together can be in separate sets.
 
 **The program can't know whose clock was right.** Once samples are kept, lower archives aren't asked for that time, even if theirs would have lined up. So a set of its own may mean that an archive's times are wrong, and `off_grid` may refuse a clock that really stepped and came back.
 
@@ -48,7 +50,7 @@ Samples line up if they're within a quarter of a period. `off_grid` is judged fo
 
 ## What's proved
 
-The proofs start from the records and epochs that were read from the replies, and end at the rows and the manifest that are handed over to be saved. They're about calls that return, so they don't rule out a panic.
+The proofs start from the records and epochs that were read from the replies, and end at the rows and the manifest that are handed over to be saved. They're about calls that return, so they don't rule out a panic. A piece's instrument is the one that its own archive gives, which may be wrong.
 
 **The plan**
 - Each earthquake has its window in exactly one of a station's jobs. A job's span is all of its windows' time and no more, and no time is in two of a station's jobs.
@@ -76,10 +78,10 @@ The proofs start from the records and epochs that were read from the replies, an
 ## What's only tested
 
 - Working out a window's times, and running every job.
-- Wording the requests, and reading miniSEED, instrument descriptions and the input lists.
-- **Which pieces are accepted.** A program that refused them all would pass the proofs. Choosing a record's times, settling an epoch's rate and instrument, and each reason for a refusal are compared with a model on generated replies. Those have three directions, two rates, four clocks, and changes of rate and instrument within an archive. Apart from the model, generated archives that all tell the truth have to lose no sample at a change.
-- That a clock which slips by under a quarter of a period from record to record costs no samples and opens no hole, except by `off_grid`. It's tried on generated clocks. NOTES.md has the limit for a clock that steps back.
-- That samples which belong together share a set, that the sets are in order, and that an empty cell between two values is in a listed hole.
+- Wording the requests, and reading miniSEED, instrument descriptions and the input lists. That includes finding the sound records among damaged ones, and cutting up a long record from a drifting clock.
+- **Which pieces are accepted.** A program that refused them all would pass the proofs. Choosing a record's times, settling an epoch's rate and instrument, and each reason for a refusal are compared with a model on generated replies. Those have three directions, two rates, four clocks, and changes of rate and instrument within an archive. Apart from the model, generated archives that all tell the truth have to lose no sample at a change, and no sample may have an instrument that's denied by a better archive with samples of that channel.
+- That a clock which slips by under a quarter of a period from record to record costs no samples, repeats none and opens no hole, except by `off_grid`. It's tried on generated clocks, and a steady drift also on archives that cut their records differently. NOTES.md has the limits, for a clock that steps back and at a window's edge.
+- That directions on one steady clock share a set, that the sets are in order, and that an empty cell between two values is in a listed hole.
 - How numbers and times are spelled, the header row, the files' names, the JSON, a source's `start`, the lists of refusals and troubles, and the exit code.
 - Slow, flaky and failing archives, crashes, and two runs at once, in simulation. test/fetch.py checks every cell of a two-hour recording that the built program fetches over HTTP.
 
