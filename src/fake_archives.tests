@@ -18,6 +18,7 @@ pub data Holding {
   record_seconds: Int = 4,
   offsets: Map<Text, Int> = Map(),  // added to the values of a channel such as XX.ONE.00.BHZ
   new_scale_at: Int? = none,        // the second from which the scale is doubled
+  no_location: Text = "",           // how its records spell the empty location
 }
 
 // `asked` has each line of each request for samples, after the archive's name.
@@ -26,7 +27,7 @@ pub shared data FakeArchives { holdings: Map<Text, Holding> = Map(), asked: List
 // Like a real archive, it sends each record that touches the span whole.
 fn records_for(holding: Holding, line: Str) -> List<u8> {
   [network, station, location, code, from, to] = line.words().list() else panic("a bad line")
-  channel = "{network}.{station}.{location.replace("--", "")}.{code}"
+  channel = "{network}.{station}.{location.replace("--", holding.no_location)}.{code}"
   (start, end) = (utc.parse(from) else panic("a bad start"), utc.parse(to) else panic("a bad end"))
 
   base = holding.base + (holding.offsets.get(channel) else 0)

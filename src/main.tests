@@ -95,6 +95,30 @@ test "the plan has the whole of a long window, and joins windows that only touch
   })
 }
 
+fn plan_for(locations: [Str], time: Str = "2020-01-01T00:00:00Z") -> CommandResult {
+  stations = locations.map(location => "\nXX,ONE,{location},BH,0,0").join("")
+  write_file("quakes.csv", "{quakes_csv.lines()[0]}\nq,{time},0,0,0")
+  write_file("stations.csv", "{stations_csv.lines()[0]}{stations}")
+  run_command("plan {inputs.replace("--after 9s", "--after 599s")}")
+}
+
+test "a location of -- in the list of stations is the empty one" {
+  with_tool(() => {
+    window = "2020-01-01T00:00:00.000000Z 2020-01-01T00:10:00.000000Z q\n"
+    expect plan_for(["--"]) == CommandResult { stdout: "XX.ONE..BH {window}" }
+    expect plan_for(["--", "00"])
+      == CommandResult { stdout: "XX.ONE..BH {window}XX.ONE.00.BH {window}" }
+  })
+}
+
+test "the empty location can't be listed both ways, or as one dash" {
+  with_tool(() => {
+    (twice, dash) = (plan_for(["", "--"]), plan_for(["-"]))
+    expect twice.exit_code == 2 and twice.stdout == "" and twice.stderr.contains("twice")
+    expect dash.exit_code == 2 and dash.stdout == "" and dash.stderr.contains("location")
+  })
+}
+
 test "a mistake in a list is reported with its place" {
   with_tool(() => {
     write_file("quakes.csv", quakes_csv.replace("10,20", "100,20"))
@@ -262,14 +286,14 @@ fn seconds_at(time: Str) -> F64 {
   F64((utc.parse(time) else panic("a time")) - fake_archives.midnight) / 1e6
 }
 
-// Fetches one window from archives a, b and c. Returns the exit code, and then the sets, holes and
-// refusals of Z, having checked that the other directions are alike.
+// Fetches one window of XX.ONE..BH from archives a, b and c. Returns the exit code, and then the
+// sets, holes and refusals of Z, having checked that the other directions are alike.
 fn fetch_window(seconds: Int, holdings: [Holding]) -> List<Text> {
   write_file("quakes.csv", quakes_csv.lines()[..2].join("\n"))
-  write_file("stations.csv", stations_csv.lines()[..2].join("\n"))
+  write_file("stations.csv", "{stations_csv.lines()[0]}\nXX,ONE,,BH,10,20")
   for rank, holding in holdings { Peers.holdings[["a", "b", "c"][rank]] = holding }
   run = run_command(fetch_command.replace("--after 9s", "--after {seconds - 1}s"))
-  found = manifest("main/XX.ONE.00.BH")
+  found = manifest("main/XX.ONE..BH")
 
   reports = ["BHZ", "BHN", "BHE"].map(code => {
     var lines: List<Text> = ["exit {run.exit_code}"]
@@ -298,7 +322,7 @@ test "what follows a power cut is kept, though the clock came back shifted" {
   with_tool(() => {
     expect fetch_window(600, [at_20_hertz([(0, 100)]), at_20_hertz([(0, 100)], [(110, 600)])])
       == ["exit 1", "set at 0: a 2000", "set at 110.02: b 9800", "hole 99.975 to 109.995"]
-    csv = read_file("out/main/XX.ONE.00.BH.2.csv") else panic("there's no second set")
+    csv = read_file("out/main/XX.ONE..BH.2.csv") else panic("there's no second set")
     expect csv.lines()[1] == "2020-01-01T00:01:50.020000Z,2200,2200,2200"
   })
 }
@@ -336,7 +360,7 @@ test "a drifting clock loses no sample and leaves no hole where a new set starts
     best = Holding { ..at_20_hertz([(0, 20), (2080, 2100)]), drift }
     expect fetch_window(3200, [best, Holding { ..at_20_hertz([(0, 3300)]), drift }])[0] == "exit 0"
 
-    found = manifest("main/XX.ONE.00.BH")
+    found = manifest("main/XX.ONE..BH")
     expect found.sets.sum(set => set.rows) == if drift < 0 { 64_001 } else { 64_000 }
   })
 }
@@ -370,6 +394,16 @@ test "late samples from another instrument are still refused" {
     mirror = Holding { ..at_20_hertz([(0, 100)], [(110, 600)]), scale: 3000 }
     expect fetch_window(600, [at_20_hertz([(0, 100)]), mirror])
       == ["exit 1", "set at 0: a 2000", "hole 99.975 to 600", "refused b different_instrument"]
+  })
+}
+
+// ## Other spellings
+
+test "records with -- as their location are the empty location's" {
+  with_tool(() => {
+    expect fetch_window(600, [Holding { ..at_20_hertz([(0, 600)]), no_location: "--" }])
+      == ["exit 0", "set at 0: a 12000"]
+    expect read_file("out/main/XX.ONE..BH.1.csv")?.lines().size == 12_001
   })
 }
 
