@@ -121,3 +121,21 @@ test "a description that's unreadable, or may be cut off, isn't used" {
   (answer, _) = ask_with([ok(one_record()), reply])
   expect answer.epochs == [] and answer.problems == [problem]
 }
+
+// A sample is only used if all three agree on its channel's name.
+test "a station, its records and its epochs share a name, however each spells the location" {
+  (location, spellings) =
+    each(("", ["", "--", "  "]), ("0", ["0", "0 ", " 0"]), ("A1", ["A1", "A1", "A1"]))
+  (listed, recorded, described) =
+    (spellings[each(0..3)], spellings[each(0..3)], spellings[each(0..3)])
+
+  list = "network,station,location,band,latitude,longitude\nXX,ONE,{listed},BH,0,0"
+  (answer, _) = ask_with([
+    ok(encode_record("XX.ONE.{recorded}.BHZ", 0, 1, [7])),
+    ok(description.replace("ONE||", "ONE|{described}|")),
+  ])
+
+  name = "XX.ONE.{location}.BHZ"
+  expect answer.records[0].channel == name and answer.epochs[0].channel == name
+  expect catalog.parse_stations(list)[0].full_channel_names()[0] == name
+}
