@@ -17,7 +17,7 @@ Then run:
     out/quakepatch fetch --quakes examples/quakes.csv --stations examples/stations.csv --archives archives.json --out recordings
 
 - **Earthquakes** have an `id`, a `time`, a `latitude`, a `longitude` and a `depth` in km. Other columns are ignored, so a CSV from the USGS catalog will do.
-- **Stations** have a `network`, `station`, `location`, `band`, `latitude` and `longitude`. `directions` is optional, and is ZNE by default.
+- **Stations** have a `network`, `station`, `location`, `band`, `latitude` and `longitude`. `directions` is optional, and is ZNE by default. A location of `--` is the empty one, here and in an archive's replies, and is written as empty.
 - **A window** opens `--before` (1m) ahead of a wave that goes straight there at 13.8 km/s, and closes `--after` (2m) behind one that follows the surface at 2.5 km/s.
 - **`--jobs`** (4) spans are fetched at once. Each is held in memory, where a day of three channels at 100 Hz takes about 350 MB. An archive may be silent for `--timeout` (1m), and a call is tried up to three times.
 

@@ -47,7 +47,7 @@ fn is_code(text: Str, min_size: Int, max_size: Int) -> Bool {
 }
 
 // One sensor, with a channel for each of three directions.
-pub data Station is csv.Csv {
+pub data Station {
   network: NetworkCode,
   station: StationCode,
   location: LocationCode,
@@ -55,6 +55,24 @@ pub data Station is csv.Csv {
   directions: Directions?,  // ZNE if it's left out
   latitude: Latitude,
   longitude: Longitude,
+}
+
+data StationRow is csv.Csv {
+  network: NetworkCode,
+  station: StationCode,
+  location: LocationText,
+  band: Band,
+  directions: Directions?,
+  latitude: Latitude,
+  longitude: Longitude,
+}
+
+type LocationText = Text
+  where is_code(read_location(it), 0, 2), "must be at most 2 capitals or digits, or --"
+
+// The empty location may be spelled as two dashes.
+pub fn read_location(text: Str) -> Str {
+  if text == "--" { "" } else { text }
 }
 
 // Such as IU.ANMO.00.BH.
@@ -99,7 +117,16 @@ pub fn parse_quakes(text: Str) -> List<Quake> {
 
 pub fn parse_stations(text: Str) -> List<Station> {
   options = csv.RecordOptions { trim_cells: true, allow_missing: ["directions"] }
-  stations = csv.decode<Station>(text, ',', options)
+  stations = csv.decode<StationRow>(text, ',', options).map(row => Station {
+    network: row.network,
+    station: row.station,
+    location: read_location(row.location),
+    band: row.band,
+    directions: row.directions,
+    latitude: row.latitude,
+    longitude: row.longitude,
+  })
+
   refuse_repeats(stations.map(station => station.id()))
   stations
 }

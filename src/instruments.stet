@@ -1,6 +1,7 @@
 // Reads an archive's account of which instrument each channel had when, in the text format of the
 // FDSN station service.
 import json { Json }
+import ./catalog
 import ./spans { Span }
 import ./timeline { Timeline }
 import ./utc
@@ -39,7 +40,7 @@ fn parse_epoch(line: Str, bad: BadLine) -> Epoch? {
   end = if to.is_empty() { Int.max_value() } else { utc.parse(to) else fail bad }
 
   Epoch {
-    channel: "{network}.{station}.{if location == "--" { "" } else { location }}.{code}",
+    channel: "{network}.{station}.{catalog.read_location(location)}.{code}",
     span: try Span.of(start, end),
     instrument: Instrument {
       sensor,

@@ -2,6 +2,7 @@
 // with a fixed header, a chain of extra headers called blockettes, and some consecutive samples.
 import cursor { ByteOrder }
 import time
+import ./catalog
 import ./grid { Rate }
 import ./steim
 import ./utc
@@ -55,6 +56,8 @@ fn Fields.u64(self, at: Int) -> u64 {
   (if @order is :big { @bytes.be64(at) } else { @bytes.le64(at) }) else fail Problem.cut_off
 }
 
+fn Fields.text(self, from: Int, to: Int) -> Text { @bytes[from..to].trim().utf8_lossy() }
+
 // What the blockettes say.
 data Layout {
   size: Int = 0,
@@ -102,9 +105,9 @@ fn read_layout(header: Fields) -> Layout {
 }
 
 fn read_channel(header: Fields) -> Text {
-  [(18, 20), (8, 13), (13, 15), (15, 18)]
-    .map(((from, to)) => header.bytes[from..to].trim().utf8_lossy())
-    .join(".")
+  (network, station) = (header.text(18, 20), header.text(8, 13))
+  (location, code) = (header.text(13, 15), header.text(15, 18))
+  "{network}.{station}.{catalog.read_location(location)}.{code}"
 }
 
 fn read_start(header: Fields, layout: Layout) -> Int {
