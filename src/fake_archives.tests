@@ -19,6 +19,7 @@ pub data Holding {
   offsets: Map<Text, Int> = Map(),  // added to the values of a channel such as XX.ONE.00.BHZ
   new_scale_at: Int? = none,        // the second from which the scale is doubled
   no_location: Text = "",           // how its records spell the empty location
+  since: Text = "2000-01-01T00:00:00",  // when its first epoch starts
 }
 
 // `asked` has each line of each request for samples, after the archive's name.
@@ -51,7 +52,7 @@ fn records_for(holding: Holding, line: Str) -> List<u8> {
 fn epochs_for(holding: Holding, line: Str) -> Text {
   words = line.words().list()
   sensor = "{words[..4].join("|")}|10|20|0|0|0|0|STS-2"
-  earlier = "{sensor}|{holding.scale}|1|m/s|{holding.hertz}|2000-01-01T00:00:00|"
+  earlier = "{sensor}|{holding.scale}|1|m/s|{holding.hertz}|{holding.since}|"
   second = holding.new_scale_at else return "{earlier}\n"
   change = utc.format(midnight + second * utc.second).trim_suffix("Z")
 

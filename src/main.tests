@@ -407,6 +407,21 @@ test "records with -- as their location are the empty location's" {
   })
 }
 
+test "an epoch that starts on a date with no time describes that day's samples" {
+  no_location = each("", "--")
+  with_tool(() => {
+    best = Holding { ..at_20_hertz([(0, 600)]), no_location, since: "2020-01-01" }
+    expect fetch_window(600, [best]) == ["exit 0", "set at 0: a 12000"]
+  })
+}
+
+test "an earthquake still needs its time of day" {
+  with_tool(() => {
+    run = plan_for([""], time: "2020-01-01")
+    expect run.exit_code == 2 and run.stdout == "" and run.stderr.contains("time")
+  })
+}
+
 // ## Delays and failures
 
 test "the best archive wins however slow it is, and the jobs wait for it together" {
