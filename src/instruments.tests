@@ -28,6 +28,20 @@ test "a number is the same however it's written, and so is a blank location" {
   expect parse(line("1.5E3", 0, 9)) == parse(line("1500", 0, 9).replace("--", "  "))
 }
 
+type Day = Int where -40_000 <= it <= 400_000  // from 1860 to 3065
+
+test "a start or an end with no time is that date's midnight in UTC" (start: Day, end: Day) {
+  text = line("1", start * utc.day, end * utc.day)
+  midnight = "T00:00:00.000000Z"
+  without_times = each(
+    text.replace("{midnight}|", "|"),
+    text.replace("{midnight}\n", "\n"),
+    text.replace(midnight, ""),
+  )
+  expect spans_of(without_times)
+    == if start < end { [(start * utc.day, end * utc.day)] } else { [] }
+}
+
 test "an epoch with no scale or no length describes nothing" {
   expect parse(line("", 0, 9) + line("1", 5, 5)) == []
 }
@@ -49,6 +63,8 @@ test "a line that can't be read spoils the text" {
     line("NaN", 0, 9),
     line("big", 0, 9),
     line("1", 0, 9).replace("1970", "then"),
+    line("1", 0, 9).replace("01-01T00:00:00.000000Z", "02-30"),
+    line("1", 0, 9).replace("-01T00:00:00.000000Z", ""),
   )
   expect parse(line("1", 0, 9) + bad) fails BadLine { number: 2 }
 }
