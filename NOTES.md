@@ -26,6 +26,7 @@
 - The instrument settings that count are the sensor's name, its scale and that scale's frequency and units, and its azimuth, dip and depth. They have to match exactly, so archives that round a scale or spell a sensor differently aren't spliced. The full response (poles and zeros) isn't compared.
 - The best archive that supplies samples from an instrument's epoch settles the rate and instrument for all of that epoch. It also settles the instrument for its other epochs of that channel, where the first samples with that instrument settle the rate. An archive that supplies none of a channel's samples in a combined span settles nothing there.
 - If an epoch gives no rate, the first samples that are supplied from it settle the rate. Later ones at another rate are refused as `different_rate`, even from the same archive.
+- An epoch's start or end that has a date but no time is midnight UTC. An earthquake needs its time.
 - An epoch with no scale describes nothing, and neither do two epochs of one archive where they overlap and disagree.
 - A record within a quarter of a period of a set's times is given those times. Values are never resampled. If the clock steps or drifts further, within an archive or between two, a new set starts.
 - A record isn't moved to a set's times if that would drop or repeat a sample, or open a hole, where it meets or overlaps another set. It takes other times that it lines up with, or keeps its own.

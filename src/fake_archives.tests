@@ -16,9 +16,9 @@ pub data Holding {
   scale: Int = 1500,
   hertz: Int = 1,
   record_seconds: Int = 4,
-  offsets: Map<Text, Int> = Map(),  // added to the values of a channel such as XX.ONE.00.BHZ
-  new_scale_at: Int? = none,        // the second from which the scale is doubled
-  no_location: Text = "",           // how its records spell the empty location
+  offsets: Map<Text, Int> = Map(),      // added to the values of a channel such as XX.ONE.00.BHZ
+  new_scale_at: Int? = none,            // the second from which the scale is doubled
+  no_location: Text = "",               // how its records spell the empty location
   since: Text = "2000-01-01T00:00:00",  // when its first epoch starts
 }
 

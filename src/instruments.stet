@@ -29,6 +29,11 @@ fn optional_number(cell: Str, bad: BadLine) -> F64? {
   number
 }
 
+// A date with no time is midnight.
+fn parse_time(cell: Str, bad: BadLine) -> Int {
+  utc.parse(cell) else utc.parse("{cell}T00:00:00") else fail bad
+}
+
 // Returns none for an epoch that has no length, or no scale. Two instruments of unknown scale can't
 // be taken to be the same.
 fn parse_epoch(line: Str, bad: BadLine) -> Epoch? {
@@ -36,8 +41,8 @@ fn parse_epoch(line: Str, bad: BadLine) -> Epoch? {
   if cells.size != 17 { fail bad }
   [network, station, location, code] = cells[..4] else fail bad
   [depth, azimuth, dip, sensor, scale, frequency, units, hertz, from, to] = cells[7..] else fail bad
-  start = utc.parse(from) else fail bad
-  end = if to.is_empty() { Int.max_value() } else { utc.parse(to) else fail bad }
+  start = parse_time(from, bad)
+  end = if to.is_empty() { Int.max_value() } else { parse_time(to, bad) }
 
   Epoch {
     channel: "{network}.{station}.{catalog.read_location(location)}.{code}",
