@@ -13,6 +13,7 @@ pub data Holding {
   ranges: List<(Int, Int)>,
   late_ranges: List<(Int, Int)> = [],  // Their samples are 0.02 s after the usual times.
   drift: Int = 0,                      // the microseconds that its clock gains in each second
+  sensor: Text = "STS-2",
   scale: Int = 1500,
   hertz: Int = 1,
   record_seconds: Int = 4,
@@ -20,6 +21,7 @@ pub data Holding {
   new_scale_at: Int? = none,            // the second from which the scale is doubled
   no_location: Text = "",               // how its records spell the empty location
   since: Text = "2000-01-01T00:00:00",  // when its first epoch starts
+  station_status: Int = 200,
 }
 
 // `asked` has each line of each request for samples, after the archive's name.
@@ -51,7 +53,7 @@ fn records_for(holding: Holding, line: Str) -> List<u8> {
 // Like a real archive, it sends only the epochs that touch the span.
 fn epochs_for(holding: Holding, line: Str) -> Text {
   words = line.words().list()
-  sensor = "{words[..4].join("|")}|10|20|0|0|0|0|STS-2"
+  sensor = "{words[..4].join("|")}|10|20|0|0|0|0|{holding.sensor}"
   earlier = "{sensor}|{holding.scale}|1|m/s|{holding.hertz}|{holding.since}|"
   second = holding.new_scale_at else return "{earlier}\n"
   change = utc.format(midnight + second * utc.second).trim_suffix("Z")
@@ -79,6 +81,7 @@ pub FakeArchives is Peers {
         FakeResponse { status: if body.is_empty() { 204 } else { 200 }, binary_body: body }
       }
       ["POST", "fdsnws", "station", "1", "query"] => {
+        if holding.station_status != 200 { return FakeResponse { status: holding.station_status } }
         FakeResponse { body: lines.map(line => epochs_for(holding, line)).join("") }
       }
       else => FakeResponse { status: 404 }

@@ -397,6 +397,82 @@ test "late samples from another instrument are still refused" {
   })
 }
 
+// ## A better archive that only describes the channel
+
+// Each set's sensor and scale, which are the same for all three directions.
+fn set_instruments() -> List<(Text, F64)> {
+  manifest("main/XX.ONE..BH").sets.map(set => {
+    instrument = set.columns[0].instrument
+    expect set.columns.all(column => column.instrument == instrument)
+    (instrument.sensor, instrument.scale)
+  })
+}
+
+// The seconds of Z's refusals, which are the same for the other directions.
+fn refused_spans() -> List<(F64, F64)> {
+  found = ["BHZ", "BHN", "BHE"].map(code => {
+    manifest("main/XX.ONE..BH").refused
+      .filter(refused => refused.channel == code)
+      .map(refused => (seconds_at(refused.start), seconds_at(refused.end)))
+  })
+
+  expect found[1] == found[0] and found[2] == found[0]
+  found[0]
+}
+
+test "a stale mirror is refused from where an archive with no samples gives a new scale" {
+  with_tool(() => {
+    best = Holding { ..at_20_hertz([]), new_scale_at: 300 }
+    expect fetch_window(600, [best, at_20_hertz([(0, 600)])])
+      == ["exit 1", "set at 0: b 6000", "hole 299.975 to 600", "refused b different_instrument"]
+    expect refused_spans() == [(300.0, 599.975)]
+  })
+}
+
+test "the next archive fills in what a stale mirror was refused for" {
+  with_tool(() => {
+    best = Holding { ..at_20_hertz([]), new_scale_at: 300 }
+    last = Holding { ..at_20_hertz([(0, 600)]), new_scale_at: 300 }
+    expect fetch_window(600, [best, at_20_hertz([(0, 600)]), last])
+      == ["exit 0", "set at 0: b 6000", "set at 300: c 6000", "refused b different_instrument"]
+    expect set_instruments() == [("STS-2", 1500.0), ("STS-2", 3000.0)]
+  })
+}
+
+test "against an archive with no samples, spelling and a scale within 5% cost nothing" {
+  scale = each(1425, 1574, 1575)
+  with_tool(() => {
+    mirror = Holding { ..at_20_hertz([(0, 600)]), sensor: "STS2", scale }
+    expect fetch_window(600, [at_20_hertz([]), mirror]) == ["exit 0", "set at 0: b 12000"]
+    expect set_instruments() == [("STS2", F64(scale))]
+  })
+}
+
+test "a scale over 5% from that of an archive with no samples is refused" {
+  scale = each(1424, 1576, -1500)
+  with_tool(() => {
+    mirror = Holding { ..at_20_hertz([(0, 600)]), sensor: "STS2", scale }
+    expect fetch_window(600, [at_20_hertz([]), mirror])
+      == ["exit 1", "hole 0 to 600", "refused b different_instrument"]
+  })
+}
+
+test "an archive with no samples that fails to give its description is a trouble" {
+  with_tool(() => {
+    best = Holding { ..at_20_hertz([]), station_status: 503 }
+    expect fetch_window(600, [best, at_20_hertz([(0, 600)])]) == ["exit 3", "set at 0: b 12000"]
+    expect manifest("main/XX.ONE..BH").troubles.map(trouble => trouble.archive) == ["a"]
+  })
+}
+
+test "the last archive isn't asked for a description if it has no samples" {
+  with_tool(() => {
+    last = Holding { ..at_20_hertz([]), station_status: 503 }
+    expect fetch_window(600, [at_20_hertz([]), at_20_hertz([]), last])
+      == ["exit 1", "hole 0 to 600"]
+  })
+}
+
 // ## Other spellings
 
 test "records with -- as their location are the empty location's" {
