@@ -61,10 +61,14 @@ fn Settled.allows(self, kept: Kept) -> Bool {
   @period == kept.times.period and @scale == kept.scale
 }
 
+// What the best archive to describe a time said, and whether it supplied any of the samples.
+data Word { scale: Int, supplied: Bool }
+
 // One channel.
 data Lane {
   kept: List<Kept?> = List.filled(span_end, none),
   settled: List<Settled?> = List.filled(span_end, none),
+  words: List<Word?> = List.filled(span_end, none),
   samples: List<Sample> = [],
   refused: List<(Int, Reason, Int)> = [],  // by archive, reason and tenth
 }
@@ -106,18 +110,26 @@ fn Lane.keep(edit self, placed: Placed, from: Int, to: Int, scale: Int) {
   }
 }
 
+fn Lane.is_stale(self, told: Account, time: Int) -> Bool {
+  word = @words[time] else return false
+  not word.supplied and (told.scale - word.scale).abs() * 100 > word.scale.abs() * 5
+}
+
 fn Lane.settle_rest_of(edit self, told: Account, period: Int?) {
   id = @settled.count(slot => slot is not none)
   for time in max(told.from, 0)..min(told.to, span_end) {
-    if @settled[time] is none { @settled[time] = Settled { id, period, scale: told.scale } }
+    if @settled[time] is none and not @is_stale(told, time) {
+      @settled[time] = Settled { id, period, scale: told.scale }
+    }
   }
 }
 
-// A described sample settles all of its account's time that isn't settled yet. Where only its scale
+// A sample that's kept settles all of its account's time that isn't settled yet. Where only its scale
 // is settled, it settles the period.
 fn Lane.settle(edit self, placed: Placed, from: Int, to: Int, told: Account) {
   period = placed.times.period
   for time in placed.times.between(from, to) {
+    if @is_stale(told, time) { continue }
     if @settled[time] is none { @settle_rest_of(told, period) }
     found = copy @settled[time] else panic("it's settled now")
     if found.period is none and found.scale == told.scale {
@@ -134,14 +146,20 @@ fn Lane.judge(edit self, placed: Placed, from: Int, to: Int, told: Account?, ste
   account = told else return @refuse(placed, from, to, :undescribed)
   if (account.period else period) != period { return @refuse(placed, from, to, :undescribed) }
 
-  @settle(placed, from, to, account)
-  for (start, end) in stretches(from, to, time => @settled[time]?.id) {
-    settled = @settled[start] else continue
-    if (settled.period else period) != period {
-      @refuse(placed, start, end, :different_rate)
-    } else if settled.scale != account.scale {
+  is_off_grid = steady is some(side) and side.times.period == period and side.scale == account.scale
+  if not is_off_grid { @settle(placed, from, to, account) }
+
+  parts =
+    stretches(from, to, time => if @is_stale(account, time) { -1 } else { @settled[time]?.id })
+  for (start, end) in parts {
+    settled = @settled[start]
+    if @is_stale(account, start) {
       @refuse(placed, start, end, :different_instrument)
-    } else if steady is some(side) and settled.allows(side) {
+    } else if (settled?.period else period) != period {
+      @refuse(placed, start, end, :different_rate)
+    } else if (settled?.scale else account.scale) != account.scale {
+      @refuse(placed, start, end, :different_instrument)
+    } else if is_off_grid {
       @refuse(placed, start, end, :off_grid)
     } else {
       @keep(placed, start, end, account.scale)
@@ -204,9 +222,12 @@ fn Model.patch(edit self, rank: Int, reply: Reply) {
 
     // An archive that supplied samples settles the scale for the rest of its accounts.
     edit lane = @lanes[direction]
-    if not lane.samples.any(sample => sample.rank == rank) { continue }
-    for told in reply.accounts {
-      if told.direction == direction { lane.settle_rest_of(told, none) }
+    supplied = lane.samples.any(sample => sample.rank == rank)
+    for told in reply.accounts.filter(told => told.direction == direction) {
+      if supplied { lane.settle_rest_of(told, none) }
+      for time in max(told.from, 0)..min(told.to, span_end) {
+        if lane.words[time] is none { lane.words[time] = Word { scale: told.scale, supplied } }
+      }
     }
   }
 }

@@ -284,6 +284,7 @@ fn draw_account(edit rng: Rng, truth: Account) -> Account? {
     1 => Account { ..truth, to: rng.between(truth.from + 1, truth.to) }
     2 => Account { ..truth, scale: 3 }
     3 | 4 => Account { ..truth, period: none }
+    5 => Account { ..truth, scale: truth.scale + rng.between(-2, 2) }  // Some are within 5%.
     else => truth
   }
 }
@@ -310,6 +311,7 @@ fn draw_replies(seed: u64) -> List<Reply> {
         reply.accounts.append(history.filter_map(truth => draw_account(edit rng, truth)))
       }
 
+      if rng.chance(0.15) { continue }
       for _ in 0..rng.below(9) { reply.records.push(draw_record(edit rng, history, clock)) }
     }
 
@@ -365,6 +367,23 @@ test "no sample has an instrument that a better supplier of its channel denies" 
   }
 }
 
+test "no sample's scale is over 5% from that of the best archive to describe its time" (seed: u64) {
+  replies = draw_replies(seed)
+  work = expect_as_modeled(replies)
+  accounts = replies.flat_map(reply => reply.accounts)
+  for direction, channel in work.channels {
+    for run in channel.track.runs(work.span) {
+      for position in run.positions.first..run.positions.end {
+        tenth = run.piece.setup.grid.time_of(position) / 100_000
+        best = accounts.first_where(told => told.direction == direction and told.has(tenth))
+          else panic("its own archive describes it")
+        error = run.piece.setup.instrument.scale - F64(best.scale)
+        expect error.abs() * 100.0 <= F64(best.scale.abs() * 5)
+      }
+    }
+  }
+}
+
 // Cuts each epoch's samples into records, all on one clock.
 fn draw_true_records(edit rng: Rng, truth: Account) -> List<Samples> {
   period = truth.period else panic("the truth has a rate")
@@ -397,6 +416,27 @@ test "where every archive tells the truth, no change costs a sample or hides a h
       expect runs.first().map(run => Int(run.piece.archive)) == best
       expect channel.holes(work.span).any(hole => hole.has(time)) == (best is none)
     }
+  }
+}
+
+// The best archive has no samples, and the last has them all. The mirror misses changes of scale.
+test "a stale mirror gives no sample a wrong scale, and costs none that a lower archive has" (
+  seed: u64,
+) {
+  var rng = random.new(seed)
+  accounts = draw_history(edit rng, 0).map(truth => Account { ..truth, period: 10 })
+  taken = accounts.flat_map(truth => draw_true_records(edit rng, truth))
+  stale = Account { ..accounts[0], to: accounts[accounts.size - 1].to }
+  work = expect_as_modeled([
+    Reply { records: [], accounts },
+    Reply { records: taken.filter(_ => rng.chance(0.7)), accounts: [stale] },
+    Reply { records: taken, accounts },
+  ])
+
+  for time in 0..120 by 10 {
+    runs = work.channels[0].track.runs(ms(time * 100, time * 100 + 1))
+    expect runs.first()?.piece.setup.instrument.scale
+      == accounts.first_where(truth => truth.has(time)).map(truth => F64(truth.scale))
   }
 }
 
