@@ -1,7 +1,6 @@
 # Notes
 
 ## Open questions
-- **Should a better archive's description count where it has no samples at all?** It isn't asked for one. So if it has none of a channel's samples in a combined span, a mirror that doesn't know of a change of gain gives one set across the change, with exit code 0. Asking would catch that, but would refuse every mirror that spells the sensor differently.
 - **Should a reply that gives no length count as trouble?** If such a reply is cut off between two records, it looks whole, and a lower archive stands in with exit code 0. Counting it would give exit code 3 for every such server.
 - **Should requests reach a little past a span's edges?** They don't. A sample that's taken just outside may have its written time inside, and an archive that trims to the request doesn't send it. That gives a hole of one sample and exit code 1, as in about one in twelve tried channels with a drifting clock. The hole at a change of instrument, below, has a like cause.
 - **Should an archive's own change of rate within an epoch start a new set?** The later samples are refused as `different_rate`, even for a change from 20 to 19.999 Hz, and even if the epoch gives no rate.
@@ -18,13 +17,16 @@
 6. Every span that I get names the archive that it came from.
 7. A station's clock stepping or drifting never costs me samples, except by the `off_grid` refusal that README.md gives. The open questions above have its limits.
 8. Samples that don't line up are never in one set.
+9. No sample that I get has a scale more than 5% from the one that the best archive to describe its time gave.
 
 ## Other rules
 - Archives are asked through the FDSN web services: dataselect for samples, in miniSEED 2, and station for instruments, as text.
 - If a better archive is still down after its retries, the next is asked in its place. The recording says so, and the exit code is 3.
 - If the instrument really changes during a window, both parts are kept, as separate sets. But a lower archive's piece that contradicts a better archive's instrument is refused, even if that leaves a hole.
 - The instrument settings that count are the sensor's name, its scale and that scale's frequency and units, and its azimuth, dip and depth. They have to match exactly, so archives that round a scale or spell a sensor differently aren't spliced. The full response (poles and zeros) isn't compared.
-- The best archive that supplies samples from an instrument's epoch settles the rate and instrument for all of that epoch. It also settles the instrument for its other epochs of that channel, where the first samples with that instrument settle the rate. An archive that supplies none of a channel's samples in a combined span settles nothing there.
+- The best archive that supplies samples from an instrument's epoch settles the rate and instrument for all of that epoch. It also settles the instrument for its other epochs of that channel, where the first samples with that instrument settle the rate. Samples that are refused settle nothing.
+- If an archive supplies none of a channel's samples in a combined span, only the scale in its description counts. Where it's the best to describe a time, a lower archive whose scale differs by more than 5% of its scale is refused as `different_instrument`, whatever its rate, and that archive's description settles nothing for that time.
+- An archive that sends no samples is still asked for its description, unless it's the last or it failed to answer for samples. Failing to get a description is a trouble.
 - If an epoch gives no rate, the first samples that are supplied from it settle the rate. Later ones at another rate are refused as `different_rate`, even from the same archive.
 - An epoch's start or end that has a date but no time is midnight UTC. An earthquake needs its time.
 - An epoch with no scale describes nothing, and neither do two epochs of one archive where they overlap and disagree.

@@ -59,7 +59,8 @@ fn Archive.query(self, service: Str, selection: Str) -> Download {
   }
 }
 
-fn Archive.samples(self, requests: [Request]) -> Answer {
+// Also returns whether the archive failed to answer.
+fn Archive.samples(self, requests: [Request]) -> (Answer, Bool) {
   selection = requests.map(request => selection_line(request.channel, request.span)).join("")
   download = @query("dataselect", selection)
   miniseed.Reply { records, skipped } = take miniseed.read(download.body)
@@ -71,7 +72,7 @@ fn Archive.samples(self, requests: [Request]) -> Answer {
     answer.problems.push("skipped {count}, first at byte {first.offset}: {first.problem.message}")
   }
 
-  answer
+  (answer, download.problem is not none)
 }
 
 data Unusable { problem: Text }
@@ -91,10 +92,11 @@ fn Archive.epochs(self, channels: [Text], span: Span) -> List<Epoch> {
   }
 }
 
-// Asks for these spans' samples, and if there are any, for the instruments that took them.
-pub fn Archive.ask(self, requests: [Request], whole: Span) -> Answer {
-  var answer = @samples(requests)
-  if answer.records.is_empty() { return answer }
+// Asks for these spans' samples, and for the channels' instruments. Those matter even if there are
+// no samples, as a check on the lower archives.
+pub fn Archive.ask(self, requests: [Request], whole: Span, is_last: Bool) -> Answer {
+  var (answer, has_failed) = @samples(requests)
+  if answer.records.is_empty() and (is_last or has_failed) { return answer }
 
   channels = Set.of(requests.map(request => request.channel)).keys()
   answer.epochs = @epochs(channels, whole) catch unusable {

@@ -15,11 +15,14 @@ fn broken(body: [u8]) -> web.SendResult {
 }
 
 // Asks for two gaps, and returns the answer and the requests that were sent.
-fn ask_with(replies: List<web.SendResult>) -> (Answer, List<web.SentRequest>) {
+fn ask_with(
+  replies: List<web.SendResult>,
+  is_last: Bool = false,
+) -> (Answer, List<web.SentRequest>) {
   var http = web.FakeHttp { replies }
   requests = [ms(0, 1500), ms(2500, 4000)].map(span => Request { channel: "XX.ONE..BHZ", span })
   answer = with Http = edit http {
-    Archive.new("best", "https://archive.example", 30s).ask(requests, ms(0, 9000))
+    Archive.new("best", "https://archive.example", 30s).ask(requests, ms(0, 9000), is_last)
   }
 
   (answer, http.sent)
@@ -50,7 +53,7 @@ test "however many gaps there are, each is asked for" {
   requests =
     List.filled_by(10_000, at => Request { channel: "XX.ONE..BHZ", span: ms(at * 2, at * 2 + 1) })
   _ = with Http = edit http {
-    Archive.new("best", "https://archive.example", 30s).ask(requests, ms(0, 20_000))
+    Archive.new("best", "https://archive.example", 30s).ask(requests, ms(0, 20_000), is_last: true)
   }
 
   lines = http.sent[0].body.utf8_lossy().lines().map(line => copy line)
@@ -59,9 +62,15 @@ test "however many gaps there are, each is asked for" {
 }
 
 test "an archive that has nothing isn't a problem, but a wrong address is" {
-  (nothing, sent) = ask_with([web.reply(204)])
+  (nothing, sent) = ask_with([web.reply(204)], is_last: true)
   expect nothing == Answer {} and sent.size == 1
   expect ask_with([web.reply(404)]).0.problems == ["dataselect service: answered 404"]
+}
+
+test "an archive that answers with no usable samples is still asked for its instruments" {
+  (reply, problems) = each((web.reply(204), 0), (ok(""), 0), (ok(one_record()[..100]), 1))
+  (answer, _) = ask_with([reply, ok(description)])
+  expect answer.epochs.size == 1 and answer.problems.size == problems
 }
 
 test "a busy archive is tried three times" {

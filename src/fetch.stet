@@ -35,7 +35,7 @@ fn gather(station: Station, span: Span, archives: [Archive]) -> Findings {
   claim before Patchwork.patch(so_far, rank, records, epochs) {
     rank == Patchwork.patch.calls.size
       and rank < archives.size
-      and last Archive.ask(source, requests, _) returned answer
+      and last Archive.ask(source, requests, _, _) returned answer
       and source.name == archives[rank].name
       and requests == so_far.missing()
       and identical(records, answer.records)
@@ -43,7 +43,12 @@ fn gather(station: Station, span: Span, archives: [Archive]) -> Findings {
   }
 
   // Instruments are asked for over the whole span, so every gap's epochs are among them.
-  claim before Archive.ask(_, _, whole) { whole == span }
+  claim before Archive.ask(_, _, whole, _) { whole == span }
+
+  // Only the last archive is told that there's no lower one for its description to check.
+  claim before Archive.ask(_, _, _, is_last) {
+    is_last == (Archive.ask.calls.size == archives.size - 1)
+  }
 
   // The work is for this station's channels, in their order, over the whole span.
   claim result.work.span == span and identical(result.station, station)
@@ -59,7 +64,8 @@ fn gather(station: Station, span: Span, archives: [Archive]) -> Findings {
     requests = work.missing()
     if requests.is_empty() { break }
 
-    archive.Answer { records, epochs, problems } = take source.ask(requests, span)
+    is_last = rank == archives.size - 1
+    archive.Answer { records, epochs, problems } = take source.ask(requests, span, is_last)
     work.patch(rank, records, epochs)
     for problem in problems { troubles.push(Trouble { archive: source.name, problem }) }
   }

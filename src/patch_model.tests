@@ -124,8 +124,8 @@ fn Lane.settle_rest_of(edit self, told: Account, period: Int?) {
   }
 }
 
-// A sample that's kept settles all of its account's time that isn't settled yet. Where only its scale
-// is settled, it settles the period.
+// A sample that's kept settles all of its account's time that isn't settled yet. Where only its
+// scale is settled, it settles the period.
 fn Lane.settle(edit self, placed: Placed, from: Int, to: Int, told: Account) {
   period = placed.times.period
   for time in placed.times.between(from, to) {

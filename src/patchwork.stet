@@ -3,6 +3,7 @@
 import ./grid { Grid, Positions, Rate }
 import ./instruments { Epoch, Instrument }
 import ./miniseed { Record }
+import ./scales { Scales }
 import ./spans { Span, covers }
 import ./timeline { Label, Timeline, has_label }
 import ./track { Piece, Rank, Setup, Track }
@@ -35,6 +36,9 @@ pub type Channel {
   // An archive that supplies any samples settles the instrument for its other epochs too.
   settled: Timeline = Timeline.new(),
   settings: List<Setting> = [],
+
+  // For the times whose best description is from an archive that supplied no samples.
+  scales: Scales = Scales.new(),
 }
   // A piece is accepted only for time that's free, so all of its samples are used.
   claim every label, piece in @track.pieces {
@@ -283,7 +287,7 @@ fn Channel.refuse(edit self, offer: Offer, span: Span, reason: Reason) {
 fn objection(setup: Setup, settled: Setting, off_grid: Setting?) -> Reason? {
   if settled.rate is some(rate) and setup.grid.rate != rate { return :different_rate }
   if setup.instrument != settled.instrument { return :different_instrument }
-  if off_grid == settled { :off_grid } else { none }
+  if off_grid == setting_of(setup) { :off_grid } else { none }
 }
 
 // An epoch's rate is written in decimal, so it's only close to one such as 1/60.
@@ -338,12 +342,51 @@ fn Channel.keep(edit self, offer: Offer, setup: Setup, span: Span) {
   }
 }
 
-// Gives the setting to whatever part of the span isn't settled yet.
+// Gives the setting to whatever part of the span isn't settled yet, unless its scale is disputed.
 fn Channel.settle(edit self, span: Span, setting: Setting) {
   claim identical(self, Channel { ..old self, settled: @settled, settings: @settings })
 
-  @settled.fill(span, @settings.size)
+  for part in @scales.undisputed(span, setting.instrument.scale) {
+    @settled.fill(part, @settings.size)
+  }
+
   @settings.push(setting)
+}
+
+// Accepts or refuses the offer's samples by what has been settled for this span, or settles it.
+fn Channel.judge(edit self, offer: Offer, span: Span, epoch: Epoch, off_grid: Setting?) {
+  claim @name == old @name and @track.extends(old @track)
+  claim every i in old @track.pieces.size..@track.pieces.size {
+    piece_is_from(
+      @track.pieces[i],
+      offer,
+      Setup { grid: offer.grid, instrument: epoch.instrument },
+      span,
+    )
+  }
+
+  // Samples that are refused settle nothing.
+  setup = Setup { grid: offer.grid, instrument: epoch.instrument }
+  is_off_grid = off_grid == setting_of(setup)
+  if is_off_grid {
+    for unsettled in @settled.gaps(span) { @refuse(offer, unsettled, :off_grid) }
+  } else if @settled.gaps(span).any(unsettled => has_samples(offer.grid, unsettled)) {
+    @settle(epoch.span, setting_of(setup))
+  }
+
+  for part in @settled.cut(span) {
+    if @settings[part.label] == Setting { rate: none, instrument: epoch.instrument }
+        and not is_off_grid
+        and has_samples(offer.grid, part.span) {
+      @settings[part.label] = setting_of(setup)
+    }
+
+    if objection(setup, @settings[part.label], off_grid) is some(reason) {
+      @refuse(offer, part.span, reason)
+    } else {
+      @keep(offer, setup, part.span)
+    }
+  }
 }
 
 // Accepts or refuses the offer's samples in a span that's inside both a gap and the epoch.
@@ -360,23 +403,9 @@ fn Channel.consider(edit self, offer: Offer, span: Span, epoch: Epoch, off_grid:
 
   if not describes_rate(epoch, offer.grid.rate) { return @refuse(offer, span, :undescribed) }
 
-  setup = Setup { grid: offer.grid, instrument: epoch.instrument }
-  if @settled.gaps(span).any(unsettled => has_samples(offer.grid, unsettled)) {
-    @settle(epoch.span, setting_of(setup))
-  }
-
-  for part in @settled.cut(span) {
-    if @settings[part.label] == Setting { rate: none, instrument: epoch.instrument }
-        and has_samples(offer.grid, part.span) {
-      @settings[part.label] = setting_of(setup)
-    }
-
-    if objection(setup, @settings[part.label], off_grid) is some(reason) {
-      @refuse(offer, part.span, reason)
-    } else {
-      @keep(offer, setup, part.span)
-    }
-  }
+  scale = epoch.instrument.scale
+  for part in @scales.disputed(span, scale) { @refuse(offer, part, :different_instrument) }
+  for part in @scales.undisputed(span, scale) { @judge(offer, part, epoch, off_grid) }
 }
 
 spec fn Offer.is_among(self, records: [Record], channel: Str, archive: Rank) -> Bool {
@@ -497,9 +526,12 @@ fn Channel.patch(
   }
 
   // Otherwise a lower archive that doesn't know of a change could be spliced across it.
-  if @track.pieces.size > earlier_pieces {
-    for entry in described.entries {
-      @settle(entry.span, Setting { rate: none, instrument: epochs[entry.label].instrument })
+  for entry in described.entries {
+    instrument = epochs[entry.label].instrument
+    if @track.pieces.size > earlier_pieces {
+      @settle(entry.span, Setting { rate: none, instrument })
+    } else {
+      for unsettled in @settled.gaps(entry.span) { @scales.add(unsettled, instrument.scale) }
     }
   }
 }

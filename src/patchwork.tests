@@ -139,11 +139,41 @@ test "in an epoch that a better archive only describes, the first fitting sample
   expect work.channels[0].refusals.any(refusal => refusal.reason is :different_instrument)
 }
 
-test "an archive that has no samples settles nothing" {
+test "of an archive that supplies none of a channel's samples, only the scale counts" {
+  (best, scale, is_kept) = each(
+    (100, 95, true),
+    (100, 105, true),
+    (100, 94, false),
+    (100, 106, false),
+    (95, 100, false),
+    (-100, -105, true),
+    (-100, 100, false),
+    (0, 1, false),
+  )
   var work = empty_patchwork(0, 2000)
-  work.patch(0, [record(50_000, [1])], epochs(1))
-  work.patch(1, [record(0, [20, 21])], epochs(2))
-  expect work.values() == [20, 21]
+  work.patch(0, [record(50_000, [1]), record(0, [1], "N")], epochs(best, hertz: 1))
+  work.patch(1, [record(0, [20, 21], hertz: 2)], epochs(scale, hertz: 2))
+  expect work.values() == if is_kept { [20, 21] } else { [] }
+  expect work.reasons() == if is_kept { [] } else { [:different_instrument] }
+}
+
+test "only the best description's scale counts, and a supplier's is still matched exactly" {
+  var work = empty_patchwork(0, 3000)
+  work.patch(0, [], epochs(100))
+  work.patch(1, [], epochs(200))
+  work.patch(2, [record(0, [20])], epochs(104))
+  work.patch(3, [record(1000, [31])], epochs(100))
+  work.patch(4, [record(2000, [42])], epochs(104))
+  expect work.values() == [20, 42] and work.reasons() == [:different_instrument]
+}
+
+test "of an archive whose samples are all off the grid, only the scale counts" {
+  var work = empty_patchwork(0, 5000)
+  around = epochs(100, 1, ms(0, 1500)) + epochs(100, 1, ms(3500, 9000))
+  work.patch(0, [record(0, [10, 11]), record(4000, [14])], around)
+  work.patch(1, [record(2400, [22])], epochs(100))
+  work.patch(2, [record(2000, [32, 33])], epochs(101))
+  expect work.values() == [10, 11, 32, 33, 14] and work.reasons() == [:off_grid]
 }
 
 test "an archive's own overlaps and clock steps give each time one value" {

@@ -129,3 +129,10 @@ fn Timeline.insert(edit self, gap: Span, label: Label) {
 
   @entries.insert(@first_after(gap.start), Entry { span: gap, label })
 }
+
+// Returns the parts of the span that are in none of the others.
+pub fn uncovered(span: Span, others: [Span]) -> List<Span> {
+  var covered = Timeline.new()
+  for other in others { covered.fill(other, 0) }
+  covered.gaps(span)
+}
