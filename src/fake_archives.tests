@@ -6,6 +6,13 @@ import ./utc
 
 pub const midnight = 1_577_836_800 * utc.second  // of 2020-01-01
 
+// So many samples from a second on, at `hertz` divided by `divisor`. The values count from `first`.
+pub data Burst { second: Int, size: Int, hertz: Int, divisor: Int = 1, first: Int = 0 }
+
+fn Burst.time_of(self, sample: Int) -> Int {
+  midnight + @second * utc.second + sample * @divisor * utc.second / @hertz
+}
+
 // An archive has the seconds in its ranges. A sample's value is `base` plus its number, counting
 // from midnight.
 pub data Holding {
@@ -13,6 +20,8 @@ pub data Holding {
   ranges: List<(Int, Int)>,
   late_ranges: List<(Int, Int)> = [],  // Their samples are 0.02 s after the usual times.
   drift: Int = 0,                      // the microseconds that its clock gains in each second
+  bursts: List<Burst> = [],  // what it has besides the ranges, in records of 400 samples
+  gives_rate: Bool = true,
   sensor: Text = "STS-2",
   scale: Int = 1500,
   hertz: Int = 1,
@@ -47,6 +56,15 @@ fn records_for(holding: Holding, line: Str) -> List<u8> {
     }
   }
 
+  for burst in holding.bursts {
+    for done in 0..burst.size by 400 {
+      size = min(400, burst.size - done)
+      if burst.time_of(done) > end or burst.time_of(done + size - 1) < start { continue }
+      values = List.filled_by(size, i => burst.first + done + i)
+      body.append(encode_record(channel, burst.time_of(done), burst.hertz, values, burst.divisor))
+    }
+  }
+
   body
 }
 
@@ -54,14 +72,15 @@ fn records_for(holding: Holding, line: Str) -> List<u8> {
 fn epochs_for(holding: Holding, line: Str) -> Text {
   words = line.words().list()
   sensor = "{words[..4].join("|")}|10|20|0|0|0|0|{holding.sensor}"
-  earlier = "{sensor}|{holding.scale}|1|m/s|{holding.hertz}|{holding.since}|"
+  hertz = if holding.gives_rate { "{holding.hertz}" } else { "" }
+  earlier = "{sensor}|{holding.scale}|1|m/s|{hertz}|{holding.since}|"
   second = holding.new_scale_at else return "{earlier}\n"
   change = utc.format(midnight + second * utc.second).trim_suffix("Z")
 
   var text = ""
   if words[4] <= change { text.add("{earlier}{change}\n") }
   if words[5] >= change {
-    text.add("{sensor}|{holding.scale * 2}|1|m/s|{holding.hertz}|{change}|\n")
+    text.add("{sensor}|{holding.scale * 2}|1|m/s|{hertz}|{change}|\n")
   }
 
   text

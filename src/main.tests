@@ -3,7 +3,7 @@ import tasks
 import server/scenarios {
   CommandResult, Peers, peer_address, read_file, run_command, set_peer, write_file,
 }
-import ./fake_archives { FakeArchives, Holding }
+import ./fake_archives { Burst, FakeArchives, Holding }
 import ./recording { Manifest }
 
 with scenarios
@@ -470,6 +470,38 @@ test "the last archive isn't asked for a description if it has no samples" {
     last = Holding { ..at_20_hertz([]), station_status: 503 }
     expect fetch_window(600, [at_20_hertz([]), at_20_hertz([]), last])
       == ["exit 1", "hole 0 to 600"]
+  })
+}
+
+// ## A change of rate within an epoch
+
+test "an archive's own change of rate starts a new set" {
+  gives_rate = each(true, false)
+  with_tool(() => {
+    slower = Burst { second: 100, size: 10_400, hertz: 19_999, divisor: 1000 }
+    best = Holding { ..at_20_hertz([(0, 100)]), bursts: [slower], gives_rate }
+    expect fetch_window(600, [best]) == ["exit 0", "set at 0: a 2000", "set at 100: a 10000"]
+    expect manifest("main/XX.ONE..BH").sets.map(set => set.sample_rate) == [20.0, 19.999]
+  })
+}
+
+// It has 20 Hz at first, and 40 Hz in the given seconds. Its epoch gives no rate.
+fn with_two_rates(until: Int, from: Int, to: Int) -> Holding {
+  faster = Burst { second: from, size: (to - from) * 40, hertz: 40 }
+  Holding { ..at_20_hertz([(0, until)]), bursts: [faster], gives_rate: false }
+}
+
+test "a lower archive may have any rate that the better one supplied in the epoch" {
+  with_tool(() => {
+    expect fetch_window(600, [with_two_rates(50, 300, 400), with_two_rates(100, 100, 600)])
+      == ["exit 0", "set at 0: a 1000, b 1000", "set at 100: b 8000, a 4000, b 8000"]
+  })
+}
+
+test "a lower archive may not have a rate that the better one didn't supply" {
+  with_tool(() => {
+    expect fetch_window(600, [with_two_rates(50, 0, 0), with_two_rates(100, 100, 600)])
+      == ["exit 1", "set at 0: a 1000, b 1000", "hole 99.975 to 600", "refused b different_rate"]
   })
 }
 
