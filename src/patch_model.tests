@@ -52,14 +52,10 @@ fn stretches(from: Int, to: Int, key: fn(Int) -> Int?) -> List<(Int, Int)> {
 
 data Kept { times: Times, scale: Int }
 
-// The tenths that were settled together have the same id.
-data Settled { id: Int, period: Int?, scale: Int }
+// The tenths that were settled together have the same id. `rate_by` is an archive's rank.
+data Settled { id: Int, told: Account, rate_by: Int? }
 
 data Sample { time: Int, value: Int, rank: Int, period: Int, scale: Int }
-
-fn Settled.allows(self, kept: Kept) -> Bool {
-  @period == kept.times.period and @scale == kept.scale
-}
 
 // What the best archive to describe a time said, and whether it supplied any of the samples.
 data Word { scale: Int, supplied: Bool }
@@ -81,13 +77,25 @@ fn Lane.sides(self, from: Int, to: Int) -> List<Kept> {
   [from - 1, to].filter_map(time => if 0 <= time < span_end { @kept[time] } else { none })
 }
 
-// The free stretches in which a sample may have been taken.
+// The periods that the archive which settled the rate supplied in that epoch.
+fn Lane.periods(self, settled: Settled) -> List<Int> {
+  @samples
+    .filter(sample => settled.rate_by == sample.rank and settled.told.has(sample.time))
+    .map(sample => sample.period)
+}
+
+// The free stretches in which a sample may have been taken, at whichever settled rate.
 fn Lane.holes(self) -> List<(Int, Int)> {
-  @free(0, span_end).filter(((from, to)) => tenths(from, to).any(time => {
-    settled = @settled[time] else return true
-    alike = @sides(from, to).filter(side => settled.allows(side))
-    alike.is_empty() or alike.any(side => side.times.has(time))
-  }))
+  @free(0, span_end).filter(((from, to)) => {
+    stretches(from, to, time => @settled[time]?.id).any(((start, end)) => {
+      settled = @settled[start] else return true
+      @periods(settled).all(period => {
+        alike = @sides(from, to)
+          .filter(side => side.times.period == period and side.scale == settled.told.scale)
+        alike.is_empty() or alike.any(side => not side.times.between(start, end).is_empty())
+      })
+    })
+  })
 }
 
 // A record at the times that it's given.
@@ -115,29 +123,32 @@ fn Lane.is_stale(self, told: Account, time: Int) -> Bool {
   not word.supplied and (told.scale - word.scale).abs() * 100 > word.scale.abs() * 5
 }
 
-fn Lane.settle_rest_of(edit self, told: Account, period: Int?) {
+fn Lane.settle_rest_of(edit self, told: Account) {
   id = @settled.count(slot => slot is not none)
   for time in max(told.from, 0)..min(told.to, span_end) {
     if @settled[time] is none and not @is_stale(told, time) {
-      @settled[time] = Settled { id, period, scale: told.scale }
+      @settled[time] = Settled { id, told, rate_by: none }
     }
   }
 }
 
 // A sample that's kept settles all of its account's time that isn't settled yet. Where only its
-// scale is settled, it settles the period.
+// scale is settled, its archive settles the rate.
 fn Lane.settle(edit self, placed: Placed, from: Int, to: Int, told: Account) {
-  period = placed.times.period
   for time in placed.times.between(from, to) {
     if @is_stale(told, time) { continue }
-    if @settled[time] is none { @settle_rest_of(told, period) }
+    if @settled[time] is none { @settle_rest_of(told) }
     found = copy @settled[time] else panic("it's settled now")
-    if found.period is none and found.scale == told.scale {
+    if found.rate_by is none and found.told.scale == told.scale {
       for edit slot in @settled {
-        if slot == found { slot = Settled { ..found, period } }
+        if slot == found { slot = Settled { ..found, rate_by: placed.rank } }
       }
     }
   }
+}
+
+fn Lane.allows_period(self, settled: Settled, placed: Placed) -> Bool {
+  (settled.rate_by else placed.rank) == placed.rank or @periods(settled).has(placed.times.period)
 }
 
 // `steady` is what both sides of the gap have, if the archive has no sample that lines up with it.
@@ -155,9 +166,9 @@ fn Lane.judge(edit self, placed: Placed, from: Int, to: Int, told: Account?, ste
     settled = @settled[start]
     if @is_stale(account, start) {
       @refuse(placed, start, end, :different_instrument)
-    } else if (settled?.period else period) != period {
+    } else if settled is some(found) and not @allows_period(found, placed) {
       @refuse(placed, start, end, :different_rate)
-    } else if (settled?.scale else account.scale) != account.scale {
+    } else if (settled?.told.scale else account.scale) != account.scale {
       @refuse(placed, start, end, :different_instrument)
     } else if is_off_grid {
       @refuse(placed, start, end, :off_grid)
@@ -224,7 +235,7 @@ fn Model.patch(edit self, rank: Int, reply: Reply) {
     edit lane = @lanes[direction]
     supplied = lane.samples.any(sample => sample.rank == rank)
     for told in reply.accounts.filter(told => told.direction == direction) {
-      if supplied { lane.settle_rest_of(told, none) }
+      if supplied { lane.settle_rest_of(told) }
       for time in max(told.from, 0)..min(told.to, span_end) {
         if lane.words[time] is none { lane.words[time] = Word { scale: told.scale, supplied } }
       }

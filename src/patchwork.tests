@@ -470,6 +470,41 @@ test "a stale mirror gives no sample a wrong scale, and costs none that a lower 
   }
 }
 
+// One epoch that gives no rate has all of the changes. The archive has all the records, or some.
+test "an archive's own changes of rate cost no sample, and neither make nor hide a hole" (
+  seed: u64,
+  has_all: Bool,
+) {
+  var rng = random.new(seed)
+  taken = draw_history(edit rng, 0).flat_map(truth => draw_true_records(edit rng, truth))
+  records = taken.filter(_ => has_all or rng.chance(0.7))
+  epoch = Account { direction: 0, from: -990, to: 990, scale: 1, period: none }
+  work = expect_as_modeled([Reply { records, accounts: [epoch] }])
+
+  expect work.reasons() == []
+  if has_all {
+    expect work.holes().all(hole => hole.start == 0 or hole.end == work.span.end)
+  }
+
+  for sent in taken {
+    for i in 0..sent.size {
+      tenth = sent.start + i * sent.period
+      if not work.span.has(tenth * 100_000) { continue }
+      expect work.samples().any(sample => sample.0 == tenth * 100) == records.has(sent)
+
+      // Right beside a slower sample, a faster one's absence looks like a change at another time.
+      is_beside_slower = records.any(other => {
+        other.period > sent.period
+          and other.start - other.period < tenth < other.start + other.size * other.period
+      })
+
+      if not is_beside_slower {
+        expect work.holes().any(hole => hole.has(tenth * 100_000)) == not records.has(sent)
+      }
+    }
+  }
+}
+
 // ## One clock that drifts
 
 // A record follows the one before it, except that the clock slips by under a quarter of a period.
