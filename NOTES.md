@@ -1,9 +1,9 @@
 # Notes
 
 ## Open questions
+- **When does a rate change within an epoch?** Holes there are judged as when a new epoch changes the rate, but nothing says when that epoch would start. It's taken to start at either end of the gap, so there's a hole only if both rates have a position in it. A clean change then never gives a hole, but faster samples that are missing within one period of a slower sample aren't listed or asked for.
 - **Should a reply that gives no length count as trouble?** If such a reply is cut off between two records, it looks whole, and a lower archive stands in with exit code 0. Counting it would give exit code 3 for every such server.
 - **Should requests reach a little past a span's edges?** They don't. A sample that's taken just outside may have its written time inside, and an archive that trims to the request doesn't send it. That gives a hole of one sample and exit code 1, as in about one in twelve tried channels with a drifting clock. The hole at a change of instrument, below, has a like cause.
-- **Should an archive's own change of rate within an epoch start a new set?** The later samples are refused as `different_rate`, even for a change from 20 to 19.999 Hz, and even if the epoch gives no rate.
 - **Should the directions change sets together when a clock drifts?** Each goes by its own records, and prefers to continue its own set. In tried hours that drift by up to 30 parts in a million, up to 2% of the rows usually lacked a direction that was in another set, and once 16%. Keeping them together would mean cutting records at each other's changes.
 - **Which of an archive's samples can save it from `off_grid`?** Any in the gap that has the sides' rate and lines up, even if that sample is itself refused for its instrument or loses to an overlapping record. A sample at another rate doesn't count, since a faster rate meets some positions whatever its clock says.
 - **Does a clock that steps back cost samples?** It can, where rule 7 meets the rule that each time has one value. A sample within half a period of a kept sample's written time counts as a second value for that time, and is left out, within an archive as between two. So a step back of under a quarter of a period loses nothing, and a longer one loses the samples that overlap. Nothing in the recording says so, and after a step of whole periods the set just carries on. Nor is an archive asked for a lone sample between kept ones that are under one and a half periods apart, since that looks like a step.
@@ -24,10 +24,10 @@
 - If a better archive is still down after its retries, the next is asked in its place. The recording says so, and the exit code is 3.
 - If the instrument really changes during a window, both parts are kept, as separate sets. But a lower archive's piece that contradicts a better archive's instrument is refused, even if that leaves a hole.
 - The instrument settings that count are the sensor's name, its scale and that scale's frequency and units, and its azimuth, dip and depth. They have to match exactly, so archives that round a scale or spell a sensor differently aren't spliced. The full response (poles and zeros) isn't compared.
-- The best archive that supplies samples from an instrument's epoch settles the rate and instrument for all of that epoch. It also settles the instrument for its other epochs of that channel, where the first samples with that instrument settle the rate. Samples that are refused settle nothing.
+- The best archive that supplies samples from an instrument's epoch settles the rate and instrument for all of that epoch. It also settles the instrument for its other epochs of that channel, where the first archive to supply samples with that instrument settles the rate. Samples that are refused settle nothing.
 - If an archive supplies none of a channel's samples in a combined span, only the scale in its description counts. Where it's the best to describe a time, a lower archive whose scale differs by more than 5% of its scale is refused as `different_instrument`, whatever its rate, and that archive's description settles nothing for that time.
 - An archive that sends no samples is still asked for its description, unless it's the last or it failed to answer for samples. Failing to get a description is a trouble.
-- If an epoch gives no rate, the first samples that are supplied from it settle the rate. Later ones at another rate are refused as `different_rate`, even from the same archive.
+- The archive that settled an epoch's rate may change it. Its samples at another rate are kept in a new set, if its epoch describes them, by giving no rate or one within a thousandth of theirs. A lower archive's piece may have any rate that this archive supplied in that epoch, and is otherwise refused as `different_rate`.
 - An epoch's start or end that has a date but no time is midnight UTC. An earthquake needs its time.
 - An epoch with no scale describes nothing, and neither do two epochs of one archive where they overlap and disagree.
 - A record within a quarter of a period of a set's times is given those times. Values are never resampled. If the clock steps or drifts further, within an archive or between two, a new set starts.
@@ -37,7 +37,7 @@
 - Directions whose rates or clocks differ go in separate sets, which may overlap in time.
 - Where one archive's records overlap, the one that starts first wins.
 - A sample stands for half a period on each side of it, so holes and requests begin and end between samples.
-- A gap that's only the time between two samples is neither asked for nor listed. It counts as that only if, all through it, a side has the settled rate and instrument, and no such side has a position there. A window is judged by its own sides, so one that ends between a change of instrument and the next sample lists that time as a hole, though nothing is missing.
+- A gap that's only the time between two samples is neither asked for nor listed. It counts as that only if, all through it, a side has the settled rate and instrument, and no such side has a position there. If an epoch has several rates, it's enough that this holds for one of them. A window is judged by its own sides, so one that ends between a change of instrument and the next sample lists that time as a hole, though nothing is missing.
 - A set runs from its first sample to its last. What's missing outside that is listed only as a hole.
 - A record is skipped, and counts as trouble, if it's damaged, is marked as padded, has a leap second in it, or has a rate outside one sample a day to 100 kHz.
 - If a record's measured rate strays by over a quarter of a period within it, it's treated as several shorter records from a drifting clock. But if that rate is also over a thousandth from the nominal one, the record is skipped.

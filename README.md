@@ -30,7 +30,7 @@ Then run:
 
 | A piece is refused as | When |
 |-|-|
-| `different_rate`, `different_instrument` | A better archive, which supplied some of the channel's samples, shows that it was set up otherwise at that time. |
+| `different_rate`, `different_instrument` | A better archive, which supplied some of the channel's samples, shows that it was set up otherwise at that time. Any rate will do that it supplied in that epoch, and its own change of rate starts a new set. |
 | `different_instrument` | The best archive that describes that time supplied none of the channel's samples, and the piece's scale is more than 5% from the one that it gives. |
 | `off_grid` | The gap has samples on both sides, which have its rate and instrument and share the same positions, and none of its archive's samples in that gap lines up with those positions. |
 | `undescribed` | Its own archive doesn't say which instrument took samples at that time and rate. |

@@ -20,7 +20,7 @@ pub data Holding {
   ranges: List<(Int, Int)>,
   late_ranges: List<(Int, Int)> = [],  // Their samples are 0.02 s after the usual times.
   drift: Int = 0,                      // the microseconds that its clock gains in each second
-  bursts: List<Burst> = [],  // what it has besides the ranges, in records of 400 samples
+  bursts: List<Burst> = [],            // what it has besides the ranges, in records of 400 samples
   gives_rate: Bool = true,
   sensor: Text = "STS-2",
   scale: Int = 1500,

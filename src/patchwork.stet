@@ -16,13 +16,19 @@ pub type Reason =
 
 pub data Refusal { archive: Rank, reason: Reason, span: Span }
 
-// How a channel was set up, whatever its clock said. Only samples can settle the rate, since an
-// epoch gives it roughly or not at all.
-data Setting { rate: Rate?, instrument: Instrument }
+// How a channel was set up, whatever its clock said.
+data Setting { rate: Rate, instrument: Instrument }
 
 fn setting_of(setup: Setup) -> Setting {
   Setting { rate: setup.grid.rate, instrument: setup.instrument }
 }
+
+// What an epoch's samples have to match. Only samples can settle the rates, since an epoch gives
+// one roughly or not at all. Until an archive that supplies some has had its whole turn, there are
+// no rates here, and any will do.
+data Settlement { epoch: Span, instrument: Instrument, rates: List<Rate> = [] }
+
+fn Settlement.at_rate(self, rate: Rate) -> Setting { Setting { rate, instrument: @instrument } }
 
 // A span that's missing, and the setups of the pieces that it lies between.
 data Gap { span: Span, neighbors: List<Setup> }
@@ -32,10 +38,10 @@ pub type Channel {
   pub readonly track: Track = Track.new(),
   pub readonly refusals: List<Refusal> = [],
 
-  // The best archive that supplies samples from an epoch settles the setting for all of that epoch.
+  // The best archive that supplies samples from an epoch settles its instrument and its rates.
   // An archive that supplies any samples settles the instrument for its other epochs too.
   settled: Timeline = Timeline.new(),
-  settings: List<Setting> = [],
+  settlements: List<Settlement> = [],
 
   // For the times whose best description is from an archive that supplied no samples.
   scales: Scales = Scales.new(),
@@ -89,11 +95,20 @@ fn Gap.rules_out_all(self, setting: Setting, part: Span) -> Bool {
     and not @neighbors.any(side => setting_of(side) == setting and has_samples(side.grid, part))
 }
 
-// A sample may be missing at any time in a gap, unless the setting for that time is settled and the
-// gap's sides rule it out.
+// A sample may be missing at any time in a gap, unless that time is settled, and at one of its
+// rates the gap's sides rule out a sample in all of the gap that was settled with it. So a change
+// of rate leaves no hole if it would leave none with a new epoch at one end of the gap.
 spec fn Channel.may_lack_sample(self, gap: Gap, time: Int) -> Bool {
-  gap.span.has(time) and not any label in 0..@settings.size {
-    has_label(@settled.entries, time, label) and gap.rules_out(@settings[label], time)
+  gap.span.has(time) and not any entry in @settled.entries {
+    entry.span.has(time)
+      and entry.label < @settlements.size
+      and any rate in @settlements[entry.label].rates {
+        every other: Int {
+          if gap.span.has(other) and entry.span.has(other) {
+            gap.rules_out(@settlements[entry.label].at_rate(rate), other)
+          }
+        }
+      }
   }
 }
 
@@ -115,7 +130,10 @@ fn Channel.is_sliver(self, gap: Gap) -> Bool {
       }
     }
 
-    if not gap.rules_out_all(@settings[part.label], part.span) { return false }
+    settled = @settlements[part.label]
+    if not settled.rates.any(rate => gap.rules_out_all(settled.at_rate(rate), part.span)) {
+      return false
+    }
   }
 
   true
@@ -283,9 +301,9 @@ fn Channel.refuse(edit self, offer: Offer, span: Span, reason: Reason) {
   }
 }
 
-// Says why samples with this setup can't go in a part of a gap that has the `settled` setting.
-fn objection(setup: Setup, settled: Setting, off_grid: Setting?) -> Reason? {
-  if settled.rate is some(rate) and setup.grid.rate != rate { return :different_rate }
+// Says why samples with this setup can't go in a part of a gap that's settled.
+fn objection(setup: Setup, settled: Settlement, off_grid: Setting?) -> Reason? {
+  if not (settled.rates.is_empty() or settled.rates.has(setup.grid.rate)) { return :different_rate }
   if setup.instrument != settled.instrument { return :different_instrument }
   if off_grid == setting_of(setup) { :off_grid } else { none }
 }
@@ -342,15 +360,29 @@ fn Channel.keep(edit self, offer: Offer, setup: Setup, span: Span) {
   }
 }
 
-// Gives the setting to whatever part of the span isn't settled yet, unless its scale is disputed.
-fn Channel.settle(edit self, span: Span, setting: Setting) {
-  claim identical(self, Channel { ..old self, settled: @settled, settings: @settings })
+// Gives the epoch's instrument to the part of the span that isn't settled yet, except where its
+// scale is disputed.
+fn Channel.settle(edit self, span: Span, epoch: Epoch) {
+  claim identical(self, Channel { ..old self, settled: @settled, settlements: @settlements })
 
-  for part in @scales.undisputed(span, setting.instrument.scale) {
-    @settled.fill(part, @settings.size)
+  for part in @scales.undisputed(span, epoch.instrument.scale) {
+    @settled.fill(part, @settlements.size)
   }
 
-  @settings.push(setting)
+  @settlements.push(Settlement { epoch: epoch.span, instrument: epoch.instrument })
+}
+
+// Where this archive was the first to supply samples, lower ones are held to its rates in the
+// epoch.
+fn Channel.settle_rates(edit self, archive: Rank) {
+  claim identical(self, Channel { ..old self, settlements: @settlements })
+
+  for entry in @settled.entries {
+    edit settled = @settlements[entry.label]
+    if settled.rates.is_empty() and not @track.rates_from(archive, entry.span).is_empty() {
+      settled.rates = @track.rates_from(archive, settled.epoch)
+    }
+  }
 }
 
 // Accepts or refuses the offer's samples by what has been settled for this span, or settles it.
@@ -367,21 +399,14 @@ fn Channel.judge(edit self, offer: Offer, span: Span, epoch: Epoch, off_grid: Se
 
   // Samples that are refused settle nothing.
   setup = Setup { grid: offer.grid, instrument: epoch.instrument }
-  is_off_grid = off_grid == setting_of(setup)
-  if is_off_grid {
+  if off_grid == setting_of(setup) {
     for unsettled in @settled.gaps(span) { @refuse(offer, unsettled, :off_grid) }
   } else if @settled.gaps(span).any(unsettled => has_samples(offer.grid, unsettled)) {
-    @settle(epoch.span, setting_of(setup))
+    @settle(epoch.span, epoch)
   }
 
   for part in @settled.cut(span) {
-    if @settings[part.label] == Setting { rate: none, instrument: epoch.instrument }
-        and not is_off_grid
-        and has_samples(offer.grid, part.span) {
-      @settings[part.label] = setting_of(setup)
-    }
-
-    if objection(setup, @settings[part.label], off_grid) is some(reason) {
+    if objection(setup, @settlements[part.label], off_grid) is some(reason) {
       @refuse(offer, part.span, reason)
     } else {
       @keep(offer, setup, part.span)
@@ -525,13 +550,15 @@ fn Channel.patch(
     }
   }
 
+  @settle_rates(archive)
+
   // Otherwise a lower archive that doesn't know of a change could be spliced across it.
   for entry in described.entries {
-    instrument = epochs[entry.label].instrument
+    epoch = epochs[entry.label]
     if @track.pieces.size > earlier_pieces {
-      @settle(entry.span, Setting { rate: none, instrument })
+      @settle(entry.span, epoch)
     } else {
-      for unsettled in @settled.gaps(entry.span) { @scales.add(unsettled, instrument.scale) }
+      for unsettled in @settled.gaps(entry.span) { @scales.add(unsettled, epoch.instrument.scale) }
     }
   }
 }

@@ -102,14 +102,42 @@ test "a window that ends between a change and the next sample lists that time as
   expect work.holes() == [] and work.channels[0].holes(ms(0, 1000)) == [ms(500, 1000)]
 }
 
-test "in an epoch that gives no rate, the archive's first samples settle it" {
+fn without_rate(span: Span = ms(-99_000, 99_000)) -> List<Epoch> {
+  [Epoch { ..epochs(span: span)[0], hertz: none }]
+}
+
+test "in an epoch that gives no rate, the first archive's samples settle the rates" {
+  var work = empty_patchwork(0, 9000)
+  work.patch(0, [record(0, [1]), record(1000, [2, 3], hertz: 2)], without_rate())
+  work.patch(1, [record(3000, [4]), record(5000, [5], hertz: 2)], without_rate())
+  work.patch(2, [record(7000, [6], hertz: 4)], without_rate())
+  expect work.values() == [1, 2, 3, 4, 5] and work.reasons() == [:different_rate]
+}
+
+test "an archive can't change to a rate that its epoch doesn't describe" {
   var work = empty_patchwork(0, 3000)
+  work.patch(0, [record(0, [1]), record(1000, [2, 3], hertz: 2)], epochs())
+  expect work.values() == [1] and work.reasons() == [:undescribed]
+}
+
+test "a rate from one epoch isn't allowed in another" {
+  var work = empty_patchwork(0, 9000)
+  described = without_rate(ms(0, 4000)) + without_rate(ms(4000, 9000))
+  work.patch(0, [record(0, [1]), record(5000, [2], hertz: 2)], described)
+  work.patch(1, [record(2000, [3], hertz: 2)], without_rate())
+  expect work.values() == [1, 2] and work.reasons() == [:different_rate]
+}
+
+test "an archive's own change of rate is a hole only if a sample is missing at both rates" {
+  (before, after, start, holes) =
+    each((2, 10, 1000, 0), (2, 10, 1100, 1), (10, 2, 600, 0), (10, 2, 700, 1))
+  var work = empty_patchwork(0, start + 1)
   work.patch(
     0,
-    [record(0, [1]), record(1000, [2, 3], hertz: 2)],
-    [Epoch { ..epochs()[0], hertz: none }],
+    [record(0, [1, 2], hertz: before), record(start, [3], hertz: after)],
+    without_rate(),
   )
-  expect work.values() == [1] and work.reasons() == [:different_rate]
+  expect work.values() == [1, 2, 3] and work.holes().size == holes
 }
 
 test "a record that follows a refused one in the same gap may take its times" {
@@ -476,14 +504,21 @@ test "an archive's own changes of rate cost no sample, and neither make nor hide
   has_all: Bool,
 ) {
   var rng = random.new(seed)
-  taken = draw_history(edit rng, 0).flat_map(truth => draw_true_records(edit rng, truth))
+  history = draw_history(edit rng, 0)
+  taken = history.flat_map(truth => draw_true_records(edit rng, truth))
   records = taken.filter(_ => has_all or rng.chance(0.7))
   epoch = Account { direction: 0, from: -990, to: 990, scale: 1, period: none }
   work = expect_as_modeled([Reply { records, accounts: [epoch] }])
 
   expect work.reasons() == []
-  if has_all {
-    expect work.holes().all(hole => hole.start == 0 or hole.end == work.span.end)
+
+  // A rate that ended before its first sample leaves what looks just like a gap.
+  unseen = history.filter(truth => not taken.any(sent => truth.has(sent.start)))
+  for hole in work.holes() {
+    expect not has_all
+      or hole.start == 0
+      or hole.end == work.span.end
+      or unseen.any(truth => hole.overlap(ms(truth.from * 100, truth.to * 100)) is not none)
   }
 
   for sent in taken {

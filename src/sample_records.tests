@@ -3,7 +3,13 @@ import time
 
 // A record of up to 496 32-bit integers, which takes 512 bytes if there are at most 112. `channel`
 // is a full name such as XX.ONE.00.BHZ, and the rate is `hertz` divided by `divisor`.
-pub fn encode_record(channel: Str, start: Int, hertz: Int, values: [Int], divisor: Int = 1) -> List<u8> {
+pub fn encode_record(
+  channel: Str,
+  start: Int,
+  hertz: Int,
+  values: [Int],
+  divisor: Int = 1,
+) -> List<u8> {
   [network, station, location, code] = channel.split('.').list() else panic("a full name")
   moment = Moment.checked_from_micros(start) else panic("a real time")
   (date, clock) = (time.date(moment), time.time_of_day(moment))

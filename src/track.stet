@@ -1,5 +1,5 @@
 // The samples that have been accepted for one channel. Each time belongs to at most one piece.
-import ./grid { Grid, Positions }
+import ./grid { Grid, Positions, Rate }
 import ./instruments { Instrument }
 import ./spans { Span, covers }
 import ./timeline { Label, Timeline, has_label }
@@ -272,4 +272,15 @@ pub fn Track.setup_at(self, time: Int) -> Setup? {
 // Returns the grid of each piece that has any of this time.
 pub fn Track.grids_in(self, span: Span) -> List<Grid> {
   @owners.cut(span).map(entry => @pieces[entry.label].setup.grid)
+}
+
+// Returns the rates of the archive's pieces that have any of this time.
+pub fn Track.rates_from(self, archive: Rank, span: Span) -> List<Rate> {
+  var rates = List<Rate>()
+  for entry in @owners.cut(span) {
+    piece = @pieces[entry.label]
+    if piece.archive == archive { rates.push_unique(piece.setup.grid.rate) }
+  }
+
+  rates
 }
