@@ -195,6 +195,14 @@ test "only the best description's scale counts, and a supplier's is still matche
   expect work.values() == [20, 42] and work.reasons() == [:different_instrument]
 }
 
+test "a supplier's description settles nothing where its scale is disputed" {
+  var work = empty_patchwork(0, 4000)
+  work.patch(0, [], epochs(100, 1, ms(0, 2000)) + epochs(200, 1, ms(2000, 9000)))
+  work.patch(1, [record(0, [20, 21])], epochs(100))
+  work.patch(2, [record(2000, [32, 33], hertz: 2)], epochs(201, 2))
+  expect work.values() == [20, 21, 32, 33] and work.reasons() == []
+}
+
 test "of an archive whose samples are all off the grid, only the scale counts" {
   var work = empty_patchwork(0, 5000)
   around = epochs(100, 1, ms(0, 1500)) + epochs(100, 1, ms(3500, 9000))
@@ -414,10 +422,15 @@ test "no sample has an instrument that a better supplier of its channel denies" 
         tenth = run.piece.setup.grid.time_of(position) / 100_000
 
         // Going down the ranks, an archive has to agree before one that supplied samples denies it.
+        // A description that's over 5% from the best one's scale denies nothing.
+        var best_scale: Int? = none
         for rank, reply in replies {
           told = reply.accounts.first_where(told => told.direction == direction and told.has(tenth))
             else continue
           if F64(told.scale) == run.piece.setup.instrument.scale { break }
+          best = best_scale else told.scale
+          best_scale = best
+          if (told.scale - best).abs() * 100 > best.abs() * 5 { continue }
           expect not runs.any(other => other.piece.archive == rank)
         }
       }
