@@ -505,6 +505,30 @@ test "a lower archive may not have a rate that the better one didn't supply" {
   })
 }
 
+// ## Records that overlap
+
+// It has 0 to 300 s, and then starts again from 290 s, where its first record had the value 5800.
+fn starting_again(first: Int) -> Holding {
+  again = Burst { second: 290, size: 6400, hertz: 20, first }
+  Holding { ..at_20_hertz([(0, 300)]), bursts: [again] }
+}
+
+test "the samples that a step back of the clock costs are listed, and aren't a hole" {
+  with_tool(() => {
+    expect fetch_window(600, [starting_again(6000), at_20_hertz([(0, 600)])])
+      == ["exit 0", "set at 0: a 12000", "refused a overlap"]
+    expect refused_spans() == [(289.975, 299.975)]
+    expect values("main/XX.ONE..BH").contains(" 5998 5999 6200 6201 ")
+    expect Peers.asked.all(line => line.starts_with("a "))
+  })
+}
+
+test "samples that were merely sent twice aren't listed" {
+  with_tool(() => {
+    expect fetch_window(600, [starting_again(5800)]) == ["exit 0", "set at 0: a 12000"]
+  })
+}
+
 // ## Other spellings
 
 test "records with -- as their location are the empty location's" {
