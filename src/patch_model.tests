@@ -178,6 +178,16 @@ fn Lane.judge(edit self, placed: Placed, from: Int, to: Int, told: Account?, ste
   }
 }
 
+// What the record has had neither kept nor refused, it lost to its archive's other records. No two
+// records share a value here, so that's always listed.
+fn Lane.list_overlaps(edit self, before: Lane, placed: Placed, from: Int, to: Int) {
+  refused = @refused[before.refused.size..].map(refusal => refusal.2)
+  judged = tenths(from, to).filter(time => @kept[time] != before.kept[time] or refused.has(time))
+  for (start, end) in stretches(from, to, time => if judged.has(time) { 1 } else { 0 }) {
+    if not judged.has(start) { @refuse(placed, start, end, :overlap) }
+  }
+}
+
 fn Lane.steady_side(self, from: Int, to: Int, offered: [Samples]) -> Kept? {
   [left, right] = @sides(from, to) else return none
   lines_up = offered.any(sent => {
@@ -216,14 +226,15 @@ fn Model.fill(edit self, rank: Int, reply: Reply, direction: Size, from: Int, to
     start = placed.start - sent.period / 2
     end = start + sent.size * sent.period
     edit lane = @lanes[direction]
-    verdicts = lane.samples.size + lane.refused.size
+    before = copy lane
     parts =
       stretches(max(start, from), min(end, to), time => accounts.find_where(told => told.has(time)))
     for (first, last) in parts {
       lane.judge(placed, first, last, accounts.first_where(told => told.has(first)), steady)
     }
 
-    if lane.samples.size + lane.refused.size > verdicts { previous = placed.times }
+    if lane != before { previous = placed.times }
+    lane.list_overlaps(before, placed, max(start, from), min(end, to))
   }
 }
 

@@ -13,6 +13,7 @@ pub type Reason =
   | different_rate
   | different_instrument
   | off_grid  // The gap's sides share their positions, and the archive has no sample on those.
+  | overlap   // Another of the archive's records has these times, with other values.
 
 pub data Refusal { archive: Rank, reason: Reason, span: Span }
 

@@ -553,6 +553,75 @@ test "an archive's own changes of rate cost no sample, and neither make nor hide
   }
 }
 
+// ## Records that overlap
+
+// Most of the values are 0, so many records agree where they overlap.
+fn draw_overlapping(edit rng: Rng) -> List<Record> {
+  List.filled_by(rng.below(7), _ => {
+    values = List.filled_by(rng.between(1, 8), _ => if rng.chance(0.15) { 1 } else { 0 })
+    record(rng.between(-2, 19) * 1000, values)
+  })
+}
+
+test "a record's losses to its own archive are all listed if a value differs, and else none are" (
+  seed: u64,
+) {
+  var rng = random.new(seed), work = empty_patchwork(0, 20_000)
+  var kept = Map<Int, (Int, F64)>(), expected = Set<(Int, Int)>()  // by second, with a rank
+  change = rng.between(0, 20_000)
+  for rank in 0..3 {
+    records = draw_overlapping(edit rng)
+    work.patch(rank, records, epochs(1, 1, ms(-9000, change)) + epochs(2, 1, ms(change, 99_000)))
+    for sent in records.sorted_by(sent => sent.start) {
+      var lost = List<(Int, Int)>(), differs = false
+      for i, value in sent.values {
+        second = sent.start / 1_000_000 + i
+        if not (0 <= second < 20) { continue }
+        if not kept.has(second) {
+          kept[second] = (rank, value)
+        } else if kept[second].0 == rank {
+          lost.push((rank, second))
+          differs = differs or kept[second].1 != value
+        }
+      }
+
+      if differs { expected.extend(lost) }
+    }
+  }
+
+  expect work.samples().size == kept.size and work.reasons().all(reason => reason is :overlap)
+  expect work.samples().all(((time, value, rank)) => kept[time / 1000] == (rank, F64(value)))
+  for rank in 0..3 {
+    for second in 0..20 {
+      is_listed = work.channels[0].refusals.any(
+        refusal => refusal.archive == rank and refusal.span.has(second * 1_000_000)
+      )
+      expect is_listed == expected.has((rank, second))
+    }
+  }
+}
+
+// No two of the drawn records share a value.
+test "if a sample's archive also sent another value for it, a refusal says so" (seed: u64) {
+  replies = draw_replies(seed)
+  work = expect_as_modeled(replies)
+  for direction, channel in work.channels {
+    for run in channel.track.runs(work.span) {
+      rank = run.piece.archive
+      for position in run.positions.first..run.positions.end {
+        time = run.piece.setup.grid.time_of(position)
+        sent_for_it = replies[rank].records.count(sent => {
+          sent.direction == direction
+            and List.filled_by(sent.size, i => sent.start + i * sent.period).has(time / 100_000)
+        })
+
+        if sent_for_it < 2 { continue }
+        expect channel.refusals.any(refusal => refusal.archive == rank and refusal.span.has(time))
+      }
+    }
+  }
+}
+
 // ## One clock that drifts
 
 // A record follows the one before it, except that the clock slips by under a quarter of a period.
@@ -664,7 +733,7 @@ test "however archives cut a drifting clock's samples into records, each is kept
     work.values().has(value) or not (is_refused or work.has_no_room_for(value, 2))
   })
 
-  expect work.values() == expected
+  expect work.values() == expected and not work.reasons().has(:overlap)
   if expected.size == 60 {
     expect work.holes().all(hole => hole.start == 0 or hole.end == work.span.end)
   }
