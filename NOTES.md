@@ -6,7 +6,6 @@
 - **Should requests reach a little past a span's edges?** They don't. A sample that's taken just outside may have its written time inside, and an archive that trims to the request doesn't send it. That gives a hole of one sample and exit code 1, as in about one in twelve tried channels with a drifting clock. The hole at a change of instrument, below, has a like cause.
 - **Should the directions change sets together when a clock drifts?** Each goes by its own records, and prefers to continue its own set. In tried hours that drift by up to 30 parts in a million, up to 2% of the rows usually lacked a direction that was in another set, and once 16%. Keeping them together would mean cutting records at each other's changes.
 - **Which of an archive's samples can save it from `off_grid`?** Any in the gap that has the sides' rate and lines up, even if that sample is itself refused for its instrument or loses to an overlapping record. A sample at another rate doesn't count, since a faster rate meets some positions whatever its clock says.
-- **Does a clock that steps back cost samples?** It can, where rule 7 meets the rule that each time has one value. A sample within half a period of a kept sample's written time counts as a second value for that time, and is left out, within an archive as between two. So a step back of under a quarter of a period loses nothing, and a longer one loses the samples that overlap. Nothing in the recording says so, and after a step of whole periods the set just carries on. Nor is an archive asked for a lone sample between kept ones that are under one and a half periods apart, since that looks like a step.
 
 ## Rules that must always hold
 1. A sample position never has two values.
@@ -18,6 +17,7 @@
 7. A station's clock stepping or drifting never costs me samples, except by the `off_grid` refusal that README.md gives. The open questions above have its limits.
 8. Samples that don't line up are never in one set.
 9. No sample that I get has a scale more than 5% from the one that the best archive to describe its time gave.
+10. If the archive that gave me a sample also sent another value for it, the recording says so.
 
 ## Other rules
 - Archives are asked through the FDSN web services: dataselect for samples, in miniSEED 2, and station for instruments, as text.
@@ -35,7 +35,9 @@
 - A record that lines up with no kept samples takes the times of the record before it in the same gap, if it lines up with those, even if that record was refused.
 - A window has the samples whose written times are in it, so one that was taken within a quarter of a period of its edge may fall on either side.
 - Directions whose rates or clocks differ go in separate sets, which may overlap in time.
-- Where one archive's records overlap, the one that starts first wins.
+- Where one archive's records overlap, the one that starts first wins. If any of the samples that a record lost that way differs in value from the one that was kept for its time, all that it lost that way is listed as `overlap`. Samples that were merely sent twice, that lose to a better archive, or that are refused for another reason aren't listed as that. An `overlap` is no hole, asks nothing of a lower archive, and doesn't change the exit code.
+- A sample within half a period of a kept sample's written time counts as a second value for that time, and is left out, within an archive as between two. So a clock that steps back by under a quarter of a period loses nothing, and a longer step loses the samples that overlap. After a step of whole periods the set just carries on.
+- No archive is asked for a lone sample between kept ones that are under one and a half periods apart, since that looks like a step of the clock.
 - A sample stands for half a period on each side of it, so holes and requests begin and end between samples.
 - A gap that's only the time between two samples is neither asked for nor listed. It counts as that only if, all through it, a side has the settled rate and instrument, and no such side has a position there. If an epoch has several rates, it's enough that this holds for one of them. A window is judged by its own sides, so one that ends between a change of instrument and the next sample lists that time as a hole, though nothing is missing.
 - A set runs from its first sample to its last. What's missing outside that is listed only as a hole.

@@ -34,6 +34,7 @@ Then run:
 | `different_instrument` | The best archive that describes that time supplied none of the channel's samples, and the piece's scale is more than 5% from the one that it gives. |
 | `off_grid` | The gap has samples on both sides, which have its rate and instrument and share the same positions, and none of its archive's samples in that gap lines up with those positions. |
 | `undescribed` | Its own archive doesn't say which instrument took samples at that time and rate. |
+| `overlap` | An earlier record from the same archive has those times, and at least one other value, as when a clock steps back. The waveform may jump where the span ends. It isn't a hole, and doesn't change the exit code. |
 
 Samples line up if they're within a quarter of a period. `off_grid` is judged for each channel, on the whole combined span. Any other samples that have the right rate and instrument, but don't line up with those beside their gap, are kept in a set of their own, at their own times and with their source, since a station's clock may step or drift. As in any set, a written time may be up to a quarter of a period from the one that the archive sent. If a record gives a measured rate, its later samples may be up to another quarter from their measured times.
 

@@ -203,8 +203,8 @@ pub fn Channel.holes(self, span: Span) -> List<Span> {
   @gaps(span).map(gap => gap.span)
 }
 
-// One record's values, placed on a grid.
-data Offer { archive: Rank, grid: Grid, first: Int, values: [F64] }
+// One record's values, placed on a grid. `number` is the record's place in the reply.
+data Offer { archive: Rank, number: Size, grid: Grid, first: Int, values: [F64] }
 
 // A record may fit two grids. It's better to close the gap than to continue the previous record,
 // and better to do that than to line up with another channel.
@@ -215,9 +215,10 @@ fn likely_grids(gap: Gap, previous: Grid?, in_use: [Grid]) -> List<Grid> {
   grids
 }
 
-fn at_own_times(archive: Rank, record: Record) -> Offer {
+fn at_own_times(archive: Rank, number: Size, record: Record) -> Offer {
   Offer {
     archive,
+    number,
     grid: Grid { rate: record.rate, origin: record.start },
     first: 0,
     values: record.values,
@@ -434,9 +435,46 @@ fn Channel.consider(edit self, offer: Offer, span: Span, epoch: Epoch, off_grid:
   for part in @scales.undisputed(span, scale) { @judge(offer, part, epoch, off_grid) }
 }
 
+// Returns the value of the sample that stands for this time, which has to be in the offer's span.
+fn Offer.value_for(self, time: Int) -> F64 {
+  @values[@grid.nearest_to(Span { start: time, end: time + 1 }).first - @first]
+}
+
+// Whether any of its samples in the span differs from the other's for that time.
+fn Offer.differs_from(self, other: Offer, span: Span) -> Bool {
+  positions = @grid.positions_in(span)
+  for position in positions.first..positions.end {
+    if @values[position - @first] != other.value_for(@grid.time_of(position)) { return true }
+  }
+
+  false
+}
+
+// Part of a gap in which an offer was neither kept nor refused. Any samples that it has there were
+// lost to its own archive's other records, since the time was free before that archive's turn.
+data Loss { offer: Offer, span: Span }
+
+// Lists all that a record lost, if any of it differs from what was kept. `winners` has the offer
+// that each of the archive's pieces was cut from.
+fn Channel.list_overlaps(edit self, losses: [Loss], winners: Map<Label, Offer>) {
+  claim identical(self, Channel { ..old self, refusals: @refusals })
+
+  var differing = Set<Size>()
+  for loss in losses {
+    kept = @track.owners.cut(loss.span)
+    if kept.any(part => loss.offer.differs_from(winners[part.label], part.span)) {
+      differing.add(loss.offer.number)
+    }
+  }
+
+  for loss in losses {
+    if differing.has(loss.offer.number) { @refuse(loss.offer, loss.span, :overlap) }
+  }
+}
+
 spec fn Offer.is_among(self, records: [Record], channel: Str, archive: Rank) -> Bool {
   any record in records {
-    record.channel == channel and identical(self, at_own_times(archive, record))
+    record.channel == channel and identical(self, at_own_times(archive, @number, record))
   }
 }
 
@@ -489,9 +527,9 @@ fn Channel.offers_by_gap(self, archive: Rank, gaps: [Gap], records: [Record]) ->
   }
 
   var offers = List.filled(gaps.size, List<Offer>())
-  for record in records {
+  for number, record in records {
     if record.channel != @name { continue }
-    sent = at_own_times(archive, record)
+    sent = at_own_times(archive, number, record)
     for at in gaps.partition_point(gap => gap.span.end <= record.start)..gaps.size {
       if sent.span().end <= gaps[at].span.start { break }
       offers[at].push(sent)
@@ -523,6 +561,7 @@ fn Channel.patch(
   }
 
   earlier_pieces = @track.pieces.size
+  var winners = Map<Label, Offer>(), losses = List<Loss>()
   for at, offers in @offers_by_gap(archive, gaps, records) {
     invariant @is_patch_of(old self, archive, records, epochs)
 
@@ -545,12 +584,17 @@ fn Channel.patch(
         prove every i in count..@track.pieces.size { was_sent(@track.pieces[i], @name, records) }
       }
 
-      is_kept = @track.pieces.size > piece_count
-      if is_kept { grids.push_unique(offer.grid) }
-      if is_kept or @refusals.size > refusal_count { previous = offer.grid }
+      kept = @track.pieces[piece_count..].map(piece => piece.span)
+      judged = kept + @refusals[refusal_count..].map(refusal => refusal.span)
+      if not kept.is_empty() { grids.push_unique(offer.grid) }
+      if not judged.is_empty() { previous = offer.grid }
+
+      for label in piece_count..@track.pieces.size { winners[label] = offer }
+      for lost in timeline.uncovered(span, judged) { losses.push(Loss { offer, span: lost }) }
     }
   }
 
+  @list_overlaps(losses, winners)
   @settle_rates(archive)
 
   // Otherwise a lower archive that doesn't know of a change could be spliced across it.

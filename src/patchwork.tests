@@ -254,7 +254,7 @@ test "a record that lost all its samples to another isn't a side of a gap" {
   var work = empty_patchwork(0, 5000)
   work.patch(0, [record(0, [10]), record(400, [0]), record(3400, [13])], epochs())
   work.patch(1, [record(1000, [21, 22])], epochs())
-  expect work.values() == [10, 21, 22, 13] and work.reasons() == []
+  expect work.values() == [10, 21, 22, 13] and work.reasons() == [:overlap]
 }
 
 test "a record that lines up is spliced, though it ends a period from the span's end" {
