@@ -35,7 +35,7 @@
 - A record that lines up with no kept samples takes the times of the record before it in the same gap, if it lines up with those, even if that record was refused.
 - A window has the samples whose written times are in it, so one that was taken within a quarter of a period of its edge may fall on either side.
 - Directions whose rates or clocks differ go in separate sets, which may overlap in time.
-- Where one archive's records overlap, the one that starts first wins. If any of the samples that a record lost that way differs in value from the one that was kept for its time, all that it lost that way is listed as `overlap`. Samples that were merely sent twice, that lose to a better archive, or that are refused for another reason aren't listed as that. An `overlap` is no hole, asks nothing of a lower archive, and doesn't change the exit code.
+- Where one archive's records overlap, the one that starts first wins. If any of the samples that a record lost that way differs in value from the one that was kept for its time, all that it lost that way is listed as `overlap`. Samples that were merely sent twice, that lose to a better archive, or that are refused for another reason aren't listed as that. A second copy of a whole record counts as merely sent twice, whatever the first lost. An `overlap` is no hole, asks nothing of a lower archive, and doesn't change the exit code.
 - A sample within half a period of a kept sample's written time counts as a second value for that time, and is left out, within an archive as between two. So a clock that steps back by under a quarter of a period loses nothing, and a longer step loses the samples that overlap. After a step of whole periods the set just carries on.
 - No archive is asked for a lone sample between kept ones that are under one and a half periods apart, since that looks like a step of the clock.
 - A sample stands for half a period on each side of it, so holes and requests begin and end between samples.

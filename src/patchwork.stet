@@ -450,6 +450,12 @@ fn Offer.differs_from(self, other: Offer, span: Span) -> Bool {
   false
 }
 
+// Whether it's a copy of an earlier offer. Those are in order, and all are at their own times.
+fn Offer.repeats(self, earlier: [Offer]) -> Bool {
+  tied = earlier[earlier.partition_point(other => other.grid.origin < @grid.origin)..]
+  tied.any(other => other.grid == @grid and other.values == @values)
+}
+
 // Part of a gap in which an offer was neither kept nor refused. Any samples that it has there were
 // lost to its own archive's other records, since the time was free before that archive's turn.
 data Loss { offer: Offer, span: Span }
@@ -568,7 +574,7 @@ fn Channel.patch(
     gap = gaps[at]
     off_grid = gap.off_grid_setting(offers)
     var previous: Grid? = none  // of the last record that was kept or refused in this gap
-    for sent in offers {
+    for index, sent in offers {
       offer = @place(sent, likely_grids(gap, previous, grids), gap.span)
       span = offer.span().overlap(gap.span) else continue
 
@@ -590,6 +596,7 @@ fn Channel.patch(
       if not judged.is_empty() { previous = offer.grid }
 
       for label in piece_count..@track.pieces.size { winners[label] = offer }
+      if sent.repeats(offers[..index]) { continue }
       for lost in timeline.uncovered(span, judged) { losses.push(Loss { offer, span: lost }) }
     }
   }

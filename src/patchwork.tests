@@ -555,6 +555,23 @@ test "an archive's own changes of rate cost no sample, and neither make nor hide
 
 // ## Records that overlap
 
+// An archive sends a record once for each request that it touches.
+test "a second copy of a record adds nothing to its overlap" {
+  var work = empty_patchwork(0, 5000)
+  stepped = record(1000, [7, 8, 9, 10])
+  work.patch(0, [record(0, [1, 2]), stepped, record(1000, [0], "N"), stepped], epochs())
+  expect work.values() == [1, 2, 8, 9, 10]
+  expect work.channels[0].refusals
+    == [Refusal { archive: 0, reason: :overlap, span: ms(500, 1500) }]
+}
+
+test "one value that differs lists all that its record lost, but not a better archive's time" {
+  var work = empty_patchwork(0, 5000)
+  work.patch(0, [record(2000, [12])], epochs())
+  work.patch(1, [record(0, [20, 21, 22, 23, 24]), record(1000, [21, 22, 23, 0])], epochs())
+  expect work.channels[0].refusals.map(refusal => refusal.span) == [ms(500, 1500), ms(2500, 4500)]
+}
+
 // Most of the values are 0, so many records agree where they overlap.
 fn draw_overlapping(edit rng: Rng) -> List<Record> {
   List.filled_by(rng.below(7), _ => {
@@ -572,7 +589,9 @@ test "a record's losses to its own archive are all listed if a value differs, an
   for rank in 0..3 {
     records = draw_overlapping(edit rng)
     work.patch(rank, records, epochs(1, 1, ms(-9000, change)) + epochs(2, 1, ms(change, 99_000)))
-    for sent in records.sorted_by(sent => sent.start) {
+    in_order = records.sorted_by(sent => sent.start)
+    for at, sent in in_order {
+      if in_order[..at].has(sent) { continue }
       var lost = List<(Int, Int)>(), differs = false
       for i, value in sent.values {
         second = sent.start / 1_000_000 + i
