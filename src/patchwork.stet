@@ -96,20 +96,35 @@ fn Gap.rules_out_all(self, setting: Setting, part: Span) -> Bool {
     and not @neighbors.any(side => setting_of(side) == setting and has_samples(side.grid, part))
 }
 
-// A sample may be missing at any time in a gap, unless that time is settled, and at one of its
-// rates the gap's sides rule out a sample in all of the gap that was settled with it. So a change
+// Whether the sides rule out a sample in all of this time, at one of the settled rates. So a change
 // of rate leaves no hole if it would leave none with a new epoch at one end of the gap.
+spec fn Gap.is_clear(self, settled: Settlement, start: Int, end: Int) -> Bool {
+  opaque
+
+  any rate in settled.rates {
+    every time: Int {
+      if start <= time < end { @rules_out(settled.at_rate(rate), time) }
+    }
+  }
+}
+
+fn Gap.rules_out_at_a_rate(self, settled: Settlement, part: Span) -> Bool {
+  claim result == @is_clear(settled, part.start, part.end)
+
+  settled.rates.any(rate => @rules_out_all(settled.at_rate(rate), part))
+}
+
+// A sample may be missing at any time in a gap, unless that time is settled, and the part of the
+// gap that was settled with it is clear.
 spec fn Channel.may_lack_sample(self, gap: Gap, time: Int) -> Bool {
   gap.span.has(time) and not any entry in @settled.entries {
     entry.span.has(time)
       and entry.label < @settlements.size
-      and any rate in @settlements[entry.label].rates {
-        every other: Int {
-          if gap.span.has(other) and entry.span.has(other) {
-            gap.rules_out(@settlements[entry.label].at_rate(rate), other)
-          }
-        }
-      }
+      and gap.is_clear(
+        @settlements[entry.label],
+        max(entry.span.start, gap.span.start),
+        min(entry.span.end, gap.span.end),
+      )
   }
 }
 
@@ -131,8 +146,8 @@ fn Channel.is_sliver(self, gap: Gap) -> Bool {
       }
     }
 
-    settled = @settlements[part.label]
-    if not settled.rates.any(rate => gap.rules_out_all(settled.at_rate(rate), part.span)) {
+    if not gap.rules_out_at_a_rate(@settlements[part.label], part.span) {
+      prove @may_lack_sample(gap, part.span.start)
       return false
     }
   }
@@ -164,11 +179,23 @@ spec fn Gap.skips_a_position(self) -> Bool {
   }
 }
 
+proof fn lacking_unless_ruled_out(channel: Channel, gap: Gap, time: Int) {
+  require gap.span.has(time), every setting: Setting { not gap.rules_out(setting, time) }
+  claim channel.may_lack_sample(gap, time)
+
+  prove every settled: Settlement, start: Int, end: Int {
+    if start <= time < end { not gap.is_clear(settled, start, end) }
+  }
+}
+
 proof fn skipped_is_lacking(channel: Channel, gap: Gap) {
   require gap.skips_a_position()
   claim any time: Int { channel.may_lack_sample(gap, time) }
 
-  prove if gap.neighbors.is_empty() { channel.may_lack_sample(gap, gap.span.start) }
+  prove if gap.neighbors.is_empty() { channel.may_lack_sample(gap, gap.span.start) } by {
+    lacking_unless_ruled_out(channel, gap, gap.span.start)
+  }
+
   prove every side in gap.neighbors {
     every position: Int {
       if side.grid.is_in(position, gap.span) and every other in gap.neighbors {
@@ -177,6 +204,8 @@ proof fn skipped_is_lacking(channel: Channel, gap: Gap) {
         channel.may_lack_sample(gap, side.grid.exact_time(position))
       }
     }
+  } by {
+    lacking_unless_ruled_out(channel, gap, side.grid.exact_time(position))
   }
 }
 
@@ -432,7 +461,12 @@ fn Channel.consider(edit self, offer: Offer, span: Span, epoch: Epoch, off_grid:
 
   scale = epoch.instrument.scale
   for part in @scales.disputed(span, scale) { @refuse(offer, part, :different_instrument) }
-  for part in @scales.undisputed(span, scale) { @judge(offer, part, epoch, off_grid) }
+
+  parts = @scales.undisputed(span, scale)
+  for part in parts {
+    prove covers(parts, part.start) and covers(parts, part.end - 1)
+    @judge(offer, part, epoch, off_grid)
+  }
 }
 
 // Returns the value of the sample that stands for this time, which has to be in the offer's span.

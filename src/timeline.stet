@@ -66,8 +66,8 @@ pub fn Timeline.cut(self, span: Span) -> List<Entry> {
   claim every part in result {
     span.start <= part.span.start and part.span.end <= span.end and any entry in @entries {
       entry.label == part.label
-        and entry.span.start <= part.span.start
-        and part.span.end <= entry.span.end
+        and part.span.start == max(entry.span.start, span.start)
+        and part.span.end == min(entry.span.end, span.end)
     }
   }
 
@@ -132,7 +132,16 @@ fn Timeline.insert(edit self, gap: Span, label: Label) {
 
 // Returns the parts of the span that are in none of the others.
 pub fn uncovered(span: Span, others: [Span]) -> List<Span> {
+  claim every time: Int {
+    covers(result, time) == (span.has(time) and not covers(others, time))
+  }
+
   var covered = Timeline.new()
-  for other in others { covered.fill(other, 0) }
+  for at, other in others {
+    invariant every time: Int { covered.is_labeled(time) == covers(others[..at], time) }
+
+    covered.fill(other, 0)
+  }
+
   covered.gaps(span)
 }
