@@ -418,7 +418,7 @@ fn Channel.settle_rates(edit self, archive: Rank) {
 
 // Accepts or refuses the offer's samples by what has been settled for this span, or settles it.
 fn Channel.judge(edit self, offer: Offer, span: Span, epoch: Epoch, off_grid: Setting?) {
-  claim @name == old @name and @track.extends(old @track)
+  claim @name == old @name and @track.extends(old @track) and identical(@scales, old @scales)
   claim every i in old @track.pieces.size..@track.pieces.size {
     piece_is_from(
       @track.pieces[i],
@@ -445,9 +445,16 @@ fn Channel.judge(edit self, offer: Offer, span: Span, epoch: Epoch, off_grid: Se
   }
 }
 
+// Whether no piece that's new has a scale that the earlier channel disputed for any of its time.
+pub spec fn Channel.heeds_scales_of(self, earlier: Channel) -> Bool {
+  every i in earlier.track.pieces.size..@track.pieces.size {
+    earlier.scales.allows(@track.pieces[i].setup.instrument.scale, @track.pieces[i].span)
+  }
+}
+
 // Accepts or refuses the offer's samples in a span that's inside both a gap and the epoch.
 fn Channel.consider(edit self, offer: Offer, span: Span, epoch: Epoch, off_grid: Setting?) {
-  claim @name == old @name and @track.extends(old @track)
+  claim @name == old @name and @track.extends(old @track) and identical(@scales, old @scales)
   claim every i in old @track.pieces.size..@track.pieces.size {
     piece_is_from(
       @track.pieces[i],
@@ -457,6 +464,8 @@ fn Channel.consider(edit self, offer: Offer, span: Span, epoch: Epoch, off_grid:
     )
   }
 
+  claim @heeds_scales_of(old self)
+
   if not describes_rate(epoch, offer.grid.rate) { return @refuse(offer, span, :undescribed) }
 
   scale = epoch.instrument.scale
@@ -464,7 +473,13 @@ fn Channel.consider(edit self, offer: Offer, span: Span, epoch: Epoch, off_grid:
 
   parts = @scales.undisputed(span, scale)
   for part in parts {
+    invariant @heeds_scales_of(old self)
+
     prove covers(parts, part.start) and covers(parts, part.end - 1)
+    prove every time: Int {
+      if part.has(time) { covers(parts, time) }
+    }
+
     @judge(offer, part, epoch, off_grid)
   }
 }
@@ -588,6 +603,7 @@ fn Channel.patch(
   edit grids: List<Grid>,
 ) {
   claim @is_patch_of(old self, archive, records, epochs)
+  claim @heeds_scales_of(old self)
 
   var described = Timeline.new()
   for at, epoch in epochs {
@@ -604,6 +620,7 @@ fn Channel.patch(
   var winners = Map<Label, Offer>(), losses = List<Loss>()
   for at, offers in @offers_by_gap(archive, gaps, records) {
     invariant @is_patch_of(old self, archive, records, epochs)
+    invariant @heeds_scales_of(old self) and identical(@scales, old @scales)
 
     gap = gaps[at]
     off_grid = gap.off_grid_setting(offers)
@@ -689,6 +706,9 @@ pub fn Patchwork.patch(edit self, archive: Rank, take records: List<Record>, epo
   claim every i, channel in @channels {
     channel.is_patch_of(old @channels[i], archive, old records, epochs)
   }
+
+  // No new piece has a scale that's disputed by a better archive which supplied no samples.
+  claim every i, channel in @channels { channel.heeds_scales_of(old @channels[i]) }
 
   records.sort_by_int(record => record.start)
   for edit channel in @channels {
