@@ -2,10 +2,6 @@
 
 ## Open questions
 - **When does a rate change within an epoch?** Holes there are judged as when a new epoch changes the rate, but nothing says when that epoch would start. It's taken to start at either end of the gap, so there's a hole only if both rates have a position in it. A clean change then never gives a hole, but faster samples that are missing within one period of a slower sample aren't listed or asked for.
-- **Should a reply that gives no length count as trouble?** If such a reply is cut off between two records, it looks whole, and a lower archive stands in with exit code 0. Counting it would give exit code 3 for every such server.
-- **Should requests reach a little past a span's edges?** They don't. A sample that's taken just outside may have its written time inside, and an archive that trims to the request doesn't send it. That gives a hole of one sample and exit code 1, as in about one in twelve tried channels with a drifting clock. The hole at a change of instrument, below, has a like cause.
-- **Should the directions change sets together when a clock drifts?** Each goes by its own records, and prefers to continue its own set. In tried hours that drift by up to 30 parts in a million, up to 2% of the rows usually lacked a direction that was in another set, and once 16%. Keeping them together would mean cutting records at each other's changes.
-- **Which of an archive's samples can save it from `off_grid`?** Any in the gap that has the sides' rate and lines up, even if that sample is itself refused for its instrument or loses to an overlapping record. A sample at another rate doesn't count, since a faster rate meets some positions whatever its clock says.
 
 ## Rules that must always hold
 1. A sample position never has two values.
@@ -14,7 +10,7 @@
 4. Where archives disagree, I get the higher-ranked one's accepted samples, however slowly it answered.
 5. Every earthquake's window is asked for, overlapping windows are asked for once, and a lower archive is asked only for what's still missing.
 6. Every span that I get names the archive that it came from.
-7. A station's clock stepping or drifting never costs me samples, except by the `off_grid` refusal that README.md gives. The open questions above have its limits.
+7. A station's clock stepping or drifting never costs me samples, except by the `off_grid` refusal that README.md gives. The other rules below have its limits, for a clock that steps back and at a window's edge.
 8. Samples that don't line up are never in one set.
 9. No sample that I get has a scale more than 5% from the one that the best archive to describe its time gave.
 10. If the archive that gave me a sample also sent another value for it, the recording says so.
@@ -34,18 +30,22 @@
 - A record isn't moved to a set's times if that would drop or repeat a sample, or open a hole, where it meets or overlaps another set. It takes other times that it lines up with, or keeps its own.
 - A record that lines up with no kept samples takes the times of the record before it in the same gap, if it lines up with those, even if that record was refused.
 - A window has the samples whose written times are in it, so one that was taken within a quarter of a period of its edge may fall on either side.
-- Directions whose rates or clocks differ go in separate sets, which may overlap in time.
+- Requests don't reach past a combined span's edges. So an archive that trims to the request doesn't send a sample that was taken just outside, even if its written time would be inside, and that time is a hole.
+- Directions whose rates or clocks differ go in separate sets, which may overlap in time. When a clock drifts, each direction goes by its own records and prefers to continue its own set, so they needn't change sets together.
+- Any of an archive's samples in a gap saves it from `off_grid`, if it has the sides' rate and lines up with them, even if that sample is itself refused for its instrument or loses to an overlapping record. A sample at another rate doesn't.
 - Where one archive's records overlap, the one that starts first wins. If any of the samples that a record lost that way differs in value from the one that was kept for its time, all that it lost that way is listed as `overlap`. Samples that were merely sent twice, that lose to a better archive, or that are refused for another reason aren't listed as that. A second copy of a whole record counts as merely sent twice, whatever the first lost. An `overlap` is no hole, asks nothing of a lower archive, and doesn't change the exit code.
 - A sample within half a period of a kept sample's written time counts as a second value for that time, and is left out, within an archive as between two. So a clock that steps back by under a quarter of a period loses nothing, and a longer step loses the samples that overlap. After a step of whole periods the set just carries on.
 - No archive is asked for a lone sample between kept ones that are under one and a half periods apart, since that looks like a step of the clock.
 - A sample stands for half a period on each side of it, so holes and requests begin and end between samples.
 - A gap that's only the time between two samples is neither asked for nor listed. It counts as that only if, all through it, a side has the settled rate and instrument, and no such side has a position there. If an epoch has several rates, it's enough that this holds for one of them. A window is judged by its own sides, so one that ends between a change of instrument and the next sample lists that time as a hole, though nothing is missing.
+- A value of -0 is written as 0.
 - A set runs from its first sample to its last. What's missing outside that is listed only as a hole.
 - A record is skipped, and counts as trouble, if it's damaged, is marked as padded, has a leap second in it, or has a rate outside one sample a day to 100 kHz.
 - If a record's measured rate strays by over a quarter of a period within it, it's treated as several shorter records from a drifting clock. But if that rate is also over a thousandth from the nominal one, the record is skipped.
 - After damage, reading goes on from the next header, and the whole damaged stretch counts as one skipped record. miniSEED 2 has no checksum but Steim's last sample, so damage that leaves a record looking sound isn't noticed.
 - Samples may be 16-bit or 32-bit integers, floats, Steim-1 or Steim-2. Older encodings and miniSEED 3 count as trouble.
 - If no try at a reply arrives whole, the whole records of the longest are used.
+- A reply that gives no length isn't trouble, though it looks whole if it's cut off between two records.
 - Only 204 or an empty reply means that an archive has nothing. A 404 or a redirect is trouble.
 - A trouble is listed in every recording that's cut from the same combined span.
 - `fetch` prints a line for each recording as it's saved, so their order varies.

@@ -105,6 +105,12 @@ test "a cell reads back as exactly the value that was sent" (value: Finite) {
   expect_reads_back(value)
 }
 
+test "-0 is written as 0" {
+  var work = empty_patchwork(0, 1000)
+  work.patch(0, [Record { ..record(0, [0]), values: [-0.0] }], epochs())
+  expect row_at(sets.sets_in(work, work.span)[0], 0) == "{at("00.000000")},0,,\n"
+}
+
 test "a tiny, a huge or a single-precision value loses no digits" {
   expect_reads_back(each(5e-324, -1.25e-9, F64(F32.from_bits(0x3dcccccd)), -0.0, F64.max_value()))
 }
