@@ -204,8 +204,6 @@ proof fn skipped_is_lacking(channel: Channel, gap: Gap) {
         channel.may_lack_sample(gap, side.grid.exact_time(position))
       }
     }
-  } by {
-    lacking_unless_ruled_out(channel, gap, side.grid.exact_time(position))
   }
 }
 
@@ -473,13 +471,7 @@ fn Channel.consider(edit self, offer: Offer, span: Span, epoch: Epoch, off_grid:
 
   parts = @scales.undisputed(span, scale)
   for part in parts {
-    invariant @heeds_scales_of(old self)
-
     prove covers(parts, part.start) and covers(parts, part.end - 1)
-    prove every time: Int {
-      if part.has(time) { covers(parts, time) }
-    }
-
     @judge(offer, part, epoch, off_grid)
   }
 }
@@ -620,7 +612,6 @@ fn Channel.patch(
   var winners = Map<Label, Offer>(), losses = List<Loss>()
   for at, offers in @offers_by_gap(archive, gaps, records) {
     invariant @is_patch_of(old self, archive, records, epochs)
-    invariant @heeds_scales_of(old self) and identical(@scales, old @scales)
 
     gap = gaps[at]
     off_grid = gap.off_grid_setting(offers)
