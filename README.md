@@ -72,7 +72,7 @@ The proofs start from the records and epochs that were read from the replies, an
 **Accepted samples**
 - A record is recognized as lining up with other samples exactly when it has their rate, and starts within a quarter of a period of one of their positions.
 - Every accepted piece is part of a record that its archive sent for that channel, with the same rate and the same values in the same order. The record's start has moved by at most a quarter of a period, and one of that archive's epochs gives the piece's instrument for all of its time.
-- Once a scale has been noted for a time, from an archive that supplied none of the channel's samples, no piece is accepted there whose scale is more than 5% from it. The first scale that's noted for a time is the one that counts. Getting and noting those scales, and the arithmetic of 5%, are only tested.
+- Once a scale has been noted for a time, from an archive that supplied none of the channel's samples, no piece is accepted there whose scale is more than 5% from it. The first scale that's noted for a time is the one that counts. Getting those scales, noting them and carrying them on to the next archive, and the arithmetic of 5%, are only tested.
 - Cutting a record down to a piece keeps every sample in the time that it's cut to.
 - Among a channel's accepted pieces, each time belongs to one piece, from the best archive that has it, and no later piece takes it away. That pieces arrive in order of rank is checked on every call.
 
@@ -88,7 +88,7 @@ The proofs start from the records and epochs that were read from the replies, an
 - Working out a window's times, and running every job.
 - Wording the requests, and reading miniSEED, instrument descriptions and the input lists. That includes finding the sound records among damaged ones, and cutting up a long record from a drifting clock.
 - **Which pieces are accepted.** A program that refused them all would pass the proofs. Choosing a record's times, settling an epoch's rate and instrument, and each reason for a refusal are compared with a model on generated replies. Those have three directions, two rates, four clocks, and changes of rate and instrument within an archive. Apart from the model, generated archives that all tell the truth have to lose no sample at a change, and no sample may have an instrument that's denied by a better archive with samples of that channel, unless that archive's own scale is disputed.
-- That no sample's scale is more than 5% from that of the best archive to describe its time, that an archive's own changes of rate cost no sample, and that a second value for a sample is listed, but a copy isn't. Each is tried on generated replies, apart from the model.
+- That no sample's scale is more than 5% from that of the best archive to describe its time, that an archive's own changes of rate cost no sample, and that a second value for a sample is listed, but a copy isn't. Each is checked on generated replies by a test of its own, as well as against the model.
 - That a clock which slips by under a quarter of a period from record to record costs no samples, repeats none and opens no hole, except by `off_grid`. It's tried on generated clocks, and a steady drift also on archives that cut their records differently. NOTES.md has the limits, for a clock that steps back and at a window's edge.
 - That directions on one steady clock share a set, that the sets are in order, and that an empty cell between two values is in a listed hole.
 - How numbers and times are spelled, the header row, the files' names, the JSON, a source's `start`, the lists of refusals and troubles, and the exit code.

@@ -230,7 +230,7 @@ pub fn Channel.holes(self, span: Span) -> List<Span> {
   @gaps(span).map(gap => gap.span)
 }
 
-// One record's values, placed on a grid. `number` is the record's place in the reply.
+// One record's values, placed on a grid. `number` tells the archive's records apart.
 data Offer { archive: Rank, number: Size, grid: Grid, first: Int, values: [F64] }
 
 // A record may fit two grids. It's better to close the gap than to continue the previous record,
@@ -646,7 +646,8 @@ fn Channel.patch(
   @list_overlaps(losses, winners)
   @settle_rates(archive)
 
-  // Otherwise a lower archive that doesn't know of a change could be spliced across it.
+  // All of the description counts, or a lower archive that doesn't know of a change could be
+  // spliced across it.
   for entry in described.entries {
     epoch = epochs[entry.label]
     if @track.pieces.size > earlier_pieces {
