@@ -1,19 +1,23 @@
 # Notes
 
 ## Open questions
-- **When does a rate change within an epoch?** Holes there are judged as when a new epoch changes the rate, but nothing says when that epoch would start. It's taken to start at either end of the gap, so there's a hole only if both rates have a position in it. A clean change then never gives a hole, but faster samples that are missing within one period of a slower sample aren't listed or asked for.
+- **Are the same directions in another order "other directions"?** They're taken to be the same, since a JSON doesn't always show the order, and each set's header names its columns. So after a change from ZNE to ENZ, a resume goes ahead, and the recordings that it skips keep the old order.
 
 ## Rules that must always hold
 1. A sample position never has two values.
 2. Every number that I get was sent by an archive for that channel and that time. A gap stays empty, and is listed as a hole.
 3. Pieces with different sampling rates or instrument settings are never spliced.
 4. Where archives disagree, I get the higher-ranked one's accepted samples, however slowly it answered.
-5. Every earthquake's window is asked for, overlapping windows are asked for once, and a lower archive is asked only for what's still missing.
+5. Every earthquake's window is asked for, unless a resume skips it, overlapping windows are asked for once, and a lower archive is asked only for what's still missing.
 6. Every span that I get names the archive that it came from.
 7. A station's clock stepping or drifting never costs me samples, except by the `off_grid` refusal that README.md gives. The other rules below have its limits, for a clock that steps back and at a window's edge.
 8. Samples that don't line up are never in one set.
 9. No sample that I get has a scale more than 5% from the one that the best archive to describe its time gave.
 10. If the archive that gave me a sample also sent another value for it, the recording says so.
+11. Resuming never costs me a sample, or swaps it for a lower archive's, unless a better archive's answer has it refused.
+12. Wherever a run stops, a recording that has its JSON is whole and from one run, and one that I had isn't lost.
+13. A resume asks for no samples outside the windows that it has to fetch, and for none twice from one archive, apart from retries.
+14. My own files, and recordings outside the plan, are never touched.
 
 ## Other rules
 - Archives are asked through the FDSN web services: dataselect for samples, in miniSEED 2, and station for instruments, as text.
@@ -24,6 +28,7 @@
 - If an archive supplies none of a channel's samples in a combined span, only the scale in its description counts. Where it's the best to describe a time, a lower archive whose scale differs by more than 5% of the better one's is refused as `different_instrument`, whatever its rate, and the lower archive's description settles nothing for that time.
 - An archive that sends no samples is still asked for its description, unless it's the last or it failed to answer for samples. Failing to get a description is a trouble.
 - The archive that settled an epoch's rate may change it. Its samples at another rate are kept in a new set, if its epoch describes them, by giving no rate or one within a thousandth of theirs. A lower archive's piece may have any rate that this archive supplied in that epoch, and is otherwise refused as `different_rate`.
+- A change of rate within an epoch may have come at either end of a gap, so the gap is a hole only if both rates have a position in it. A clean change never gives a hole.
 - An epoch's start or end that has a date but no time is midnight UTC. An earthquake needs its time.
 - An epoch with no scale describes nothing, and neither do two epochs of one archive where they overlap and disagree.
 - A record within a quarter of a period of a set's times is given those times. Values are never resampled. If the clock steps or drifts further, within an archive or between two, a new set starts.
@@ -48,4 +53,11 @@
 - A reply that gives no length isn't trouble, though it looks whole if it's cut off between two records.
 - Only 204 or an empty reply means that an archive has nothing. A 404 or a redirect is trouble.
 - A trouble is listed in every recording that's cut from the same combined span.
-- `fetch` prints a line for each recording as it's saved, so their order varies.
+- `fetch` prints a line for each recording as it's saved or kept, so their order varies.
+- A resume fetches a planned recording that has no JSON or lists a trouble, and with `--holes` one that lists a hole. It replaces an old recording only if every old sample is safe, and otherwise keeps it byte for byte.
+- An old sample is safe if, in its direction, the new recording has a sample from the same archive or a better one less than one new period away, or lists its archive as refused at that time for `different_rate`, `different_instrument` or `off_grid`. Ranks are those of the present list, where archives are known by their exact names, and one that isn't listed is below them all.
+- Old samples are known from the JSON alone, and a set's file only has to be there. If a period isn't a whole number of microseconds, as at 30 Hz, a distance within 2 microseconds of a period counts as a whole one, so that rounding can't hide a lost sample.
+- A JSON is for other directions if it names a channel that the station doesn't have. It can't be read if its sets have a time, a rate or rows that no run could have written.
+- A recording's set files are those named like `XX.ONE..BH.2.csv`, with a number from 1 and no leading zero, whoever made them.
+- A replacement that was stopped is finished or dropped by the next resume that has that recording in its plan, once nothing has been refused. The recording is then skipped or fetched like any other, and `plan --out` goes by what that resume would find.
+- `plan --out` and a fetch can't share a folder either, though two plans can. `plan --holes` without `--out` is a wrong option, and so is an `--out` that `plan` can't read.

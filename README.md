@@ -42,10 +42,11 @@ Where a clock drifts, each direction moves to a new set at the start of one of i
 
 **The program can't know whose clock was right.** Once samples are kept, lower archives aren't asked for that time, even if theirs would have lined up. So a set of its own may mean that an archive's times are wrong, and `off_grid` may refuse a clock that really stepped and came back.
 
-It has three other limits:
+It has four other limits:
 - **A reply with no length can be cut off unnoticed.** If that happens between two records, the reply looks whole, and a lower archive stands in with no trouble listed.
 - **A window's edge can have a false hole of one sample,** which gives exit code 1. That happens if an archive trims its reply to the request, or the window ends just after a change of instrument or rate.
 - **A stale scale within 5% can pass.** Against an archive that supplied none of a channel's samples, only the scale is checked, and only that closely.
+- **A change of rate within an epoch can hide a short gap.** Nothing says when the rate changed, so faster samples that are missing within one period of a slower sample aren't listed or asked for.
 
 | Exit code | Meaning |
 |-|-|
