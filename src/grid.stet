@@ -25,6 +25,21 @@ pub fn Rate.of(samples: Int, seconds: Int) -> Rate? {
 
 pub fn Rate.hertz(self) -> F64 { F64(@samples) / F64(@seconds) }
 
+// Undoes `hertz`, for any rate that a miniSEED header can give. One of its terms fits in 16 bits.
+pub fn Rate.from_hertz(hertz: F64) -> Rate? {
+  for term in 1..=32_768 {
+    nearest = if hertz >= 1.0 {
+      Rate.of(try (F64(term) * hertz).round().to_int(), term)
+    } else {
+      Rate.of(term, try (F64(term) / hertz).round().to_int())
+    }
+
+    if nearest is some(rate) and rate.hertz() == hertz { return rate }
+  }
+
+  none
+}
+
 // The time that `samples` samples take.
 fn Rate.micros(self) -> Int { @seconds * utc.second }
 

@@ -35,3 +35,15 @@ test "a time is placed only within a quarter of a period" {
   expect ten_hertz.position_near(274_999) is none and ten_hertz.position_near(325_001) is none
   expect ten_hertz.position_near(-100_001) == -1
 }
+
+type HeaderTerm = Int where 1 <= it <= 32_768
+
+test "any rate that a header can give is read back exactly" (a: HeaderTerm, b: HeaderTerm) {
+  for rate in [Rate.of(a, b), Rate.of(a * b, 1), Rate.of(1, a * b)].filter_map(found => found) {
+    expect Rate.from_hertz(rate.hertz()) == rate
+  }
+}
+
+test "a number that's no header's rate isn't read as one" {
+  expect Rate.from_hertz(each(0.0, -20.0, 1e-9, 1e6, 1e300, 0.333333, F64.infinity())) is none
+}

@@ -39,7 +39,7 @@ pub data Manifest {
   troubles: List<Trouble>,
 }
 
-pub Manifest is Json
+pub Manifest is Json { is_saved = true }  // A resume reads those that earlier runs wrote.
 
 // All that was learned in one job. `archives` has their names, in order of rank.
 pub data Findings {
