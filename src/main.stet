@@ -8,6 +8,7 @@ import ./archive { Archive }
 import ./catalog
 import ./fetch
 import ./plan { Plan }
+import ./resume { Survey }
 import ./utc
 
 // Assembles continuous recordings of earthquakes from several archives.
@@ -22,8 +23,13 @@ data Options {
 Options is cli.Cli { command as "COMMAND" }
 
 type Command =
-  | plan                 // print the spans that would be requested
+  | plan(PlanOptions)    // print the spans that would be requested
   | fetch(FetchOptions)  // request them, and write the recordings
+
+data PlanOptions is cli.Cli {
+  out: cli.File?,  // print just what a resume into this folder would request
+  holes: Bool,     // as for a resume with --holes
+}
 
 data FetchOptions is cli.Cli {
   archives: cli.File,     // a JSON file of archives, with the best first
@@ -66,6 +72,25 @@ fn print_plan(work: Plan) {
   }
 }
 
+const folder_is_busy = "--out: another run is using the folder"
+
+fn survey_folder(work: Plan, out: Path, with_holes: Bool) -> Survey {
+  resume.survey(work, out, with_holes) catch refusal { fail Failure.bad_input(refusal.message) }
+}
+
+fn plan_to_print(work: Plan, options: PlanOptions) -> Plan {
+  if options.holes and options.out is none { fail Failure.bad_input("--holes needs --out") }
+  out = options.out?.path() else return work
+
+  // The lock keeps a fetch from changing the folder while it's read.
+  _lock = io.lock("{out}/", 0s, shared: true) catch e {
+    if e.reason is :missing { return work }
+    fail Failure.bad_input(if e.reason is :busy { folder_is_busy } else { "--out: {e}" })
+  }
+
+  Plan { ..work, jobs: survey_folder(work, out, options.holes).jobs }
+}
+
 fn read_archives(timeout: Duration) -> List<Archive> {
   entries = settings.load(() => {
     :fetch(options) = cli.given<Options>().command else panic("only fetch has archives")
@@ -93,10 +118,7 @@ fn claim_folder(out: Path) -> io.Lock {
     io.make_folders(out)
     (io.lock("{out}/", 0s), io.list_names(out))
   } catch e {
-    if e.reason is :busy {
-      fail Failure.bad_input("--out: another run is using the folder")
-    }
-
+    if e.reason is :busy { fail Failure.bad_input(folder_is_busy) }
     fail Failure.write_failed("--out: {e}")
   }
 
@@ -115,8 +137,8 @@ fn fetch_all(work: Plan, options: FetchOptions) -> fetch.Outcome {
 fn run(options: Options) -> u8 {
   work = read_plan(options)
   match options.command {
-    :plan => {
-      print_plan(work)
+    :plan(plan_options) => {
+      print_plan(plan_to_print(work, plan_options))
       0
     }
     :fetch(fetch_options) => fetch_all(work, fetch_options).exit_code

@@ -186,3 +186,8 @@ pub fn jobs_for(quakes: [Quake], stations: [Station], margins: Margins) -> List<
 
   jobs
 }
+
+// Returns the jobs for just these earthquakes, whose windows are combined among themselves.
+pub fn Job.narrowed_to(self, quakes: Set<Size>) -> List<Job> {
+  combine(@station, @windows.filter(w => quakes.has(w.quake)))
+}

@@ -43,3 +43,8 @@ pub fn empty_manifest(quake: Str, second: Int) -> Text {
   lists = `"sets": [], "holes": [HOLES], "refused": [], "troubles": []`
   manifest_text(quake, second, lists.replace("HOLES", holes))
 }
+
+// The rows of `whole_manifest`'s set.
+pub fn two_rows(second: Int) -> Text {
+  "time,BHZ,BHN,BHE\n{time_at(second)},7,7,7\n{time_at(second + 1)},8,8,8\n"
+}

@@ -1,0 +1,158 @@
+// These tests run the real main on folders that earlier runs wrote.
+import json
+import server/scenarios { CommandResult, Peers, main_host, peer_address, run_command, write_file }
+import ./fake_archives { FakeArchives }
+import ./main
+import ./sample_manifests { empty_manifest, time_at, two_rows, whole_manifest }
+
+with scenarios
+with Peers = FakeArchives {}
+
+// With these margins, the windows of q, r and s are two seconds long, and touch.
+const inputs = "--quakes quakes.csv --stations stations.csv --before 0s --after 1s"
+
+const quakes_csv = """
+  id,time,latitude,longitude,depth
+  q,2020-01-01T00:00:00Z,0,0,0
+  r,2020-01-01T00:00:02Z,0,0,0
+  s,2020-01-01T00:00:04Z,0,0,0
+  """
+
+const stations_csv = "network,station,location,band,latitude,longitude\nXX,ONE,,BH,0,0\n"
+
+fn list_archives(names: [Str]) {
+  entries =
+    names.map(name => json.object().put("name", name).put("url", peer_address(name)).finish())
+  write_file("archives.json", "[{entries.join(",")}]")
+}
+
+fn with_tool(scene: fn()) {
+  files: [(Str, [u8])] = [("quakes.csv", quakes_csv), ("stations.csv", stations_csv)]
+  scenarios.run(main.main, autostart: false, files: files, () => {
+    list_archives(["a", "b"])
+    scene()
+  })
+}
+
+// Everything in `out`, even if it's hidden. A folder's name ends in a slash.
+fn contents() -> Map<Text, List<u8>> {
+  main_host().edit_disk(disk => {
+    var found = Map<Text, List<u8>>()
+    for path, bytes in disk.files { found[path] = bytes }
+    for path, _ in disk.folders { found["{path}/"] = [] }
+    found.retain((path, _) => path.starts_with("out/"))
+    found
+  })
+}
+
+fn run_unchanged(command: Str) -> CommandResult {
+  before = contents()
+  run = run_command(command)
+  expect contents() == before and Peers.asked == []
+  run
+}
+
+fn write_whole(quake: Str, second: Int, archive: Str = "a", troubles: Str = "") {
+  write_file("out/{quake}/XX.ONE..BH.1.csv", two_rows(second))
+  write_file("out/{quake}/XX.ONE..BH.json", whole_manifest(quake, second, archive, troubles))
+}
+
+// q has holes, r has a trouble and s is complete.
+fn write_one_of_each() {
+  write_file("out/q/XX.ONE..BH.json", empty_manifest("q", 0))
+  write_whole("r", 2, "b", `{"archive": "a", "problem": "dataselect service: answered 503"}`)
+  write_whole("s", 4)
+}
+
+fn plan_line(start: Int, end: Int, quakes: Str) -> Text {
+  "XX.ONE..BH {time_at(start)} {time_at(end)} {quakes}\n"
+}
+
+// ## Plans
+
+test "a recording with no JSON is planned, and isn't combined across one that's skipped" {
+  with_tool(() => {
+    write_whole("r", 2)
+    write_file("out/q/XX.ONE..BH.1.csv", two_rows(0))
+    expect run_unchanged("plan {inputs} --out out")
+      == CommandResult { stdout: plan_line(0, 2, "q") + plan_line(4, 6, "s") }
+  })
+}
+
+test "a recording with a trouble is planned, and one with a hole only on request" {
+  with_tool(() => {
+    write_one_of_each()
+    expect run_unchanged("plan {inputs} --out out")
+      == CommandResult { stdout: plan_line(2, 4, "r") }
+    expect run_unchanged("plan {inputs} --out out --holes")
+      == CommandResult { stdout: plan_line(0, 4, "q r") }
+  })
+}
+
+test "a folder that doesn't exist counts as empty, and isn't made" {
+  with_tool(() => {
+    expect run_unchanged("plan {inputs} --out out")
+      == CommandResult { stdout: plan_line(0, 6, "q r s") }
+  })
+}
+
+// ## Refusals
+
+// Each of these refuses the same folders.
+fn resuming_command() -> Text { "plan {inputs} --out out" }
+
+fn expect_refused(command: Str, problem: Str) {
+  run = run_unchanged(command)
+  expect run.exit_code == 2 and run.stdout == ""
+  expect run.stderr.starts_with("quakepatch: r XX.ONE..BH: out/r/XX.ONE..BH.json {problem}")
+}
+
+test "a recording of another window is refused" {
+  command = resuming_command()
+  with_tool(() => {
+    write_whole("r", 2)
+    expect_refused(command.replace("--after 1s", "--after 2s"), "is for another window")
+  })
+}
+
+test "a recording whose set is missing is refused" {
+  command = resuming_command()
+  with_tool(() => {
+    write_whole("q", 0)
+    write_file("out/r/XX.ONE..BH.json", whole_manifest("r", 2))
+    write_whole("s", 4)
+    expect_refused(command, "lists XX.ONE..BH.1.csv, which is missing")
+  })
+}
+
+test "a JSON that's damaged, or is another recording's, is refused" {
+  command = resuming_command()
+  (text, problem) = each(
+    (copy "", "can't be read"),
+    (whole_manifest("s", 2), "is for another earthquake"),
+    (whole_manifest("r", 2).replace(`ONE..BH"`, `TWO..BH"`), "is for another station"),
+    (empty_manifest("r", 2).replace("BHN", "BH1"), "is for other directions"),
+    (whole_manifest("r", 2).replace("XX.ONE..BH.1.csv", "../../quakes.csv"), "can't be read"),
+  )
+  with_tool(() => {
+    write_whole("r", 2)
+    write_file("out/r/XX.ONE..BH.json", text)
+    expect_refused(command, problem)
+  })
+}
+
+test "a JSON that can't be opened doesn't count as missing" {
+  command = resuming_command()
+  with_tool(() => {
+    write_whole("r", 2)
+    main_host().edit_disk(disk => disk.denied.push("out/r/XX.ONE..BH.json"))
+    expect_refused(command, "can't be read")
+  })
+}
+
+test "a plan's --holes needs a folder" {
+  with_tool(() => {
+    run = run_unchanged("plan {inputs} --holes")
+    expect run.exit_code == 2 and run.stdout == "" and run.stderr.contains("--holes needs --out")
+  })
+}
