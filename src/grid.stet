@@ -43,7 +43,13 @@ pub fn Rate.from_hertz(hertz: F64) -> Rate? {
 // The time that `samples` samples take.
 fn Rate.micros(self) -> Int { @seconds * utc.second }
 
-fn Rate.half_period(self) -> Int { @micros() / @samples / 2 }
+// In microseconds, rounded down.
+pub fn Rate.period(self) -> Int { @micros() / @samples }
+
+fn Rate.half_period(self) -> Int { @period() / 2 }
+
+// Whether samples can fall between two microseconds, so that their times are rounded down.
+pub fn Rate.rounds_times(self) -> Bool { @micros() % @samples != 0 }
 
 // The times at which a clock takes its samples. Position 0 is at the origin.
 pub data Grid { rate: Rate, origin: Int }
