@@ -7,6 +7,7 @@ import ./catalog { Station }
 import ./patchwork { Patchwork }
 import ./plan { Job, Plan }
 import ./recording { Findings, Manifest, Trouble }
+import ./shelf { Shelf }
 import ./spans { Span }
 
 // From the best to the worst.
@@ -90,19 +91,20 @@ fn run_job(job: Job, work: Plan, archives: [Archive], out: Path) -> Outcome {
       and identical(station, wanted)
   }
 
-  claim before recording.save(_, quake, span, found) {
+  claim before Shelf.save(shelf, span, found) {
     (last gather returned fetched and identical(found, fetched))
-      and job.windows.get(recording.save.calls.size) is some(window)
+      and job.windows.get(Shelf.save.calls.size) is some(window)
       and span == window.span
       and work.quakes.get(window.quake) is some(wanted)
-      and identical(quake, wanted)
+      and shelf.quake == wanted.id
+      and identical(shelf.station, found.station)
   }
 
-  claim if succeeds { recording.save.calls.size == job.windows.size }
+  claim if succeeds { Shelf.save.calls.size == job.windows.size }
 
   found = gather(work.stations[job.station], job.span, archives)
   worst(job.windows.map(window => {
-    manifest = recording.save(out, work.quakes[window.quake], window.span, found)
+    manifest = Shelf.new(out, work.quakes[window.quake], found.station).save(window.span, found)
     io.write_stdout(summary(manifest))
     outcome_of(manifest)
   }))

@@ -2,7 +2,7 @@
 // manifest in JSON that says where they came from and what's missing.
 import io
 import json { Json }
-import ./catalog { Quake, Station }
+import ./catalog { Station }
 import ./instruments { Instrument }
 import ./patchwork { Channel, Patchwork, Reason }
 import ./sets { Column, SampleSet }
@@ -112,6 +112,12 @@ spec fn ColumnEntry.describes(
       credits(@sources, position - first_position, archive)
         == came_from(column.runs, position, archive, found.archives)
     }
+}
+
+// Whether the name is one that `describe_set` could give a set of this station's.
+pub fn is_set_file(name: Str, station: Str) -> Bool {
+  digits = name.strip_prefix("{station}.")?.strip_suffix(".csv") else return false
+  digits.get(0) is some('1'..='9') and digits.bytes.all(c => c.is_digit())
 }
 
 fn describe_set(set: SampleSet, number: Int, found: Findings) -> SetEntry {
@@ -284,9 +290,15 @@ fn save_set(folder: Path, file: Str, set: SampleSet, station: Station) {
 fn Manifest.text(self) -> Text { json.pretty(json.encode(self)) + "\n" }
 
 // Saves the manifest last, so that a recording which has one is whole, even after a crash.
-pub fn save(out: Path, quake: Quake, window: Span, found: Findings) -> Manifest {
+pub fn save(
+  folder: Path,
+  manifest_file: Path,
+  quake: Str,
+  window: Span,
+  found: Findings,
+) -> Manifest {
   spec wanted = sets.sets_in(found.work, window)
-  spec described = describe(quake.id, window, wanted, found)
+  spec described = describe(quake, window, wanted, found)
 
   // Each of the window's sets is saved once, in the file that the manifest gives for it.
   claim before save_set(_, file, set, station) {
@@ -303,11 +315,10 @@ pub fn save(out: Path, quake: Quake, window: Span, found: Findings) -> Manifest 
   claim if succeeds { io.save returned _ and identical(result, described) }
 
   sample_sets = sets.sets_in(found.work, window)
-  manifest = describe(quake.id, window, sample_sets, found)
+  manifest = describe(quake, window, sample_sets, found)
 
-  folder: Path = "{out}/{quake.id}"
   io.make_folders(folder)
   for at, set in sample_sets { save_set(folder, manifest.sets[at].file, set, found.station) }
-  io.save("{folder}/{manifest.station}.json", manifest.text())
+  io.save(manifest_file, manifest.text())
   manifest
 }
