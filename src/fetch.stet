@@ -7,6 +7,8 @@ import ./catalog { Station }
 import ./patchwork { Patchwork }
 import ./plan { Job, Plan }
 import ./recording { Findings, Manifest, Trouble }
+import ./resume { Existing, Survey }
+import ./safety
 import ./shelf { Shelf }
 import ./spans { Span }
 
@@ -74,16 +76,45 @@ fn gather(station: Station, span: Span, archives: [Archive]) -> Findings {
   Findings { station, archives: archives.map(source => source.name), work, troubles }
 }
 
+// How a recording that was fetched now stands, with any trouble that this run met.
+data Report { outcome: Outcome, was_kept: Bool = false }
+
 // Such as "tohoku IU.ANMO.00.BH: 1 set, 2 holes; mirror: dataselect service: answered 503".
-fn summary(manifest: Manifest) -> Text {
-  sets = manifest.sets.size.with_noun("set", "sets")
-  holes = manifest.holes.size.with_noun("hole", "holes")
-  troubles = manifest.troubles.map(trouble => "; {trouble.archive}: {trouble.problem}").join("")
-  "{manifest.quake} {manifest.station}: {sets}, {holes}{troubles}\n"
+fn print_line(manifest: Manifest, state: Str, troubles: [Trouble]) {
+  problems = troubles.map(trouble => "; {trouble.archive}: {trouble.problem}").join("")
+  io.write_stdout("{manifest.quake} {manifest.station}: {state}{problems}\n")
 }
 
-fn run_job(job: Job, work: Plan, archives: [Archive], out: Path) -> Outcome {
-  // The job's span is fetched once, and each of its windows is saved under its own earthquake.
+fn report_saved(manifest: Manifest) -> Report {
+  sets = manifest.sets.size.with_noun("set", "sets")
+  holes = manifest.holes.size.with_noun("hole", "holes")
+  print_line(manifest, "{sets}, {holes}", manifest.troubles)
+  Report { outcome: outcome_of(manifest) }
+}
+
+fn report_kept(manifest: Manifest, new_troubles: [Trouble]) -> Report {
+  print_line(manifest, "kept", new_troubles)
+  outcome = if new_troubles.is_empty() { outcome_of(manifest) } else { Outcome.had_trouble }
+  Report { outcome, was_kept: true }
+}
+
+// Saves the window's recording, unless that would lose an old sample.
+fn deliver(shelf: Shelf, window: Span, found: Findings, existing: Existing) -> Report {
+  match existing {
+    :nothing => report_saved(shelf.save(window, found))
+    :no_manifest => {
+      shelf.remove_sets()
+      report_saved(shelf.save(window, found))
+    }
+    :recording(earlier) if safety.may_replace(earlier.stretches, window, found) => {
+      report_saved(shelf.replace(window, found))
+    }
+    :recording(earlier) => report_kept(earlier.manifest, found.troubles)
+  }
+}
+
+fn run_job(job: Job, work: Plan, survey: Survey, archives: [Archive], out: Path) -> List<Report> {
+  // The job's span is fetched once, and each of its windows is delivered under its own earthquake.
   claim before gather(station, span, _) {
     gather never called
       and span == job.span
@@ -91,26 +122,35 @@ fn run_job(job: Job, work: Plan, archives: [Archive], out: Path) -> Outcome {
       and identical(station, wanted)
   }
 
-  claim before Shelf.save(shelf, span, found) {
+  claim before deliver(shelf, span, found, existing) {
     (last gather returned fetched and identical(found, fetched))
-      and job.windows.get(Shelf.save.calls.size) is some(window)
+      and job.windows.get(deliver.calls.size) is some(window)
       and span == window.span
       and work.quakes.get(window.quake) is some(wanted)
       and shelf.quake == wanted.id
       and identical(shelf.station, found.station)
+      and identical(existing, survey.existing_at(job.station, window.quake))
   }
 
-  claim if succeeds { Shelf.save.calls.size == job.windows.size }
+  claim if succeeds { deliver.calls.size == job.windows.size }
 
   found = gather(work.stations[job.station], job.span, archives)
-  worst(job.windows.map(window => {
-    manifest = Shelf.new(out, work.quakes[window.quake], found.station).save(window.span, found)
-    io.write_stdout(summary(manifest))
-    outcome_of(manifest)
-  }))
+  job.windows.map(window => {
+    shelf = Shelf.new(out, work.quakes[window.quake], found.station)
+    deliver(shelf, window.span, found, survey.existing_at(job.station, window.quake))
+  })
 }
 
-// An archive's failure is recorded and the work goes on, but a failure to write stops every job.
-pub fn run(work: Plan, archives: [Archive], out: Path, max_jobs: Int) -> Outcome {
-  worst(tasks.map(work.jobs, max_tasks: max_jobs, job => run_job(job, work, archives, out)))
+// The outcome is that of all the planned recordings.
+pub data Totals { outcome: Outcome, skipped: Int, saved: Int, kept: Int }
+
+// Runs the survey's jobs. An archive's failure is recorded and the work goes on, but a failure to
+// write stops every job.
+pub fn run(work: Plan, survey: Survey, archives: [Archive], out: Path, max_jobs: Int) -> Totals {
+  reports = tasks
+    .map(survey.jobs, max_tasks: max_jobs, job => run_job(job, work, survey, archives, out))
+    .flat_map(of_job => of_job)
+  outcome = worst(reports.map(report => report.outcome) + survey.skipped.map(outcome_of))
+  kept = reports.count(report => report.was_kept)
+  Totals { outcome, skipped: survey.skipped.size, saved: reports.size - kept, kept }
 }

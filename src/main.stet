@@ -33,7 +33,9 @@ data PlanOptions is cli.Cli {
 
 data FetchOptions is cli.Cli {
   archives: cli.File,     // a JSON file of archives, with the best first
-  out: cli.File,          // a new or empty folder for the recordings
+  out: cli.File,          // a folder for the recordings, which is new or empty unless you resume
+  resume: Bool,           // fetch only the recordings that are missing or list a trouble
+  holes: Bool,            // with --resume, also fetch those that list a hole
   jobs: JobCount = 4,     // how many spans to fetch at once
   timeout: Timeout = 1m,  // how long an archive may be silent
 }
@@ -111,9 +113,9 @@ fn read_archives(timeout: Duration) -> List<Archive> {
   })
 }
 
-// Takes the folder for this run alone. It has to be empty, so that a run on a day when an archive
-// is down can't replace good recordings with worse ones.
-fn claim_folder(out: Path) -> io.Lock {
+// Takes the folder for this run alone. It has to be empty unless the run resumes, since only a
+// resume checks that it doesn't replace good recordings with worse ones.
+fn claim_folder(out: Path, is_resume: Bool) -> io.Lock {
   (lock, names) = {
     io.make_folders(out)
     (io.lock("{out}/", 0s), io.list_names(out))
@@ -122,14 +124,30 @@ fn claim_folder(out: Path) -> io.Lock {
     fail Failure.write_failed("--out: {e}")
   }
 
-  if not names.is_empty() { fail Failure.bad_input("--out: the folder isn't empty") }
+  if not (is_resume or names.is_empty()) { fail Failure.bad_input("--out: the folder isn't empty") }
   lock
 }
 
 fn fetch_all(work: Plan, options: FetchOptions) -> fetch.Outcome {
+  if options.holes and not options.resume { fail Failure.bad_input("--holes needs --resume") }
   archives = read_archives(options.timeout)
-  _lock = claim_folder(options.out.path())
-  fetch.run(work, archives, options.out.path(), options.jobs) catch e {
+  out = options.out.path()
+  _lock = claim_folder(out, options.resume)
+  survey = if options.resume {
+    survey_folder(work, out, options.holes)
+  } else {
+    Survey.of_empty_folder(work)
+  }
+
+  {
+    if options.resume { resume.recover(work, out) }
+    totals = fetch.run(work, survey, archives, out, options.jobs)
+    if options.resume {
+      io.write_stdout("skipped {totals.skipped}, saved {totals.saved}, kept {totals.kept}\n")
+    }
+
+    totals.outcome
+  } catch e {
     fail Failure.write_failed("{e}")
   }
 }

@@ -1,10 +1,28 @@
 // Works out what a resume has to fetch, from the recordings that are in the folder.
+import file_changes
+import io
+import ./earlier { Earlier }
 import ./plan { Job, Plan }
 import ./recording { Manifest }
 import ./shelf { Shelf }
 
-// `skipped` has the planned recordings that are in none of the jobs.
-pub data Survey { jobs: List<Job> = [], skipped: List<Manifest> = [] }
+// What the folder has of a recording that's to be fetched.
+pub type Existing =
+  | nothing
+  | no_manifest  // There may be sets, from a run that was stopped.
+  | recording(Earlier)
+
+pub data Survey {
+  jobs: List<Job> = [],
+  existing: Map<(Size, Size), Existing> = Map(),  // by station and earthquake
+  skipped: List<Manifest> = [],                   // of the recordings that are in no job
+}
+
+pub fn Survey.of_empty_folder(work: Plan) -> Survey { Survey { jobs: work.jobs } }
+
+pub fn Survey.existing_at(self, station: Size, quake: Size) -> Existing {
+  @existing.get((station, quake)) else :nothing
+}
 
 fn needs_fetching(manifest: Manifest, with_holes: Bool) -> Bool {
   not manifest.troubles.is_empty() or (with_holes and not manifest.holes.is_empty())
@@ -22,6 +40,11 @@ pub fn survey(work: Plan, out: Path, with_holes: Bool) -> Survey {
         seen.skipped.push(earlier.manifest)
       } else {
         wanted.add(window.quake)
+        seen.existing[(job.station, window.quake)] = if found is some(earlier) {
+          :recording(earlier)
+        } else {
+          :no_manifest
+        }
       }
     }
 
@@ -29,4 +52,14 @@ pub fn survey(work: Plan, out: Path, with_holes: Bool) -> Survey {
   }
 
   seen
+}
+
+// Leaves the planned recordings as `survey` found them, with no working files of a stopped run.
+pub fn recover(work: Plan, out: Path) {
+  for quake in work.quakes {
+    folder = shelf.folder_of(out, quake)
+    if not io.exists(folder) { continue }
+    for station in work.stations { Shelf.new(out, quake, station).recover() }
+    _ = file_changes.remove_temps(folder)
+  }
 }

@@ -16,8 +16,10 @@ import ./spans { Span }
 // `folder` is the earthquake's, which other stations' recordings and the user's own files share.
 pub type Shelf { folder: Path, pub readonly quake: Text, pub readonly station: Station }
 
+pub fn folder_of(out: Path, quake: Quake) -> Path { "{out}/{quake.id}" }
+
 pub fn Shelf.new(out: Path, quake: Quake, station: Station) -> Shelf {
-  Shelf { folder: "{out}/{quake.id}", quake: quake.id, station }
+  Shelf { folder: folder_of(out, quake), quake: quake.id, station }
 }
 
 fn Shelf.manifest_file(self) -> Path { "{@folder}/{@station.id()}.json" }
