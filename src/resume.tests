@@ -1,8 +1,11 @@
 // These tests run the real main on folders that earlier runs wrote.
 import json
-import server/scenarios { CommandResult, Peers, main_host, peer_address, run_command, write_file }
+import server/scenarios {
+  CommandResult, Peers, main_host, peer_address, read_file, set_peer, run_command, write_file,
+}
 import ./fake_archives { FakeArchives, Holding }
 import ./main
+import ./patchwork { Reason }
 import ./sample_manifests { empty_manifest, time_at, two_rows, whole_manifest }
 
 with scenarios
@@ -251,4 +254,186 @@ fn seconds_asked(code: Str) -> List<Int> {
   }
 
   seconds.sorted()
+}
+
+// ## What's saved
+
+// These commands fetch q alone, for 600 s.
+fn long(command: Str) -> Text { command.replace("--after 1s", "--after 599s") }
+
+fn with_one_quake(scene: fn()) {
+  with_tool(() => {
+    write_file("quakes.csv", quakes_csv.lines()[..2].join("\n"))
+    scene()
+  })
+}
+
+fn at_20_hertz(base: Int, ranges: List<(Int, Int)>) -> Holding {
+  Holding { base, ranges, hertz: 20, record_seconds: 20 }
+}
+
+fn stock(archive: Str, holding: Holding) {
+  set_peer(archive, :ok)
+  Peers.holdings[archive] = holding
+}
+
+fn manifest() -> Manifest {
+  json.decode<Manifest>(read_file("out/q/XX.ONE..BH.json") else panic("there's no manifest"))
+}
+
+// Each set's sources, which are the same for every direction.
+fn sources() -> List<Text> {
+  manifest().sets.map(set => {
+    expect set.columns.size == 3 and set.columns.all(c => c.sources == set.columns[0].sources)
+    set.columns[0].sources.map(source => "{source.archive} {source.rows}").join(", ")
+  })
+}
+
+fn rows() -> List<Text> {
+  csv = read_file("out/q/XX.ONE..BH.1.csv") else panic("there's no set")
+  csv.lines()[1..].map(line => copy line)
+}
+
+fn fetch_while_a_is_down() {
+  set_peer("a", :status(503))
+  stock("b", at_20_hertz(200_000, [(0, 600)]))
+  expect run_command(long(fetch_command)).exit_code == 3 and sources() == ["b 12000"]
+  Peers.asked.clear()
+}
+
+// Returns what the resume printed after "kept".
+fn expect_kept(command: Str, exit_code: Int) -> Text {
+  before = contents()
+  run = run_command(command)
+  expect run.exit_code == exit_code and run.stderr == "" and contents() == before
+  [line, "skipped 0, saved 0, kept 1"] = run.stdout.lines() else panic("it printed {run.stdout}")
+  line.strip_prefix("q XX.ONE..BH: kept") else panic("it printed {line}")
+}
+
+test "an archive that has come back replaces its stand-in, and then there's nothing to do" {
+  with_one_quake(() => {
+    fetch_while_a_is_down()
+    stock("a", at_20_hertz(100_000, [(0, 600)]))
+    expect run_command(long(resume_command))
+      == CommandResult { stdout: "q XX.ONE..BH: 1 set, 0 holes\nskipped 0, saved 1, kept 0\n" }
+    expect sources() == ["a 12000"] and manifest().troubles == []
+    expect rows().map(row => copy row[row.find_or_end(',') + 1..])
+      == List.filled_by(12_000, at => { "{100_000 + at},{100_000 + at},{100_000 + at}" })
+    expect Peers.asked.all(line => line.starts_with("a "))
+
+    Peers.asked.clear()
+    expect run_unchanged(long(resume_command))
+      == CommandResult { stdout: "skipped 1, saved 0, kept 0\n" }
+  })
+}
+
+const a_is_down = "; a: dataselect service: answered 503"
+const b_is_down = "; b: dataselect service: answered 503"
+
+test "a recording is kept while every archive is down" {
+  with_one_quake(() => {
+    fetch_while_a_is_down()
+    set_peer("b", :status(503))
+    expect expect_kept(long(resume_command), 3) == a_is_down + b_is_down
+  })
+}
+
+test "a recording is kept if the archives now have nothing, and its old trouble still counts" {
+  with_one_quake(() => {
+    fetch_while_a_is_down()
+    for archive in ["a", "b"] { stock(archive, at_20_hertz(0, [])) }
+    expect expect_kept(long(resume_command), 3) == ""
+  })
+}
+
+test "a recording is kept if a better archive has only part of it" {
+  with_one_quake(() => {
+    fetch_while_a_is_down()
+    stock("a", at_20_hertz(100_000, [(0, 100)]))
+    set_peer("b", :status(503))
+    expect expect_kept(long(resume_command), 3) == b_is_down
+  })
+}
+
+test "a recording is kept if its samples are now undescribed" {
+  with_one_quake(() => {
+    fetch_while_a_is_down()
+    stock("a", at_20_hertz(0, []))
+    Peers.holdings["b"].station_status = 503
+    expect expect_kept(long(resume_command), 3) == "; b: station service: answered 503"
+  })
+}
+
+test "samples that a better archive's answer has refused are given up" {
+  with_one_quake(() => {
+    fetch_while_a_is_down()
+    stock("a", Holding { ..at_20_hertz(100_000, [(0, 200)]), new_scale_at: 300 })
+    stdout = "q XX.ONE..BH: 1 set, 3 holes\nskipped 0, saved 1, kept 0\n"
+    expect run_command(long(resume_command)) == CommandResult { exit_code: 1, stdout }
+    expect sources() == ["a 4000, b 2000"] and rows().size == 6000
+    expect manifest().refused.map(refused => (refused.archive, refused.reason, refused.start))
+      == List.filled(3, (copy "b", Reason.different_instrument, copy "2020-01-01T00:05:00.000000Z"))
+    expect manifest().holes.all(hole => hole.end == manifest().end)
+  })
+}
+
+const my_file = "out/q/XX.ONE..BH.2.filtered.csv"
+
+test "late data fills a hole on request, and the set that's left over is removed" {
+  with_one_quake(() => {
+    stock("a", at_20_hertz(100_000, [(0, 100)]))
+    stock("b", Holding { ..at_20_hertz(200_000, []), late_ranges: [(110, 700)] })
+    expect run_command(long(fetch_command)).exit_code == 1 and sources() == ["a 2000", "b 9800"]
+    write_file(my_file, "mine")
+
+    stock("a", at_20_hertz(100_000, [(0, 600)]))
+    Peers.asked.clear()
+    expect run_unchanged(long(resume_command)).exit_code == 1
+    expect run_command("{long(resume_command)} --holes").exit_code == 0
+    expect sources() == ["a 12000"] and rows().size == 12_000 and read_file(my_file) == "mine"
+    expect contents().keys().sorted()
+      == ["out/", "out/q/", "out/q/XX.ONE..BH.1.csv", my_file, "out/q/XX.ONE..BH.json"]
+  })
+}
+
+test "samples aren't swapped for a lower archive's, until theirs is off the list" {
+  with_one_quake(() => {
+    stock("a", at_20_hertz(100_000, [(0, 100)]))
+    stock("b", at_20_hertz(200_000, [(0, 300)]))
+    expect run_command(long(fetch_command)).exit_code == 1
+
+    set_peer("a", :status(503))
+    stock("b", at_20_hertz(200_000, [(0, 600)]))
+    expect expect_kept("{long(resume_command)} --holes", 3) == a_is_down
+
+    list_archives(["b"])
+    expect run_command("{long(resume_command)} --holes").exit_code == 0
+    expect sources() == ["b 12000"]
+  })
+}
+
+test "a recording that's kept with no trouble, old or new, gives exit code 1 for its holes" {
+  with_one_quake(() => {
+    stock("a", at_20_hertz(100_000, [(0, 100)]))
+    expect run_command(long(fetch_command)).exit_code == 1
+    stock("a", at_20_hertz(100_000, [(1, 600)]))
+    expect expect_kept("{long(resume_command)} --holes", 1) == ""
+  })
+}
+
+test "the windows of one span are saved or kept each on its own" {
+  with_tool(() => {
+    write_whole("q", 0, "b", answered_503)
+    write_whole("r", 2, "b", answered_503)
+    stock("a", Holding { base: 100, ranges: [(0, 3), (4, 6)] })
+    stdout = """
+      q XX.ONE..BH: 1 set, 0 holes
+      r XX.ONE..BH: kept
+      s XX.ONE..BH: 1 set, 0 holes
+      skipped 0, saved 2, kept 1
+
+      """
+    expect run_command(resume_command) == CommandResult { exit_code: 3, stdout }
+    expect read_file("out/r/XX.ONE..BH.1.csv") == two_rows(2)
+  })
 }
