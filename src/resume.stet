@@ -61,5 +61,8 @@ pub fn recover(work: Plan, out: Path) {
     if not io.exists(folder) { continue }
     for station in work.stations { Shelf.new(out, quake, station).recover() }
     _ = file_changes.remove_temps(folder)
+
+    // A recording that's skipped has to last, even if the run that saved it never synced its name.
+    io.sync(folder)
   }
 }

@@ -1,7 +1,10 @@
 // These tests run the real main on folders that earlier runs wrote.
 import json
+import sim
+import tasks
 import server/scenarios {
-  CommandResult, Peers, main_host, peer_address, read_file, set_peer, run_command, write_file,
+  CommandResult, Peers, main_host, peer_address, read_file, remove_file, set_peer, start_command,
+  wait, run_command, write_file,
 }
 import ./fake_archives { FakeArchives, Holding }
 import ./main
@@ -435,5 +438,148 @@ test "the windows of one span are saved or kept each on its own" {
       """
     expect run_command(resume_command) == CommandResult { exit_code: 3, stdout }
     expect read_file("out/r/XX.ONE..BH.1.csv") == two_rows(2)
+  })
+}
+
+// ## Interruptions
+
+const short_resume = "{resume_command.replace("--after 1s", "--after 9s")} --holes"
+
+// Leaves a recording with two sets and a hole, which archive a can now replace with one set.
+// Returns the folder's contents as they are, and as they would be after that.
+fn prepare_replacement() -> [Map<Text, List<u8>>; 2] {
+  write_file(my_file, "mine")
+  stock("a", at_20_hertz(100_000, [(0, 10)]))
+  expect run_command(short_resume).exit_code == 0
+  replaced = contents()
+
+  remove_file("out/q/XX.ONE..BH.json")
+  stock("a", at_20_hertz(100_000, [(0, 2)]))
+  stock("b", Holding { ..at_20_hertz(200_000, []), late_ranges: [(3, 12)] })
+  expect run_command(short_resume).exit_code == 1 and sources() == ["a 40", "b 140"]
+  stock("a", at_20_hertz(100_000, [(0, 10)]))
+  [contents(), replaced]
+}
+
+fn resume_with_no_archives() -> CommandResult {
+  for archive in ["a", "b"] { set_peer(archive, :status(503), optional: true) }
+  run_command(short_resume)
+}
+
+const disk_faults: List<sim.FaultKind> = [:crash, :power_loss, :error, :cut_short]
+
+test "wherever a replacement stops, the next resume ends with the old recording or the new" {
+  set_time_limit(120s)
+  with_one_quake(() => {
+    versions = prepare_replacement()
+    run = simulate(only: disk_faults, () => run_command(short_resume))
+    if run.exit_code == 0 { expect contents() == versions[1] }
+
+    var in_sight = contents()
+    in_sight.retain((path, _) => not path.contains("/."))
+    if in_sight.has("out/q/XX.ONE..BH.json") { expect versions.has(in_sight) }
+
+    resumed = resume_with_no_archives()
+    if contents() == versions[0] {
+      expect resumed.exit_code == 3
+    } else {
+      expect contents() == versions[1]
+      expect resumed == CommandResult { stdout: "skipped 1, saved 0, kept 0\n" }
+    }
+  })
+}
+
+// After other faults the simulation may cut the power once the plan ends, which changes the folder.
+test "wherever a replacement is killed, a plan gives what the next resume would ask for" {
+  set_time_limit(120s)
+  with_one_quake(() => {
+    versions = prepare_replacement()
+    _ = simulate(only: [:crash], () => run_command(short_resume))
+    Peers.asked.clear()
+    planned = run_unchanged("plan {inputs.replace("1s", "9s")} --out out --holes")
+
+    _ = resume_with_no_archives()
+    stdout = if contents() == versions[0] { plan_line(0, 10, "q") } else { "" }
+    expect planned == CommandResult { stdout }
+  })
+}
+
+test "wherever a first run stops, a resume ends with what it would have written" {
+  set_time_limit(120s)
+  with_tool(() => {
+    stock("a", Holding { base: 100, ranges: [(0, 6)] })
+    expect run_command(fetch_command).exit_code == 0
+    expected = contents()
+    main_host().run_function(() => io.remove_tree("out"))
+
+    _ = simulate(only: disk_faults, () => run_command(fetch_command))
+    expect run_command(resume_command).exit_code == 0 and contents() == expected
+  })
+}
+
+// The replacement of r has got as far as moving the old JSON away.
+fn write_half_replaced() {
+  write_file("out/r/XX.ONE..BH.1.csv", "the old set")
+  write_file("out/r/.XX.ONE..BH.replacing/old-manifest", whole_manifest("r", 2, "b", answered_503))
+  write_file("out/r/.XX.ONE..BH.replacing/new-manifest", whole_manifest("r", 2))
+  write_file("out/r/.XX.ONE..BH.replacing/XX.ONE..BH.1.csv", two_rows(2))
+}
+
+test "a refusal comes before any stopped replacement is finished" {
+  with_tool(() => {
+    write_half_replaced()
+    write_file("out/s/XX.ONE..BH.json", "damaged")
+    expect run_unchanged(resume_command).exit_code == 2
+
+    other_window = run_unchanged(resume_command.replace("--after 1s", "--after 2s"))
+    expect other_window.exit_code == 2 and other_window.stderr.contains("/new-manifest is for")
+  })
+}
+
+test "a stopped replacement outside the plan waits for a resume that has it" {
+  with_tool(() => {
+    write_whole("q", 0)
+    write_whole("s", 4)
+    write_half_replaced()
+    write_file("quakes.csv", quakes_csv.lines()[..2].join("\n"))
+    expect run_unchanged(resume_command).exit_code == 0
+
+    write_file("quakes.csv", quakes_csv)
+    expect run_command(resume_command) == CommandResult { stdout: "skipped 3, saved 0, kept 0\n" }
+    expect read_file("out/r/XX.ONE..BH.1.csv") == two_rows(2)
+  })
+}
+
+test "a failure to write stops the other jobs, which don't blame their archives" {
+  with_tool(() => {
+    write_file("out/q/XX.ONE..BH.1.csv/notes", "a folder is in the way of the set")
+    write_whole("r", 2)
+    write_whole("s", 4, "b", answered_503)
+    stock("a", Holding { base: 100, ranges: [(0, 2)] })
+    set_peer("b", :slow(20s))
+    before = contents()
+    run = run_command(resume_command)
+    expect run.exit_code == 4 and run.stdout == "" and contents() == before
+  })
+}
+
+test "of two resumes of one folder, only one replaces the recording" {
+  set_time_limit(120s)
+  with_one_quake(() => {
+    versions = prepare_replacement()
+    set_peer("a", :slow(20s))  // This makes the runs overlap, however late one of them starts.
+    runs = simulate(only: [], () => tasks.map_index(2, _ => run_command(short_resume)))
+    expect runs.map(run => run.exit_code).sorted() == [0, 2] and contents() == versions[1]
+  })
+}
+
+test "a plan doesn't read a folder that a fetch is using" {
+  with_tool(() => {
+    set_peer("a", :slow(10s))
+    fetching = start_command(resume_command)
+    wait(1s)
+    stderr = "quakepatch: --out: another run is using the folder\n"
+    expect run_command("plan {inputs} --out out") == CommandResult { exit_code: 2, stderr }
+    expect fetching.wait_for_exit(1m) == 1
   })
 }
