@@ -5,6 +5,8 @@ import json
 import os
 import pathlib
 import random
+import resource
+import signal
 import subprocess
 import time
 
@@ -26,12 +28,13 @@ def records(ranges, offset, jitter=0):
         yield from encode(START + low * PERIOD + jitter, HERTZ, [v + offset for v in motion[low:high]])
 
 
-def fetch(out, archives, port):
+def fetch(out, archives, port, *options, before_start=None):
     pathlib.Path("archives.json").write_text(json.dumps(serve(port, archives)))
     began = time.time()
     run = subprocess.run([
         os.environ["PROGRAM"], "fetch", "--quakes", "quakes.csv", "--stations", "stations.csv",
-        "--archives", "archives.json", "--out", out, "--before", "0s", "--after", f"{HOURS * 3600 - 1}s"])
+        "--archives", "archives.json", "--out", out, "--before", "0s", "--after", f"{HOURS * 3600 - 1}s",
+        *options], preexec_fn=before_start)
     print(f"{out}: {time.time() - began:.1f} s")
     return run.returncode, json.loads(pathlib.Path(out, "quake/XX.ONE..HH.json").read_text())
 
@@ -51,6 +54,15 @@ def check_cells(out, manifest, expected_source):
             stamp, *cells = line.rstrip("\n").split(",")
             value = str(motion[row] + {"best": 0, "mirror": 2}[source]) if source else ""
             assert cells == [value] * 3 and micros(stamp) == START + row * PERIOD, line
+
+
+def files_in(out):
+    return {path.name: path.read_bytes() for path in pathlib.Path(out, "quake").iterdir() if path.is_file()}
+
+
+def limit_file_size():
+    signal.signal(signal.SIGXFSZ, signal.SIG_IGN)
+    resource.setrlimit(resource.RLIMIT_FSIZE, (100_000, 100_000))
 
 
 pathlib.Path("quakes.csv").write_text("id,time,latitude,longitude,depth\nquake,2020-02-29T23:00:00Z,0,0,0\n")
@@ -83,3 +95,19 @@ code, manifest = fetch("broken", {
 }, port + 1)
 assert code == 3 and {trouble["archive"] for trouble in manifest["troubles"]} == {"best"}
 assert [column["sources"][0]["archive"] for column in manifest["sets"][0]["columns"]] == ["best", "best", "mirror"]
+
+# A resume keeps that recording if the best archive has lost one record, or if it can't write.
+broken = files_in("broken")
+archives = {"best": Archive(best[1:], HERTZ), "mirror": Archive(mirror, HERTZ)}
+code, _ = fetch("broken", archives, port + 2, "--resume")
+assert code == 3 and files_in("broken") == broken
+
+archives["best"] = Archive(best, HERTZ)
+code, _ = fetch("broken", archives, port + 3, "--resume", before_start=limit_file_size)
+assert code == 4 and files_in("broken") == broken
+
+# Otherwise it's replaced, and nothing else is left.
+code, manifest = fetch("broken", archives, port + 4, "--resume")
+assert code == 1 and manifest["troubles"] == []
+assert sorted(os.listdir("broken/quake")) == ["XX.ONE..HH.1.csv", "XX.ONE..HH.json"]
+assert files_in("broken")["XX.ONE..HH.1.csv"] == files_in("patched")["XX.ONE..HH.1.csv"]
