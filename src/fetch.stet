@@ -100,12 +100,34 @@ fn report_kept(manifest: Manifest, new_troubles: [Trouble]) -> Report {
 
 // Saves the window's recording, unless that would lose an old sample.
 fn deliver(shelf: Shelf, window: Span, found: Findings, existing: Existing) -> Report {
+  // An old recording is only ever replaced, and only if none of its samples would be lost.
+  claim if existing is :recording(_) { Shelf.save never called }
+  claim if existing is :recording(_) { Shelf.save_over_leftovers never called }
+  claim before Shelf.replace(_, _, _) {
+    existing is :recording(earlier)
+      and every stretch in earlier.stretches { safety.is_safe(stretch, window, found) }
+  }
+
+  // What's written is this window's recording, and it's written unless the old one is kept.
+  claim before Shelf.save(place, span, written) {
+    identical(place, shelf) and span == window and identical(written, found)
+  }
+
+  claim before Shelf.replace(place, span, written) {
+    identical(place, shelf) and span == window and identical(written, found)
+  }
+
+  claim if succeeds {
+    if result.was_kept {
+      existing is :recording(_) and Shelf.replace never called
+    } else {
+      Shelf.save returned _ or Shelf.replace returned _
+    }
+  }
+
   match existing {
     :nothing => report_saved(shelf.save(window, found))
-    :no_manifest => {
-      shelf.remove_sets()
-      report_saved(shelf.save(window, found))
-    }
+    :no_manifest => report_saved(shelf.save_over_leftovers(window, found))
     :recording(earlier) if safety.may_replace(earlier.stretches, window, found) => {
       report_saved(shelf.replace(window, found))
     }

@@ -44,12 +44,17 @@ pub fn Rate.from_hertz(hertz: F64) -> Rate? {
 fn Rate.micros(self) -> Int { @seconds * utc.second }
 
 // In microseconds, rounded down.
-pub fn Rate.period(self) -> Int { @micros() / @samples }
+fn Rate.period(self) -> Int { @micros() / @samples }
 
 fn Rate.half_period(self) -> Int { @period() / 2 }
 
-// Whether samples can fall between two microseconds, so that their times are rounded down.
-pub fn Rate.rounds_times(self) -> Bool { @micros() % @samples != 0 }
+pub type Lag = Int where 0 <= it <= 1
+
+// The microseconds by which a sample's time may be later than a grid says, if that grid's origin is
+// another sample's time. Both are rounded down, unless the period is whole.
+pub fn Rate.lag(self) -> Lag {
+  if @micros() % @samples == 0 { 0 } else { 1 }
+}
 
 // The times at which a clock takes its samples. Position 0 is at the origin.
 pub data Grid { rate: Rate, origin: Int }
@@ -120,6 +125,54 @@ pub fn Grid.span_of(self, positions: Positions) -> Span {
 pub fn Grid.nearest_to(self, span: Span) -> Positions {
   half = @rate.half_period()
   Positions { first: @first_from(span.start + half + 1) - 1, end: @first_from(span.end + half) }
+}
+
+// Returns the times that are less than a period from one of these samples, and still are `lag`
+// microseconds later.
+pub fn Grid.times_near(self, positions: Positions, lag: Lag) -> Span {
+  require positions.first < positions.end
+  claim every time: Int {
+    if result.has(time) {
+      any position in positions.first..positions.end { @is_near(position, time, time + lag) }
+    }
+  } by {
+    has_near_position(self, positions.first, positions.end - 1, time, lag)
+  }
+
+  (first, last) = (@time_of(positions.first), @time_of(positions.end - 1))
+  Span { start: first - @rate.period() + 1, end: last + @rate.period() - lag }
+}
+
+// Whether the position is less than a period from every time from `earliest` to `latest`.
+pub spec fn Grid.is_near(self, position: Int, earliest: Int, latest: Int) -> Bool {
+  (latest - @exact_time(position) + 1) * @rate.samples <= @rate.seconds * 1_000_000
+    and (@exact_time(position) - earliest + 1) * @rate.samples <= @rate.seconds * 1_000_000
+}
+
+proof fn has_near_position(grid: Grid, first: Int, last: Int, time: Int, lag: Lag) {
+  claim if first <= last
+      and grid.exact_time(first) - grid.rate.period() < time
+      and time + lag < grid.exact_time(last) + grid.rate.period() {
+    any position in first..=last { grid.is_near(position, time, time + lag) }
+  }
+
+  decreases last - first
+
+  if first >= last {
+    prove if first == last
+        and grid.exact_time(first) - grid.rate.period() < time
+        and time + lag < grid.exact_time(last) + grid.rate.period() {
+      grid.is_near(first, time, time + lag)
+    }
+  } else {
+    prove grid.rate.period() >= 10
+    prove grid.exact_time(last) - grid.exact_time(last - 1) <= grid.rate.period() + 1
+    has_near_position(grid, first, last - 1, time, lag)
+    prove if grid.exact_time(last - 1) + grid.rate.period() <= time + lag
+        and time + lag < grid.exact_time(last) + grid.rate.period() {
+      grid.is_near(last, time, time + lag)
+    }
+  }
 }
 
 // Whether the time is within a quarter of a period of this position.

@@ -129,6 +129,10 @@ fn claim_folder(out: Path, is_resume: Bool) -> io.Lock {
 }
 
 fn fetch_all(work: Plan, options: FetchOptions) -> fetch.Outcome {
+  // A resume changes and fetches nothing until the whole folder has passed its checks.
+  claim before resume.recover(_, _) { survey_folder returned _ }
+  claim before fetch.run(_, _, _, _, _) { not options.resume or resume.recover returned _ }
+
   if options.holes and not options.resume { fail Failure.bad_input("--holes needs --resume") }
   archives = read_archives(options.timeout)
   out = options.out.path()

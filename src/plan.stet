@@ -189,5 +189,22 @@ pub fn jobs_for(quakes: [Quake], stations: [Station], margins: Margins) -> List<
 
 // Returns the jobs for just these earthquakes, whose windows are combined among themselves.
 pub fn Job.narrowed_to(self, quakes: Set<Size>) -> List<Job> {
+  // Each of them keeps its window, and the others lose theirs.
+  claim every quake: Size {
+    times_planned(result, @station, quake)
+      == if quakes.has(quake) { @windows.count(w => w.quake == quake) } else { 0 }
+  }
+
+  // Only those windows' time is asked for, and none of it twice.
+  claim every job in result {
+    job.station == @station
+      and job.fits_windows()
+      and every w in job.windows { @windows.has(w) and quakes.has(w.quake) }
+  }
+
+  claim every j in 0..result.size {
+    every i in 0..j { result[i].span.end < result[j].span.start }
+  }
+
   combine(@station, @windows.filter(w => quakes.has(w.quake)))
 }

@@ -30,10 +30,34 @@ fn needs_fetching(manifest: Manifest, with_holes: Bool) -> Bool {
 
 // Only reads, so that a refusal comes before any change.
 pub fn survey(work: Plan, out: Path, with_holes: Bool) -> Survey {
+  claim never uses files except [files.read]
+
+  // A job asks for just its windows' time, and none of them is taken to be in an empty folder.
+  claim if succeeds {
+    every job in result.jobs {
+      job.fits_windows()
+        and every window in job.windows { result.existing.has((job.station, window.quake)) }
+    }
+  }
+
   var seen = Survey {}
   for job in work.jobs {
+    invariant every planned in seen.jobs {
+      planned.fits_windows()
+        and every w in planned.windows { seen.existing.has((planned.station, w.quake)) }
+    }
+
     var wanted = Set<Size>()
     for window in job.windows {
+      invariant every planned in seen.jobs {
+        planned.fits_windows()
+          and every w in planned.windows { seen.existing.has((planned.station, w.quake)) }
+      }
+
+      invariant every quake: Size {
+        if wanted.has(quake) { seen.existing.has((job.station, quake)) }
+      }
+
       found =
         Shelf.new(out, work.quakes[window.quake], work.stations[job.station]).read(window.span)
       if found is some(earlier) and not needs_fetching(earlier.manifest, with_holes) {

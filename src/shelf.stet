@@ -22,6 +22,7 @@ pub fn Shelf.new(out: Path, quake: Quake, station: Station) -> Shelf {
   Shelf { folder: folder_of(out, quake), quake: quake.id, station }
 }
 
+fn Shelf.file_named(self, name: Str) -> Path { "{@folder}/{name}" }
 fn Shelf.manifest_file(self) -> Path { "{@folder}/{@station.id()}.json" }
 fn Shelf.working_folder(self) -> Path { "{@folder}/.{@station.id()}.replacing" }
 
@@ -52,7 +53,7 @@ pub fn Shelf.read(self, window: Span) -> Earlier? {
     found = earlier.parse(io.read(file), @quake, @station, window)
     for set in found.manifest.sets {
       is_waiting = is_half_replaced and is_file("{@working_folder()}/{set.file}")
-      if not is_waiting and not is_file("{@folder}/{set.file}") {
+      if not is_waiting and not is_file(@file_named(set.file)) {
         fail Unfit { problem: "lists {set.file}, which is missing" }
       }
     }
@@ -70,19 +71,38 @@ pub fn Shelf.read(self, window: Span) -> Earlier? {
 }
 
 // There mustn't be a manifest, since it might list them.
-pub fn Shelf.remove_sets(self, except: [Text] = []) {
+fn Shelf.remove_sets(self, except: [Text] = []) {
+  // It removes nothing but this recording's set files.
+  claim before io.remove(file, _) {
+    any name: Text {
+      recording.is_set_file(name, @station.id()) and identical(file, @file_named(name))
+    }
+  }
+
   names = io.list_names(@folder) catch io.Error { reason: :missing, .. } { return }
   station = @station.id()
   for name in names {
     if not recording.is_set_file(name, station) or except.has(name) { continue }
-    file: Path = "{@folder}/{name}"
+    file = @file_named(name)
     if io.stat_no_follow(file)?.kind != :folder { io.remove(file) }
   }
 }
 
 // Saves a recording where there's none.
 pub fn Shelf.save(self, window: Span, found: Findings) -> Manifest {
+  claim before recording.save(_, _, quake, span, written) {
+    quake == @quake and span == window and identical(written, found)
+  }
+
+  claim if succeeds { recording.save returned _ }
+
   recording.save(@folder, @manifest_file(), @quake, window, found)
+}
+
+// Saves a recording where there's no manifest, but may be sets.
+pub fn Shelf.save_over_leftovers(self, window: Span, found: Findings) -> Manifest {
+  @remove_sets()
+  @save(window, found)
 }
 
 // Step 3. It's safe to start again from any point.
@@ -91,13 +111,18 @@ fn Shelf.move_into_place(self, manifest: Manifest) {
   @remove_sets(except: files)
   for file in files {
     waiting: Path = "{@working_folder()}/{file}"
-    if io.exists(waiting) { io.rename(waiting, "{@folder}/{file}") }
+    if io.exists(waiting) { io.rename(waiting, @file_named(file)) }
   }
 
   io.rename(@new_manifest_file(), @manifest_file())
 }
 
 pub fn Shelf.replace(self, window: Span, found: Findings) -> Manifest {
+  // The old files aren't touched until the new recording is whole, and the old manifest goes first.
+  claim before io.rename(_, _, _) { recording.save returned _ }
+  claim before Shelf.move_into_place(_, _) { io.rename returned _ }
+  claim before io.remove_tree(_, _) { Shelf.move_into_place returned _ }
+
   manifest = recording.save(@working_folder(), @new_manifest_file(), @quake, window, found)
 
   // Another job's failure shouldn't leave this recording without a manifest.
