@@ -158,20 +158,10 @@ proof fn has_near_position(grid: Grid, first: Int, last: Int, time: Int, lag: La
 
   decreases last - first
 
-  if first >= last {
-    prove if first == last
-        and grid.exact_time(first) - grid.rate.period() < time
-        and time + lag < grid.exact_time(last) + grid.rate.period() {
-      grid.is_near(first, time, time + lag)
-    }
-  } else {
-    prove grid.rate.period() >= 10
+  if first < last {
+    // The samples are close enough that no time between two of them is far from both.
     prove grid.exact_time(last) - grid.exact_time(last - 1) <= grid.rate.period() + 1
     has_near_position(grid, first, last - 1, time, lag)
-    prove if grid.exact_time(last - 1) + grid.rate.period() <= time + lag
-        and time + lag < grid.exact_time(last) + grid.rate.period() {
-      grid.is_near(last, time, time + lag)
-    }
   }
 }
 

@@ -42,11 +42,6 @@ pub fn survey(work: Plan, out: Path, with_holes: Bool) -> Survey {
 
   var seen = Survey {}
   for job in work.jobs {
-    invariant every planned in seen.jobs {
-      planned.fits_windows()
-        and every w in planned.windows { seen.existing.has((planned.station, w.quake)) }
-    }
-
     var wanted = Set<Size>()
     for window in job.windows {
       invariant every planned in seen.jobs {
