@@ -17,7 +17,7 @@
 11. Resuming never costs me a sample, or swaps it for a lower archive's, unless a better archive's answer has it refused.
 12. Wherever a run stops, a recording that has its JSON is whole and from one run, and one that I had isn't lost.
 13. A resume asks for no samples outside the windows that it has to fetch, and for none twice from one archive, apart from retries.
-14. My own files, and recordings outside the plan, are never touched.
+14. My own files, and recordings outside the plan, are never touched. The other rules below say which files count as a recording's.
 
 ## Other rules
 - Archives are asked through the FDSN web services: dataselect for samples, in miniSEED 2, and station for instruments, as text.
@@ -56,7 +56,7 @@
 - `fetch` prints a line for each recording as it's saved or kept, so their order varies.
 - A resume fetches a planned recording that has no JSON or lists a trouble, and with `--holes` one that lists a hole. It replaces an old recording only if every old sample is safe, and otherwise keeps it byte for byte.
 - An old sample is safe if, in its direction, the new recording has a sample from the same archive or a better one less than one new period away, or lists its archive as refused at that time for `different_rate`, `different_instrument` or `off_grid`. Ranks are those of the present list, where archives are known by their exact names, and one that isn't listed is below them all.
-- Old samples are known from the JSON alone, and a set's file only has to be there. If a period isn't a whole number of microseconds, as at 30 Hz, a distance within 2 microseconds of a period counts as a whole one, so that rounding can't hide a lost sample.
+- Old samples are known from the JSON alone, and a set's file only has to be there. If a period isn't a whole number of microseconds, as at 30 Hz, an old sample's time is known only to a microsecond. A distance within 2 microseconds of a period may then count as a whole one, so that rounding can't hide a lost sample, and a refusal is matched against the later time.
 - A JSON is for other directions if it names a channel that the station doesn't have. It can't be read if its sets have a time, a rate or rows that no run could have written.
 - A recording's set files are those named like `XX.ONE..BH.2.csv`, with a number from 1 and no leading zero, whoever made them.
 - A replacement that was stopped is finished or dropped by the next resume that has that recording in its plan, once nothing has been refused. The recording is then skipped or fetched like any other, and `plan --out` goes by what that resume would find.

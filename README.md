@@ -23,7 +23,7 @@ Then run:
 
 ## What it writes
 
-`--out` has to be new or empty. It gets a folder for each earthquake, which has these for each station:
+`--out` has to be new or empty, unless you resume. It gets a folder for each earthquake, which has these for each station:
 
 - **`IU.ANMO.00.BH.1.csv`** is a set of samples, with a time and three values in each row. The values are the archive's raw counts, and a missing one is an empty cell. If the rate, the instrument or the clock changes, the rest is in `.2.csv`, and so on.
 - **`IU.ANMO.00.BH.json`** is saved last. It lists the `sets`, with each column's instrument and the archive that each run of rows came from, and then the `holes`, the pieces that were `refused`, and any `troubles` with an archive.
@@ -52,9 +52,29 @@ It has four other limits:
 |-|-|
 | 0 | No recording has a hole. |
 | 1 | Holes remain, though every archive answered. |
-| 2 | An option or an input is wrong. Nothing was fetched. |
+| 2 | An option or an input is wrong, or the folder can't be resumed. Nothing was fetched. |
 | 3 | An archive failed or sent unusable records. Everything was written, but a lower archive may have stood in. |
 | 4 | The output couldn't be written. The recordings that have their JSON file are whole. |
+
+## Resuming
+
+Add `--resume` to fetch into a folder that earlier runs wrote. It fetches the planned recordings that have no JSON file or list a trouble, and with `--holes` also those that list a hole. The rest are skipped. `plan --out FOLDER`, with or without `--holes`, prints the spans that this would request, and changes nothing.
+
+Each window is fetched whole, so old and new samples are never mixed. **The new recording replaces the old one unless it would lose a sample.** An old sample is safe if, in its direction, the new recording either:
+- has a sample from the same archive or a better one, less than one of the new sample's periods away, or
+- lists that archive as refused at that time, for `different_rate`, `different_instrument` or `off_grid`.
+
+Ranks are those of the present list, and an archive that's no longer listed is below them all. So a better archive's samples may replace faster ones from a lower archive. If any sample isn't safe, the old recording is kept as it is. To have it fetched afresh regardless, delete its JSON file.
+
+    tohoku IU.ANMO.00.BH: 1 set, 0 holes
+    maule IU.ANMO.00.BH: kept; home: dataselect service: answered 503
+    skipped 4, saved 1, kept 1
+
+The exit code covers all the planned recordings as they now stand, and is also 3 if this run met a trouble.
+
+- **A resume is refused,** before anything is fetched or changed, if a planned recording's JSON can't be read, is for another earthquake, station, window or directions, or lists a set whose file is missing. So keep `--before` and `--after` as they were.
+- **Your own files are left alone,** unless they're named just like a set, as `IU.ANMO.00.BH.3.csv` is. A save removes any of those that its JSON doesn't list.
+- **If a run stops while it replaces a recording,** that recording may have no JSON file for now. Its files are in a hidden folder such as `.IU.ANMO.00.BH.replacing`, so don't delete that. The next resume that has it in its plan ends with the old recording or the new one, even if every archive is down.
 
 ## What's proved
 
@@ -62,7 +82,7 @@ The proofs start from the records and epochs that were read from the replies, an
 
 **The plan**
 - Each earthquake has its window in exactly one of a station's jobs. A job's span is all of its windows' time and no more, and no time is in two of a station's jobs.
-- Unless writing fails, a job saves one recording for each of its windows, under that window's earthquake.
+- Unless writing fails, a job saves one recording for each of its windows, under that window's earthquake, or else keeps the one that was found there.
 
 **Requests and holes**
 - A channel's gaps are exactly the time that no accepted piece covers.
@@ -84,6 +104,12 @@ The proofs start from the records and epochs that were read from the replies, an
 - The manifest gives each set's rate and number of rows, and each column's instrument. It credits each value's row to the archive that the value came from, and an empty cell to none.
 - The manifest is saved only after each of its sets has been saved.
 
+**Resuming**
+- When a job is cut down to the recordings that were chosen, it keeps just their windows. The new jobs' spans are those windows' time and no more, and don't overlap. Choosing the recordings is only tested.
+- A recording that was found in the folder is replaced only if each of its samples is safe, by the rule above. Finding it, and reading its samples' times and archives from its JSON, are only tested, as is the allowance for rounded times in NOTES.md.
+- The check of the folder only reads it. Until that has passed, nothing is fetched, and no stopped run's files are moved or removed.
+- A replacement moves no file until the new recording has been saved. Which files it moves, and recovering from a stop, are only tested.
+
 ## What's only tested
 
 - Working out a window's times, and running every job.
@@ -93,6 +119,8 @@ The proofs start from the records and epochs that were read from the replies, an
 - That a clock which slips by under a quarter of a period from record to record costs no samples, repeats none and opens no hole, except by `off_grid`. It's tried on generated clocks, and a steady drift also on archives that cut their records differently. NOTES.md has the limits, for a clock that steps back and at a window's edge.
 - That directions on one steady clock share a set, that the sets are in order, and that an empty cell between two values is in a listed hole.
 - How numbers and times are spelled, the header row, the files' names, the JSON, a source's `start`, the lists of refusals and troubles, and the exit code.
-- Slow, flaky and failing archives, crashes, and two runs at once, in simulation. test/fetch.py checks every cell of a two-hour recording that the built program fetches over HTTP.
+- That a recording is replaced whenever every sample is safe. A program that kept them all would pass the proofs, so that's compared with a model on generated replies. What a resume refuses, and leaving other files alone, are tried on examples.
+- That no recording is lost or mixed when a replacement or its recovery is stopped, by a kill, a power cut or a failing disk, in simulation.
+- Slow, flaky and failing archives, crashes, and two runs at once, in simulation. test/fetch.py checks every cell of a two-hour recording that the built program fetches over HTTP, and resumes one.
 
 The tests' archives were written from the published formats. The program hasn't been run against a real archive.
