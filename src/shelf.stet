@@ -118,6 +118,12 @@ fn Shelf.move_into_place(self, manifest: Manifest) {
 }
 
 pub fn Shelf.replace(self, window: Span, found: Findings) -> Manifest {
+  claim before recording.save(_, _, quake, span, written) {
+    quake == @quake and span == window and identical(written, found)
+  }
+
+  claim if succeeds { recording.save returned _ }
+
   // The old files aren't touched until the new recording is whole, and the old manifest goes first.
   claim before io.rename(_, _, _) { recording.save returned _ }
   claim before Shelf.move_into_place(_, _) { io.rename returned _ }
