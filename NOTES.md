@@ -1,7 +1,7 @@
 # Notes
 
 ## Open questions
-- **Are the same directions in another order "other directions"?** They're taken to be the same, since a JSON doesn't always show the order, and each set's header names its columns. So after a change from ZNE to ENZ, a resume goes ahead, and the recordings that it skips keep the old order.
+- **May a resume replace an archive's samples while that archive is left out?** Only with a better archive's. "Just as if it weren't there" could mean that it ranks below them all, as one that's off the list does. But then a resume would swap its samples for a lower archive's, against rule 11. So it keeps its rank, and such a recording is `kept`, with its old holes and troubles.
 
 ## Rules that must always hold
 1. A sample position never has two values.
@@ -18,6 +18,7 @@
 12. Wherever a run stops, a recording that has its JSON is whole and from one run, and one that I had isn't lost.
 13. A resume asks for no samples outside the windows that it has to fetch, and for none twice from one archive, apart from retries.
 14. My own files, and recordings outside the plan, are never touched. The other rules below say which files count as a recording's.
+15. An archive that I leave out gets no request of any kind.
 
 ## Other rules
 - Archives are asked through the FDSN web services: dataselect for samples, in miniSEED 2, and station for instruments, as text.
@@ -26,7 +27,7 @@
 - The instrument settings that count are the sensor's name, its scale and that scale's frequency and units, and its azimuth, dip and depth. They have to match exactly, so archives that round a scale or spell a sensor differently aren't spliced. The full response (poles and zeros) isn't compared.
 - The best archive that supplies samples from an instrument's epoch settles the rate and instrument for all of that epoch. It also settles the instrument for its other epochs of that channel, where the first archive to supply samples with that instrument settles the rate. Samples that are refused settle nothing.
 - If an archive supplies none of a channel's samples in a combined span, only the scale in its description counts. Where it's the best to describe a time, a lower archive whose scale differs by more than 5% of the better one's is refused as `different_instrument`, whatever its rate, and the lower archive's description settles nothing for that time.
-- An archive that sends no samples is still asked for its description, unless it's the last or it failed to answer for samples. Failing to get a description is a trouble.
+- An archive that sends no samples is still asked for its description, unless it's the last that isn't left out, or it failed to answer for samples. Failing to get a description is a trouble.
 - The archive that settled an epoch's rate may change it. Its samples at another rate are kept in a new set, if its epoch describes them, by giving no rate or one within a thousandth of theirs. A lower archive's piece may have any rate that this archive supplied in that epoch, and is otherwise refused as `different_rate`.
 - A change of rate within an epoch may have come at either end of a gap, so the gap is a hole only if both rates have a position in it. A clean change never gives a hole.
 - An epoch's start or end that has a date but no time is midnight UTC. An earthquake needs its time.
@@ -55,9 +56,12 @@
 - A trouble is listed in every recording that's cut from the same combined span.
 - `fetch` prints a line for each recording as it's saved or kept, so their order varies.
 - A resume fetches a planned recording that has no JSON or lists a trouble, and with `--holes` one that lists a hole. It replaces an old recording only if every old sample is safe, and otherwise keeps it byte for byte.
-- An old sample is safe if, in its direction, the new recording has a sample from the same archive or a better one less than one new period away, or lists its archive as refused at that time for `different_rate`, `different_instrument` or `off_grid`. Ranks are those of the present list, where archives are known by their exact names, and one that isn't listed is below them all.
+- An old sample is safe if, in its direction, the new recording has a sample from the same archive or a better one less than one new period away, or lists its archive as refused at that time for `different_rate`, `different_instrument` or `off_grid`. Ranks are those of the present list, where archives are known by their exact names, and one that isn't listed is below them all. One that's left out by `--without` keeps its rank.
 - Old samples are known from the JSON alone, and a set's file only has to be there. If a period isn't a whole number of microseconds, as at 30 Hz, an old sample's time is known only to a microsecond. A distance within 2 microseconds of a period may then count as a whole one, so that rounding can't hide a lost sample, and a refusal is matched against the later time.
-- A JSON is for other directions if it names a channel that the station doesn't have. It can't be read if its sets have a time, a rate or rows that no run could have written.
+- A JSON is for other directions if it names a channel that the station doesn't have. The same directions in another order are the same, so after a change from ZNE to ENZ a resume goes ahead, and the recordings that it skips or keeps have the old order.
+- A JSON can't be read if its sets have a time, a rate or rows that no run could have written.
 - A recording's set files are those named like `XX.ONE..BH.2.csv`, with a number from 1 and no leading zero, whoever made them.
 - A replacement that was stopped is finished or dropped by the next resume that has that recording in its plan, once nothing has been refused. The recording is then skipped or fetched like any other, and `plan --out` goes by what that resume would find.
 - `plan --out` and a fetch can't share a folder either, though two plans can. `plan --holes` without `--out` is a wrong option, and so is an `--out` that `plan` can't read.
+- `fetch --without NAME` leaves an archive out of one run. The others are asked and patched as if it weren't listed, so it neither supplies nor describes anything in that run, and rules 4 and 9 are about the others. It's no trouble, nothing is printed or written about it, and it doesn't change which recordings a resume fetches.
+- Each `--without` has to be exactly a name in the list, and may be repeated. At least one archive has to be left, and the whole list has to be valid. Otherwise the exit code is 2, before `--out` is made or changed. A mistake in the list is reported first, and then the first name that isn't in it. `plan` doesn't take the option.
