@@ -8,11 +8,13 @@ import ./patchwork { Request }
 import ./spans { Span }
 import ./utc
 
-pub type Archive { pub readonly name: Name, api: web.Client }
+// One that's left out of this run is never asked. It stays in the list, since a resume needs its
+// rank to judge the samples that it supplied before.
+pub type Archive { pub readonly name: Name, pub readonly is_left_out: Bool, api: web.Client }
 
 // `timeout` is how long the archive may be silent. A long reply may take any time while it flows.
-pub fn Archive.new(name: Name, url: Url, timeout: Duration) -> Archive {
-  Archive { name, api: web.Client { site: web.site(url), timeout } }
+pub fn Archive.new(name: Name, url: Url, timeout: Duration, is_left_out: Bool = false) -> Archive {
+  Archive { name, is_left_out, api: web.Client { site: web.site(url), timeout } }
 }
 
 // Whatever could be read of an archive's answer, and what went wrong with the rest.

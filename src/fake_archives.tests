@@ -33,8 +33,13 @@ pub data Holding {
   station_status: Int = 200,
 }
 
-// `asked` has each line of each request for samples, after the archive's name.
-pub shared data FakeArchives { holdings: Map<Text, Holding> = Map(), asked: List<Text> = [] }
+// `asked` has each line of each request for samples, after the archive's name. `calls` has the
+// archive and the service of every request, such as "a station".
+pub shared data FakeArchives {
+  holdings: Map<Text, Holding> = Map(),
+  asked: List<Text> = [],
+  calls: List<Text> = [],
+}
 
 // Like a real archive, it sends each record that touches the span whole.
 fn records_for(holding: Holding, line: Str) -> List<u8> {
@@ -88,6 +93,7 @@ fn epochs_for(holding: Holding, line: Str) -> Text {
 
 pub FakeArchives is Peers {
   fn respond(edit self, request: PeerRequest) -> FakeResponse {
+    @calls.push("{request.peer} {request.route.get(2) else "unknown"}")
     holding = @holdings.get(request.peer) else return FakeResponse { status: 204 }
     lines = request.body.lines().filter(line => not line.contains("="))
     match request.route {

@@ -33,11 +33,18 @@ fn worst(outcomes: [Outcome]) -> Outcome {
   outcomes.max_by(outcome => Int(outcome)) else :complete
 }
 
+// How many of these archives aren't left out.
+spec fn count_in_use(archives: [Archive]) -> Int {
+  archives.count(source => not source.is_left_out)
+}
+
 fn gather(station: Station, span: Span, archives: [Archive]) -> Findings {
-  // Each archive in turn is asked for just what's missing, and its answer gets its own rank.
+  // Each archive that isn't left out is asked in turn for just what's missing, and its answer gets
+  // its own rank in the whole list.
   claim before Patchwork.patch(so_far, rank, records, epochs) {
-    rank == Patchwork.patch.calls.size
-      and rank < archives.size
+    rank < archives.size
+      and not archives[rank].is_left_out
+      and count_in_use(archives[..rank]) == Patchwork.patch.calls.size
       and last Archive.ask(source, requests, _, _) returned answer
       and source.name == archives[rank].name
       and requests == so_far.missing()
@@ -48,26 +55,27 @@ fn gather(station: Station, span: Span, archives: [Archive]) -> Findings {
   // Instruments are asked for over the whole span, so every gap's epochs are among them.
   claim before Archive.ask(_, _, whole, _) { whole == span }
 
-  // Only the last archive is told that there's no lower one for its description to check.
+  // Only the last archive in use is told that there's no lower one for its description to check.
   claim before Archive.ask(_, _, _, is_last) {
-    is_last == (Archive.ask.calls.size == archives.size - 1)
+    is_last == (Archive.ask.calls.size == count_in_use(archives) - 1)
   }
 
   // The work is for this station's channels, in their order, over the whole span.
   claim result.work.span == span and identical(result.station, station)
   claim result.work.channels.map(channel => channel.name) == station.full_channel_names()
 
-  // No answer is dropped, and no hole is given up on until every archive has been asked.
+  // No answer is dropped, and no hole is given up on until every archive in use has been asked.
   claim Patchwork.patch.calls.size == Archive.ask.calls.size
-  claim result.work.missing().is_empty() or Archive.ask.calls.size == archives.size
+  claim result.work.missing().is_empty() or Archive.ask.calls.size == count_in_use(archives)
   claim result.archives == archives.map(source => source.name)
 
   var work = Patchwork.new(span, station.full_channel_names()), troubles = List<Trouble>()
   for rank, source in archives {
+    if source.is_left_out { continue }
     requests = work.missing()
     if requests.is_empty() { break }
 
-    is_last = rank == archives.size - 1
+    is_last = archives[rank + 1..].all(lower => lower.is_left_out)
     archive.Answer { records, epochs, problems } = take source.ask(requests, span, is_last)
     work.patch(rank, records, epochs)
     for problem in problems { troubles.push(Trouble { archive: source.name, problem }) }

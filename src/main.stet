@@ -31,14 +31,17 @@ data PlanOptions is cli.Cli {
   holes: Bool,     // as for a resume with --holes
 }
 
-data FetchOptions is cli.Cli {
+data FetchOptions {
   archives: cli.File,     // a JSON file of archives, with the best first
   out: cli.File,          // a folder for the recordings, which is new or empty unless you resume
   resume: Bool,           // fetch only the recordings that are missing or list a trouble
   holes: Bool,            // with --resume, also fetch those that list a hole
+  without: List<Text>,    // leave this archive out of this run; may be given several times
   jobs: JobCount = 4,     // how many spans to fetch at once
   timeout: Timeout = 1m,  // how long an archive may be silent
 }
+
+FetchOptions is cli.Cli { without as "--without NAME" }
 
 type JobCount = Int where it >= 1
 type Timeout = Duration where it > 0s, "must be more than 0s"
@@ -93,7 +96,7 @@ fn plan_to_print(work: Plan, options: PlanOptions) -> Plan {
   Plan { ..work, jobs: survey_folder(work, out, options.holes).jobs }
 }
 
-fn read_archives(timeout: Duration) -> List<Archive> {
+fn read_archives(timeout: Duration, without: [Text]) -> List<Archive> {
   entries = settings.load(() => {
     :fetch(options) = cli.given<Options>().command else panic("only fetch has archives")
     settings.read_json<List<ArchiveEntry>>(options.archives.path())
@@ -109,8 +112,20 @@ fn read_archives(timeout: Duration) -> List<Archive> {
   entries.map(entry => {
     bad_url = Failure.bad_input("--archives: {entry.name} needs a plain http or https URL")
     url = settings.parse_url(entry.url) else fail bad_url
-    Archive.new(entry.name, url, timeout) catch _ { fail bad_url }
+    Archive.new(entry.name, url, timeout, without.has(entry.name)) catch _ { fail bad_url }
   })
+}
+
+fn check_without(without: [Text], archives: [Archive]) {
+  for name in without {
+    if not archives.any(source => source.name == name) {
+      fail Failure.bad_input("--without: \"{name}\" isn't in the list of archives")
+    }
+  }
+
+  if archives.all(source => source.is_left_out) {
+    fail Failure.bad_input("--without: no archive would be left")
+  }
 }
 
 // Takes the folder for this run alone. It has to be empty unless the run resumes, since only a
@@ -134,7 +149,8 @@ fn fetch_all(work: Plan, options: FetchOptions) -> fetch.Outcome {
   claim before fetch.run(_, _, _, _, _) { not options.resume or resume.recover returned _ }
 
   if options.holes and not options.resume { fail Failure.bad_input("--holes needs --resume") }
-  archives = read_archives(options.timeout)
+  archives = read_archives(options.timeout, options.without)
+  check_without(options.without, archives)
   out = options.out.path()
   _lock = claim_folder(out, options.resume)
   survey = if options.resume {

@@ -1,10 +1,11 @@
 // These tests run the real main on a simulated machine, against three fake archives.
 import tasks
 import server/scenarios {
-  CommandResult, Peers, peer_address, read_file, run_command, set_peer, write_file,
+  CommandResult, Peers, main_host, peer_address, read_file, run_command, set_peer, write_file,
 }
 import ./fake_archives { Burst, FakeArchives, Holding }
 import ./recording { Manifest }
+import ./run_files { contents, list_archives }
 
 with scenarios
 with Peers = FakeArchives {}
@@ -268,7 +269,7 @@ test "a bad list of archives is refused" {
   )
   with_tool(() => {
     write_file("archives.json", archives)
-    expect run_command(fetch_command)
+    expect run_command(fetch_command + each("", " --without a"))
       == CommandResult { exit_code: 2, stderr: "quakepatch: --archives: {message}\n" }
   })
 }
@@ -288,11 +289,11 @@ fn seconds_at(time: Str) -> F64 {
 
 // Fetches one window of XX.ONE..BH from archives a, b and c. Returns the exit code, and then the
 // sets, holes and refusals of Z, having checked that the other directions are alike.
-fn fetch_window(seconds: Int, holdings: [Holding]) -> List<Text> {
+fn fetch_window(seconds: Int, holdings: [Holding], options: Str = "") -> List<Text> {
   write_file("quakes.csv", quakes_csv.lines()[..2].join("\n"))
   write_file("stations.csv", "{stations_csv.lines()[0]}\nXX,ONE,,BH,10,20")
   for rank, holding in holdings { Peers.holdings[["a", "b", "c"][rank]] = holding }
-  run = run_command(fetch_command.replace("--after 9s", "--after {seconds - 1}s"))
+  run = run_command(fetch_command.replace("--after 9s", "--after {seconds - 1}s") + options)
   found = manifest("main/XX.ONE..BH")
 
   reports = ["BHZ", "BHN", "BHE"].map(code => {
@@ -551,6 +552,114 @@ test "an earthquake still needs its time of day" {
   with_tool(() => {
     run = plan_for([""], time: "2020-01-01")
     expect run.exit_code == 2 and run.stdout == "" and run.stderr.contains("time")
+  })
+}
+
+// ## Leaving an archive out
+
+test "--without has to name listed archives, and leave one" {
+  (options, message) = each(
+    ("--without backup", `"backup" isn't in the list of archives`),
+    ("--without home --without Mirror", `"Mirror" isn't in the list of archives`),
+    ("--without hom --resume", `"hom" isn't in the list of archives`),
+    ("--without home,mirror", `"home,mirror" isn't in the list of archives`),
+    ("--without=", `"" isn't in the list of archives`),
+    ("--without mirror --without home", "no archive would be left"),
+  )
+  with_tool(() => {
+    list_archives(["home", "mirror"])
+    expect run_command("{fetch_command} {options}")
+      == CommandResult { exit_code: 2, stderr: "quakepatch: --without: {message}\n" }
+    expect contents().is_empty() and Peers.calls == []
+  })
+}
+
+test "a plan doesn't take --without" {
+  with_tool(() => {
+    run = run_command("plan {inputs} --without a")
+    expect run.exit_code == 2 and run.stdout == "" and run.stderr.contains("--without")
+  })
+}
+
+// Runs the command and clears `out` away. Returns all that the user or an archive could see.
+fn observe(command: Str) -> (CommandResult, Map<Text, List<u8>>, List<Text>) {
+  Peers.calls.clear()
+  Peers.asked.clear()
+  seen = (run_command(command), contents(), Peers.calls + Peers.asked)
+  main_host().run_function(() => io.remove_tree("out"))
+  seen
+}
+
+test "an archive that never answers isn't waited for once it's left out" {
+  with_tool(() => {
+    set_peer("a", :stall, optional: true)
+    started = Clock.monotonic()
+    expect fetch_window(600, [at_20_hertz([]), at_20_hertz([(0, 600)])], " --without a")
+      == ["exit 0", "set at 0: b 12000"]
+    expect Clock.monotonic() - started < 5s and Peers.calls == ["b dataselect", "b station"]
+
+    written = contents()
+    main_host().run_function(() => io.remove_tree("out"))
+    list_archives(["b", "c"])
+    expect run_command(fetch_command.replace("--after 9s", "--after 599s"))
+      == CommandResult { stdout: "main XX.ONE..BH: 1 set, 0 holes\n" }
+    expect contents() == written
+  })
+}
+
+test "a failing archive that's left out is no trouble, and the next is asked for just the gap" {
+  with_tool(() => {
+    set_peer("b", :status(503), optional: true)
+    holdings = [at_20_hertz([(0, 100)]), at_20_hertz([]), at_20_hertz([(0, 600)])]
+    expect fetch_window(600, holdings, " --without b") == ["exit 0", "set at 0: a 2000, c 10000"]
+    expect manifest("main/XX.ONE..BH").troubles == []
+    expect Peers.asked.filter(line => line.starts_with("c "))
+      == ["BHZ", "BHN", "BHE"].map(code => "c XX ONE -- {code} 01:39.975000 10:00.000000")
+  })
+}
+
+test "the last archive that isn't left out isn't asked for a description if it has no samples" {
+  with_tool(() => {
+    last = Holding { ..at_20_hertz([]), station_status: 503 }
+    expect fetch_window(600, [at_20_hertz([]), last, at_20_hertz([(0, 600)])], " --without c")
+      == ["exit 1", "hole 0 to 600"]
+    expect Peers.calls == ["a dataselect", "a station", "b dataselect"]
+  })
+}
+
+type Second = Int where 0 <= it <= 10
+data Stock { from: Second, to: Second, is_late: Bool, is_stale: Bool, is_undescribed: Bool }
+type Choice = Int where 0 <= it <= 2
+
+fn Stock.holding(self, base: Int) -> Holding {
+  ranges: List<(Int, Int)> = [(@from, @to)]
+  Holding {
+    base,
+    ranges: if @is_late { [] } else { ranges },
+    late_ranges: if @is_late { ranges } else { [] },
+    hertz: 20,
+    scale: if @is_stale { 3000 } else { 1500 },
+    station_status: if @is_undescribed { 404 } else { 200 },
+  }
+}
+
+// Two choices can't leave out all three archives, and they may be the same one.
+test "leaving archives out gives just what a list without them does" (
+  stocks: [Stock; 3],
+  choices: [Choice; 2],
+) {
+  set_time_limit(120s)
+  names: [Str] = ["a", "b", "c"]
+  left_out = choices.map(at => names[at])
+  with_tool(() => {
+    write_file("quakes.csv", quakes_csv.lines()[..2].join("\n"))
+    write_file("stations.csv", stations_csv.lines()[..2].join("\n"))
+    for at, stock in stocks { Peers.holdings[names[at]] = stock.holding(at * 1000) }
+    seen = observe(fetch_command + left_out.map(name => " --without {name}").join(""))
+    expect not Peers.calls.any(call => left_out.has(call[..1]))
+
+    list_archives(names.filter(name => not left_out.has(name)))
+    expect seen == observe(fetch_command)
   })
 }
 

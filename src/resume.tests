@@ -3,12 +3,13 @@ import json
 import sim
 import tasks
 import server/scenarios {
-  CommandResult, Peers, main_host, peer_address, read_file, remove_file, set_peer, start_command,
-  wait, run_command, write_file,
+  CommandResult, Peers, main_host, read_file, remove_file, set_peer, start_command, wait,
+  run_command, write_file,
 }
 import ./fake_archives { FakeArchives, Holding }
 import ./main
 import ./patchwork { Reason }
+import ./run_files { contents, list_archives }
 import ./sample_manifests { empty_manifest, time_at, two_rows, whole_manifest }
 
 with scenarios
@@ -29,28 +30,11 @@ const quakes_csv = """
 
 const stations_csv = "network,station,location,band,latitude,longitude\nXX,ONE,,BH,0,0\n"
 
-fn list_archives(names: [Str]) {
-  entries =
-    names.map(name => json.object().put("name", name).put("url", peer_address(name)).finish())
-  write_file("archives.json", "[{entries.join(",")}]")
-}
-
 fn with_tool(scene: fn()) {
   files: [(Str, [u8])] = [("quakes.csv", quakes_csv), ("stations.csv", stations_csv)]
   scenarios.run(main.main, autostart: false, files: files, () => {
     list_archives(["a", "b"])
     scene()
-  })
-}
-
-// Everything in `out`, even if it's hidden. A folder's name ends in a slash.
-fn contents() -> Map<Text, List<u8>> {
-  main_host().edit_disk(disk => {
-    var found = Map<Text, List<u8>>()
-    for path, bytes in disk.files { found[path] = bytes }
-    for path, _ in disk.folders { found["{path}/"] = [] }
-    found.retain((path, _) => path.starts_with("out/"))
-    found
   })
 }
 
