@@ -39,9 +39,9 @@ fn with_tool(scene: fn()) {
 }
 
 fn run_unchanged(command: Str) -> CommandResult {
-  before = contents()
+  (before, calls) = (contents(), copy Peers.calls)
   run = run_command(command)
-  expect contents() == before and Peers.asked == []
+  expect contents() == before and Peers.asked == [] and Peers.calls == calls
   run
 }
 
@@ -169,6 +169,21 @@ test "recordings that are skipped still count for the exit code" {
     list_archives(each(["a", "b"], ["b", "c"]))
     expect run_unchanged(resume_command)
       == CommandResult { exit_code: 1, stdout: "skipped 3, saved 0, kept 0\n" }
+  })
+}
+
+test "the same directions in another order are the same, and what's skipped keeps its order" {
+  with_tool(() => {
+    write_whole("q", 0)
+    write_file(
+      "stations.csv",
+      stations_csv.replace("band,", "band,directions,").replace("BH,", "BH,ENZ,"),
+    )
+    stock("a", Holding { base: 100, ranges: [(0, 6)] })
+    run = run_command(resume_command)
+    expect run.exit_code == 0 and run.stdout.ends_with("skipped 1, saved 2, kept 0\n")
+    expect read_file("out/q/XX.ONE..BH.1.csv") == two_rows(0)
+    expect read_file("out/r/XX.ONE..BH.1.csv")?.lines().first() == "time,BHE,BHN,BHZ"
   })
 }
 
@@ -422,6 +437,81 @@ test "the windows of one span are saved or kept each on its own" {
       """
     expect run_command(resume_command) == CommandResult { exit_code: 3, stdout }
     expect read_file("out/r/XX.ONE..BH.1.csv") == two_rows(2)
+  })
+}
+
+// ## Leaving an archive out
+
+test "leaving an archive out doesn't have complete recordings fetched, or those with holes" {
+  with_tool(() => {
+    write_whole("r", 2)
+    write_whole("s", 4)
+    write_file(
+      "quakes.csv",
+      quakes_csv.lines().filter(line => not line.starts_with("q")).join("\n"),
+    )
+    expect run_unchanged("{resume_command} --without b --without b")
+      == CommandResult { stdout: "skipped 2, saved 0, kept 0\n" }
+
+    write_file("out/q/XX.ONE..BH.json", empty_manifest("q", 0))
+    write_file("quakes.csv", quakes_csv)
+    expect run_unchanged("{resume_command} --without {each("a", "b")}")
+      == CommandResult { exit_code: 1, stdout: "skipped 3, saved 0, kept 0\n" }
+  })
+}
+
+test "a wrong --without is refused before any stopped replacement is finished" {
+  with_tool(() => {
+    write_half_replaced()
+    run = run_unchanged("{resume_command} {each("--without c", "--without a --without b")}")
+    expect run.exit_code == 2 and run.stderr.starts_with("quakepatch: --without: ")
+  })
+}
+
+const saved_whole = "q XX.ONE..BH: 1 set, 0 holes\nskipped 0, saved 1, kept 0\n"
+
+test "archives that were left out are back in the next run" {
+  with_one_quake(() => {
+    list_archives(["a", "b", "c"])
+    stock("a", at_20_hertz(100_000, [(0, 100)]))
+    stock("b", at_20_hertz(200_000, [(0, 600)]))
+    Peers.holdings["c"] = at_20_hertz(300_000, [(0, 600)])
+    expect run_command("{long(fetch_command)} --without c --without b")
+      == CommandResult { exit_code: 1, stdout: "q XX.ONE..BH: 1 set, 3 holes\n" }
+    expect run_command("{long(resume_command)} --holes") == CommandResult { stdout: saved_whole }
+    expect sources() == ["a 2000, b 10000"]
+  })
+}
+
+test "a resume without the archive that failed clears its trouble" {
+  with_one_quake(() => {
+    fetch_while_a_is_down()
+    expect run_command("{long(resume_command)} --without a")
+      == CommandResult { stdout: saved_whole }
+    expect sources() == ["b 12000"] and manifest().troubles == []
+    expect Peers.calls.all(call => call.starts_with("b "))
+  })
+}
+
+test "samples from an archive that's left out aren't swapped for a lower one's" {
+  with_one_quake(() => {
+    stock("a", at_20_hertz(100_000, [(0, 100)]))
+    Peers.holdings["b"] = at_20_hertz(200_000, [(0, 600)])
+    expect run_command("{long(fetch_command)} --without b").exit_code == 1
+    expect expect_kept("{long(resume_command)} --holes --without a", 1) == ""
+  })
+}
+
+test "samples from an archive that's left out give way to a better one's, if it has them all" {
+  with_one_quake(() => {
+    fetch_while_a_is_down()
+    stock("a", at_20_hertz(100_000, [(0, 599)]))
+    expect expect_kept("{long(resume_command)} --without b", 3) == ""
+
+    stock("a", at_20_hertz(100_000, [(0, 600)]))
+    expect run_command("{long(resume_command)} --without b")
+      == CommandResult { stdout: saved_whole }
+    expect sources() == ["a 12000"]
   })
 }
 

@@ -67,7 +67,7 @@ def limit_file_size():
 
 pathlib.Path("quakes.csv").write_text("id,time,latitude,longitude,depth\nquake,2020-02-29T23:00:00Z,0,0,0\n")
 pathlib.Path("stations.csv").write_text("network,station,location,band,latitude,longitude\nXX,ONE,,HH,0,0\n")
-port = int(os.environ["PORT"])
+port = int(os.environ["PORT"])  # Only the next few are ours too, so some runs pass 0 for any free port.
 
 blocks = range(0, COUNT, 2000)
 best = list(records([(at, at + 1500) for at in blocks], 0))
@@ -96,13 +96,25 @@ code, manifest = fetch("broken", {
 assert code == 3 and {trouble["archive"] for trouble in manifest["troubles"]} == {"best"}
 assert [column["sources"][0]["archive"] for column in manifest["sets"][0]["columns"]] == ["best", "best", "mirror"]
 
-# A resume keeps that recording if the best archive has lost one record, or if it can't write.
+# With the best archive left out, every cell is the mirror's. The best one would have had trouble.
+code, manifest = fetch("mirrored", {
+    "best": Archive(best, HERTZ, cut_replies=3),
+    "mirror": Archive(list(records([(0, COUNT)], 2)), HERTZ),
+}, 0, "--without", "best")
+assert code == 0 and manifest["troubles"] == []
+check_cells("mirrored", manifest, ["mirror"] * COUNT)
+
+# A resume keeps the broken recording if the best archive has lost one record or is left out, or if
+# it can't write.
 broken = files_in("broken")
 archives = {"best": Archive(best[1:], HERTZ), "mirror": Archive(mirror, HERTZ)}
 code, _ = fetch("broken", archives, port + 2, "--resume")
 assert code == 3 and files_in("broken") == broken
 
 archives["best"] = Archive(best, HERTZ)
+code, _ = fetch("broken", archives, 0, "--resume", "--without", "best")
+assert code == 3 and files_in("broken") == broken
+
 code, _ = fetch("broken", archives, port + 3, "--resume", before_start=limit_file_size)
 assert code == 4 and files_in("broken") == broken
 
