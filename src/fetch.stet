@@ -67,10 +67,14 @@ fn gather(station: Station, span: Span, archives: [Archive]) -> Findings {
   // No answer is dropped, and no hole is given up on until every archive in use has been asked.
   claim Patchwork.patch.calls.size == Archive.ask.calls.size
   claim result.work.missing().is_empty() or Archive.ask.calls.size == count_in_use(archives)
+
+  // The ranks that a resume goes by are those of the whole list.
   claim result.archives == archives.map(source => source.name)
 
   var work = Patchwork.new(span, station.full_channel_names()), troubles = List<Trouble>()
   for rank, source in archives {
+    invariant Patchwork.patch.calls.size == count_in_use(archives[..rank])
+
     if source.is_left_out { continue }
     requests = work.missing()
     if requests.is_empty() { break }
@@ -177,6 +181,9 @@ pub data Totals { outcome: Outcome, skipped: Int, saved: Int, kept: Int }
 // Runs the survey's jobs. An archive's failure is recorded and the work goes on, but a failure to
 // write stops every job.
 pub fn run(work: Plan, survey: Survey, archives: [Archive], out: Path, max_jobs: Int) -> Totals {
+  // Every job gets the whole list, with the archives that are left out in their places.
+  claim before gather(_, _, listed) { identical(listed, archives) }
+
   reports = tasks
     .map(survey.jobs, max_tasks: max_jobs, job => run_job(job, work, survey, archives, out))
     .flat_map(of_job => of_job)

@@ -11,6 +11,9 @@ import ./plan { Plan }
 import ./resume { Survey }
 import ./utc
 
+// Every request goes through `Archive.ask`, so the claims on that cover them all.
+claim never uses network except [Archive.ask]
+
 // Assembles continuous recordings of earthquakes from several archives.
 data Options {
   quakes: cli.File,          // a CSV file of earthquakes
@@ -97,6 +100,10 @@ fn plan_to_print(work: Plan, options: PlanOptions) -> Plan {
 }
 
 fn read_archives(timeout: Duration, without: [Text]) -> List<Archive> {
+  claim if succeeds {
+    every source in result { source.is_left_out == without.has(source.name) }
+  }
+
   entries = settings.load(() => {
     :fetch(options) = cli.given<Options>().command else panic("only fetch has archives")
     settings.read_json<List<ArchiveEntry>>(options.archives.path())
@@ -117,6 +124,11 @@ fn read_archives(timeout: Duration, without: [Text]) -> List<Archive> {
 }
 
 fn check_without(without: [Text], archives: [Archive]) {
+  claim succeeds
+    == ((every name in without {
+      any source in archives { source.name == name }
+    }) and any source in archives { not source.is_left_out })
+
   for name in without {
     if not archives.any(source => source.name == name) {
       fail Failure.bad_input("--without: \"{name}\" isn't in the list of archives")
@@ -147,6 +159,16 @@ fn fetch_all(work: Plan, options: FetchOptions) -> fetch.Outcome {
   // A resume changes and fetches nothing until the whole folder has passed its checks.
   claim before resume.recover(_, _) { survey_folder returned _ }
   claim before fetch.run(_, _, _, _, _) { not options.resume or resume.recover returned _ }
+
+  // An archive that's named by --without is never asked, and no other is left out.
+  claim before Archive.ask(source, _, _, _) { not options.without.has(source.name) }
+  claim before fetch.run(_, _, archives, _, _) {
+    (last read_archives returned listed and identical(archives, listed[..]))
+      and every source in archives { source.is_left_out == options.without.has(source.name) }
+  }
+
+  // A wrong --without is refused before the folder is made.
+  claim before claim_folder(_, _) { check_without returned _ }
 
   if options.holes and not options.resume { fail Failure.bad_input("--holes needs --resume") }
   archives = read_archives(options.timeout, options.without)
