@@ -80,6 +80,10 @@ fn gather(station: Station, span: Span, archives: [Archive]) -> Findings {
     if requests.is_empty() { break }
 
     is_last = archives[rank + 1..].all(lower => lower.is_left_out)
+    prove is_last == (count_in_use(archives[rank + 1..]) == 0)
+    prove count_in_use(archives)
+      == count_in_use(archives[..rank]) + 1 + count_in_use(archives[rank + 1..])
+
     archive.Answer { records, epochs, problems } = take source.ask(requests, span, is_last)
     work.patch(rank, records, epochs)
     for problem in problems { troubles.push(Trouble { archive: source.name, problem }) }
