@@ -20,6 +20,7 @@ Then run:
 - **Stations** have a `network`, `station`, `location`, `band`, `latitude` and `longitude`. `directions` is optional, and is ZNE by default. A location of `--` is the empty one, here and in an archive's replies, and is written as empty.
 - **A window** opens `--before` (1m) ahead of a wave that goes straight there at 13.8 km/s, and closes `--after` (2m) behind one that follows the surface at 2.5 km/s.
 - **`--jobs`** (4) spans are fetched at once. Each is held in memory, where a day of three channels at 100 Hz takes about 350 MB. An archive may be silent for `--timeout` (1m), and a call is tried up to three times.
+- **`--without NAME`** leaves an archive out of this run, as when it has stopped answering. Give it again to leave out several. The name has to be exactly one in your list, and one archive has to be left. The others are asked and patched as if it weren't listed, so its description doesn't check their scales either. It isn't a trouble, and nothing records it, so a later resume won't go back to that archive for a recording that has no hole or trouble.
 
 ## What it writes
 
@@ -51,7 +52,7 @@ It has four other limits:
 | Exit code | Meaning |
 |-|-|
 | 0 | No recording has a hole. |
-| 1 | Holes remain, though every archive answered. |
+| 1 | Holes remain, though every archive that was asked answered. |
 | 2 | An option or an input is wrong, or the folder can't be resumed. Nothing was fetched. |
 | 3 | An archive failed or sent unusable records. Everything was written, but a lower archive may have stood in. |
 | 4 | The output couldn't be written. The recordings that have their JSON file are whole. |
@@ -64,7 +65,7 @@ Each window is fetched whole, so old and new samples are never mixed. **The new 
 - has a sample from the same archive or a better one, less than one of the new sample's periods away, or
 - lists that archive as refused at that time, for `different_rate`, `different_instrument` or `off_grid`.
 
-Ranks are those of the present list, and an archive that's no longer listed is below them all. So a better archive's samples may replace faster ones from a lower archive. If any sample isn't safe, the old recording is kept as it is. To have it fetched afresh regardless, delete its JSON file.
+Ranks are those of the present list, and an archive that's no longer listed is below them all. One that's left out by `--without` keeps its rank, so only a better archive can replace its samples. A better archive's samples may replace faster ones from a lower archive. If any sample isn't safe, the old recording is kept as it is. To have it fetched afresh regardless, delete its JSON file.
 
     tohoku IU.ANMO.00.BH: 1 set, 0 holes
     maule IU.ANMO.00.BH: kept; home: dataselect service: answered 503
@@ -87,7 +88,8 @@ The proofs start from the records and epochs that were read from the replies, an
 **Requests and holes**
 - A channel's gaps are exactly the time that no accepted piece covers.
 - Every gap is a hole, unless it's only the time between two samples, by the rule in NOTES.md. A gap is always a hole if it has no samples beside it. It is too if the samples on one side have a position in it, unless the other side differs both in its times and in its rate or instrument.
-- The archives are taken in order of rank, and each gets the holes that remain, and nothing else, as its requests. No hole is given up on until every archive has had its turn.
+- An archive that's named by `--without` is never asked, for samples or for instruments. No other is left out, and each keeps its rank in the whole list.
+- The archives that aren't left out are taken in order of rank, and each gets the holes that remain, and nothing else, as its requests. No hole is given up on until each of them has had its turn.
 - The manifest lists each hole in its window, and no other.
 
 **Accepted samples**
@@ -120,6 +122,7 @@ The proofs start from the records and epochs that were read from the replies, an
 - That directions on one steady clock share a set, that the sets are in order, and that an empty cell between two values is in a listed hole.
 - How numbers and times are spelled, the header row, the files' names, the JSON, a source's `start`, the lists of refusals and troubles, and the exit code.
 - That a recording is replaced whenever every sample is safe. A program that kept them all would pass the proofs, so that's compared with a model on generated replies. What a resume refuses, and leaving other files alone, are tried on examples.
+- That a fresh run with `--without` makes the same requests, prints the same lines and writes the same files as one whose list lacks those archives, on generated archives. Reading the option, and the exit code and message for a wrong one, are tried on examples.
 - That no recording is lost or mixed when a replacement or its recovery is stopped, by a kill, a power cut or a failing disk, in simulation.
 - Slow, flaky and failing archives, crashes, and two runs at once, in simulation. test/fetch.py checks every cell of a two-hour recording that the built program fetches over HTTP, and resumes one.
 
