@@ -39,7 +39,7 @@ data FetchOptions {
   out: cli.File,          // a folder for the recordings, which is new or empty unless you resume
   resume: Bool,           // fetch only the recordings that are missing or list a trouble
   holes: Bool,            // with --resume, also fetch those that list a hole
-  without: List<Text>,    // leave this archive out of this run; may be given several times
+  without: List<Text>,    // leave this archive out of this run
   jobs: JobCount = 4,     // how many spans to fetch at once
   timeout: Timeout = 1m,  // how long an archive may be silent
 }
