@@ -79,7 +79,11 @@ The exit code covers all the planned recordings as they now stand, and is also 3
 
 ## What's proved
 
-The proofs start from the records and epochs that were read from the replies, and end at the rows and the manifest that are handed over to be saved. They're about calls that return, so they don't rule out a panic. A piece's instrument is the one that its own archive gives, which may be wrong.
+The proofs start once the archives' replies have been read, and end when the rows and the JSON are handed over to be saved. They don't rule out a crash, or an archive that's wrong about its own instrument.
+
+A *job* fetches one span of time from one station. A *record* is a run of samples as an archive sent it, and a *piece* is a part of one. An *epoch* is a time for which an archive describes a channel's instrument. A *position* is a time at which a set's clock is due to take a sample.
+
+**The rules below go by the times that are written,** which may be up to a quarter of a period from those that were sent. It isn't proved that this move is harmless, and it isn't always. It can give a sample the instrument from the other side of a change, or hide a gap of one sample. REVIEWS.md has the cases.
 
 **The plan**
 - Each earthquake has its window in exactly one of a station's jobs. A job's span is all of its windows' time and no more, and no time is in two of a station's jobs.
@@ -87,30 +91,33 @@ The proofs start from the records and epochs that were read from the replies, an
 
 **Requests and holes**
 - A channel's gaps are exactly the time that no accepted piece covers.
-- Every gap is a hole, unless it's only the time between two samples, by the rule in NOTES.md. A gap is always a hole if it has no samples beside it. It is too if the samples on one side have a position in it, unless the other side differs both in its times and in its rate or instrument.
+- Every gap is a hole, unless it's only the time between two samples, by the rule in NOTES.md. It isn't proved that a sample is really missing in every hole.
+- A gap with no samples beside it is always a hole. So is one that skips a position of the samples beside it, unless both the clock and the rate or instrument change across it.
 - An archive that's named by `--without` is never asked, for samples or for instruments. No other is left out, and each keeps its rank in the whole list.
 - The archives that aren't left out are taken in order of rank, and each gets the holes that remain, and nothing else, as its requests. No hole is given up on until each of them has had its turn.
-- The manifest lists each hole in its window, and no other.
+- The JSON lists each hole in its window, and no other.
 
 **Accepted samples**
 - A record is recognized as lining up with other samples exactly when it has their rate, and starts within a quarter of a period of one of their positions.
-- Every accepted piece is part of a record that its archive sent for that channel, with the same rate and the same values in the same order. The record's start has moved by at most a quarter of a period, and one of that archive's epochs gives the piece's instrument for all of its time.
-- Once a scale has been noted for a time, from an archive that supplied none of the channel's samples, no piece is accepted there whose scale is more than 5% from it. The first scale that's noted for a time is the one that counts. Getting those scales, noting them and carrying them on to the next archive, and the arithmetic of 5%, are only tested.
+- Every accepted piece is part of a record that its archive sent for that channel, with the same rate and the same values in the same order. The record's start has moved by at most a quarter of a period.
+- A piece has the instrument that its own archive gives for its written times.
+- A piece is never accepted if its scale is more than 5% from the first one that was noted for that time. Scales are noted from better archives that supplied none of the channel's samples. Noting and remembering them, and the arithmetic of 5%, are only tested.
 - Cutting a record down to a piece keeps every sample in the time that it's cut to.
 - Among a channel's accepted pieces, each time belongs to one piece, from the best archive that has it, and no later piece takes it away. That pieces arrive in order of rank is checked on every call.
 
 **Sets and files**
-- A window's sets have every accepted sample whose time is in the window, under its own direction, and no other. No direction has two values for one time, even in different sets.
+- A window's sets have every accepted sample whose time is in the window, under its own direction, and no other.
+- No direction has two values for exactly the same time, even in different sets. It isn't proved that they're half a period apart, and where two epochs meet, one sample can be written twice at slightly different times.
 - All the samples in a column have the same rate, instrument and clock, and the columns of a set share their times.
 - A set gets one row for each position from its first sample to its last, in order. A row has its time and a cell for each direction, which has that sample's value, or is empty if there's none.
-- The manifest gives each set's rate and number of rows, and each column's instrument. It credits each value's row to the archive that the value came from, and an empty cell to none.
-- The manifest is saved only after each of its sets has been saved.
+- The JSON gives each set's rate and number of rows, and each column's instrument. It credits each value's row to the archive that the value came from, and an empty cell to none.
+- The JSON is saved only after each of its sets has been saved.
 
 **Resuming**
 - When a job is cut down to the recordings that were chosen, it keeps just their windows. The new jobs' spans are those windows' time and no more, and don't overlap. Choosing the recordings is only tested.
-- A recording that was found in the folder is replaced only if each of its samples is safe, by the rule above. Finding it, and reading its samples' times and archives from its JSON, are only tested, as is the allowance for rounded times in NOTES.md.
+- A recording that was found in the folder is replaced only if each of its samples is safe, by the rule above. Safe doesn't mean kept: the new recording may have just a nearby sample, or a refusal. Finding the old one, and reading its samples' times and archives from its JSON, are only tested, as is the allowance for rounded times in NOTES.md.
 - The check of the folder only reads it. Until that has passed, nothing is fetched, and no stopped run's files are moved or removed.
-- A replacement moves no file until the new recording has been saved. Which files it moves, and recovering from a stop, are only tested.
+- A replacement moves no file until the new recording has been saved. Where that's saved, which files are moved, and recovering from a stop, are only tested.
 
 ## What's only tested
 
@@ -118,7 +125,7 @@ The proofs start from the records and epochs that were read from the replies, an
 - Wording the requests, and reading miniSEED, instrument descriptions and the input lists. That includes finding the sound records among damaged ones, and cutting up a long record from a drifting clock.
 - **Which pieces are accepted.** A program that refused them all would pass the proofs. Choosing a record's times, settling an epoch's rate and instrument, and each reason for a refusal are compared with a model on generated replies. Those have three directions, two rates, four clocks, and changes of rate and instrument within an archive. Apart from the model, generated archives that all tell the truth have to lose no sample at a change, and no sample may have an instrument that's denied by a better archive with samples of that channel, unless that archive's own scale is disputed.
 - That no sample's scale is more than 5% from that of the best archive to describe its time, that an archive's own changes of rate cost no sample, and that a second value for a sample is listed, but a copy isn't. Each is checked on generated replies by a test of its own, as well as against the model.
-- That a clock which slips by under a quarter of a period from record to record costs no samples, repeats none and opens no hole, except by `off_grid`. It's tried on generated clocks, and a steady drift also on archives that cut their records differently. NOTES.md has the limits, for a clock that steps back and at a window's edge.
+- That a clock which slips by under a quarter of a period from record to record costs no samples, repeats none and opens no hole, except by `off_grid`. It's tried on generated clocks, and a steady drift also on archives that cut their records differently. NOTES.md has the limits, for a clock that steps back and at a window's edge. REVIEWS.md has cases where it fails, beside a missing sample and where an epoch starts or ends.
 - That directions on one steady clock share a set, that the sets are in order, and that an empty cell between two values is in a listed hole.
 - How numbers and times are spelled, the header row, the files' names, the JSON, a source's `start`, the lists of refusals and troubles, and the exit code.
 - That a recording is replaced whenever every sample is safe. A program that kept them all would pass the proofs, so that's compared with a model on generated replies. What a resume refuses, and leaving other files alone, are tried on examples.
