@@ -458,6 +458,14 @@ test "a scale over 5% from that of an archive with no samples is refused" {
   })
 }
 
+test "samples with a scale of 0 are undescribed, and the next archive's are used" {
+  with_tool(() => {
+    best = Holding { ..at_20_hertz([(0, 100)]), scale: 0 }
+    expect fetch_window(600, [best, at_20_hertz([(0, 600)])])
+      == ["exit 0", "set at 0: b 12000", "refused a undescribed"]
+  })
+}
+
 test "an archive with no samples that fails to give its description is a trouble" {
   with_tool(() => {
     best = Holding { ..at_20_hertz([]), station_status: 503 }

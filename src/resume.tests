@@ -172,6 +172,54 @@ test "recordings that are skipped still count for the exit code" {
   })
 }
 
+// Earlier versions of the program wrote these.
+test "a recording that was saved with a scale of 0 still resumes" {
+  with_one_quake(() => {
+    write_file("out/q/XX.ONE..BH.1.csv", two_rows(0))
+    write_file("out/q/XX.ONE..BH.json", whole_manifest("q", 0).replace("1500", "0"))
+    expect run_unchanged("{resume_command} --holes")
+      == CommandResult { stdout: "skipped 1, saved 0, kept 0\n" }
+    expect run_unchanged("plan {inputs} --out out --holes") == CommandResult {}
+  })
+}
+
+// The JSON, with one piece refused in each direction.
+fn with_refusals(text: Str, archive: Str, reason: Reason) -> Text {
+  entries = ["BHZ", "BHN", "BHE"].map(channel => {
+    json.object()
+      .put("channel", channel)
+      .put("archive", archive)
+      .put("reason", reason.name)
+      .put("start", time_at(0))
+      .put("end", "2020-01-01T00:00:01.500000Z")
+      .finish()
+  })
+
+  expect text.contains(`"refused": []`)
+  text.replace(`"refused": []`, "\"refused\": [{entries.join(",")}]")
+}
+
+test "a recording whose samples were all refused is fetched again only with --holes" {
+  with_one_quake(() => {
+    text = with_refusals(empty_manifest("q", 0), "b", :different_instrument)
+    write_file("out/q/XX.ONE..BH.json", text)
+    expect run_unchanged(resume_command)
+      == CommandResult { exit_code: 1, stdout: "skipped 1, saved 0, kept 0\n" }
+    expect run_unchanged("plan {inputs} --out out --holes")
+      == CommandResult { stdout: plan_line(0, 2, "q") }
+  })
+}
+
+test "a recording in which a lower archive stood in for undescribed samples is skipped" {
+  with_one_quake(() => {
+    text = with_refusals(whole_manifest("q", 0, "b"), "a", :undescribed)
+    write_file("out/q/XX.ONE..BH.1.csv", two_rows(0))
+    write_file("out/q/XX.ONE..BH.json", text)
+    expect run_unchanged("{resume_command} --holes")
+      == CommandResult { stdout: "skipped 1, saved 0, kept 0\n" }
+  })
+}
+
 test "the same directions in another order are the same, and what's skipped keeps its order" {
   with_tool(() => {
     write_whole("q", 0)
@@ -376,6 +424,18 @@ test "samples that a better archive's answer has refused are given up" {
     expect manifest().refused.map(refused => (refused.archive, refused.reason, refused.start))
       == List.filled(3, (copy "b", Reason.different_instrument, copy "2020-01-01T00:05:00.000000Z"))
     expect manifest().holes.all(hole => hole.end == manifest().end)
+  })
+}
+
+test "a better archive's scale of 0 costs a resume none of the stand-in's samples" {
+  with_one_quake(() => {
+    set_peer("a", :status(403))
+    stock("b", at_20_hertz(200_000, [(0, 600)]))
+    expect run_command(long(fetch_command)).exit_code == 3
+
+    stock("a", Holding { ..at_20_hertz(0, []), scale: 0 })
+    expect run_command(long(resume_command)) == CommandResult { stdout: saved_whole }
+    expect sources() == ["b 12000"] and rows().size == 12_000 and manifest().refused == []
   })
 }
 
