@@ -19,6 +19,7 @@ pub data Instrument is Json {
 
 // A span in which a channel had one instrument. `channel` is a full name such as IU.ANMO.00.BHZ.
 pub data Epoch { channel: Text, span: Span, instrument: Instrument, hertz: F64? }
+  where instrument.scale != 0.0  // Archives give 0 as a placeholder, and no instrument has it.
 
 pub data BadLine { number: Int }
 

@@ -46,6 +46,19 @@ test "an epoch with no scale or no length describes nothing" {
   expect parse(line("", 0, 9) + line("1", 5, 5)) == []
 }
 
+type Time = Int where 0 <= it <= 9
+
+test "a line with a scale of 0 changes nothing, wherever it is and however it's spelled" (
+  others: List<(Time, Time, Bool)>,
+  from: Time,
+  to: Time,
+) {
+  text = others.map(((start, end, is_other)) => line(if is_other { "2" } else { "1" }, start, end))
+  placeholder = line(each("0", "-0", "0.000E+00"), from, to)
+  expect parse(placeholder + text.join("")) == parse(text.join(""))
+  expect parse(text.join("") + placeholder) == parse(text.join(""))
+}
+
 test "where a channel's epochs disagree, neither counts" {
   expect spans_of(line("1", 0, 9) + line("2", 3, 5)) == [(0, 3), (5, 9)]
   expect spans_of(line("1", 0, 9) + line("1", 3, 5)) == [(0, 9), (3, 5)]

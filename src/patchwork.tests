@@ -176,7 +176,6 @@ test "of an archive that supplies none of a channel's samples, only the scale co
     (95, 100, false),
     (-100, -105, true),
     (-100, 100, false),
-    (0, 1, false),
   )
   var work = empty_patchwork(0, 2000)
   work.patch(0, [record(50_000, [1]), record(0, [1], "N")], epochs(best, hertz: 1))
@@ -350,7 +349,10 @@ fn draw_account(edit rng: Rng, truth: Account) -> Account? {
     1 => Account { ..truth, to: rng.between(truth.from + 1, truth.to) }
     2 => Account { ..truth, scale: 3 }
     3 | 4 => Account { ..truth, period: none }
-    5 => Account { ..truth, scale: truth.scale + rng.between(-2, 2) }  // Some are within 5%.
+    5 => {
+      scale = truth.scale + rng.between(-2, 2)  // Some are within 5%.
+      if scale == 0 { none } else { Account { ..truth, scale } }
+    }
     else => truth
   }
 }
