@@ -1,7 +1,7 @@
 # Notes
 
 ## Open questions
-- **May a resume replace an archive's samples while that archive is left out?** Only with a better archive's. "Just as if it weren't there" could mean that it ranks below them all, as one that's off the list does. But then a resume would swap its samples for a lower archive's, against rule 11. So it keeps its rank, and such a recording is `kept`, with its old holes and troubles.
+None.
 
 ## Rules that must always hold
 1. A sample position never has two values.
@@ -19,6 +19,7 @@
 13. A resume asks for no samples outside the windows that it has to fetch, and for none twice from one archive, apart from retries.
 14. My own files, and recordings outside the plan, are never touched. The other rules below say which files count as a recording's.
 15. An archive that I leave out gets no request of any kind.
+16. A placeholder scale never costs me another archive's samples.
 
 ## Other rules
 - Archives are asked through the FDSN web services: dataselect for samples, in miniSEED 2, and station for instruments, as text.
@@ -31,7 +32,7 @@
 - The archive that settled an epoch's rate may change it. Its samples at another rate are kept in a new set, if its epoch describes them, by giving no rate or one within a thousandth of theirs. A lower archive's piece may have any rate that this archive supplied in that epoch, and is otherwise refused as `different_rate`.
 - A change of rate within an epoch may have come at either end of a gap, so the gap is a hole only if both rates have a position in it. A clean change never gives a hole.
 - An epoch's start or end that has a date but no time is midnight UTC. An earthquake needs its time.
-- An epoch with no scale describes nothing, and neither do two epochs of one archive where they overlap and disagree.
+- An epoch whose scale is empty or 0 describes nothing, and neither do two epochs of one archive where they overlap and disagree. A recording that was saved with a scale of 0 still resumes.
 - A record within a quarter of a period of a set's times is given those times. Values are never resampled. If the clock steps or drifts further, within an archive or between two, a new set starts.
 - A record isn't moved to a set's times if that would drop or repeat a sample, or open a hole, where it meets or overlaps another set. It takes other times that it lines up with, or keeps its own.
 - A record that lines up with no kept samples takes the times of the record before it in the same gap, if it lines up with those, even if that record was refused.

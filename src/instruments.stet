@@ -30,6 +30,11 @@ fn optional_number(cell: Str, bad: BadLine) -> F64? {
   number
 }
 
+fn parse_scale(cell: Str, bad: BadLine) -> F64? {
+  scale = try optional_number(cell, bad)
+  if scale == 0.0 { none } else { scale }
+}
+
 // A date with no time is midnight.
 fn parse_time(cell: Str, bad: BadLine) -> Int {
   utc.parse(cell) else utc.parse("{cell}T00:00:00") else fail bad
@@ -50,7 +55,7 @@ fn parse_epoch(line: Str, bad: BadLine) -> Epoch? {
     span: try Span.of(start, end),
     instrument: Instrument {
       sensor,
-      scale: try optional_number(scale, bad),
+      scale: try parse_scale(scale, bad),
       scale_frequency: optional_number(frequency, bad),
       units: units.lower_ascii(),
       azimuth: optional_number(azimuth, bad),
