@@ -13,6 +13,9 @@ fn Burst.time_of(self, sample: Int) -> Int {
   midnight + @second * utc.second + sample * @divisor * utc.second / @hertz
 }
 
+// An epoch, from one second after midnight to another.
+pub data Told { from: Int = -1000, to: Int = 1000, scale: F64 = 1500.0 }
+
 // An archive has the seconds in its ranges. A sample's value is `base` plus its number, counting
 // from midnight.
 pub data Holding {
@@ -30,6 +33,7 @@ pub data Holding {
   new_scale_at: Int? = none,            // the second from which the scale is doubled
   no_location: Text = "",               // how its records spell the empty location
   since: Text = "2000-01-01T00:00:00",  // when its first epoch starts
+  told: List<Told> = [],                // If it has any, these take the place of the usual epochs.
   station_status: Int = 200,
 }
 
@@ -78,6 +82,15 @@ fn epochs_for(holding: Holding, line: Str) -> Text {
   words = line.words().list()
   sensor = "{words[..4].join("|")}|10|20|0|0|0|0|{holding.sensor}"
   hertz = if holding.gives_rate { "{holding.hertz}" } else { "" }
+  if not holding.told.is_empty() {
+    return holding.told
+      .map(told => {
+        times = [told.from, told.to].map(second => utc.format(midnight + second * utc.second))
+        "{sensor}|{told.scale}|1|m/s|{hertz}|{times.join("|")}\n"
+      })
+      .join("")
+  }
+
   earlier = "{sensor}|{holding.scale}|1|m/s|{hertz}|{holding.since}|"
   second = holding.new_scale_at else return "{earlier}\n"
   change = utc.format(midnight + second * utc.second).trim_suffix("Z")

@@ -3,7 +3,7 @@ import tasks
 import server/scenarios {
   CommandResult, Peers, main_host, peer_address, read_file, run_command, set_peer, write_file,
 }
-import ./fake_archives { Burst, FakeArchives, Holding }
+import ./fake_archives { Burst, FakeArchives, Holding, Told }
 import ./recording { Manifest }
 import ./run_files { contents, list_archives }
 
@@ -455,6 +455,20 @@ test "a scale over 5% from that of an archive with no samples is refused" {
     mirror = Holding { ..at_20_hertz([(0, 600)]), sensor: "STS2", scale }
     expect fetch_window(600, [at_20_hertz([]), mirror])
       == ["exit 1", "hole 0 to 600", "refused b different_instrument"]
+  })
+}
+
+test "a scale that's exactly 5% from that of an archive with no samples passes" {
+  (scale, is_kept) = each((1.05, true), (0.95, true), (1.0501, false), (0.9499, false))
+  with_tool(() => {
+    best = Holding { ..at_20_hertz([]), scale: 1 }
+    mirror = Holding { ..at_20_hertz([(0, 600)]), told: [Told { scale }] }
+    found = fetch_window(600, [best, mirror])
+    if is_kept {
+      expect found == ["exit 0", "set at 0: b 12000"]
+    } else {
+      expect found == ["exit 1", "hole 0 to 600", "refused b different_instrument"]
+    }
   })
 }
 
