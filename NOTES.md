@@ -27,7 +27,7 @@ None.
 - If the instrument really changes during a window, both parts are kept, as separate sets. But a lower archive's piece that contradicts a better archive's instrument is refused, even if that leaves a hole.
 - The instrument settings that count are the sensor's name, its scale and that scale's frequency and units, and its azimuth, dip and depth. They have to match exactly, so archives that round a scale or spell a sensor differently aren't spliced. The full response (poles and zeros) isn't compared.
 - The best archive that supplies samples from an instrument's epoch settles the rate and instrument for all of that epoch. It also settles the instrument for its other epochs of that channel, where the first archive to supply samples with that instrument settles the rate. Samples that are refused settle nothing.
-- If an archive supplies none of a channel's samples in a combined span, only the scale in its description counts. Where it's the best to describe a time, a lower archive whose scale differs by more than 5% of the better one's is refused as `different_instrument`, whatever its rate, and the lower archive's description settles nothing for that time.
+- If an archive supplies none of a channel's samples in a combined span, only the scale in its description counts. Where it's the best to describe a time, a lower archive whose scale differs by more than 5% of the better one's is refused as `different_instrument`, whatever its rate, and the lower archive's description settles nothing for that time. Exactly 5% passes.
 - An archive that sends no samples is still asked for its description, unless it's the last that isn't left out, or it failed to answer for samples. Failing to get a description is a trouble.
 - The archive that settled an epoch's rate may change it. Its samples at another rate are kept in a new set, if its epoch describes them, by giving no rate or one within a thousandth of theirs. A lower archive's piece may have any rate that this archive supplied in that epoch, and is otherwise refused as `different_rate`.
 - A change of rate within an epoch may have come at either end of a gap, so the gap is a hole only if both rates have a position in it. A clean change never gives a hole.

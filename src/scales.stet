@@ -26,8 +26,12 @@ pub fn Scales.add(edit self, span: Span, scale: F64) {
   @values.push(scale)
 }
 
+// Scales are written in decimal. Reading two and dividing them can be out by this much, which would
+// put 1.05 over 5% from 1.
+const rounding_error = 5e-16
+
 fn is_within_5_percent(scale: F64, given: F64) -> Bool {
-  (scale - given).abs() * 20.0 <= given.abs()
+  (scale / given - 1.0).abs() <= 0.05 + rounding_error
 }
 
 // Whether the time was given a scale that this one is too far from.
