@@ -13,6 +13,11 @@ fn Burst.time_of(self, sample: Int) -> Int {
   midnight + @second * utc.second + sample * @divisor * utc.second / @hertz
 }
 
+// One record, at the archive's own rate. The values count from `first`.
+pub data Sent { seconds: F64, size: Int, first: Int }
+
+fn Sent.start(self) -> Int { midnight + ((@seconds * 1e6).round().to_int() else panic("a time")) }
+
 // An epoch, from one second after midnight to another.
 pub data Told { from: Int = -1000, to: Int = 1000, scale: F64 = 1500.0 }
 
@@ -24,6 +29,7 @@ pub data Holding {
   late_ranges: List<(Int, Int)> = [],  // Their samples are 0.02 s after the usual times.
   drift: Int = 0,                      // the microseconds that its clock gains in each second
   bursts: List<Burst> = [],            // what it has besides the ranges, in records of 400 samples
+  records: List<Sent> = [],  // It has these as well.
   gives_rate: Bool = true,
   sensor: Text = "STS-2",
   scale: Int = 1500,
@@ -72,6 +78,13 @@ fn records_for(holding: Holding, line: Str) -> List<u8> {
       values = List.filled_by(size, i => burst.first + done + i)
       body.append(encode_record(channel, burst.time_of(done), burst.hertz, values, burst.divisor))
     }
+  }
+
+  for sent in holding.records {
+    last = sent.start() + (sent.size - 1) * utc.second / holding.hertz
+    if sent.start() > end or last < start { continue }
+    values = List.filled_by(sent.size, i => sent.first + i)
+    body.append(encode_record(channel, sent.start(), holding.hertz, values))
   }
 
   body

@@ -3,7 +3,7 @@ import tasks
 import server/scenarios {
   CommandResult, Peers, main_host, peer_address, read_file, run_command, set_peer, write_file,
 }
-import ./fake_archives { Burst, FakeArchives, Holding, Told }
+import ./fake_archives { Burst, FakeArchives, Holding, Sent, Told }
 import ./recording { Manifest }
 import ./run_files { contents, list_archives }
 
@@ -493,6 +493,71 @@ test "the last archive isn't asked for a description if it has no samples" {
     last = Holding { ..at_20_hertz([]), station_status: 503 }
     expect fetch_window(600, [at_20_hertz([]), at_20_hertz([]), last])
       == ["exit 1", "hole 0 to 600"]
+  })
+}
+
+// ## A change of instrument beside a record's first or last sample
+
+// Each record is given as its start in seconds, its size and its first value.
+fn with_records(records: [(F64, Int, Int)], told: List<Told> = [], hertz: Int = 20) -> Holding {
+  sent = records.map(((seconds, size, first)) => Sent { seconds, size, first })
+  Holding { base: 0, ranges: [], records: sent, told, hertz }
+}
+
+// The values in all the sets that have this scale, such as "0 to 99, 200 to 299".
+fn counted_values(scale: F64 = 1500.0) -> Text {
+  var ranges = List<(Int, Int)>()
+  for at, instrument in set_instruments() {
+    if instrument.1 != scale { continue }
+    for word in values("main/XX.ONE..BH", at + 1).words() {
+      value = word.to_int() else continue
+      if edit ranges.last() is some(last) and last.1 + 1 == value {
+        last.1 = value
+      } else {
+        ranges.push((value, value))
+      }
+    }
+  }
+
+  ranges.map(((first, last)) => "{first} to {last}").join(", ")
+}
+
+fn doubling_at_300(old_end: Int = 300) -> List<Told> {
+  [Told { to: old_end }, Told { from: 300, scale: 3000.0 }]
+}
+
+test "a new instrument's first sample doesn't end the old one's set" {
+  with_tool(() => {
+    best = with_records([(0.04, 5999, 0), (300.0, 6001, 900_000)], doubling_at_300())
+    expect fetch_window(600, [best])
+      == ["exit 1", "set at 0.04: a 5999", "set at 300: a 6000", "hole 299.965 to 300"]
+    expect counted_values() == "0 to 5998" and counted_values(3000.0) == "900000 to 905999"
+  })
+}
+
+test "a new instrument's first sample isn't lost after an outage" {
+  with_tool(() => {
+    best = with_records([(0.04, 2000, 0), (300.0, 6001, 900_000)], doubling_at_300(old_end: 100))
+    expect fetch_window(600, [best])
+      == ["exit 1", "set at 0.04: a 2000", "set at 300: a 6000", "hole 100 to 300"]
+    expect counted_values() == "0 to 1999" and counted_values(3000.0) == "900000 to 905999"
+  })
+}
+
+test "a rounded time doesn't give a new instrument's first sample to the old one" {
+  with_tool(() => {
+    best = with_records([(0.033333, 8999, 1), (300.0, 9000, 900_000)], doubling_at_300(), 30)
+    _ = fetch_window(600, [best])
+    expect counted_values() == "1 to 8999" and counted_values(3000.0) == "900000 to 908999"
+  })
+}
+
+test "an old instrument's last sample doesn't start the new one's set" {
+  with_tool(() => {
+    records: [(F64, Int, Int)] = [(0.0, 2000, 0), (99.99, 4001, 2000), (300.04, 6000, 900_000)]
+    expect fetch_window(600, [with_records(records, doubling_at_300())])
+      == ["exit 0", "set at 0: a 2000", "set at 99.99: a 4001", "set at 300.04: a 6000"]
+    expect counted_values() == "0 to 6000" and counted_values(3000.0) == "900000 to 905999"
   })
 }
 

@@ -1,8 +1,8 @@
 // Writes miniSEED for tests.
 import time
 
-// A record of up to 496 32-bit integers, which takes 512 bytes if there are at most 112. `channel`
-// is a full name such as XX.ONE.00.BHZ, and the rate is `hertz` divided by `divisor`.
+// A record of 32-bit integers, which takes 512 bytes if there are at most 112. `channel` is a full
+// name such as XX.ONE.00.BHZ, and the rate is `hertz` divided by `divisor`.
 pub fn encode_record(
   channel: Str,
   start: Int,
@@ -14,7 +14,8 @@ pub fn encode_record(
   moment = Moment.checked_from_micros(start) else panic("a real time")
   (date, clock) = (time.date(moment), time.time_of_day(moment))
   micros = start.floor_mod(1_000_000)
-  power: u8 = if values.size <= 112 { 9 } else { 11 }
+  var power: u8 = 9
+  while 64 + 4 * values.size > 1 << Int(power) { power += 1 }
 
   var bytes =
     concat(["000001D ", station.pad_end(5), location.pad_end(2), code, network.pad_end(2)])
