@@ -525,14 +525,29 @@ spec fn Offer.is_among(self, records: [Record], channel: Str, archive: Rank) -> 
   }
 }
 
+// Whether one of the channel's epochs gives the instrument for this time.
+spec fn gives(epochs: [Epoch], channel: Str, instrument: Instrument, time: Int) -> Bool {
+  any epoch in epochs {
+    epoch.channel == channel
+      and epoch.span.start <= time < epoch.span.end
+      and (identical(epoch.instrument, instrument) or epoch.instrument == instrument)
+  }
+}
+
 // Whether the piece is part of one of the channel's records, at that record's rate. The record's
-// start may have been moved by up to a quarter of a period.
-pub spec fn was_sent(piece: Piece, channel: Str, records: [Record]) -> Bool {
+// start may have been moved by up to a quarter of a period, but each sample has the instrument for
+// the time that it was sent for.
+pub spec fn was_sent(piece: Piece, channel: Str, records: [Record], epochs: [Epoch]) -> Bool {
   opaque
 
   any record in records {
     record.channel == channel and record.rate == piece.setup.grid.rate and any first: Int {
-      piece.setup.grid.lines_up(first, record.start) and piece.is_cut_from(first, record.values)
+      piece.setup.grid.lines_up(first, record.start)
+        and piece.is_cut_from(first, record.values)
+        and every position in piece.first..piece.first + piece.values.size {
+          sent_for = Grid { rate: record.rate, origin: record.start }.exact_time(position - first)
+          gives(epochs, channel, piece.setup.instrument, sent_for)
+        }
     }
   }
 }
@@ -561,7 +576,7 @@ pub spec fn Channel.is_patch_of(
     and @track.extends(earlier.track)
     and every i in earlier.track.pieces.size..@track.pieces.size {
       @track.pieces[i].archive == archive
-        and was_sent(@track.pieces[i], @name, records)
+        and was_sent(@track.pieces[i], @name, records, epochs)
         and was_described(@track.pieces[i], @name, epochs)
     }
 }
@@ -629,7 +644,9 @@ fn Channel.patch(
         prove has_label(parts, part.span.end - 1, part.label)
         spec count = @track.pieces.size
         @consider(offer, part.span, epochs[part.label], off_grid)
-        prove every i in count..@track.pieces.size { was_sent(@track.pieces[i], @name, records) }
+        prove every i in count..@track.pieces.size {
+          was_sent(@track.pieces[i], @name, records, epochs)
+        }
       }
 
       kept = @track.pieces[piece_count..].map(piece => piece.span)

@@ -643,6 +643,70 @@ test "if a sample's archive also sent another value for it, a refusal says so" (
   }
 }
 
+// ## Samples beside the edge of an epoch
+
+// Records that follow each other for about 30 s, each up to a fifth of a second from whole seconds.
+// Each value is its sample's number.
+fn draw_jittery(edit rng: Rng) -> List<Record> {
+  var records = List<Record>(), first = 0
+  while first < 30 {
+    values = List.filled_by(rng.between(1, 4), i => first + i)
+    records.push(record(1000 + first * 1000 + rng.between(-2, 2) * 100, values))
+    first += values.size
+  }
+
+  records
+}
+
+// Epochs of Z with a scale of 1 or 2, and some outages. They end near whole seconds.
+fn draw_changes(edit rng: Rng) -> List<Epoch> {
+  var changes = List<Epoch>(), from = 0
+  for second in 1..=40 {
+    if second < 40 and rng.chance(0.6) { continue }
+    to = second * 1000 + rng.between(-2, 2) * 100
+    if rng.chance(0.8) { changes.push(epochs(rng.between(1, 2), 1, ms(from, to))[0]) }
+    from = to
+  }
+
+  changes
+}
+
+// Each value that was sent, with the scale that the epochs give for the time that it was sent for.
+fn scales_as_sent(records: [Record], described: [Epoch]) -> List<(F64, F64?)> {
+  records.flat_map(sent => List.filled_by(sent.values.size, i => {
+    epoch = described.first_where(epoch => epoch.span.has(sent.start + i * 1_000_000))
+    (sent.values[i], epoch?.instrument.scale)
+  }))
+}
+
+fn Patchwork.scales(self) -> List<(F64, F64?)> {
+  @channels[0].track.runs(@span).flat_map(run => {
+    run.values().map(value => (value, some(run.piece.setup.instrument.scale)))
+  })
+}
+
+test "a sample is kept just if the time that it was sent for is described, and with that scale" (
+  seed: u64,
+) {
+  var rng = random.new(seed), work = empty_patchwork(0, 40_000)
+  (records, described) = (draw_jittery(edit rng), draw_changes(edit rng))
+  work.patch(0, records, described)
+  expect work.scales() == scales_as_sent(records, described).filter(sample => sample.1 is not none)
+}
+
+test "a stale mirror is refused just where the time that a sample was sent for has another scale" (
+  seed: u64,
+  best_has_samples: Bool,
+) {
+  var rng = random.new(seed), work = empty_patchwork(-5000, 40_000)
+  (records, described) = (draw_jittery(edit rng), draw_changes(edit rng))
+  early: List<Record> = if best_has_samples { [record(-4000, [-1])] } else { [] }
+  work.patch(0, early, epochs(3, 1, ms(-5000, -3000)) + described)
+  work.patch(1, records, epochs(1))
+  expect work.scales()[early.size..].map(sample => sample.0)
+    == scales_as_sent(records, described).filter(sample => sample.1 != 2.0).map(sample => sample.0)
+}
+
 // ## One clock that drifts
 
 // A record follows the one before it, except that the clock slips by under a quarter of a period.

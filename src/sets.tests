@@ -108,6 +108,7 @@ test "every cell was sent for its channel, time, rate and instrument, and none i
         expect sent.direction == direction and set.grid.rate.samples == sent.hertz
         expect (time - sent_at).abs() * sent.hertz <= 250_000 and work.span.has(time)
         expect column.setup().instrument.scale == F64(archive.scale_at(time))
+        expect column.setup().instrument.scale == F64(archive.scale_at(sent_at))
         expect not seen.has(value) and not times.has((direction, time))
         expect not work.channels[direction].holes(work.span).any(hole => hole.has(time))
         seen.add(value)
