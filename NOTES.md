@@ -20,6 +20,7 @@ None.
 14. My own files, and recordings outside the plan, are never touched. The other rules below say which files count as a recording's.
 15. An archive that I leave out gets no request of any kind.
 16. A placeholder scale never costs me another archive's samples.
+17. Every sample has the instrument that its archive gave for the time that it was sent for.
 
 ## Other rules
 - Archives are asked through the FDSN web services: dataselect for samples, in miniSEED 2, and station for instruments, as text.
@@ -35,6 +36,7 @@ None.
 - An epoch whose scale is empty or 0 describes nothing, and neither do two epochs of one archive where they overlap and disagree. A recording that was saved with a scale of 0 still resumes.
 - A record within a quarter of a period of a set's times is given those times. Values are never resampled. If the clock steps or drifts further, within an archive or between two, a new set starts.
 - A record isn't moved to a set's times if that would drop or repeat a sample, or open a hole, where it meets or overlaps another set. It takes other times that it lines up with, or keeps its own.
+- A sample is described, kept or refused by the time that it was sent for. A record isn't moved to a set's times if one of its samples would have another instrument at its new time, or would be refused at just one of the two.
 - A record that lines up with no kept samples takes the times of the record before it in the same gap, if it lines up with those, even if that record was refused.
 - A window has the samples whose written times are in it, so one that was taken within a quarter of a period of its edge may fall on either side.
 - Requests don't reach past a combined span's edges. So an archive that trims to the request doesn't send a sample that was taken just outside, even if its written time would be inside, and that time is a hole.

@@ -16,7 +16,9 @@ fn Burst.time_of(self, sample: Int) -> Int {
 // One record, at the archive's own rate. The values count from `first`.
 pub data Sent { seconds: F64, size: Int, first: Int }
 
-fn Sent.start(self) -> Int { midnight + ((@seconds * 1e6).round().to_int() else panic("a time")) }
+fn Sent.start(self) -> Int {
+  midnight + ((@seconds * 1e6).round().to_int() else panic("a time"))
+}
 
 // An epoch, from one second after midnight to another.
 pub data Told { from: Int = -1000, to: Int = 1000, scale: F64 = 1500.0 }
@@ -29,7 +31,7 @@ pub data Holding {
   late_ranges: List<(Int, Int)> = [],  // Their samples are 0.02 s after the usual times.
   drift: Int = 0,                      // the microseconds that its clock gains in each second
   bursts: List<Burst> = [],            // what it has besides the ranges, in records of 400 samples
-  records: List<Sent> = [],  // It has these as well.
+  records: List<Sent> = [],            // It has these as well.
   gives_rate: Bool = true,
   sensor: Text = "STS-2",
   scale: Int = 1500,

@@ -83,7 +83,7 @@ pub fn Grid.time_of(self, position: Int) -> Int {
 }
 
 // Returns the first position at or after this time.
-fn Grid.first_from(self, time: Int) -> Int {
+pub fn Grid.first_from(self, time: Int) -> Int {
   claim every position: Int { (position >= result) == (@exact_time(position) >= time) }
 
   (time - @origin).mul_div(@rate.samples, @rate.micros(), :ceiling) else panic("a position fits")

@@ -3,7 +3,7 @@
 import json { Json }
 import ./catalog
 import ./spans { Span }
-import ./timeline { Timeline }
+import ./timeline { Label, Timeline, has_label }
 import ./utc
 
 // The settings that decide what a sample's value means. Samples are comparable only if all match.
@@ -20,6 +20,37 @@ pub data Instrument is Json {
 // A span in which a channel had one instrument. `channel` is a full name such as IU.ANMO.00.BHZ.
 pub data Epoch { channel: Text, span: Span, instrument: Instrument, hertz: F64? }
   where instrument.scale != 0.0  // Archives give 0 as a placeholder, and no instrument has it.
+
+// What an archive says of one channel. Each time's label is the place of the first epoch to have
+// it.
+pub type Description {
+  pub readonly channel: Text,
+  pub readonly epochs: [Epoch],
+  pub readonly times: Timeline,
+}
+  claim every time: Int, label: Label {
+    if has_label(@times.entries, time, label) {
+      label < @epochs.size and @epochs[label].channel == @channel and @epochs[label].span.has(time)
+    }
+  }
+
+pub fn Description.new(channel: Str, epochs: [Epoch]) -> Description {
+  from epochs
+  claim result.channel == channel and identical(result.epochs, epochs)
+
+  var times = Timeline.new()
+  for at, epoch in epochs {
+    invariant every time: Int, label: Label {
+      if has_label(times.entries, time, label) {
+        label < epochs.size and epochs[label].channel == channel and epochs[label].span.has(time)
+      }
+    }
+
+    if epoch.channel == channel { times.fill(epoch.span, at) }
+  }
+
+  Description { channel, epochs, times }
+}
 
 pub data BadLine { number: Int }
 

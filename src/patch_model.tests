@@ -10,7 +10,7 @@ import ./sample_replies { empty_patchwork, epochs, ms }
 const span_end = 120
 const names: List<Text> = ["Z", "N", "E"]
 
-// One record. Two that line up with a third have to line up with each other.
+// One record. No two may be so out of step that lining one up takes it across half a period.
 pub data Samples { direction: Size, start: Int, period: Int, size: Int }
 
 // What an archive says of a channel for a time. One archive's accounts don't overlap.
@@ -147,8 +147,8 @@ fn Lane.settle(edit self, placed: Placed, from: Int, to: Int, told: Account) {
   }
 }
 
-fn Lane.allows_period(self, settled: Settled, placed: Placed) -> Bool {
-  (settled.rate_by else placed.rank) == placed.rank or @periods(settled).has(placed.times.period)
+fn Lane.allows_period(self, settled: Settled, period: Int, rank: Int) -> Bool {
+  (settled.rate_by else rank) == rank or @periods(settled).has(period)
 }
 
 // `steady` is what both sides of the gap have, if the archive has no sample that lines up with it.
@@ -166,7 +166,7 @@ fn Lane.judge(edit self, placed: Placed, from: Int, to: Int, told: Account?, ste
     settled = @settled[start]
     if @is_stale(account, start) {
       @refuse(placed, start, end, :different_instrument)
-    } else if settled is some(found) and not @allows_period(found, placed) {
+    } else if settled is some(found) and not @allows_period(found, period, placed.rank) {
       @refuse(placed, start, end, :different_rate)
     } else if (settled?.told.scale else account.scale) != account.scale {
       @refuse(placed, start, end, :different_instrument)
@@ -198,16 +198,38 @@ fn Lane.steady_side(self, from: Int, to: Int, offered: [Samples]) -> Kept? {
   if left == right and not lines_up { left } else { none }
 }
 
-data Model { lanes: List<Lane> = List.filled(3, Lane {}) }
+// The scale that a sample at this time would get, and whether it would be kept.
+fn Lane.fate(self, time: Int, period: Int, accounts: [Account], rank: Int) -> (Int, Bool)? {
+  told = try accounts.first_where(account => account.has(time))
+  fits = @settled[time].map(found => {
+    found.told.scale == told.scale and @allows_period(found, period, rank)
+  })
 
-// A record has the times of the kept samples that it lines up with, in any direction, or else those
-// of the record before it in the gap, or else its own.
-fn Model.place(self, rank: Int, number: Int, sent: Samples, previous: Times?) -> Placed {
-  var known = @lanes.flat_map(lane => lane.kept.filter_map(kept => kept?.times))
-  if previous is some(times) { known.push(times) }
-  start = sent.start + (known.filter_map(times => times.shift_for(sent)).first() else 0)
-  times = Times { period: sent.period, phase: start.floor_mod(sent.period) }
-  Placed { rank, first_value: value_of(rank, number, 0), start, times }
+  (
+    told.scale,
+    (told.period else period) == period and not @is_stale(told, time) and (fits else true),
+  )
+}
+
+// `in_use` has the times of the samples that were kept in any direction, in order of first use.
+data Model { lanes: List<Lane> = List.filled(3, Lane {}), in_use: List<Times> = [] }
+
+// Returns how far a record moves. It takes the first of the known times that it lines up with,
+// unless one of its samples in the gap would then fare otherwise.
+fn Lane.shift(
+  self,
+  rank: Int,
+  sent: Samples,
+  known: [Times],
+  gap: (Int, Int),
+  accounts: [Account],
+) -> Int {
+  times = tenths(0, sent.size).map(i => sent.start + i * sent.period)
+  known.filter_map(other => other.shift_for(sent)).first_where(by => {
+    times.filter(time => gap.0 <= time < gap.1 or gap.0 <= time + by < gap.1).all(time => {
+      @fate(time, sent.period, accounts, rank) == @fate(time + by, sent.period, accounts, rank)
+    })
+  }) else 0
 }
 
 fn Model.fill(edit self, rank: Int, reply: Reply, direction: Size, from: Int, to: Int) {
@@ -217,10 +239,14 @@ fn Model.fill(edit self, rank: Int, reply: Reply, direction: Size, from: Int, to
     .sorted_by(at => reply.records[at].start)
   steady = @lanes[direction].steady_side(from, to, numbers.map(at => reply.records[at]))
 
-  var previous: Times? = none
+  sides = @lanes[direction].sides(from, to).map(side => side.times)
+  var previous = List<Times>()
   for number in numbers {
     sent = reply.records[number]
-    placed = @place(rank, number, sent, previous)
+    moved = sent.start
+      + @lanes[direction].shift(rank, sent, sides + previous + @in_use, (from, to), accounts)
+    times = Times { period: sent.period, phase: moved.floor_mod(sent.period) }
+    placed = Placed { rank, first_value: value_of(rank, number, 0), start: moved, times }
 
     // A sample stands for half a period on each side of it.
     start = placed.start - sent.period / 2
@@ -233,7 +259,8 @@ fn Model.fill(edit self, rank: Int, reply: Reply, direction: Size, from: Int, to
       lane.judge(placed, first, last, accounts.first_where(told => told.has(first)), steady)
     }
 
-    if lane != before { previous = placed.times }
+    if lane != before { previous = [times] }
+    if lane.samples != before.samples { @in_use.push_unique(times) }
     lane.list_overlaps(before, placed, max(start, from), min(end, to))
   }
 }

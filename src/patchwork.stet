@@ -1,7 +1,7 @@
 // Patches one station's channels together from the archives' replies, and decides which pieces
 // belong. Nothing here waits, so the result depends only on what each archive sent.
 import ./grid { Grid, Positions, Rate }
-import ./instruments { Epoch, Instrument }
+import ./instruments { Description, Epoch, Instrument }
 import ./miniseed { Record }
 import ./scales { Scales }
 import ./spans { Span, covers }
@@ -230,8 +230,11 @@ pub fn Channel.holes(self, span: Span) -> List<Span> {
   @gaps(span).map(gap => gap.span)
 }
 
-// One record's values, placed on a grid. `number` tells the archive's records apart.
-data Offer { archive: Rank, number: Size, grid: Grid, first: Int, values: [F64] }
+// One record's values, placed on a grid. `number` tells the archive's records apart. `sent` has
+// the record's own times, from position 0.
+data Offer { archive: Rank, number: Size, sent: Grid, grid: Grid, first: Int, values: [F64] }
+
+fn Offer.sent_time(self, position: Int) -> Int { @sent.time_of(position - @first) }
 
 // A record may fit two grids. It's better to close the gap than to continue the previous record,
 // and better to do that than to line up with another channel.
@@ -243,13 +246,8 @@ fn likely_grids(gap: Gap, previous: Grid?, in_use: [Grid]) -> List<Grid> {
 }
 
 fn at_own_times(archive: Rank, number: Size, record: Record) -> Offer {
-  Offer {
-    archive,
-    number,
-    grid: Grid { rate: record.rate, origin: record.start },
-    first: 0,
-    values: record.values,
-  }
+  grid = Grid { rate: record.rate, origin: record.start }
+  Offer { archive, number, sent: grid, grid, first: 0, values: record.values }
 }
 
 // Returns none unless the samples line up with the grid.
@@ -283,21 +281,69 @@ fn Channel.breaks_seam(self, sent: Offer, moved: Offer, gap: Span) -> Bool {
   })
 }
 
+// Returns the positions of the samples whose sent and written times have this time between them.
+fn Offer.crossing(self, time: Int) -> List<Int> {
+  (written, sent) = (@grid.first_from(time), @sent.first_from(time) + @first)
+  var positions = List<Int>()
+  for position in max(min(written, sent), @first)..min(max(written, sent), @first + @values.size) {
+    positions.push(position)
+  }
+
+  positions
+}
+
+// The instrument that a sample would get, and whether it would be kept.
+data Fate { instrument: Instrument, is_kept: Bool }
+
+// Returns none if the time isn't described.
+fn Channel.fate_at(self, time: Int, rate: Rate, described: Description) -> Fate? {
+  epoch = described.epochs[try described.times.label_at(time)]
+  setting = Setting { rate, instrument: epoch.instrument }
+  instant = Span { start: time, end: time + 1 }
+  is_kept = describes_rate(epoch, rate)
+    and @scales.disputed(instant, epoch.instrument.scale).is_empty()
+    and @settled.cut(instant)
+      .all(part => objection(setting, @settlements[part.label], none) is none)
+  Fate { instrument: epoch.instrument, is_kept }
+}
+
+// Whether a sample in the gap would fare otherwise at its new time than at the one it was sent for.
+// That takes a sample that crosses an edge of an epoch, or of what a better archive has said.
+fn Channel.changes_a_fate(self, moved: Offer, gap: Span, described: Description) -> Bool {
+  near = moved.reach().overlap(gap) else return false
+  var parts = [near] + @settled.cut(near).map(part => part.span)
+  for part in described.times.cut(near) {
+    parts.push(part.span)
+    parts.append(@scales.disputed(part.span, described.epochs[part.label].instrument.scale))
+  }
+
+  rate = moved.grid.rate
+  parts.flat_map(part => moved.crossing(part.start) + moved.crossing(part.end)).any(position => {
+    @fate_at(moved.grid.time_of(position), rate, described)
+      != @fate_at(moved.sent_time(position), rate, described)
+  })
+}
+
 // Whether these are the same samples, and the first is within a quarter of a period of its time.
 spec fn Offer.is_move_of(self, sent: Offer) -> Bool {
   @archive == sent.archive
     and identical(@values, sent.values)
+    and @sent == sent.sent
     and @grid.rate == sent.grid.rate
     and @grid.lines_up(@first, sent.grid.exact_time(sent.first))
 }
 
-// Puts the samples on the first of these grids that they fit, or else leaves them where they are.
-fn Channel.place(self, sent: Offer, grids: [Grid], gap: Span) -> Offer {
+// Puts the samples on the first of these grids that they fit without harm, or else leaves them
+// where they are.
+fn Channel.place(self, sent: Offer, grids: [Grid], gap: Span, described: Description) -> Offer {
   from sent
   claim result.is_move_of(sent)
 
   for grid in grids {
-    if sent.moved_to(grid) is some(moved) and not @breaks_seam(sent, moved, gap) { return moved }
+    moved = sent.moved_to(grid) else continue
+    if not (@breaks_seam(sent, moved, gap) or @changes_a_fate(moved, gap, described)) {
+      return moved
+    }
   }
 
   sent
@@ -330,11 +376,11 @@ fn Channel.refuse(edit self, offer: Offer, span: Span, reason: Reason) {
   }
 }
 
-// Says why samples with this setup can't go in a part of a gap that's settled.
-fn objection(setup: Setup, settled: Settlement, off_grid: Setting?) -> Reason? {
-  if not (settled.rates.is_empty() or settled.rates.has(setup.grid.rate)) { return :different_rate }
-  if setup.instrument != settled.instrument { return :different_instrument }
-  if off_grid == setting_of(setup) { :off_grid } else { none }
+// Says why samples with this setting can't go in a part of a gap that's settled.
+fn objection(setting: Setting, settled: Settlement, off_grid: Setting?) -> Reason? {
+  if not (settled.rates.is_empty() or settled.rates.has(setting.rate)) { return :different_rate }
+  if setting.instrument != settled.instrument { return :different_instrument }
+  if off_grid == setting { :off_grid } else { none }
 }
 
 // An epoch's rate is written in decimal, so it's only close to one such as 1/60.
@@ -435,7 +481,7 @@ fn Channel.judge(edit self, offer: Offer, span: Span, epoch: Epoch, off_grid: Se
   }
 
   for part in @settled.cut(span) {
-    if objection(setup, @settlements[part.label], off_grid) is some(reason) {
+    if objection(setting_of(setup), @settlements[part.label], off_grid) is some(reason) {
       @refuse(offer, part.span, reason)
     } else {
       @keep(offer, setup, part.span)
@@ -612,17 +658,7 @@ fn Channel.patch(
   claim @is_patch_of(old self, archive, records, epochs)
   claim @heeds_scales_of(old self)
 
-  var described = Timeline.new()
-  for at, epoch in epochs {
-    invariant every time: Int, label: Label {
-      if has_label(described.entries, time, label) {
-        label < epochs.size and epochs[label].channel == @name and epochs[label].span.has(time)
-      }
-    }
-
-    if epoch.channel == @name { described.fill(epoch.span, at) }
-  }
-
+  described = Description.new(@name, epochs)
   earlier_pieces = @track.pieces.size
   var winners = Map<Label, Offer>(), losses = List<Loss>()
   for at, offers in @offers_by_gap(archive, gaps, records) {
@@ -632,13 +668,13 @@ fn Channel.patch(
     off_grid = gap.off_grid_setting(offers)
     var previous: Grid? = none  // of the last record that was kept or refused in this gap
     for index, sent in offers {
-      offer = @place(sent, likely_grids(gap, previous, grids), gap.span)
+      offer = @place(sent, likely_grids(gap, previous, grids), gap.span, described)
       span = offer.span().overlap(gap.span) else continue
 
       (piece_count, refusal_count) = (@track.pieces.size, @refusals.size)
-      for part in described.gaps(span) { @refuse(offer, part, :undescribed) }
+      for part in described.times.gaps(span) { @refuse(offer, part, :undescribed) }
 
-      parts = described.cut(span)
+      parts = described.times.cut(span)
       for part in parts {
         prove has_label(parts, part.span.start, part.label)
         prove has_label(parts, part.span.end - 1, part.label)
@@ -665,7 +701,7 @@ fn Channel.patch(
 
   // All of the description counts, or a lower archive that doesn't know of a change could be
   // spliced across it.
-  for entry in described.entries {
+  for entry in described.times.entries {
     epoch = epochs[entry.label]
     if @track.pieces.size > earlier_pieces {
       @settle(entry.span, epoch)

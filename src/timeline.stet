@@ -80,6 +80,13 @@ pub fn Timeline.cut(self, span: Span) -> List<Entry> {
   found
 }
 
+pub fn Timeline.label_at(self, time: Int) -> Label? {
+  claim every label: Label { (result == label) == has_label(@entries, time, label) }
+
+  entry = try @entries.get(@first_after(time))
+  if entry.span.has(time) { entry.label } else { none }
+}
+
 // Gives the label to the parts of the span that have none yet.
 pub fn Timeline.fill(edit self, span: Span, label: Label) {
   claim every time: Int, other: Label {
