@@ -561,6 +561,58 @@ test "an old instrument's last sample doesn't start the new one's set" {
   })
 }
 
+// ## A clock that slips
+
+// Each starts a fifth of a period early. The fourth lacks its last sample, unless they're whole.
+fn slipping_records(are_whole: Bool) -> Holding {
+  with_records(List.filled_by(7, k => {
+    (99.99 * F64(k), if k == 3 and not are_whole { 1999 } else { 2000 }, 2000 * k)
+  }))
+}
+
+test "a sample that a slipping clock's record lacks is asked for" {
+  with_tool(() => {
+    expect fetch_window(600, [slipping_records(false), slipping_records(true)]) == [
+      "exit 0",
+      "set at 0: a 4000",
+      "set at 199.98: a 3999, b 1",
+      "set at 399.96: a 4000",
+      "set at 599.95: a 1",
+    ]
+    expect counted_values() == "0 to 12000"
+  })
+}
+
+test "a sample that a slipping clock's record lacks is a hole if nobody has it" {
+  with_tool(() => {
+    found = fetch_window(600, [slipping_records(false)])
+    expect found.filter(line => not line.starts_with("set"))
+      == ["exit 1", "hole 399.905 to 399.935"]
+    expect counted_values() == "0 to 7998, 8000 to 12000"
+  })
+}
+
+test "two small steps of the clock open no hole and lose no sample" {
+  (second, third, last_value) = each((200.01, 400.03, 11_999), (199.99, 399.972, 12_000))
+  with_tool(() => {
+    holding = with_records([(0.0, 4000, 0), (second, 4000, 4000), (third, 4100, 8000)])
+    expect fetch_window(600, [holding, holding]).filter(line => not line.starts_with("set"))
+      == ["exit 0"]
+    expect counted_values() == "0 to {last_value}" and Peers.calls == ["a dataselect", "a station"]
+  })
+}
+
+// The best archive's second record is lined up before anything is known of the second step.
+test "a second step of the clock does no harm where a lower archive takes over" {
+  (second, third, last_value) = each((200.01, 400.03, 11_999), (199.99, 399.972, 12_000))
+  with_tool(() => {
+    records: [(F64, Int, Int)] = [(0.0, 4000, 0), (second, 4000, 4000), (third, 4100, 8000)]
+    expect fetch_window(600, [with_records(records[..2]), with_records(records)])
+      == ["exit 0", "set at 0: a 8000", "set at {third}: b {last_value - 7999}"]
+    expect counted_values() == "0 to {last_value}"
+  })
+}
+
 // ## A change of rate within an epoch
 
 test "an archive's own change of rate starts a new set" {
