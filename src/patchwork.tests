@@ -823,3 +823,118 @@ test "however archives cut a drifting clock's samples into records, each is kept
     expect work.holes().all(hole => hole.start == 0 or hole.end == work.span.end)
   }
 }
+
+// ## A clock that steps by any amount
+
+// Each value is its sample's number, and `times[value]` is the millisecond that it was sent for.
+data Stream { records: List<Record>, times: List<Int> }
+
+// Times are multiples of 40 ms, so no two are exactly a half or one and a half periods apart.
+fn draw_stream(edit rng: Rng, may_overlap: Bool) -> Stream {
+  var stream = Stream { records: [], times: [] }, start = 1000
+  for _ in 0..12 {
+    size = rng.between(if may_overlap { 4 } else { 1 }, 6)
+    stream.records.push(record(start, List.filled_by(size, i => stream.times.size + i)))
+    for i in 0..size { stream.times.push(start + i * 1000) }
+    step = if rng.chance(0.5) {
+      rng.between(-6, 6)
+    } else {
+      rng.between(if may_overlap { -65 } else { -12 }, 40)
+    }
+
+    start += size * 1000 + step * 40
+  }
+
+  stream
+}
+
+// Checks that there's a hole between two kept samples just if they were sent far enough apart.
+fn Patchwork.expect_holes_as_sent(self, stream: Stream) {
+  (values, holes) = (@values(), @holes())
+  for i in 1..values.size {
+    (before, after) = (stream.times[values[i - 1]], stream.times[values[i]])
+    between = holes.count(hole => before * 1000 < hole.start and hole.end <= after * 1000)
+    expect between == if after - before > 1500 { 1 } else { 0 }
+  }
+}
+
+test "an archive's gaps and second values go by the times that it sent" (
+  seed: u64,
+  may_overlap: Bool,
+) {
+  var rng = random.new(seed), work = empty_patchwork(0, 99_000), expected: List<Int> = [0]
+  stream = draw_stream(edit rng, may_overlap)
+  work.patch(0, stream.records, epochs())
+  for value, time in stream.times {
+    if time - stream.times[expected[expected.size - 1]] > 500 { expected.push(value) }
+  }
+
+  expect work.values() == expected
+  expect work.reasons().has(:overlap) == (expected.size < stream.times.size)
+  work.expect_holes_as_sent(stream)
+}
+
+// What an archive that trims its replies would send for these spans.
+fn trimmed(records: [Record], requests: [Span]) -> List<Record> {
+  requests.flat_map(span => records.filter_map(whole => {
+    from = max((span.start - whole.start).ceil_div(1_000_000), 0)
+    to = min((span.end - whole.start).ceil_div(1_000_000), whole.values.size)
+    if from >= to { return none }
+    Record { ..whole, start: whole.start + from * 1_000_000, values: whole.values[from..to] }
+  }))
+}
+
+// The best archive has some of the records, and the next has them all.
+test "where two archives meet, gaps and second values go by the times that were sent" (
+  seed: u64,
+  trims: Bool,
+) {
+  var rng = random.new(seed), work = empty_patchwork(0, 99_000)
+  stream = draw_stream(edit rng, may_overlap: false)
+  work.patch(0, stream.records.filter(_ => rng.chance(0.6)), epochs())
+  best = work.values()
+  work.patch(
+    1,
+    if trims { trimmed(stream.records, work.holes()) } else { stream.records },
+    epochs(),
+  )
+
+  expected = List.filled_by(stream.times.size, value => value).filter(value => {
+    time = stream.times[value] * 1000
+    is_refused = work.channels[0].refusals.any(refusal => refusal.span.has(time))
+    has_no_room = best.has(value - 1)
+      and best.has(value + 1)
+      and stream.times[value + 1] - stream.times[value - 1] < 1500
+    best.has(value) or not (is_refused or has_no_room)
+  })
+
+  expect work.values() == expected and work.reasons().all(reason => reason is :off_grid)
+  work.expect_holes_as_sent(stream)
+}
+
+// Returns 0 for a second value, 1 for the next sample and 2 for a gap.
+fn periods_apart(milliseconds: Int) -> Int { min((milliseconds + 500) / 1000, 2) }
+
+test "an archive's neighboring samples are written as far apart as they were sent, in periods" (
+  seed: u64,
+  may_overlap: Bool,
+) {
+  var rng = random.new(seed), work = empty_patchwork(0, 99_000)
+  stream = draw_stream(edit rng, may_overlap)
+  work.patch(0, stream.records, epochs())
+  samples = work.samples()
+  for i in 1..samples.size {
+    (before, after) = (samples[i - 1], samples[i])
+    expect periods_apart(after.0 - before.0)
+      == periods_apart(stream.times[after.1] - stream.times[before.1])
+  }
+}
+
+// Code that never moved a record would pass the tests above.
+test "records that all line up share one set's times, whatever is missing" (seed: u64) {
+  var rng = random.new(seed), work = empty_patchwork(0, 40_000)
+  records = draw_jittery(edit rng)
+  work.patch(0, [record(0, [-1])] + records.filter(_ => rng.chance(0.5)), epochs())
+  work.patch(1, records.filter(_ => rng.chance(0.7)), epochs())
+  expect work.samples().all(((time, value, _)) => time == (value + 1) * 1000)
+}
