@@ -50,7 +50,11 @@ fn stretches(from: Int, to: Int, key: fn(Int) -> Int?) -> List<(Int, Int)> {
   found
 }
 
-data Kept { times: Times, scale: Int }
+data Kept { times: Times, scale: Int, sent: Times }
+
+fn Kept.shares_a_set_with(self, other: Kept) -> Bool {
+  @times == other.times and @scale == other.scale
+}
 
 // The tenths that were settled together have the same id. `rate_by` is an archive's rank.
 data Settled { id: Int, told: Account, rate_by: Int? }
@@ -87,33 +91,50 @@ fn Lane.periods(self, settled: Settled) -> List<Int> {
 // The free stretches in which a sample may have been taken, at whichever settled rate.
 fn Lane.holes(self) -> List<(Int, Int)> {
   @free(0, span_end).filter(((from, to)) => {
+    sides = @sides(from, to)
+    is_between_sets = sides is [left, right] and not left.shares_a_set_with(right)
     stretches(from, to, time => @settled[time]?.id).any(((start, end)) => {
       settled = @settled[start] else return true
       @periods(settled).all(period => {
-        alike = @sides(from, to)
-          .filter(side => side.times.period == period and side.scale == settled.told.scale)
-        alike.is_empty() or alike.any(side => not side.times.between(start, end).is_empty())
+        alike =
+          sides.filter(side => side.times.period == period and side.scale == settled.told.scale)
+        alike.is_empty() or alike.any(side => {
+          times = if is_between_sets { side.sent } else { side.times }
+          not times.between(start, end).is_empty()
+        })
       })
     })
   })
 }
 
 // A record at the times that it's given.
-data Placed { rank: Int, first_value: Int, start: Int, times: Times }
+data Placed { rank: Int, first_value: Int, start: Int, times: Times, sent: Samples }
+
+// A sample stands for half a period on each side of it. This is for a record that starts at
+// `start`.
+fn Samples.stands_for(self, start: Int, time: Int) -> Bool {
+  0 <= time - start + @period / 2 < @size * @period
+}
 
 fn Placed.value_at(self, time: Int) -> Int { @first_value + (time - @start) / @times.period }
 
 fn Lane.refuse(edit self, placed: Placed, from: Int, to: Int, reason: Reason) {
   if placed.times.between(from, to).is_empty() { return }
-  for time in from..to { @refused.push((placed.rank, reason, time)) }
+  for time in from..to {
+    if placed.sent.stands_for(placed.start, time) { @refused.push((placed.rank, reason, time)) }
+  }
 }
 
 fn Lane.keep(edit self, placed: Placed, from: Int, to: Int, scale: Int) {
   (rank, period) = (placed.rank, placed.times.period)
+  sent = Times { period, phase: placed.sent.start }
   for (start, end) in @free(from, to) {
     for time in placed.times.between(start, end) {
       @samples.push(Sample { time, value: placed.value_at(time), rank, period, scale })
-      for slot in start..end { @kept[slot] = Kept { times: placed.times, scale } }
+      for slot in tenths(start, end)
+          .filter(slot => placed.sent.stands_for(placed.sent.start, slot)) {
+        @kept[slot] = Kept { times: placed.times, scale, sent }
+      }
     }
   }
 }
@@ -195,7 +216,7 @@ fn Lane.steady_side(self, from: Int, to: Int, offered: [Samples]) -> Kept? {
     tenths(0, sent.size).any(i => from <= start + i * sent.period < to)
   })
 
-  if left == right and not lines_up { left } else { none }
+  if left.shares_a_set_with(right) and not lines_up { left } else { none }
 }
 
 // The scale that a sample at this time would get, and whether it would be kept.
@@ -207,7 +228,10 @@ fn Lane.fate(self, time: Int, period: Int, accounts: [Account], rank: Int) -> (I
 
   (
     told.scale,
-    (told.period else period) == period and not @is_stale(told, time) and (fits else true),
+    (told.period else period) == period
+      and not @is_stale(told, time)
+      and (fits else true)
+      and @kept[time] is none,
   )
 }
 
@@ -246,11 +270,10 @@ fn Model.fill(edit self, rank: Int, reply: Reply, direction: Size, from: Int, to
     moved = sent.start
       + @lanes[direction].shift(rank, sent, sides + previous + @in_use, (from, to), accounts)
     times = Times { period: sent.period, phase: moved.floor_mod(sent.period) }
-    placed = Placed { rank, first_value: value_of(rank, number, 0), start: moved, times }
+    placed = Placed { rank, first_value: value_of(rank, number, 0), start: moved, times, sent }
 
-    // A sample stands for half a period on each side of it.
-    start = placed.start - sent.period / 2
-    end = start + sent.size * sent.period
+    start = min(moved, sent.start) - sent.period / 2
+    end = max(moved, sent.start) - sent.period / 2 + sent.size * sent.period
     edit lane = @lanes[direction]
     before = copy lane
     parts =

@@ -31,8 +31,9 @@ data Settlement { epoch: Span, instrument: Instrument, rates: List<Rate> = [] }
 
 fn Settlement.at_rate(self, rate: Rate) -> Setting { Setting { rate, instrument: @instrument } }
 
-// A span that's missing, and the setups of the pieces that it lies between.
-data Gap { span: Span, neighbors: List<Setup> }
+// A span that's missing, and the setups of the pieces that it lies between. `sides` has the same
+// setups, with the times that tell whether a sample is missing.
+data Gap { span: Span, neighbors: List<Setup>, sides: List<Setup> }
 
 pub type Channel {
   pub readonly name: Text,
@@ -69,7 +70,7 @@ fn has_samples(grid: Grid, span: Span) -> Bool {
 // Whether the gap's sides show that no sample with this setting was taken at this time. That takes
 // a side with the setting, and no such side may have a position there.
 spec fn Gap.rules_out(self, setting: Setting, time: Int) -> Bool {
-  (any side in @neighbors { setting_of(side) == setting }) and every side in @neighbors {
+  (any side in @sides { setting_of(side) == setting }) and every side in @sides {
     if setting_of(side) == setting { not side.grid.has_position_at(time) }
   }
 }
@@ -80,10 +81,10 @@ fn Gap.rules_out_all(self, setting: Setting, part: Span) -> Bool {
   }
 
   prove if @rules_out(setting, part.start) {
-    any side in @neighbors { setting_of(side) == setting }
+    any side in @sides { setting_of(side) == setting }
   }
 
-  prove every side in @neighbors {
+  prove every side in @sides {
     every position: Int {
       if side.grid.is_in(position, part) {
         part.has(side.grid.exact_time(position))
@@ -92,8 +93,8 @@ fn Gap.rules_out_all(self, setting: Setting, part: Span) -> Bool {
     }
   }
 
-  @neighbors.any(side => setting_of(side) == setting)
-    and not @neighbors.any(side => setting_of(side) == setting and has_samples(side.grid, part))
+  @sides.any(side => setting_of(side) == setting)
+    and not @sides.any(side => setting_of(side) == setting and has_samples(side.grid, part))
 }
 
 // Whether the sides rule out a sample in all of this time, at one of the settled rates. So a change
@@ -155,14 +156,28 @@ fn Channel.is_sliver(self, gap: Gap) -> Bool {
   true
 }
 
+// Between two sets, only the sent times can tell whether a sample is missing. Within one set, and
+// at a window's edge, the question is whether a row is.
 fn Channel.with_sides(self, gap: Span) -> Gap {
+  spec before = @track.piece_at(gap.start - 1)
+  spec after = @track.piece_at(gap.end)
+
   claim result.span == gap
   claim every setup: Setup {
-    (any side in result.neighbors { identical(side, setup) })
-      == (@track.has_setup_at(gap.start - 1, setup) or @track.has_setup_at(gap.end, setup))
+    (any side in result.sides { identical(side, setup) })
+      == if before is some(left) and after is some(right) and left.setup != right.setup {
+        identical(left.setup_as_sent(), setup) or identical(right.setup_as_sent(), setup)
+      } else {
+        (before is some(only) and identical(only.setup, setup))
+          or (after is some(only) and identical(only.setup, setup))
+      }
   }
 
-  Gap { span: gap, neighbors: [gap.start - 1, gap.end].filter_map(time => @track.setup_at(time)) }
+  pieces = [gap.start - 1, gap.end].filter_map(time => @track.piece_at(time))
+  neighbors = pieces.map(piece => piece.setup)
+  is_between_sets = neighbors is [left, right] and left != right
+  sides = if is_between_sets { pieces.map(piece => piece.setup_as_sent()) } else { neighbors }
+  Gap { span: gap, neighbors, sides }
 }
 
 fn Channel.gaps(self, span: Span) -> List<Gap> {
@@ -172,8 +187,8 @@ fn Channel.gaps(self, span: Span) -> List<Gap> {
 // Whether a sample is plainly missing: the gap has no sides, or a side has a position in it, and
 // the other side has the same times or the same setting.
 spec fn Gap.skips_a_position(self) -> Bool {
-  @neighbors.is_empty() or any side in @neighbors {
-    (any position: Int { side.grid.is_in(position, @span) }) and every other in @neighbors {
+  @sides.is_empty() or any side in @sides {
+    (any position: Int { side.grid.is_in(position, @span) }) and every other in @sides {
       other.grid == side.grid or setting_of(other) == setting_of(side)
     }
   }
@@ -192,13 +207,13 @@ proof fn skipped_is_lacking(channel: Channel, gap: Gap) {
   require gap.skips_a_position()
   claim any time: Int { channel.may_lack_sample(gap, time) }
 
-  prove if gap.neighbors.is_empty() { channel.may_lack_sample(gap, gap.span.start) } by {
+  prove if gap.sides.is_empty() { channel.may_lack_sample(gap, gap.span.start) } by {
     lacking_unless_ruled_out(channel, gap, gap.span.start)
   }
 
-  prove every side in gap.neighbors {
+  prove every side in gap.sides {
     every position: Int {
-      if side.grid.is_in(position, gap.span) and every other in gap.neighbors {
+      if side.grid.is_in(position, gap.span) and every other in gap.sides {
         other.grid == side.grid or setting_of(other) == setting_of(side)
       } {
         channel.may_lack_sample(gap, side.grid.exact_time(position))
@@ -292,7 +307,8 @@ fn Offer.crossing(self, time: Int) -> List<Int> {
   positions
 }
 
-// The instrument that a sample would get, and whether it would be kept.
+// The instrument that a sample would get, and whether it would be kept. It isn't if it's refused,
+// or is a second value.
 data Fate { instrument: Instrument, is_kept: Bool }
 
 // Returns none if the time isn't described.
@@ -301,6 +317,7 @@ fn Channel.fate_at(self, time: Int, rate: Rate, described: Description) -> Fate?
   setting = Setting { rate, instrument: epoch.instrument }
   instant = Span { start: time, end: time + 1 }
   is_kept = describes_rate(epoch, rate)
+    and @track.piece_at(time) is none
     and @scales.disputed(instant, epoch.instrument.scale).is_empty()
     and @settled.cut(instant)
       .all(part => objection(setting, @settlements[part.label], none) is none)
@@ -308,10 +325,10 @@ fn Channel.fate_at(self, time: Int, rate: Rate, described: Description) -> Fate?
 }
 
 // Whether a sample in the gap would fare otherwise at its new time than at the one it was sent for.
-// That takes a sample that crosses an edge of an epoch, or of what a better archive has said.
+// That takes a sample that crosses an edge of an epoch, a piece or what a better archive has said.
 fn Channel.changes_a_fate(self, moved: Offer, gap: Span, described: Description) -> Bool {
   near = moved.reach().overlap(gap) else return false
-  var parts = [near] + @settled.cut(near).map(part => part.span)
+  var parts = [near] + (@settled.cut(near) + @track.owners.cut(near)).map(part => part.span)
   for part in described.times.cut(near) {
     parts.push(part.span)
     parts.append(@scales.disputed(part.span, described.epochs[part.label].instrument.scale))
@@ -353,6 +370,8 @@ fn Offer.span(self) -> Span {
   @grid.span_of(Positions { first: @first, end: @first + @values.size })
 }
 
+fn Offer.sent_span(self) -> Span { @sent.span_of(Positions { first: 0, end: @values.size }) }
+
 fn Offer.has_samples_in(self, span: Span) -> Bool {
   @span().overlap(span) is some(shared) and has_samples(@grid, shared)
 }
@@ -371,8 +390,8 @@ fn Gap.off_grid_setting(self, offers: [Offer]) -> Setting? {
 fn Channel.refuse(edit self, offer: Offer, span: Span, reason: Reason) {
   claim identical(self, Channel { ..old self, refusals: @refusals })
 
-  if has_samples(offer.grid, span) {
-    @refusals.push(Refusal { archive: offer.archive, reason, span })
+  if offer.span().overlap(span) is some(refused) and has_samples(offer.grid, refused) {
+    @refusals.push(Refusal { archive: offer.archive, reason, span: refused })
   }
 }
 
@@ -429,7 +448,7 @@ fn Channel.keep(edit self, offer: Offer, setup: Setup, span: Span) {
     }
 
     prove covers(gaps, free.start) and covers(gaps, free.end - 1)
-    if Piece.cut(offer.archive, setup, offer.first, offer.values, free) is some(piece) {
+    if Piece.cut(offer.archive, setup, offer.sent, offer.first, offer.values, free) is some(piece) {
       @track.add(piece)
     }
   }
@@ -522,16 +541,16 @@ fn Channel.consider(edit self, offer: Offer, span: Span, epoch: Epoch, off_grid:
   }
 }
 
-// Returns the value of the sample that stands for this time, which has to be in the offer's span.
-fn Offer.value_for(self, time: Int) -> F64 {
-  @values[@grid.nearest_to(Span { start: time, end: time + 1 }).first - @first]
+// Returns the value of the sample that was sent for within half a period of this time.
+fn Offer.value_for(self, time: Int) -> F64? {
+  @values.get(@sent.nearest_to(Span { start: time, end: time + 1 }).first)
 }
 
 // Whether any of its samples in the span differs from the other's for that time.
 fn Offer.differs_from(self, other: Offer, span: Span) -> Bool {
   positions = @grid.positions_in(span)
   for position in positions.first..positions.end {
-    if @values[position - @first] != other.value_for(@grid.time_of(position)) { return true }
+    if other.value_for(@sent_time(position)) != @values[position - @first] { return true }
   }
 
   false
@@ -669,7 +688,7 @@ fn Channel.patch(
     var previous: Grid? = none  // of the last record that was kept or refused in this gap
     for index, sent in offers {
       offer = @place(sent, likely_grids(gap, previous, grids), gap.span, described)
-      span = offer.span().overlap(gap.span) else continue
+      span = offer.span().hull(offer.sent_span()).overlap(gap.span) else continue
 
       (piece_count, refusal_count) = (@track.pieces.size, @refusals.size)
       for part in described.times.gaps(span) { @refuse(offer, part, :undescribed) }

@@ -716,11 +716,11 @@ data Recorded { slip: Slip, size: Length, held: (Bool, Bool) }
 
 fn Recorded.is_in(self, rank: Int) -> Bool { [@held.0, @held.1, true][rank] }
 
-// Better archives' samples that are under one and a half periods apart look like a step of the
-// clock, so nobody is asked for a lone sample between them.
-fn Patchwork.has_no_room_for(self, value: Int, rank: Int) -> Bool {
+// Better archives' samples that were sent under one and a half periods apart look like a step of
+// the clock, so nobody is asked for a lone sample between them. `times` has each value's sent time.
+fn Patchwork.has_no_room_for(self, value: Int, rank: Int, times: [Int]) -> Bool {
   sides = @samples().filter(sample => (sample.1 - value).abs() == 1 and sample.2 < rank)
-  sides is [before, after] and after.0 - before.0 < 1500
+  sides.size == 2 and times[value + 1] - times[value - 1] < 1500
 }
 
 // Each value is its sample's number, so `times[value]` is when it was taken.
@@ -754,7 +754,7 @@ fn expect_all_kept(recorded: [Recorded]) {
         })
       })
 
-      if rank is some(best) and not work.has_no_room_for(value, best) {
+      if rank is some(best) and not work.has_no_room_for(value, best, times) {
         expected.push((value, best))
       }
 
@@ -815,7 +815,7 @@ test "however archives cut a drifting clock's samples into records, each is kept
   expected = List.filled_by(60, value => value).filter(value => {
     time = (1000 + value * period) * 1000
     is_refused = work.channels[0].refusals.any(piece => piece.archive == 2 and piece.span.has(time))
-    work.values().has(value) or not (is_refused or work.has_no_room_for(value, 2))
+    work.values().has(value) or not is_refused
   })
 
   expect work.values() == expected and not work.reasons().has(:overlap)
@@ -902,10 +902,7 @@ test "where two archives meet, gaps and second values go by the times that were 
   expected = List.filled_by(stream.times.size, value => value).filter(value => {
     time = stream.times[value] * 1000
     is_refused = work.channels[0].refusals.any(refusal => refusal.span.has(time))
-    has_no_room = best.has(value - 1)
-      and best.has(value + 1)
-      and stream.times[value + 1] - stream.times[value - 1] < 1500
-    best.has(value) or not (is_refused or has_no_room)
+    best.has(value) or not (is_refused or work.has_no_room_for(value, 1, stream.times))
   })
 
   expect work.values() == expected and work.reasons().all(reason => reason is :off_grid)

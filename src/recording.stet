@@ -173,7 +173,7 @@ fn refusals_in(channel: Channel, code: Str, window: Span, archives: [Text]) -> L
         }
       })
 
-      for span in spans.merge(parts) {
+      for span in spans.merge(parts.map(part => channel.track.as_written(part, window))) {
         (start, end) = (utc.format(span.start), utc.format(span.end))
         refused.push(Refused { channel: code, archive, reason, start, end })
       }
@@ -183,8 +183,9 @@ fn refusals_in(channel: Channel, code: Str, window: Span, archives: [Text]) -> L
   refused
 }
 
-fn hole_entry(code: Str, hole: Span) -> Hole {
-  Hole { channel: code, start: utc.format(hole.start), end: utc.format(hole.end) }
+fn hole_entry(channel: Channel, code: Str, hole: Span, window: Span) -> Hole {
+  listed = channel.track.as_written(hole, window)
+  Hole { channel: code, start: utc.format(listed.start), end: utc.format(listed.end) }
 }
 
 fn describe(quake: Str, window: Span, sample_sets: [SampleSet], found: Findings) -> Manifest {
@@ -193,13 +194,15 @@ fn describe(quake: Str, window: Span, sample_sets: [SampleSet], found: Findings)
   // Each channel's holes in the window are listed, and nothing else is.
   claim every direction, code in codes {
     every hole in found.work.channels[direction].holes(window) {
-      result.holes.has(hole_entry(code, hole))
+      result.holes.has(hole_entry(found.work.channels[direction], code, hole, window))
     }
   }
 
   claim every entry in result.holes {
     any direction, code in codes {
-      any hole in found.work.channels[direction].holes(window) { entry == hole_entry(code, hole) }
+      any hole in found.work.channels[direction].holes(window) {
+        entry == hole_entry(found.work.channels[direction], code, hole, window)
+      }
     }
   }
 
@@ -213,7 +216,7 @@ fn describe(quake: Str, window: Span, sample_sets: [SampleSet], found: Findings)
   var holes = List<Hole>(), refused = List<Refused>()
   for direction, code in found.station.channels() {
     channel = found.work.channels[direction]
-    for hole in channel.holes(window) { holes.push(hole_entry(code, hole)) }
+    for hole in channel.holes(window) { holes.push(hole_entry(channel, code, hole, window)) }
     refused.append(refusals_in(channel, code, window, found.archives))
   }
 

@@ -18,6 +18,11 @@ pub fn Span.overlap(self, other: Span) -> Span? {
   Span.of(max(@start, other.start), min(@end, other.end))
 }
 
+// The shortest span that has both.
+pub fn Span.hull(self, other: Span) -> Span {
+  Span { start: min(@start, other.start), end: max(@end, other.end) }
+}
+
 pub spec fn covers(spans: [Span], time: Int) -> Bool {
   any span in spans { span.has(time) }
 }

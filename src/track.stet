@@ -10,13 +10,17 @@ pub type Rank = Size
 // Samples may be spliced only if their setups are equal.
 pub data Setup { grid: Grid, instrument: Instrument }
 
-// Consecutive samples from one archive, with a value for each position in the span.
+// Consecutive samples from one archive, with a value for each position in the span. That span is
+// the time that they stand for as they were sent, so lining them up neither takes time nor frees
+// it.
 pub type Piece {
   pub readonly archive: Rank,
   pub readonly setup: Setup,
   pub readonly span: Span,
   pub readonly first: Int,  // the position of the first value
   pub readonly values: List<F64>,
+  pub readonly sent: Grid,  // its record's own times
+  written: Span,            // what the span would be by the written times
 }
   claim every position: Int {
     (@span.start <= @setup.grid.exact_time(position) < @span.end)
@@ -34,9 +38,17 @@ pub spec fn Piece.is_cut_from(self, first: Int, values: [F64]) -> Bool {
 }
 
 // Makes a piece of those values that are in the span, where `values[0]` is at position `first`.
-// Returns none if there aren't any.
-pub fn Piece.cut(archive: Rank, setup: Setup, first: Int, values: [F64], span: Span) -> Piece? {
+// It was sent for the origin of `sent`. Returns none if there aren't any.
+pub fn Piece.cut(
+  archive: Rank,
+  setup: Setup,
+  sent: Grid,
+  first: Int,
+  values: [F64],
+  span: Span,
+) -> Piece? {
   require not values.is_empty()
+  proved require sent.rate == setup.grid.rate and setup.grid.lines_up(first, sent.origin)
 
   // It has every position whose time is in the span, and takes no time outside it.
   claim every position: Int {
@@ -53,7 +65,8 @@ pub fn Piece.cut(archive: Rank, setup: Setup, first: Int, values: [F64], span: S
     piece.archive == archive and identical(piece.setup, setup) and piece.is_cut_from(first, values)
   }
 
-  shared = try setup.grid.span_of(Positions { first, end: first + values.size }).overlap(span)
+  shared = try sent.span_of(Positions { first: 0, end: values.size }).overlap(span)
+  written = try setup.grid.span_of(Positions { first, end: first + values.size }).overlap(span)
   kept = setup.grid.positions_in(shared)
   if kept.size() <= 0 { return none }
   Piece {
@@ -62,8 +75,12 @@ pub fn Piece.cut(archive: Rank, setup: Setup, first: Int, values: [F64], span: S
     span: shared,
     first: kept.first,
     values: values[kept.first - first..kept.end - first],
+    sent,
+    written,
   }
 }
+
+pub fn Piece.setup_as_sent(self) -> Setup { Setup { ..@setup, grid: @sent } }
 
 pub type Track {
   pub readonly pieces: List<Piece> = [],
@@ -251,22 +268,30 @@ pub fn Track.runs(self, span: Span) -> List<Run> {
   runs
 }
 
-pub spec fn Track.has_setup_at(self, time: Int, setup: Setup) -> Bool {
-  any entry in @owners.entries {
-    entry.span.start <= time < entry.span.end
-      and entry.label < @pieces.size
-      and identical(@pieces[entry.label].setup, setup)
+// Returns the piece that has this time.
+pub fn Track.piece_at(self, time: Int) -> read Piece? {
+  claim (result is not none) == @has_time(time)
+  claim if result is some(piece) {
+    any label in 0..@pieces.size {
+      has_label(@owners.entries, time, label) and identical(@pieces[label], piece)
+    }
   }
+
+  @pieces[try @owners.label_at(time)]
 }
 
-// Returns the setup of the piece that has this time.
-pub fn Track.setup_at(self, time: Int) -> Setup? {
-  claim every setup: Setup {
-    (result is some(found) and identical(found, setup)) == @has_setup_at(time, setup)
-  }
+// Where two pieces meet, the edge is that of the one that came first.
+fn Track.written_edge(self, time: Int) -> Int {
+  (before, after) = (@owners.label_at(time - 1), @owners.label_at(time))
+  if before == after { return time }
+  label = [before, after].filter_map(found => found).min() else return time
+  if label == before { @pieces[label].written.end } else { @pieces[label].written.start }
+}
 
-  entry = try @owners.cut(Span { start: time, end: time + 1 }).first()
-  @pieces[entry.label].setup
+// Returns a part of the window as it's listed beside the samples. Where it meets a piece that was
+// lined up, its edge moves with that piece, unless that would leave nothing to list.
+pub fn Track.as_written(self, span: Span, window: Span) -> Span {
+  Span.of(@written_edge(span.start), @written_edge(span.end))?.overlap(window) else span
 }
 
 // Returns the grid of each piece that has any of this time.
