@@ -21,6 +21,7 @@ None.
 15. An archive that I leave out gets no request of any kind.
 16. A placeholder scale never costs me another archive's samples.
 17. Every sample has the instrument that its archive gave for the time that it was sent for.
+18. Lining up a record never hides a gap, opens a hole, or drops or repeats a sample, except at a window's edge.
 
 ## Other rules
 - Archives are asked through the FDSN web services: dataselect for samples, in miniSEED 2, and station for instruments, as text.
@@ -35,7 +36,8 @@ None.
 - An epoch's start or end that has a date but no time is midnight UTC. An earthquake needs its time.
 - An epoch whose scale is empty or 0 describes nothing, and neither do two epochs of one archive where they overlap and disagree. A recording that was saved with a scale of 0 still resumes.
 - A record within a quarter of a period of a set's times is given those times. Values are never resampled. If the clock steps or drifts further, within an archive or between two, a new set starts.
-- A record isn't moved to a set's times if that would drop or repeat a sample, or open a hole, where it meets or overlaps another set. It takes other times that it lines up with, or keeps its own.
+- Gaps and second values go by the times that were sent, within an archive as between two. Neighboring samples with one rate and instrument have a gap between them if they're over one and a half periods apart, and none if they're under that. Over half a period apart, neither is a second value.
+- A record isn't moved to a set's times if its written times would then say otherwise, where it meets or overlaps another set or its archive's next record. It takes other times that it lines up with, or keeps its own. But a better archive's record isn't moved back for a lower one's, so where those meet, the written times can be up to a quarter of a period nearer or farther apart than was sent.
 - A sample is described, kept or refused by the time that it was sent for. A record isn't moved to a set's times if one of its samples would have another instrument at its new time, or would be refused at just one of the two.
 - A record that lines up with no kept samples takes the times of the record before it in the same gap, if it lines up with those, even if that record was refused.
 - A window has the samples whose written times are in it, so one that was taken within a quarter of a period of its edge may fall on either side.
@@ -43,10 +45,10 @@ None.
 - Directions whose rates or clocks differ go in separate sets, which may overlap in time. When a clock drifts, each direction goes by its own records and prefers to continue its own set, so they needn't change sets together.
 - Any of an archive's samples in a gap saves it from `off_grid`, if it has the sides' rate and lines up with them, even if that sample is itself refused for its instrument or loses to an overlapping record. A sample at another rate doesn't.
 - Where one archive's records overlap, the one that starts first wins. If any of the samples that a record lost that way differs in value from the one that was kept for its time, all that it lost that way is listed as `overlap`. Samples that were merely sent twice, that lose to a better archive, or that are refused for another reason aren't listed as that. A second copy of a whole record counts as merely sent twice, whatever the first lost. An `overlap` is no hole, asks nothing of a lower archive, and doesn't change the exit code.
-- A sample within half a period of a kept sample's written time counts as a second value for that time, and is left out, within an archive as between two. So a clock that steps back by under a quarter of a period loses nothing, and a longer step loses the samples that overlap. After a step of whole periods the set just carries on.
-- No archive is asked for a lone sample between kept ones that are under one and a half periods apart, since that looks like a step of the clock.
-- A sample stands for half a period on each side of it, so holes and requests begin and end between samples.
-- A gap that's only the time between two samples is neither asked for nor listed. It counts as that only if, all through it, a side has the settled rate and instrument, and no such side has a position there. If an epoch has several rates, it's enough that this holds for one of them. A window is judged by its own sides, so one that ends between a change of instrument and the next sample lists that time as a hole, though nothing is missing.
+- A sample within half a period of the time that a kept one was sent for counts as a second value for that time, and is left out. So a clock that steps back by under half a period loses nothing, and a longer step loses the samples that overlap. After a step of whole periods the set just carries on.
+- No archive is asked for a lone sample between kept ones that were sent under one and a half periods apart, since that looks like a step of the clock.
+- A sample stands for half a period on each side of it, so holes and requests begin and end between samples. A request's edges go by the sent times, so that an archive which trims its reply leaves nothing out. A listed hole's or refusal's go by the written times.
+- A gap that's only the time between two samples is neither asked for nor listed. It counts as that only if, all through it, a side has the settled rate and instrument, and no such side has a position there. Between two sets, those are the positions of the sides' records as they were sent. If an epoch has several rates, it's enough that this holds for one of them. A window is judged by its own sides, so one that ends between a change of instrument and the next sample lists that time as a hole, though nothing is missing.
 - A value of -0 is written as 0.
 - A set runs from its first sample to its last. What's missing outside that is listed only as a hole.
 - A record is skipped, and counts as trouble, if it's damaged, is marked as padded, has a leap second in it, or has a rate outside one sample a day to 100 kHz.

@@ -121,11 +121,8 @@ pub fn Grid.span_of(self, positions: Positions) -> Span {
   Span { start: @time_of(positions.first) - half, end: @time_of(positions.end) - half }
 }
 
-// Returns the positions whose samples stand for any of this span.
-pub fn Grid.nearest_to(self, span: Span) -> Positions {
-  half = @rate.half_period()
-  Positions { first: @first_from(span.start + half + 1) - 1, end: @first_from(span.end + half) }
-}
+// Returns the position whose sample stands for this time.
+pub fn Grid.nearest(self, time: Int) -> Int { @first_from(time + @rate.half_period() + 1) - 1 }
 
 // Returns the times that are less than a period from one of these samples, and still are `lag`
 // microseconds later.

@@ -24,9 +24,7 @@ test "samples stand for the half period on each side" {
   span = ten_hertz.span_of(Positions { first: 2, end: 5 })
   expect span == Span { start: 150_000, end: 450_000 }
   expect ten_hertz.positions_in(span) == Positions { first: 2, end: 5 }
-  expect ten_hertz.nearest_to(span) == Positions { first: 2, end: 5 }
-  expect ten_hertz.nearest_to(Span { start: 149_999, end: 450_001 })
-    == Positions { first: 1, end: 6 }
+  expect [149_999, 150_000, 449_999, 450_000].map(time => ten_hertz.nearest(time)) == [1, 2, 4, 5]
 }
 
 test "a time is placed only within a quarter of a period" {

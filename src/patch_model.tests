@@ -219,20 +219,17 @@ fn Lane.steady_side(self, from: Int, to: Int, offered: [Samples]) -> Kept? {
   if left.shares_a_set_with(right) and not lines_up { left } else { none }
 }
 
-// The scale that a sample at this time would get, and whether it would be kept.
-fn Lane.fate(self, time: Int, period: Int, accounts: [Account], rank: Int) -> (Int, Bool)? {
+// The scale that a sample at this time would get, whether it's allowed, and whether the time is
+// free.
+fn Lane.fate(self, time: Int, period: Int, accounts: [Account], rank: Int) -> (Int, Bool, Bool)? {
   told = try accounts.first_where(account => account.has(time))
   fits = @settled[time].map(found => {
     found.told.scale == told.scale and @allows_period(found, period, rank)
   })
 
-  (
-    told.scale,
-    (told.period else period) == period
-      and not @is_stale(told, time)
-      and (fits else true)
-      and @kept[time] is none,
-  )
+  is_allowed =
+    (told.period else period) == period and not @is_stale(told, time) and (fits else true)
+  (told.scale, is_allowed, @kept[time] is none)
 }
 
 // `in_use` has the times of the samples that were kept in any direction, in order of first use.

@@ -280,19 +280,34 @@ fn Offer.moved_to(self, grid: Grid) -> Offer? {
   Offer { ..self, grid, first: try grid.position_near(@grid.time_of(@first)) }
 }
 
-// The time from a period before the first sample to a period after the last.
+fn Offer.positions(self) -> Positions { Positions { first: @first, end: @first + @values.size } }
+
+// The time from two periods before the first sample to two periods after the last.
 fn Offer.reach(self) -> Span {
-  Span { start: @grid.time_of(@first - 1), end: @grid.time_of(@first + @values.size) }
+  Span { start: @grid.time_of(@first - 2), end: @grid.time_of(@first + @values.size + 1) }
 }
 
-// Where one set ends and the next starts, the samples on each side may have been moved in opposite
-// directions. That can add up to over half a period, which would drop or repeat a sample, or open a
-// hole. So an offer that meets or overlaps kept samples, in the gap or at its sides, has to stay
-// nearest to the same positions of theirs.
-fn Channel.breaks_seam(self, sent: Offer, moved: Offer, gap: Span) -> Bool {
+// Says how it meets other samples at its rate, before or after it. This is 1 if the two carry on
+// from each other, 2 if there's a gap of any length, and less the more that they overlap.
+fn Offer.seam_with(self, grid: Grid, other: Positions) -> Int {
+  first = grid.nearest(@grid.time_of(@first))
+  min(max(first - other.end, other.first - (first + @values.size)) + 1, 2)
+}
+
+// Where one set ends and the next starts, a move can take two samples across a half or one and a
+// half periods. The written times would then show a gap or a second value that wasn't sent, or hide
+// one that was.
+fn Offer.breaks_seam(self, moved: Offer, grid: Grid, other: Positions) -> Bool {
+  grid.rate == @grid.rate and moved.seam_with(grid, other) != @seam_with(grid, other)
+}
+
+// Whether the move breaks a seam with kept samples of another set, in the gap or at its sides.
+fn Channel.breaks_a_kept_seam(self, sent: Offer, moved: Offer, gap: Span) -> Bool {
   near = sent.reach().overlap(Span { start: gap.start - 1, end: gap.end + 1 }) else return false
-  @track.grids_in(near).any(met => {
-    met.rate == sent.grid.rate and met.nearest_to(moved.reach()) != met.nearest_to(sent.reach())
+  @track.owners.cut(near).any(entry => {
+    piece = @track.pieces[entry.label]
+    positions = Positions { first: piece.first, end: piece.first + piece.values.size }
+    piece.setup.grid != moved.grid and sent.breaks_seam(moved, piece.setup.grid, positions)
   })
 }
 
@@ -307,21 +322,19 @@ fn Offer.crossing(self, time: Int) -> List<Int> {
   positions
 }
 
-// The instrument that a sample would get, and whether it would be kept. It isn't if it's refused,
-// or is a second value.
-data Fate { instrument: Instrument, is_kept: Bool }
+// The instrument that a sample would get, and whether it would be refused or be a second value.
+data Fate { instrument: Instrument, is_allowed: Bool, is_free: Bool }
 
 // Returns none if the time isn't described.
 fn Channel.fate_at(self, time: Int, rate: Rate, described: Description) -> Fate? {
   epoch = described.epochs[try described.times.label_at(time)]
   setting = Setting { rate, instrument: epoch.instrument }
   instant = Span { start: time, end: time + 1 }
-  is_kept = describes_rate(epoch, rate)
-    and @track.piece_at(time) is none
+  is_allowed = describes_rate(epoch, rate)
     and @scales.disputed(instant, epoch.instrument.scale).is_empty()
     and @settled.cut(instant)
       .all(part => objection(setting, @settlements[part.label], none) is none)
-  Fate { instrument: epoch.instrument, is_kept }
+  Fate { instrument: epoch.instrument, is_allowed, is_free: @track.piece_at(time) is none }
 }
 
 // Whether a sample in the gap would fare otherwise at its new time than at the one it was sent for.
@@ -341,6 +354,27 @@ fn Channel.changes_a_fate(self, moved: Offer, gap: Span, described: Description)
   })
 }
 
+// Whether the move breaks a seam with a later record that carries on with the same instrument, but
+// can't join the same set. That one has to be able to keep its own times.
+fn Channel.breaks_a_later_seam(
+  self,
+  sent: Offer,
+  moved: Offer,
+  later: [Offer],
+  described: Description,
+) -> Bool {
+  (last, rate) = (sent.sent_time(sent.positions().end - 1), sent.grid.rate)
+  later[..later.partition_point(next => next.sent.origin < sent.reach().end)].any(next => {
+    next.span().end > sent.span().end
+      and next.moved_to(moved.grid) is none
+      and sent.breaks_seam(moved, next.grid, next.positions())
+      and @fate_at(last, rate, described) is some(fate)
+      and fate.is_allowed
+      and fate.is_free
+      and @fate_at(max(next.sent.origin, last), rate, described) == fate
+  })
+}
+
 // Whether these are the same samples, and the first is within a quarter of a period of its time.
 spec fn Offer.is_move_of(self, sent: Offer) -> Bool {
   @archive == sent.archive
@@ -352,23 +386,29 @@ spec fn Offer.is_move_of(self, sent: Offer) -> Bool {
 
 // Puts the samples on the first of these grids that they fit without harm, or else leaves them
 // where they are.
-fn Channel.place(self, sent: Offer, grids: [Grid], gap: Span, described: Description) -> Offer {
+fn Channel.place(
+  self,
+  sent: Offer,
+  grids: [Grid],
+  gap: Span,
+  later: [Offer],
+  described: Description,
+) -> Offer {
   from sent
   claim result.is_move_of(sent)
 
   for grid in grids {
     moved = sent.moved_to(grid) else continue
-    if not (@breaks_seam(sent, moved, gap) or @changes_a_fate(moved, gap, described)) {
-      return moved
-    }
+    does_harm = @changes_a_fate(moved, gap, described)
+      or @breaks_a_kept_seam(sent, moved, gap)
+      or @breaks_a_later_seam(sent, moved, later, described)
+    if not does_harm { return moved }
   }
 
   sent
 }
 
-fn Offer.span(self) -> Span {
-  @grid.span_of(Positions { first: @first, end: @first + @values.size })
-}
+fn Offer.span(self) -> Span { @grid.span_of(@positions()) }
 
 fn Offer.sent_span(self) -> Span { @sent.span_of(Positions { first: 0, end: @values.size }) }
 
@@ -542,9 +582,7 @@ fn Channel.consider(edit self, offer: Offer, span: Span, epoch: Epoch, off_grid:
 }
 
 // Returns the value of the sample that was sent for within half a period of this time.
-fn Offer.value_for(self, time: Int) -> F64? {
-  @values.get(@sent.nearest_to(Span { start: time, end: time + 1 }).first)
-}
+fn Offer.value_for(self, time: Int) -> F64? { @values.get(@sent.nearest(time)) }
 
 // Whether any of its samples in the span differs from the other's for that time.
 fn Offer.differs_from(self, other: Offer, span: Span) -> Bool {
@@ -687,7 +725,8 @@ fn Channel.patch(
     off_grid = gap.off_grid_setting(offers)
     var previous: Grid? = none  // of the last record that was kept or refused in this gap
     for index, sent in offers {
-      offer = @place(sent, likely_grids(gap, previous, grids), gap.span, described)
+      offer =
+        @place(sent, likely_grids(gap, previous, grids), gap.span, offers[index + 1..], described)
       span = offer.span().hull(offer.sent_span()).overlap(gap.span) else continue
 
       (piece_count, refusal_count) = (@track.pieces.size, @refusals.size)

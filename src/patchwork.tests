@@ -622,6 +622,14 @@ test "a record's losses to its own archive are all listed if a value differs, an
   }
 }
 
+test "a second value is listed as one, though a move would have had it refused" {
+  var work = empty_patchwork(0, 3000)
+  best = [record(0, [1]), record(1200, [1], "N")]
+  work.patch(0, best, epochs(1, 1, ms(0, 1100)) + epochs(2, 1, ms(1100, 9000)))
+  work.patch(1, [record(700, [2]), record(1000, [3])], epochs())
+  expect work.values() == [1, 2] and work.reasons() == [:overlap]
+}
+
 // No two of the drawn records share a value.
 test "if a sample's archive also sent another value for it, a refusal says so" (seed: u64) {
   replies = draw_replies(seed)

@@ -294,11 +294,6 @@ pub fn Track.as_written(self, span: Span, window: Span) -> Span {
   Span.of(@written_edge(span.start), @written_edge(span.end))?.overlap(window) else span
 }
 
-// Returns the grid of each piece that has any of this time.
-pub fn Track.grids_in(self, span: Span) -> List<Grid> {
-  @owners.cut(span).map(entry => @pieces[entry.label].setup.grid)
-}
-
 // Returns the rates of the archive's pieces that have any of this time.
 pub fn Track.rates_from(self, archive: Rank, span: Span) -> List<Rate> {
   var rates = List<Rate>()
