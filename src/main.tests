@@ -613,6 +613,31 @@ test "a second step of the clock does no harm where a lower archive takes over" 
   })
 }
 
+// ## Two epochs that meet, with the same instrument
+
+fn meeting_at(second: Int) -> List<Told> { [Told { to: second }, Told { from: second }] }
+
+test "a sample doesn't get two values where two epochs meet" {
+  (best_told, gives_rate) = (each(meeting_at(300), [Told { to: 300 }]), each(true, false))
+  with_tool(() => {
+    best = Holding { ..with_records([(0.04, 6000, 0)], best_told), gives_rate }
+    mirror = Holding { ..with_records([(0.005, 12_000, 500_000)], meeting_at(300)), gives_rate }
+    expect fetch_window(600, [best, mirror])
+      == ["exit 0", "set at 0.04: a 6000", "set at 300.055: b 5999"]
+    expect counted_values() == "0 to 5999, 506001 to 511999"
+  })
+}
+
+test "no hole opens where two epochs meet" {
+  gives_rate = each(true, false)
+  with_tool(() => {
+    records = List.filled_by(6, k => (0.04 + 100.01 * F64(k), 2000, 2000 * k))
+    best = Holding { ..with_records(records, meeting_at(200)), gives_rate }
+    expect fetch_window(600, [best]).filter(line => not line.starts_with("set")) == ["exit 0"]
+    expect counted_values() == "0 to 11998"
+  })
+}
+
 // ## A change of rate within an epoch
 
 test "an archive's own change of rate starts a new set" {
