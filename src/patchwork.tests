@@ -943,3 +943,33 @@ test "records that all line up share one set's times, whatever is missing" (seed
   work.patch(1, records.filter(_ => rng.chance(0.7)), epochs())
   expect work.samples().all(((time, value, _)) => time == (value + 1) * 1000)
 }
+
+// ## Epochs that meet
+
+// Z's one instrument, told as epochs that are a few seconds long.
+fn draw_meeting(edit rng: Rng, hertz: F64?) -> List<Epoch> {
+  var described = List<Epoch>(), from = -9000
+  while from < 99_000 {
+    to = from + rng.between(75, 150) * 40
+    described.push(Epoch { ..epochs(1, 1, ms(from, to))[0], hertz })
+    from = to
+  }
+
+  described
+}
+
+// Each archive has its own clock and its own epochs.
+test "epochs that meet give the samples, holes and overlaps that one epoch would" (
+  seed: u64,
+  gives_rate: Bool,
+) {
+  var rng = random.new(seed), whole = empty_patchwork(0, 99_000), cut = empty_patchwork(0, 99_000)
+  for rank in 0..3 {
+    records =
+      draw_stream(edit rng, may_overlap: rng.chance(0.5)).records.filter(_ => rng.chance(0.7))
+    whole.patch(rank, records, epochs())
+    cut.patch(rank, records, draw_meeting(edit rng, if gives_rate { 1.0 } else { none }))
+    expect cut.samples() == whole.samples() and cut.holes().size == whole.holes().size
+    expect Set.of(cut.reasons()) == Set.of(whole.reasons())
+  }
+}
