@@ -33,6 +33,7 @@ None.
 - An archive that sends no samples is still asked for its description, unless it's the last that isn't left out, or it failed to answer for samples. Failing to get a description is a trouble.
 - The archive that settled an epoch's rate may change it. Its samples at another rate are kept in a new set, if its epoch describes them, by giving no rate or one within a thousandth of theirs. A lower archive's piece may have any rate that this archive supplied in that epoch, and is otherwise refused as `different_rate`.
 - A change of rate within an epoch may have come at either end of a gap, so the gap is a hole only if both rates have a position in it. A clean change never gives a hole.
+- An archive's epochs that meet or overlap count as one, if they give the same rate and instrument.
 - An epoch's start or end that has a date but no time is midnight UTC. An earthquake needs its time.
 - An epoch whose scale is empty or 0 describes nothing, and neither do two epochs of one archive where they overlap and disagree. A recording that was saved with a scale of 0 still resumes.
 - A record within a quarter of a period of a set's times is given those times. Values are never resampled. If the clock steps or drifts further, within an archive or between two, a new set starts.

@@ -97,8 +97,12 @@ fn parse_epoch(line: Str, bad: BadLine) -> Epoch? {
   }
 }
 
+fn Epoch.is_like(self, other: Epoch) -> Bool {
+  @channel == other.channel and @instrument == other.instrument and @hertz == other.hertz
+}
+
 fn Epoch.contradicts(self, other: Epoch) -> Bool {
-  @channel == other.channel and (@instrument != other.instrument or @hertz != other.hertz)
+  @channel == other.channel and not @is_like(other)
 }
 
 // Where two epochs of a channel overlap and disagree, neither can be trusted.
@@ -113,6 +117,22 @@ fn without_contradictions(epochs: [Epoch]) -> List<Epoch> {
   })
 }
 
+// Epochs that meet are one if they give the same rate and instrument. With no rate given, it may
+// have changed where they meet.
+fn joined(epochs: [Epoch]) -> List<Epoch> {
+  var found = List<Epoch>()
+  for epoch in epochs {
+    if epoch.hertz is none {
+      found.push(epoch)
+    } else if not found.any(other => epoch.is_like(other)) {
+      alike = epochs.filter(other => epoch.is_like(other)).map(other => other.span)
+      for span in spans.merge(alike) { found.push(Epoch { ..epoch, span }) }
+    }
+  }
+
+  found
+}
+
 // One bad line spoils the whole text, since that line might have contradicted the others.
 pub fn parse(text: Str) -> List<Epoch> {
   var epochs = List<Epoch>()
@@ -121,5 +141,5 @@ pub fn parse(text: Str) -> List<Epoch> {
     if parse_epoch(line, BadLine { number: index + 1 }) is some(epoch) { epochs.push(epoch) }
   }
 
-  without_contradictions(epochs)
+  joined(without_contradictions(epochs))
 }
