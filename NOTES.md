@@ -37,7 +37,7 @@ None.
 - An epoch's start or end that has a date but no time is midnight UTC. An earthquake needs its time.
 - An epoch whose scale is empty or 0 describes nothing, and neither do two epochs of one archive where they overlap and disagree. A recording that was saved with a scale of 0 still resumes.
 - A record within a quarter of a period of a set's times is given those times. Values are never resampled. If the clock steps or drifts further, within an archive or between two, a new set starts.
-- Gaps and second values go by the times that were sent, within an archive as between two. Neighboring samples with one rate and instrument have a gap between them if they're over one and a half periods apart, and none if they're under that. Over half a period apart, neither is a second value.
+- Gaps and second values go by the times that were sent, within an archive as between two. Neighboring samples with one rate and instrument have a gap between them if they're over one and a half periods apart, and none if they're under that. Over half a period apart, neither is a second value. An edge where two epochs meet between them changes none of this.
 - A record isn't moved to a set's times if its written times would then say otherwise, where it meets or overlaps another set or its archive's next record. It takes other times that it lines up with, or keeps its own. But a better archive's record isn't moved back for a lower one's, so where those meet, the written times can be up to a quarter of a period nearer or farther apart than was sent.
 - A sample is described, kept or refused by the time that it was sent for. A record isn't moved to a set's times if one of its samples would have another instrument at its new time, or would be refused at just one of the two.
 - A record that lines up with no kept samples takes the times of the record before it in the same gap, if it lines up with those, even if that record was refused.
@@ -49,7 +49,7 @@ None.
 - A sample within half a period of the time that a kept one was sent for counts as a second value for that time, and is left out. So a clock that steps back by under half a period loses nothing, and a longer step loses the samples that overlap. After a step of whole periods the set just carries on.
 - No archive is asked for a lone sample between kept ones that were sent under one and a half periods apart, since that looks like a step of the clock.
 - A sample stands for half a period on each side of it, so holes and requests begin and end between samples. A request's edges go by the sent times, so that an archive which trims its reply leaves nothing out. A listed hole's or refusal's go by the written times.
-- A gap that's only the time between two samples is neither asked for nor listed. It counts as that only if, all through it, a side has the settled rate and instrument, and no such side has a position there. Between two sets, those are the positions of the sides' records as they were sent. If an epoch has several rates, it's enough that this holds for one of them. A window is judged by its own sides, so one that ends between a change of instrument and the next sample lists that time as a hole, though nothing is missing.
+- A gap that's only the time between two samples is neither asked for nor listed. It counts as that only if, all through it, a side has the settled rate and instrument, and no such side has a position there that's over half a period from both sides' samples. Between two sets, those are the positions of the sides' records as they were sent. If an epoch has several rates, it's enough that this holds for one of them. A window is judged by its own sides, so one that ends between a change of instrument and the next sample lists that time as a hole, though nothing is missing.
 - A value of -0 is written as 0.
 - A set runs from its first sample to its last. What's missing outside that is listed only as a hole.
 - A record is skipped, and counts as trouble, if it's damaged, is marked as padded, has a leap second in it, or has a rate outside one sample a day to 100 kHz.

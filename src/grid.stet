@@ -44,7 +44,7 @@ pub fn Rate.from_hertz(hertz: F64) -> Rate? {
 fn Rate.micros(self) -> Int { @seconds * utc.second }
 
 // In microseconds, rounded down.
-fn Rate.period(self) -> Int { @micros() / @samples }
+pub fn Rate.period(self) -> Int { @micros() / @samples }
 
 fn Rate.half_period(self) -> Int { @period() / 2 }
 

@@ -50,7 +50,14 @@ fn stretches(from: Int, to: Int, key: fn(Int) -> Int?) -> List<(Int, Int)> {
   found
 }
 
-data Kept { times: Times, scale: Int, sent: Times }
+// `first` and `last` are the times that a piece's outer samples were sent for.
+data Kept { times: Times, scale: Int, rank: Int, first: Int, last: Int }
+
+fn Kept.sent(self) -> Times { Times { period: @times.period, phase: @first } }
+
+fn Kept.stands_for(self, time: Int) -> Bool {
+  @first - @times.period / 2 <= time < @last + @times.period / 2
+}
 
 fn Kept.shares_a_set_with(self, other: Kept) -> Bool {
   @times == other.times and @scale == other.scale
@@ -99,8 +106,8 @@ fn Lane.holes(self) -> List<(Int, Int)> {
         alike =
           sides.filter(side => side.times.period == period and side.scale == settled.told.scale)
         alike.is_empty() or alike.any(side => {
-          times = if is_between_sets { side.sent } else { side.times }
-          not times.between(start, end).is_empty()
+          times = if is_between_sets { side.sent() } else { side.times }
+          times.between(start, end).any(time => not alike.any(other => other.stands_for(time)))
         })
       })
     })
@@ -127,16 +134,28 @@ fn Lane.refuse(edit self, placed: Placed, from: Int, to: Int, reason: Reason) {
 
 fn Lane.keep(edit self, placed: Placed, from: Int, to: Int, scale: Int) {
   (rank, period) = (placed.rank, placed.times.period)
-  sent = Times { period, phase: placed.sent.start }
+  shift = placed.start - placed.sent.start
   for (start, end) in @free(from, to) {
-    for time in placed.times.between(start, end) {
+    times = placed.times.between(start, end)
+    for time in times {
+      (first, last) = (times[0] - shift, times[times.size - 1] - shift)
       @samples.push(Sample { time, value: placed.value_at(time), rank, period, scale })
       for slot in tenths(start, end)
           .filter(slot => placed.sent.stands_for(placed.sent.start, slot)) {
-        @kept[slot] = Kept { times: placed.times, scale, sent }
+        @kept[slot] = Kept { times: placed.times, scale, rank, first, last }
       }
     }
   }
+}
+
+// Whether the time is free, though a kept sample with this period and scale stands for it.
+fn Lane.is_overhung(self, time: Int, period: Int, scale: Int) -> Bool {
+  @kept[time] is none and @kept.any(slot => {
+    slot is some(kept)
+      and kept.times.period == period
+      and kept.scale == scale
+      and kept.stands_for(time)
+  })
 }
 
 fn Lane.is_stale(self, told: Account, time: Int) -> Bool {
@@ -155,8 +174,8 @@ fn Lane.settle_rest_of(edit self, told: Account) {
 
 // A sample that's kept settles all of its account's time that isn't settled yet. Where only its
 // scale is settled, its archive settles the rate.
-fn Lane.settle(edit self, placed: Placed, from: Int, to: Int, told: Account) {
-  for time in placed.times.between(from, to) {
+fn Lane.settle(edit self, placed: Placed, times: [Int], told: Account) {
+  for time in times {
     if @is_stale(told, time) { continue }
     if @settled[time] is none { @settle_rest_of(told) }
     found = copy @settled[time] else panic("it's settled now")
@@ -179,11 +198,29 @@ fn Lane.judge(edit self, placed: Placed, from: Int, to: Int, told: Account?, ste
   if (account.period else period) != period { return @refuse(placed, from, to, :undescribed) }
 
   is_off_grid = steady is some(side) and side.times.period == period and side.scale == account.scale
-  if not is_off_grid { @settle(placed, from, to, account) }
 
-  parts =
-    stretches(from, to, time => if @is_stale(account, time) { -1 } else { @settled[time]?.id })
+  // Across an epoch's edge, a sample is still a second value for a kept one.
+  repeated = stretches(from, to, time => if @is_overhung(time, period, account.scale) {
+    1
+  } else {
+    0
+  })
+    .filter(
+      ((start, end)) => @is_overhung(start, period, account.scale)
+        and not placed.times.between(start, end).is_empty()
+    )
+    .flat_map(((start, end)) => tenths(start, end))
+    .filter(time => not @is_stale(account, time))
+  if not is_off_grid {
+    @settle(placed, placed.times.between(from, to).filter(time => not repeated.has(time)), account)
+  }
+
+  parts = stretches(from, to, time => {
+    if repeated.has(time) { -2 } else if @is_stale(account, time) { -1 } else { @settled[time]?.id }
+  })
+
   for (start, end) in parts {
+    if repeated.has(start) { continue }
     settled = @settled[start]
     if @is_stale(account, start) {
       @refuse(placed, start, end, :different_instrument)
@@ -199,13 +236,38 @@ fn Lane.judge(edit self, placed: Placed, from: Int, to: Int, told: Account?, ste
   }
 }
 
-// What the record has had neither kept nor refused, it lost to its archive's other records. No two
-// records share a value here, so that's always listed.
-fn Lane.list_overlaps(edit self, before: Lane, placed: Placed, from: Int, to: Int) {
+data Loss { placed: Placed, from: Int, to: Int }
+
+// What the record has had neither kept nor refused, it lost to other records.
+fn Lane.losses(self, before: Lane, placed: Placed, from: Int, to: Int) -> List<Loss> {
   refused = @refused[before.refused.size..].map(refusal => refusal.2)
   judged = tenths(from, to).filter(time => @kept[time] != before.kept[time] or refused.has(time))
-  for (start, end) in stretches(from, to, time => if judged.has(time) { 1 } else { 0 }) {
-    if not judged.has(start) { @refuse(placed, start, end, :overlap) }
+  stretches(from, to, time => if judged.has(time) { 1 } else { 0 })
+    .filter(part => not judged.has(part.0))
+    .map(part => Loss { placed, from: part.0, to: part.1 })
+}
+
+fn Lane.lost_to_own_archive(self, loss: Loss) -> Bool {
+  (rank, times) = (loss.placed.rank, loss.placed.times)
+  times.between(loss.from, loss.to).any(time => {
+    if @kept[time] is some(owner) { return owner.rank == rank }
+    @kept.any(slot => {
+      slot is some(kept)
+        and kept.rank == rank
+        and kept.times.period == times.period
+        and kept.stands_for(time)
+    })
+  })
+}
+
+// No two records share a value here, so one that lost any sample to its own archive is listed.
+fn Lane.list_overlaps(edit self, losses: [Loss]) {
+  for loss in losses {
+    if losses.any(
+      other => other.placed.first_value == loss.placed.first_value and @lost_to_own_archive(other)
+    ) {
+      @refuse(loss.placed, loss.from, loss.to, :overlap)
+    }
   }
 }
 
@@ -229,7 +291,7 @@ fn Lane.fate(self, time: Int, period: Int, accounts: [Account], rank: Int) -> (I
 
   is_allowed =
     (told.period else period) == period and not @is_stale(told, time) and (fits else true)
-  (told.scale, is_allowed, @kept[time] is none)
+  (told.scale, is_allowed, @kept[time] is none and not @is_overhung(time, period, told.scale))
 }
 
 // `in_use` has the times of the samples that were kept in any direction, in order of first use.
@@ -253,7 +315,14 @@ fn Lane.shift(
   }) else 0
 }
 
-fn Model.fill(edit self, rank: Int, reply: Reply, direction: Size, from: Int, to: Int) {
+fn Model.fill(
+  edit self,
+  rank: Int,
+  reply: Reply,
+  direction: Size,
+  from: Int,
+  to: Int,
+) -> List<Loss> {
   accounts = reply.accounts.filter(account => account.direction == direction)
   numbers = tenths(0, reply.records.size)
     .filter(at => reply.records[at].direction == direction and reply.records[at].start < to)
@@ -261,7 +330,7 @@ fn Model.fill(edit self, rank: Int, reply: Reply, direction: Size, from: Int, to
   steady = @lanes[direction].steady_side(from, to, numbers.map(at => reply.records[at]))
 
   sides = @lanes[direction].sides(from, to).map(side => side.times)
-  var previous = List<Times>()
+  var previous = List<Times>(), losses = List<Loss>()
   for number in numbers {
     sent = reply.records[number]
     moved = sent.start
@@ -281,13 +350,20 @@ fn Model.fill(edit self, rank: Int, reply: Reply, direction: Size, from: Int, to
 
     if lane != before { previous = [times] }
     if lane.samples != before.samples { @in_use.push_unique(times) }
-    lane.list_overlaps(before, placed, max(start, from), min(end, to))
+    losses.append(lane.losses(before, placed, max(start, from), min(end, to)))
   }
+
+  losses
 }
 
 fn Model.patch(edit self, rank: Int, reply: Reply) {
   for direction in 0..3 {
-    for (from, to) in @lanes[direction].holes() { @fill(rank, reply, direction, from, to) }
+    var losses = List<Loss>()
+    for (from, to) in @lanes[direction].holes() {
+      losses.append(@fill(rank, reply, direction, from, to))
+    }
+
+    @lanes[direction].list_overlaps(losses)
 
     // An archive that supplied samples settles the scale for the rest of its accounts.
     edit lane = @lanes[direction]

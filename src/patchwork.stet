@@ -31,9 +31,11 @@ data Settlement { epoch: Span, instrument: Instrument, rates: List<Rate> = [] }
 
 fn Settlement.at_rate(self, rate: Rate) -> Setting { Setting { rate, instrument: @instrument } }
 
-// A span that's missing, and the setups of the pieces that it lies between. `sides` has the same
-// setups, with the times that tell whether a sample is missing.
-data Gap { span: Span, neighbors: List<Setup>, sides: List<Setup> }
+// A piece beside a gap, with the times that tell whether a sample is missing.
+data Side { setup: Setup, stands_for: Span }
+
+// A span that's missing. `neighbors` has its sides' setups as they're written.
+data Gap { span: Span, sides: List<Side>, neighbors: List<Setup> }
 
 pub type Channel {
   pub readonly name: Text,
@@ -67,12 +69,15 @@ fn has_samples(grid: Grid, span: Span) -> Bool {
   grid.positions_in(span).size() > 0
 }
 
-// Whether the gap's sides show that no sample with this setting was taken at this time. That takes
-// a side with the setting, and no such side may have a position there.
+// Whether the gap's sides show that no sample with this setting is missing at this time. That takes
+// a side with the setting. No such side may have a position there, unless one stands for that time.
 spec fn Gap.rules_out(self, setting: Setting, time: Int) -> Bool {
-  (any side in @sides { setting_of(side) == setting }) and every side in @sides {
-    if setting_of(side) == setting { not side.grid.has_position_at(time) }
-  }
+  (any side in @sides {
+    setting_of(side.setup) == setting and side.stands_for.has(time)
+  })
+    or ((any side in @sides { setting_of(side.setup) == setting }) and every side in @sides {
+      if setting_of(side.setup) == setting { not side.setup.grid.has_position_at(time) }
+    })
 }
 
 fn Gap.rules_out_all(self, setting: Setting, part: Span) -> Bool {
@@ -80,21 +85,10 @@ fn Gap.rules_out_all(self, setting: Setting, part: Span) -> Bool {
     if part.has(time) { @rules_out(setting, time) }
   }
 
-  prove if @rules_out(setting, part.start) {
-    any side in @sides { setting_of(side) == setting }
-  }
-
-  prove every side in @sides {
-    every position: Int {
-      if side.grid.is_in(position, part) {
-        part.has(side.grid.exact_time(position))
-          and side.grid.has_position_at(side.grid.exact_time(position))
-      }
-    }
-  }
-
-  @sides.any(side => setting_of(side) == setting)
-    and not @sides.any(side => setting_of(side) == setting and has_samples(side.grid, part))
+  alike = @sides.filter(side => setting_of(side.setup) == setting)
+  open = timeline.uncovered(part, alike.map(side => side.stands_for))
+  not alike.is_empty()
+    and not alike.any(side => open.any(span => has_samples(side.setup.grid, span)))
 }
 
 // Whether the sides rule out a sample in all of this time, at one of the settled rates. So a change
@@ -156,41 +150,53 @@ fn Channel.is_sliver(self, gap: Gap) -> Bool {
   true
 }
 
+fn side_of(piece: Piece, as_sent: Bool) -> Side {
+  grid = if as_sent { piece.sent } else { piece.setup.grid }
+  Side { setup: Setup { ..piece.setup, grid }, stands_for: piece.stands_for }
+}
+
 // Between two sets, only the sent times can tell whether a sample is missing. Within one set, and
 // at a window's edge, the question is whether a row is.
 fn Channel.with_sides(self, gap: Span) -> Gap {
   spec before = @track.piece_at(gap.start - 1)
   spec after = @track.piece_at(gap.end)
+  spec as_sent = before is some(left) and after is some(right) and left.setup != right.setup
 
   claim result.span == gap
-  claim every setup: Setup {
-    (any side in result.sides { identical(side, setup) })
-      == if before is some(left) and after is some(right) and left.setup != right.setup {
-        identical(left.setup_as_sent(), setup) or identical(right.setup_as_sent(), setup)
-      } else {
-        (before is some(only) and identical(only.setup, setup))
-          or (after is some(only) and identical(only.setup, setup))
-      }
+  claim every side: Side {
+    (any found in result.sides { identical(found, side) })
+      == ((before is some(left) and identical(side, side_of(left, as_sent)))
+        or (after is some(right) and identical(side, side_of(right, as_sent))))
   }
 
   pieces = [gap.start - 1, gap.end].filter_map(time => @track.piece_at(time))
   neighbors = pieces.map(piece => piece.setup)
   is_between_sets = neighbors is [left, right] and left != right
-  sides = if is_between_sets { pieces.map(piece => piece.setup_as_sent()) } else { neighbors }
-  Gap { span: gap, neighbors, sides }
+  Gap { span: gap, sides: pieces.map(piece => side_of(piece, is_between_sets)), neighbors }
 }
 
 fn Channel.gaps(self, span: Span) -> List<Gap> {
   @track.gaps(span).map(gap => @with_sides(gap)).filter(gap => not @is_sliver(gap))
 }
 
-// Whether a sample is plainly missing: the gap has no sides, or a side has a position in it, and
-// the other side has the same times or the same setting.
+// Whether no side's samples stand for this position of the side, though it's in the gap.
+spec fn Gap.lacks(self, side: Side, position: Int) -> Bool {
+  side.setup.grid.is_in(position, @span) and every other in @sides {
+    not other.stands_for.has(side.setup.grid.exact_time(position))
+  }
+}
+
+spec fn Gap.agrees_with(self, side: Side) -> Bool {
+  every other in @sides {
+    other.setup.grid == side.setup.grid or setting_of(other.setup) == setting_of(side.setup)
+  }
+}
+
+// Whether a sample is plainly missing: the gap has no sides, or it lacks a position of one side,
+// and the other side has the same times or the same setting.
 spec fn Gap.skips_a_position(self) -> Bool {
   @sides.is_empty() or any side in @sides {
-    (any position: Int { side.grid.is_in(position, @span) }) and every other in @sides {
-      other.grid == side.grid or setting_of(other) == setting_of(side)
-    }
+    (any position: Int { @lacks(side, position) }) and @agrees_with(side)
   }
 }
 
@@ -213,10 +219,8 @@ proof fn skipped_is_lacking(channel: Channel, gap: Gap) {
 
   prove every side in gap.sides {
     every position: Int {
-      if side.grid.is_in(position, gap.span) and every other in gap.sides {
-        other.grid == side.grid or setting_of(other) == setting_of(side)
-      } {
-        channel.may_lack_sample(gap, side.grid.exact_time(position))
+      if gap.lacks(side, position) and gap.agrees_with(side) {
+        channel.may_lack_sample(gap, side.setup.grid.exact_time(position))
       }
     }
   }
@@ -287,11 +291,10 @@ fn Offer.reach(self) -> Span {
   Span { start: @grid.time_of(@first - 2), end: @grid.time_of(@first + @values.size + 1) }
 }
 
-// Says how it meets other samples at its rate, before or after it. This is 1 if the two carry on
-// from each other, 2 if there's a gap of any length, and less the more that they overlap.
+// Says how it meets other samples at its rate, as the index of theirs that's nearest to its
+// first sample. All gaps before them are alike, and so are all gaps after them.
 fn Offer.seam_with(self, grid: Grid, other: Positions) -> Int {
-  first = grid.nearest(@grid.time_of(@first))
-  min(max(first - other.end, other.first - (first + @values.size)) + 1, 2)
+  (grid.nearest(@grid.time_of(@first)) - other.first).clamp(-@values.size - 1, other.size() + 1)
 }
 
 // Where one set ends and the next starts, a move can take two samples across a half or one and a
@@ -301,13 +304,18 @@ fn Offer.breaks_seam(self, moved: Offer, grid: Grid, other: Positions) -> Bool {
   grid.rate == @grid.rate and moved.seam_with(grid, other) != @seam_with(grid, other)
 }
 
-// Whether the move breaks a seam with kept samples of another set, in the gap or at its sides.
+// Whether the move breaks a seam with kept samples of another set, in the gap or at its sides. If
+// those were moved themselves, it may mend the seam instead.
 fn Channel.breaks_a_kept_seam(self, sent: Offer, moved: Offer, gap: Span) -> Bool {
   near = sent.reach().overlap(Span { start: gap.start - 1, end: gap.end + 1 }) else return false
   @track.owners.cut(near).any(entry => {
     piece = @track.pieces[entry.label]
+    grid = piece.setup.grid
     positions = Positions { first: piece.first, end: piece.first + piece.values.size }
-    piece.setup.grid != moved.grid and sent.breaks_seam(moved, piece.setup.grid, positions)
+    grid != moved.grid
+      and sent.breaks_seam(moved, grid, positions)
+      and moved.seam_with(grid, positions)
+        != sent.seam_with(piece.sent, piece.sent.positions_in(piece.stands_for))
   })
 }
 
@@ -322,6 +330,14 @@ fn Offer.crossing(self, time: Int) -> List<Int> {
   positions
 }
 
+// Returns the free parts of the span in which a sample with this setting would be a second value
+// for one that's across an epoch's edge.
+fn Channel.overhangs(self, span: Span, setting: Setting) -> List<Span> {
+  @track.overhangs(span, setting.rate)
+    .filter(part => @track.pieces[part.label].setup.instrument == setting.instrument)
+    .map(part => part.span)
+}
+
 // The instrument that a sample would get, and whether it would be refused or be a second value.
 data Fate { instrument: Instrument, is_allowed: Bool, is_free: Bool }
 
@@ -334,20 +350,22 @@ fn Channel.fate_at(self, time: Int, rate: Rate, described: Description) -> Fate?
     and @scales.disputed(instant, epoch.instrument.scale).is_empty()
     and @settled.cut(instant)
       .all(part => objection(setting, @settlements[part.label], none) is none)
-  Fate { instrument: epoch.instrument, is_allowed, is_free: @track.piece_at(time) is none }
+  is_free = @track.piece_at(time) is none and @overhangs(instant, setting).is_empty()
+  Fate { instrument: epoch.instrument, is_allowed, is_free }
 }
 
 // Whether a sample in the gap would fare otherwise at its new time than at the one it was sent for.
 // That takes a sample that crosses an edge of an epoch, a piece or what a better archive has said.
 fn Channel.changes_a_fate(self, moved: Offer, gap: Span, described: Description) -> Bool {
   near = moved.reach().overlap(gap) else return false
-  var parts = [near] + (@settled.cut(near) + @track.owners.cut(near)).map(part => part.span)
+  rate = moved.grid.rate
+  entries = @settled.cut(near) + @track.owners.cut(near) + @track.overhangs(near, rate)
+  var parts = [near] + entries.map(entry => entry.span)
   for part in described.times.cut(near) {
     parts.push(part.span)
     parts.append(@scales.disputed(part.span, described.epochs[part.label].instrument.scale))
   }
 
-  rate = moved.grid.rate
   parts.flat_map(part => moved.crossing(part.start) + moved.crossing(part.end)).any(position => {
     @fate_at(moved.grid.time_of(position), rate, described)
       != @fate_at(moved.sent_time(position), rate, described)
@@ -572,9 +590,12 @@ fn Channel.consider(edit self, offer: Offer, span: Span, epoch: Epoch, off_grid:
   if not describes_rate(epoch, offer.grid.rate) { return @refuse(offer, span, :undescribed) }
 
   scale = epoch.instrument.scale
-  for part in @scales.disputed(span, scale) { @refuse(offer, part, :different_instrument) }
+  disputed = @scales.disputed(span, scale)
+  for part in disputed { @refuse(offer, part, :different_instrument) }
 
-  parts = @scales.undisputed(span, scale)
+  setting = Setting { rate: offer.grid.rate, instrument: epoch.instrument }
+  repeated = @overhangs(span, setting).filter(part => has_samples(offer.grid, part))
+  parts = timeline.uncovered(span, disputed + repeated)
   for part in parts {
     prove covers(parts, part.start) and covers(parts, part.end - 1)
     @judge(offer, part, epoch, off_grid)
@@ -601,7 +622,7 @@ fn Offer.repeats(self, earlier: [Offer]) -> Bool {
 }
 
 // Part of a gap in which an offer was neither kept nor refused. Any samples that it has there were
-// lost to its own archive's other records, since the time was free before that archive's turn.
+// lost to its own archive's other records, or to a better archive's sample across an epoch's edge.
 data Loss { offer: Offer, span: Span }
 
 // Lists all that a record lost, if any of it differs from what was kept. `winners` has the offer
@@ -611,9 +632,9 @@ fn Channel.list_overlaps(edit self, losses: [Loss], winners: Map<Label, Offer>) 
 
   var differing = Set<Size>()
   for loss in losses {
-    kept = @track.owners.cut(loss.span)
-    if kept.any(part => loss.offer.differs_from(winners[part.label], part.span)) {
-      differing.add(loss.offer.number)
+    for part in @track.owners.cut(loss.span) + @track.overhangs(loss.span, loss.offer.grid.rate) {
+      winner = winners.get(part.label) else continue
+      if loss.offer.differs_from(winner, part.span) { differing.add(loss.offer.number) }
     }
   }
 

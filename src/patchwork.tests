@@ -274,6 +274,15 @@ test "a drifting sample is kept once where two archives' records overlap" {
   expect work.values() == [0, 1, 2, 3, 4, 5]
 }
 
+// The best archive's sample moves from 2.2 s to 2 s, so the mirror's, at 3.6 s, would look like a
+// gap.
+test "a record joins a set if that shows a seam as it was sent" {
+  var work = empty_patchwork(0, 9000)
+  work.patch(0, [record(0, [10]), record(2200, [12]), record(400, [1], "N")], epochs())
+  work.patch(1, [record(3600, [23])], epochs())
+  expect work.samples() == [(0, 10, 0), (2000, 12, 0), (3400, 23, 1)]
+}
+
 // ## Compared with the model
 
 type Second = Int where -2 <= it <= 14

@@ -2,7 +2,7 @@
 import ./grid { Grid, Positions, Rate }
 import ./instruments { Instrument }
 import ./spans { Span, covers }
-import ./timeline { Label, Timeline, has_label }
+import ./timeline { Entry, Label, Timeline, has_label }
 
 // An archive's place in the list. The best one's is 0.
 pub type Rank = Size
@@ -19,8 +19,9 @@ pub type Piece {
   pub readonly span: Span,
   pub readonly first: Int,  // the position of the first value
   pub readonly values: List<F64>,
-  pub readonly sent: Grid,  // its record's own times
-  written: Span,            // what the span would be by the written times
+  pub readonly sent: Grid,        // its record's own times
+  pub readonly stands_for: Span,  // what the span would be if nothing had cut it short
+  written: Span,                  // what the span would be by the written times
 }
   claim every position: Int {
     (@span.start <= @setup.grid.exact_time(position) < @span.end)
@@ -76,11 +77,10 @@ pub fn Piece.cut(
     first: kept.first,
     values: values[kept.first - first..kept.end - first],
     sent,
+    stands_for: sent.span_of(Positions { first: kept.first - first, end: kept.end - first }),
     written,
   }
 }
-
-pub fn Piece.setup_as_sent(self) -> Setup { Setup { ..@setup, grid: @sent } }
 
 pub type Track {
   pub readonly pieces: List<Piece> = [],
@@ -278,6 +278,19 @@ pub fn Track.piece_at(self, time: Int) -> read Piece? {
   }
 
   @pieces[try @owners.label_at(time)]
+}
+
+// An epoch's edge may cut a piece short, less than half a period from a sample. Returns the parts
+// of the span that are free only for that reason, with the labels of those pieces that have this
+// rate.
+pub fn Track.overhangs(self, span: Span, rate: Rate) -> List<Entry> {
+  near = Span { start: span.start - rate.period(), end: span.end + rate.period() }
+  @owners.cut(near).flat_map(entry => {
+    piece = @pieces[entry.label]
+    if piece.setup.grid.rate != rate { return [] }
+    shared = piece.stands_for.overlap(span) else return []
+    @gaps(shared).map(free => Entry { span: free, label: entry.label })
+  })
 }
 
 // Where two pieces meet, the edge is that of the one that came first.
