@@ -126,7 +126,8 @@ fn Samples.stands_for(self, start: Int, time: Int) -> Bool {
 fn Placed.value_at(self, time: Int) -> Int { @first_value + (time - @start) / @times.period }
 
 fn Lane.refuse(edit self, placed: Placed, from: Int, to: Int, reason: Reason) {
-  if placed.times.between(from, to).is_empty() { return }
+  sent = Times { period: placed.sent.period, phase: placed.sent.start }
+  if [placed.times, sent].all(times => times.between(from, to).is_empty()) { return }
   for time in from..to {
     if placed.sent.stands_for(placed.start, time) { @refused.push((placed.rank, reason, time)) }
   }
@@ -243,7 +244,9 @@ fn Lane.losses(self, before: Lane, placed: Placed, from: Int, to: Int) -> List<L
   refused = @refused[before.refused.size..].map(refusal => refusal.2)
   judged = tenths(from, to).filter(time => @kept[time] != before.kept[time] or refused.has(time))
   stretches(from, to, time => if judged.has(time) { 1 } else { 0 })
-    .filter(part => not judged.has(part.0))
+    .filter(
+      ((start, end)) => not judged.has(start) and not placed.times.between(start, end).is_empty()
+    )
     .map(part => Loss { placed, from: part.0, to: part.1 })
 }
 

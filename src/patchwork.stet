@@ -448,7 +448,8 @@ fn Gap.off_grid_setting(self, offers: [Offer]) -> Setting? {
 fn Channel.refuse(edit self, offer: Offer, span: Span, reason: Reason) {
   claim identical(self, Channel { ..old self, refusals: @refusals })
 
-  if offer.span().overlap(span) is some(refused) and has_samples(offer.grid, refused) {
+  refused = offer.span().overlap(span) else return
+  if has_samples(offer.grid, refused) or has_samples(offer.sent, refused) {
     @refusals.push(Refusal { archive: offer.archive, reason, span: refused })
   }
 }
@@ -771,7 +772,9 @@ fn Channel.patch(
 
       for label in piece_count..@track.pieces.size { winners[label] = offer }
       if sent.repeats(offers[..index]) { continue }
-      for lost in timeline.uncovered(span, judged) { losses.push(Loss { offer, span: lost }) }
+      for lost in timeline.uncovered(span, judged) {
+        if has_samples(offer.grid, lost) { losses.push(Loss { offer, span: lost }) }
+      }
     }
   }
 

@@ -639,6 +639,13 @@ test "a second value is listed as one, though a move would have had it refused" 
   expect work.values() == [1, 2] and work.reasons() == [:overlap]
 }
 
+test "a refusal has the time that a sample was sent for, though it was moved across an edge" {
+  var work = empty_patchwork(0, 3000)
+  work.patch(0, [record(200, [1], "N")], epochs())
+  work.patch(1, [record(1000, [2])], epochs(1, 2, ms(0, 1100)) + epochs(1, 2, ms(1100, 9000)))
+  expect work.channels[0].refusals.map(refusal => refusal.span) == [ms(700, 1100), ms(1100, 1700)]
+}
+
 // No two of the drawn records share a value.
 test "if a sample's archive also sent another value for it, a refusal says so" (seed: u64) {
   replies = draw_replies(seed)
