@@ -872,13 +872,14 @@ fn draw_stream(edit rng: Rng, may_overlap: Bool) -> Stream {
   stream
 }
 
-// Checks that there's a hole between two kept samples just if they were sent far enough apart.
-fn Patchwork.expect_holes_as_sent(self, stream: Stream) {
-  (values, holes) = (@values(), @holes())
-  for i in 1..values.size {
-    (before, after) = (stream.times[values[i - 1]], stream.times[values[i]])
-    between = holes.count(hole => before * 1000 < hole.start and hole.end <= after * 1000)
-    expect between == if after - before > 1500 { 1 } else { 0 }
+// Checks that the kept samples, which were sent for these times, are over half a period apart, and
+// that there's a hole between two just if they're over one and a half apart.
+fn Patchwork.expect_spaced_as(self, times: [Int]) {
+  holes = @holes()
+  for i in 1..times.size {
+    (before, after) = (times[i - 1], times[i])
+    between = holes.count(hole => before * 1000 < (hole.start + hole.end) / 2 < after * 1000)
+    expect after - before > 500 and between == if after - before > 1500 { 1 } else { 0 }
   }
 }
 
@@ -895,7 +896,7 @@ test "an archive's gaps and second values go by the times that it sent" (
 
   expect work.values() == expected
   expect work.reasons().has(:overlap) == (expected.size < stream.times.size)
-  work.expect_holes_as_sent(stream)
+  work.expect_spaced_as(expected.map(value => stream.times[value]))
 }
 
 // What an archive that trims its replies would send for these spans.
@@ -930,7 +931,7 @@ test "where two archives meet, gaps and second values go by the times that were 
   })
 
   expect work.values() == expected and work.reasons().all(reason => reason is :off_grid)
-  work.expect_holes_as_sent(stream)
+  work.expect_spaced_as(expected.map(value => stream.times[value]))
 }
 
 // Returns 0 for a second value, 1 for the next sample and 2 for a gap.
@@ -974,18 +975,38 @@ fn draw_meeting(edit rng: Rng, hertz: F64?) -> List<Epoch> {
   described
 }
 
-// Each archive has its own clock and its own epochs.
-test "epochs that meet give the samples, holes and overlaps that one epoch would" (
+// Nothing says that the rate was the same, and at a faster one, samples would be missing.
+test "an epoch with no rate and no samples is a hole, though it only just reaches into the window" {
+  var work = empty_patchwork(0, 2000)
+  work.patch(0, [record(900, [1, 2])], without_rate(ms(-9000, 100)) + without_rate(ms(100, 9000)))
+  expect work.holes() == [ms(0, 400)]
+}
+
+// Each archive has its own clock and its own epochs. The test above has the window's start.
+test "epochs that meet give the samples and holes that one epoch would" (
   seed: u64,
   gives_rate: Bool,
 ) {
   var rng = random.new(seed), whole = empty_patchwork(0, 99_000), cut = empty_patchwork(0, 99_000)
   for rank in 0..3 {
-    records =
-      draw_stream(edit rng, may_overlap: rng.chance(0.5)).records.filter(_ => rng.chance(0.7))
+    records = draw_stream(edit rng, may_overlap: false).records.filter(_ => rng.chance(0.7))
     whole.patch(rank, records, epochs())
     cut.patch(rank, records, draw_meeting(edit rng, if gives_rate { 1.0 } else { none }))
-    expect cut.samples() == whole.samples() and cut.holes().size == whole.holes().size
-    expect Set.of(cut.reasons()) == Set.of(whole.reasons())
+    expect cut.samples() == whole.samples() and Set.of(cut.reasons()) == Set.of(whole.reasons())
+    expect cut.holes().count(hole => hole.start > 0) == whole.holes().count(hole => hole.start > 0)
+  }
+}
+
+// Where three records overlap, an edge can leave room for a sample that one epoch would have
+// dropped. It's still no second value.
+test "however records overlap where epochs meet, no sample gets two values and no hole opens" (
+  seed: u64,
+) {
+  var rng = random.new(seed), work = empty_patchwork(0, 99_000)
+  streams = List.filled_by(3, _ => draw_stream(edit rng, may_overlap: true))
+  for rank, stream in streams {
+    work.patch(rank, stream.records.filter(_ => rng.chance(0.7)), draw_meeting(edit rng, none))
+    times = work.samples().map(((_, value, archive)) => streams[archive].times[value])
+    work.expect_spaced_as(times)
   }
 }
