@@ -17,11 +17,11 @@ def micros(text):
     return (datetime.datetime.fromisoformat(text.rstrip("Z")) - EPOCH) // MICROSECOND
 
 
-def steim2(values):
-    """Packs as many values as fit in seven frames, and returns their count and the frames."""
+def steim2(values, frame_count):
+    """Packs as many values as fit in the frames, and returns their count and the frames."""
     differences = [0] + [b - a for a, b in zip(values, values[1:])]
     sizes = [(d if d >= 0 else ~d).bit_length() + 1 for d in differences]
-    frames = [[0] * 16 for _ in range(7)]
+    frames = [[0] * 16 for _ in range(frame_count)]
     done = 0
     for number, frame in enumerate(frames):
         for index in range(3 if number == 0 else 1, 16):
@@ -38,17 +38,19 @@ def steim2(values):
     return done, b"".join(struct.pack(">16I", *frame) for frame in frames)
 
 
-def encode(start, hertz, values):
-    """Yields each 512-byte record's first and last times, and its bytes after the channel's name."""
-    done = 0
+def encode(start, hertz, values, power=9, most=721):
+    """Yields each record's first and last times, and its bytes after the channel's name.
+
+    A record has 2 ** power bytes, and at most `most` values."""
+    done, frame_count = 0, 2 ** power // 64 - 1
     while done < len(values):
-        count, frames = steim2(values[done:done + 721])
+        count, frames = steim2(values[done:done + most], frame_count)
         first = start + done * 1_000_000 // hertz
         t = EPOCH + first * MICROSECOND
         header = struct.pack(
             ">HHBBBxHHhhBBBBiHH", t.year, t.timetuple().tm_yday, t.hour, t.minute, t.second,
             t.microsecond // 100, count, hertz, 1, 0, 0, 0, 2, 0, 64, 48)
-        blockettes = struct.pack(">HHBBBxHHBbxB", 1000, 56, 11, 1, 9, 1001, 0, 100, t.microsecond % 100, 7)
+        blockettes = struct.pack(">HHBBBxHHBbxB", 1000, 56, 11, 1, power, 1001, 0, 100, t.microsecond % 100, frame_count)
         yield first, first + (count - 1) * 1_000_000 // hertz, header + blockettes + frames
         done += count
 
