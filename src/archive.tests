@@ -3,7 +3,7 @@ import ./sample_replies { ms }
 
 const description = "XX|ONE||BHZ|0|0|0|0|0|-90|STS-2|1500|1|m/s|1|1970-01-01T00:00:00|\n"
 
-fn one_record() -> List<u8> { encode_record("XX.ONE..BHZ", 0, 1, [7, 8]) }
+fn one_record(start: Int = 0) -> List<u8> { encode_record("XX.ONE..BHZ", start, 1, [7, 8]) }
 
 fn ok(body: [u8], maybe_truncated: Bool = false) -> web.SendResult {
   :response(web.Response { status: 200, body, maybe_truncated })
@@ -109,7 +109,7 @@ fn Try.record_count(self) -> Int {
 test "however the tries end, each record that arrived is kept once" (tries: [Try; 3]) {
   made = tries[..(tries.find(:whole) else 2) + 1]
   replies = made.map(attempt => {
-    body = List.filled(attempt.record_count(), one_record()).flat_map(bytes => bytes)
+    body = List.filled_by(attempt.record_count(), at => one_record(at)).flat_map(bytes => bytes)
     match attempt {
       :whole => ok(body)
       :breaks_after(_) => broken(body)

@@ -135,9 +135,29 @@ test "the records before a break are kept" {
     == Reply { records: [only_record(sound())], skipped: [Skipped { offset: 512, problem }] }
 }
 
+type Pick = Int where 0 <= it <= 4
+
+// Nothing after the reader then has to pay for a copy, in time or in memory.
+test "each record is read once, however often it's sent and however it's numbered" (
+  sent: List<(Pick, u16)>,
+) {
+  // The others differ from the first in just their channel, time, rate or last value.
+  records = [sound()] + [17, 26, 33, 75].map(at => altered([(at, [sound()[at] - 1])]))
+  bytes = sent.flat_map(((pick, number)) => concat([Int(number).zero_pad(6), records[pick][6..]]))
+  picks = Set.of(sent.map(item => item.0)).keys()
+  expect read(bytes)
+    == Reply { records: picks.map(pick => only_record(records[pick])), skipped: [] }
+}
+
+test "each copy of a damaged record counts as skipped" {
+  damaged = altered([(52, [11])])
+  expect read(damaged + damaged).skipped.map(skipped => skipped.offset) == [0, 512]
+}
+
 test "a damaged header costs only its own record" {
-  expect read(sound() + altered([(22, [0, 0])]) + sound()) == Reply {
-    records: [only_record(sound()), only_record(sound())],
+  other = altered([(26, [0])])
+  expect read(sound() + altered([(22, [0, 0])]) + other) == Reply {
+    records: [only_record(sound()), only_record(other)],
     skipped: [Skipped { offset: 512, problem: :not_miniseed }],
   }
 }
