@@ -29,6 +29,7 @@ pub data Skipped { offset: Size, problem: Problem }
 pub data Reply { records: List<Record>, skipped: List<Skipped> }
 
 const header_size = 48
+const sequence_number_size = 6
 const is_corrected_flag: u8 = 0x02
 const leap_second_flags: u8 = 0x30
 const is_padded_flag: u8 = 0x10
@@ -204,23 +205,31 @@ fn first_size(bytes: [u8]) -> Int {
   if stated == bytes.size or stated_size(bytes[limit..]) is not none { return limit }
   for at in 1..limit {
     if stated_size(bytes[at..]) is none { continue }
-    if stated is none or bytes[at..][..6].all(byte => byte.is_digit()) { return at }
+    if stated is none or bytes[at..][..sequence_number_size].all(byte => byte.is_digit()) {
+      return at
+    }
   }
 
   limit
 }
 
-// Reads every record that's sound.
+// Reads every record that's sound, once. An archive sends a record again for each span that it
+// touches, which may be thousands of times, and may give each copy a new sequence number.
 pub fn read(bytes: [u8]) -> Reply {
-  var reply = Reply { records: [], skipped: [] }, offset: Size = 0
+  var reply = Reply { records: [], skipped: [] }, offset: Size = 0, seen = Set<[u8]>()
   while offset < bytes.size {
     size = first_size(bytes[offset..])
-    found = read_record(bytes[offset..][..size]) catch problem {
-      reply.skipped.push(Skipped { offset, problem })
-      []
+    record = bytes[offset..][..size]
+    contents = record[min(sequence_number_size, size)..]
+    if not seen.has(contents) {
+      {
+        reply.records.append(read_record(record))
+        seen.put(contents)
+      } catch problem {
+        reply.skipped.push(Skipped { offset, problem })
+      }
     }
 
-    reply.records.append(found)
     offset += size
   }
 
