@@ -858,6 +858,7 @@ test "when an archive fails, the others stand in and the user is told" {
     set_peer("a", each(:down, :stall, :drop, :status(503), :status(404)))
     run = run_command(fetch_command)
     expect run.exit_code == 3 and run.stdout.contains("1 set, 0 holes; a: dataselect service: ")
+    expect run.stderr == ""
     expect values("main/XX.ONE.00.BH") == "200 201 202 203 204 205 206 307 308 309"
     expect manifest("main/XX.ONE.00.BH").troubles.map(trouble => trouble.archive) == ["a"]
   })
