@@ -1,5 +1,6 @@
 // The quakepatch command. README.md describes its inputs, outputs and exit codes.
 import cli
+import client
 import io
 import json { Json }
 import settings
@@ -183,7 +184,12 @@ fn fetch_all(work: Plan, options: FetchOptions) -> fetch.Outcome {
 
   {
     if options.resume { resume.recover(work, out) }
-    totals = fetch.run(work, survey, archives, out, options.jobs)
+
+    // A call that fails is reported as a trouble, so the client needn't log it too.
+    totals = with Http = client.new_pool(quiet: true) {
+      fetch.run(work, survey, archives, out, options.jobs)
+    }
+
     if options.resume {
       io.write_stdout("skipped {totals.skipped}, saved {totals.saved}, kept {totals.kept}\n")
     }
