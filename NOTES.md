@@ -49,7 +49,7 @@ None.
 - A sample within half a period of the time that a kept one was sent for counts as a second value for that time, and is left out. So a clock that steps back by under half a period loses nothing, and a longer step loses the samples that overlap. After a step of whole periods the set just carries on.
 - No archive is asked for a lone sample between kept ones that were sent under one and a half periods apart, since that looks like a step of the clock.
 - A sample stands for half a period on each side of it, so holes and requests begin and end between samples. A request's edges go by the sent times, so that an archive which trims its reply leaves nothing out. A listed hole's or refusal's go by the written times.
-- A gap that's only the time between two samples is neither asked for nor listed. It counts as that only if, all through it, a side has the settled rate and instrument, and no such side has a position there that's over half a period from both sides' samples. Between two sets, those are the positions of the sides' records as they were sent. If an epoch has several rates, it's enough that this holds for one of them. A window is judged by its own sides, so one that ends between a change of instrument and the next sample lists that time as a hole, though nothing is missing. So does one that just reaches into an epoch with no samples, unless that gives the same rate and instrument as the one beside it.
+- A gap that's only the time between two samples is neither asked for nor listed. It counts as that only if, all through it, a side has the settled rate and instrument, and no such side has a position there that's over half a period from both sides' samples. If the sides are written on different times, those are the positions of the sides' records as they were sent. If an epoch has several rates, it's enough that this holds for one of them. A window is judged by its own sides, so one that ends between a change of instrument and the next sample lists that time as a hole, though nothing is missing. So does one that just reaches into an epoch with no samples, unless that gives the same rate and instrument as the one beside it.
 - A value of -0 is written as 0.
 - A set runs from its first sample to its last. What's missing outside that is listed only as a hole.
 - A record is skipped, and counts as trouble, if it's damaged, is marked as padded, has a leap second in it, or has a rate outside one sample a day to 100 kHz.

@@ -59,10 +59,6 @@ fn Kept.stands_for(self, time: Int) -> Bool {
   @first - @times.period / 2 <= time < @last + @times.period / 2
 }
 
-fn Kept.shares_a_set_with(self, other: Kept) -> Bool {
-  @times == other.times and @scale == other.scale
-}
-
 // The tenths that were settled together have the same id. `rate_by` is an archive's rank.
 data Settled { id: Int, told: Account, rate_by: Int? }
 
@@ -99,14 +95,14 @@ fn Lane.periods(self, settled: Settled) -> List<Int> {
 fn Lane.holes(self) -> List<(Int, Int)> {
   @free(0, span_end).filter(((from, to)) => {
     sides = @sides(from, to)
-    is_between_sets = sides is [left, right] and not left.shares_a_set_with(right)
+    has_two_clocks = sides is [left, right] and left.times != right.times
     stretches(from, to, time => @settled[time]?.id).any(((start, end)) => {
       settled = @settled[start] else return true
       @periods(settled).all(period => {
         alike =
           sides.filter(side => side.times.period == period and side.scale == settled.told.scale)
         alike.is_empty() or alike.any(side => {
-          times = if is_between_sets { side.sent() } else { side.times }
+          times = if has_two_clocks { side.sent() } else { side.times }
           times.between(start, end).any(time => not alike.any(other => other.stands_for(time)))
         })
       })
@@ -281,7 +277,7 @@ fn Lane.steady_side(self, from: Int, to: Int, offered: [Samples]) -> Kept? {
     tenths(0, sent.size).any(i => from <= start + i * sent.period < to)
   })
 
-  if left.shares_a_set_with(right) and not lines_up { left } else { none }
+  if left.times == right.times and left.scale == right.scale and not lines_up { left } else { none }
 }
 
 // The scale that a sample at this time would get, whether it's allowed, and whether the time is

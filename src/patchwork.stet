@@ -155,12 +155,13 @@ fn side_of(piece: Piece, as_sent: Bool) -> Side {
   Side { setup: Setup { ..piece.setup, grid }, stands_for: piece.stands_for }
 }
 
-// Between two sets, only the sent times can tell whether a sample is missing. Within one set, and
-// at a window's edge, the question is whether a row is.
+// Between two grids, only the sent times can tell whether a sample is missing. On one grid, and at
+// a window's edge, the question is whether a position was skipped.
 fn Channel.with_sides(self, gap: Span) -> Gap {
   spec before = @track.piece_at(gap.start - 1)
   spec after = @track.piece_at(gap.end)
-  spec as_sent = before is some(left) and after is some(right) and left.setup != right.setup
+  spec as_sent =
+    before is some(left) and after is some(right) and left.setup.grid != right.setup.grid
 
   claim result.span == gap
   claim every side: Side {
@@ -171,8 +172,8 @@ fn Channel.with_sides(self, gap: Span) -> Gap {
 
   pieces = [gap.start - 1, gap.end].filter_map(time => @track.piece_at(time))
   neighbors = pieces.map(piece => piece.setup)
-  is_between_sets = neighbors is [left, right] and left != right
-  Gap { span: gap, sides: pieces.map(piece => side_of(piece, is_between_sets)), neighbors }
+  has_two_grids = neighbors is [left, right] and left.grid != right.grid
+  Gap { span: gap, sides: pieces.map(piece => side_of(piece, has_two_grids)), neighbors }
 }
 
 fn Channel.gaps(self, span: Span) -> List<Gap> {
@@ -286,6 +287,8 @@ fn Offer.moved_to(self, grid: Grid) -> Offer? {
 
 fn Offer.positions(self) -> Positions { Positions { first: @first, end: @first + @values.size } }
 
+fn Offer.last_time(self) -> Int { @grid.time_of(@positions().end - 1) }
+
 // The time from two periods before the first sample to two periods after the last.
 fn Offer.reach(self) -> Span {
   Span { start: @grid.time_of(@first - 2), end: @grid.time_of(@first + @values.size + 1) }
@@ -372,25 +375,23 @@ fn Channel.changes_a_fate(self, moved: Offer, gap: Span, described: Description)
   })
 }
 
-// Whether the move breaks a seam with a later record that carries on with the same instrument, but
-// can't join the same set. That one has to be able to keep its own times.
-fn Channel.breaks_a_later_seam(
+// Whether the move breaks the seam with the record that carries on from this one, if that has the
+// same instrument but can't join the same set. It has to be able to keep its own times.
+fn Channel.breaks_the_next_seam(
   self,
   sent: Offer,
   moved: Offer,
   later: [Offer],
   described: Description,
 ) -> Bool {
-  (last, rate) = (sent.sent_time(sent.positions().end - 1), sent.grid.rate)
-  later[..later.partition_point(next => next.sent.origin < sent.reach().end)].any(next => {
-    next.span().end > sent.span().end
-      and next.moved_to(moved.grid) is none
-      and sent.breaks_seam(moved, next.grid, next.positions())
-      and @fate_at(last, rate, described) is some(fate)
-      and fate.is_allowed
-      and fate.is_free
-      and @fate_at(max(next.sent.origin, last), rate, described) == fate
-  })
+  near = later[..later.partition_point(other => other.sent.origin < sent.reach().end)]
+  next = near.first_where(other => other.last_time() >= sent.span().end) else return false
+  next.moved_to(moved.grid) is none
+    and sent.breaks_seam(moved, next.grid, next.positions())
+    and @fate_at(sent.last_time(), sent.grid.rate, described) is some(fate)
+    and fate.is_allowed
+    and fate.is_free
+    and @fate_at(max(next.sent.origin, sent.last_time()), sent.grid.rate, described) == fate
 }
 
 // Whether these are the same samples, and the first is within a quarter of a period of its time.
@@ -419,7 +420,7 @@ fn Channel.place(
     moved = sent.moved_to(grid) else continue
     does_harm = @changes_a_fate(moved, gap, described)
       or @breaks_a_kept_seam(sent, moved, gap)
-      or @breaks_a_later_seam(sent, moved, later, described)
+      or @breaks_the_next_seam(sent, moved, later, described)
     if not does_harm { return moved }
   }
 

@@ -88,6 +88,13 @@ test "a change of instrument in the middle of a record leaves nothing to ask for
     == [1.0, 2.0]
 }
 
+test "a change of instrument between jittery records that line up leaves nothing to ask for" {
+  var work = empty_patchwork(0, 3000)
+  described = epochs(1, 1, ms(0, 1900)) + epochs(2, 1, ms(1900, 9000))
+  work.patch(0, [record(0, [1]), record(800, [2]), record(2000, [3])], described)
+  expect work.samples() == [(0, 1, 0), (1000, 2, 0), (2000, 3, 0)] and work.holes() == []
+}
+
 test "a change to a slower rate leaves nothing to ask for" {
   var work = empty_patchwork(0, 2000)
   described = epochs(1, 10, ms(0, 200)) + epochs(1, 1, ms(200, 9000))
@@ -281,6 +288,12 @@ test "a record joins a set if that shows a seam as it was sent" {
   work.patch(0, [record(0, [10]), record(2200, [12]), record(400, [1], "N")], epochs())
   work.patch(1, [record(3600, [23])], epochs())
   expect work.samples() == [(0, 10, 0), (2000, 12, 0), (3400, 23, 1)]
+}
+
+test "a record joins a set, whatever follows the record after it" {
+  var work = empty_patchwork(0, 4000)
+  work.patch(0, [record(0, [1]), record(800, [2]), record(1600, [3]), record(2400, [4])], epochs())
+  expect work.samples().map(sample => sample.0) == [0, 1000, 1600, 2600]
 }
 
 // ## Compared with the model
