@@ -3,7 +3,7 @@
 import ./grid { Grid, Positions }
 import ./patchwork { Patchwork }
 import ./spans { Span, covers }
-import ./track { Piece, Run, Setup, has_sample, runs_at }
+import ./track { Piece, Run, Setup, Track, has_sample, runs_at }
 
 // Runs of one channel that are spliced together.
 pub type Column { pub readonly runs: List<Run> }
@@ -164,6 +164,17 @@ fn add_column(edit sets: List<SampleSet>, direction: Size, take column: Column) 
   }
 }
 
+// A change may be cut anywhere from the end of one column to the start of the next, as they're
+// written. The cut stays between their samples, which may be under half a period apart.
+fn change_between(before: Run, after: Run, source: Track, window: Span) -> (Int, Int) {
+  end = source.as_written(before.span, window).end
+  start = source.as_written(after.span, window).start
+  last = before.piece.setup.grid.time_of(before.positions.end - 1)
+  first = after.piece.setup.grid.time_of(after.positions.first)
+  latest = min(max(max(end, start), last + 1), first)
+  (min(end, latest), latest)
+}
+
 // Cuts the window into as few parts as leave no channel with a change of setup inside a part.
 fn split_at_changes(work: Patchwork, window: Span) -> List<Span> {
   claim every time: Int { covers(result, time) == window.has(time) }
@@ -171,14 +182,13 @@ fn split_at_changes(work: Patchwork, window: Span) -> List<Span> {
     every i in 0..j { result[i].end <= result[j].start }
   }
 
-  // A change may be cut anywhere from the end of one column to the start of the next.
   var changes = List<(Int, Int)>()
   for channel in work.channels {
     invariant every change in changes { change.1 < window.end }
 
     columns = columns_of(channel.track.runs(window))
     for i in 1..columns.size {
-      changes.push((columns[i - 1].last().span.end, columns[i].runs[0].span.start))
+      changes.push(change_between(columns[i - 1].last(), columns[i].runs[0], channel.track, window))
     }
   }
 

@@ -47,6 +47,15 @@ test "directions with different rates or clocks are in different sets" {
   expect shown(work, work.span) == ["0: 12 __ __", "0: ___ 123 ___", "400: __ __ 12"]
 }
 
+// Z's second sample moves from 2.3 s to 2.4 s, so its change is at 1.9 s.
+test "a change in one direction cuts the others by its written time" {
+  var work = empty_patchwork(0, 3000)
+  records = [record(0, [1]), record(400, [1], "N"), record(1850, [1, 2], "E", 2)]
+  work.patch(0, records, epochs()[..2] + [epochs(1, 2)[2]])
+  work.patch(1, [record(2300, [2])], epochs())
+  expect shown(work, work.span)[2..] == ["1850: _ _ 1", "2350: _ _ 2", "2400: 2 _ _"]
+}
+
 test "sets are in order of their first sample, whichever direction has it" {
   var work = empty_patchwork(0, 4000)
   work.patch(0, [record(2000, [1]), record(400, [2], "E")], epochs())
