@@ -121,6 +121,50 @@ pub fn Grid.span_of(self, positions: Positions) -> Span {
   Span { start: @time_of(positions.first) - half, end: @time_of(positions.end) - half }
 }
 
+// Returns the time that these samples stood for as they were sent, when the first was at the origin
+// of `sent`. They're still in it, since they've moved by at most a quarter of a period.
+pub fn Grid.span_as_sent(self, positions: Positions, sent: Grid) -> Span {
+  require positions.first < positions.end
+  proved require sent.rate == @rate and @lines_up(positions.first, sent.origin)
+  claim every position: Int {
+    (result.start <= @exact_time(position) < result.end)
+      == (positions.first <= position < positions.end)
+  }
+
+  spec half = @rate.half_period()
+  spec sent_end = sent.exact_time(positions.size())
+  prove (@exact_time(positions.first) - sent.origin).abs() <= half / 2
+  prove (@exact_time(positions.end) - sent_end).abs() <= half / 2 + 1 by {
+    keeps_pace(self, sent, positions.first, positions.size())
+  }
+
+  proof divides_at(self, positions.first, sent.origin - half)
+  proof divides_at(self, positions.end, sent_end - half)
+  sent.span_of(Positions { first: 0, end: positions.size() })
+}
+
+// Two grids with one rate differ only by rounding in how long so many samples take.
+proof fn keeps_pace(grid: Grid, other: Grid, first: Int, count: Int) {
+  require other.rate == grid.rate
+
+  spec taken = grid.exact_time(first + count) - grid.exact_time(first)
+  claim 0 <= taken - (other.exact_time(count) - other.origin) <= 1
+
+  micros = grid.rate.seconds * 1_000_000
+  floors_add(first * micros, count * micros, grid.rate.samples)
+}
+
+proof fn floors_add(a: Int, b: Int, divisor: Int) {
+  require divisor >= 1
+  claim 0 <= (a + b).floor_div(divisor) - a.floor_div(divisor) - b.floor_div(divisor) <= 1
+}
+
+// A time that's less than a period before a position has all the earlier positions before it.
+proof fn divides_at(grid: Grid, first: Int, time: Int) {
+  require 0 <= grid.exact_time(first) - time < grid.rate.period()
+  claim every position: Int { (grid.exact_time(position) >= time) == (position >= first) }
+}
+
 // Returns the position whose sample stands for this time.
 pub fn Grid.nearest(self, time: Int) -> Int { @first_from(time + @rate.half_period() + 1) - 1 }
 

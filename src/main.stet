@@ -184,12 +184,7 @@ fn fetch_all(work: Plan, options: FetchOptions) -> fetch.Outcome {
 
   {
     if options.resume { resume.recover(work, out) }
-
-    // A call that fails is reported as a trouble, so the client needn't log it too.
-    totals = with Http = client.new_pool(quiet: true) {
-      fetch.run(work, survey, archives, out, options.jobs)
-    }
-
+    totals = fetch.run(work, survey, archives, out, options.jobs)
     if options.resume {
       io.write_stdout("skipped {totals.skipped}, saved {totals.saved}, kept {totals.kept}\n")
     }
@@ -207,7 +202,10 @@ fn run(options: Options) -> u8 {
       print_plan(plan_to_print(work, plan_options))
       0
     }
-    :fetch(fetch_options) => fetch_all(work, fetch_options).exit_code
+    :fetch(fetch_options) => {
+      // A call that fails is reported as a trouble, so the client needn't log it too.
+      with Http = client.new_pool(quiet: true) { fetch_all(work, fetch_options).exit_code }
+    }
   }
 }
 

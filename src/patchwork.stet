@@ -5,7 +5,7 @@ import ./instruments { Description, Epoch, Instrument }
 import ./miniseed { Record }
 import ./scales { Scales }
 import ./spans { Span, covers }
-import ./timeline { Label, Timeline, has_label }
+import ./timeline { Entry, Label, Timeline, has_label }
 import ./track { Piece, Rank, Setup, Track }
 
 pub type Reason =
@@ -87,6 +87,19 @@ fn Gap.rules_out_all(self, setting: Setting, part: Span) -> Bool {
 
   alike = @sides.filter(side => setting_of(side.setup) == setting)
   open = timeline.uncovered(part, alike.map(side => side.stands_for))
+  prove if @rules_out(setting, part.start) { not alike.is_empty() }
+  prove every side in alike {
+    every span in open {
+      every position: Int {
+        if side.setup.grid.is_in(position, span) {
+          covers(open, side.setup.grid.exact_time(position))
+            and side.setup.grid.has_position_at(side.setup.grid.exact_time(position))
+            and not @rules_out(setting, side.setup.grid.exact_time(position))
+        }
+      }
+    }
+  }
+
   not alike.is_empty()
     and not alike.any(side => open.any(span => has_samples(side.setup.grid, span)))
 }
@@ -252,7 +265,9 @@ pub fn Channel.holes(self, span: Span) -> List<Span> {
 
 // One record's values, placed on a grid. `number` tells the archive's records apart. `sent` has
 // the record's own times, from position 0.
-data Offer { archive: Rank, number: Size, sent: Grid, grid: Grid, first: Int, values: [F64] }
+type Offer { archive: Rank, number: Size, sent: Grid, grid: Grid, first: Int, values: [F64] }
+  // It has moved by no more than a quarter of a period.
+  claim @sent.rate == @grid.rate and @grid.lines_up(@first, @sent.origin)
 
 fn Offer.sent_time(self, position: Int) -> Int { @sent.time_of(position - @first) }
 
@@ -270,22 +285,28 @@ fn at_own_times(archive: Rank, number: Size, record: Record) -> Offer {
   Offer { archive, number, sent: grid, grid, first: 0, values: record.values }
 }
 
+// Whether these are the same samples, at whatever times.
+spec fn Offer.is_move_of(self, other: Offer) -> Bool {
+  @archive == other.archive and identical(@values, other.values) and @sent == other.sent
+}
+
 // Returns none unless the samples line up with the grid.
 fn Offer.moved_to(self, grid: Grid) -> Offer? {
   claim (result is not none)
-    == (grid.rate == @grid.rate and any at: Int { grid.lines_up(at, @grid.exact_time(@first)) })
+    == (grid.rate == @grid.rate and any at: Int { grid.lines_up(at, @sent.origin) })
 
-  // Only the times change, and the first by no more than a quarter of a period.
-  claim if result is some(moved) {
-    identical(moved, Offer { ..self, grid, first: moved.first })
-      and grid.lines_up(moved.first, @grid.exact_time(@first))
-  }
+  claim if result is some(moved) { moved.is_move_of(self) and moved.grid == grid }
 
   if grid.rate != @grid.rate { return none }
-  Offer { ..self, grid, first: try grid.position_near(@grid.time_of(@first)) }
+  Offer { ..self, grid, first: try grid.position_near(@sent.origin) }
 }
 
 fn Offer.positions(self) -> Positions { Positions { first: @first, end: @first + @values.size } }
+
+fn Offer.span(self) -> Span { @grid.span_of(@positions()) }
+
+// All the time that its samples stand for, as they were sent or as they're written.
+fn Offer.extent(self) -> Span { @span().hull(@grid.span_as_sent(@positions(), @sent)) }
 
 fn Offer.last_time(self) -> Int { @grid.time_of(@positions().end - 1) }
 
@@ -323,14 +344,18 @@ fn Channel.breaks_a_kept_seam(self, sent: Offer, moved: Offer, gap: Span) -> Boo
 }
 
 // Returns the positions of the samples whose sent and written times have this time between them.
-fn Offer.crossing(self, time: Int) -> List<Int> {
-  (written, sent) = (@grid.first_from(time), @sent.first_from(time) + @first)
-  var positions = List<Int>()
-  for position in max(min(written, sent), @first)..min(max(written, sent), @first + @values.size) {
-    positions.push(position)
+fn Offer.crossing(self, time: Int) -> Positions {
+  claim every position: Int {
+    (result.first <= position < result.end)
+      == (@has(position)
+        and (@grid.exact_time(position) >= time) != (@sent.exact_time(position - @first) >= time))
   }
 
-  positions
+  (written, sent) = (@grid.first_from(time), @sent.first_from(time) + @first)
+  Positions {
+    first: max(min(written, sent), @first),
+    end: min(max(written, sent), @positions().end),
+  }
 }
 
 // Returns the free parts of the span in which a sample with this setting would be a second value
@@ -346,6 +371,16 @@ data Fate { instrument: Instrument, is_allowed: Bool, is_free: Bool }
 
 // Returns none if the time isn't described.
 fn Channel.fate_at(self, time: Int, rate: Rate, described: Description) -> Fate? {
+  claim every label: Label {
+    if has_label(described.times.entries, time, label) {
+      result is some(fate) and identical(fate.instrument, described.epochs[label].instrument)
+    }
+  }
+
+  claim if result is some(fate) {
+    gives(described.epochs, described.channel, fate.instrument, time)
+  }
+
   epoch = described.epochs[try described.times.label_at(time)]
   setting = Setting { rate, instrument: epoch.instrument }
   instant = Span { start: time, end: time + 1 }
@@ -357,22 +392,107 @@ fn Channel.fate_at(self, time: Int, rate: Rate, described: Description) -> Fate?
   Fate { instrument: epoch.instrument, is_allowed, is_free }
 }
 
+// Whether the instrument for the sample's written time is also given for the time it was sent for.
+spec fn Offer.keeps_instrument(self, position: Int, described: Description) -> Bool {
+  every label in 0..described.epochs.size {
+    if has_label(described.times.entries, @grid.exact_time(position), label) {
+      gives(
+        described.epochs,
+        described.channel,
+        described.epochs[label].instrument,
+        @sent.exact_time(position - @first),
+      )
+    }
+  }
+}
+
+spec fn Offer.keeps_instruments(self, span: Span, described: Description) -> Bool {
+  opaque
+
+  every position: Int {
+    if @has(position) and @grid.is_in(position, span) { @keeps_instrument(position, described) }
+  }
+}
+
+// Whether a sample that's moved across this edge would fare otherwise for it.
+fn Channel.changes_a_fate_at(self, edge: Int, moved: Offer, described: Description) -> Bool {
+  claim result or every position: Int {
+    if moved.has(position)
+        and (moved.grid.exact_time(position) >= edge)
+          != (moved.sent.exact_time(position - moved.first) >= edge) {
+      moved.keeps_instrument(position, described)
+    }
+  }
+
+  crossing = moved.crossing(edge)
+  for position in crossing.first..crossing.end {
+    invariant every done in crossing.first..position { moved.keeps_instrument(done, described) }
+
+    as_sent = @fate_at(moved.sent_time(position), moved.grid.rate, described)
+    if @fate_at(moved.grid.time_of(position), moved.grid.rate, described) != as_sent { return true }
+  }
+
+  false
+}
+
+// The same, for either edge of a part of an epoch. Only samples that cross those can leave it.
+fn Channel.changes_a_fate_in(self, part: Entry, moved: Offer, described: Description) -> Bool {
+  proved require every time: Int {
+    if part.span.has(time) { has_label(described.times.entries, time, part.label) }
+  }
+
+  claim result or moved.keeps_instruments(part.span, described)
+
+  prove every position: Int {
+    if moved.grid.is_in(position, part.span)
+        and moved.sent.is_in(position - moved.first, part.span) {
+      moved.keeps_instrument(position, described)
+    }
+  } by {
+    prove has_label(described.times.entries, moved.grid.exact_time(position), part.label)
+    prove has_label(
+      described.times.entries,
+      moved.sent.exact_time(position - moved.first),
+      part.label,
+    )
+  }
+
+  @changes_a_fate_at(part.span.start, moved, described)
+    or @changes_a_fate_at(part.span.end, moved, described)
+}
+
 // Whether a sample in the gap would fare otherwise at its new time than at the one it was sent for.
 // That takes a sample that crosses an edge of an epoch, a piece or what a better archive has said.
 fn Channel.changes_a_fate(self, moved: Offer, gap: Span, described: Description) -> Bool {
-  near = moved.reach().overlap(gap) else return false
-  rate = moved.grid.rate
-  entries = @settled.cut(near) + @track.owners.cut(near) + @track.overhangs(near, rate)
-  var parts = [near] + entries.map(entry => entry.span)
-  for part in described.times.cut(near) {
-    parts.push(part.span)
-    parts.append(@scales.disputed(part.span, described.epochs[part.label].instrument.scale))
+  claim result or moved.keeps_instruments(gap, described)
+
+  near = moved.extent().overlap(gap) else return false
+  entries = @settled.cut(near) + @track.owners.cut(near) + @track.overhangs(near, moved.grid.rate)
+  var others = [near] + entries.map(entry => entry.span)
+  parts = described.times.cut(near)
+  for at, part in parts {
+    invariant every done in parts[..at] { moved.keeps_instruments(done.span, described) }
+
+    prove every time: Int {
+      if part.span.has(time) { has_label(parts, time, part.label) }
+    }
+
+    if @changes_a_fate_in(part, moved, described) { return true }
+    others.append(@scales.disputed(part.span, described.epochs[part.label].instrument.scale))
   }
 
-  parts.flat_map(part => moved.crossing(part.start) + moved.crossing(part.end)).any(position => {
-    @fate_at(moved.grid.time_of(position), rate, described)
-      != @fate_at(moved.sent_time(position), rate, described)
-  })
+  prove every position: Int, label: Label {
+    if moved.has(position)
+        and moved.grid.is_in(position, gap)
+        and has_label(described.times.entries, moved.grid.exact_time(position), label) {
+      has_label(parts, moved.grid.exact_time(position), label)
+    }
+  }
+
+  others.any(
+    span => @changes_a_fate_at(span.start, moved, described)
+      or @changes_a_fate_at(span.end, moved, described)
+  )
 }
 
 // Whether the move breaks the seam with the record that carries on from this one, if that has the
@@ -394,15 +514,6 @@ fn Channel.breaks_the_next_seam(
     and @fate_at(max(next.sent.origin, sent.last_time()), sent.grid.rate, described) == fate
 }
 
-// Whether these are the same samples, and the first is within a quarter of a period of its time.
-spec fn Offer.is_move_of(self, sent: Offer) -> Bool {
-  @archive == sent.archive
-    and identical(@values, sent.values)
-    and @sent == sent.sent
-    and @grid.rate == sent.grid.rate
-    and @grid.lines_up(@first, sent.grid.exact_time(sent.first))
-}
-
 // Puts the samples on the first of these grids that they fit without harm, or else leaves them
 // where they are.
 fn Channel.place(
@@ -414,7 +525,8 @@ fn Channel.place(
   described: Description,
 ) -> Offer {
   from sent
-  claim result.is_move_of(sent)
+  proved require sent.grid == sent.sent and sent.first == 0
+  claim result.is_move_of(sent) and result.keeps_instruments(gap, described)
 
   for grid in grids {
     moved = sent.moved_to(grid) else continue
@@ -426,10 +538,6 @@ fn Channel.place(
 
   sent
 }
-
-fn Offer.span(self) -> Span { @grid.span_of(@positions()) }
-
-fn Offer.sent_span(self) -> Span { @sent.span_of(Positions { first: 0, end: @values.size }) }
 
 fn Offer.has_samples_in(self, span: Span) -> Bool {
   @span().overlap(span) is some(shared) and has_samples(@grid, shared)
@@ -480,6 +588,8 @@ spec fn piece_is_from(piece: Piece, offer: Offer, setup: Setup, span: Span) -> B
 
 // Takes only free time in which the offer has samples, so that a gap's sides always have some.
 fn Channel.keep(edit self, offer: Offer, setup: Setup, span: Span) {
+  proved require setup.grid == offer.grid
+
   // Afterward, none of its samples in the span is in a gap.
   claim every position: Int {
     if offer.has(position) and setup.grid.is_in(position, span) {
@@ -670,11 +780,53 @@ pub spec fn was_sent(piece: Piece, channel: Str, records: [Record], epochs: [Epo
     record.channel == channel and record.rate == piece.setup.grid.rate and any first: Int {
       piece.setup.grid.lines_up(first, record.start)
         and piece.is_cut_from(first, record.values)
-        and every position in piece.first..piece.first + piece.values.size {
+        and every position: Int {
           sent_for = Grid { rate: record.rate, origin: record.start }.exact_time(position - first)
-          gives(epochs, channel, piece.setup.instrument, sent_for)
+          if piece.has(position) { gives(epochs, channel, piece.setup.instrument, sent_for) }
         }
     }
+  }
+}
+
+proof fn cut_as_sent(
+  piece: Piece,
+  sent: Offer,
+  offer: Offer,
+  part: Entry,
+  gap: Span,
+  records: [Record],
+  described: Description,
+) {
+  require sent.is_among(records, described.channel, sent.archive) and offer.is_move_of(sent)
+  require offer.keeps_instruments(gap, described) and part.label < described.epochs.size
+  require every time: Int {
+    if part.span.has(time) {
+      gap.has(time) and has_label(described.times.entries, time, part.label)
+    }
+  }
+
+  spec instrument = described.epochs[part.label].instrument
+
+  require piece_is_from(piece, offer, Setup { grid: offer.grid, instrument }, part.span)
+
+  claim was_sent(piece, described.channel, records, described.epochs)
+
+  prove every position: Int {
+    if piece.has(position) {
+      gives(
+        described.epochs,
+        described.channel,
+        instrument,
+        offer.sent.exact_time(position - offer.first),
+      )
+    }
+  } by {
+    prove piece.setup.grid.is_in(position, piece.span)
+    prove offer.has(position) and offer.grid.is_in(position, part.span)
+    prove part.span.has(offer.grid.exact_time(position))
+    prove has_label(described.times.entries, offer.grid.exact_time(position), part.label)
+    prove offer.grid.is_in(position, gap)
+    prove offer.keeps_instrument(position, described)
   }
 }
 
@@ -750,7 +902,7 @@ fn Channel.patch(
     for index, sent in offers {
       offer =
         @place(sent, likely_grids(gap, previous, grids), gap.span, offers[index + 1..], described)
-      span = offer.span().hull(offer.sent_span()).overlap(gap.span) else continue
+      span = offer.extent().overlap(gap.span) else continue
 
       (piece_count, refusal_count) = (@track.pieces.size, @refusals.size)
       for part in described.times.gaps(span) { @refuse(offer, part, :undescribed) }
@@ -763,6 +915,8 @@ fn Channel.patch(
         @consider(offer, part.span, epochs[part.label], off_grid)
         prove every i in count..@track.pieces.size {
           was_sent(@track.pieces[i], @name, records, epochs)
+        } by {
+          cut_as_sent(@track.pieces[i], sent, offer, part, gap.span, records, described)
         }
       }
 

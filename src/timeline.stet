@@ -82,6 +82,7 @@ pub fn Timeline.cut(self, span: Span) -> List<Entry> {
 
 pub fn Timeline.label_at(self, time: Int) -> Label? {
   claim every label: Label { (result == label) == has_label(@entries, time, label) }
+  claim (result is not none) == @is_labeled(time)
 
   entry = try @entries.get(@first_after(time))
   if entry.span.has(time) { entry.label } else { none }

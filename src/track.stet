@@ -66,8 +66,9 @@ pub fn Piece.cut(
     piece.archive == archive and identical(piece.setup, setup) and piece.is_cut_from(first, values)
   }
 
-  shared = try sent.span_of(Positions { first: 0, end: values.size }).overlap(span)
-  written = try setup.grid.span_of(Positions { first, end: first + values.size }).overlap(span)
+  positions = Positions { first, end: first + values.size }
+  shared = try setup.grid.span_as_sent(positions, sent).overlap(span)
+  written = try setup.grid.span_of(positions).overlap(span)
   kept = setup.grid.positions_in(shared)
   if kept.size() <= 0 { return none }
   Piece {
