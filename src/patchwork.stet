@@ -821,12 +821,7 @@ proof fn cut_as_sent(
       )
     }
   } by {
-    prove piece.setup.grid.is_in(position, piece.span)
-    prove offer.has(position) and offer.grid.is_in(position, part.span)
-    prove part.span.has(offer.grid.exact_time(position))
     prove has_label(described.times.entries, offer.grid.exact_time(position), part.label)
-    prove offer.grid.is_in(position, gap)
-    prove offer.keeps_instrument(position, described)
   }
 }
 

@@ -184,8 +184,6 @@ fn split_at_changes(work: Patchwork, window: Span) -> List<Span> {
 
   var changes = List<(Int, Int)>()
   for channel in work.channels {
-    invariant every change in changes { change.1 < window.end }
-
     columns = columns_of(channel.track.runs(window))
     for i in 1..columns.size {
       changes.push(change_between(columns[i - 1].last(), columns[i].runs[0], channel.track, window))
