@@ -109,6 +109,18 @@ test "a window that ends between a change and the next sample lists that time as
   expect work.holes() == [] and work.channels[0].holes(ms(0, 1000)) == [ms(500, 1000)]
 }
 
+test "a record that starts at the span's end isn't used, though it would line up inside" {
+  var work = empty_patchwork(0, 2000)
+  work.patch(0, [record(800, [1]), record(2000, [2])], epochs())
+  expect work.values() == [1] and work.holes() == [ms(1300, 2000)]
+}
+
+test "epochs that don't quite meet leave a hole, though no sample is missing" {
+  var work = empty_patchwork(0, 3000)
+  work.patch(0, [record(0, [1, 2, 3])], epochs(1, 1, ms(0, 1199)) + epochs(1, 1, ms(1200, 9000)))
+  expect work.values() == [1, 2, 3] and work.holes() == [ms(1199, 1200)]
+}
+
 fn without_rate(span: Span = ms(-99_000, 99_000)) -> List<Epoch> {
   [Epoch { ..epochs(span: span)[0], hertz: none }]
 }
