@@ -42,14 +42,14 @@ None.
 - A sample is described, kept or refused by the time that it was sent for. A record isn't moved to a set's times if one of its samples would have another instrument at its new time, or would be refused at just one of the two.
 - A record that lines up with no kept samples takes the times of the record before it in the same gap, if it lines up with those, even if that record was refused.
 - A window has the samples whose written times are in it, so one that was taken within a quarter of a period of its edge may fall on either side.
-- Requests don't reach past a combined span's edges. So an archive that trims to the request doesn't send a sample that was taken just outside, even if its written time would be inside, and that time is a hole.
+- Requests don't reach past a combined span's edges. So an archive that trims to the request doesn't send a sample that was taken just outside, even if its written time would be inside, and that time is a hole. So it is if a record starts at or just after the span's end, whatever the archive sends.
 - Directions whose rates or clocks differ go in separate sets, which may overlap in time. When a clock drifts, each direction goes by its own records and prefers to continue its own set, so they needn't change sets together.
 - Any of an archive's samples in a gap saves it from `off_grid`, if it has the sides' rate and lines up with them, even if that sample is itself refused for its instrument or loses to an overlapping record. A sample at another rate doesn't.
 - Where one archive's records overlap, the one that starts first wins. If any of the samples that a record lost that way differs in value from the one that was kept for its time, all that it lost that way is listed as `overlap`. Samples that were merely sent twice, that lose to a better archive, or that are refused for another reason aren't listed as that. A second copy of a whole record counts as merely sent twice, whatever the first lost. An `overlap` is no hole, asks nothing of a lower archive, and doesn't change the exit code.
 - A sample within half a period of the time that a kept one was sent for counts as a second value for that time, and is left out. So a clock that steps back by under half a period loses nothing, and a longer step loses the samples that overlap. After a step of whole periods the set just carries on.
 - No archive is asked for a lone sample between kept ones that were sent under one and a half periods apart, since that looks like a step of the clock.
 - A sample stands for half a period on each side of it, so holes and requests begin and end between samples. A request's edges go by the sent times, so that an archive which trims its reply leaves nothing out. A listed hole's or refusal's go by the written times.
-- A gap that's only the time between two samples is neither asked for nor listed. It counts as that only if, all through it, a side has the settled rate and instrument, and no such side has a position there that's over half a period from both sides' samples. If the sides are written on different times, those are the positions of the sides' records as they were sent. If an epoch has several rates, it's enough that this holds for one of them. A window is judged by its own sides, so one that ends between a change of instrument and the next sample lists that time as a hole, though nothing is missing. So does one that just reaches into an epoch with no samples, unless that gives the same rate and instrument as the one beside it.
+- A gap that's only the time between two samples is neither asked for nor listed. It counts as that only if, all through it, a side has the settled rate and instrument, and no such side has a position there that's over half a period from both sides' samples. If the two sides don't share their positions, those are the positions of the sides' records as they were sent. If an epoch has several rates, it's enough that this holds for one of them. A window is judged by its own sides, so one that ends between a change of instrument and the next sample lists that time as a hole, though nothing is missing. So does one that just reaches into an epoch with no samples, unless that gives the same rate and instrument as the one beside it.
 - A value of -0 is written as 0.
 - A set runs from its first sample to its last. What's missing outside that is listed only as a hole.
 - A record is skipped, and counts as trouble, if it's damaged, is marked as padded, has a leap second in it, or has a rate outside one sample a day to 100 kHz.

@@ -19,7 +19,7 @@ Then run:
 - **Earthquakes** have an `id`, a `time`, a `latitude`, a `longitude` and a `depth` in km. Other columns are ignored, so a CSV from the USGS catalog will do.
 - **Stations** have a `network`, `station`, `location`, `band`, `latitude` and `longitude`. `directions` is optional, and is ZNE by default. A location of `--` is the empty one, here and in an archive's replies, and is written as empty.
 - **A window** opens `--before` (1m) ahead of a wave that goes straight there at 13.8 km/s, and closes `--after` (2m) behind one that follows the surface at 2.5 km/s.
-- **`--jobs`** (4) spans are fetched at once. Each is held in memory, where a day of three channels at 100 Hz takes about 350 MB. An archive may be silent for `--timeout` (1m), and a call is tried up to three times.
+- **`--jobs`** (4) spans are fetched at once. Each is held in memory, where a day of three channels at 100 Hz takes about 350 MB. An archive that sends a record again for each gap adds the size of those copies. An archive may be silent for `--timeout` (1m), and a call is tried up to three times.
 - **`--without NAME`** leaves an archive out of this run, as when it has stopped answering. Give it again to leave out several. The name has to be exactly one in your list, and one archive has to be left. The others are asked and patched as if it weren't listed, so its description doesn't check their scales either. It isn't a trouble, and nothing records it, so a later resume won't go back to that archive for a recording that has no hole or trouble.
 
 ## What it writes
@@ -34,18 +34,24 @@ Then run:
 | `different_rate`, `different_instrument` | A better archive, which supplied some of the channel's samples, shows that it was set up otherwise at that time. Any rate will do that it supplied in that epoch, and its own change of rate starts a new set. |
 | `different_instrument` | The best archive that describes that time supplied none of the channel's samples, and the piece's scale is more than 5% from the one that it gives. |
 | `off_grid` | The gap has samples on both sides, which have its rate and instrument and share the same positions, and none of its archive's samples in that gap lines up with those positions. |
-| `undescribed` | Its own archive doesn't say which instrument took samples at that time and rate. |
+| `undescribed` | Its own archive doesn't say which instrument took samples at that time and rate. An epoch whose scale is empty or 0 says nothing. |
 | `overlap` | An earlier record from the same archive has those times, and at least one other value, as when a clock steps back. The waveform may jump where the span ends. It isn't a hole, and doesn't change the exit code. |
 
 Samples line up if they're within a quarter of a period. `off_grid` is judged for each channel, on the whole combined span. Any other samples that have the right rate and instrument, but don't line up with those beside their gap, are kept in a set of their own, at their own times and with their source, since a station's clock may step or drift. As in any set, a written time may be up to a quarter of a period from the one that the archive sent. If a record gives a measured rate, its later samples may be up to another quarter from their measured times.
 
+Instruments, gaps and second values go by the times that were sent. Two neighboring samples have a gap between them if they were sent over one and a half periods apart, and are two values for one time if under half a period. A record that lines up still starts a set of its own if moving it would take a sample across a change of instrument, or misstate where it meets its neighbors.
+
 Where a clock drifts, each direction moves to a new set at the start of one of its own records. So for a while, samples that were taken together can be in separate sets.
 
-**The program can't know whose clock was right.** Once samples are kept, lower archives aren't asked for that time, even if theirs would have lined up. So a set of its own may mean that an archive's times are wrong, and `off_grid` may refuse a clock that really stepped and came back.
+**The program can't know whose clock was right.** Once samples are kept, lower archives aren't asked for that time, even if theirs would have lined up. So a set of its own may mean that an archive's times are wrong, and `off_grid` may refuse a clock that really stepped and came back, or one that drifts, if the archives cut their records differently.
 
-It has four other limits:
-- **A reply with no length can be cut off unnoticed.** If that happens between two records, the reply looks whole, and a lower archive stands in with no trouble listed.
-- **A window's edge can have a false hole of one sample,** which gives exit code 1. That happens if an archive trims its reply to the request, or the window ends just after a change of instrument or rate.
+It has other limits:
+- **A lower archive stands in for `undescribed` samples, with no trouble.** If the best archive's station service answers 204, or gives no scale or a wrong rate, you can get a mirror's samples with exit code 0. Only `refused` says so, and a resume skips that recording. Records whose empty location is padded with zero bytes are ignored, and not even listed.
+- **A reply with no length can be cut off unnoticed.** If that happens between two records, the reply looks whole, and a lower archive stands in with no trouble listed. A description with no length and no final newline is a trouble, though it may be whole.
+- **A window's edge can have a false hole of one sample,** which gives exit code 1. That happens if an archive trims its reply to the request, a record starts at or just after the window's end, or the window ends just after a change of instrument or rate.
+- **Epochs that don't quite meet leave a hole,** even if no sample is missing. Any samples between them are `undescribed`.
+- **All the gaps go in one request.** An archive that limits a request's size can't fill a recording that has very many, and is a trouble each time.
+- **Damage to uncompressed samples isn't noticed,** since they have no checksum.
 - **A stale scale within 5% can pass.** Against an archive that supplied none of a channel's samples, only the scale is checked, and only that closely.
 - **A change of rate within an epoch can hide a short gap.** Nothing says when the rate changed, so faster samples that are missing within one period of a slower sample aren't listed or asked for.
 
@@ -74,6 +80,9 @@ Ranks are those of the present list, and an archive that's no longer listed is b
 The exit code covers all the planned recordings as they now stand, and is also 3 if this run met a trouble.
 
 - **A resume is refused,** before anything is fetched or changed, if a planned recording's JSON can't be read, is for another earthquake, station, window or directions, or lists a set whose file is missing. So keep `--before` and `--after` as they were.
+- **A resume goes by what it asks for now.** With `--without`, or for part of a span that was fetched together, it can accept samples that the first run refused. They may replace a lower archive's good ones, and nothing records that.
+- **Safe samples can still be lost,** as when a better archive's clock differs a little and it lacks one, or its description has them all refused. At a rate such as 30 Hz, rounding at a window's edge can instead keep an old recording that could have been replaced.
+- **A set's file only has to be there,** so one that was cut short isn't noticed. An earthquake's folder can't be a link to somewhere outside `--out`, and the message then wrongly blames its JSON.
 - **Your own files are left alone,** unless they're named just like a set, as `IU.ANMO.00.BH.3.csv` is. A save removes any of those that its JSON doesn't list.
 - **If a run stops while it replaces a recording,** that recording may have no JSON file for now. Its files are in a hidden folder such as `.IU.ANMO.00.BH.replacing`, so don't delete that. The next resume that has it in its plan ends with the old recording or the new one, even if every archive is down.
 
@@ -83,7 +92,7 @@ The proofs start once the archives' replies have been read, and end when the row
 
 A *job* fetches one span of time from one station. A *record* is a run of samples as an archive sent it, and a *piece* is a part of one. An *epoch* is a time for which an archive describes a channel's instrument. A *position* is a time at which a set's clock is due to take a sample.
 
-**The rules below go by the times that are written,** which may be up to a quarter of a period from those that were sent. It isn't proved that this move is harmless, and it isn't always. It can give a sample the instrument from the other side of a change, or hide a gap of one sample. REVIEWS.md has the cases.
+A piece *covers* the time that its samples stand for as they were sent, which is half a period on each side, unless another piece or an epoch's edge cuts that short. Unless a rule says otherwise, a sample's time is its written one.
 
 **The plan**
 - Each earthquake has its window in exactly one of a station's jobs. A job's span is all of its windows' time and no more, and no time is in two of a station's jobs.
@@ -92,22 +101,22 @@ A *job* fetches one span of time from one station. A *record* is a run of sample
 **Requests and holes**
 - A channel's gaps are exactly the time that no accepted piece covers.
 - Every gap is a hole, unless it's only the time between two samples, by the rule in NOTES.md. It isn't proved that a sample is really missing in every hole.
-- A gap with no samples beside it is always a hole. So is one that skips a position of the samples beside it, unless both the clock and the rate or instrument change across it.
+- A gap with no samples beside it is always a hole. So is one that skips a position of the samples beside it, unless one of those stands for that time, or both the clock and the rate or instrument change across it.
 - An archive that's named by `--without` is never asked, for samples or for instruments. No other is left out, and each keeps its rank in the whole list.
 - The archives that aren't left out are taken in order of rank, and each gets the holes that remain, and nothing else, as its requests. No hole is given up on until each of them has had its turn.
-- The JSON lists each hole in its window, and no other.
+- The JSON lists each hole in its window, and no other. Moving its edges to the written times is only tested.
 
 **Accepted samples**
 - A record is recognized as lining up with other samples exactly when it has their rate, and starts within a quarter of a period of one of their positions.
 - Every accepted piece is part of a record that its archive sent for that channel, with the same rate and the same values in the same order. The record's start has moved by at most a quarter of a period.
-- A piece has the instrument that its own archive gives for its written times.
+- Every sample has the instrument that its own archive gives for the time that it was sent for, and for its written time too.
 - A piece is never accepted if its scale is more than 5% from the first one that was noted for that time. Scales are noted from better archives that supplied none of the channel's samples. Noting and remembering them, and the arithmetic of 5%, are only tested.
 - Cutting a record down to a piece keeps every sample in the time that it's cut to.
 - Among a channel's accepted pieces, each time belongs to one piece, from the best archive that has it, and no later piece takes it away. That pieces arrive in order of rank is checked on every call.
 
 **Sets and files**
 - A window's sets have every accepted sample whose time is in the window, under its own direction, and no other.
-- No direction has two values for exactly the same time, even in different sets. It isn't proved that they're half a period apart, and where two epochs meet, one sample can be written twice at slightly different times.
+- No direction has two values for exactly the same time, even in different sets. That they were sent half a period apart is only tested.
 - All the samples in a column have the same rate, instrument and clock, and the columns of a set share their times.
 - A set gets one row for each position from its first sample to its last, in order. A row has its time and a cell for each direction, which has that sample's value, or is empty if there's none.
 - The JSON gives each set's rate and number of rows, and each column's instrument. It credits each value's row to the archive that the value came from, and an empty cell to none.
@@ -122,15 +131,16 @@ A *job* fetches one span of time from one station. A *record* is a run of sample
 ## What's only tested
 
 - Working out a window's times, and running every job.
-- Wording the requests, and reading miniSEED, instrument descriptions and the input lists. That includes finding the sound records among damaged ones, and cutting up a long record from a drifting clock.
+- Wording the requests, and reading miniSEED, instrument descriptions and the input lists. That includes finding the sound records among damaged ones, skipping copies, cutting up a long record from a drifting clock, leaving out a scale of 0 and joining epochs that meet.
 - **Which pieces are accepted.** A program that refused them all would pass the proofs. Choosing a record's times, settling an epoch's rate and instrument, and each reason for a refusal are compared with a model on generated replies. Those have three directions, two rates, four clocks, and changes of rate and instrument within an archive. Apart from the model, generated archives that all tell the truth have to lose no sample at a change, and no sample may have an instrument that's denied by a better archive with samples of that channel, unless that archive's own scale is disputed.
 - That no sample's scale is more than 5% from that of the best archive to describe its time, that an archive's own changes of rate cost no sample, and that a second value for a sample is listed, but a copy isn't. Each is checked on generated replies by a test of its own, as well as against the model.
-- That a clock which slips by under a quarter of a period from record to record costs no samples, repeats none and opens no hole, except by `off_grid`. It's tried on generated clocks, and a steady drift also on archives that cut their records differently. NOTES.md has the limits, for a clock that steps back and at a window's edge. REVIEWS.md has cases where it fails, beside a missing sample and where an epoch starts or ends.
+- **That lining a record up never hides a gap, opens a hole, or drops or repeats a sample.** Generated clocks step by any amount, within one archive and across two, and the answers are worked out from the sent times. A steady drift is also tried on archives that cut their records differently. NOTES.md has the limits, for a clock that steps back and at a window's edge.
+- That a sample is kept if the time that it was sent for is described, that records which all line up share a set, and that epochs which meet give what one would, on generated replies. If those epochs give no rate and three records overlap there, one more sample may be kept, but never a second value.
 - That directions on one steady clock share a set, that the sets are in order, and that an empty cell between two values is in a listed hole.
 - How numbers and times are spelled, the header row, the files' names, the JSON, a source's `start`, the lists of refusals and troubles, and the exit code.
 - That a recording is replaced whenever every sample is safe. A program that kept them all would pass the proofs, so that's compared with a model on generated replies. What a resume refuses, and leaving other files alone, are tried on examples.
 - That a fresh run with `--without` makes the same requests, prints the same lines and writes the same files as one whose list lacks those archives, on generated archives. Reading the option, and the exit code and message for a wrong one, are tried on examples.
 - That no recording is lost or mixed when a replacement or its recovery is stopped, by a kill, a power cut or a failing disk, in simulation.
-- Slow, flaky and failing archives, crashes, and two runs at once, in simulation. test/fetch.py checks every cell of a two-hour recording that the built program fetches over HTTP, and resumes one.
+- Slow, flaky and failing archives, crashes, and two runs at once, in simulation. test/fetch.py checks every cell of a two-hour recording that the built program fetches over HTTP, and resumes one. test/many_gaps.py patches a day with 17,280 gaps in each direction, from a mirror that sends a long record for each.
 
 The tests' archives were written from the published formats. The program hasn't been run against a real archive.
