@@ -92,7 +92,7 @@ The proofs start once the archives' replies have been read, and end when the row
 
 A *job* fetches one span of time from one station. A *record* is a run of samples as an archive sent it, and a *piece* is a part of one. An *epoch* is a time for which an archive describes a channel's instrument. A *position* is a time at which a set's clock is due to take a sample.
 
-A piece *covers* the time that its samples stand for as they were sent, which is half a period on each side, unless another piece or an epoch's edge cuts that short. Unless a rule says otherwise, a sample's time is its written one.
+A piece *covers* the time that its samples stand for as they were sent, which is half a period on each side, unless another piece or an epoch's edge cuts that short. Working out that half period is only tested. Unless a rule says otherwise, a sample's time is its written one.
 
 **The plan**
 - Each earthquake has its window in exactly one of a station's jobs. A job's span is all of its windows' time and no more, and no time is in two of a station's jobs.

@@ -21,8 +21,7 @@ pub data Instrument is Json {
 pub data Epoch { channel: Text, span: Span, instrument: Instrument, hertz: F64? }
   where instrument.scale != 0.0  // Archives give 0 as a placeholder, and no instrument has it.
 
-// What an archive says of one channel. Each time's label is the place of the first epoch to have
-// it.
+// What an archive says of one channel. A time's label is the first of the epochs that has it.
 pub type Description {
   pub readonly channel: Text,
   pub readonly epochs: [Epoch],

@@ -280,8 +280,7 @@ fn Lane.steady_side(self, from: Int, to: Int, offered: [Samples]) -> Kept? {
   if left.times == right.times and left.scale == right.scale and not lines_up { left } else { none }
 }
 
-// The scale that a sample at this time would get, whether it's allowed, and whether the time is
-// free.
+// The scale that a sample at this time would get, whether it's allowed, and if the time is free.
 fn Lane.fate(self, time: Int, period: Int, accounts: [Account], rank: Int) -> (Int, Bool, Bool)? {
   told = try accounts.first_where(account => account.has(time))
   fits = @settled[time].map(found => {

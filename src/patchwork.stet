@@ -435,7 +435,7 @@ fn Channel.changes_a_fate_at(self, edge: Int, moved: Offer, described: Descripti
   false
 }
 
-// The same, for either edge of a part of an epoch. Only samples that cross those can leave it.
+// Whether a sample that's moved into or out of this part of an epoch would fare otherwise for it.
 fn Channel.changes_a_fate_in(self, part: Entry, moved: Offer, described: Description) -> Bool {
   proved require every time: Int {
     if part.span.has(time) { has_label(described.times.entries, time, part.label) }
@@ -581,6 +581,7 @@ spec fn Offer.has(self, position: Int) -> Bool { @first <= position < @first + @
 spec fn piece_is_from(piece: Piece, offer: Offer, setup: Setup, span: Span) -> Bool {
   piece.archive == offer.archive
     and identical(piece.setup, setup)
+    and piece.sent == offer.sent
     and piece.is_cut_from(offer.first, offer.values)
     and span.start <= piece.span.start
     and piece.span.end <= span.end
@@ -778,10 +779,11 @@ pub spec fn was_sent(piece: Piece, channel: Str, records: [Record], epochs: [Epo
 
   any record in records {
     record.channel == channel and record.rate == piece.setup.grid.rate and any first: Int {
-      piece.setup.grid.lines_up(first, record.start)
+      piece.sent == Grid { rate: record.rate, origin: record.start }
+        and piece.setup.grid.lines_up(first, record.start)
         and piece.is_cut_from(first, record.values)
         and every position: Int {
-          sent_for = Grid { rate: record.rate, origin: record.start }.exact_time(position - first)
+          sent_for = piece.sent.exact_time(position - first)
           if piece.has(position) { gives(epochs, channel, piece.setup.instrument, sent_for) }
         }
     }

@@ -293,8 +293,7 @@ test "a drifting sample is kept once where two archives' records overlap" {
   expect work.values() == [0, 1, 2, 3, 4, 5]
 }
 
-// The best archive's sample moves from 2.2 s to 2 s, so the mirror's, at 3.6 s, would look like a
-// gap.
+// The best archive's sample moves from 2.2 s to 2 s, so a gap would show before one at 3.6 s.
 test "a record joins a set if that shows a seam as it was sent" {
   var work = empty_patchwork(0, 9000)
   work.patch(0, [record(0, [10]), record(2200, [12]), record(400, [1], "N")], epochs())

@@ -10,9 +10,8 @@ pub type Rank = Size
 // Samples may be spliced only if their setups are equal.
 pub data Setup { grid: Grid, instrument: Instrument }
 
-// Consecutive samples from one archive, with a value for each position in the span. That span is
-// the time that they stand for as they were sent, so lining them up neither takes time nor frees
-// it.
+// Consecutive samples from one archive, with a value for each position in the span. That span goes
+// by the times that they were sent for, so lining them up neither takes time nor frees any.
 pub type Piece {
   pub readonly archive: Rank,
   pub readonly setup: Setup,
@@ -39,7 +38,7 @@ pub spec fn Piece.is_cut_from(self, first: Int, values: [F64]) -> Bool {
 }
 
 // Makes a piece of those values that are in the span, where `values[0]` is at position `first`.
-// It was sent for the origin of `sent`. Returns none if there aren't any.
+// Returns none if there aren't any. `sent` has the values' own times, from position 0.
 pub fn Piece.cut(
   archive: Rank,
   setup: Setup,
@@ -64,6 +63,13 @@ pub fn Piece.cut(
   // Each value stays at its position.
   claim if result is some(piece) {
     piece.archive == archive and identical(piece.setup, setup) and piece.is_cut_from(first, values)
+  }
+
+  // It keeps its record's own times, and by those it stands for just its own samples.
+  claim if result is some(piece) {
+    piece.sent == sent and every position in 0..values.size {
+      sent.is_in(position, piece.stands_for) == piece.has(first + position)
+    }
   }
 
   positions = Positions { first, end: first + values.size }
@@ -281,9 +287,8 @@ pub fn Track.piece_at(self, time: Int) -> read Piece? {
   @pieces[try @owners.label_at(time)]
 }
 
-// An epoch's edge may cut a piece short, less than half a period from a sample. Returns the parts
-// of the span that are free only for that reason, with the labels of those pieces that have this
-// rate.
+// An epoch's edge may cut a piece short, less than half a period from a sample. Returns the free
+// parts of the span that pieces with this rate still stand for, with those pieces' labels.
 pub fn Track.overhangs(self, span: Span, rate: Rate) -> List<Entry> {
   near = Span { start: span.start - rate.period(), end: span.end + rate.period() }
   @owners.cut(near).flat_map(entry => {
