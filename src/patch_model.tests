@@ -121,9 +121,13 @@ fn Samples.stands_for(self, start: Int, time: Int) -> Bool {
 
 fn Placed.value_at(self, time: Int) -> Int { @first_value + (time - @start) / @times.period }
 
+fn Placed.has_either_time_in(self, from: Int, to: Int) -> Bool {
+  sent = Times { period: @sent.period, phase: @sent.start }
+  [@times, sent].any(times => not times.between(from, to).is_empty())
+}
+
 fn Lane.refuse(edit self, placed: Placed, from: Int, to: Int, reason: Reason) {
-  sent = Times { period: placed.sent.period, phase: placed.sent.start }
-  if [placed.times, sent].all(times => times.between(from, to).is_empty()) { return }
+  if not placed.has_either_time_in(from, to) { return }
   for time in from..to {
     if placed.sent.stands_for(placed.start, time) { @refused.push((placed.rank, reason, time)) }
   }
@@ -204,7 +208,7 @@ fn Lane.judge(edit self, placed: Placed, from: Int, to: Int, told: Account?, ste
   })
     .filter(
       ((start, end)) => @is_overhung(start, period, account.scale)
-        and not placed.times.between(start, end).is_empty()
+        and placed.has_either_time_in(start, end)
     )
     .flat_map(((start, end)) => tenths(start, end))
     .filter(time => not @is_stale(account, time))

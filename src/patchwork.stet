@@ -543,6 +543,11 @@ fn Offer.has_samples_in(self, span: Span) -> Bool {
   @span().overlap(span) is some(shared) and has_samples(@grid, shared)
 }
 
+// Whether a sample was sent for this part of its extent, or is written in it.
+fn Offer.has_either_time_in(self, part: Span) -> Bool {
+  has_samples(@sent, part) or has_samples(@grid, part)
+}
+
 // Returns the setting whose samples are refused as off the grid in this gap, if any are. `offers`
 // is all that one archive has there. If the sides differ, or one of those lines up with them, then
 // the station's own clock may have stepped or drifted.
@@ -558,7 +563,7 @@ fn Channel.refuse(edit self, offer: Offer, span: Span, reason: Reason) {
   claim identical(self, Channel { ..old self, refusals: @refusals })
 
   refused = offer.span().overlap(span) else return
-  if has_samples(offer.grid, refused) or has_samples(offer.sent, refused) {
+  if offer.has_either_time_in(refused) {
     @refusals.push(Refusal { archive: offer.archive, reason, span: refused })
   }
 }
@@ -707,7 +712,7 @@ fn Channel.consider(edit self, offer: Offer, span: Span, epoch: Epoch, off_grid:
   for part in disputed { @refuse(offer, part, :different_instrument) }
 
   setting = Setting { rate: offer.grid.rate, instrument: epoch.instrument }
-  repeated = @overhangs(span, setting).filter(part => has_samples(offer.grid, part))
+  repeated = @overhangs(span, setting).filter(part => offer.has_either_time_in(part))
   parts = timeline.uncovered(span, disputed + repeated)
   for part in parts {
     prove covers(parts, part.start) and covers(parts, part.end - 1)

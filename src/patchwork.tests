@@ -999,6 +999,14 @@ fn draw_meeting(edit rng: Rng, hertz: F64?) -> List<Epoch> {
   described
 }
 
+test "a second value across an epoch's edge isn't refused, though it's moved back over the edge" {
+  var work = empty_patchwork(0, 4000)
+  described = epochs(1, 1, ms(0, 1400)) + epochs(1, 1, ms(1400, 9000))
+  work.patch(0, [record(0, [10, 11]), record(3000, [13]), record(260, [1], "N")], described)
+  work.patch(1, [record(1400, [21])], described)
+  expect work.values() == [10, 11, 13] and work.reasons() == []
+}
+
 // Nothing says that the rate was the same, and at a faster one, samples would be missing.
 test "an epoch with no rate and no samples is a hole, though it only just reaches into the window" {
   var work = empty_patchwork(0, 2000)
