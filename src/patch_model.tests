@@ -252,7 +252,8 @@ fn Lane.losses(self, before: Lane, placed: Placed, from: Int, to: Int) -> List<L
 
 fn Lane.lost_to_own_archive(self, loss: Loss) -> Bool {
   (rank, times) = (loss.placed.rank, loss.placed.times)
-  times.between(loss.from, loss.to).any(time => {
+  shift = loss.placed.start - loss.placed.sent.start
+  times.between(loss.from, loss.to).map(written => written - shift).any(time => {
     if @kept[time] is some(owner) { return owner.rank == rank }
     @kept.any(slot => {
       slot is some(kept)

@@ -720,14 +720,14 @@ fn Channel.consider(edit self, offer: Offer, span: Span, epoch: Epoch, off_grid:
   }
 }
 
-// Returns the value of the sample that was sent for within half a period of this time.
-fn Offer.value_for(self, time: Int) -> F64? { @values.get(@sent.nearest(time)) }
+// Returns the value of the sample that stood for this time as it was sent. There has to be one.
+fn Offer.value_for(self, time: Int) -> F64 { @values[@sent.nearest(time)] }
 
-// Whether any of its samples in the span differs from the other's for that time.
+// Whether any sample that it sent for the span differs from the other's for that time.
 fn Offer.differs_from(self, other: Offer, span: Span) -> Bool {
-  positions = @grid.positions_in(span)
+  positions = @sent.positions_in(span)
   for position in positions.first..positions.end {
-    if other.value_for(@sent_time(position)) != @values[position - @first] { return true }
+    if @values[position] != other.value_for(@sent.time_of(position)) { return true }
   }
 
   false
@@ -739,9 +739,15 @@ fn Offer.repeats(self, earlier: [Offer]) -> Bool {
   tied.any(other => other.grid == @grid and other.values == @values)
 }
 
-// Part of a gap in which an offer was neither kept nor refused. Any samples that it has there were
+// Part of a gap in which an offer was neither kept nor refused. The samples that it has there were
 // lost to its own archive's other records, or to a better archive's sample across an epoch's edge.
 data Loss { offer: Offer, span: Span }
+
+// The time that the lost samples stood for as they were sent.
+fn Loss.sent_span(self) -> Span {
+  lost = @offer.grid.positions_in(@span)
+  @offer.sent.span_of(Positions { first: lost.first - @offer.first, end: lost.end - @offer.first })
+}
 
 // Lists all that a record lost, if any of it differs from what was kept. `winners` has the offer
 // that each of the archive's pieces was cut from.
@@ -750,7 +756,8 @@ fn Channel.list_overlaps(edit self, losses: [Loss], winners: Map<Label, Offer>) 
 
   var differing = Set<Size>()
   for loss in losses {
-    for part in @track.owners.cut(loss.span) + @track.overhangs(loss.span, loss.offer.grid.rate) {
+    span = loss.sent_span()
+    for part in @track.owners.cut(span) + @track.overhangs(span, loss.offer.grid.rate) {
       winner = winners.get(part.label) else continue
       if loss.offer.differs_from(winner, part.span) { differing.add(loss.offer.number) }
     }

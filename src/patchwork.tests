@@ -1007,6 +1007,14 @@ test "a second value across an epoch's edge isn't refused, though it's moved bac
   expect work.values() == [10, 11, 13] and work.reasons() == []
 }
 
+test "a second value for a better archive's sample isn't an overlap, wherever it's moved to" {
+  var work = empty_patchwork(0, 3000)
+  described = epochs(1, 1, ms(0, 2240)) + epochs(1, 1, ms(2240, 9000))
+  work.patch(0, [record(0, [10]), record(2320, [12])], described)
+  work.patch(1, [record(1560, [21]), record(2120, [22])], described)
+  expect work.values() == [10, 21, 12] and work.reasons() == []
+}
+
 // Nothing says that the rate was the same, and at a faster one, samples would be missing.
 test "an epoch with no rate and no samples is a hole, though it only just reaches into the window" {
   var work = empty_patchwork(0, 2000)
