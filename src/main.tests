@@ -3,7 +3,7 @@ import tasks
 import server/scenarios {
   CommandResult, Peers, main_host, peer_address, read_file, run_command, set_peer, write_file,
 }
-import ./fake_archives { Burst, FakeArchives, Holding, Sent, Told }
+import ./fake_archives { FakeArchives, HeldEpoch, HeldRecord, Holding, at_20_hertz, steady }
 import ./recording { Manifest }
 import ./run_files { contents, list_archives }
 
@@ -42,11 +42,14 @@ fn with_tool(scene: fn()) {
   scenarios.run(main, autostart: false, files: files, scene)
 }
 
-// The best archive has two gaps, and the others fill one each. They disagree on every value.
+// The archives disagree on every value, which is the second plus the archive's base.
+const bases: Map<Text, Int> = Map.of_pairs([("a", 100), ("b", 200), ("c", 300)])
+
+// The best archive has two gaps, and the others fill one each.
 fn stock_archives() {
-  Peers.holdings["a"] = Holding { base: 100, ranges: [(0, 3), (5, 8), (9, 80)] }
-  Peers.holdings["b"] = Holding { base: 200, ranges: [(0, 7)] }
-  Peers.holdings["c"] = Holding { base: 300, ranges: [(0, 80)] }
+  Peers.holdings["a"] = steady([(0, 3), (5, 8), (9, 80)], bases["a"])
+  Peers.holdings["b"] = steady([(0, 7)], bases["b"])
+  Peers.holdings["c"] = steady([(0, 80)], bases["c"])
 }
 
 const patched = "100 101 102 203 204 105 106 107 308 109"
@@ -163,7 +166,7 @@ test "overlapping windows are asked for once, and a lower archive only for the g
 test "what no archive can supply with the same instrument stays a hole" {
   with_tool(() => {
     stock_archives()
-    Peers.holdings["c"] = Holding { base: 300, ranges: [(0, 80)], scale: 3000 }
+    Peers.holdings["c"] = steady([(0, 80)], base: 300).with_scale(3000.0)
     expect run_command(fetch_command).exit_code == 1
     expect values("main/XX.ONE.00.BH") == "100 101 102 203 204 105 106 107 _ 109"
     found = manifest("main/XX.ONE.00.BH")
@@ -183,8 +186,8 @@ test "each station and direction gets its own channel's values" {
     write_file("stations.csv", stations)
     codes = ["00.BHZ", "00.BHN", "00.BHE", "10.BH2", "10.BHZ", "10.BH1"]
     offsets = Map.of_pairs(List.filled_by(6, at => ("XX.ONE.{codes[at]}", (at + 1) * 1000)))
-    Peers.holdings["a"] = Holding { base: 100, ranges: [(0, 1)], offsets }
-    Peers.holdings["b"] = Holding { base: 200, ranges: [(0, 2)], offsets }
+    Peers.holdings["a"] = Holding { ..steady([(0, 1)], base: 100), offsets }
+    Peers.holdings["b"] = Holding { ..steady([(0, 2)], base: 200), offsets }
     expect run_command(fetch_command).exit_code == 1
     expect read_file("out/main/XX.ONE.00.BH.1.csv") == """
       time,BHZ,BHN,BHE
@@ -204,7 +207,7 @@ test "each station and direction gets its own channel's values" {
 test "a change of instrument gives two files, and a gap on each side of it is filled" {
   with_tool(() => {
     stock_archives()
-    for _, edit holding in Peers.holdings { holding.new_scale_at = 6 }
+    for _, edit holding in Peers.holdings { holding = holding.doubling_at(6) }
     expect run_command(fetch_command).exit_code == 0
     found = manifest("main/XX.ONE.00.BH")
     expect found.sets.map(set => (set.file, set.columns[0].instrument.scale))
@@ -217,9 +220,9 @@ test "a change of instrument gives two files, and a gap on each side of it is fi
 
 test "a mirror that doesn't know of a change of instrument isn't spliced across it" {
   with_tool(() => {
-    Peers.holdings["a"] = Holding { base: 100, ranges: [(0, 4)], new_scale_at: 6 }
-    Peers.holdings["b"] = Holding { base: 200, ranges: [(0, 80)] }
-    Peers.holdings["c"] = Holding { base: 300, ranges: [(0, 80)], new_scale_at: 6 }
+    Peers.holdings["a"] = steady([(0, 4)], base: 100).doubling_at(6)
+    Peers.holdings["b"] = steady([(0, 80)], base: 200)
+    Peers.holdings["c"] = steady([(0, 80)], base: 300).doubling_at(6)
     expect run_command(fetch_command).exit_code == 0
     expect values("main/XX.ONE.00.BH") == "100 101 102 103 204 205"
     expect values("main/XX.ONE.00.BH", 2) == "306 307 308 309"
@@ -231,7 +234,7 @@ test "a mirror that doesn't know of a change of instrument isn't spliced across 
 test "a hole in any one recording gives exit code 1" {
   (second, quake) = each((2, "main"), (12, "aftershock"), (62, "later"))
   with_tool(() => {
-    Peers.holdings["a"] = Holding { base: 100, ranges: [(0, second), (second + 1, 80)] }
+    Peers.holdings["a"] = steady([(0, second), (second + 1, 80)], base: 100)
     expect run_command(fetch_command).exit_code == 1
     for name in ["main", "aftershock", "later"] {
       expect manifest("{name}/XX.TWO..BH").holes.size == if name == quake { 3 } else { 0 }
@@ -276,12 +279,13 @@ test "a bad list of archives is refused" {
 
 // ## Clocks that step or drift
 
-fn at_20_hertz(ranges: List<(Int, Int)>, late_ranges: List<(Int, Int)> = []) -> Holding {
-  Holding { base: 0, ranges, late_ranges, hertz: 20, record_seconds: 20 }
-}
-
 // Each record starts 20.00024 s after the one before.
-fn drifting(ranges: List<(Int, Int)>) -> Holding { Holding { ..at_20_hertz(ranges), drift: 12 } }
+fn drifting(ranges: [(Int, Int)]) -> Holding { at_20_hertz(ranges).drifting(12) }
+
+// It has the usual times in one range of seconds, and is 0.02 s late in the other.
+fn partly_late(usual: (Int, Int), late: (Int, Int)) -> Holding {
+  at_20_hertz([usual]).plus(at_20_hertz([late]).late().records)
+}
 
 fn seconds_at(time: Str) -> F64 {
   F64((utc.parse(time) else panic("a time")) - fake_archives.midnight) / 1e6
@@ -321,7 +325,7 @@ fn fetch_window(seconds: Int, holdings: [Holding], options: Str = "") -> List<Te
 
 test "what follows a power cut is kept, though the clock came back shifted" {
   with_tool(() => {
-    expect fetch_window(600, [at_20_hertz([(0, 100)]), at_20_hertz([(0, 100)], [(110, 600)])])
+    expect fetch_window(600, [at_20_hertz([(0, 100)]), partly_late((0, 100), late: (110, 600))])
       == ["exit 1", "set at 0: a 2000", "set at 110.02: b 9800", "hole 99.975 to 109.995"]
     csv = read_file("out/main/XX.ONE..BH.2.csv") else panic("there's no second set")
     expect csv.lines()[1] == "2020-01-01T00:01:50.020000Z,2200,2200,2200"
@@ -358,8 +362,8 @@ test "a drifting hour is kept between a first and a last record that share their
 test "a drifting clock loses no sample and leaves no hole where a new set starts" {
   drift = each(-12, 12)
   with_tool(() => {
-    best = Holding { ..at_20_hertz([(0, 20), (2080, 2100)]), drift }
-    expect fetch_window(3200, [best, Holding { ..at_20_hertz([(0, 3300)]), drift }])[0] == "exit 0"
+    best = at_20_hertz([(0, 20), (2080, 2100)]).drifting(drift)
+    expect fetch_window(3200, [best, at_20_hertz([(0, 3300)]).drifting(drift)])[0] == "exit 0"
 
     found = manifest("main/XX.ONE..BH")
     expect found.sets.sum(set => set.rows) == if drift < 0 { 64_001 } else { 64_000 }
@@ -368,7 +372,7 @@ test "a drifting clock loses no sample and leaves no hole where a new set starts
 
 test "what comes before a better archive's samples is kept, though the clock stepped" {
   with_tool(() => {
-    expect fetch_window(600, [at_20_hertz([(500, 600)]), at_20_hertz([(500, 600)], [(0, 490)])])
+    expect fetch_window(600, [at_20_hertz([(500, 600)]), partly_late((500, 600), late: (0, 490))])
       == ["exit 1", "set at 0.02: b 9800", "set at 500: a 2000", "hole 489.995 to 499.975"]
   })
 }
@@ -376,7 +380,7 @@ test "what comes before a better archive's samples is kept, though the clock ste
 test "an archive that's late all through a gap in steady samples is refused" {
   with_tool(() => {
     best = at_20_hertz([(0, 100), (200, 600)])
-    expect fetch_window(600, [best, at_20_hertz([], [(0, 600)]), at_20_hertz([(0, 600)])])
+    expect fetch_window(600, [best, at_20_hertz([(0, 600)]).late(), at_20_hertz([(0, 600)])])
       == ["exit 0", "set at 0: a 2000, c 2000, a 8000", "refused b off_grid"]
   })
 }
@@ -384,7 +388,7 @@ test "an archive that's late all through a gap in steady samples is refused" {
 test "once late samples are kept, a lower archive isn't asked for their time" {
   with_tool(() => {
     best = at_20_hertz([(0, 100)])
-    expect fetch_window(600, [best, at_20_hertz([], [(0, 600)]), at_20_hertz([(0, 600)])])
+    expect fetch_window(600, [best, at_20_hertz([(0, 600)]).late(), at_20_hertz([(0, 600)])])
       == ["exit 0", "set at 0: a 2000", "set at 100.02: b 10000"]
     expect not Peers.asked.any(line => line.starts_with("c "))
   })
@@ -392,7 +396,7 @@ test "once late samples are kept, a lower archive isn't asked for their time" {
 
 test "late samples from another instrument are still refused" {
   with_tool(() => {
-    mirror = Holding { ..at_20_hertz([(0, 100)], [(110, 600)]), scale: 3000 }
+    mirror = partly_late((0, 100), late: (110, 600)).with_scale(3000.0)
     expect fetch_window(600, [at_20_hertz([(0, 100)]), mirror])
       == ["exit 1", "set at 0: a 2000", "hole 99.975 to 600", "refused b different_instrument"]
   })
@@ -423,7 +427,7 @@ fn refused_spans() -> List<(F64, F64)> {
 
 test "a stale mirror is refused from where an archive with no samples gives a new scale" {
   with_tool(() => {
-    best = Holding { ..at_20_hertz([]), new_scale_at: 300 }
+    best = at_20_hertz([]).doubling_at(300)
     expect fetch_window(600, [best, at_20_hertz([(0, 600)])])
       == ["exit 1", "set at 0: b 6000", "hole 299.975 to 600", "refused b different_instrument"]
     expect refused_spans() == [(300.0, 599.975)]
@@ -432,8 +436,8 @@ test "a stale mirror is refused from where an archive with no samples gives a ne
 
 test "the next archive fills in what a stale mirror was refused for" {
   with_tool(() => {
-    best = Holding { ..at_20_hertz([]), new_scale_at: 300 }
-    last = Holding { ..at_20_hertz([(0, 600)]), new_scale_at: 300 }
+    best = at_20_hertz([]).doubling_at(300)
+    last = at_20_hertz([(0, 600)]).doubling_at(300)
     expect fetch_window(600, [best, at_20_hertz([(0, 600)]), last])
       == ["exit 0", "set at 0: b 6000", "set at 300: c 6000", "refused b different_instrument"]
     expect set_instruments() == [("STS-2", 1500.0), ("STS-2", 3000.0)]
@@ -441,18 +445,18 @@ test "the next archive fills in what a stale mirror was refused for" {
 }
 
 test "against an archive with no samples, spelling and a scale within 5% cost nothing" {
-  scale = each(1425, 1574, 1575)
+  scale = each(1425.0, 1574.0, 1575.0)
   with_tool(() => {
-    mirror = Holding { ..at_20_hertz([(0, 600)]), sensor: "STS2", scale }
+    mirror = Holding { ..at_20_hertz([(0, 600)]), epochs: [HeldEpoch { sensor: "STS2", scale }] }
     expect fetch_window(600, [at_20_hertz([]), mirror]) == ["exit 0", "set at 0: b 12000"]
-    expect set_instruments() == [("STS2", F64(scale))]
+    expect set_instruments() == [("STS2", scale)]
   })
 }
 
 test "a scale over 5% from that of an archive with no samples is refused" {
-  scale = each(1424, 1576, -1500)
+  scale = each(1424.0, 1576.0, -1500.0)
   with_tool(() => {
-    mirror = Holding { ..at_20_hertz([(0, 600)]), sensor: "STS2", scale }
+    mirror = Holding { ..at_20_hertz([(0, 600)]), epochs: [HeldEpoch { sensor: "STS2", scale }] }
     expect fetch_window(600, [at_20_hertz([]), mirror])
       == ["exit 1", "hole 0 to 600", "refused b different_instrument"]
   })
@@ -461,8 +465,8 @@ test "a scale over 5% from that of an archive with no samples is refused" {
 test "a scale that's exactly 5% from that of an archive with no samples passes" {
   (scale, is_kept) = each((1.05, true), (0.95, true), (1.0501, false), (0.9499, false))
   with_tool(() => {
-    best = Holding { ..at_20_hertz([]), scale: 1 }
-    mirror = Holding { ..at_20_hertz([(0, 600)]), told: [Told { scale }] }
+    best = at_20_hertz([]).with_scale(1.0)
+    mirror = at_20_hertz([(0, 600)]).with_scale(scale)
     found = fetch_window(600, [best, mirror])
     if is_kept {
       expect found == ["exit 0", "set at 0: b 12000"]
@@ -474,7 +478,7 @@ test "a scale that's exactly 5% from that of an archive with no samples passes" 
 
 test "samples with a scale of 0 are undescribed, and the next archive's are used" {
   with_tool(() => {
-    best = Holding { ..at_20_hertz([(0, 100)]), scale: 0 }
+    best = at_20_hertz([(0, 100)]).with_scale(0.0)
     expect fetch_window(600, [best, at_20_hertz([(0, 600)])])
       == ["exit 0", "set at 0: b 12000", "refused a undescribed"]
   })
@@ -499,9 +503,16 @@ test "the last archive isn't asked for a description if it has no samples" {
 // ## A change of instrument beside a record's first or last sample
 
 // Each record is given as its start in seconds, its size and its first value.
-fn with_records(records: [(F64, Int, Int)], told: List<Told> = [], hertz: Int = 20) -> Holding {
-  sent = records.map(((seconds, size, first)) => Sent { seconds, size, first })
-  Holding { base: 0, ranges: [], records: sent, told, hertz }
+fn with_records(
+  given: [(F64, Int, Int)],
+  epochs: List<HeldEpoch> = [HeldEpoch {}],
+  hertz: Int = 20,
+) -> Holding {
+  records = given.map(((seconds, size, first)) => {
+    HeldRecord { start: (seconds * 1e6).round().to_int() else panic("a time"), size, first, hertz }
+  })
+
+  Holding { records, epochs: epochs.map(epoch => HeldEpoch { ..epoch, hertz }) }
 }
 
 // The values in all the sets that have this scale, such as "0 to 99, 200 to 299".
@@ -522,8 +533,8 @@ fn counted_values(scale: F64 = 1500.0) -> Text {
   ranges.map(((first, last)) => "{first} to {last}").join(", ")
 }
 
-fn doubling_at_300(old_end: Int = 300) -> List<Told> {
-  [Told { to: old_end }, Told { from: 300, scale: 3000.0 }]
+fn doubling_at_300(old_end: Int = 300) -> List<HeldEpoch> {
+  [HeldEpoch { to: old_end }, HeldEpoch { from: 300, scale: 3000.0 }]
 }
 
 test "a new instrument's first sample doesn't end the old one's set" {
@@ -615,25 +626,27 @@ test "a second step of the clock does no harm where a lower archive takes over" 
 
 // ## Two epochs that meet, with the same instrument
 
-fn meeting_at(second: Int) -> List<Told> { [Told { to: second }, Told { from: second }] }
+fn meeting_at(second: Int) -> List<HeldEpoch> {
+  [HeldEpoch { to: second }, HeldEpoch { from: second }]
+}
 
 test "a sample doesn't get two values where two epochs meet" {
-  (best_told, gives_rate) = (each(meeting_at(300), [Told { to: 300 }]), each(true, false))
+  best_epochs = each(meeting_at(300), [HeldEpoch { to: 300 }])
   with_tool(() => {
-    best = Holding { ..with_records([(0.04, 6000, 0)], best_told), gives_rate }
-    mirror = Holding { ..with_records([(0.005, 12_000, 500_000)], meeting_at(300)), gives_rate }
-    expect fetch_window(600, [best, mirror])
+    best = with_records([(0.04, 6000, 0)], best_epochs)
+    mirror = with_records([(0.005, 12_000, 500_000)], meeting_at(300))
+    expect fetch_window(600, each([best, mirror], [best.without_rate(), mirror.without_rate()]))
       == ["exit 0", "set at 0.04: a 6000", "set at 300.055: b 5999"]
     expect counted_values() == "0 to 5999, 506001 to 511999"
   })
 }
 
 test "no hole opens where two epochs meet" {
-  gives_rate = each(true, false)
   with_tool(() => {
     records = List.filled_by(6, k => (0.04 + 100.01 * F64(k), 2000, 2000 * k))
-    best = Holding { ..with_records(records, meeting_at(200)), gives_rate }
-    expect fetch_window(600, [best]).filter(line => not line.starts_with("set")) == ["exit 0"]
+    best = with_records(records, meeting_at(200))
+    found = fetch_window(600, [each(best, best.without_rate())])
+    expect found.filter(line => not line.starts_with("set")) == ["exit 0"]
     expect counted_values() == "0 to 11998"
   })
 }
@@ -641,19 +654,19 @@ test "no hole opens where two epochs meet" {
 // ## A change of rate within an epoch
 
 test "an archive's own change of rate starts a new set" {
-  gives_rate = each(true, false)
   with_tool(() => {
-    slower = Burst { second: 100, size: 10_400, hertz: 19_999, divisor: 1000 }
-    best = Holding { ..at_20_hertz([(0, 100)]), bursts: [slower], gives_rate }
-    expect fetch_window(600, [best]) == ["exit 0", "set at 0: a 2000", "set at 100: a 10000"]
+    slower = HeldRecord { start: 100 * utc.second, size: 10_400, hertz: 19_999, divisor: 1000 }
+    best = at_20_hertz([(0, 100)]).plus(slower.split(400))
+    expect fetch_window(600, [each(best, best.without_rate())])
+      == ["exit 0", "set at 0: a 2000", "set at 100: a 10000"]
     expect manifest("main/XX.ONE..BH").sets.map(set => set.sample_rate) == [20.0, 19.999]
   })
 }
 
 // It has 20 Hz at first, and 40 Hz in the given seconds. Its epoch gives no rate.
 fn with_two_rates(until: Int, from: Int, to: Int) -> Holding {
-  faster = Burst { second: from, size: (to - from) * 40, hertz: 40 }
-  Holding { ..at_20_hertz([(0, until)]), bursts: [faster], gives_rate: false }
+  faster = HeldRecord { start: from * utc.second, size: (to - from) * 40, hertz: 40 }
+  at_20_hertz([(0, until)]).plus(faster.split(400)).without_rate()
 }
 
 test "a lower archive may have any rate that the better one supplied in the epoch" {
@@ -674,8 +687,8 @@ test "a lower archive may not have a rate that the better one didn't supply" {
 
 // It has 0 to 300 s, and then starts again from 290 s, where its first record had the value 5800.
 fn starting_again(first: Int) -> Holding {
-  again = Burst { second: 290, size: 6400, hertz: 20, first }
-  Holding { ..at_20_hertz([(0, 300)]), bursts: [again] }
+  again = HeldRecord { start: 290 * utc.second, size: 6400, hertz: 20, first }
+  at_20_hertz([(0, 300)]).plus(again.split(400))
 }
 
 test "the samples that a step back of the clock costs are listed, and aren't a hole" {
@@ -707,7 +720,8 @@ test "records with -- as their location are the empty location's" {
 test "an epoch that starts on a date with no time describes that day's samples" {
   no_location = each("", "--")
   with_tool(() => {
-    best = Holding { ..at_20_hertz([(0, 600)]), no_location, since: "2020-01-01" }
+    epochs: List<HeldEpoch> = [HeldEpoch { from: 0 }]
+    best = Holding { ..at_20_hertz([(0, 600)]), epochs, no_location, omits_midnight: true }
     expect fetch_window(600, [best]) == ["exit 0", "set at 0: a 12000"]
   })
 }
@@ -796,13 +810,10 @@ data Stock { from: Second, to: Second, is_late: Bool, is_stale: Bool, is_undescr
 type Choice = Int where 0 <= it <= 2
 
 fn Stock.holding(self, base: Int) -> Holding {
-  ranges: List<(Int, Int)> = [(@from, @to)]
+  scale = if @is_stale { 3000.0 } else { 1500.0 }
+  held = steady([(@from, @to)], base, hertz: 20).with_scale(scale)
   Holding {
-    base,
-    ranges: if @is_late { [] } else { ranges },
-    late_ranges: if @is_late { ranges } else { [] },
-    hertz: 20,
-    scale: if @is_stale { 3000 } else { 1500 },
+    ..if @is_late { held.late() } else { held },
     station_status: if @is_undescribed { 404 } else { 200 },
   }
 }
@@ -897,7 +908,7 @@ fn expect_honest(recording_name: Str) {
   var expected = List.filled(set.rows, copy "_")
   for source in set.columns[0].sources {
     first = ((utc.parse(source.start) else panic("a time")) - fake_archives.midnight) / utc.second
-    base = (Peers.holdings.get(source.archive) else panic("a known archive")).base
+    base = bases.get(source.archive) else panic("a known archive")
     for i in 0..source.rows { expected[source.first_row + i] = "{base + first + i}" }
   }
 

@@ -6,7 +6,7 @@ import server/scenarios {
   CommandResult, Peers, main_host, read_file, remove_file, set_peer, start_command, wait,
   run_command, write_file,
 }
-import ./fake_archives { FakeArchives, Holding }
+import ./fake_archives { FakeArchives, Holding, at_20_hertz, steady }
 import ./main
 import ./patchwork { Reason }
 import ./run_files { contents, list_archives }
@@ -227,7 +227,7 @@ test "the same directions in another order are the same, and what's skipped keep
       "stations.csv",
       stations_csv.replace("band,", "band,directions,").replace("BH,", "BH,ENZ,"),
     )
-    stock("a", Holding { base: 100, ranges: [(0, 6)] })
+    stock("a", steady([(0, 6)], base: 100))
     run = run_command(resume_command)
     expect run.exit_code == 0 and run.stdout.ends_with("skipped 1, saved 2, kept 0\n")
     expect read_file("out/q/XX.ONE..BH.1.csv") == two_rows(0)
@@ -237,7 +237,7 @@ test "the same directions in another order are the same, and what's skipped keep
 
 test "a resume into a new folder writes what a fresh run does" {
   with_tool(() => {
-    Peers.holdings["a"] = Holding { base: 100, ranges: [(0, 5)] }
+    Peers.holdings["a"] = steady([(0, 5)], base: 100)
     fresh = run_command(fetch_command)
     expected = contents()
     main_host().run_function(() => io.remove_tree("out"))
@@ -261,7 +261,7 @@ type State = absent | complete | holed | troubled
 test "a resume asks once for just the windows that it needs, and changes no others" {
   (states, with_holes) = ([each(State.all), each(State.all), each(State.all)], each(false, true))
   with_tool(() => {
-    Peers.holdings["a"] = Holding { base: 100, ranges: [(0, 6)] }
+    Peers.holdings["a"] = steady([(0, 6)], base: 100)
     write_whole("unplanned", 0, "b", answered_503)
     write_file("out/q/XX.TWO..BH.json", "not a manifest")
 
@@ -318,10 +318,6 @@ fn with_one_quake(scene: fn()) {
   })
 }
 
-fn at_20_hertz(base: Int, ranges: List<(Int, Int)>) -> Holding {
-  Holding { base, ranges, hertz: 20, record_seconds: 20 }
-}
-
 fn stock(archive: Str, holding: Holding) {
   set_peer(archive, :ok)
   Peers.holdings[archive] = holding
@@ -346,7 +342,7 @@ fn rows() -> List<Text> {
 
 fn fetch_while_a_is_down() {
   set_peer("a", :status(503))
-  stock("b", at_20_hertz(200_000, [(0, 600)]))
+  stock("b", at_20_hertz([(0, 600)], base: 200_000))
   expect run_command(long(fetch_command)).exit_code == 3 and sources() == ["b 12000"]
   Peers.asked.clear()
 }
@@ -363,7 +359,7 @@ fn expect_kept(command: Str, exit_code: Int) -> Text {
 test "an archive that has come back replaces its stand-in, and then there's nothing to do" {
   with_one_quake(() => {
     fetch_while_a_is_down()
-    stock("a", at_20_hertz(100_000, [(0, 600)]))
+    stock("a", at_20_hertz([(0, 600)], base: 100_000))
     expect run_command(long(resume_command))
       == CommandResult { stdout: "q XX.ONE..BH: 1 set, 0 holes\nskipped 0, saved 1, kept 0\n" }
     expect sources() == ["a 12000"] and manifest().troubles == []
@@ -391,7 +387,7 @@ test "a recording is kept while every archive is down" {
 test "a recording is kept if the archives now have nothing, and its old trouble still counts" {
   with_one_quake(() => {
     fetch_while_a_is_down()
-    for archive in ["a", "b"] { stock(archive, at_20_hertz(0, [])) }
+    for archive in ["a", "b"] { stock(archive, at_20_hertz([])) }
     expect expect_kept(long(resume_command), 3) == ""
   })
 }
@@ -399,7 +395,7 @@ test "a recording is kept if the archives now have nothing, and its old trouble 
 test "a recording is kept if a better archive has only part of it" {
   with_one_quake(() => {
     fetch_while_a_is_down()
-    stock("a", at_20_hertz(100_000, [(0, 100)]))
+    stock("a", at_20_hertz([(0, 100)], base: 100_000))
     set_peer("b", :status(503))
     expect expect_kept(long(resume_command), 3) == b_is_down
   })
@@ -408,7 +404,7 @@ test "a recording is kept if a better archive has only part of it" {
 test "a recording is kept if its samples are now undescribed" {
   with_one_quake(() => {
     fetch_while_a_is_down()
-    stock("a", at_20_hertz(0, []))
+    stock("a", at_20_hertz([]))
     Peers.holdings["b"].station_status = 503
     expect expect_kept(long(resume_command), 3) == "; b: station service: answered 503"
   })
@@ -417,7 +413,7 @@ test "a recording is kept if its samples are now undescribed" {
 test "samples that a better archive's answer has refused are given up" {
   with_one_quake(() => {
     fetch_while_a_is_down()
-    stock("a", Holding { ..at_20_hertz(100_000, [(0, 200)]), new_scale_at: 300 })
+    stock("a", at_20_hertz([(0, 200)], base: 100_000).doubling_at(300))
     stdout = "q XX.ONE..BH: 1 set, 3 holes\nskipped 0, saved 1, kept 0\n"
     expect run_command(long(resume_command)) == CommandResult { exit_code: 1, stdout }
     expect sources() == ["a 4000, b 2000"] and rows().size == 6000
@@ -430,10 +426,10 @@ test "samples that a better archive's answer has refused are given up" {
 test "a better archive's scale of 0 costs a resume none of the stand-in's samples" {
   with_one_quake(() => {
     set_peer("a", :status(403))
-    stock("b", at_20_hertz(200_000, [(0, 600)]))
+    stock("b", at_20_hertz([(0, 600)], base: 200_000))
     expect run_command(long(fetch_command)).exit_code == 3
 
-    stock("a", Holding { ..at_20_hertz(0, []), scale: 0 })
+    stock("a", at_20_hertz([]).with_scale(0.0))
     expect run_command(long(resume_command)) == CommandResult { stdout: saved_whole }
     expect sources() == ["b 12000"] and rows().size == 12_000 and manifest().refused == []
   })
@@ -443,12 +439,12 @@ const my_file = "out/q/XX.ONE..BH.2.filtered.csv"
 
 test "late data fills a hole on request, and the set that's left over is removed" {
   with_one_quake(() => {
-    stock("a", at_20_hertz(100_000, [(0, 100)]))
-    stock("b", Holding { ..at_20_hertz(200_000, []), late_ranges: [(110, 700)] })
+    stock("a", at_20_hertz([(0, 100)], base: 100_000))
+    stock("b", at_20_hertz([(110, 700)], base: 200_000).late())
     expect run_command(long(fetch_command)).exit_code == 1 and sources() == ["a 2000", "b 9800"]
     write_file(my_file, "mine")
 
-    stock("a", at_20_hertz(100_000, [(0, 600)]))
+    stock("a", at_20_hertz([(0, 600)], base: 100_000))
     Peers.asked.clear()
     expect run_unchanged(long(resume_command)).exit_code == 1
     expect run_command("{long(resume_command)} --holes").exit_code == 0
@@ -460,12 +456,12 @@ test "late data fills a hole on request, and the set that's left over is removed
 
 test "samples aren't swapped for a lower archive's, until theirs is off the list" {
   with_one_quake(() => {
-    stock("a", at_20_hertz(100_000, [(0, 100)]))
-    stock("b", at_20_hertz(200_000, [(0, 300)]))
+    stock("a", at_20_hertz([(0, 100)], base: 100_000))
+    stock("b", at_20_hertz([(0, 300)], base: 200_000))
     expect run_command(long(fetch_command)).exit_code == 1
 
     set_peer("a", :status(503))
-    stock("b", at_20_hertz(200_000, [(0, 600)]))
+    stock("b", at_20_hertz([(0, 600)], base: 200_000))
     expect expect_kept("{long(resume_command)} --holes", 3) == a_is_down
 
     list_archives(["b"])
@@ -476,9 +472,9 @@ test "samples aren't swapped for a lower archive's, until theirs is off the list
 
 test "a recording that's kept with no trouble, old or new, gives exit code 1 for its holes" {
   with_one_quake(() => {
-    stock("a", at_20_hertz(100_000, [(0, 100)]))
+    stock("a", at_20_hertz([(0, 100)], base: 100_000))
     expect run_command(long(fetch_command)).exit_code == 1
-    stock("a", at_20_hertz(100_000, [(1, 600)]))
+    stock("a", at_20_hertz([(1, 600)], base: 100_000))
     expect expect_kept("{long(resume_command)} --holes", 1) == ""
   })
 }
@@ -487,7 +483,7 @@ test "the windows of one span are saved or kept each on its own" {
   with_tool(() => {
     write_whole("q", 0, "b", answered_503)
     write_whole("r", 2, "b", answered_503)
-    stock("a", Holding { base: 100, ranges: [(0, 3), (4, 6)] })
+    stock("a", steady([(0, 3), (4, 6)], base: 100))
     stdout = """
       q XX.ONE..BH: 1 set, 0 holes
       r XX.ONE..BH: kept
@@ -533,9 +529,9 @@ const saved_whole = "q XX.ONE..BH: 1 set, 0 holes\nskipped 0, saved 1, kept 0\n"
 test "archives that were left out are back in the next run" {
   with_one_quake(() => {
     list_archives(["a", "b", "c"])
-    stock("a", at_20_hertz(100_000, [(0, 100)]))
-    stock("b", at_20_hertz(200_000, [(0, 600)]))
-    Peers.holdings["c"] = at_20_hertz(300_000, [(0, 600)])
+    stock("a", at_20_hertz([(0, 100)], base: 100_000))
+    stock("b", at_20_hertz([(0, 600)], base: 200_000))
+    Peers.holdings["c"] = at_20_hertz([(0, 600)], base: 300_000)
     expect run_command("{long(fetch_command)} --without c --without b")
       == CommandResult { exit_code: 1, stdout: "q XX.ONE..BH: 1 set, 3 holes\n" }
     expect run_command("{long(resume_command)} --holes") == CommandResult { stdout: saved_whole }
@@ -555,8 +551,8 @@ test "a resume without the archive that failed clears its trouble" {
 
 test "samples from an archive that's left out aren't swapped for a lower one's" {
   with_one_quake(() => {
-    stock("a", at_20_hertz(100_000, [(0, 100)]))
-    Peers.holdings["b"] = at_20_hertz(200_000, [(0, 600)])
+    stock("a", at_20_hertz([(0, 100)], base: 100_000))
+    Peers.holdings["b"] = at_20_hertz([(0, 600)], base: 200_000)
     expect run_command("{long(fetch_command)} --without b").exit_code == 1
     expect expect_kept("{long(resume_command)} --holes --without a", 1) == ""
   })
@@ -565,10 +561,10 @@ test "samples from an archive that's left out aren't swapped for a lower one's" 
 test "samples from an archive that's left out give way to a better one's, if it has them all" {
   with_one_quake(() => {
     fetch_while_a_is_down()
-    stock("a", at_20_hertz(100_000, [(0, 599)]))
+    stock("a", at_20_hertz([(0, 599)], base: 100_000))
     expect expect_kept("{long(resume_command)} --without b", 3) == ""
 
-    stock("a", at_20_hertz(100_000, [(0, 600)]))
+    stock("a", at_20_hertz([(0, 600)], base: 100_000))
     expect run_command("{long(resume_command)} --without b")
       == CommandResult { stdout: saved_whole }
     expect sources() == ["a 12000"]
@@ -583,15 +579,15 @@ const short_resume = "{resume_command.replace("--after 1s", "--after 9s")} --hol
 // Returns the folder's contents as they are, and as they would be after that.
 fn prepare_replacement() -> [Map<Text, List<u8>>; 2] {
   write_file(my_file, "mine")
-  stock("a", at_20_hertz(100_000, [(0, 10)]))
+  stock("a", at_20_hertz([(0, 10)], base: 100_000))
   expect run_command(short_resume).exit_code == 0
   replaced = contents()
 
   remove_file("out/q/XX.ONE..BH.json")
-  stock("a", at_20_hertz(100_000, [(0, 2)]))
-  stock("b", Holding { ..at_20_hertz(200_000, []), late_ranges: [(3, 12)] })
+  stock("a", at_20_hertz([(0, 2)], base: 100_000))
+  stock("b", at_20_hertz([(3, 12)], base: 200_000).late())
   expect run_command(short_resume).exit_code == 1 and sources() == ["a 40", "b 140"]
-  stock("a", at_20_hertz(100_000, [(0, 10)]))
+  stock("a", at_20_hertz([(0, 10)], base: 100_000))
   [contents(), replaced]
 }
 
@@ -641,7 +637,7 @@ test "wherever a replacement is killed, a plan gives what the next resume would 
 test "wherever a first run stops, a resume ends with what it would have written" {
   set_time_limit(120s)
   with_tool(() => {
-    stock("a", Holding { base: 100, ranges: [(0, 6)] })
+    stock("a", steady([(0, 6)], base: 100))
     expect run_command(fetch_command).exit_code == 0
     expected = contents()
     main_host().run_function(() => io.remove_tree("out"))
@@ -689,7 +685,7 @@ test "a failure to write stops the other jobs, which don't blame their archives"
     write_file("out/q/XX.ONE..BH.1.csv/notes", "a folder is in the way of the set")
     write_whole("r", 2)
     write_whole("s", 4, "b", answered_503)
-    stock("a", Holding { base: 100, ranges: [(0, 2)] })
+    stock("a", steady([(0, 2)], base: 100))
     set_peer("b", :slow(20s))
     before = contents()
     run = run_command(resume_command)
