@@ -1,45 +1,23 @@
 // These tests run the real main on a simulated machine, against three fake archives.
 import tasks
-import server/scenarios {
-  CommandResult, Peers, main_host, peer_address, read_file, run_command, set_peer, write_file,
-}
+import server/scenarios { CommandResult, Peers, read_file, run_command, set_peer, write_file }
 import ./fake_archives { FakeArchives, HeldEpoch, HeldRecord, Holding, at_20_hertz, steady }
-import ./recording { Manifest }
-import ./run_files { contents, list_archives }
+import ./tool_runs {
+  contents, fetch_command, list_archives, list_quakes, list_stations, list_stations_with_directions,
+  manifest, plan_command, remove_output, with_tool, write_quakes,
+}
 
 with scenarios
 with Peers = FakeArchives {}
 
-// The stations are right above the earthquakes, so with these margins each window is the ten
-// seconds after its earthquake.
-const inputs = "--quakes quakes.csv --stations stations.csv --before 0s --after 9s"
-
-const quakes_csv = """
-  id,time,latitude,longitude,depth
-  main,2020-01-01T00:00:00Z,10,20,0
-  later,2020-01-01T00:01:00Z,10,20,0
-  aftershock,2020-01-01T00:00:05Z,10,20,0
-  """
-
-const stations_csv = """
-  network,station,location,band,latitude,longitude
-  XX,ONE,00,BH,10,20
-  XX,TWO,,BH,10,20
-  """
-
-const fetch_command = "fetch {inputs} --archives archives.json --out out"
-
-fn with_tool(scene: fn()) {
-  entries = ["a", "b", "c"].map(
-    name => json.object().put("name", name).put("url", peer_address(name)).finish()
-  )
-  archives = "[{entries.join(",")}]"
-  files: [(Str, [u8])] = [
-    ("quakes.csv", quakes_csv),
-    ("stations.csv", stations_csv),
-    ("archives.json", archives),
-  ]
-  scenarios.run(main, autostart: false, files: files, scene)
+// Three earthquakes at two stations. With windows of ten seconds, two of those overlap.
+fn with_six_recordings(scene: fn()) {
+  with_tool(() => {
+    list_quakes([("main", 0), ("later", 60), ("aftershock", 5)])
+    list_stations(["XX,ONE,00,BH", "XX,TWO,,BH"])
+    list_archives(["a", "b", "c"])
+    scene()
+  })
 }
 
 // The archives disagree on every value, which is the second plus the archive's base.
@@ -66,58 +44,49 @@ fn values(recording_name: Str, set: Int = 1) -> Text {
     .join(" ")
 }
 
-fn manifest(recording_name: Str) -> Manifest {
-  json.decode<Manifest>(read_file("out/{recording_name}.json") else panic("there's no manifest"))
-}
-
 test "the plan combines the windows that overlap" {
-  with_tool(() => {
+  with_six_recordings(() => {
     expected = """
       XX.ONE.00.BH 2020-01-01T00:00:00.000000Z 2020-01-01T00:00:15.000000Z main aftershock
       XX.ONE.00.BH 2020-01-01T00:01:00.000000Z 2020-01-01T00:01:10.000000Z later
       XX.TWO..BH 2020-01-01T00:00:00.000000Z 2020-01-01T00:00:15.000000Z main aftershock
       XX.TWO..BH 2020-01-01T00:01:00.000000Z 2020-01-01T00:01:10.000000Z later
       """
-    expect run_command("plan {inputs}") == CommandResult { stdout: "{expected}\n" }
+    expect run_command(plan_command(10)) == CommandResult { stdout: "{expected}\n" }
   })
 }
 
 test "the plan has the whole of a long window, and joins windows that only touch" {
-  (minutes, after, expected) = each(
-    (["00:00"], 599, ["00:00:00 00:10:00 q"]),
-    (["00:00"], 3599, ["00:00:00 01:00:00 q"]),
-    (["00:00", "10:00", "20:01"], 599, ["00:00:00 00:20:00 q r", "00:20:01 00:30:01 s"]),
+  (starts, seconds, expected) = each(
+    ([0], 600, ["00:00:00 00:10:00 q"]),
+    ([0], 3600, ["00:00:00 01:00:00 q"]),
+    ([0, 600, 1201], 600, ["00:00:00 00:20:00 q r", "00:20:01 00:30:01 s"]),
   )
   with_tool(() => {
-    quakes =
-      List.filled_by(minutes.size, at => "{["q", "r", "s"][at]},2020-01-01T00:{minutes[at]}Z,0,0,0")
-    write_file("quakes.csv", "{quakes_csv.lines()[0]}\n{quakes.join("\n")}")
-    write_file("stations.csv", "{stations_csv.lines()[0]}\nXX,ONE,,BH,0,0")
-    run = run_command("plan {inputs.replace("--after 9s", "--after {after}s")}")
+    list_quakes(List.filled_by(starts.size, at => (["q", "r", "s"][at], starts[at])))
+    run = run_command(plan_command(seconds))
     shown = run.stdout.replace("2020-01-01T", "").replace(".000000Z", "")
     expect run.exit_code == 0 and shown == expected.map(line => "XX.ONE..BH {line}\n").join("")
   })
 }
 
-fn plan_for(locations: [Str], time: Str = "2020-01-01T00:00:00Z") -> CommandResult {
-  stations = locations.map(location => "\nXX,ONE,{location},BH,0,0").join("")
-  write_file("quakes.csv", "{quakes_csv.lines()[0]}\nq,{time},0,0,0")
-  write_file("stations.csv", "{stations_csv.lines()[0]}{stations}")
-  run_command("plan {inputs.replace("--after 9s", "--after 599s")}")
+fn plan_for(stations: [Str]) -> CommandResult {
+  list_stations(stations)
+  run_command(plan_command(600))
 }
 
 test "a location of -- in the list of stations is the empty one" {
   with_tool(() => {
     window = "2020-01-01T00:00:00.000000Z 2020-01-01T00:10:00.000000Z q\n"
-    expect plan_for(["--"]) == CommandResult { stdout: "XX.ONE..BH {window}" }
-    expect plan_for(["--", "00"])
+    expect plan_for(["XX,ONE,--,BH"]) == CommandResult { stdout: "XX.ONE..BH {window}" }
+    expect plan_for(["XX,ONE,--,BH", "XX,ONE,00,BH"])
       == CommandResult { stdout: "XX.ONE..BH {window}XX.ONE.00.BH {window}" }
   })
 }
 
 test "the empty location can't be listed both ways, or as one dash" {
   with_tool(() => {
-    (twice, dash) = (plan_for(["", "--"]), plan_for(["-"]))
+    (twice, dash) = (plan_for(["XX,ONE,,BH", "XX,ONE,--,BH"]), plan_for(["XX,ONE,-,BH"]))
     expect twice.exit_code == 2 and twice.stdout == "" and twice.stderr.contains("twice")
     expect dash.exit_code == 2 and dash.stdout == "" and dash.stderr.contains("location")
   })
@@ -125,16 +94,16 @@ test "the empty location can't be listed both ways, or as one dash" {
 
 test "a mistake in a list is reported with its place" {
   with_tool(() => {
-    write_file("quakes.csv", quakes_csv.replace("10,20", "100,20"))
+    write_quakes(["q,2020-01-01T00:00:00Z,100,20,0", "r,2020-01-01T00:01:00Z,100,20,0"])
     stderr = "quakepatch: --quakes: latitude: must be from -90 to 90, on line 2\n"
-    expect run_command("plan {inputs}") == CommandResult { exit_code: 2, stderr }
+    expect run_command(plan_command(10)) == CommandResult { exit_code: 2, stderr }
   })
 }
 
 test "each recording is patched from the archives in order of rank" {
-  with_tool(() => {
+  with_six_recordings(() => {
     stock_archives()
-    run = run_command(fetch_command)
+    run = run_command(fetch_command(10))
     expect run.exit_code == 0 and run.stderr == "" and run.stdout.lines().size == 6
     expect run.stdout.contains("later XX.TWO..BH: 1 set, 0 holes\n")
     for station in ["XX.ONE.00.BH", "XX.TWO..BH"] {
@@ -149,9 +118,9 @@ test "each recording is patched from the archives in order of rank" {
 }
 
 test "overlapping windows are asked for once, and a lower archive only for the gaps" {
-  with_tool(() => {
+  with_six_recordings(() => {
     stock_archives()
-    expect run_command(fetch_command).exit_code == 0
+    expect run_command(fetch_command(10)).exit_code == 0
     expect Peers.asked.filter(line => line.contains("TWO -- BHN")).sorted() == [
       "a XX TWO -- BHN 00:00.000000 00:15.000000",
       "a XX TWO -- BHN 01:00.000000 01:10.000000",
@@ -164,10 +133,10 @@ test "overlapping windows are asked for once, and a lower archive only for the g
 }
 
 test "what no archive can supply with the same instrument stays a hole" {
-  with_tool(() => {
+  with_six_recordings(() => {
     stock_archives()
     Peers.holdings["c"] = steady([(0, 80)], base: 300).with_scale(3000.0)
-    expect run_command(fetch_command).exit_code == 1
+    expect run_command(fetch_command(10)).exit_code == 1
     expect values("main/XX.ONE.00.BH") == "100 101 102 203 204 105 106 107 _ 109"
     found = manifest("main/XX.ONE.00.BH")
     expect found.holes.size == 3 and found.holes[0].start == "2020-01-01T00:00:07.500000Z"
@@ -177,18 +146,13 @@ test "what no archive can supply with the same instrument stays a hole" {
 }
 
 test "each station and direction gets its own channel's values" {
-  with_tool(() => {
-    stations = """
-      network,station,location,band,directions,latitude,longitude
-      XX,ONE,00,BH,,10,20
-      XX,ONE,10,BH,2Z1,10,20
-      """
-    write_file("stations.csv", stations)
+  with_six_recordings(() => {
+    list_stations_with_directions(["XX,ONE,00,BH,", "XX,ONE,10,BH,2Z1"])
     codes = ["00.BHZ", "00.BHN", "00.BHE", "10.BH2", "10.BHZ", "10.BH1"]
     offsets = Map.of_pairs(List.filled_by(6, at => ("XX.ONE.{codes[at]}", (at + 1) * 1000)))
     Peers.holdings["a"] = Holding { ..steady([(0, 1)], base: 100), offsets }
     Peers.holdings["b"] = Holding { ..steady([(0, 2)], base: 200), offsets }
-    expect run_command(fetch_command).exit_code == 1
+    expect run_command(fetch_command(10)).exit_code == 1
     expect read_file("out/main/XX.ONE.00.BH.1.csv") == """
       time,BHZ,BHN,BHE
       2020-01-01T00:00:00.000000Z,1100,2100,3100
@@ -205,10 +169,10 @@ test "each station and direction gets its own channel's values" {
 }
 
 test "a change of instrument gives two files, and a gap on each side of it is filled" {
-  with_tool(() => {
+  with_six_recordings(() => {
     stock_archives()
     for _, edit holding in Peers.holdings { holding = holding.doubling_at(6) }
-    expect run_command(fetch_command).exit_code == 0
+    expect run_command(fetch_command(10)).exit_code == 0
     found = manifest("main/XX.ONE.00.BH")
     expect found.sets.map(set => (set.file, set.columns[0].instrument.scale))
       == [("XX.ONE.00.BH.1.csv", 1500.0), ("XX.ONE.00.BH.2.csv", 3000.0)]
@@ -219,11 +183,11 @@ test "a change of instrument gives two files, and a gap on each side of it is fi
 }
 
 test "a mirror that doesn't know of a change of instrument isn't spliced across it" {
-  with_tool(() => {
+  with_six_recordings(() => {
     Peers.holdings["a"] = steady([(0, 4)], base: 100).doubling_at(6)
     Peers.holdings["b"] = steady([(0, 80)], base: 200)
     Peers.holdings["c"] = steady([(0, 80)], base: 300).doubling_at(6)
-    expect run_command(fetch_command).exit_code == 0
+    expect run_command(fetch_command(10)).exit_code == 0
     expect values("main/XX.ONE.00.BH") == "100 101 102 103 204 205"
     expect values("main/XX.ONE.00.BH", 2) == "306 307 308 309"
     expect manifest("main/XX.ONE.00.BH").refused.map(piece => (piece.archive, piece.reason))[0]
@@ -233,9 +197,9 @@ test "a mirror that doesn't know of a change of instrument isn't spliced across 
 
 test "a hole in any one recording gives exit code 1" {
   (second, quake) = each((2, "main"), (12, "aftershock"), (62, "later"))
-  with_tool(() => {
+  with_six_recordings(() => {
     Peers.holdings["a"] = steady([(0, second), (second + 1, 80)], base: 100)
-    expect run_command(fetch_command).exit_code == 1
+    expect run_command(fetch_command(10)).exit_code == 1
     for name in ["main", "aftershock", "later"] {
       expect manifest("{name}/XX.TWO..BH").holes.size == if name == quake { 3 } else { 0 }
     }
@@ -243,19 +207,19 @@ test "a hole in any one recording gives exit code 1" {
 }
 
 test "a recording that no archive has is all holes" {
-  with_tool(() => {
-    expect run_command(fetch_command).exit_code == 1
+  with_six_recordings(() => {
+    expect run_command(fetch_command(10)).exit_code == 1
     expect manifest("main/XX.ONE.00.BH").sets == []
       and manifest("main/XX.ONE.00.BH").holes.size == 3
   })
 }
 
 test "earlier recordings are never replaced" {
-  with_tool(() => {
+  with_six_recordings(() => {
     stock_archives()
-    expect run_command(fetch_command).exit_code == 0
+    expect run_command(fetch_command(10)).exit_code == 0
     Peers.holdings.clear()
-    expect run_command(fetch_command)
+    expect run_command(fetch_command(10))
       == CommandResult { exit_code: 2, stderr: "quakepatch: --out: the folder isn't empty\n" }
     expect manifest("main/XX.ONE.00.BH").holes == []
   })
@@ -272,7 +236,7 @@ test "a bad list of archives is refused" {
   )
   with_tool(() => {
     write_file("archives.json", archives)
-    expect run_command(fetch_command + each("", " --without a"))
+    expect run_command(fetch_command(10) + each("", " --without a"))
       == CommandResult { exit_code: 2, stderr: "quakepatch: --archives: {message}\n" }
   })
 }
@@ -294,11 +258,10 @@ fn seconds_at(time: Str) -> F64 {
 // Fetches one window of XX.ONE..BH from archives a, b and c. Returns the exit code, and then the
 // sets, holes and refusals of Z, having checked that the other directions are alike.
 fn fetch_window(seconds: Int, holdings: [Holding], options: Str = "") -> List<Text> {
-  write_file("quakes.csv", quakes_csv.lines()[..2].join("\n"))
-  write_file("stations.csv", "{stations_csv.lines()[0]}\nXX,ONE,,BH,10,20")
+  list_archives(["a", "b", "c"])
   for rank, holding in holdings { Peers.holdings[["a", "b", "c"][rank]] = holding }
-  run = run_command(fetch_command.replace("--after 9s", "--after {seconds - 1}s") + options)
-  found = manifest("main/XX.ONE..BH")
+  run = run_command(fetch_command(seconds) + options)
+  found = manifest()
 
   reports = ["BHZ", "BHN", "BHE"].map(code => {
     var lines: List<Text> = ["exit {run.exit_code}"]
@@ -327,7 +290,7 @@ test "what follows a power cut is kept, though the clock came back shifted" {
   with_tool(() => {
     expect fetch_window(600, [at_20_hertz([(0, 100)]), partly_late((0, 100), late: (110, 600))])
       == ["exit 1", "set at 0: a 2000", "set at 110.02: b 9800", "hole 99.975 to 109.995"]
-    csv = read_file("out/main/XX.ONE..BH.2.csv") else panic("there's no second set")
+    csv = read_file("out/q/XX.ONE..BH.2.csv") else panic("there's no second set")
     expect csv.lines()[1] == "2020-01-01T00:01:50.020000Z,2200,2200,2200"
   })
 }
@@ -365,7 +328,7 @@ test "a drifting clock loses no sample and leaves no hole where a new set starts
     best = at_20_hertz([(0, 20), (2080, 2100)]).drifting(drift)
     expect fetch_window(3200, [best, at_20_hertz([(0, 3300)]).drifting(drift)])[0] == "exit 0"
 
-    found = manifest("main/XX.ONE..BH")
+    found = manifest()
     expect found.sets.sum(set => set.rows) == if drift < 0 { 64_001 } else { 64_000 }
   })
 }
@@ -406,7 +369,7 @@ test "late samples from another instrument are still refused" {
 
 // Each set's sensor and scale, which are the same for all three directions.
 fn set_instruments() -> List<(Text, F64)> {
-  manifest("main/XX.ONE..BH").sets.map(set => {
+  manifest().sets.map(set => {
     instrument = set.columns[0].instrument
     expect set.columns.all(column => column.instrument == instrument)
     (instrument.sensor, instrument.scale)
@@ -416,7 +379,7 @@ fn set_instruments() -> List<(Text, F64)> {
 // The seconds of Z's refusals, which are the same for the other directions.
 fn refused_spans() -> List<(F64, F64)> {
   found = ["BHZ", "BHN", "BHE"].map(code => {
-    manifest("main/XX.ONE..BH").refused
+    manifest().refused
       .filter(refused => refused.channel == code)
       .map(refused => (seconds_at(refused.start), seconds_at(refused.end)))
   })
@@ -488,7 +451,7 @@ test "an archive with no samples that fails to give its description is a trouble
   with_tool(() => {
     best = Holding { ..at_20_hertz([]), station_status: 503 }
     expect fetch_window(600, [best, at_20_hertz([(0, 600)])]) == ["exit 3", "set at 0: b 12000"]
-    expect manifest("main/XX.ONE..BH").troubles.map(trouble => trouble.archive) == ["a"]
+    expect manifest().troubles.map(trouble => trouble.archive) == ["a"]
   })
 }
 
@@ -520,7 +483,7 @@ fn counted_values(scale: F64 = 1500.0) -> Text {
   var ranges = List<(Int, Int)>()
   for at, instrument in set_instruments() {
     if instrument.1 != scale { continue }
-    for word in values("main/XX.ONE..BH", at + 1).words() {
+    for word in values("q/XX.ONE..BH", at + 1).words() {
       value = word.to_int() else continue
       if edit ranges.last() is some(last) and last.1 + 1 == value {
         last.1 = value
@@ -659,7 +622,7 @@ test "an archive's own change of rate starts a new set" {
     best = at_20_hertz([(0, 100)]).plus(slower.split(400))
     expect fetch_window(600, [each(best, best.without_rate())])
       == ["exit 0", "set at 0: a 2000", "set at 100: a 10000"]
-    expect manifest("main/XX.ONE..BH").sets.map(set => set.sample_rate) == [20.0, 19.999]
+    expect manifest().sets.map(set => set.sample_rate) == [20.0, 19.999]
   })
 }
 
@@ -696,7 +659,7 @@ test "the samples that a step back of the clock costs are listed, and aren't a h
     expect fetch_window(600, [starting_again(6000), at_20_hertz([(0, 600)])])
       == ["exit 0", "set at 0: a 12000", "refused a overlap"]
     expect refused_spans() == [(289.975, 299.975)]
-    expect values("main/XX.ONE..BH").contains(" 5998 5999 6200 6201 ")
+    expect values("q/XX.ONE..BH").contains(" 5998 5999 6200 6201 ")
     expect Peers.asked.all(line => line.starts_with("a "))
   })
 }
@@ -713,7 +676,7 @@ test "records with -- as their location are the empty location's" {
   with_tool(() => {
     expect fetch_window(600, [Holding { ..at_20_hertz([(0, 600)]), no_location: "--" }])
       == ["exit 0", "set at 0: a 12000"]
-    expect read_file("out/main/XX.ONE..BH.1.csv")?.lines().size == 12_001
+    expect read_file("out/q/XX.ONE..BH.1.csv")?.lines().size == 12_001
   })
 }
 
@@ -728,7 +691,8 @@ test "an epoch that starts on a date with no time describes that day's samples" 
 
 test "an earthquake still needs its time of day" {
   with_tool(() => {
-    run = plan_for([""], time: "2020-01-01")
+    write_quakes(["q,2020-01-01,0,0,0"])
+    run = run_command(plan_command(600))
     expect run.exit_code == 2 and run.stdout == "" and run.stderr.contains("time")
   })
 }
@@ -746,7 +710,7 @@ test "--without has to name listed archives, and leave one" {
   )
   with_tool(() => {
     list_archives(["home", "mirror"])
-    expect run_command("{fetch_command} {options}")
+    expect run_command("{fetch_command(10)} {options}")
       == CommandResult { exit_code: 2, stderr: "quakepatch: --without: {message}\n" }
     expect contents().is_empty() and Peers.calls == []
   })
@@ -754,7 +718,7 @@ test "--without has to name listed archives, and leave one" {
 
 test "a plan doesn't take --without" {
   with_tool(() => {
-    run = run_command("plan {inputs} --without a")
+    run = run_command("{plan_command(10)} --without a")
     expect run.exit_code == 2 and run.stdout == "" and run.stderr.contains("--without")
   })
 }
@@ -764,7 +728,7 @@ fn observe(command: Str) -> (CommandResult, Map<Text, List<u8>>, List<Text>) {
   Peers.calls.clear()
   Peers.asked.clear()
   seen = (run_command(command), contents(), Peers.calls + Peers.asked)
-  main_host().run_function(() => io.remove_tree("out"))
+  remove_output()
   seen
 }
 
@@ -777,10 +741,10 @@ test "an archive that never answers isn't waited for once it's left out" {
     expect Clock.monotonic() - started < 5s and Peers.calls == ["b dataselect", "b station"]
 
     written = contents()
-    main_host().run_function(() => io.remove_tree("out"))
+    remove_output()
     list_archives(["b", "c"])
-    expect run_command(fetch_command.replace("--after 9s", "--after 599s"))
-      == CommandResult { stdout: "main XX.ONE..BH: 1 set, 0 holes\n" }
+    expect run_command(fetch_command(600))
+      == CommandResult { stdout: "q XX.ONE..BH: 1 set, 0 holes\n" }
     expect contents() == written
   })
 }
@@ -790,7 +754,7 @@ test "a failing archive that's left out is no trouble, and the next is asked for
     set_peer("b", :status(503), optional: true)
     holdings = [at_20_hertz([(0, 100)]), at_20_hertz([]), at_20_hertz([(0, 600)])]
     expect fetch_window(600, holdings, " --without b") == ["exit 0", "set at 0: a 2000, c 10000"]
-    expect manifest("main/XX.ONE..BH").troubles == []
+    expect manifest().troubles == []
     expect Peers.asked.filter(line => line.starts_with("c "))
       == ["BHZ", "BHN", "BHE"].map(code => "c XX ONE -- {code} 01:39.975000 10:00.000000")
   })
@@ -827,25 +791,25 @@ test "leaving archives out gives just what a list without them does" (
   names: [Str] = ["a", "b", "c"]
   left_out = choices.map(at => names[at])
   with_tool(() => {
-    write_file("quakes.csv", quakes_csv.lines()[..2].join("\n"))
-    write_file("stations.csv", stations_csv.lines()[..2].join("\n"))
+    list_stations(["XX,ONE,00,BH"])
+    list_archives(names)
     for at, stock in stocks { Peers.holdings[names[at]] = stock.holding(at * 1000) }
-    seen = observe(fetch_command + left_out.map(name => " --without {name}").join(""))
+    seen = observe(fetch_command(10) + left_out.map(name => " --without {name}").join(""))
     expect not Peers.calls.any(call => left_out.has(call[..1]))
 
     list_archives(names.filter(name => not left_out.has(name)))
-    expect seen == observe(fetch_command)
+    expect seen == observe(fetch_command(10))
   })
 }
 
 // ## Delays and failures
 
 test "the best archive wins however slow it is, and the jobs wait for it together" {
-  with_tool(() => {
+  with_six_recordings(() => {
     stock_archives()
     set_peer("a", :slow(20s))
     started = Clock.monotonic()
-    expect run_command(fetch_command).exit_code == 0
+    expect run_command(fetch_command(10)).exit_code == 0
     expect values("main/XX.ONE.00.BH") == patched and values("main/XX.TWO..BH") == patched
 
     // Each of the four jobs makes two calls to it.
@@ -854,20 +818,20 @@ test "the best archive wins however slow it is, and the jobs wait for it togethe
 }
 
 test "no more jobs run at once than were asked for" {
-  with_tool(() => {
+  with_six_recordings(() => {
     stock_archives()
     set_peer("a", :slow(20s))
     started = Clock.monotonic()
-    expect run_command("{fetch_command} --jobs 2").exit_code == 0
+    expect run_command("{fetch_command(10)} --jobs 2").exit_code == 0
     expect 80s <= Clock.monotonic() - started < 85s
   })
 }
 
 test "when an archive fails, the others stand in and the user is told" {
-  with_tool(() => {
+  with_six_recordings(() => {
     stock_archives()
     set_peer("a", each(:down, :stall, :drop, :status(503), :status(404)))
-    run = run_command(fetch_command)
+    run = run_command(fetch_command(10))
     expect run.exit_code == 3 and run.stdout.contains("1 set, 0 holes; a: dataselect service: ")
     expect run.stderr == ""
     expect values("main/XX.ONE.00.BH") == "200 201 202 203 204 205 206 307 308 309"
@@ -876,10 +840,10 @@ test "when an archive fails, the others stand in and the user is told" {
 }
 
 test "a trouble names the archive that had it, and only where that archive was needed" {
-  with_tool(() => {
+  with_six_recordings(() => {
     stock_archives()
     set_peer("b", :status(404))
-    expect run_command(fetch_command).exit_code == 3
+    expect run_command(fetch_command(10)).exit_code == 3
     expect values("main/XX.ONE.00.BH") == "100 101 102 303 304 105 106 107 308 109"
     expect manifest("main/XX.ONE.00.BH").troubles.map(trouble => trouble.archive) == ["b"]
     expect manifest("later/XX.ONE.00.BH").troubles == []
@@ -888,8 +852,8 @@ test "a trouble names the archive that had it, and only where that archive was n
 
 // One earthquake at two stations keeps the simulations short.
 fn with_two_jobs(scene: fn()) {
-  with_tool(() => {
-    write_file("quakes.csv", quakes_csv.lines()[..2].join("\n"))
+  with_six_recordings(() => {
+    list_quakes([("main", 0)])
     stock_archives()
     scene()
   })
@@ -918,7 +882,7 @@ fn expect_honest(recording_name: Str) {
 test "whatever fails, a recording that has a manifest is whole and honest" {
   set_time_limit(120s)
   with_two_jobs(() => {
-    run = simulate(() => run_command(fetch_command))
+    run = simulate(() => run_command(fetch_command(10)))
     for name in ["main/XX.ONE.00.BH", "main/XX.TWO..BH"] {
       if run.exit_code is 0 | 1 | 3 or read_file("out/{name}.json") is not none {
         expect_honest(name)
@@ -933,7 +897,7 @@ test "flaky archives never put a value in the wrong place" {
   set_time_limit(120s)
   with_two_jobs(() => {
     for name in ["a", "b", "c"] { set_peer(name, :flaky(60)) }
-    run = simulate(only: [], () => run_command(fetch_command))
+    run = simulate(only: [], () => run_command(fetch_command(10)))
     names = ["main/XX.ONE.00.BH", "main/XX.TWO..BH"]
     for name in names { expect_honest(name) }
     expect run.exit_code
@@ -944,7 +908,7 @@ test "flaky archives never put a value in the wrong place" {
 test "of two runs into one folder, only one writes" {
   set_time_limit(120s)
   with_two_jobs(() => {
-    runs = simulate(only: [], () => tasks.map_index(2, _ => run_command(fetch_command)))
+    runs = simulate(only: [], () => tasks.map_index(2, _ => run_command(fetch_command(10))))
     expect runs.map(run => run.exit_code).sorted() == [0, 2]
     expect values("main/XX.ONE.00.BH") == patched and values("main/XX.TWO..BH") == patched
   })

@@ -7,33 +7,22 @@ import server/scenarios {
   run_command, write_file,
 }
 import ./fake_archives { FakeArchives, Holding, at_20_hertz, steady }
-import ./main
 import ./patchwork { Reason }
-import ./run_files { contents, list_archives }
 import ./sample_manifests { empty_manifest, time_at, two_rows, whole_manifest }
+import ./tool_runs {
+  contents, fetch_command, list_archives, list_quakes, list_stations_with_directions, manifest,
+  plan_command, remove_output, resume_command, with_tool,
+}
 
 with scenarios
 with Peers = FakeArchives {}
 
-// With these margins, the windows of q, r and s are two seconds long, and touch.
-const inputs = "--quakes quakes.csv --stations stations.csv --before 0s --after 1s"
+// With windows of two seconds, theirs touch.
+const three_quakes: [(Str, Int)] = [("q", 0), ("r", 2), ("s", 4)]
 
-const fetch_command = "fetch {inputs} --archives archives.json --out out"
-const resume_command = "{fetch_command} --resume"
-
-const quakes_csv = """
-  id,time,latitude,longitude,depth
-  q,2020-01-01T00:00:00Z,0,0,0
-  r,2020-01-01T00:00:02Z,0,0,0
-  s,2020-01-01T00:00:04Z,0,0,0
-  """
-
-const stations_csv = "network,station,location,band,latitude,longitude\nXX,ONE,,BH,0,0\n"
-
-fn with_tool(scene: fn()) {
-  files: [(Str, [u8])] = [("quakes.csv", quakes_csv), ("stations.csv", stations_csv)]
-  scenarios.run(main.main, autostart: false, files: files, () => {
-    list_archives(["a", "b"])
+fn with_three_quakes(scene: fn()) {
+  with_tool(() => {
+    list_quakes(three_quakes)
     scene()
   })
 }
@@ -66,27 +55,27 @@ fn plan_line(start: Int, end: Int, quakes: Str) -> Text {
 // ## Plans
 
 test "a recording with no JSON is planned, and isn't combined across one that's skipped" {
-  with_tool(() => {
+  with_three_quakes(() => {
     write_whole("r", 2)
     write_file("out/q/XX.ONE..BH.1.csv", two_rows(0))
-    expect run_unchanged("plan {inputs} --out out")
+    expect run_unchanged("{plan_command(2)} --out out")
       == CommandResult { stdout: plan_line(0, 2, "q") + plan_line(4, 6, "s") }
   })
 }
 
 test "a recording with a trouble is planned, and one with a hole only on request" {
-  with_tool(() => {
+  with_three_quakes(() => {
     write_one_of_each()
-    expect run_unchanged("plan {inputs} --out out")
+    expect run_unchanged("{plan_command(2)} --out out")
       == CommandResult { stdout: plan_line(2, 4, "r") }
-    expect run_unchanged("plan {inputs} --out out --holes")
+    expect run_unchanged("{plan_command(2)} --out out --holes")
       == CommandResult { stdout: plan_line(0, 4, "q r") }
   })
 }
 
 test "a folder that doesn't exist counts as empty, and isn't made" {
-  with_tool(() => {
-    expect run_unchanged("plan {inputs} --out out")
+  with_three_quakes(() => {
+    expect run_unchanged("{plan_command(2)} --out out")
       == CommandResult { stdout: plan_line(0, 6, "q r s") }
   })
 }
@@ -94,7 +83,9 @@ test "a folder that doesn't exist counts as empty, and isn't made" {
 // ## Refusals
 
 // Each of these refuses the same folders.
-fn resuming_command() -> Text { each("plan {inputs} --out out", resume_command) }
+fn resuming_command(seconds: Int = 2) -> Text {
+  each("{plan_command(seconds)} --out out", resume_command(seconds))
+}
 
 fn expect_refused(command: Str, problem: Str) {
   run = run_unchanged(command)
@@ -103,16 +94,16 @@ fn expect_refused(command: Str, problem: Str) {
 }
 
 test "a recording of another window is refused" {
-  command = resuming_command()
-  with_tool(() => {
+  command = resuming_command(seconds: 3)
+  with_three_quakes(() => {
     write_whole("r", 2)
-    expect_refused(command.replace("--after 1s", "--after 2s"), "is for another window")
+    expect_refused(command, "is for another window")
   })
 }
 
 test "a recording whose set is missing is refused" {
   command = resuming_command()
-  with_tool(() => {
+  with_three_quakes(() => {
     write_whole("q", 0)
     write_file("out/r/XX.ONE..BH.json", whole_manifest("r", 2))
     write_whole("s", 4)
@@ -129,7 +120,7 @@ test "a JSON that's damaged, or is another recording's, is refused" {
     (empty_manifest("r", 2).replace("BHN", "BH1"), "is for other directions"),
     (whole_manifest("r", 2).replace("XX.ONE..BH.1.csv", "../../quakes.csv"), "can't be read"),
   )
-  with_tool(() => {
+  with_three_quakes(() => {
     write_whole("r", 2)
     write_file("out/r/XX.ONE..BH.json", text)
     expect_refused(command, problem)
@@ -138,7 +129,7 @@ test "a JSON that's damaged, or is another recording's, is refused" {
 
 test "a JSON that can't be opened doesn't count as missing" {
   command = resuming_command()
-  with_tool(() => {
+  with_three_quakes(() => {
     write_whole("r", 2)
     main_host().edit_disk(disk => disk.denied.push("out/r/XX.ONE..BH.json"))
     expect_refused(command, "can't be read")
@@ -146,15 +137,15 @@ test "a JSON that can't be opened doesn't count as missing" {
 }
 
 test "a plan's --holes needs a folder" {
-  with_tool(() => {
-    run = run_unchanged("plan {inputs} --holes")
+  with_three_quakes(() => {
+    run = run_unchanged("{plan_command(2)} --holes")
     expect run.exit_code == 2 and run.stdout == "" and run.stderr.contains("--holes needs --out")
   })
 }
 
 test "a fetch's --holes needs --resume" {
-  with_tool(() => {
-    expect run_unchanged("{fetch_command} --holes")
+  with_three_quakes(() => {
+    expect run_unchanged("{fetch_command(2)} --holes")
       == CommandResult { exit_code: 2, stderr: "quakepatch: --holes needs --resume\n" }
   })
 }
@@ -162,24 +153,24 @@ test "a fetch's --holes needs --resume" {
 // ## What's fetched
 
 test "recordings that are skipped still count for the exit code" {
-  with_tool(() => {
+  with_three_quakes(() => {
     write_file("out/q/XX.ONE..BH.json", empty_manifest("q", 0))
     write_whole("r", 2)
     write_whole("s", 4)
     list_archives(each(["a", "b"], ["b", "c"]))
-    expect run_unchanged(resume_command)
+    expect run_unchanged(resume_command(2))
       == CommandResult { exit_code: 1, stdout: "skipped 3, saved 0, kept 0\n" }
   })
 }
 
 // Earlier versions of the program wrote these.
 test "a recording that was saved with a scale of 0 still resumes" {
-  with_one_quake(() => {
+  with_tool(() => {
     write_file("out/q/XX.ONE..BH.1.csv", two_rows(0))
     write_file("out/q/XX.ONE..BH.json", whole_manifest("q", 0).replace("1500", "0"))
-    expect run_unchanged("{resume_command} --holes")
+    expect run_unchanged("{resume_command(2)} --holes")
       == CommandResult { stdout: "skipped 1, saved 0, kept 0\n" }
-    expect run_unchanged("plan {inputs} --out out --holes") == CommandResult {}
+    expect run_unchanged("{plan_command(2)} --out out --holes") == CommandResult {}
   })
 }
 
@@ -200,35 +191,32 @@ fn with_refusals(text: Str, archive: Str, reason: Reason) -> Text {
 }
 
 test "a recording whose samples were all refused is fetched again only with --holes" {
-  with_one_quake(() => {
+  with_tool(() => {
     text = with_refusals(empty_manifest("q", 0), "b", :different_instrument)
     write_file("out/q/XX.ONE..BH.json", text)
-    expect run_unchanged(resume_command)
+    expect run_unchanged(resume_command(2))
       == CommandResult { exit_code: 1, stdout: "skipped 1, saved 0, kept 0\n" }
-    expect run_unchanged("plan {inputs} --out out --holes")
+    expect run_unchanged("{plan_command(2)} --out out --holes")
       == CommandResult { stdout: plan_line(0, 2, "q") }
   })
 }
 
 test "a recording in which a lower archive stood in for undescribed samples is skipped" {
-  with_one_quake(() => {
+  with_tool(() => {
     text = with_refusals(whole_manifest("q", 0, "b"), "a", :undescribed)
     write_file("out/q/XX.ONE..BH.1.csv", two_rows(0))
     write_file("out/q/XX.ONE..BH.json", text)
-    expect run_unchanged("{resume_command} --holes")
+    expect run_unchanged("{resume_command(2)} --holes")
       == CommandResult { stdout: "skipped 1, saved 0, kept 0\n" }
   })
 }
 
 test "the same directions in another order are the same, and what's skipped keeps its order" {
-  with_tool(() => {
+  with_three_quakes(() => {
     write_whole("q", 0)
-    write_file(
-      "stations.csv",
-      stations_csv.replace("band,", "band,directions,").replace("BH,", "BH,ENZ,"),
-    )
+    list_stations_with_directions(["XX,ONE,,BH,ENZ"])
     stock("a", steady([(0, 6)], base: 100))
-    run = run_command(resume_command)
+    run = run_command(resume_command(2))
     expect run.exit_code == 0 and run.stdout.ends_with("skipped 1, saved 2, kept 0\n")
     expect read_file("out/q/XX.ONE..BH.1.csv") == two_rows(0)
     expect read_file("out/r/XX.ONE..BH.1.csv")?.lines().first() == "time,BHE,BHN,BHZ"
@@ -236,21 +224,21 @@ test "the same directions in another order are the same, and what's skipped keep
 }
 
 test "a resume into a new folder writes what a fresh run does" {
-  with_tool(() => {
+  with_three_quakes(() => {
     Peers.holdings["a"] = steady([(0, 5)], base: 100)
-    fresh = run_command(fetch_command)
+    fresh = run_command(fetch_command(2))
     expected = contents()
-    main_host().run_function(() => io.remove_tree("out"))
-    expect run_command(resume_command)
+    remove_output()
+    expect run_command(resume_command(2))
       == CommandResult { exit_code: 1, stdout: "{fresh.stdout}skipped 0, saved 3, kept 0\n" }
     expect contents() == expected
   })
 }
 
 test "the sets of a recording with no JSON are cleared away" {
-  with_tool(() => {
+  with_three_quakes(() => {
     for name in ["1.csv", "12.csv", "1.filtered.csv"] { write_file("out/q/XX.ONE..BH.{name}", "x") }
-    expect run_command(resume_command).exit_code == 1
+    expect run_command(resume_command(2)).exit_code == 1
     expect contents().keys().filter(path => path.starts_with("out/q/XX")).sorted()
       == ["out/q/XX.ONE..BH.1.filtered.csv", "out/q/XX.ONE..BH.json"]
   })
@@ -260,7 +248,7 @@ type State = absent | complete | holed | troubled
 
 test "a resume asks once for just the windows that it needs, and changes no others" {
   (states, with_holes) = ([each(State.all), each(State.all), each(State.all)], each(false, true))
-  with_tool(() => {
+  with_three_quakes(() => {
     Peers.holdings["a"] = steady([(0, 6)], base: 100)
     write_whole("unplanned", 0, "b", answered_503)
     write_file("out/q/XX.TWO..BH.json", "not a manifest")
@@ -280,7 +268,7 @@ test "a resume asks once for just the windows that it needs, and changes no othe
     }
 
     before = contents()
-    run = run_command(if with_holes { "{resume_command} --holes" } else { resume_command })
+    run = run_command(if with_holes { "{resume_command(2)} --holes" } else { resume_command(2) })
     expect run.stdout.lines().last() == "skipped {3 - wanted.size}, saved {wanted.size}, kept 0"
     expect run.stdout.lines().size == wanted.size + 1
     expect run.exit_code == if states.has(:holed) and not with_holes { 1 } else { 0 }
@@ -308,23 +296,9 @@ fn seconds_asked(code: Str) -> List<Int> {
 
 // ## What's saved
 
-// These commands fetch q alone, for 600 s.
-fn long(command: Str) -> Text { command.replace("--after 1s", "--after 599s") }
-
-fn with_one_quake(scene: fn()) {
-  with_tool(() => {
-    write_file("quakes.csv", quakes_csv.lines()[..2].join("\n"))
-    scene()
-  })
-}
-
 fn stock(archive: Str, holding: Holding) {
   set_peer(archive, :ok)
   Peers.holdings[archive] = holding
-}
-
-fn manifest() -> Manifest {
-  json.decode<Manifest>(read_file("out/q/XX.ONE..BH.json") else panic("there's no manifest"))
 }
 
 // Each set's sources, which are the same for every direction.
@@ -343,7 +317,7 @@ fn rows() -> List<Text> {
 fn fetch_while_a_is_down() {
   set_peer("a", :status(503))
   stock("b", at_20_hertz([(0, 600)], base: 200_000))
-  expect run_command(long(fetch_command)).exit_code == 3 and sources() == ["b 12000"]
+  expect run_command(fetch_command(600)).exit_code == 3 and sources() == ["b 12000"]
   Peers.asked.clear()
 }
 
@@ -357,10 +331,10 @@ fn expect_kept(command: Str, exit_code: Int) -> Text {
 }
 
 test "an archive that has come back replaces its stand-in, and then there's nothing to do" {
-  with_one_quake(() => {
+  with_tool(() => {
     fetch_while_a_is_down()
     stock("a", at_20_hertz([(0, 600)], base: 100_000))
-    expect run_command(long(resume_command))
+    expect run_command(resume_command(600))
       == CommandResult { stdout: "q XX.ONE..BH: 1 set, 0 holes\nskipped 0, saved 1, kept 0\n" }
     expect sources() == ["a 12000"] and manifest().troubles == []
     expect rows().map(row => copy row[row.find_or_end(',') + 1..])
@@ -368,7 +342,7 @@ test "an archive that has come back replaces its stand-in, and then there's noth
     expect Peers.asked.all(line => line.starts_with("a "))
 
     Peers.asked.clear()
-    expect run_unchanged(long(resume_command))
+    expect run_unchanged(resume_command(600))
       == CommandResult { stdout: "skipped 1, saved 0, kept 0\n" }
   })
 }
@@ -377,45 +351,45 @@ const a_is_down = "; a: dataselect service: answered 503"
 const b_is_down = "; b: dataselect service: answered 503"
 
 test "a recording is kept while every archive is down" {
-  with_one_quake(() => {
+  with_tool(() => {
     fetch_while_a_is_down()
     set_peer("b", :status(503))
-    expect expect_kept(long(resume_command), 3) == a_is_down + b_is_down
+    expect expect_kept(resume_command(600), 3) == a_is_down + b_is_down
   })
 }
 
 test "a recording is kept if the archives now have nothing, and its old trouble still counts" {
-  with_one_quake(() => {
+  with_tool(() => {
     fetch_while_a_is_down()
     for archive in ["a", "b"] { stock(archive, at_20_hertz([])) }
-    expect expect_kept(long(resume_command), 3) == ""
+    expect expect_kept(resume_command(600), 3) == ""
   })
 }
 
 test "a recording is kept if a better archive has only part of it" {
-  with_one_quake(() => {
+  with_tool(() => {
     fetch_while_a_is_down()
     stock("a", at_20_hertz([(0, 100)], base: 100_000))
     set_peer("b", :status(503))
-    expect expect_kept(long(resume_command), 3) == b_is_down
+    expect expect_kept(resume_command(600), 3) == b_is_down
   })
 }
 
 test "a recording is kept if its samples are now undescribed" {
-  with_one_quake(() => {
+  with_tool(() => {
     fetch_while_a_is_down()
     stock("a", at_20_hertz([]))
     Peers.holdings["b"].station_status = 503
-    expect expect_kept(long(resume_command), 3) == "; b: station service: answered 503"
+    expect expect_kept(resume_command(600), 3) == "; b: station service: answered 503"
   })
 }
 
 test "samples that a better archive's answer has refused are given up" {
-  with_one_quake(() => {
+  with_tool(() => {
     fetch_while_a_is_down()
     stock("a", at_20_hertz([(0, 200)], base: 100_000).doubling_at(300))
     stdout = "q XX.ONE..BH: 1 set, 3 holes\nskipped 0, saved 1, kept 0\n"
-    expect run_command(long(resume_command)) == CommandResult { exit_code: 1, stdout }
+    expect run_command(resume_command(600)) == CommandResult { exit_code: 1, stdout }
     expect sources() == ["a 4000, b 2000"] and rows().size == 6000
     expect manifest().refused.map(refused => (refused.archive, refused.reason, refused.start))
       == List.filled(3, (copy "b", Reason.different_instrument, copy "2020-01-01T00:05:00.000000Z"))
@@ -424,13 +398,13 @@ test "samples that a better archive's answer has refused are given up" {
 }
 
 test "a better archive's scale of 0 costs a resume none of the stand-in's samples" {
-  with_one_quake(() => {
+  with_tool(() => {
     set_peer("a", :status(403))
     stock("b", at_20_hertz([(0, 600)], base: 200_000))
-    expect run_command(long(fetch_command)).exit_code == 3
+    expect run_command(fetch_command(600)).exit_code == 3
 
     stock("a", at_20_hertz([]).with_scale(0.0))
-    expect run_command(long(resume_command)) == CommandResult { stdout: saved_whole }
+    expect run_command(resume_command(600)) == CommandResult { stdout: saved_whole }
     expect sources() == ["b 12000"] and rows().size == 12_000 and manifest().refused == []
   })
 }
@@ -438,16 +412,16 @@ test "a better archive's scale of 0 costs a resume none of the stand-in's sample
 const my_file = "out/q/XX.ONE..BH.2.filtered.csv"
 
 test "late data fills a hole on request, and the set that's left over is removed" {
-  with_one_quake(() => {
+  with_tool(() => {
     stock("a", at_20_hertz([(0, 100)], base: 100_000))
     stock("b", at_20_hertz([(110, 700)], base: 200_000).late())
-    expect run_command(long(fetch_command)).exit_code == 1 and sources() == ["a 2000", "b 9800"]
+    expect run_command(fetch_command(600)).exit_code == 1 and sources() == ["a 2000", "b 9800"]
     write_file(my_file, "mine")
 
     stock("a", at_20_hertz([(0, 600)], base: 100_000))
     Peers.asked.clear()
-    expect run_unchanged(long(resume_command)).exit_code == 1
-    expect run_command("{long(resume_command)} --holes").exit_code == 0
+    expect run_unchanged(resume_command(600)).exit_code == 1
+    expect run_command("{resume_command(600)} --holes").exit_code == 0
     expect sources() == ["a 12000"] and rows().size == 12_000 and read_file(my_file) == "mine"
     expect contents().keys().sorted()
       == ["out/", "out/q/", "out/q/XX.ONE..BH.1.csv", my_file, "out/q/XX.ONE..BH.json"]
@@ -455,32 +429,32 @@ test "late data fills a hole on request, and the set that's left over is removed
 }
 
 test "samples aren't swapped for a lower archive's, until theirs is off the list" {
-  with_one_quake(() => {
+  with_tool(() => {
     stock("a", at_20_hertz([(0, 100)], base: 100_000))
     stock("b", at_20_hertz([(0, 300)], base: 200_000))
-    expect run_command(long(fetch_command)).exit_code == 1
+    expect run_command(fetch_command(600)).exit_code == 1
 
     set_peer("a", :status(503))
     stock("b", at_20_hertz([(0, 600)], base: 200_000))
-    expect expect_kept("{long(resume_command)} --holes", 3) == a_is_down
+    expect expect_kept("{resume_command(600)} --holes", 3) == a_is_down
 
     list_archives(["b"])
-    expect run_command("{long(resume_command)} --holes").exit_code == 0
+    expect run_command("{resume_command(600)} --holes").exit_code == 0
     expect sources() == ["b 12000"]
   })
 }
 
 test "a recording that's kept with no trouble, old or new, gives exit code 1 for its holes" {
-  with_one_quake(() => {
+  with_tool(() => {
     stock("a", at_20_hertz([(0, 100)], base: 100_000))
-    expect run_command(long(fetch_command)).exit_code == 1
+    expect run_command(fetch_command(600)).exit_code == 1
     stock("a", at_20_hertz([(1, 600)], base: 100_000))
-    expect expect_kept("{long(resume_command)} --holes", 1) == ""
+    expect expect_kept("{resume_command(600)} --holes", 1) == ""
   })
 }
 
 test "the windows of one span are saved or kept each on its own" {
-  with_tool(() => {
+  with_three_quakes(() => {
     write_whole("q", 0, "b", answered_503)
     write_whole("r", 2, "b", answered_503)
     stock("a", steady([(0, 3), (4, 6)], base: 100))
@@ -491,7 +465,7 @@ test "the windows of one span are saved or kept each on its own" {
       skipped 0, saved 2, kept 1
 
       """
-    expect run_command(resume_command) == CommandResult { exit_code: 3, stdout }
+    expect run_command(resume_command(2)) == CommandResult { exit_code: 3, stdout }
     expect read_file("out/r/XX.ONE..BH.1.csv") == two_rows(2)
   })
 }
@@ -499,27 +473,24 @@ test "the windows of one span are saved or kept each on its own" {
 // ## Leaving an archive out
 
 test "leaving an archive out doesn't have complete recordings fetched, or those with holes" {
-  with_tool(() => {
+  with_three_quakes(() => {
     write_whole("r", 2)
     write_whole("s", 4)
-    write_file(
-      "quakes.csv",
-      quakes_csv.lines().filter(line => not line.starts_with("q")).join("\n"),
-    )
-    expect run_unchanged("{resume_command} --without b --without b")
+    list_quakes(three_quakes[1..])
+    expect run_unchanged("{resume_command(2)} --without b --without b")
       == CommandResult { stdout: "skipped 2, saved 0, kept 0\n" }
 
     write_file("out/q/XX.ONE..BH.json", empty_manifest("q", 0))
-    write_file("quakes.csv", quakes_csv)
-    expect run_unchanged("{resume_command} --without {each("a", "b")}")
+    list_quakes(three_quakes)
+    expect run_unchanged("{resume_command(2)} --without {each("a", "b")}")
       == CommandResult { exit_code: 1, stdout: "skipped 3, saved 0, kept 0\n" }
   })
 }
 
 test "a wrong --without is refused before any stopped replacement is finished" {
-  with_tool(() => {
+  with_three_quakes(() => {
     write_half_replaced()
-    run = run_unchanged("{resume_command} {each("--without c", "--without a --without b")}")
+    run = run_unchanged("{resume_command(2)} {each("--without c", "--without a --without b")}")
     expect run.exit_code == 2 and run.stderr.starts_with("quakepatch: --without: ")
   })
 }
@@ -527,53 +498,51 @@ test "a wrong --without is refused before any stopped replacement is finished" {
 const saved_whole = "q XX.ONE..BH: 1 set, 0 holes\nskipped 0, saved 1, kept 0\n"
 
 test "archives that were left out are back in the next run" {
-  with_one_quake(() => {
+  with_tool(() => {
     list_archives(["a", "b", "c"])
     stock("a", at_20_hertz([(0, 100)], base: 100_000))
     stock("b", at_20_hertz([(0, 600)], base: 200_000))
     Peers.holdings["c"] = at_20_hertz([(0, 600)], base: 300_000)
-    expect run_command("{long(fetch_command)} --without c --without b")
+    expect run_command("{fetch_command(600)} --without c --without b")
       == CommandResult { exit_code: 1, stdout: "q XX.ONE..BH: 1 set, 3 holes\n" }
-    expect run_command("{long(resume_command)} --holes") == CommandResult { stdout: saved_whole }
+    expect run_command("{resume_command(600)} --holes") == CommandResult { stdout: saved_whole }
     expect sources() == ["a 2000, b 10000"]
   })
 }
 
 test "a resume without the archive that failed clears its trouble" {
-  with_one_quake(() => {
+  with_tool(() => {
     fetch_while_a_is_down()
-    expect run_command("{long(resume_command)} --without a")
-      == CommandResult { stdout: saved_whole }
+    expect run_command("{resume_command(600)} --without a") == CommandResult { stdout: saved_whole }
     expect sources() == ["b 12000"] and manifest().troubles == []
     expect Peers.calls.all(call => call.starts_with("b "))
   })
 }
 
 test "samples from an archive that's left out aren't swapped for a lower one's" {
-  with_one_quake(() => {
+  with_tool(() => {
     stock("a", at_20_hertz([(0, 100)], base: 100_000))
     Peers.holdings["b"] = at_20_hertz([(0, 600)], base: 200_000)
-    expect run_command("{long(fetch_command)} --without b").exit_code == 1
-    expect expect_kept("{long(resume_command)} --holes --without a", 1) == ""
+    expect run_command("{fetch_command(600)} --without b").exit_code == 1
+    expect expect_kept("{resume_command(600)} --holes --without a", 1) == ""
   })
 }
 
 test "samples from an archive that's left out give way to a better one's, if it has them all" {
-  with_one_quake(() => {
+  with_tool(() => {
     fetch_while_a_is_down()
     stock("a", at_20_hertz([(0, 599)], base: 100_000))
-    expect expect_kept("{long(resume_command)} --without b", 3) == ""
+    expect expect_kept("{resume_command(600)} --without b", 3) == ""
 
     stock("a", at_20_hertz([(0, 600)], base: 100_000))
-    expect run_command("{long(resume_command)} --without b")
-      == CommandResult { stdout: saved_whole }
+    expect run_command("{resume_command(600)} --without b") == CommandResult { stdout: saved_whole }
     expect sources() == ["a 12000"]
   })
 }
 
 // ## Interruptions
 
-const short_resume = "{resume_command.replace("--after 1s", "--after 9s")} --holes"
+const short_resume = "{resume_command(10)} --holes"
 
 // Leaves a recording with two sets and a hole, which archive a can now replace with one set.
 // Returns the folder's contents as they are, and as they would be after that.
@@ -600,7 +569,7 @@ const disk_faults: List<sim.FaultKind> = [:crash, :power_loss, :error, :cut_shor
 
 test "wherever a replacement stops, the next resume ends with the old recording or the new" {
   set_time_limit(120s)
-  with_one_quake(() => {
+  with_tool(() => {
     versions = prepare_replacement()
     run = simulate(only: disk_faults, () => run_command(short_resume))
     if run.exit_code == 0 { expect contents() == versions[1] }
@@ -622,11 +591,11 @@ test "wherever a replacement stops, the next resume ends with the old recording 
 // After other faults the simulation may cut the power once the plan ends, which changes the folder.
 test "wherever a replacement is killed, a plan gives what the next resume would ask for" {
   set_time_limit(120s)
-  with_one_quake(() => {
+  with_tool(() => {
     versions = prepare_replacement()
     _ = simulate(only: [:crash], () => run_command(short_resume))
     Peers.asked.clear()
-    planned = run_unchanged("plan {inputs.replace("1s", "9s")} --out out --holes")
+    planned = run_unchanged("{plan_command(10)} --out out --holes")
 
     _ = resume_with_no_archives()
     stdout = if contents() == versions[0] { plan_line(0, 10, "q") } else { "" }
@@ -636,14 +605,14 @@ test "wherever a replacement is killed, a plan gives what the next resume would 
 
 test "wherever a first run stops, a resume ends with what it would have written" {
   set_time_limit(120s)
-  with_tool(() => {
+  with_three_quakes(() => {
     stock("a", steady([(0, 6)], base: 100))
-    expect run_command(fetch_command).exit_code == 0
+    expect run_command(fetch_command(2)).exit_code == 0
     expected = contents()
-    main_host().run_function(() => io.remove_tree("out"))
+    remove_output()
 
-    _ = simulate(only: disk_faults, () => run_command(fetch_command))
-    expect run_command(resume_command).exit_code == 0 and contents() == expected
+    _ = simulate(only: disk_faults, () => run_command(fetch_command(2)))
+    expect run_command(resume_command(2)).exit_code == 0 and contents() == expected
   })
 }
 
@@ -656,46 +625,47 @@ fn write_half_replaced() {
 }
 
 test "a refusal comes before any stopped replacement is finished" {
-  with_tool(() => {
+  with_three_quakes(() => {
     write_half_replaced()
     write_file("out/s/XX.ONE..BH.json", "damaged")
-    expect run_unchanged(resume_command).exit_code == 2
+    expect run_unchanged(resume_command(2)).exit_code == 2
 
-    other_window = run_unchanged(resume_command.replace("--after 1s", "--after 2s"))
+    other_window = run_unchanged(resume_command(3))
     expect other_window.exit_code == 2 and other_window.stderr.contains("/new-manifest is for")
   })
 }
 
 test "a stopped replacement outside the plan waits for a resume that has it" {
-  with_tool(() => {
+  with_three_quakes(() => {
     write_whole("q", 0)
     write_whole("s", 4)
     write_half_replaced()
-    write_file("quakes.csv", quakes_csv.lines()[..2].join("\n"))
-    expect run_unchanged(resume_command).exit_code == 0
+    list_quakes(three_quakes[..1])
+    expect run_unchanged(resume_command(2)).exit_code == 0
 
-    write_file("quakes.csv", quakes_csv)
-    expect run_command(resume_command) == CommandResult { stdout: "skipped 3, saved 0, kept 0\n" }
+    list_quakes(three_quakes)
+    expect run_command(resume_command(2))
+      == CommandResult { stdout: "skipped 3, saved 0, kept 0\n" }
     expect read_file("out/r/XX.ONE..BH.1.csv") == two_rows(2)
   })
 }
 
 test "a failure to write stops the other jobs, which don't blame their archives" {
-  with_tool(() => {
+  with_three_quakes(() => {
     write_file("out/q/XX.ONE..BH.1.csv/notes", "a folder is in the way of the set")
     write_whole("r", 2)
     write_whole("s", 4, "b", answered_503)
     stock("a", steady([(0, 2)], base: 100))
     set_peer("b", :slow(20s))
     before = contents()
-    run = run_command(resume_command)
+    run = run_command(resume_command(2))
     expect run.exit_code == 4 and run.stdout == "" and contents() == before
   })
 }
 
 test "of two resumes of one folder, only one replaces the recording" {
   set_time_limit(120s)
-  with_one_quake(() => {
+  with_tool(() => {
     versions = prepare_replacement()
     set_peer("a", :slow(20s))  // This makes the runs overlap, however late one of them starts.
     runs = simulate(only: [], () => tasks.map_index(2, _ => run_command(short_resume)))
@@ -704,12 +674,12 @@ test "of two resumes of one folder, only one replaces the recording" {
 }
 
 test "a plan doesn't read a folder that a fetch is using" {
-  with_tool(() => {
+  with_three_quakes(() => {
     set_peer("a", :slow(10s))
-    fetching = start_command(resume_command)
+    fetching = start_command(resume_command(2))
     wait(1s)
     stderr = "quakepatch: --out: another run is using the folder\n"
-    expect run_command("plan {inputs} --out out") == CommandResult { exit_code: 2, stderr }
+    expect run_command("{plan_command(2)} --out out") == CommandResult { exit_code: 2, stderr }
     expect fetching.wait_for_exit(1m) == 1
   })
 }
