@@ -1,5 +1,5 @@
 import ./sample_records { encode_record }
-import ./sample_replies { ms }
+import ./sample_times { ms }
 
 const description = "XX|ONE||BHZ|0|0|0|0|0|-90|STS-2|1500|1|m/s|1|1970-01-01T00:00:00|\n"
 

@@ -1,6 +1,5 @@
 import ./sample_manifests { empty_manifest, station_one, whole_manifest }
-
-const midnight = 1_577_836_800 * utc.second
+import ./sample_times { midnight }
 
 fn read_back(text: Str, directions: Str = "ZNE") -> Earlier {
   parse(text, "q", station_one(directions), Span { start: midnight, end: midnight + 2_000_000 })

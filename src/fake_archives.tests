@@ -2,9 +2,8 @@
 // channel, and the same values too, unless a channel has an offset.
 import server/scenarios { FakeResponse, PeerRequest, Peers }
 import ./sample_records { encode_record }
+import ./sample_times { midnight }
 import ./utc
-
-pub const midnight = 1_577_836_800 * utc.second  // of 2020-01-01
 
 // So many samples, at `hertz` divided by `divisor`. The values count up from `first`.
 pub data HeldRecord {

@@ -65,22 +65,22 @@ test "where a channel's epochs disagree, neither counts" {
   expect spans_of(line("1", 0, 9) + line("2", 3, 5, "BHN")) == [(0, 9), (3, 5)]
 }
 
-fn at_20_hertz(text: Str) -> Text { text.replace("m/s||", "m/s|20|") }
+fn giving_rate(text: Str) -> Text { text.replace("m/s||", "m/s|20|") }
 
 test "however a time is cut into epochs with one rate and instrument, it's one epoch" (
   parts: List<(Time, Time)>,
 ) {
   text = parts.map(((start, end)) => line("1", start, end)).join("")
   told = parts.filter_map(((start, end)) => Span.of(start, end))
-  expect spans_of(at_20_hertz(text)).sorted()
+  expect spans_of(giving_rate(text)).sorted()
     == spans.merge(told).map(span => (span.start, span.end))
 }
 
 test "epochs that meet stay apart if they differ, or if the rate may have changed" {
-  first = at_20_hertz(line("1", 0, 3))
+  first = giving_rate(line("1", 0, 3))
   text = each(
-    first + at_20_hertz(line("2", 3, 5)),
-    first + at_20_hertz(line("1", 3, 5, "BHN")),
+    first + giving_rate(line("2", 3, 5)),
+    first + giving_rate(line("1", 3, 5, "BHN")),
     first + line("1", 3, 5).replace("m/s||", "m/s|40|"),
     line("1", 0, 3) + line("1", 3, 5),
   )

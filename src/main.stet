@@ -84,7 +84,7 @@ fn print_plan(work: Plan) {
 const folder_is_busy = "--out: another run is using the folder"
 
 fn survey_folder(work: Plan, out: Path, with_holes: Bool) -> Survey {
-  resume.survey(work, out, with_holes) catch refusal { fail Failure.bad_input(refusal.message) }
+  resume.survey(work, out, with_holes) catch e { fail Failure.bad_input(e.message) }
 }
 
 fn plan_to_print(work: Plan, options: PlanOptions) -> Plan {

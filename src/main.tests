@@ -2,6 +2,7 @@
 import tasks
 import server/scenarios { CommandResult, Peers, read_file, run_command, set_peer, write_file }
 import ./fake_archives { FakeArchives, HeldEpoch, HeldRecord, Holding, at_20_hertz, steady }
+import ./sample_times { midnight }
 import ./tool_runs {
   contents, fetch_command, list_archives, list_quakes, list_stations, list_stations_with_directions,
   manifest, plan_command, remove_output, with_tool, write_quakes,
@@ -251,9 +252,7 @@ fn partly_late(usual: (Int, Int), late: (Int, Int)) -> Holding {
   at_20_hertz([usual]).plus(at_20_hertz([late]).late().records)
 }
 
-fn seconds_at(time: Str) -> F64 {
-  F64((utc.parse(time) else panic("a time")) - fake_archives.midnight) / 1e6
-}
+fn seconds_at(time: Str) -> F64 { F64((utc.parse(time) else panic("a time")) - midnight) / 1e6 }
 
 // Fetches one window of XX.ONE..BH from archives a, b and c. Returns the exit code, and then the
 // sets, holes and refusals of Z, having checked that the other directions are alike.
@@ -871,7 +870,7 @@ fn expect_honest(recording_name: Str) {
 
   var expected = List.filled(set.rows, copy "_")
   for source in set.columns[0].sources {
-    first = ((utc.parse(source.start) else panic("a time")) - fake_archives.midnight) / utc.second
+    first = ((utc.parse(source.start) else panic("a time")) - midnight) / utc.second
     base = bases.get(source.archive) else panic("a known archive")
     for i in 0..source.rows { expected[source.first_row + i] = "{base + first + i}" }
   }

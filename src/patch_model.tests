@@ -4,7 +4,8 @@ import ./grid { Rate }
 import ./instruments { Epoch }
 import ./miniseed { Record }
 import ./patchwork { Channel, Patchwork, Reason, Request }
-import ./sample_replies { empty_patchwork, epochs, ms }
+import ./sample_replies { empty_patchwork, epochs }
+import ./sample_times { ms }
 
 // Times are in tenths of a second, and the span runs from 0 to this.
 const span_end = 120

@@ -1,6 +1,7 @@
 import random { Rng }
 import ./patch_model { Account, Reply, Samples, expect_as_modeled }
-import ./sample_replies { empty_patchwork, epochs, ms, record }
+import ./sample_replies { empty_patchwork, epochs, record }
+import ./sample_times { ms }
 
 // Each of Z's samples, as its time in milliseconds, its value and its archive.
 fn Patchwork.samples(self) -> List<(Int, Int, Int)> {
@@ -320,18 +321,18 @@ table Timing | phase: Int {
   later      | 7
 }
 
-data Sent { first: Second, size: Length, timing: Timing }
+data TimedRecord { first: Second, size: Length, timing: Timing }
 
-fn Sent.samples(self, direction: Size, period: Int) -> Samples {
+fn TimedRecord.samples(self, direction: Size, period: Int) -> Samples {
   start = (@first * 10).floor_div(period) * period + @timing.phase * period / 10
   Samples { direction, start, period, size: @size }
 }
 
 // This archive has one instrument and samples once a second, but each record may be on another
 // clock.
-data Holding { has_other_scale: Bool, records: List<Sent> }
+data SteadyArchive { has_other_scale: Bool, records: List<TimedRecord> }
 
-fn Holding.reply(self) -> Reply {
+fn SteadyArchive.reply(self) -> Reply {
   scale = if @has_other_scale { 2 } else { 1 }
   Reply {
     records: @records.map(sent => sent.samples(0, 10)),
@@ -340,23 +341,23 @@ fn Holding.reply(self) -> Reply {
 }
 
 test "each time has the value of the best archive that has it and belongs" (
-  holdings: List<Holding>,
+  archives: List<SteadyArchive>,
 ) {
-  _ = expect_as_modeled(holdings.map(holding => holding.reply()))
+  _ = expect_as_modeled(archives.map(archive => archive.reply()))
 }
 
 // Generated replies seldom leave a gap with samples on both sides, so these always do.
 test "a gap between a better archive's samples is filled or refused as the model says" (
   left: Timing,
   right: Timing,
-  lower: List<Holding>,
+  lower: List<SteadyArchive>,
 ) {
-  records: List<Sent> = [
-    Sent { first: 1, size: 2, timing: left },
-    Sent { first: 8, size: 2, timing: right },
+  records: List<TimedRecord> = [
+    TimedRecord { first: 1, size: 2, timing: left },
+    TimedRecord { first: 8, size: 2, timing: right },
   ]
-  holdings = [Holding { has_other_scale: false, records }] + lower
-  _ = expect_as_modeled(holdings.map(holding => holding.reply()))
+  archives = [SteadyArchive { has_other_scale: false, records }] + lower
+  _ = expect_as_modeled(archives.map(archive => archive.reply()))
 }
 
 // ## A station whose instrument and rate change
@@ -393,7 +394,7 @@ fn draw_account(edit rng: Rng, truth: Account) -> Account? {
 // Mostly at the true rate and on the archive's own clock. A record may run on past a change.
 fn draw_record(edit rng: Rng, history: [Account], clock: Timing) -> Samples {
   timing = if rng.chance(0.8) { clock } else { Timing.all[rng.below(4)] }
-  sent = Sent { first: Second(rng.between(-2, 14)), size: Length(rng.between(1, 3)), timing }
+  sent = TimedRecord { first: Second(rng.between(-2, 14)), size: Length(rng.between(1, 3)), timing }
   truth = history.first_where(account => sent.first * 10 < account.to) else panic("a long history")
   period = truth.period else panic("the truth has a rate")
   sent.samples(truth.direction, if rng.chance(0.1) { 30 - period } else { period })

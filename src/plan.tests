@@ -1,3 +1,6 @@
+import ./sample_manifests { station_one }
+import ./sample_times { seconds }
+
 const no_margins = Margins { before: 0s, after: 0s }
 
 fn quake_at(latitude: F64, longitude: F64, depth: F64 = 0.0) -> Quake {
@@ -5,19 +8,7 @@ fn quake_at(latitude: F64, longitude: F64, depth: F64 = 0.0) -> Quake {
 }
 
 fn station_at(latitude: F64, longitude: F64) -> Station {
-  Station {
-    network: "XX",
-    station: "A",
-    location: "",
-    band: "BH",
-    directions: none,
-    latitude,
-    longitude,
-  }
-}
-
-fn seconds(start: Int, end: Int) -> Span {
-  Span { start: start * utc.second, end: end * utc.second }
+  Station { ..station_one(), latitude, longitude }
 }
 
 test "a window runs from the straight path at 13.8 km/s to the surface path at 2.5 km/s" {

@@ -1,7 +1,9 @@
 import ./grid { Rate }
 import ./instruments { Epoch }
 import ./miniseed { Record }
-import ./sample_replies { empty_patchwork, epochs, ms, record }
+import ./sample_manifests { station_one }
+import ./sample_replies { empty_patchwork, epochs, record }
+import ./sample_times { ms }
 
 fn at(seconds: Str) -> Text { "1970-01-01T00:00:{seconds}Z" }
 
@@ -14,17 +16,7 @@ fn findings() -> Findings {
   work.patch(1, [record(2000, [0]), record(3000, [0])], epochs(scale: 2))
   work.patch(2, [record(2000, [2_147_483_647])], epochs())
 
-  station = Station {
-    network: "XX",
-    station: "ONE",
-    location: "",
-    band: "BH",
-    directions: none,
-    latitude: 0.0,
-    longitude: 0.0,
-  }
-
-  Findings { station, archives: ["best", "odd", "last"], work, troubles: [] }
+  Findings { station: station_one(), archives: ["best", "odd", "last"], work, troubles: [] }
 }
 
 fn manifest_for(window: Span) -> Manifest {

@@ -3,7 +3,8 @@ import ./instruments { Epoch }
 import ./miniseed { Record }
 import ./patchwork { Patchwork }
 import ./sample_manifests { station_one }
-import ./sample_replies { empty_patchwork, epochs, ms, record }
+import ./sample_replies { empty_patchwork, epochs, record }
+import ./sample_times { ms }
 
 fn hertz(samples: Int) -> Rate { Rate.of(samples, 1) else panic("a valid rate") }
 
@@ -89,7 +90,7 @@ test "a rounded time doesn't miss a refusal that starts with that sample" {
   expect is_safe(old_samples("b", each(333_333, 666_666), 4, rate: 3), work)
 }
 
-// ## Against the ticket's words, one sample at a time
+// ## Compared with a model that tries one sample at a time
 
 type Tenths = Int where 0 <= it <= 60
 type Few = Int where 1 <= it <= 8

@@ -3,9 +3,8 @@ import ./grid { Rate }
 import ./instruments { Epoch, Instrument }
 import ./miniseed { Record }
 import ./patchwork { Patchwork }
+import ./sample_times { ms }
 import ./spans { Span }
-
-pub fn ms(start: Int, end: Int) -> Span { Span { start: start * 1000, end: end * 1000 } }
 
 pub fn empty_patchwork(start: Int, end: Int) -> Patchwork {
   names: List<Text> = ["Z", "N", "E"]

@@ -1,4 +1,5 @@
-import ./sample_replies { empty_patchwork, epochs, ms, record }
+import ./sample_replies { empty_patchwork, epochs, record }
+import ./sample_times { ms }
 
 // Each set as its start in milliseconds and its three columns, with _ for an empty cell.
 fn shown(work: Patchwork, window: Span) -> List<Text> {
@@ -74,8 +75,8 @@ type Tenths = Int where -10 <= it <= 90
 type OneOrTwo = Int where 1 <= it <= 2
 type Length = Int where 1 <= it <= 8
 type Direction = Int where 0 <= it <= 2
-data Sent { direction: Direction, start: Tenths, hertz: OneOrTwo, size: Length }
-data Archive { sent: List<Sent>, change: Tenths, scales: (OneOrTwo, OneOrTwo) }
+data DrawnRecord { direction: Direction, start: Tenths, hertz: OneOrTwo, size: Length }
+data Archive { records: List<DrawnRecord>, change: Tenths, scales: (OneOrTwo, OneOrTwo) }
 
 fn Archive.scale_at(self, micros: Int) -> Int {
   if micros < @change * 100_000 { @scales.0 } else { @scales.1 }
@@ -85,8 +86,8 @@ fn Archive.scale_at(self, micros: Int) -> Int {
 fn patched(archives: [Archive]) -> Patchwork {
   var work = empty_patchwork(0, 8000)
   for rank, archive in archives {
-    records = List.filled_by(archive.sent.size, at => {
-      sent = archive.sent[at]
+    records = List.filled_by(archive.records.size, at => {
+      sent = archive.records[at]
       values = List.filled_by(sent.size, i => rank * 1_000_000 + at * 10 + i)
       record(sent.start * 100, values, ["Z", "N", "E"][sent.direction], sent.hertz)
     })
@@ -112,7 +113,7 @@ test "every cell was sent for its channel, time, rate and instrument, and none i
         value = (column.value_at(position) else continue).to_int() else panic("a whole number")
         time = set.grid.time_of(position)
         archive = archives[value / 1_000_000]
-        sent = archive.sent[value % 1_000_000 / 10]
+        sent = archive.records[value % 1_000_000 / 10]
         sent_at = sent.start * 100_000 + value % 10 * 1_000_000 / sent.hertz
         expect sent.direction == direction and set.grid.rate.samples == sent.hertz
         expect (time - sent_at).abs() * sent.hertz <= 250_000 and work.span.has(time)

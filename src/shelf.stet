@@ -38,7 +38,7 @@ fn Shelf.is_half_replaced(self) -> Bool {
 }
 
 // The folder has something that a resume can't go on from.
-pub data Refusal { message: Text }
+pub data CantResume { message: Text }
 
 fn is_file(path: Path) -> Bool { io.stat(path)?.kind == :file }
 
@@ -66,7 +66,7 @@ pub fn Shelf.read(self, window: Span) -> Earlier? {
     }
 
     advice = "Delete it to fetch the recording afresh."
-    fail Refusal { message: "{@quake} {@station.id()}: {file} {problem}. {advice}" }
+    fail CantResume { message: "{@quake} {@station.id()}: {file} {problem}. {advice}" }
   }
 }
 

@@ -1,6 +1,7 @@
 import system { FakeDisk }
 import ./sample_manifests { station_one }
-import ./sample_replies { empty_patchwork, epochs, ms, record }
+import ./sample_replies { empty_patchwork, epochs, record }
+import ./sample_times { ms }
 
 with Fs, Disk, FileInfo, FileControl = FakeDisk.new()
 

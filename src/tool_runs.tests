@@ -2,9 +2,9 @@
 import io
 import json
 import server/scenarios { main_host, peer_address, read_file, write_file }
-import ./fake_archives { midnight }
 import ./main
 import ./recording { Manifest }
+import ./sample_times { midnight }
 import ./utc
 
 // The lists start with the earthquake q at midnight, the station XX.ONE..BH and archives a and b.

@@ -1,9 +1,6 @@
 import ./grid { Rate }
+import ./sample_times { seconds }
 import ./utc
-
-fn seconds(start: Int, end: Int) -> Span {
-  Span { start: start * utc.second, end: end * utc.second }
-}
 
 fn once_a_second() -> Setup {
   instrument = Instrument {
