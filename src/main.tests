@@ -5,7 +5,7 @@ import ./fake_archives { FakeArchives, HeldEpoch, HeldRecord, Holding, at_20_her
 import ./sample_times { midnight }
 import ./tool_runs {
   contents, fetch_command, list_archives, list_quakes, list_stations, list_stations_with_directions,
-  manifest, plan_command, remove_output, with_tool, write_quakes,
+  manifest, plan_command, remove_output, run_unchanged, with_tool, write_quakes,
 }
 
 with scenarios
@@ -68,6 +68,51 @@ test "the plan has the whole of a long window, and joins windows that only touch
     run = run_command(plan_command(seconds))
     shown = run.stdout.replace("2020-01-01T", "").replace(".000000Z", "")
     expect run.exit_code == 0 and shown == expected.map(line => "XX.ONE..BH {line}\n").join("")
+  })
+}
+
+test "the plan of a catalog's earthquakes is in order of time, for each station" {
+  with_tool(() => {
+    place = `"20 km NE of a town, an island"`
+    catalog = """
+      time,latitude,longitude,depth,mag,id,place
+      2018-08-19T14:56:27.490Z,-8.319,116.627,21,6.9,us3,{place}
+      2018-08-19T00:23:06.360Z,-18.0,-178.0,550,6.9,us2,{place}
+      2018-08-19T00:19:40.670Z,-18.113,-178.153,600,6.9,us1,{place}
+      """
+    stations = """
+      network,station,location,band,directions,latitude,longitude
+      IU,SNZO,00,BH,Z12,-41.309,174.704
+      II,MSVF,10,BH,,-17.745,178.053
+      """
+    expected = """
+      IU.SNZO.00.BH 2018-08-19T00:21:48.000000Z 2018-08-19T00:43:23.000000Z us2 us1
+      IU.SNZO.00.BH 2018-08-19T15:03:13.000000Z 2018-08-19T15:43:30.000000Z us3
+      II.MSVF.10.BH 2018-08-19T00:19:32.000000Z 2018-08-19T00:29:43.000000Z us2 us1
+      II.MSVF.10.BH 2018-08-19T15:03:10.000000Z 2018-08-19T15:43:12.000000Z us3
+      """
+    write_file("quakes.csv", catalog)
+    write_file("stations.csv", stations)
+    expect run_command("plan --quakes quakes.csv --stations stations.csv")
+      == CommandResult { stdout: "{expected}\n" }
+  })
+}
+
+test "a far earthquake's window takes in a near one's, with the margins that were given" {
+  with_tool(() => {
+    write_quakes(["near,2020-01-01T00:10:00Z,0,0.5,-2", "far,2019-12-31T23:45:00Z,0,90,10"])
+    write_file("stations.csv", "network,station,location,band,latitude,longitude\nXX,ONE,,BH,0,0")
+    stdout = "XX.ONE..BH 2019-12-31T23:55:22.000000Z 2020-01-01T00:56:44.000000Z near far\n"
+    expect run_command("plan --quakes quakes.csv --stations stations.csv --before 30s --after 5m")
+      == CommandResult { stdout }
+  })
+}
+
+test "two earthquakes' ids have to differ by more than their case" {
+  with_tool(() => {
+    write_quakes(["q,2020-01-01T00:00:00Z,0,0,0", "Q,2020-06-01T00:00:00Z,0,0,0"])
+    run = run_command(plan_command(2))
+    expect run.exit_code == 2 and run.stdout == "" and run.stderr.contains("twice")
   })
 }
 
@@ -226,6 +271,14 @@ test "earlier recordings are never replaced" {
   })
 }
 
+test "one file of the user's own is enough to have a folder refused" {
+  with_tool(() => {
+    write_file("out/notes.txt", "mine\n")
+    expect run_unchanged(fetch_command(2))
+      == CommandResult { exit_code: 2, stderr: "quakepatch: --out: the folder isn't empty\n" }
+  })
+}
+
 test "a bad list of archives is refused" {
   (archives, message) = each(
     ("[]", "the list is empty"),
@@ -237,7 +290,7 @@ test "a bad list of archives is refused" {
   )
   with_tool(() => {
     write_file("archives.json", archives)
-    expect run_command(fetch_command(10) + each("", " --without a"))
+    expect run_unchanged(fetch_command(10) + each("", " --without a"))
       == CommandResult { exit_code: 2, stderr: "quakepatch: --archives: {message}\n" }
   })
 }

@@ -11,7 +11,7 @@ import ./patchwork { Reason }
 import ./sample_manifests { empty_manifest, time_at, two_rows, whole_manifest }
 import ./tool_runs {
   contents, fetch_command, list_archives, list_quakes, list_stations_with_directions, manifest,
-  plan_command, remove_output, resume_command, with_tool,
+  plan_command, remove_output, resume_command, run_unchanged, with_tool,
 }
 
 with scenarios
@@ -25,13 +25,6 @@ fn with_three_quakes(scene: fn()) {
     list_quakes(three_quakes)
     scene()
   })
-}
-
-fn run_unchanged(command: Str) -> CommandResult {
-  (before, calls) = (contents(), copy Peers.calls)
-  run = run_command(command)
-  expect contents() == before and Peers.asked == [] and Peers.calls == calls
-  run
 }
 
 fn write_whole(quake: Str, second: Int, archive: Str = "a", troubles: Str = "") {
@@ -124,6 +117,15 @@ test "a JSON that's damaged, or is another recording's, is refused" {
     write_whole("r", 2)
     write_file("out/r/XX.ONE..BH.json", text)
     expect_refused(command, problem)
+  })
+}
+
+test "a recording is refused once its station has other directions" {
+  with_tool(() => {
+    write_whole("q", 0)
+    list_stations_with_directions(["XX,ONE,,BH,Z12"])
+    run = run_unchanged(resume_command(2))
+    expect run.exit_code == 2 and run.stdout == "" and run.stderr.contains("other directions")
   })
 }
 
@@ -489,7 +491,7 @@ test "leaving an archive out doesn't have complete recordings fetched, or those 
 
 test "a wrong --without is refused before any stopped replacement is finished" {
   with_three_quakes(() => {
-    write_half_replaced()
+    write_half_replaced("r", 2)
     run = run_unchanged("{resume_command(2)} {each("--without c", "--without a --without b")}")
     expect run.exit_code == 2 and run.stderr.starts_with("quakepatch: --without: ")
   })
@@ -616,17 +618,39 @@ test "wherever a first run stops, a resume ends with what it would have written"
   })
 }
 
-// The replacement of r has got as far as moving the old JSON away.
-fn write_half_replaced() {
-  write_file("out/r/XX.ONE..BH.1.csv", "the old set")
-  write_file("out/r/.XX.ONE..BH.replacing/old-manifest", whole_manifest("r", 2, "b", answered_503))
-  write_file("out/r/.XX.ONE..BH.replacing/new-manifest", whole_manifest("r", 2))
-  write_file("out/r/.XX.ONE..BH.replacing/XX.ONE..BH.1.csv", two_rows(2))
+// The replacement has got as far as moving the old JSON away.
+fn write_half_replaced(quake: Str, second: Int) {
+  working = "out/{quake}/.XX.ONE..BH.replacing"
+  write_file("out/{quake}/XX.ONE..BH.1.csv", "the old set")
+  write_file("{working}/old-manifest", whole_manifest(quake, second, "b", answered_503))
+  write_file("{working}/new-manifest", whole_manifest(quake, second))
+  write_file("{working}/XX.ONE..BH.1.csv", two_rows(second))
+}
+
+test "a plan takes a stopped replacement as finished, and leaves it as it is" {
+  with_tool(() => {
+    list_quakes(three_quakes[..2])
+    write_half_replaced("q", 0)
+    expect run_unchanged("{plan_command(2)} --out out")
+      == CommandResult { stdout: plan_line(2, 4, "r") }
+  })
+}
+
+test "a resume finishes a stopped replacement, and leaves just the new set and its JSON" {
+  with_tool(() => {
+    write_half_replaced("q", 0)
+    expect run_command(resume_command(2))
+      == CommandResult { stdout: "skipped 1, saved 0, kept 0\n" }
+    expect contents().keys().sorted()
+      == ["out/", "out/q/", "out/q/XX.ONE..BH.1.csv", "out/q/XX.ONE..BH.json"]
+    expect read_file("out/q/XX.ONE..BH.1.csv") == two_rows(0)
+    expect read_file("out/q/XX.ONE..BH.json") == whole_manifest("q", 0) and Peers.calls == []
+  })
 }
 
 test "a refusal comes before any stopped replacement is finished" {
   with_three_quakes(() => {
-    write_half_replaced()
+    write_half_replaced("r", 2)
     write_file("out/s/XX.ONE..BH.json", "damaged")
     expect run_unchanged(resume_command(2)).exit_code == 2
 
@@ -639,7 +663,7 @@ test "a stopped replacement outside the plan waits for a resume that has it" {
   with_three_quakes(() => {
     write_whole("q", 0)
     write_whole("s", 4)
-    write_half_replaced()
+    write_half_replaced("r", 2)
     list_quakes(three_quakes[..1])
     expect run_unchanged(resume_command(2)).exit_code == 0
 

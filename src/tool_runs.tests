@@ -1,11 +1,16 @@
 // Runs the real main on a simulated machine: its input lists, its commands and what it writes.
 import io
 import json
-import server/scenarios { main_host, peer_address, read_file, write_file }
+import server/scenarios {
+  CommandResult, Peers, main_host, peer_address, read_file, run_command, write_file,
+}
+import ./fake_archives { FakeArchives }
 import ./main
 import ./recording { Manifest }
 import ./sample_times { midnight }
 import ./utc
+
+with Peers = FakeArchives {}
 
 // The lists start with the earthquake q at midnight, the station XX.ONE..BH and archives a and b.
 pub fn with_tool(scene: fn()) {
@@ -64,6 +69,14 @@ pub fn fetch_command(seconds: Int) -> Text {
 }
 
 pub fn resume_command(seconds: Int) -> Text { "{fetch_command(seconds)} --resume" }
+
+// Checks that the command changes nothing in `out`, and calls no archive.
+pub fn run_unchanged(command: Str) -> CommandResult {
+  (before, calls) = (contents(), copy Peers.calls)
+  run = run_command(command)
+  expect contents() == before and Peers.asked == [] and Peers.calls == calls
+  run
+}
 
 // ## What was written
 
