@@ -46,7 +46,7 @@ fn Rate.micros(self) -> Int { @seconds * utc.second }
 // In microseconds, rounded down.
 pub fn Rate.period(self) -> Int { @micros() / @samples }
 
-fn Rate.half_period(self) -> Int { @period() / 2 }
+pub fn Rate.half_period(self) -> Int { @period() / 2 }
 
 pub type Lag = Int where 0 <= it <= 1
 
@@ -97,6 +97,12 @@ pub fn Grid.positions_in(self, span: Span) -> Positions {
   Positions { first: @first_from(span.start), end: @first_from(span.end) }
 }
 
+pub fn Grid.has_position_in(self, span: Span) -> Bool {
+  claim result == any position: Int { @is_in(position, span) }
+
+  @positions_in(span).size() > 0
+}
+
 // Returns the time that these samples stand for, from half a period before the first to half a
 // period after the last. A gap between two such spans is therefore safe to ask an archive for, even
 // if its clock differs a little.
@@ -119,50 +125,6 @@ pub fn Grid.span_of(self, positions: Positions) -> Span {
   }
 
   Span { start: @time_of(positions.first) - half, end: @time_of(positions.end) - half }
-}
-
-// Returns the time that these samples stood for as they were sent, when the first was at the origin
-// of `sent`. They're still in it, since they've moved by at most a quarter of a period.
-pub fn Grid.span_as_sent(self, positions: Positions, sent: Grid) -> Span {
-  require positions.first < positions.end
-  proved require sent.rate == @rate and @lines_up(positions.first, sent.origin)
-  claim every position: Int {
-    (result.start <= @exact_time(position) < result.end)
-      == (positions.first <= position < positions.end)
-  }
-
-  spec half = @rate.half_period()
-  spec sent_end = sent.exact_time(positions.size())
-  prove (@exact_time(positions.first) - sent.origin).abs() <= half / 2
-  prove (@exact_time(positions.end) - sent_end).abs() <= half / 2 + 1 by {
-    keeps_pace(self, sent, positions.first, positions.size())
-  }
-
-  proof divides_at(self, positions.first, sent.origin - half)
-  proof divides_at(self, positions.end, sent_end - half)
-  sent.span_of(Positions { first: 0, end: positions.size() })
-}
-
-// Two grids with one rate differ only by rounding in how long so many samples take.
-proof fn keeps_pace(grid: Grid, other: Grid, first: Int, count: Int) {
-  require other.rate == grid.rate
-
-  spec taken = grid.exact_time(first + count) - grid.exact_time(first)
-  claim 0 <= taken - (other.exact_time(count) - other.origin) <= 1
-
-  micros = grid.rate.seconds * 1_000_000
-  floors_add(first * micros, count * micros, grid.rate.samples)
-}
-
-proof fn floors_add(a: Int, b: Int, divisor: Int) {
-  require divisor >= 1
-  claim 0 <= (a + b).floor_div(divisor) - a.floor_div(divisor) - b.floor_div(divisor) <= 1
-}
-
-// A time that's less than a period before a position has all the earlier positions before it.
-proof fn divides_at(grid: Grid, first: Int, time: Int) {
-  require 0 <= grid.exact_time(first) - time < grid.rate.period()
-  claim every position: Int { (grid.exact_time(position) >= time) == (position >= first) }
 }
 
 // Returns the position whose sample stands for this time.

@@ -3,10 +3,11 @@
 import ./grid { Grid, Positions, Rate }
 import ./instruments { Description, Epoch, Instrument }
 import ./miniseed { Record }
+import ./offer { Offer, Rank }
 import ./scales { Scales }
 import ./spans { Span, covers }
 import ./timeline { Entry, Label, Timeline, has_label }
-import ./track { Piece, Rank, Setup, Track }
+import ./track { Piece, Setup, Track }
 
 pub type Reason =
   | undescribed  // The archive doesn't say which instrument took these samples at this rate.
@@ -53,7 +54,7 @@ pub type Channel {
   // A piece is accepted only for time that's free, so all of its samples are used.
   claim every label, piece in @track.pieces {
     every time: Int {
-      if piece.span.has(time) { has_label(@track.owners.entries, time, label) }
+      if piece.sent_span.has(time) { has_label(@track.owners.entries, time, label) }
     }
   }
 
@@ -61,12 +62,6 @@ pub type Channel {
 pub proof fn every_accepted_sample_is_used(channel: Channel, piece: Piece, position: Int) {
   claim channel.track.supplies(piece, position)
     == (piece.has(position) and any kept in channel.track.pieces { identical(kept, piece) })
-}
-
-fn has_samples(grid: Grid, span: Span) -> Bool {
-  claim result == any position: Int { grid.is_in(position, span) }
-
-  grid.positions_in(span).size() > 0
 }
 
 // Whether the gap's sides show that no sample with this setting is missing at this time. That takes
@@ -101,7 +96,7 @@ fn Gap.rules_out_all(self, setting: Setting, part: Span) -> Bool {
   }
 
   not alike.is_empty()
-    and not alike.any(side => open.any(span => has_samples(side.setup.grid, span)))
+    and not alike.any(side => open.any(span => side.setup.grid.has_position_in(span)))
 }
 
 // Whether the sides rule out a sample in all of this time, at one of the settled rates. So a change
@@ -164,8 +159,8 @@ fn Channel.is_sliver(self, gap: Gap) -> Bool {
 }
 
 fn side_of(piece: Piece, as_sent: Bool) -> Side {
-  grid = if as_sent { piece.sent } else { piece.setup.grid }
-  Side { setup: Setup { ..piece.setup, grid }, stands_for: piece.stands_for }
+  grid = if as_sent { piece.sent.grid } else { piece.setup.grid }
+  Side { setup: Setup { ..piece.setup, grid }, stands_for: piece.uncut_sent_span() }
 }
 
 // Between two grids, only the sent times can tell whether a sample is missing. On one grid, and at
@@ -263,14 +258,6 @@ pub fn Channel.holes(self, span: Span) -> List<Span> {
   @gaps(span).map(gap => gap.span)
 }
 
-// One record's values, placed on a grid. `number` tells the archive's records apart. `sent` has
-// the record's own times, from position 0.
-type Offer { archive: Rank, number: Size, sent: Grid, grid: Grid, first: Int, values: [F64] }
-  // It has moved by no more than a quarter of a period.
-  claim @sent.rate == @grid.rate and @grid.lines_up(@first, @sent.origin)
-
-fn Offer.sent_time(self, position: Int) -> Int { @sent.time_of(position - @first) }
-
 // A record may fit two grids. It's better to close the gap than to continue the previous record,
 // and better to do that than to line up with another channel.
 fn likely_grids(gap: Gap, previous: Grid?, in_use: [Grid]) -> List<Grid> {
@@ -280,82 +267,51 @@ fn likely_grids(gap: Gap, previous: Grid?, in_use: [Grid]) -> List<Grid> {
   grids
 }
 
-fn at_own_times(archive: Rank, number: Size, record: Record) -> Offer {
-  grid = Grid { rate: record.rate, origin: record.start }
-  Offer { archive, number, sent: grid, grid, first: 0, values: record.values }
+// The time from two periods before the first sample was sent to two periods after the last.
+fn surroundings(offer: Offer) -> Span {
+  all = offer.positions()
+  Span { start: offer.sent.time_of(all.first - 2), end: offer.sent.time_of(all.end + 1) }
 }
 
-// Whether these are the same samples, at whatever times.
-spec fn Offer.is_move_of(self, other: Offer) -> Bool {
-  @archive == other.archive and identical(@values, other.values) and @sent == other.sent
+fn last_sent_time(offer: Offer) -> Int { offer.sent.time_of(offer.positions().end - 1) }
+
+// How an offer's samples meet other samples at their rate.
+type Seam =
+  | gap_after       // They end before the others start, and a sample would fit between.
+  | gap_before      // They start after the others end, and a sample would fit between.
+  | starts_at(Int)  // They meet or overlap, and start this many samples after the others do.
+
+// `start` is the position, as the others count, that's nearest to the offer's first sample.
+fn seam(offer: Offer, start: Int, others: Positions) -> Seam {
+  if start + offer.values.size < others.first { return :gap_after }
+  if start > others.end { :gap_before } else { :starts_at(start - others.first) }
 }
 
-// Returns none unless the samples line up with the grid.
-fn Offer.moved_to(self, grid: Grid) -> Offer? {
-  claim (result is not none)
-    == (grid.rate == @grid.rate and any at: Int { grid.lines_up(at, @sent.origin) })
-
-  claim if result is some(moved) { moved.is_move_of(self) and moved.grid == grid }
-
-  if grid.rate != @grid.rate { return none }
-  Offer { ..self, grid, first: try grid.position_near(@sent.origin) }
-}
-
-fn Offer.positions(self) -> Positions { Positions { first: @first, end: @first + @values.size } }
-
-fn Offer.span(self) -> Span { @grid.span_of(@positions()) }
-
-// All the time that its samples stand for, as they were sent or as they're written.
-fn Offer.extent(self) -> Span { @span().hull(@grid.span_as_sent(@positions(), @sent)) }
-
-fn Offer.last_time(self) -> Int { @grid.time_of(@positions().end - 1) }
-
-// The time from two periods before the first sample to two periods after the last.
-fn Offer.reach(self) -> Span {
-  Span { start: @grid.time_of(@first - 2), end: @grid.time_of(@first + @values.size + 1) }
-}
-
-// Says how it meets other samples at its rate, as the index of theirs that's nearest to its
-// first sample. All gaps before them are alike, and so are all gaps after them.
-fn Offer.seam_with(self, grid: Grid, other: Positions) -> Int {
-  (grid.nearest(@grid.time_of(@first)) - other.first).clamp(-@values.size - 1, other.size() + 1)
+fn written_seam(offer: Offer, grid: Grid, others: Positions) -> Seam {
+  seam(offer, grid.nearest(offer.written.time_of(offer.positions().first)), others)
 }
 
 // Where one set ends and the next starts, a move can take two samples across a half or one and a
 // half periods. The written times would then show a gap or a second value that wasn't sent, or hide
 // one that was.
-fn Offer.breaks_seam(self, moved: Offer, grid: Grid, other: Positions) -> Bool {
-  grid.rate == @grid.rate and moved.seam_with(grid, other) != @seam_with(grid, other)
+fn changes_seam(moved: Offer, grid: Grid, others: Positions) -> Bool {
+  grid.rate == moved.written.rate
+    and written_seam(moved, grid, others) != seam(moved, grid.nearest(moved.sent.start()), others)
 }
 
 // Whether the move breaks a seam with kept samples of another set, in the gap or at its sides. If
 // those were moved themselves, it may mend the seam instead.
-fn Channel.breaks_a_kept_seam(self, sent: Offer, moved: Offer, gap: Span) -> Bool {
-  near = sent.reach().overlap(Span { start: gap.start - 1, end: gap.end + 1 }) else return false
+fn Channel.breaks_a_kept_seam(self, moved: Offer, gap: Span) -> Bool {
+  with_sides = Span { start: gap.start - 1, end: gap.end + 1 }
+  near = surroundings(moved).overlap(with_sides) else return false
   @track.owners.cut(near).any(entry => {
     piece = @track.pieces[entry.label]
-    grid = piece.setup.grid
-    positions = Positions { first: piece.first, end: piece.first + piece.values.size }
-    grid != moved.grid
-      and sent.breaks_seam(moved, grid, positions)
-      and moved.seam_with(grid, positions)
-        != sent.seam_with(piece.sent, piece.sent.positions_in(piece.stands_for))
+    (grid, kept) = (piece.setup.grid, piece.positions())
+    grid != moved.written
+      and changes_seam(moved, grid, kept)
+      and written_seam(moved, grid, kept)
+        != seam(moved, piece.sent.nearest(moved.sent.start()), kept)
   })
-}
-
-// Returns the positions of the samples whose sent and written times have this time between them.
-fn Offer.crossing(self, time: Int) -> Positions {
-  claim every position: Int {
-    (result.first <= position < result.end)
-      == (@has(position)
-        and (@grid.exact_time(position) >= time) != (@sent.exact_time(position - @first) >= time))
-  }
-
-  (written, sent) = (@grid.first_from(time), @sent.first_from(time) + @first)
-  Positions {
-    first: max(min(written, sent), @first),
-    end: min(max(written, sent), @positions().end),
-  }
 }
 
 // Returns the free parts of the span in which a sample with this setting would be a second value
@@ -393,24 +349,26 @@ fn Channel.fate_at(self, time: Int, rate: Rate, described: Description) -> Fate?
 }
 
 // Whether the instrument for the sample's written time is also given for the time it was sent for.
-spec fn Offer.keeps_instrument(self, position: Int, described: Description) -> Bool {
+spec fn keeps_instrument(offer: Offer, position: Int, described: Description) -> Bool {
   every label in 0..described.epochs.size {
-    if has_label(described.times.entries, @grid.exact_time(position), label) {
+    if has_label(described.times.entries, offer.written.exact_time(position), label) {
       gives(
         described.epochs,
         described.channel,
         described.epochs[label].instrument,
-        @sent.exact_time(position - @first),
+        offer.sent.exact_time(position),
       )
     }
   }
 }
 
-spec fn Offer.keeps_instruments(self, span: Span, described: Description) -> Bool {
+spec fn keeps_instruments(offer: Offer, span: Span, described: Description) -> Bool {
   opaque
 
   every position: Int {
-    if @has(position) and @grid.is_in(position, span) { @keeps_instrument(position, described) }
+    if offer.has(position) and offer.written.is_in(position, span) {
+      keeps_instrument(offer, position, described)
+    }
   }
 }
 
@@ -418,18 +376,20 @@ spec fn Offer.keeps_instruments(self, span: Span, described: Description) -> Boo
 fn Channel.changes_a_fate_at(self, edge: Int, moved: Offer, described: Description) -> Bool {
   claim result or every position: Int {
     if moved.has(position)
-        and (moved.grid.exact_time(position) >= edge)
-          != (moved.sent.exact_time(position - moved.first) >= edge) {
-      moved.keeps_instrument(position, described)
+        and (moved.written.exact_time(position) >= edge)
+          != (moved.sent.exact_time(position) >= edge) {
+      keeps_instrument(moved, position, described)
     }
   }
 
   crossing = moved.crossing(edge)
   for position in crossing.first..crossing.end {
-    invariant every done in crossing.first..position { moved.keeps_instrument(done, described) }
+    invariant every done in crossing.first..position { keeps_instrument(moved, done, described) }
 
-    as_sent = @fate_at(moved.sent_time(position), moved.grid.rate, described)
-    if @fate_at(moved.grid.time_of(position), moved.grid.rate, described) != as_sent { return true }
+    as_sent = @fate_at(moved.sent.time_of(position), moved.written.rate, described)
+    if @fate_at(moved.written.time_of(position), moved.written.rate, described) != as_sent {
+      return true
+    }
   }
 
   false
@@ -441,20 +401,15 @@ fn Channel.changes_a_fate_in(self, part: Entry, moved: Offer, described: Descrip
     if part.span.has(time) { has_label(described.times.entries, time, part.label) }
   }
 
-  claim result or moved.keeps_instruments(part.span, described)
+  claim result or keeps_instruments(moved, part.span, described)
 
   prove every position: Int {
-    if moved.grid.is_in(position, part.span)
-        and moved.sent.is_in(position - moved.first, part.span) {
-      moved.keeps_instrument(position, described)
+    if moved.written.is_in(position, part.span) and moved.sent.is_in(position, part.span) {
+      keeps_instrument(moved, position, described)
     }
   } by {
-    prove has_label(described.times.entries, moved.grid.exact_time(position), part.label)
-    prove has_label(
-      described.times.entries,
-      moved.sent.exact_time(position - moved.first),
-      part.label,
-    )
+    prove has_label(described.times.entries, moved.written.exact_time(position), part.label)
+    prove has_label(described.times.entries, moved.sent.exact_time(position), part.label)
   }
 
   @changes_a_fate_at(part.span.start, moved, described)
@@ -464,14 +419,15 @@ fn Channel.changes_a_fate_in(self, part: Entry, moved: Offer, described: Descrip
 // Whether a sample in the gap would fare otherwise at its new time than at the one it was sent for.
 // That takes a sample that crosses an edge of an epoch, a piece or what a better archive has said.
 fn Channel.changes_a_fate(self, moved: Offer, gap: Span, described: Description) -> Bool {
-  claim result or moved.keeps_instruments(gap, described)
+  claim result or keeps_instruments(moved, gap, described)
 
-  near = moved.extent().overlap(gap) else return false
-  entries = @settled.cut(near) + @track.owners.cut(near) + @track.overhangs(near, moved.grid.rate)
+  near = moved.sent_or_written_span().overlap(gap) else return false
+  entries =
+    @settled.cut(near) + @track.owners.cut(near) + @track.overhangs(near, moved.written.rate)
   var others = [near] + entries.map(entry => entry.span)
   parts = described.times.cut(near)
   for at, part in parts {
-    invariant every done in parts[..at] { moved.keeps_instruments(done.span, described) }
+    invariant every done in parts[..at] { keeps_instruments(moved, done.span, described) }
 
     prove every time: Int {
       if part.span.has(time) { has_label(parts, time, part.label) }
@@ -483,9 +439,9 @@ fn Channel.changes_a_fate(self, moved: Offer, gap: Span, described: Description)
 
   prove every position: Int, label: Label {
     if moved.has(position)
-        and moved.grid.is_in(position, gap)
-        and has_label(described.times.entries, moved.grid.exact_time(position), label) {
-      has_label(parts, moved.grid.exact_time(position), label)
+        and moved.written.is_in(position, gap)
+        and has_label(described.times.entries, moved.written.exact_time(position), label) {
+      has_label(parts, moved.written.exact_time(position), label)
     }
   }
 
@@ -499,53 +455,48 @@ fn Channel.changes_a_fate(self, moved: Offer, gap: Span, described: Description)
 // same instrument but can't join the same set. It has to be able to keep its own times.
 fn Channel.breaks_the_next_seam(
   self,
-  sent: Offer,
   moved: Offer,
   later: [Offer],
   described: Description,
 ) -> Bool {
-  near = later[..later.partition_point(other => other.sent.origin < sent.reach().end)]
-  next = near.first_where(other => other.last_time() >= sent.span().end) else return false
-  next.moved_to(moved.grid) is none
-    and sent.breaks_seam(moved, next.grid, next.positions())
-    and @fate_at(sent.last_time(), sent.grid.rate, described) is some(fate)
+  (rate, last) = (moved.written.rate, last_sent_time(moved))
+  near = later[..later.partition_point(other => other.sent.start() < surroundings(moved).end)]
+  next = near.first_where(other => last_sent_time(other) >= moved.sent_span().end) else return false
+  next.moved_to(moved.written) is none
+    and changes_seam(moved, next.written, next.positions())
+    and @fate_at(last, rate, described) is some(fate)
     and fate.is_allowed
     and fate.is_free
-    and @fate_at(max(next.sent.origin, sent.last_time()), sent.grid.rate, described) == fate
+    and @fate_at(max(next.sent.start(), last), rate, described) == fate
 }
 
 // Puts the samples on the first of these grids that they fit without harm, or else leaves them
 // where they are.
 fn Channel.place(
   self,
-  sent: Offer,
+  unmoved: Offer,
   grids: [Grid],
   gap: Span,
   later: [Offer],
   described: Description,
 ) -> Offer {
-  from sent
-  proved require sent.grid == sent.sent and sent.first == 0
-  claim result.is_move_of(sent) and result.keeps_instruments(gap, described)
+  from unmoved
+  proved require unmoved.is_unmoved()
+  claim result.is_move_of(unmoved) and keeps_instruments(result, gap, described)
 
   for grid in grids {
-    moved = sent.moved_to(grid) else continue
+    moved = unmoved.moved_to(grid) else continue
     does_harm = @changes_a_fate(moved, gap, described)
-      or @breaks_a_kept_seam(sent, moved, gap)
-      or @breaks_the_next_seam(sent, moved, later, described)
+      or @breaks_a_kept_seam(moved, gap)
+      or @breaks_the_next_seam(moved, later, described)
     if not does_harm { return moved }
   }
 
-  sent
+  unmoved
 }
 
-fn Offer.has_samples_in(self, span: Span) -> Bool {
-  @span().overlap(span) is some(shared) and has_samples(@grid, shared)
-}
-
-// Whether a sample was sent for this part of its extent, or is written in it.
-fn Offer.has_either_time_in(self, part: Span) -> Bool {
-  has_samples(@sent, part) or has_samples(@grid, part)
+fn is_written_in(offer: Offer, span: Span) -> Bool {
+  offer.written_span().overlap(span) is some(shared) and offer.written.has_position_in(shared)
 }
 
 // Returns the setting whose samples are refused as off the grid in this gap, if any are. `offers`
@@ -554,15 +505,16 @@ fn Offer.has_either_time_in(self, part: Span) -> Bool {
 fn Gap.off_grid_setting(self, offers: [Offer]) -> Setting? {
   [before, after] = @neighbors else return none
   if before != after { return none }
-  lines_up =
-    offers.any(sent => sent.moved_to(before.grid) is some(moved) and moved.has_samples_in(@span))
+  lines_up = offers.any(
+    unmoved => unmoved.moved_to(before.grid) is some(moved) and is_written_in(moved, @span)
+  )
   if lines_up { none } else { setting_of(before) }
 }
 
 fn Channel.refuse(edit self, offer: Offer, span: Span, reason: Reason) {
   claim identical(self, Channel { ..old self, refusals: @refusals })
 
-  refused = offer.span().overlap(span) else return
+  refused = offer.written_span().overlap(span) else return
   if offer.has_either_time_in(refused) {
     @refusals.push(Refusal { archive: offer.archive, reason, span: refused })
   }
@@ -581,31 +533,24 @@ fn describes_rate(epoch: Epoch, rate: Rate) -> Bool {
   (hertz / rate.hertz() - 1.0).abs() < 0.001
 }
 
-spec fn Offer.has(self, position: Int) -> Bool { @first <= position < @first + @values.size }
-
-spec fn piece_is_from(piece: Piece, offer: Offer, setup: Setup, span: Span) -> Bool {
-  piece.archive == offer.archive
-    and identical(piece.setup, setup)
-    and piece.sent == offer.sent
-    and piece.is_cut_from(offer.first, offer.values)
-    and span.start <= piece.span.start
-    and piece.span.end <= span.end
+spec fn piece_is_from(piece: Piece, offer: Offer, instrument: Instrument, span: Span) -> Bool {
+  piece.is_part_of(offer, instrument)
+    and span.start <= piece.sent_span.start
+    and piece.sent_span.end <= span.end
 }
 
 // Takes only free time in which the offer has samples, so that a gap's sides always have some.
-fn Channel.keep(edit self, offer: Offer, setup: Setup, span: Span) {
-  proved require setup.grid == offer.grid
-
+fn Channel.keep(edit self, offer: Offer, instrument: Instrument, span: Span) {
   // Afterward, none of its samples in the span is in a gap.
   claim every position: Int {
-    if offer.has(position) and setup.grid.is_in(position, span) {
-      @track.has_time(setup.grid.exact_time(position))
+    if offer.has(position) and offer.written.is_in(position, span) {
+      @track.has_time(offer.written.exact_time(position))
     }
   }
 
   claim @track.extends(old @track)
   claim every piece in @track.pieces[old @track.pieces.size..] {
-    piece_is_from(piece, offer, setup, span)
+    piece_is_from(piece, offer, instrument, span)
   }
 
   claim identical(self, Channel { ..old self, track: @track })
@@ -617,16 +562,14 @@ fn Channel.keep(edit self, offer: Offer, setup: Setup, span: Span) {
     }
 
     invariant every position: Int {
-      if offer.has(position) and setup.grid.is_in(position, span) {
-        @track.has_time(setup.grid.exact_time(position))
-          or covers(gaps[at..], setup.grid.exact_time(position))
+      if offer.has(position) and offer.written.is_in(position, span) {
+        @track.has_time(offer.written.exact_time(position))
+          or covers(gaps[at..], offer.written.exact_time(position))
       }
     }
 
     prove covers(gaps, free.start) and covers(gaps, free.end - 1)
-    if Piece.cut(offer.archive, setup, offer.sent, offer.first, offer.values, free) is some(piece) {
-      @track.add(piece)
-    }
+    if Piece.cut(offer, instrument, free) is some(piece) { @track.add(piece) }
   }
 }
 
@@ -659,19 +602,14 @@ fn Channel.settle_rates(edit self, archive: Rank) {
 fn Channel.judge(edit self, offer: Offer, span: Span, epoch: Epoch, off_grid: Setting?) {
   claim @name == old @name and @track.extends(old @track) and identical(@scales, old @scales)
   claim every i in old @track.pieces.size..@track.pieces.size {
-    piece_is_from(
-      @track.pieces[i],
-      offer,
-      Setup { grid: offer.grid, instrument: epoch.instrument },
-      span,
-    )
+    piece_is_from(@track.pieces[i], offer, epoch.instrument, span)
   }
 
   // Samples that are refused settle nothing.
-  setup = Setup { grid: offer.grid, instrument: epoch.instrument }
+  setup = Setup { grid: offer.written, instrument: epoch.instrument }
   if off_grid == setting_of(setup) {
     for unsettled in @settled.gaps(span) { @refuse(offer, unsettled, :off_grid) }
-  } else if @settled.gaps(span).any(unsettled => has_samples(offer.grid, unsettled)) {
+  } else if @settled.gaps(span).any(unsettled => offer.written.has_position_in(unsettled)) {
     @settle(epoch.span, epoch)
   }
 
@@ -679,7 +617,7 @@ fn Channel.judge(edit self, offer: Offer, span: Span, epoch: Epoch, off_grid: Se
     if objection(setting_of(setup), @settlements[part.label], off_grid) is some(reason) {
       @refuse(offer, part.span, reason)
     } else {
-      @keep(offer, setup, part.span)
+      @keep(offer, epoch.instrument, part.span)
     }
   }
 }
@@ -687,7 +625,7 @@ fn Channel.judge(edit self, offer: Offer, span: Span, epoch: Epoch, off_grid: Se
 // Whether no piece that's new has a scale that the earlier channel disputed for any of its time.
 pub spec fn Channel.heeds_scales_of(self, earlier: Channel) -> Bool {
   every i in earlier.track.pieces.size..@track.pieces.size {
-    earlier.scales.allows(@track.pieces[i].setup.instrument.scale, @track.pieces[i].span)
+    earlier.scales.allows(@track.pieces[i].setup.instrument.scale, @track.pieces[i].sent_span)
   }
 }
 
@@ -695,23 +633,18 @@ pub spec fn Channel.heeds_scales_of(self, earlier: Channel) -> Bool {
 fn Channel.consider(edit self, offer: Offer, span: Span, epoch: Epoch, off_grid: Setting?) {
   claim @name == old @name and @track.extends(old @track) and identical(@scales, old @scales)
   claim every i in old @track.pieces.size..@track.pieces.size {
-    piece_is_from(
-      @track.pieces[i],
-      offer,
-      Setup { grid: offer.grid, instrument: epoch.instrument },
-      span,
-    )
+    piece_is_from(@track.pieces[i], offer, epoch.instrument, span)
   }
 
   claim @heeds_scales_of(old self)
 
-  if not describes_rate(epoch, offer.grid.rate) { return @refuse(offer, span, :undescribed) }
+  if not describes_rate(epoch, offer.written.rate) { return @refuse(offer, span, :undescribed) }
 
   scale = epoch.instrument.scale
   disputed = @scales.disputed(span, scale)
   for part in disputed { @refuse(offer, part, :different_instrument) }
 
-  setting = Setting { rate: offer.grid.rate, instrument: epoch.instrument }
+  setting = Setting { rate: offer.written.rate, instrument: epoch.instrument }
   repeated = @overhangs(span, setting).filter(part => offer.has_either_time_in(part))
   parts = timeline.uncovered(span, disputed + repeated)
   for part in parts {
@@ -720,34 +653,28 @@ fn Channel.consider(edit self, offer: Offer, span: Span, epoch: Epoch, off_grid:
   }
 }
 
-// Returns the value of the sample that stood for this time as it was sent. There has to be one.
-fn Offer.value_for(self, time: Int) -> F64 { @values[@sent.nearest(time)] }
-
-// Whether any sample that it sent for the span differs from the other's for that time.
-fn Offer.differs_from(self, other: Offer, span: Span) -> Bool {
-  positions = @sent.positions_in(span)
-  for position in positions.first..positions.end {
-    if @values[position] != other.value_for(@sent.time_of(position)) { return true }
+// Whether any sample that the offer sent for the span differs from the winner's for that time.
+fn differs(offer: Offer, winner: Offer, span: Span) -> Bool {
+  lost = offer.sent.positions_in(span)
+  for position in lost.first..lost.end {
+    kept = winner.sent.nearest(offer.sent.time_of(position))
+    if offer.value_at(position) != winner.value_at(kept) { return true }
   }
 
   false
 }
 
-// Whether it's a copy of an earlier offer. Those are in order, and all are at their own times.
-fn Offer.repeats(self, earlier: [Offer]) -> Bool {
-  tied = earlier[earlier.partition_point(other => other.grid.origin < @grid.origin)..]
-  tied.any(other => other.grid == @grid and other.values == @values)
+// Whether it's a copy of an earlier offer. Those are in order.
+fn is_copy(offer: Offer, earlier: [Offer]) -> Bool {
+  tied = earlier[earlier.partition_point(other => other.sent.start() < offer.sent.start())..]
+  tied.any(other => other.sent.grid == offer.sent.grid and other.values == offer.values)
 }
 
 // Part of a gap in which an offer was neither kept nor refused. The samples that it has there were
 // lost to its own archive's other records, or to a better archive's sample across an epoch's edge.
 data Loss { offer: Offer, span: Span }
 
-// The time that the lost samples stood for as they were sent.
-fn Loss.sent_span(self) -> Span {
-  lost = @offer.grid.positions_in(@span)
-  @offer.sent.span_of(Positions { first: lost.first - @offer.first, end: lost.end - @offer.first })
-}
+fn Loss.sent_span(self) -> Span { @offer.sent.span_of(@offer.written.positions_in(@span)) }
 
 // Lists all that a record lost, if any of it differs from what was kept. `winners` has the offer
 // that each of the archive's pieces was cut from.
@@ -757,9 +684,9 @@ fn Channel.list_overlaps(edit self, losses: [Loss], winners: Map<Label, Offer>) 
   var differing = Set<Size>()
   for loss in losses {
     span = loss.sent_span()
-    for part in @track.owners.cut(span) + @track.overhangs(span, loss.offer.grid.rate) {
+    for part in @track.owners.cut(span) + @track.overhangs(span, loss.offer.written.rate) {
       winner = winners.get(part.label) else continue
-      if loss.offer.differs_from(winner, part.span) { differing.add(loss.offer.number) }
+      if differs(loss.offer, winner, part.span) { differing.add(loss.offer.number) }
     }
   }
 
@@ -768,9 +695,9 @@ fn Channel.list_overlaps(edit self, losses: [Loss], winners: Map<Label, Offer>) 
   }
 }
 
-spec fn Offer.is_among(self, records: [Record], channel: Str, archive: Rank) -> Bool {
+spec fn is_among(offer: Offer, records: [Record], channel: Str, archive: Rank) -> Bool {
   any record in records {
-    record.channel == channel and identical(self, at_own_times(archive, @number, record))
+    record.channel == channel and identical(offer, Offer.unmoved(archive, offer.number, record))
   }
 }
 
@@ -790,29 +717,30 @@ pub spec fn was_sent(piece: Piece, channel: Str, records: [Record], epochs: [Epo
   opaque
 
   any record in records {
-    record.channel == channel and record.rate == piece.setup.grid.rate and any first: Int {
-      piece.sent == Grid { rate: record.rate, origin: record.start }
-        and piece.setup.grid.lines_up(first, record.start)
-        and piece.is_cut_from(first, record.values)
-        and every position: Int {
-          sent_for = piece.sent.exact_time(position - first)
-          if piece.has(position) { gives(epochs, channel, piece.setup.instrument, sent_for) }
-        }
-    }
+    record.channel == channel
+      and record.rate == piece.setup.grid.rate
+      and piece.sent.grid == Grid { rate: record.rate, origin: record.start }
+      and piece.setup.grid.lines_up(piece.sent.first, record.start)
+      and piece.is_cut_from(piece.sent.first, record.values)
+      and every position: Int {
+        sent_for = piece.sent.exact_time(position)
+        if piece.has(position) { gives(epochs, channel, piece.setup.instrument, sent_for) }
+      }
   }
 }
 
 proof fn cut_as_sent(
   piece: Piece,
-  sent: Offer,
+  unmoved: Offer,
   offer: Offer,
   part: Entry,
   gap: Span,
   records: [Record],
   described: Description,
 ) {
-  require sent.is_among(records, described.channel, sent.archive) and offer.is_move_of(sent)
-  require offer.keeps_instruments(gap, described) and part.label < described.epochs.size
+  require is_among(unmoved, records, described.channel, unmoved.archive)
+    and offer.is_move_of(unmoved)
+  require keeps_instruments(offer, gap, described) and part.label < described.epochs.size
   require every time: Int {
     if part.span.has(time) {
       gap.has(time) and has_label(described.times.entries, time, part.label)
@@ -821,21 +749,16 @@ proof fn cut_as_sent(
 
   spec instrument = described.epochs[part.label].instrument
 
-  require piece_is_from(piece, offer, Setup { grid: offer.grid, instrument }, part.span)
+  require piece_is_from(piece, offer, instrument, part.span)
 
   claim was_sent(piece, described.channel, records, described.epochs)
 
   prove every position: Int {
     if piece.has(position) {
-      gives(
-        described.epochs,
-        described.channel,
-        instrument,
-        offer.sent.exact_time(position - offer.first),
-      )
+      gives(described.epochs, described.channel, instrument, offer.sent.exact_time(position))
     }
   } by {
-    prove has_label(described.times.entries, offer.grid.exact_time(position), part.label)
+    prove has_label(described.times.entries, offer.written.exact_time(position), part.label)
   }
 }
 
@@ -846,8 +769,8 @@ pub spec fn was_described(piece: Piece, channel: Str, epochs: [Epoch]) -> Bool {
   any epoch in epochs {
     epoch.channel == channel
       and identical(epoch.instrument, piece.setup.instrument)
-      and epoch.span.start <= piece.span.start
-      and piece.span.end <= epoch.span.end
+      and epoch.span.start <= piece.sent_span.start
+      and piece.sent_span.end <= epoch.span.end
   }
 }
 
@@ -872,16 +795,16 @@ pub spec fn Channel.is_patch_of(
 fn Channel.offers_by_gap(self, archive: Rank, gaps: [Gap], records: [Record]) -> List<List<Offer>> {
   from records
   claim every in_gap in result {
-    every sent in in_gap { sent.is_among(records, @name, archive) }
+    every unmoved in in_gap { is_among(unmoved, records, @name, archive) }
   }
 
   var offers = List.filled(gaps.size, List<Offer>())
   for number, record in records {
     if record.channel != @name { continue }
-    sent = at_own_times(archive, number, record)
+    unmoved = Offer.unmoved(archive, number, record)
     for at in gaps.partition_point(gap => gap.span.end <= record.start)..gaps.size {
-      if sent.span().end <= gaps[at].span.start { break }
-      offers[at].push(sent)
+      if unmoved.sent_span().end <= gaps[at].span.start { break }
+      offers[at].push(unmoved)
     }
   }
 
@@ -908,10 +831,15 @@ fn Channel.patch(
     gap = gaps[at]
     off_grid = gap.off_grid_setting(offers)
     var previous: Grid? = none  // of the last record that was kept or refused in this gap
-    for index, sent in offers {
-      offer =
-        @place(sent, likely_grids(gap, previous, grids), gap.span, offers[index + 1..], described)
-      span = offer.extent().overlap(gap.span) else continue
+    for index, unmoved in offers {
+      offer = @place(
+        unmoved,
+        likely_grids(gap, previous, grids),
+        gap.span,
+        offers[index + 1..],
+        described,
+      )
+      span = offer.sent_or_written_span().overlap(gap.span) else continue
 
       (piece_count, refusal_count) = (@track.pieces.size, @refusals.size)
       for part in described.times.gaps(span) { @refuse(offer, part, :undescribed) }
@@ -925,19 +853,19 @@ fn Channel.patch(
         prove every i in count..@track.pieces.size {
           was_sent(@track.pieces[i], @name, records, epochs)
         } by {
-          cut_as_sent(@track.pieces[i], sent, offer, part, gap.span, records, described)
+          cut_as_sent(@track.pieces[i], unmoved, offer, part, gap.span, records, described)
         }
       }
 
-      kept = @track.pieces[piece_count..].map(piece => piece.span)
+      kept = @track.pieces[piece_count..].map(piece => piece.sent_span)
       judged = kept + @refusals[refusal_count..].map(refusal => refusal.span)
-      if not kept.is_empty() { grids.push_unique(offer.grid) }
-      if not judged.is_empty() { previous = offer.grid }
+      if not kept.is_empty() { grids.push_unique(offer.written) }
+      if not judged.is_empty() { previous = offer.written }
 
       for label in piece_count..@track.pieces.size { winners[label] = offer }
-      if sent.repeats(offers[..index]) { continue }
+      if is_copy(unmoved, offers[..index]) { continue }
       for lost in timeline.uncovered(span, judged) {
-        if has_samples(offer.grid, lost) { losses.push(Loss { offer, span: lost }) }
+        if offer.written.has_position_in(lost) { losses.push(Loss { offer, span: lost }) }
       }
     }
   }

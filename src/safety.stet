@@ -1,11 +1,12 @@
 // Decides whether a new recording may replace an old one, which it may if every old sample is safe.
 import ./earlier { Stretch }
 import ./grid { Lag }
+import ./offer { Rank }
 import ./patchwork { Channel, Reason }
 import ./recording { Findings }
 import ./spans { Span }
 import ./timeline { Timeline }
-import ./track { Piece, Rank }
+import ./track { Piece }
 
 // Whether a better archive's answer is what had the samples refused.
 table is_overruled(reason: Reason) -> Bool {

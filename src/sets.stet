@@ -167,8 +167,8 @@ fn add_column(edit sets: List<SampleSet>, direction: Size, take column: Column) 
 // A change may be cut anywhere from the end of one column to the start of the next, as they're
 // written. The cut stays between their samples, which may be under half a period apart.
 fn change_between(before: Run, after: Run, source: Track, window: Span) -> (Int, Int) {
-  end = source.as_written(before.span, window).end
-  start = source.as_written(after.span, window).start
+  end = source.as_written(before.sent_span, window).end
+  start = source.as_written(after.sent_span, window).start
   last = before.piece.setup.grid.time_of(before.positions.end - 1)
   first = after.piece.setup.grid.time_of(after.positions.first)
   latest = min(max(max(end, start), last + 1), first)

@@ -1,29 +1,29 @@
 // The samples that have been accepted for one channel. Each time belongs to at most one piece.
+// sent_times.stet explains how sent and written times differ.
 import ./grid { Grid, Positions, Rate }
 import ./instruments { Instrument }
+import ./offer { Offer, Rank }
+import ./sent_times { SentTimes }
 import ./spans { Span, covers }
 import ./timeline { Entry, Label, Timeline, has_label }
-
-// An archive's place in the list. The best one's is 0.
-pub type Rank = Size
 
 // Samples may be spliced only if their setups are equal.
 pub data Setup { grid: Grid, instrument: Instrument }
 
-// Consecutive samples from one archive, with a value for each position in the span. That span goes
-// by the times that they were sent for, so lining them up neither takes time nor frees any.
+// Consecutive samples from one archive. Its two spans end where it was cut from its record, which
+// may be less than half a period from a sample.
 pub type Piece {
   pub readonly archive: Rank,
   pub readonly setup: Setup,
-  pub readonly span: Span,
+  pub readonly sent: SentTimes,
   pub readonly first: Int,  // the position of the first value
   pub readonly values: List<F64>,
-  pub readonly sent: Grid,        // its record's own times
-  pub readonly stands_for: Span,  // what the span would be if nothing had cut it short
-  written: Span,                  // what the span would be by the written times
+  pub readonly sent_span: Span,
+  written_span: Span,
 }
+  // It has a value for each position whose written time is in its sent span.
   claim every position: Int {
-    (@span.start <= @setup.grid.exact_time(position) < @span.end)
+    (@sent_span.start <= @setup.grid.exact_time(position) < @sent_span.end)
       == (@first <= position < @first + @values.size)
   }
 
@@ -37,55 +37,61 @@ pub spec fn Piece.is_cut_from(self, first: Int, values: [F64]) -> Bool {
     and identical(@values[..], values[@first - first..@first - first + @values.size])
 }
 
-// Makes a piece of those values that are in the span, where `values[0]` is at position `first`.
-// Returns none if there aren't any. `sent` has the values' own times, from position 0.
-pub fn Piece.cut(
-  archive: Rank,
-  setup: Setup,
-  sent: Grid,
-  first: Int,
-  values: [F64],
-  span: Span,
-) -> Piece? {
-  require not values.is_empty()
-  proved require sent.rate == setup.grid.rate and setup.grid.lines_up(first, sent.origin)
+pub spec fn Piece.is_part_of(self, offer: Offer, instrument: Instrument) -> Bool {
+  @archive == offer.archive
+    and identical(@setup, Setup { grid: offer.written, instrument })
+    and @sent == offer.sent
+    and @is_cut_from(offer.sent.first, offer.values)
+}
+
+pub fn Piece.positions(self) -> Positions {
+  Positions { first: @first, end: @first + @values.size }
+}
+
+// Whether one of its samples stands for this time as it was sent, even if the piece was cut there.
+pub spec fn Piece.stands_for(self, time: Int) -> Bool {
+  half = @sent.grid.rate.half_period()
+  @sent.exact_time(@first) - half <= time < @sent.exact_time(@first + @values.size) - half
+}
+
+pub fn Piece.uncut_sent_span(self) -> Span {
+  claim every time: Int { result.has(time) == @stands_for(time) }
+  claim every position: Int { @sent.is_in(position, result) == @has(position) }
+
+  @sent.span_of(@positions())
+}
+
+// Makes a piece of the offer's values that are in the span. Returns none if there aren't any.
+pub fn Piece.cut(offer: Offer, instrument: Instrument, span: Span) -> Piece? {
+  require not offer.values.is_empty()
 
   // It has every position whose time is in the span, and takes no time outside it.
   claim every position: Int {
     (result is some(piece) and piece.has(position))
-      == (first <= position < first + values.size and setup.grid.is_in(position, span))
+      == (offer.has(position) and offer.written.is_in(position, span))
   }
 
   claim if result is some(piece) {
-    not piece.values.is_empty() and span.start <= piece.span.start and piece.span.end <= span.end
+    not piece.values.is_empty()
+      and span.start <= piece.sent_span.start
+      and piece.sent_span.end <= span.end
   }
 
-  // Each value stays at its position.
-  claim if result is some(piece) {
-    piece.archive == archive and identical(piece.setup, setup) and piece.is_cut_from(first, values)
-  }
+  // Each value stays at its position, with both of its times.
+  claim if result is some(piece) { piece.is_part_of(offer, instrument) }
 
-  // It keeps its record's own times, and by those it stands for just its own samples.
-  claim if result is some(piece) {
-    piece.sent == sent and every position in 0..values.size {
-      sent.is_in(position, piece.stands_for) == piece.has(first + position)
-    }
-  }
-
-  positions = Positions { first, end: first + values.size }
-  shared = try setup.grid.span_as_sent(positions, sent).overlap(span)
-  written = try setup.grid.span_of(positions).overlap(span)
-  kept = setup.grid.positions_in(shared)
+  sent_span = try offer.sent_span().overlap(span)
+  written_span = try offer.written_span().overlap(span)
+  kept = offer.written.positions_in(sent_span)
   if kept.size() <= 0 { return none }
   Piece {
-    archive,
-    setup,
-    span: shared,
+    archive: offer.archive,
+    setup: Setup { grid: offer.written, instrument },
+    sent: offer.sent,
     first: kept.first,
-    values: values[kept.first - first..kept.end - first],
-    sent,
-    stands_for: sent.span_of(Positions { first: kept.first - first, end: kept.end - first }),
-    written,
+    values: offer.values_at(kept),
+    sent_span,
+    written_span,
   }
 }
 
@@ -96,19 +102,19 @@ pub type Track {
   // A time belongs only to a piece that covers it.
   claim every time: Int, label: Label {
     if has_label(@owners.entries, time, label) {
-      label < @pieces.size and @pieces[label].span.has(time)
+      label < @pieces.size and @pieces[label].sent_span.has(time)
     }
   }
   // Every time that a piece covers has an owner, which is from that archive or a better one.
   claim every piece in @pieces {
     every time: Int {
-      if piece.span.has(time) { @owners.is_labeled(time) }
+      if piece.sent_span.has(time) { @owners.is_labeled(time) }
     }
   }
   claim every time: Int, label: Label {
     if has_label(@owners.entries, time, label) and label < @pieces.size {
       every piece in @pieces {
-        if piece.span.has(time) { @pieces[label].archive <= piece.archive }
+        if piece.sent_span.has(time) { @pieces[label].archive <= piece.archive }
       }
     }
   }
@@ -130,7 +136,7 @@ pub fn Track.add(edit self, take piece: Piece) {
   claim identical(@pieces, old @pieces + [old piece])
 
   claim every time: Int {
-    if (old piece).span.has(time) and not (old self).has_time(time) {
+    if (old piece).sent_span.has(time) and not (old self).has_time(time) {
       has_label(@owners.entries, time, old @pieces.size)
     }
   }
@@ -140,12 +146,12 @@ pub fn Track.add(edit self, take piece: Piece) {
     if has_label(old @owners.entries, time, label) { has_label(@owners.entries, time, label) }
   }
 
-  @owners.fill(piece.span, @pieces.size)
+  @owners.fill(piece.sent_span, @pieces.size)
   @pieces.push(piece)
 }
 
 pub spec fn Track.has_time(self, time: Int) -> Bool {
-  any piece in @pieces { piece.span.has(time) }
+  any piece in @pieces { piece.sent_span.has(time) }
 }
 
 // Returns the parts of the span that no piece covers.
@@ -164,13 +170,13 @@ pub fn Track.gaps(self, span: Span) -> List<Span> {
 // The part of a piece that's in use.
 pub type Run {
   pub readonly piece: read Piece,
-  pub readonly span: Span,
+  pub readonly sent_span: Span,
   pub readonly positions: Positions,
 }
   // It has the positions whose times are in its span, and the piece has a value for each.
   claim every position: Int {
     (@positions.first <= position < @positions.end)
-      == (@span.start <= @piece.setup.grid.exact_time(position) < @span.end)
+      == (@sent_span.start <= @piece.setup.grid.exact_time(position) < @sent_span.end)
   }
   claim @piece.first <= @positions.first < @positions.end <= @piece.first + @piece.values.size
 
@@ -178,15 +184,15 @@ pub spec fn Run.has(self, position: Int) -> Bool { @positions.first <= position 
 
 // Returns none if the piece has no sample in the span.
 fn Piece.run(self, span: Span) -> Run? {
-  proved require @span.has(span.start) and @span.has(span.end - 1)
-  claim if result is some(run) { identical(run.piece, self) and run.span == span }
+  proved require @sent_span.has(span.start) and @sent_span.has(span.end - 1)
+  claim if result is some(run) { identical(run.piece, self) and run.sent_span == span }
   claim every position: Int {
     if @setup.grid.is_in(position, span) { result is not none }
   }
 
   positions = @setup.grid.positions_in(span)
   if positions.size() <= 0 { return none }
-  Run { piece: self, span, positions }
+  Run { piece: self, sent_span: span, positions }
 }
 
 pub fn Run.values(self) -> [F64] {
@@ -209,7 +215,7 @@ pub spec fn has_sample(runs: [Run], piece: Piece, position: Int) -> Bool {
 
 // How many of the runs stand for this time.
 pub spec fn runs_at(runs: [Run], time: Int) -> Int {
-  runs.count(run => run.span.start <= time < run.span.end)
+  runs.count(run => run.sent_span.start <= time < run.sent_span.end)
 }
 
 // Returns the samples in the span, in order of time.
@@ -220,7 +226,9 @@ pub fn Track.runs(self, span: Span) -> List<Run> {
       == (@supplies(piece, position) and piece.setup.grid.is_in(position, span))
   }
 
-  claim every run in result { span.start <= run.span.start and run.span.end <= span.end }
+  claim every run in result {
+    span.start <= run.sent_span.start and run.sent_span.end <= span.end
+  }
 
   // No time is in two runs.
   claim every time: Int {
@@ -228,7 +236,7 @@ pub fn Track.runs(self, span: Span) -> List<Run> {
   }
 
   claim every j in 0..result.size {
-    every i in 0..j { result[i].span.end <= result[j].span.start }
+    every i in 0..j { result[i].sent_span.end <= result[j].sent_span.start }
   }
 
   // Every run is from a piece that was added.
@@ -240,7 +248,9 @@ pub fn Track.runs(self, span: Span) -> List<Run> {
   claim every run in result {
     every piece in @pieces {
       every time: Int {
-        if run.span.has(time) and piece.span.has(time) { run.piece.archive <= piece.archive }
+        if run.sent_span.has(time) and piece.sent_span.has(time) {
+          run.piece.archive <= piece.archive
+        }
       }
     }
   }
@@ -249,7 +259,7 @@ pub fn Track.runs(self, span: Span) -> List<Run> {
   entries = @owners.cut(span)
   for at, entry in entries {
     invariant every run in runs {
-      every i in at..entries.size { run.span.end <= entries[i].span.start }
+      every i in at..entries.size { run.sent_span.end <= entries[i].span.start }
     }
 
     invariant every label in 0..@pieces.size {
@@ -294,7 +304,7 @@ pub fn Track.overhangs(self, span: Span, rate: Rate) -> List<Entry> {
   @owners.cut(near).flat_map(entry => {
     piece = @pieces[entry.label]
     if piece.setup.grid.rate != rate { return [] }
-    shared = piece.stands_for.overlap(span) else return []
+    shared = piece.uncut_sent_span().overlap(span) else return []
     @gaps(shared).map(free => Entry { span: free, label: entry.label })
   })
 }
@@ -304,7 +314,7 @@ fn Track.written_edge(self, time: Int) -> Int {
   (before, after) = (@owners.label_at(time - 1), @owners.label_at(time))
   if before == after { return time }
   label = [before, after].filter_map(found => found).min() else return time
-  if label == before { @pieces[label].written.end } else { @pieces[label].written.start }
+  if label == before { @pieces[label].written_span.end } else { @pieces[label].written_span.start }
 }
 
 // Returns a part of the window as it's listed beside the samples. Where it meets a piece that was
