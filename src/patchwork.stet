@@ -1,13 +1,15 @@
 // Patches one station's channels together from the archives' replies, and decides which pieces
 // belong. Nothing here waits, so the result depends only on what each archive sent.
 import ./grid { Grid, Positions, Rate }
+import ./holes
 import ./instruments { Description, Epoch, Instrument }
 import ./miniseed { Record }
 import ./offer { Offer, Rank }
 import ./scales { Scales }
+import ./settlements { Settlement, Settlements }
 import ./spans { Span, covers }
-import ./timeline { Entry, Label, Timeline, has_label }
-import ./track { Piece, Setup, Track }
+import ./timeline { Entry, Label, has_label }
+import ./track { Piece, Setting, Setup, Track }
 
 pub type Reason =
   | undescribed  // The archive doesn't say which instrument took these samples at this rate.
@@ -18,26 +20,6 @@ pub type Reason =
 
 pub data Refusal { archive: Rank, reason: Reason, span: Span }
 
-// How a channel was set up, whatever its clock said.
-data Setting { rate: Rate, instrument: Instrument }
-
-fn setting_of(setup: Setup) -> Setting {
-  Setting { rate: setup.grid.rate, instrument: setup.instrument }
-}
-
-// What an epoch's samples have to match. Only samples can settle the rates, since an epoch gives
-// one roughly or not at all. Until an archive that supplies some has had its whole turn, there are
-// no rates here, and any will do.
-data Settlement { epoch: Span, instrument: Instrument, rates: List<Rate> = [] }
-
-fn Settlement.at_rate(self, rate: Rate) -> Setting { Setting { rate, instrument: @instrument } }
-
-// A piece beside a gap, with the times that tell whether a sample is missing.
-data Side { setup: Setup, stands_for: Span }
-
-// A span that's missing. `neighbors` has its sides' setups as they're written.
-data Gap { span: Span, sides: List<Side>, neighbors: List<Setup> }
-
 pub type Channel {
   pub readonly name: Text,
   pub readonly track: Track = Track.new(),
@@ -45,8 +27,7 @@ pub type Channel {
 
   // The best archive that supplies samples from an epoch settles its instrument and its rates.
   // An archive that supplies any samples settles the instrument for its other epochs too.
-  settled: Timeline = Timeline.new(),
-  settlements: List<Settlement> = [],
+  settled: Settlements = Settlements.new(),
 
   // For the times whose best description is from an archive that supplied no samples.
   scales: Scales = Scales.new(),
@@ -64,204 +45,13 @@ pub proof fn every_accepted_sample_is_used(channel: Channel, piece: Piece, posit
     == (piece.has(position) and any kept in channel.track.pieces { identical(kept, piece) })
 }
 
-// Whether the gap's sides show that no sample with this setting is missing at this time. That takes
-// a side with the setting. No such side may have a position there, unless one stands for that time.
-spec fn Gap.rules_out(self, setting: Setting, time: Int) -> Bool {
-  (any side in @sides {
-    setting_of(side.setup) == setting and side.stands_for.has(time)
-  })
-    or ((any side in @sides { setting_of(side.setup) == setting }) and every side in @sides {
-      if setting_of(side.setup) == setting { not side.setup.grid.has_position_at(time) }
-    })
-}
-
-fn Gap.rules_out_all(self, setting: Setting, part: Span) -> Bool {
-  claim result == every time: Int {
-    if part.has(time) { @rules_out(setting, time) }
-  }
-
-  alike = @sides.filter(side => setting_of(side.setup) == setting)
-  open = timeline.uncovered(part, alike.map(side => side.stands_for))
-  prove if @rules_out(setting, part.start) { not alike.is_empty() }
-  prove every side in alike {
-    every span in open {
-      every position: Int {
-        if side.setup.grid.is_in(position, span) {
-          covers(open, side.setup.grid.exact_time(position))
-            and side.setup.grid.has_position_at(side.setup.grid.exact_time(position))
-            and not @rules_out(setting, side.setup.grid.exact_time(position))
-        }
-      }
-    }
-  }
-
-  not alike.is_empty()
-    and not alike.any(side => open.any(span => side.setup.grid.has_position_in(span)))
-}
-
-// Whether the sides rule out a sample in all of this time, at one of the settled rates. So a change
-// of rate leaves no hole if it would leave none with a new epoch at one end of the gap.
-spec fn Gap.is_clear(self, settled: Settlement, start: Int, end: Int) -> Bool {
-  opaque
-
-  any rate in settled.rates {
-    every time: Int {
-      if start <= time < end { @rules_out(settled.at_rate(rate), time) }
-    }
-  }
-}
-
-fn Gap.rules_out_at_a_rate(self, settled: Settlement, part: Span) -> Bool {
-  claim result == @is_clear(settled, part.start, part.end)
-
-  settled.rates.any(rate => @rules_out_all(settled.at_rate(rate), part))
-}
-
-// A sample may be missing at any time in a gap, unless that time is settled, and the part of the
-// gap that was settled with it is clear.
-spec fn Channel.may_lack_sample(self, gap: Gap, time: Int) -> Bool {
-  gap.span.has(time) and not any entry in @settled.entries {
-    entry.span.has(time)
-      and entry.label < @settlements.size
-      and gap.is_clear(
-        @settlements[entry.label],
-        max(entry.span.start, gap.span.start),
-        min(entry.span.end, gap.span.end),
-      )
-  }
-}
-
-// Whether the gap is only the time between two samples, as at the edge of a window or an epoch.
-fn Channel.is_sliver(self, gap: Gap) -> Bool {
-  claim result == not any time: Int { @may_lack_sample(gap, time) }
-
-  unsettled = @settled.gaps(gap.span)
-  if unsettled.first() is some(first) {
-    prove covers(unsettled, first.start) and @may_lack_sample(gap, first.start)
-    return false
-  }
-
-  parts = @settled.cut(gap.span)
-  for at, part in parts {
-    invariant every done in parts[..at] {
-      every time: Int {
-        if done.span.has(time) { not @may_lack_sample(gap, time) }
-      }
-    }
-
-    if not gap.rules_out_at_a_rate(@settlements[part.label], part.span) {
-      prove @may_lack_sample(gap, part.span.start)
-      return false
-    }
-  }
-
-  true
-}
-
-fn side_of(piece: Piece, as_sent: Bool) -> Side {
-  grid = if as_sent { piece.sent.grid } else { piece.setup.grid }
-  Side { setup: Setup { ..piece.setup, grid }, stands_for: piece.uncut_sent_span() }
-}
-
-// Between two grids, only the sent times can tell whether a sample is missing. On one grid, and at
-// a window's edge, the question is whether a position was skipped.
-fn Channel.with_sides(self, gap: Span) -> Gap {
-  spec before = @track.piece_at(gap.start - 1)
-  spec after = @track.piece_at(gap.end)
-  spec as_sent =
-    before is some(left) and after is some(right) and left.setup.grid != right.setup.grid
-
-  claim result.span == gap
-  claim every side: Side {
-    (any found in result.sides { identical(found, side) })
-      == ((before is some(left) and identical(side, side_of(left, as_sent)))
-        or (after is some(right) and identical(side, side_of(right, as_sent))))
-  }
-
-  pieces = [gap.start - 1, gap.end].filter_map(time => @track.piece_at(time))
-  neighbors = pieces.map(piece => piece.setup)
-  has_two_grids = neighbors is [left, right] and left.grid != right.grid
-  Gap { span: gap, sides: pieces.map(piece => side_of(piece, has_two_grids)), neighbors }
-}
-
-fn Channel.gaps(self, span: Span) -> List<Gap> {
-  @track.gaps(span).map(gap => @with_sides(gap)).filter(gap => not @is_sliver(gap))
-}
-
-// Whether no side's samples stand for this position of the side, though it's in the gap.
-spec fn Gap.lacks(self, side: Side, position: Int) -> Bool {
-  side.setup.grid.is_in(position, @span) and every other in @sides {
-    not other.stands_for.has(side.setup.grid.exact_time(position))
-  }
-}
-
-spec fn Gap.agrees_with(self, side: Side) -> Bool {
-  every other in @sides {
-    other.setup.grid == side.setup.grid or setting_of(other.setup) == setting_of(side.setup)
-  }
-}
-
-// Whether a sample is plainly missing: the gap has no sides, or it lacks a position of one side,
-// and the other side has the same times or the same setting.
-spec fn Gap.skips_a_position(self) -> Bool {
-  @sides.is_empty() or any side in @sides {
-    (any position: Int { @lacks(side, position) }) and @agrees_with(side)
-  }
-}
-
-proof fn lacking_unless_ruled_out(channel: Channel, gap: Gap, time: Int) {
-  require gap.span.has(time), every setting: Setting { not gap.rules_out(setting, time) }
-  claim channel.may_lack_sample(gap, time)
-
-  prove every settled: Settlement, start: Int, end: Int {
-    if start <= time < end { not gap.is_clear(settled, start, end) }
-  }
-}
-
-proof fn skipped_is_lacking(channel: Channel, gap: Gap) {
-  require gap.skips_a_position()
-  claim any time: Int { channel.may_lack_sample(gap, time) }
-
-  prove if gap.sides.is_empty() { channel.may_lack_sample(gap, gap.span.start) } by {
-    lacking_unless_ruled_out(channel, gap, gap.span.start)
-  }
-
-  prove every side in gap.sides {
-    every position: Int {
-      if gap.lacks(side, position) and gap.agrees_with(side) {
-        channel.may_lack_sample(gap, side.setup.grid.exact_time(position))
-      }
-    }
-  }
-}
-
 // Returns the parts of the span in which samples are missing.
-pub fn Channel.holes(self, span: Span) -> List<Span> {
-  // A hole is a whole gap, and a gap is a hole if a sample may be missing anywhere in it.
-  claim every hole in result { @track.gaps(span).has(hole) }
-  claim every gap in @track.gaps(span) {
-    result.has(gap) == any time: Int { @may_lack_sample(@with_sides(gap), time) }
-  }
-
-  // A time that has been supplied is never asked for again, or listed as missing.
-  claim every time: Int {
-    if covers(result, time) { span.has(time) and not @track.has_time(time) }
-  }
-
-  // Whatever has been settled, a sample that's plainly missing is never passed over.
-  claim every gap in @track.gaps(span) {
-    if @with_sides(gap).skips_a_position() { result.has(gap) }
-  } by {
-    skipped_is_lacking(self, @with_sides(gap))
-  }
-
-  @gaps(span).map(gap => gap.span)
-}
+pub fn Channel.holes(self, span: Span) -> List<Span> { holes.find(@track, @settled, span) }
 
 // A record may fit two grids. It's better to close the gap than to continue the previous record,
 // and better to do that than to line up with another channel.
-fn likely_grids(gap: Gap, previous: Grid?, in_use: [Grid]) -> List<Grid> {
-  var grids = gap.neighbors.map(setup => setup.grid)
+fn likely_grids(sides: [read Piece], previous: Grid?, in_use: [Grid]) -> List<Grid> {
+  var grids = sides.map(side => side.setup.grid)
   if previous is some(grid) { grids.push(grid) }
   grids.extend(in_use)
   grids
@@ -342,8 +132,8 @@ fn Channel.fate_at(self, time: Int, rate: Rate, described: Description) -> Fate?
   instant = Span { start: time, end: time + 1 }
   is_allowed = describes_rate(epoch, rate)
     and @scales.disputed(instant, epoch.instrument.scale).is_empty()
-    and @settled.cut(instant)
-      .all(part => objection(setting, @settlements[part.label], none) is none)
+    and @settled.times.cut(instant)
+      .all(part => objection(setting, @settled.list[part.label], none) is none)
   is_free = @track.piece_at(time) is none and @overhangs(instant, setting).is_empty()
   Fate { instrument: epoch.instrument, is_allowed, is_free }
 }
@@ -423,7 +213,7 @@ fn Channel.changes_a_fate(self, moved: Offer, gap: Span, described: Description)
 
   near = moved.sent_or_written_span().overlap(gap) else return false
   entries =
-    @settled.cut(near) + @track.owners.cut(near) + @track.overhangs(near, moved.written.rate)
+    @settled.times.cut(near) + @track.owners.cut(near) + @track.overhangs(near, moved.written.rate)
   var others = [near] + entries.map(entry => entry.span)
   parts = described.times.cut(near)
   for at, part in parts {
@@ -502,13 +292,13 @@ fn is_written_in(offer: Offer, span: Span) -> Bool {
 // Returns the setting whose samples are refused as off the grid in this gap, if any are. `offers`
 // is all that one archive has there. If the sides differ, or one of those lines up with them, then
 // the station's own clock may have stepped or drifted.
-fn Gap.off_grid_setting(self, offers: [Offer]) -> Setting? {
-  [before, after] = @neighbors else return none
-  if before != after { return none }
+fn Channel.off_grid_setting(self, gap: Span, offers: [Offer]) -> Setting? {
+  [before, after] = @track.sides_of(gap) else return none
+  if before.setup != after.setup { return none }
   lines_up = offers.any(
-    unmoved => unmoved.moved_to(before.grid) is some(moved) and is_written_in(moved, @span)
+    offer => offer.moved_to(before.setup.grid) is some(moved) and is_written_in(moved, gap)
   )
-  if lines_up { none } else { setting_of(before) }
+  if lines_up { none } else { before.setup.setting() }
 }
 
 fn Channel.refuse(edit self, offer: Offer, span: Span, reason: Reason) {
@@ -576,26 +366,9 @@ fn Channel.keep(edit self, offer: Offer, instrument: Instrument, span: Span) {
 // Gives the epoch's instrument to the part of the span that isn't settled yet, except where its
 // scale is disputed.
 fn Channel.settle(edit self, span: Span, epoch: Epoch) {
-  claim identical(self, Channel { ..old self, settled: @settled, settlements: @settlements })
+  claim identical(self, Channel { ..old self, settled: @settled })
 
-  for part in @scales.undisputed(span, epoch.instrument.scale) {
-    @settled.fill(part, @settlements.size)
-  }
-
-  @settlements.push(Settlement { epoch: epoch.span, instrument: epoch.instrument })
-}
-
-// Where this archive was the first to supply samples, lower ones are held to its rates in the
-// epoch.
-fn Channel.settle_rates(edit self, archive: Rank) {
-  claim identical(self, Channel { ..old self, settlements: @settlements })
-
-  for entry in @settled.entries {
-    edit settled = @settlements[entry.label]
-    if settled.rates.is_empty() and not @track.rates_from(archive, entry.span).is_empty() {
-      settled.rates = @track.rates_from(archive, settled.epoch)
-    }
-  }
+  @settled.add(@scales.undisputed(span, epoch.instrument.scale), epoch)
 }
 
 // Accepts or refuses the offer's samples by what has been settled for this span, or settles it.
@@ -607,14 +380,14 @@ fn Channel.judge(edit self, offer: Offer, span: Span, epoch: Epoch, off_grid: Se
 
   // Samples that are refused settle nothing.
   setup = Setup { grid: offer.written, instrument: epoch.instrument }
-  if off_grid == setting_of(setup) {
-    for unsettled in @settled.gaps(span) { @refuse(offer, unsettled, :off_grid) }
-  } else if @settled.gaps(span).any(unsettled => offer.written.has_position_in(unsettled)) {
+  if off_grid == setup.setting() {
+    for unsettled in @settled.times.gaps(span) { @refuse(offer, unsettled, :off_grid) }
+  } else if @settled.times.gaps(span).any(unsettled => offer.written.has_position_in(unsettled)) {
     @settle(epoch.span, epoch)
   }
 
-  for part in @settled.cut(span) {
-    if objection(setting_of(setup), @settlements[part.label], off_grid) is some(reason) {
+  for part in @settled.times.cut(span) {
+    if objection(setup.setting(), @settled.list[part.label], off_grid) is some(reason) {
       @refuse(offer, part.span, reason)
     } else {
       @keep(offer, epoch.instrument, part.span)
@@ -792,7 +565,12 @@ pub spec fn Channel.is_patch_of(
 }
 
 // Returns the channel's records that reach into each gap, at their own times.
-fn Channel.offers_by_gap(self, archive: Rank, gaps: [Gap], records: [Record]) -> List<List<Offer>> {
+fn Channel.offers_by_gap(
+  self,
+  archive: Rank,
+  gaps: [Span],
+  records: [Record],
+) -> List<List<Offer>> {
   from records
   claim every in_gap in result {
     every unmoved in in_gap { is_among(unmoved, records, @name, archive) }
@@ -802,8 +580,8 @@ fn Channel.offers_by_gap(self, archive: Rank, gaps: [Gap], records: [Record]) ->
   for number, record in records {
     if record.channel != @name { continue }
     unmoved = Offer.unmoved(archive, number, record)
-    for at in gaps.partition_point(gap => gap.span.end <= record.start)..gaps.size {
-      if unmoved.sent_span().end <= gaps[at].span.start { break }
+    for at in gaps.partition_point(gap => gap.end <= record.start)..gaps.size {
+      if unmoved.sent_span().end <= gaps[at].start { break }
       offers[at].push(unmoved)
     }
   }
@@ -814,7 +592,7 @@ fn Channel.offers_by_gap(self, archive: Rank, gaps: [Gap], records: [Record]) ->
 fn Channel.patch(
   edit self,
   archive: Rank,
-  gaps: [Gap],
+  gaps: [Span],
   records: [Record],
   epochs: [Epoch],
   edit grids: List<Grid>,
@@ -829,17 +607,17 @@ fn Channel.patch(
     invariant @is_patch_of(old self, archive, records, epochs)
 
     gap = gaps[at]
-    off_grid = gap.off_grid_setting(offers)
+    off_grid = @off_grid_setting(gap, offers)
     var previous: Grid? = none  // of the last record that was kept or refused in this gap
     for index, unmoved in offers {
       offer = @place(
         unmoved,
-        likely_grids(gap, previous, grids),
-        gap.span,
+        likely_grids(@track.sides_of(gap), previous, grids),
+        gap,
         offers[index + 1..],
         described,
       )
-      span = offer.sent_or_written_span().overlap(gap.span) else continue
+      span = offer.sent_or_written_span().overlap(gap) else continue
 
       (piece_count, refusal_count) = (@track.pieces.size, @refusals.size)
       for part in described.times.gaps(span) { @refuse(offer, part, :undescribed) }
@@ -853,7 +631,7 @@ fn Channel.patch(
         prove every i in count..@track.pieces.size {
           was_sent(@track.pieces[i], @name, records, epochs)
         } by {
-          cut_as_sent(@track.pieces[i], unmoved, offer, part, gap.span, records, described)
+          cut_as_sent(@track.pieces[i], unmoved, offer, part, gap, records, described)
         }
       }
 
@@ -871,7 +649,7 @@ fn Channel.patch(
   }
 
   @list_overlaps(losses, winners)
-  @settle_rates(archive)
+  @settled.add_rates(@track, archive)
 
   // All of the description counts, or a lower archive that doesn't know of a change could be
   // spliced across it.
@@ -880,7 +658,9 @@ fn Channel.patch(
     if @track.pieces.size > earlier_pieces {
       @settle(entry.span, epoch)
     } else {
-      for unsettled in @settled.gaps(entry.span) { @scales.add(unsettled, epoch.instrument.scale) }
+      for unsettled in @settled.times.gaps(entry.span) {
+        @scales.add(unsettled, epoch.instrument.scale)
+      }
     }
   }
 }
@@ -931,6 +711,6 @@ pub fn Patchwork.patch(edit self, archive: Rank, take records: List<Record>, epo
 
   records.sort_by_int(record => record.start)
   for edit channel in @channels {
-    channel.patch(archive, channel.gaps(@span), records, epochs, edit @grids)
+    channel.patch(archive, channel.holes(@span), records, epochs, edit @grids)
   }
 }

@@ -10,6 +10,11 @@ import ./timeline { Entry, Label, Timeline, has_label }
 // Samples may be spliced only if their setups are equal.
 pub data Setup { grid: Grid, instrument: Instrument }
 
+// How a channel was set up, whatever its clock said.
+pub data Setting { rate: Rate, instrument: Instrument }
+
+pub fn Setup.setting(self) -> Setting { Setting { rate: @grid.rate, instrument: @instrument } }
+
 // Consecutive samples from one archive. Its two spans end where it was cut from its record, which
 // may be less than half a period from a sample.
 pub type Piece {
@@ -295,6 +300,17 @@ pub fn Track.piece_at(self, time: Int) -> read Piece? {
   }
 
   @pieces[try @owners.label_at(time)]
+}
+
+// Returns the pieces just before and just after the gap, in that order, where it has them.
+pub fn Track.sides_of(self, gap: Span) -> List<read Piece> {
+  claim every side: Piece {
+    (any found in result { identical(found, side) })
+      == ((@piece_at(gap.start - 1) is some(before) and identical(side, before))
+        or (@piece_at(gap.end) is some(after) and identical(side, after)))
+  }
+
+  [gap.start - 1, gap.end].filter_map(time => @piece_at(time))
 }
 
 // An epoch's edge may cut a piece short, less than half a period from a sample. Returns the free
