@@ -107,17 +107,14 @@ fn Epoch.contradicts(self, other: Epoch) -> Bool {
 // Where two epochs of a channel overlap and disagree, neither can be trusted.
 fn without_contradictions(epochs: [Epoch]) -> List<Epoch> {
   epochs.flat_map(epoch => {
-    var disputed = Timeline.new()
-    for at, other in epochs {
-      if epoch.contradicts(other) { disputed.fill(other.span, at) }
-    }
-
-    disputed.gaps(epoch.span).map(span => Epoch { ..epoch, span })
+    others = epochs.filter_map(other => if epoch.contradicts(other) { other.span } else { none })
+    timeline.uncovered(epoch.span, others).map(span => Epoch { ..epoch, span })
   })
 }
 
 // Epochs that meet are one if they give the same rate and instrument. With no rate given, it may
-// have changed where they meet.
+// have changed where they meet, so those stay apart and each has its rates settled on its own.
+// `Track.overhangs` deals with the edges that remain.
 fn joined(epochs: [Epoch]) -> List<Epoch> {
   var found = List<Epoch>()
   for epoch in epochs {

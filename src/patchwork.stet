@@ -9,7 +9,7 @@ import ./scales { Scales }
 import ./settlements { Settlement, Settlements }
 import ./spans { Span, covers }
 import ./timeline { Entry, Label, has_label }
-import ./track { Piece, Setting, Setup, Track }
+import ./track { Piece, Setting, Taken, Track }
 
 pub type Reason =
   | undescribed  // The archive doesn't say which instrument took these samples at this rate.
@@ -104,12 +104,12 @@ fn Channel.breaks_a_kept_seam(self, moved: Offer, gap: Span) -> Bool {
   })
 }
 
-// Returns the free parts of the span in which a sample with this setting would be a second value
-// for one that's across an epoch's edge.
-fn Channel.overhangs(self, span: Span, setting: Setting) -> List<Span> {
-  @track.overhangs(span, setting.rate)
-    .filter(part => @track.pieces[part.label].setup.instrument == setting.instrument)
-    .map(part => part.span)
+// Returns the parts of the span in which a sample with this setting would be a second value. Across
+// an epoch's edge, that takes a kept sample with the same rate and instrument.
+fn Channel.second_values(self, span: Span, setting: Setting) -> List<Taken> {
+  @track.taken(span, setting.rate).filter(part => {
+    not part.is_overhang or @track.pieces[part.label].setup.instrument == setting.instrument
+  })
 }
 
 // The instrument that a sample would get, and whether it would be refused or be a second value.
@@ -130,12 +130,11 @@ fn Channel.fate_at(self, time: Int, rate: Rate, described: Description) -> Fate?
   epoch = described.epochs[try described.times.label_at(time)]
   setting = Setting { rate, instrument: epoch.instrument }
   instant = Span { start: time, end: time + 1 }
-  is_allowed = describes_rate(epoch, rate)
-    and @scales.disputed(instant, epoch.instrument.scale).is_empty()
-    and @settled.times.cut(instant)
-      .all(part => objection(setting, @settled.list[part.label], none) is none)
-  is_free = @track.piece_at(time) is none and @overhangs(instant, setting).is_empty()
-  Fate { instrument: epoch.instrument, is_allowed, is_free }
+  Fate {
+    instrument: epoch.instrument,
+    is_allowed: @verdicts(instant, rate, epoch).all(verdict => verdict.objection is none),
+    is_free: @second_values(instant, setting).is_empty(),
+  }
 }
 
 // Whether the instrument for the sample's written time is also given for the time it was sent for.
@@ -207,14 +206,13 @@ fn Channel.changes_a_fate_in(self, part: Entry, moved: Offer, described: Descrip
 }
 
 // Whether a sample in the gap would fare otherwise at its new time than at the one it was sent for.
-// That takes a sample that crosses an edge of an epoch, a piece or what a better archive has said.
+// That takes a sample that crosses an edge of an epoch, of a verdict or of time that's taken.
 fn Channel.changes_a_fate(self, moved: Offer, gap: Span, described: Description) -> Bool {
   claim result or keeps_instruments(moved, gap, described)
 
   near = moved.sent_or_written_span().overlap(gap) else return false
-  entries =
-    @settled.times.cut(near) + @track.owners.cut(near) + @track.overhangs(near, moved.written.rate)
-  var others = [near] + entries.map(entry => entry.span)
+  rate = moved.written.rate
+  var others = [near] + @track.taken(near, rate).map(taken => taken.span)
   parts = described.times.cut(near)
   for at, part in parts {
     invariant every done in parts[..at] { keeps_instruments(moved, done.span, described) }
@@ -224,7 +222,8 @@ fn Channel.changes_a_fate(self, moved: Offer, gap: Span, described: Description)
     }
 
     if @changes_a_fate_in(part, moved, described) { return true }
-    others.append(@scales.disputed(part.span, described.epochs[part.label].instrument.scale))
+    verdicts = @verdicts(part.span, rate, described.epochs[part.label])
+    others.append(verdicts.map(verdict => verdict.span))
   }
 
   prove every position: Int, label: Label {
@@ -310,11 +309,52 @@ fn Channel.refuse(edit self, offer: Offer, span: Span, reason: Reason) {
   }
 }
 
-// Says why samples with this setting can't go in a part of a gap that's settled.
-fn objection(setting: Setting, settled: Settlement, off_grid: Setting?) -> Reason? {
+// Why samples can't go in a span, if they can't. The span is settled all through, or not at all.
+data Verdict { span: Span, objection: Reason? }
+
+// Says which parts of a span in the epoch are closed to samples at this rate. This is the one place
+// that weighs a sample's rate and instrument. In the `repeats`, a sample is left out as a second
+// value whatever has been settled, so those get no verdict unless the epoch itself is at fault.
+fn Channel.verdicts(
+  self,
+  span: Span,
+  rate: Rate,
+  epoch: Epoch,
+  off_grid: Setting? = none,
+  repeats: [Span] = [],
+) -> List<Verdict> {
+  claim every verdict in result {
+    if verdict.objection is none {
+      span.start <= verdict.span.start
+        and verdict.span.end <= span.end
+        and @scales.allows(epoch.instrument.scale, verdict.span)
+    }
+  }
+
+  if not describes_rate(epoch, rate) { return [Verdict { span, objection: :undescribed }] }
+
+  disputed = @scales.disputed(span, epoch.instrument.scale)
+  var verdicts = disputed.map(part => Verdict { span: part, objection: :different_instrument })
+
+  setting = Setting { rate, instrument: epoch.instrument }
+  clock_objection: Reason? = if off_grid == setting { :off_grid } else { none }
+  for part in timeline.uncovered(span, disputed + repeats) {
+    for unsettled in @settled.times.gaps(part) {
+      verdicts.push(Verdict { span: unsettled, objection: clock_objection })
+    }
+
+    for entry in @settled.times.cut(part) {
+      objection = mismatch(setting, @settled.list[entry.label]) else clock_objection
+      verdicts.push(Verdict { span: entry.span, objection })
+    }
+  }
+
+  verdicts
+}
+
+fn mismatch(setting: Setting, settled: Settlement) -> Reason? {
   if not (settled.rates.is_empty() or settled.rates.has(setting.rate)) { return :different_rate }
-  if setting.instrument != settled.instrument { return :different_instrument }
-  if off_grid == setting { :off_grid } else { none }
+  if setting.instrument != settled.instrument { :different_instrument } else { none }
 }
 
 // An epoch's rate is written in decimal, so it's only close to one such as 1/60.
@@ -330,7 +370,7 @@ spec fn piece_is_from(piece: Piece, offer: Offer, instrument: Instrument, span: 
 }
 
 // Takes only free time in which the offer has samples, so that a gap's sides always have some.
-fn Channel.keep(edit self, offer: Offer, instrument: Instrument, span: Span) {
+fn Channel.add_pieces(edit self, offer: Offer, instrument: Instrument, span: Span) {
   // Afterward, none of its samples in the span is in a gap.
   claim every position: Int {
     if offer.has(position) and offer.written.is_in(position, span) {
@@ -371,30 +411,6 @@ fn Channel.settle(edit self, span: Span, epoch: Epoch) {
   @settled.add(@scales.undisputed(span, epoch.instrument.scale), epoch)
 }
 
-// Accepts or refuses the offer's samples by what has been settled for this span, or settles it.
-fn Channel.judge(edit self, offer: Offer, span: Span, epoch: Epoch, off_grid: Setting?) {
-  claim @name == old @name and @track.extends(old @track) and identical(@scales, old @scales)
-  claim every i in old @track.pieces.size..@track.pieces.size {
-    piece_is_from(@track.pieces[i], offer, epoch.instrument, span)
-  }
-
-  // Samples that are refused settle nothing.
-  setup = Setup { grid: offer.written, instrument: epoch.instrument }
-  if off_grid == setup.setting() {
-    for unsettled in @settled.times.gaps(span) { @refuse(offer, unsettled, :off_grid) }
-  } else if @settled.times.gaps(span).any(unsettled => offer.written.has_position_in(unsettled)) {
-    @settle(epoch.span, epoch)
-  }
-
-  for part in @settled.times.cut(span) {
-    if objection(setup.setting(), @settled.list[part.label], off_grid) is some(reason) {
-      @refuse(offer, part.span, reason)
-    } else {
-      @keep(offer, epoch.instrument, part.span)
-    }
-  }
-}
-
 // Whether no piece that's new has a scale that the earlier channel disputed for any of its time.
 pub spec fn Channel.heeds_scales_of(self, earlier: Channel) -> Bool {
   every i in earlier.track.pieces.size..@track.pieces.size {
@@ -403,7 +419,7 @@ pub spec fn Channel.heeds_scales_of(self, earlier: Channel) -> Bool {
 }
 
 // Accepts or refuses the offer's samples in a span that's inside both a gap and the epoch.
-fn Channel.consider(edit self, offer: Offer, span: Span, epoch: Epoch, off_grid: Setting?) {
+fn Channel.admit_in_epoch(edit self, offer: Offer, span: Span, epoch: Epoch, off_grid: Setting?) {
   claim @name == old @name and @track.extends(old @track) and identical(@scales, old @scales)
   claim every i in old @track.pieces.size..@track.pieces.size {
     piece_is_from(@track.pieces[i], offer, epoch.instrument, span)
@@ -411,18 +427,18 @@ fn Channel.consider(edit self, offer: Offer, span: Span, epoch: Epoch, off_grid:
 
   claim @heeds_scales_of(old self)
 
-  if not describes_rate(epoch, offer.written.rate) { return @refuse(offer, span, :undescribed) }
-
-  scale = epoch.instrument.scale
-  disputed = @scales.disputed(span, scale)
-  for part in disputed { @refuse(offer, part, :different_instrument) }
-
   setting = Setting { rate: offer.written.rate, instrument: epoch.instrument }
-  repeated = @overhangs(span, setting).filter(part => offer.has_either_time_in(part))
-  parts = timeline.uncovered(span, disputed + repeated)
-  for part in parts {
-    prove covers(parts, part.start) and covers(parts, part.end - 1)
-    @judge(offer, part, epoch, off_grid)
+  repeats = @second_values(span, setting)
+    .filter(part => part.is_overhang and offer.has_either_time_in(part.span))
+    .map(part => part.span)
+  for verdict in @verdicts(span, setting.rate, epoch, off_grid, repeats) {
+    if verdict.objection is some(reason) {
+      @refuse(offer, verdict.span, reason)
+    } else if offer.written.has_position_in(verdict.span) {
+      // Only samples that are accepted settle an epoch.
+      if @settled.times.label_at(verdict.span.start) is none { @settle(epoch.span, epoch) }
+      @add_pieces(offer, epoch.instrument, verdict.span)
+    }
   }
 }
 
@@ -457,7 +473,7 @@ fn Channel.list_overlaps(edit self, losses: [Loss], winners: Map<Label, Offer>) 
   var differing = Set<Size>()
   for loss in losses {
     span = loss.sent_span()
-    for part in @track.owners.cut(span) + @track.overhangs(span, loss.offer.written.rate) {
+    for part in @track.taken(span, loss.offer.written.rate) {
       winner = winners.get(part.label) else continue
       if differs(loss.offer, winner, part.span) { differing.add(loss.offer.number) }
     }
@@ -627,7 +643,7 @@ fn Channel.patch(
         prove has_label(parts, part.span.start, part.label)
         prove has_label(parts, part.span.end - 1, part.label)
         spec count = @track.pieces.size
-        @consider(offer, part.span, epochs[part.label], off_grid)
+        @admit_in_epoch(offer, part.span, epochs[part.label], off_grid)
         prove every i in count..@track.pieces.size {
           was_sent(@track.pieces[i], @name, records, epochs)
         } by {

@@ -5,7 +5,7 @@ import ./instruments { Instrument }
 import ./offer { Offer, Rank }
 import ./sent_times { SentTimes }
 import ./spans { Span, covers }
-import ./timeline { Entry, Label, Timeline, has_label }
+import ./timeline { Label, Timeline, has_label }
 
 // Samples may be spliced only if their setups are equal.
 pub data Setup { grid: Grid, instrument: Instrument }
@@ -313,15 +313,29 @@ pub fn Track.sides_of(self, gap: Span) -> List<read Piece> {
   [gap.start - 1, gap.end].filter_map(time => @piece_at(time))
 }
 
-// An epoch's edge may cut a piece short, less than half a period from a sample. Returns the free
-// parts of the span that pieces with this rate still stand for, with those pieces' labels.
-pub fn Track.overhangs(self, span: Span, rate: Rate) -> List<Entry> {
+// Time that a piece's samples stand for. The piece has that time, unless it's an overhang.
+pub data Taken { span: Span, label: Label, is_overhang: Bool }
+
+// Returns the parts of the span that pieces have, and the overhangs of those with this rate.
+pub fn Track.taken(self, span: Span, rate: Rate) -> List<Taken> {
+  owned =
+    @owners.cut(span).map(part => Taken { span: part.span, label: part.label, is_overhang: false })
+  owned + @overhangs(span, rate)
+}
+
+// A piece has one epoch's instrument, so it's cut at that epoch's edge, which may be less than half
+// a period from a sample. Its overhang is the free time across the edge that the sample stands for.
+//
+// `instruments.joined` removes an edge where one archive's reply shows that nothing changed, which
+// also lets the whole epoch be settled at once. It can't remove one between two archives' epochs,
+// or between epochs that give no rate. There the overhang is what keeps out a second value.
+fn Track.overhangs(self, span: Span, rate: Rate) -> List<Taken> {
   near = Span { start: span.start - rate.period(), end: span.end + rate.period() }
   @owners.cut(near).flat_map(entry => {
     piece = @pieces[entry.label]
     if piece.setup.grid.rate != rate { return [] }
     shared = piece.uncut_sent_span().overlap(span) else return []
-    @gaps(shared).map(free => Entry { span: free, label: entry.label })
+    @gaps(shared).map(free => Taken { span: free, label: entry.label, is_overhang: true })
   })
 }
 
