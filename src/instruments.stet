@@ -21,6 +21,15 @@ pub data Instrument is Json {
 pub data Epoch { channel: Text, span: Span, instrument: Instrument, hertz: F64? }
   where instrument.scale != 0.0  // Archives give 0 as a placeholder, and no instrument has it.
 
+// Whether one of the channel's epochs gives the instrument for this time.
+pub spec fn gives(epochs: [Epoch], channel: Str, instrument: Instrument, time: Int) -> Bool {
+  any epoch in epochs {
+    epoch.channel == channel
+      and epoch.span.start <= time < epoch.span.end
+      and (identical(epoch.instrument, instrument) or epoch.instrument == instrument)
+  }
+}
+
 // What an archive says of one channel. A time's label is the first of the epochs that has it.
 pub type Description {
   pub readonly channel: Text,

@@ -1,10 +1,11 @@
 // Patches one station's channels together from the archives' replies, and decides which pieces
 // belong. Nothing here waits, so the result depends only on what each archive sent.
-import ./grid { Grid, Positions, Rate }
+import ./grid { Grid, Rate }
 import ./holes
-import ./instruments { Description, Epoch, Instrument }
+import ./instruments { Description, Epoch, Instrument, gives }
 import ./miniseed { Record }
 import ./offer { Offer, Rank }
+import ./placing { Site, keeps_instruments }
 import ./scales { Scales }
 import ./settlements { Settlement, Settlements }
 import ./spans { Span, covers }
@@ -48,240 +49,12 @@ pub proof fn every_accepted_sample_is_used(channel: Channel, piece: Piece, posit
 // Returns the parts of the span in which samples are missing.
 pub fn Channel.holes(self, span: Span) -> List<Span> { holes.find(@track, @settled, span) }
 
-// A record may fit two grids. It's better to close the gap than to continue the previous record,
-// and better to do that than to line up with another channel.
-fn likely_grids(sides: [read Piece], previous: Grid?, in_use: [Grid]) -> List<Grid> {
-  var grids = sides.map(side => side.setup.grid)
-  if previous is some(grid) { grids.push(grid) }
-  grids.extend(in_use)
-  grids
-}
-
-// The time from two periods before the first sample was sent to two periods after the last.
-fn surroundings(offer: Offer) -> Span {
-  all = offer.positions()
-  Span { start: offer.sent.time_of(all.first - 2), end: offer.sent.time_of(all.end + 1) }
-}
-
-fn last_sent_time(offer: Offer) -> Int { offer.sent.time_of(offer.positions().end - 1) }
-
-// How an offer's samples meet other samples at their rate.
-type Seam =
-  | gap_after       // They end before the others start, and a sample would fit between.
-  | gap_before      // They start after the others end, and a sample would fit between.
-  | starts_at(Int)  // They meet or overlap, and start this many samples after the others do.
-
-// `start` is the position, as the others count, that's nearest to the offer's first sample.
-fn seam(offer: Offer, start: Int, others: Positions) -> Seam {
-  if start + offer.values.size < others.first { return :gap_after }
-  if start > others.end { :gap_before } else { :starts_at(start - others.first) }
-}
-
-fn written_seam(offer: Offer, grid: Grid, others: Positions) -> Seam {
-  seam(offer, grid.nearest(offer.written.time_of(offer.positions().first)), others)
-}
-
-// Where one set ends and the next starts, a move can take two samples across a half or one and a
-// half periods. The written times would then show a gap or a second value that wasn't sent, or hide
-// one that was.
-fn changes_seam(moved: Offer, grid: Grid, others: Positions) -> Bool {
-  grid.rate == moved.written.rate
-    and written_seam(moved, grid, others) != seam(moved, grid.nearest(moved.sent.start()), others)
-}
-
-// Whether the move breaks a seam with kept samples of another set, in the gap or at its sides. If
-// those were moved themselves, it may mend the seam instead.
-fn Channel.breaks_a_kept_seam(self, moved: Offer, gap: Span) -> Bool {
-  with_sides = Span { start: gap.start - 1, end: gap.end + 1 }
-  near = surroundings(moved).overlap(with_sides) else return false
-  @track.owners.cut(near).any(entry => {
-    piece = @track.pieces[entry.label]
-    (grid, kept) = (piece.setup.grid, piece.positions())
-    grid != moved.written
-      and changes_seam(moved, grid, kept)
-      and written_seam(moved, grid, kept)
-        != seam(moved, piece.sent.nearest(moved.sent.start()), kept)
-  })
-}
-
 // Returns the parts of the span in which a sample with this setting would be a second value. Across
 // an epoch's edge, that takes a kept sample with the same rate and instrument.
-fn Channel.second_values(self, span: Span, setting: Setting) -> List<Taken> {
+pub fn Channel.second_values(self, span: Span, setting: Setting) -> List<Taken> {
   @track.taken(span, setting.rate).filter(part => {
     not part.is_overhang or @track.pieces[part.label].setup.instrument == setting.instrument
   })
-}
-
-// The instrument that a sample would get, and whether it would be refused or be a second value.
-data Fate { instrument: Instrument, is_allowed: Bool, is_free: Bool }
-
-// Returns none if the time isn't described.
-fn Channel.fate_at(self, time: Int, rate: Rate, described: Description) -> Fate? {
-  claim every label: Label {
-    if has_label(described.times.entries, time, label) {
-      result is some(fate) and identical(fate.instrument, described.epochs[label].instrument)
-    }
-  }
-
-  claim if result is some(fate) {
-    gives(described.epochs, described.channel, fate.instrument, time)
-  }
-
-  epoch = described.epochs[try described.times.label_at(time)]
-  setting = Setting { rate, instrument: epoch.instrument }
-  instant = Span { start: time, end: time + 1 }
-  Fate {
-    instrument: epoch.instrument,
-    is_allowed: @verdicts(instant, rate, epoch).all(verdict => verdict.objection is none),
-    is_free: @second_values(instant, setting).is_empty(),
-  }
-}
-
-// Whether the instrument for the sample's written time is also given for the time it was sent for.
-spec fn keeps_instrument(offer: Offer, position: Int, described: Description) -> Bool {
-  every label in 0..described.epochs.size {
-    if has_label(described.times.entries, offer.written.exact_time(position), label) {
-      gives(
-        described.epochs,
-        described.channel,
-        described.epochs[label].instrument,
-        offer.sent.exact_time(position),
-      )
-    }
-  }
-}
-
-spec fn keeps_instruments(offer: Offer, span: Span, described: Description) -> Bool {
-  opaque
-
-  every position: Int {
-    if offer.has(position) and offer.written.is_in(position, span) {
-      keeps_instrument(offer, position, described)
-    }
-  }
-}
-
-// Whether a sample that's moved across this edge would fare otherwise for it.
-fn Channel.changes_a_fate_at(self, edge: Int, moved: Offer, described: Description) -> Bool {
-  claim result or every position: Int {
-    if moved.has(position)
-        and (moved.written.exact_time(position) >= edge)
-          != (moved.sent.exact_time(position) >= edge) {
-      keeps_instrument(moved, position, described)
-    }
-  }
-
-  crossing = moved.crossing(edge)
-  for position in crossing.first..crossing.end {
-    invariant every done in crossing.first..position { keeps_instrument(moved, done, described) }
-
-    as_sent = @fate_at(moved.sent.time_of(position), moved.written.rate, described)
-    if @fate_at(moved.written.time_of(position), moved.written.rate, described) != as_sent {
-      return true
-    }
-  }
-
-  false
-}
-
-// Whether a sample that's moved into or out of this part of an epoch would fare otherwise for it.
-fn Channel.changes_a_fate_in(self, part: Entry, moved: Offer, described: Description) -> Bool {
-  proved require every time: Int {
-    if part.span.has(time) { has_label(described.times.entries, time, part.label) }
-  }
-
-  claim result or keeps_instruments(moved, part.span, described)
-
-  prove every position: Int {
-    if moved.written.is_in(position, part.span) and moved.sent.is_in(position, part.span) {
-      keeps_instrument(moved, position, described)
-    }
-  } by {
-    prove has_label(described.times.entries, moved.written.exact_time(position), part.label)
-    prove has_label(described.times.entries, moved.sent.exact_time(position), part.label)
-  }
-
-  @changes_a_fate_at(part.span.start, moved, described)
-    or @changes_a_fate_at(part.span.end, moved, described)
-}
-
-// Whether a sample in the gap would fare otherwise at its new time than at the one it was sent for.
-// That takes a sample that crosses an edge of an epoch, of a verdict or of time that's taken.
-fn Channel.changes_a_fate(self, moved: Offer, gap: Span, described: Description) -> Bool {
-  claim result or keeps_instruments(moved, gap, described)
-
-  near = moved.sent_or_written_span().overlap(gap) else return false
-  rate = moved.written.rate
-  var others = [near] + @track.taken(near, rate).map(taken => taken.span)
-  parts = described.times.cut(near)
-  for at, part in parts {
-    invariant every done in parts[..at] { keeps_instruments(moved, done.span, described) }
-
-    prove every time: Int {
-      if part.span.has(time) { has_label(parts, time, part.label) }
-    }
-
-    if @changes_a_fate_in(part, moved, described) { return true }
-    verdicts = @verdicts(part.span, rate, described.epochs[part.label])
-    others.append(verdicts.map(verdict => verdict.span))
-  }
-
-  prove every position: Int, label: Label {
-    if moved.has(position)
-        and moved.written.is_in(position, gap)
-        and has_label(described.times.entries, moved.written.exact_time(position), label) {
-      has_label(parts, moved.written.exact_time(position), label)
-    }
-  }
-
-  others.any(
-    span => @changes_a_fate_at(span.start, moved, described)
-      or @changes_a_fate_at(span.end, moved, described)
-  )
-}
-
-// Whether the move breaks the seam with the record that carries on from this one, if that has the
-// same instrument but can't join the same set. It has to be able to keep its own times.
-fn Channel.breaks_the_next_seam(
-  self,
-  moved: Offer,
-  later: [Offer],
-  described: Description,
-) -> Bool {
-  (rate, last) = (moved.written.rate, last_sent_time(moved))
-  near = later[..later.partition_point(other => other.sent.start() < surroundings(moved).end)]
-  next = near.first_where(other => last_sent_time(other) >= moved.sent_span().end) else return false
-  next.moved_to(moved.written) is none
-    and changes_seam(moved, next.written, next.positions())
-    and @fate_at(last, rate, described) is some(fate)
-    and fate.is_allowed
-    and fate.is_free
-    and @fate_at(max(next.sent.start(), last), rate, described) == fate
-}
-
-// Puts the samples on the first of these grids that they fit without harm, or else leaves them
-// where they are.
-fn Channel.place(
-  self,
-  unmoved: Offer,
-  grids: [Grid],
-  gap: Span,
-  later: [Offer],
-  described: Description,
-) -> Offer {
-  from unmoved
-  proved require unmoved.is_unmoved()
-  claim result.is_move_of(unmoved) and keeps_instruments(result, gap, described)
-
-  for grid in grids {
-    moved = unmoved.moved_to(grid) else continue
-    does_harm = @changes_a_fate(moved, gap, described)
-      or @breaks_a_kept_seam(moved, gap)
-      or @breaks_the_next_seam(moved, later, described)
-    if not does_harm { return moved }
-  }
-
-  unmoved
 }
 
 fn is_written_in(offer: Offer, span: Span) -> Bool {
@@ -310,12 +83,12 @@ fn Channel.refuse(edit self, offer: Offer, span: Span, reason: Reason) {
 }
 
 // Why samples can't go in a span, if they can't. The span is settled all through, or not at all.
-data Verdict { span: Span, objection: Reason? }
+pub data Verdict { span: Span, objection: Reason? }
 
 // Says which parts of a span in the epoch are closed to samples at this rate. This is the one place
 // that weighs a sample's rate and instrument. In the `repeats`, a sample is left out as a second
 // value whatever has been settled, so those get no verdict unless the epoch itself is at fault.
-fn Channel.verdicts(
+pub fn Channel.verdicts(
   self,
   span: Span,
   rate: Rate,
@@ -490,15 +263,6 @@ spec fn is_among(offer: Offer, records: [Record], channel: Str, archive: Rank) -
   }
 }
 
-// Whether one of the channel's epochs gives the instrument for this time.
-spec fn gives(epochs: [Epoch], channel: Str, instrument: Instrument, time: Int) -> Bool {
-  any epoch in epochs {
-    epoch.channel == channel
-      and epoch.span.start <= time < epoch.span.end
-      and (identical(epoch.instrument, instrument) or epoch.instrument == instrument)
-  }
-}
-
 // Whether the piece is part of one of the channel's records, at that record's rate. The record's
 // start may have been moved by up to a quarter of a period, but each sample has the instrument for
 // the time that it was sent for.
@@ -626,13 +390,8 @@ fn Channel.patch(
     off_grid = @off_grid_setting(gap, offers)
     var previous: Grid? = none  // of the last record that was kept or refused in this gap
     for index, unmoved in offers {
-      offer = @place(
-        unmoved,
-        likely_grids(@track.sides_of(gap), previous, grids),
-        gap,
-        offers[index + 1..],
-        described,
-      )
+      site = Site { channel: self, hole: gap, described }
+      offer = site.place(unmoved, site.likely_grids(previous, grids), offers[index + 1..])
       span = offer.sent_or_written_span().overlap(gap) else continue
 
       (piece_count, refusal_count) = (@track.pieces.size, @refusals.size)
