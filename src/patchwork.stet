@@ -5,7 +5,8 @@ import ./holes
 import ./instruments { Description, Epoch, Instrument, gives }
 import ./miniseed { Record }
 import ./offer { Offer, Rank }
-import ./placing { Site, keeps_instruments }
+import ./overlaps { Attempt }
+import ./placing { Site, keeps_instrument, keeps_instruments }
 import ./scales { Scales }
 import ./settlements { Settlement, Settlements }
 import ./spans { Span, covers }
@@ -31,7 +32,7 @@ pub type Channel {
   settled: Settlements = Settlements.new(),
 
   // For the times whose best description is from an archive that supplied no samples.
-  scales: Scales = Scales.new(),
+  pub readonly scales: Scales = Scales.new(),
 }
   // A piece is accepted only for time that's free, so all of its samples are used.
   claim every label, piece in @track.pieces {
@@ -73,13 +74,14 @@ fn Channel.off_grid_setting(self, gap: Span, offers: [Offer]) -> Setting? {
   if lines_up { none } else { before.setup.setting() }
 }
 
-fn Channel.refuse(edit self, offer: Offer, span: Span, reason: Reason) {
+// Lists the offer's samples in the span as refused, and returns the span that was listed.
+pub fn Channel.refuse(edit self, offer: Offer, span: Span, reason: Reason) -> Span? {
   claim identical(self, Channel { ..old self, refusals: @refusals })
 
-  refused = offer.written_span().overlap(span) else return
-  if offer.has_either_time_in(refused) {
-    @refusals.push(Refusal { archive: offer.archive, reason, span: refused })
-  }
+  refused = try offer.written_span().overlap(span)
+  if not offer.has_either_time_in(refused) { return none }
+  @refusals.push(Refusal { archive: offer.archive, reason, span: refused })
+  refused
 }
 
 // Why samples can't go in a span, if they can't. The span is settled all through, or not at all.
@@ -143,7 +145,8 @@ spec fn piece_is_from(piece: Piece, offer: Offer, instrument: Instrument, span: 
 }
 
 // Takes only free time in which the offer has samples, so that a gap's sides always have some.
-fn Channel.add_pieces(edit self, offer: Offer, instrument: Instrument, span: Span) {
+// Returns the new pieces' times and labels.
+fn Channel.add_pieces(edit self, offer: Offer, instrument: Instrument, span: Span) -> List<Entry> {
   // Afterward, none of its samples in the span is in a gap.
   claim every position: Int {
     if offer.has(position) and offer.written.is_in(position, span) {
@@ -158,6 +161,7 @@ fn Channel.add_pieces(edit self, offer: Offer, instrument: Instrument, span: Spa
 
   claim identical(self, Channel { ..old self, track: @track })
 
+  var added = List<Entry>()
   gaps = @track.gaps(span)
   for at, free in gaps {
     invariant every time: Int {
@@ -172,8 +176,11 @@ fn Channel.add_pieces(edit self, offer: Offer, instrument: Instrument, span: Spa
     }
 
     prove covers(gaps, free.start) and covers(gaps, free.end - 1)
-    if Piece.cut(offer, instrument, free) is some(piece) { @track.add(piece) }
+    piece = Piece.cut(offer, instrument, free) else continue
+    added.push(Entry { span: piece.sent_span, label: @track.add(piece) })
   }
+
+  added
 }
 
 // Gives the epoch's instrument to the part of the span that isn't settled yet, except where its
@@ -191,8 +198,62 @@ pub spec fn Channel.heeds_scales_of(self, earlier: Channel) -> Bool {
   }
 }
 
-// Accepts or refuses the offer's samples in a span that's inside both a gap and the epoch.
-fn Channel.admit_in_epoch(edit self, offer: Offer, span: Span, epoch: Epoch, off_grid: Setting?) {
+// What became of an offer in a span. Any of its samples that were neither kept nor refused there
+// were second values.
+pub data Admission { span: Span, kept: List<Entry> = [], refused: List<Span> = [] }
+
+// Whether the piece is part of the offer in this span, with the instrument of an epoch that the
+// description gives for all of the piece's time.
+pub spec fn was_admitted(piece: Piece, offer: Offer, span: Span, described: Description) -> Bool {
+  opaque
+
+  any label in 0..described.epochs.size {
+    piece_is_from(piece, offer, described.epochs[label].instrument, span) and every time: Int {
+      if piece.sent_span.has(time) { has_label(described.times.entries, time, label) }
+    }
+  }
+}
+
+// Keeps or refuses the offer's samples in a span that's inside a hole.
+pub fn Channel.admit(
+  edit self,
+  offer: Offer,
+  span: Span,
+  described: Description,
+  off_grid: Setting?,
+) -> Admission {
+  claim @name == old @name and @track.extends(old @track) and identical(@scales, old @scales)
+  claim every i in old @track.pieces.size..@track.pieces.size {
+    was_admitted(@track.pieces[i], offer, span, described)
+  }
+
+  claim @heeds_scales_of(old self)
+
+  var done = Admission { span }
+  for part in described.times.gaps(span) {
+    if @refuse(offer, part, :undescribed) is some(refused) { done.refused.push(refused) }
+  }
+
+  parts = described.times.cut(span)
+  for part in parts {
+    prove every time: Int {
+      if part.span.has(time) { has_label(parts, time, part.label) }
+    }
+
+    @admit_in_epoch(offer, part.span, described.epochs[part.label], off_grid, edit done)
+  }
+
+  done
+}
+
+fn Channel.admit_in_epoch(
+  edit self,
+  offer: Offer,
+  span: Span,
+  epoch: Epoch,
+  off_grid: Setting?,
+  edit done: Admission,
+) {
   claim @name == old @name and @track.extends(old @track) and identical(@scales, old @scales)
   claim every i in old @track.pieces.size..@track.pieces.size {
     piece_is_from(@track.pieces[i], offer, epoch.instrument, span)
@@ -206,54 +267,30 @@ fn Channel.admit_in_epoch(edit self, offer: Offer, span: Span, epoch: Epoch, off
     .map(part => part.span)
   for verdict in @verdicts(span, setting.rate, epoch, off_grid, repeats) {
     if verdict.objection is some(reason) {
-      @refuse(offer, verdict.span, reason)
+      if @refuse(offer, verdict.span, reason) is some(refused) { done.refused.push(refused) }
     } else if offer.written.has_position_in(verdict.span) {
       // Only samples that are accepted settle an epoch.
       if @settled.times.label_at(verdict.span.start) is none { @settle(epoch.span, epoch) }
-      @add_pieces(offer, epoch.instrument, verdict.span)
+      done.kept.append(@add_pieces(offer, epoch.instrument, verdict.span))
     }
   }
 }
 
-// Whether any sample that the offer sent for the span differs from the winner's for that time.
-fn differs(offer: Offer, winner: Offer, span: Span) -> Bool {
-  lost = offer.sent.positions_in(span)
-  for position in lost.first..lost.end {
-    kept = winner.sent.nearest(offer.sent.time_of(position))
-    if offer.value_at(position) != winner.value_at(kept) { return true }
-  }
+// Once an archive has had its turn, what it said binds the lower ones. All of its description
+// counts, or a lower archive that doesn't know of a change could be spliced across it.
+pub fn Channel.end_turn(edit self, archive: Rank, described: Description, has_supplied: Bool) {
+  claim identical(self, Channel { ..old self, settled: @settled, scales: @scales })
 
-  false
-}
-
-// Whether it's a copy of an earlier offer. Those are in order.
-fn is_copy(offer: Offer, earlier: [Offer]) -> Bool {
-  tied = earlier[earlier.partition_point(other => other.sent.start() < offer.sent.start())..]
-  tied.any(other => other.sent.grid == offer.sent.grid and other.values == offer.values)
-}
-
-// Part of a gap in which an offer was neither kept nor refused. The samples that it has there were
-// lost to its own archive's other records, or to a better archive's sample across an epoch's edge.
-data Loss { offer: Offer, span: Span }
-
-fn Loss.sent_span(self) -> Span { @offer.sent.span_of(@offer.written.positions_in(@span)) }
-
-// Lists all that a record lost, if any of it differs from what was kept. `winners` has the offer
-// that each of the archive's pieces was cut from.
-fn Channel.list_overlaps(edit self, losses: [Loss], winners: Map<Label, Offer>) {
-  claim identical(self, Channel { ..old self, refusals: @refusals })
-
-  var differing = Set<Size>()
-  for loss in losses {
-    span = loss.sent_span()
-    for part in @track.taken(span, loss.offer.written.rate) {
-      winner = winners.get(part.label) else continue
-      if differs(loss.offer, winner, part.span) { differing.add(loss.offer.number) }
+  @settled.add_rates(@track, archive)
+  for entry in described.times.entries {
+    epoch = described.epochs[entry.label]
+    if has_supplied {
+      @settle(entry.span, epoch)
+    } else {
+      for unsettled in @settled.times.gaps(entry.span) {
+        @scales.add(unsettled, epoch.instrument.scale)
+      }
     }
-  }
-
-  for loss in losses {
-    if differing.has(loss.offer.number) { @refuse(loss.offer, loss.span, :overlap) }
   }
 }
 
@@ -282,37 +319,48 @@ pub spec fn was_sent(piece: Piece, channel: Str, records: [Record], epochs: [Epo
   }
 }
 
-proof fn cut_as_sent(
+// Whether the piece is part of this record, at times that give each sample the instrument that was
+// described for it.
+spec fn was_cut_from(piece: Piece, unmoved: Offer, described: Description) -> Bool {
+  opaque
+
+  piece.archive == unmoved.archive
+    and piece.sent.grid == unmoved.sent.grid
+    and piece.sent.lines_up_with(piece.setup.grid)
+    and piece.is_cut_from(piece.sent.first, unmoved.values)
+    and was_described(piece, described.channel, described.epochs)
+    and every position: Int {
+      sent_for = piece.sent.exact_time(position)
+      if piece.has(position) {
+        gives(described.epochs, described.channel, piece.setup.instrument, sent_for)
+      }
+    }
+}
+
+proof fn admitted_was_cut(
   piece: Piece,
   unmoved: Offer,
   offer: Offer,
-  part: Entry,
-  gap: Span,
-  records: [Record],
+  span: Span,
+  hole: Span,
   described: Description,
 ) {
-  require is_among(unmoved, records, described.channel, unmoved.archive)
-    and offer.is_move_of(unmoved)
-  require keeps_instruments(offer, gap, described) and part.label < described.epochs.size
-  require every time: Int {
-    if part.span.has(time) {
-      gap.has(time) and has_label(described.times.entries, time, part.label)
-    }
-  }
-
-  spec instrument = described.epochs[part.label].instrument
-
-  require piece_is_from(piece, offer, instrument, part.span)
-
-  claim was_sent(piece, described.channel, records, described.epochs)
+  require offer.is_move_of(unmoved) and keeps_instruments(offer, hole, described)
+  require hole.start <= span.start and span.end <= hole.end
+  require was_admitted(piece, offer, span, described)
+  claim was_cut_from(piece, unmoved, described)
 
   prove every position: Int {
     if piece.has(position) {
-      gives(described.epochs, described.channel, instrument, offer.sent.exact_time(position))
+      sent_for = offer.sent.exact_time(position)
+      gives(described.epochs, described.channel, piece.setup.instrument, sent_for)
     }
   } by {
-    prove has_label(described.times.entries, offer.written.exact_time(position), part.label)
+    prove piece.sent_span.has(offer.written.exact_time(position))
+    prove keeps_instrument(offer, position, described)
   }
+
+  prove piece.sent_span.has(piece.sent_span.start) and piece.sent_span.has(piece.sent_span.end - 1)
 }
 
 // Whether one of the channel's epochs has the piece's instrument, for all of the piece's time.
@@ -328,116 +376,20 @@ pub spec fn was_described(piece: Piece, channel: Str, epochs: [Epoch]) -> Bool {
 }
 
 // Whether the channel has kept its pieces, and any new ones are from this archive's reply.
-pub spec fn Channel.is_patch_of(
-  self,
+pub spec fn is_patch_of(
+  channel: Channel,
   earlier: Channel,
   archive: Rank,
   records: [Record],
   epochs: [Epoch],
 ) -> Bool {
-  @name == earlier.name
-    and @track.extends(earlier.track)
-    and every i in earlier.track.pieces.size..@track.pieces.size {
-      @track.pieces[i].archive == archive
-        and was_sent(@track.pieces[i], @name, records, epochs)
-        and was_described(@track.pieces[i], @name, epochs)
+  channel.name == earlier.name
+    and channel.track.extends(earlier.track)
+    and every i in earlier.track.pieces.size..channel.track.pieces.size {
+      channel.track.pieces[i].archive == archive
+        and was_sent(channel.track.pieces[i], channel.name, records, epochs)
+        and was_described(channel.track.pieces[i], channel.name, epochs)
     }
-}
-
-// Returns the channel's records that reach into each gap, at their own times.
-fn Channel.offers_by_gap(
-  self,
-  archive: Rank,
-  gaps: [Span],
-  records: [Record],
-) -> List<List<Offer>> {
-  from records
-  claim every in_gap in result {
-    every unmoved in in_gap { is_among(unmoved, records, @name, archive) }
-  }
-
-  var offers = List.filled(gaps.size, List<Offer>())
-  for number, record in records {
-    if record.channel != @name { continue }
-    unmoved = Offer.unmoved(archive, number, record)
-    for at in gaps.partition_point(gap => gap.end <= record.start)..gaps.size {
-      if unmoved.sent_span().end <= gaps[at].start { break }
-      offers[at].push(unmoved)
-    }
-  }
-
-  offers
-}
-
-fn Channel.patch(
-  edit self,
-  archive: Rank,
-  gaps: [Span],
-  records: [Record],
-  epochs: [Epoch],
-  edit grids: List<Grid>,
-) {
-  claim @is_patch_of(old self, archive, records, epochs)
-  claim @heeds_scales_of(old self)
-
-  described = Description.new(@name, epochs)
-  earlier_pieces = @track.pieces.size
-  var winners = Map<Label, Offer>(), losses = List<Loss>()
-  for at, offers in @offers_by_gap(archive, gaps, records) {
-    invariant @is_patch_of(old self, archive, records, epochs)
-
-    gap = gaps[at]
-    off_grid = @off_grid_setting(gap, offers)
-    var previous: Grid? = none  // of the last record that was kept or refused in this gap
-    for index, unmoved in offers {
-      site = Site { channel: self, hole: gap, described }
-      offer = site.place(unmoved, site.likely_grids(previous, grids), offers[index + 1..])
-      span = offer.sent_or_written_span().overlap(gap) else continue
-
-      (piece_count, refusal_count) = (@track.pieces.size, @refusals.size)
-      for part in described.times.gaps(span) { @refuse(offer, part, :undescribed) }
-
-      parts = described.times.cut(span)
-      for part in parts {
-        prove has_label(parts, part.span.start, part.label)
-        prove has_label(parts, part.span.end - 1, part.label)
-        spec count = @track.pieces.size
-        @admit_in_epoch(offer, part.span, epochs[part.label], off_grid)
-        prove every i in count..@track.pieces.size {
-          was_sent(@track.pieces[i], @name, records, epochs)
-        } by {
-          cut_as_sent(@track.pieces[i], unmoved, offer, part, gap, records, described)
-        }
-      }
-
-      kept = @track.pieces[piece_count..].map(piece => piece.sent_span)
-      judged = kept + @refusals[refusal_count..].map(refusal => refusal.span)
-      if not kept.is_empty() { grids.push_unique(offer.written) }
-      if not judged.is_empty() { previous = offer.written }
-
-      for label in piece_count..@track.pieces.size { winners[label] = offer }
-      if is_copy(unmoved, offers[..index]) { continue }
-      for lost in timeline.uncovered(span, judged) {
-        if offer.written.has_position_in(lost) { losses.push(Loss { offer, span: lost }) }
-      }
-    }
-  }
-
-  @list_overlaps(losses, winners)
-  @settled.add_rates(@track, archive)
-
-  // All of the description counts, or a lower archive that doesn't know of a change could be
-  // spliced across it.
-  for entry in described.times.entries {
-    epoch = epochs[entry.label]
-    if @track.pieces.size > earlier_pieces {
-      @settle(entry.span, epoch)
-    } else {
-      for unsettled in @settled.times.gaps(entry.span) {
-        @scales.add(unsettled, epoch.instrument.scale)
-      }
-    }
-  }
 }
 
 // The station's three channels over one span.
@@ -478,7 +430,7 @@ pub fn Patchwork.patch(edit self, archive: Rank, take records: List<Record>, epo
   // No piece is lost, and each new value was sent for its channel, time, rate and instrument.
   claim @span == old @span and @channels.size == old @channels.size
   claim every i, channel in @channels {
-    channel.is_patch_of(old @channels[i], archive, old records, epochs)
+    is_patch_of(channel, old @channels[i], archive, old records, epochs)
   }
 
   // No new piece has a scale that's disputed by a better archive which supplied no samples.
@@ -486,6 +438,99 @@ pub fn Patchwork.patch(edit self, archive: Rank, take records: List<Record>, epo
 
   records.sort_by_int(record => record.start)
   for edit channel in @channels {
-    channel.patch(archive, channel.holes(@span), records, epochs, edit @grids)
+    patch_channel(edit channel, @span, archive, records, epochs, edit @grids)
   }
+}
+
+fn patch_channel(
+  edit channel: Channel,
+  span: Span,
+  archive: Rank,
+  records: [Record],
+  epochs: [Epoch],
+  edit grids: List<Grid>,
+) {
+  claim is_patch_of(channel, old channel, archive, records, epochs)
+  claim channel.heeds_scales_of(old channel)
+
+  described = Description.new(channel.name, epochs)
+  missing = channel.holes(span)
+  by_hole = offers_by_hole(channel.name, archive, missing, records)
+  var attempts = List<List<Attempt>>()
+  for at, offers in by_hole {
+    invariant is_patch_of(channel, old channel, archive, records, epochs)
+
+    attempts.push(fill(edit channel, missing[at], offers, described, edit grids))
+  }
+
+  for loss in overlaps.find(channel.track, attempts) {
+    _ = channel.refuse(loss.offer, loss.span, :overlap)
+  }
+
+  has_supplied = attempts.any(in_hole => in_hole.any(tried => not tried.admission.kept.is_empty()))
+  channel.end_turn(archive, described, has_supplied)
+}
+
+// Returns the channel's records that reach into each hole, unmoved.
+fn offers_by_hole(
+  channel: Str,
+  archive: Rank,
+  missing: [Span],
+  records: [Record],
+) -> List<List<Offer>> {
+  from records
+  claim every in_hole in result {
+    every unmoved in in_hole { is_among(unmoved, records, channel, archive) }
+  }
+
+  var offers = List.filled(missing.size, List<Offer>())
+  for number, record in records {
+    if record.channel != channel { continue }
+    unmoved = Offer.unmoved(archive, number, record)
+    for at in missing.partition_point(hole => hole.end <= record.start)..missing.size {
+      if unmoved.sent_span().end <= missing[at].start { break }
+      offers[at].push(unmoved)
+    }
+  }
+
+  offers
+}
+
+// Places each of one archive's offers for a hole, and then has the channel admit it.
+fn fill(
+  edit channel: Channel,
+  hole: Span,
+  offers: [Offer],
+  described: Description,
+  edit grids: List<Grid>,
+) -> List<Attempt> {
+  from offers
+  proved require every offer in offers { offer.is_unmoved() }
+  claim channel.name == old channel.name and channel.track.extends(old channel.track)
+  claim channel.heeds_scales_of(old channel) and identical(channel.scales, old channel.scales)
+  claim every i in old channel.track.pieces.size..channel.track.pieces.size {
+    any unmoved in offers { was_cut_from(channel.track.pieces[i], unmoved, described) }
+  }
+
+  off_grid = channel.off_grid_setting(hole, offers)
+  var attempts = List<Attempt>()
+  var previous: Grid? = none  // of the last record that was kept or refused in this hole
+  for index, unmoved in offers {
+    site = Site { channel, hole, described }
+    offer = site.place(unmoved, site.likely_grids(previous, grids), offers[index + 1..])
+    span = offer.sent_or_written_span().overlap(hole) else continue
+    spec count = channel.track.pieces.size
+    admission = channel.admit(offer, span, described, off_grid)
+    prove every i in count..channel.track.pieces.size {
+      was_cut_from(channel.track.pieces[i], unmoved, described)
+    } by {
+      admitted_was_cut(channel.track.pieces[i], unmoved, offer, span, hole, described)
+    }
+
+    if not admission.kept.is_empty() { grids.push_unique(offer.written) }
+    if not (admission.kept.is_empty() and admission.refused.is_empty()) { previous = offer.written }
+    attempts.push(Attempt { offer, admission })
+  }
+
+  attempts
 }

@@ -135,8 +135,9 @@ pub spec fn Track.extends(self, earlier: Track) -> Bool {
     and every i, piece in earlier.pieces { identical(@pieces[i], piece) }
 }
 
-// Gives the piece the time that's still free. Pieces have to come in order of rank.
-pub fn Track.add(edit self, take piece: Piece) {
+// Gives the piece the time that's still free, and returns its label. Pieces have to come in order
+// of rank.
+pub fn Track.add(edit self, take piece: Piece) -> Label {
   require if @pieces.last() is some(last) { last.archive <= piece.archive }
   claim identical(@pieces, old @pieces + [old piece])
 
@@ -151,8 +152,10 @@ pub fn Track.add(edit self, take piece: Piece) {
     if has_label(old @owners.entries, time, label) { has_label(@owners.entries, time, label) }
   }
 
-  @owners.fill(piece.sent_span, @pieces.size)
+  label = @pieces.size
+  @owners.fill(piece.sent_span, label)
   @pieces.push(piece)
+  label
 }
 
 pub spec fn Track.has_time(self, time: Int) -> Bool {

@@ -20,8 +20,8 @@ test "a piece keeps just the values in its span" {
 
 test "a lower archive gets only the positions that are free" {
   var track = Track.new()
-  track.add(piece(0, 2, [1, 1]))
-  track.add(piece(1, 1, [5, 6, 7, 8]))
+  _ = track.add(piece(0, 2, [1, 1]))
+  _ = track.add(piece(1, 1, [5, 6, 7, 8]))
 
   runs = track.runs(seconds(0, 9))
   expect runs.map(run => (run.piece.archive, run.positions.first)) == [(1, 1), (0, 2), (1, 4)]
@@ -34,7 +34,7 @@ test "a lower archive gets only the positions that are free" {
 test "a piece takes the time that it was sent for, but a gap is listed by its written times" {
   var track = Track.new()
   for (first, late) in [(1, 200), (4, -100)] {
-    track.add(cut(0, first, [1], seconds(0, 9), late) else panic("it has a value"))
+    _ = track.add(cut(0, first, [1], seconds(0, 9), late) else panic("it has a value"))
   }
 
   gap = track.gaps(seconds(1, 4))[0]
