@@ -1,6 +1,6 @@
 // Finds the samples that were lost because their own archive sent other values for the same times.
+import ./channel { Admission }
 import ./offer { Offer }
-import ./patchwork { Admission }
 import ./spans { Span }
 import ./timeline { Label }
 import ./track { Track }

@@ -1,9 +1,10 @@
 // A slow model of how replies are patched together, written from the rules in README.md and
 // NOTES.md. It keeps a slot for each tenth of a second, and shares no code with the program.
+import ./channel { Channel, Reason }
 import ./grid { Rate }
 import ./instruments { Epoch }
 import ./miniseed { Record }
-import ./patchwork { Channel, Patchwork, Reason, Request }
+import ./patchwork { Patchwork, Request }
 import ./sample_replies { empty_patchwork, epochs }
 import ./sample_times { ms }
 

@@ -1,396 +1,18 @@
-// Patches one station's channels together from the archives' replies, and decides which pieces
-// belong. Nothing here waits, so the result depends only on what each archive sent.
-import ./grid { Grid, Rate }
-import ./holes
-import ./instruments { Description, Epoch, Instrument, gives }
+// Patches one station's channels together from the archives' replies. Nothing here waits, so the
+// result depends only on what each archive sent. In an archive's turn at a channel:
+// 1. holes.stet says where samples are missing.
+// 2. placing.stet chooses the times for each record that reaches into a hole.
+// 3. channel.stet keeps or refuses that record's samples.
+// 4. overlaps.stet finds the samples that lost to the archive's own other records.
+import ./channel { Channel }
+import ./grid { Grid }
+import ./instruments { Description, Epoch }
 import ./miniseed { Record }
 import ./offer { Offer, Rank }
 import ./overlaps { Attempt }
-import ./placing { Site, keeps_instrument, keeps_instruments }
-import ./scales { Scales }
-import ./settlements { Settlement, Settlements }
-import ./spans { Span, covers }
-import ./timeline { Entry, Label, has_label }
-import ./track { Piece, Setting, Taken, Track }
-
-pub type Reason =
-  | undescribed  // The archive doesn't say which instrument took these samples at this rate.
-  | different_rate
-  | different_instrument
-  | off_grid  // The gap's sides share their positions, and the archive has no sample on those.
-  | overlap   // Another of the archive's records has these times, with other values.
-
-pub data Refusal { archive: Rank, reason: Reason, span: Span }
-
-pub type Channel {
-  pub readonly name: Text,
-  pub readonly track: Track = Track.new(),
-  pub readonly refusals: List<Refusal> = [],
-
-  // The best archive that supplies samples from an epoch settles its instrument and its rates.
-  // An archive that supplies any samples settles the instrument for its other epochs too.
-  settled: Settlements = Settlements.new(),
-
-  // For the times whose best description is from an archive that supplied no samples.
-  pub readonly scales: Scales = Scales.new(),
-}
-  // A piece is accepted only for time that's free, so all of its samples are used.
-  claim every label, piece in @track.pieces {
-    every time: Int {
-      if piece.sent_span.has(time) { has_label(@track.owners.entries, time, label) }
-    }
-  }
-
-// This ties the claims on runs and sets, which speak of owned time, to the pieces themselves.
-pub proof fn every_accepted_sample_is_used(channel: Channel, piece: Piece, position: Int) {
-  claim channel.track.supplies(piece, position)
-    == (piece.has(position) and any kept in channel.track.pieces { identical(kept, piece) })
-}
-
-// Returns the parts of the span in which samples are missing.
-pub fn Channel.holes(self, span: Span) -> List<Span> { holes.find(@track, @settled, span) }
-
-// Returns the parts of the span in which a sample with this setting would be a second value. Across
-// an epoch's edge, that takes a kept sample with the same rate and instrument.
-pub fn Channel.second_values(self, span: Span, setting: Setting) -> List<Taken> {
-  @track.taken(span, setting.rate).filter(part => {
-    not part.is_overhang or @track.pieces[part.label].setup.instrument == setting.instrument
-  })
-}
-
-fn is_written_in(offer: Offer, span: Span) -> Bool {
-  offer.written_span().overlap(span) is some(shared) and offer.written.has_position_in(shared)
-}
-
-// Returns the setting whose samples are refused as off the grid in this gap, if any are. `offers`
-// is all that one archive has there. If the sides differ, or one of those lines up with them, then
-// the station's own clock may have stepped or drifted.
-fn Channel.off_grid_setting(self, gap: Span, offers: [Offer]) -> Setting? {
-  [before, after] = @track.sides_of(gap) else return none
-  if before.setup != after.setup { return none }
-  lines_up = offers.any(
-    offer => offer.moved_to(before.setup.grid) is some(moved) and is_written_in(moved, gap)
-  )
-  if lines_up { none } else { before.setup.setting() }
-}
-
-// Lists the offer's samples in the span as refused, and returns the span that was listed.
-pub fn Channel.refuse(edit self, offer: Offer, span: Span, reason: Reason) -> Span? {
-  claim identical(self, Channel { ..old self, refusals: @refusals })
-
-  refused = try offer.written_span().overlap(span)
-  if not offer.has_either_time_in(refused) { return none }
-  @refusals.push(Refusal { archive: offer.archive, reason, span: refused })
-  refused
-}
-
-// Why samples can't go in a span, if they can't. The span is settled all through, or not at all.
-pub data Verdict { span: Span, objection: Reason? }
-
-// Says which parts of a span in the epoch are closed to samples at this rate. This is the one place
-// that weighs a sample's rate and instrument. In the `repeats`, a sample is left out as a second
-// value whatever has been settled, so those get no verdict unless the epoch itself is at fault.
-pub fn Channel.verdicts(
-  self,
-  span: Span,
-  rate: Rate,
-  epoch: Epoch,
-  off_grid: Setting? = none,
-  repeats: [Span] = [],
-) -> List<Verdict> {
-  claim every verdict in result {
-    if verdict.objection is none {
-      span.start <= verdict.span.start
-        and verdict.span.end <= span.end
-        and @scales.allows(epoch.instrument.scale, verdict.span)
-    }
-  }
-
-  if not describes_rate(epoch, rate) { return [Verdict { span, objection: :undescribed }] }
-
-  disputed = @scales.disputed(span, epoch.instrument.scale)
-  var verdicts = disputed.map(part => Verdict { span: part, objection: :different_instrument })
-
-  setting = Setting { rate, instrument: epoch.instrument }
-  clock_objection: Reason? = if off_grid == setting { :off_grid } else { none }
-  for part in timeline.uncovered(span, disputed + repeats) {
-    for unsettled in @settled.times.gaps(part) {
-      verdicts.push(Verdict { span: unsettled, objection: clock_objection })
-    }
-
-    for entry in @settled.times.cut(part) {
-      objection = mismatch(setting, @settled.list[entry.label]) else clock_objection
-      verdicts.push(Verdict { span: entry.span, objection })
-    }
-  }
-
-  verdicts
-}
-
-fn mismatch(setting: Setting, settled: Settlement) -> Reason? {
-  if not (settled.rates.is_empty() or settled.rates.has(setting.rate)) { return :different_rate }
-  if setting.instrument != settled.instrument { :different_instrument } else { none }
-}
-
-// An epoch's rate is written in decimal, so it's only close to one such as 1/60.
-fn describes_rate(epoch: Epoch, rate: Rate) -> Bool {
-  hertz = epoch.hertz else return true
-  (hertz / rate.hertz() - 1.0).abs() < 0.001
-}
-
-spec fn piece_is_from(piece: Piece, offer: Offer, instrument: Instrument, span: Span) -> Bool {
-  piece.is_part_of(offer, instrument)
-    and span.start <= piece.sent_span.start
-    and piece.sent_span.end <= span.end
-}
-
-// Takes only free time in which the offer has samples, so that a gap's sides always have some.
-// Returns the new pieces' times and labels.
-fn Channel.add_pieces(edit self, offer: Offer, instrument: Instrument, span: Span) -> List<Entry> {
-  // Afterward, none of its samples in the span is in a gap.
-  claim every position: Int {
-    if offer.has(position) and offer.written.is_in(position, span) {
-      @track.has_time(offer.written.exact_time(position))
-    }
-  }
-
-  claim @track.extends(old @track)
-  claim every piece in @track.pieces[old @track.pieces.size..] {
-    piece_is_from(piece, offer, instrument, span)
-  }
-
-  claim identical(self, Channel { ..old self, track: @track })
-
-  var added = List<Entry>()
-  gaps = @track.gaps(span)
-  for at, free in gaps {
-    invariant every time: Int {
-      if covers(gaps[at..], time) { not @track.has_time(time) }
-    }
-
-    invariant every position: Int {
-      if offer.has(position) and offer.written.is_in(position, span) {
-        @track.has_time(offer.written.exact_time(position))
-          or covers(gaps[at..], offer.written.exact_time(position))
-      }
-    }
-
-    prove covers(gaps, free.start) and covers(gaps, free.end - 1)
-    piece = Piece.cut(offer, instrument, free) else continue
-    added.push(Entry { span: piece.sent_span, label: @track.add(piece) })
-  }
-
-  added
-}
-
-// Gives the epoch's instrument to the part of the span that isn't settled yet, except where its
-// scale is disputed.
-fn Channel.settle(edit self, span: Span, epoch: Epoch) {
-  claim identical(self, Channel { ..old self, settled: @settled })
-
-  @settled.add(@scales.undisputed(span, epoch.instrument.scale), epoch)
-}
-
-// Whether no piece that's new has a scale that the earlier channel disputed for any of its time.
-pub spec fn Channel.heeds_scales_of(self, earlier: Channel) -> Bool {
-  every i in earlier.track.pieces.size..@track.pieces.size {
-    earlier.scales.allows(@track.pieces[i].setup.instrument.scale, @track.pieces[i].sent_span)
-  }
-}
-
-// What became of an offer in a span. Any of its samples that were neither kept nor refused there
-// were second values.
-pub data Admission { span: Span, kept: List<Entry> = [], refused: List<Span> = [] }
-
-// Whether the piece is part of the offer in this span, with the instrument of an epoch that the
-// description gives for all of the piece's time.
-pub spec fn was_admitted(piece: Piece, offer: Offer, span: Span, described: Description) -> Bool {
-  opaque
-
-  any label in 0..described.epochs.size {
-    piece_is_from(piece, offer, described.epochs[label].instrument, span) and every time: Int {
-      if piece.sent_span.has(time) { has_label(described.times.entries, time, label) }
-    }
-  }
-}
-
-// Keeps or refuses the offer's samples in a span that's inside a hole.
-pub fn Channel.admit(
-  edit self,
-  offer: Offer,
-  span: Span,
-  described: Description,
-  off_grid: Setting?,
-) -> Admission {
-  claim @name == old @name and @track.extends(old @track) and identical(@scales, old @scales)
-  claim every i in old @track.pieces.size..@track.pieces.size {
-    was_admitted(@track.pieces[i], offer, span, described)
-  }
-
-  claim @heeds_scales_of(old self)
-
-  var done = Admission { span }
-  for part in described.times.gaps(span) {
-    if @refuse(offer, part, :undescribed) is some(refused) { done.refused.push(refused) }
-  }
-
-  parts = described.times.cut(span)
-  for part in parts {
-    prove every time: Int {
-      if part.span.has(time) { has_label(parts, time, part.label) }
-    }
-
-    @admit_in_epoch(offer, part.span, described.epochs[part.label], off_grid, edit done)
-  }
-
-  done
-}
-
-fn Channel.admit_in_epoch(
-  edit self,
-  offer: Offer,
-  span: Span,
-  epoch: Epoch,
-  off_grid: Setting?,
-  edit done: Admission,
-) {
-  claim @name == old @name and @track.extends(old @track) and identical(@scales, old @scales)
-  claim every i in old @track.pieces.size..@track.pieces.size {
-    piece_is_from(@track.pieces[i], offer, epoch.instrument, span)
-  }
-
-  claim @heeds_scales_of(old self)
-
-  setting = Setting { rate: offer.written.rate, instrument: epoch.instrument }
-  repeats = @second_values(span, setting)
-    .filter(part => part.is_overhang and offer.has_either_time_in(part.span))
-    .map(part => part.span)
-  for verdict in @verdicts(span, setting.rate, epoch, off_grid, repeats) {
-    if verdict.objection is some(reason) {
-      if @refuse(offer, verdict.span, reason) is some(refused) { done.refused.push(refused) }
-    } else if offer.written.has_position_in(verdict.span) {
-      // Only samples that are accepted settle an epoch.
-      if @settled.times.label_at(verdict.span.start) is none { @settle(epoch.span, epoch) }
-      done.kept.append(@add_pieces(offer, epoch.instrument, verdict.span))
-    }
-  }
-}
-
-// Once an archive has had its turn, what it said binds the lower ones. All of its description
-// counts, or a lower archive that doesn't know of a change could be spliced across it.
-pub fn Channel.end_turn(edit self, archive: Rank, described: Description, has_supplied: Bool) {
-  claim identical(self, Channel { ..old self, settled: @settled, scales: @scales })
-
-  @settled.add_rates(@track, archive)
-  for entry in described.times.entries {
-    epoch = described.epochs[entry.label]
-    if has_supplied {
-      @settle(entry.span, epoch)
-    } else {
-      for unsettled in @settled.times.gaps(entry.span) {
-        @scales.add(unsettled, epoch.instrument.scale)
-      }
-    }
-  }
-}
-
-spec fn is_among(offer: Offer, records: [Record], channel: Str, archive: Rank) -> Bool {
-  any record in records {
-    record.channel == channel and identical(offer, Offer.unmoved(archive, offer.number, record))
-  }
-}
-
-// Whether the piece is part of one of the channel's records, at that record's rate. The record's
-// start may have been moved by up to a quarter of a period, but each sample has the instrument for
-// the time that it was sent for.
-pub spec fn was_sent(piece: Piece, channel: Str, records: [Record], epochs: [Epoch]) -> Bool {
-  opaque
-
-  any record in records {
-    record.channel == channel
-      and record.rate == piece.setup.grid.rate
-      and piece.sent.grid == Grid { rate: record.rate, origin: record.start }
-      and piece.setup.grid.lines_up(piece.sent.first, record.start)
-      and piece.is_cut_from(piece.sent.first, record.values)
-      and every position: Int {
-        sent_for = piece.sent.exact_time(position)
-        if piece.has(position) { gives(epochs, channel, piece.setup.instrument, sent_for) }
-      }
-  }
-}
-
-// Whether the piece is part of this record, at times that give each sample the instrument that was
-// described for it.
-spec fn was_cut_from(piece: Piece, unmoved: Offer, described: Description) -> Bool {
-  opaque
-
-  piece.archive == unmoved.archive
-    and piece.sent.grid == unmoved.sent.grid
-    and piece.sent.lines_up_with(piece.setup.grid)
-    and piece.is_cut_from(piece.sent.first, unmoved.values)
-    and was_described(piece, described.channel, described.epochs)
-    and every position: Int {
-      sent_for = piece.sent.exact_time(position)
-      if piece.has(position) {
-        gives(described.epochs, described.channel, piece.setup.instrument, sent_for)
-      }
-    }
-}
-
-proof fn admitted_was_cut(
-  piece: Piece,
-  unmoved: Offer,
-  offer: Offer,
-  span: Span,
-  hole: Span,
-  described: Description,
-) {
-  require offer.is_move_of(unmoved) and keeps_instruments(offer, hole, described)
-  require hole.start <= span.start and span.end <= hole.end
-  require was_admitted(piece, offer, span, described)
-  claim was_cut_from(piece, unmoved, described)
-
-  prove every position: Int {
-    if piece.has(position) {
-      sent_for = offer.sent.exact_time(position)
-      gives(described.epochs, described.channel, piece.setup.instrument, sent_for)
-    }
-  } by {
-    prove piece.sent_span.has(offer.written.exact_time(position))
-    prove keeps_instrument(offer, position, described)
-  }
-
-  prove piece.sent_span.has(piece.sent_span.start) and piece.sent_span.has(piece.sent_span.end - 1)
-}
-
-// Whether one of the channel's epochs has the piece's instrument, for all of the piece's time.
-pub spec fn was_described(piece: Piece, channel: Str, epochs: [Epoch]) -> Bool {
-  opaque
-
-  any epoch in epochs {
-    epoch.channel == channel
-      and identical(epoch.instrument, piece.setup.instrument)
-      and epoch.span.start <= piece.sent_span.start
-      and piece.sent_span.end <= epoch.span.end
-  }
-}
-
-// Whether the channel has kept its pieces, and any new ones are from this archive's reply.
-pub spec fn is_patch_of(
-  channel: Channel,
-  earlier: Channel,
-  archive: Rank,
-  records: [Record],
-  epochs: [Epoch],
-) -> Bool {
-  channel.name == earlier.name
-    and channel.track.extends(earlier.track)
-    and every i in earlier.track.pieces.size..channel.track.pieces.size {
-      channel.track.pieces[i].archive == archive
-        and was_sent(channel.track.pieces[i], channel.name, records, epochs)
-        and was_described(channel.track.pieces[i], channel.name, epochs)
-    }
-}
+import ./placing { Site }
+import ./provenance { admitted_was_cut, is_among, is_patch_of, was_cut_from }
+import ./spans { Span }
 
 // The station's three channels over one span.
 pub type Patchwork {
@@ -402,7 +24,7 @@ pub type Patchwork {
 }
 
 pub fn Patchwork.new(span: Span, channel_names: [Text]) -> Patchwork {
-  Patchwork { span, channels: channel_names.map(name => Channel { name }) }
+  Patchwork { span, channels: channel_names.map(name => Channel.new(name)) }
 }
 
 // A span of one channel, by its full name.

@@ -1,4 +1,7 @@
 import random { Rng }
+import ./channel { Reason, Refusal }
+import ./grid { Rate }
+import ./instruments { Instrument }
 import ./patch_model { Account, Reply, Samples, expect_as_modeled }
 import ./sample_replies { empty_patchwork, epochs, record }
 import ./sample_times { ms }

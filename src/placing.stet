@@ -1,9 +1,9 @@
 // Chooses the times at which a record is written. It joins a set that it lines up with, unless the
 // move would change a sample's fate or misstate a seam with other samples.
+import ./channel { Channel }
 import ./grid { Grid, Positions, Rate }
 import ./instruments { Description, Instrument, gives }
 import ./offer { Offer }
-import ./patchwork { Channel }
 import ./spans { Span }
 import ./timeline { Entry, Label, has_label }
 import ./track { Setting }

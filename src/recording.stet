@@ -3,8 +3,9 @@
 import io
 import json { Json }
 import ./catalog { Station }
+import ./channel { Channel, Reason }
 import ./instruments { Instrument }
-import ./patchwork { Channel, Patchwork, Reason }
+import ./patchwork { Patchwork }
 import ./sets { Column, SampleSet }
 import ./spans { Span }
 import ./track { Piece, Run }

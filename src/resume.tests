@@ -6,8 +6,8 @@ import server/scenarios {
   CommandResult, Peers, main_host, read_file, remove_file, set_peer, start_command, wait,
   run_command, write_file,
 }
+import ./channel { Reason }
 import ./fake_archives { FakeArchives, Holding, at_20_hertz, steady }
-import ./patchwork { Reason }
 import ./sample_manifests { empty_manifest, time_at, two_rows, whole_manifest }
 import ./tool_runs {
   contents, fetch_command, list_archives, list_quakes, list_stations_with_directions, manifest,

@@ -1,8 +1,8 @@
 // Decides whether a new recording may replace an old one, which it may if every old sample is safe.
+import ./channel { Channel, Reason }
 import ./earlier { Stretch }
 import ./grid { Lag }
 import ./offer { Rank }
-import ./patchwork { Channel, Reason }
 import ./recording { Findings }
 import ./spans { Span }
 import ./timeline { Timeline }
