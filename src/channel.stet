@@ -102,9 +102,12 @@ fn describes_rate(epoch: Epoch, rate: Rate) -> Bool {
 // Returns the parts of the span in which a sample with this setting would be a second value. Across
 // an epoch's edge, that takes a kept sample with the same rate and instrument.
 pub fn Channel.second_values(self, span: Span, setting: Setting) -> List<Taken> {
-  @track.taken(span, setting.rate).filter(part => {
+  var taken = @track.taken(span, setting.rate)
+  taken.retain(part => {
     not part.is_overhang or @track.pieces[part.label].setup.instrument == setting.instrument
   })
+
+  taken
 }
 
 // Returns the setting whose samples are refused as off the grid in this hole, if any are. `offers`
@@ -177,9 +180,10 @@ fn Channel.admit_in_epoch(
   claim @heeds_scales_of(old self)
 
   setting = Setting { rate: offer.written.rate, instrument: epoch.instrument }
-  repeats = @second_values(span, setting)
-    .filter(part => part.is_overhang and offer.has_either_time_in(part.span))
-    .map(part => part.span)
+  repeats = @second_values(span, setting).filter_map(part => {
+    if part.is_overhang and offer.has_either_time_in(part.span) { part.span } else { none }
+  })
+
   for verdict in @verdicts(span, setting.rate, epoch, off_grid, repeats) {
     if verdict.objection is some(reason) {
       if @refuse(offer, verdict.span, reason) is some(refused) { done.refused.push(refused) }

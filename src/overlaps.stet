@@ -10,18 +10,23 @@ pub data Attempt { offer: Offer, admission: Admission }
 
 // Part of a hole in which an offer was neither kept nor refused. The samples that are written there
 // were lost to its own archive's other records, or to a better archive's across an epoch's edge.
-pub data Loss { offer: Offer, span: Span }
+pub data Loss { offer: read Offer, span: Span }
 
 // Returns all that a record lost, if any of it differs from what its archive's others supplied.
 // `attempts` has one archive's, in order, for each hole.
 pub fn find(track: Track, attempts: [List<Attempt>]) -> List<Loss> {
   from attempts
 
-  var winners = Map<Label, Offer>(), losses = List<Loss>()
+  var winners = Map<Label, read Offer>(), losses = List<Loss>()
   for in_hole in attempts {
     for at, attempt in in_hole {
       for piece in attempt.admission.kept { winners[piece.label] = attempt.offer }
-      if not attempt.is_copy(in_hole[..at]) { losses.append(attempt.losses()) }
+      if attempt.is_copy(in_hole[..at]) { continue }
+      for span in attempt.unjudged() {
+        if attempt.offer.written.has_position_in(span) {
+          losses.push(Loss { offer: attempt.offer, span })
+        }
+      }
     }
   }
 
@@ -43,11 +48,11 @@ fn Attempt.is_copy(self, earlier: [Attempt]) -> Bool {
   tied.any(other => other.offer.sent.grid == sent.grid and other.offer.values == @offer.values)
 }
 
-fn Attempt.losses(self) -> List<Loss> {
-  judged = @admission.kept.map(piece => piece.span) + @admission.refused
+// Returns the parts of its time in the hole that were neither kept nor refused.
+fn Attempt.unjudged(self) -> List<Span> {
+  var judged = @admission.kept.map(piece => piece.span)
+  judged.extend(@admission.refused)
   timeline.uncovered(@admission.span, judged)
-    .filter(span => @offer.written.has_position_in(span))
-    .map(span => Loss { offer: @offer, span })
 }
 
 fn Loss.sent_span(self) -> Span { @offer.sent.span_of(@offer.written.positions_in(@span)) }

@@ -10,7 +10,7 @@ import ./instruments { Description, Epoch }
 import ./miniseed { Record }
 import ./offer { Offer, Rank }
 import ./overlaps { Attempt }
-import ./placing { Site }
+import ./placing { Site, likely_grids }
 import ./provenance { admitted_was_cut, is_among, is_patch_of, was_cut_from }
 import ./spans { Span }
 
@@ -135,11 +135,12 @@ fn fill(
   }
 
   off_grid = channel.off_grid_setting(hole, offers)
+  sides = channel.track.sides_of(hole).map(side => side.setup.grid)
   var attempts = List<Attempt>()
   var previous: Grid? = none  // of the last record that was kept or refused in this hole
   for index, unmoved in offers {
     site = Site { channel, hole, described }
-    offer = site.place(unmoved, site.likely_grids(previous, grids), offers[index + 1..])
+    offer = site.place(unmoved, likely_grids(sides, previous, grids), offers[index + 1..])
     span = offer.sent_or_written_span().overlap(hole) else continue
     spec count = channel.track.pieces.size
     admission = channel.admit(offer, span, described, off_grid)

@@ -13,8 +13,9 @@ pub data Site { channel: read Channel, hole: Span, described: read Description }
 
 // Returns the grids to try, in order. It's better to close the hole than to continue the previous
 // record, and better to do that than to line up with another channel.
-pub fn Site.likely_grids(self, previous: Grid?, in_use: [Grid]) -> List<Grid> {
-  var grids = @channel.track.sides_of(@hole).map(side => side.setup.grid)
+pub fn likely_grids(sides: [Grid], previous: Grid?, in_use: [Grid]) -> List<Grid> {
+  var grids = List<Grid>()
+  grids.extend(sides)
   if previous is some(grid) { grids.push(grid) }
   grids.extend(in_use)
   grids
@@ -71,7 +72,8 @@ fn Site.changes_a_fate(self, moved: Offer) -> Bool {
 
   near = moved.sent_or_written_span().overlap(@hole) else return false
   rate = moved.written.rate
-  var others = [near] + @channel.track.taken(near, rate).map(taken => taken.span)
+  var edges: List<Int> = [near.start, near.end]
+  for taken in @channel.track.taken(near, rate) { edges.extend([taken.span.start, taken.span.end]) }
   parts = @described.times.cut(near)
   for at, part in parts {
     invariant every done in parts[..at] { keeps_instruments(moved, done.span, @described) }
@@ -81,8 +83,9 @@ fn Site.changes_a_fate(self, moved: Offer) -> Bool {
     }
 
     if @changes_a_fate_in(part, moved) { return true }
-    verdicts = @channel.verdicts(part.span, rate, @described.epochs[part.label])
-    others.append(verdicts.map(verdict => verdict.span))
+    for verdict in @channel.verdicts(part.span, rate, @described.epochs[part.label]) {
+      if verdict.span.start != part.span.start { edges.push(verdict.span.start) }
+    }
   }
 
   prove every position: Int, label: Label {
@@ -93,7 +96,7 @@ fn Site.changes_a_fate(self, moved: Offer) -> Bool {
     }
   }
 
-  others.any(span => @changes_a_fate_at(span.start, moved) or @changes_a_fate_at(span.end, moved))
+  edges.any(edge => @changes_a_fate_at(edge, moved))
 }
 
 // Whether a sample that's moved into or out of this part of an epoch would fare otherwise for it.
@@ -206,8 +209,9 @@ fn Site.breaks_a_kept_seam(self, moved: Offer) -> Bool {
 // same instrument but can't join the same set. It has to be able to keep its own times.
 fn Site.breaks_the_next_seam(self, moved: Offer, later: [Offer]) -> Bool {
   (rate, last) = (moved.written.rate, last_sent_time(moved))
-  near = later[..later.partition_point(other => other.sent.start() < surroundings(moved).end)]
-  next = near.first_where(other => last_sent_time(other) >= moved.sent_span().end) else return false
+  (end, horizon) = (moved.sent_span().end, surroundings(moved).end)
+  near = later[..later.partition_point(other => other.sent.start() < horizon)]
+  next = near.first_where(other => last_sent_time(other) >= end) else return false
   next.moved_to(moved.written) is none
     and changes_seam(moved, next.written, next.positions())
     and @fate_at(last, rate) is some(fate)

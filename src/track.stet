@@ -5,7 +5,7 @@ import ./instruments { Instrument }
 import ./offer { Offer, Rank }
 import ./sent_times { SentTimes }
 import ./spans { Span, covers }
-import ./timeline { Label, Timeline, has_label }
+import ./timeline { Entry, Label, Timeline, has_label }
 
 // Samples may be spliced only if their setups are equal.
 pub data Setup { grid: Grid, instrument: Instrument }
@@ -321,9 +321,20 @@ pub data Taken { span: Span, label: Label, is_overhang: Bool }
 
 // Returns the parts of the span that pieces have, and the overhangs of those with this rate.
 pub fn Track.taken(self, span: Span, rate: Rate) -> List<Taken> {
-  owned =
-    @owners.cut(span).map(part => Taken { span: part.span, label: part.label, is_overhang: false })
-  owned + @overhangs(span, rate)
+  near = Span { start: span.start - rate.period(), end: span.end + rate.period() }
+  var taken = List<Taken>()
+  for Entry { span: owned, label } in @owners.cut(near) {
+    if owned.overlap(span) is some(part) {
+      taken.push(Taken { span: part, label, is_overhang: false })
+    }
+
+    if @pieces[label].setup.grid.rate != rate { continue }
+    for part in @overhangs(@pieces[label], span) {
+      taken.push(Taken { span: part, label, is_overhang: true })
+    }
+  }
+
+  taken
 }
 
 // A piece has one epoch's instrument, so it's cut at that epoch's edge, which may be less than half
@@ -332,14 +343,8 @@ pub fn Track.taken(self, span: Span, rate: Rate) -> List<Taken> {
 // `instruments.joined` removes an edge where one archive's reply shows that nothing changed, which
 // also lets the whole epoch be settled at once. It can't remove one between two archives' epochs,
 // or between epochs that give no rate. There the overhang is what keeps out a second value.
-fn Track.overhangs(self, span: Span, rate: Rate) -> List<Taken> {
-  near = Span { start: span.start - rate.period(), end: span.end + rate.period() }
-  @owners.cut(near).flat_map(entry => {
-    piece = @pieces[entry.label]
-    if piece.setup.grid.rate != rate { return [] }
-    shared = piece.uncut_sent_span().overlap(span) else return []
-    @gaps(shared).map(free => Taken { span: free, label: entry.label, is_overhang: true })
-  })
+fn Track.overhangs(self, piece: Piece, span: Span) -> List<Span> {
+  @gaps(piece.uncut_sent_span().overlap(span) else return [])
 }
 
 // Where two pieces meet, the edge is that of the one that came first.
