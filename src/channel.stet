@@ -59,13 +59,7 @@ pub fn Channel.verdicts(
   off_grid: Setting? = none,
   repeats: [Span] = [],
 ) -> List<Verdict> {
-  claim every verdict in result {
-    if verdict.objection is none {
-      span.start <= verdict.span.start
-        and verdict.span.end <= span.end
-        and @scales.allows(epoch.instrument.scale, verdict.span)
-    }
-  }
+  claim @are_sound(result, span, epoch)
 
   if not describes_rate(epoch, rate) { return [Verdict { span, objection: :undescribed }] }
 
@@ -74,12 +68,32 @@ pub fn Channel.verdicts(
 
   setting = Setting { rate, instrument: epoch.instrument }
   clock_objection: Reason? = if off_grid == setting { :off_grid } else { none }
-  for part in timeline.uncovered(span, disputed + repeats) {
-    for unsettled in @settled.times.gaps(part) {
-      verdicts.push(Verdict { span: unsettled, objection: clock_objection })
+  parts = timeline.uncovered(span, disputed + repeats)
+  for part in parts {
+    invariant @are_sound(verdicts, span, epoch)
+
+    prove covers(parts, part.start) and covers(parts, part.end - 1)
+    prove span.start <= part.start and part.end <= span.end
+    prove every time: Int {
+      if part.has(time) { not @scales.disputes(epoch.instrument.scale, time) }
+    } by {
+      prove covers(parts, time)
+    }
+
+    unsettled = @settled.times.gaps(part)
+    for gap in unsettled {
+      invariant @are_sound(verdicts, span, epoch)
+
+      prove covers(unsettled, gap.start) and covers(unsettled, gap.end - 1)
+      prove part.start <= gap.start and gap.end <= part.end
+      prove @scales.allows(epoch.instrument.scale, gap)
+      verdicts.push(Verdict { span: gap, objection: clock_objection })
     }
 
     for entry in @settled.times.cut(part) {
+      invariant @are_sound(verdicts, span, epoch)
+
+      prove @scales.allows(epoch.instrument.scale, entry.span)
       objection = mismatch(setting, @settled.list[entry.label]) else clock_objection
       verdicts.push(Verdict { span: entry.span, objection })
     }
@@ -271,6 +285,17 @@ fn Channel.settle(edit self, span: Span, epoch: Epoch) {
 }
 
 // ## Terms for the claims
+
+// Whether the verdicts allow only time in the span, and none for which the scale is disputed.
+pub spec fn Channel.are_sound(self, verdicts: [Verdict], span: Span, epoch: Epoch) -> Bool {
+  every verdict in verdicts {
+    if verdict.objection is none {
+      span.start <= verdict.span.start
+        and verdict.span.end <= span.end
+        and @scales.allows(epoch.instrument.scale, verdict.span)
+    }
+  }
+}
 
 // Whether the piece is part of the offer in this span, with the instrument of an epoch that the
 // description gives for all of the piece's time.

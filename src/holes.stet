@@ -72,7 +72,16 @@ fn Gap.rules_out_all(self, setting: Setting, part: Span) -> Bool {
   }
 
   alike = @sides.filter(side => side.setup.setting() == setting)
-  open = timeline.uncovered(part, alike.map(side => side.uncut_sent_span()))
+  var stood_for = List<Span>()
+  for at, side in alike {
+    invariant every time: Int {
+      covers(stood_for, time) == any done in alike[..at] { done.stands_for(time) }
+    }
+
+    stood_for.push(side.uncut_sent_span())
+  }
+
+  open = timeline.uncovered(part, stood_for)
   prove if @rules_out(setting, part.start) { not alike.is_empty() }
   prove every side in alike {
     every span in open {
@@ -83,6 +92,15 @@ fn Gap.rules_out_all(self, setting: Setting, part: Span) -> Bool {
             and @due_times(side).has_position_at(time)
             and not @rules_out(setting, time)
         }
+      }
+    }
+  }
+
+  prove every side in alike {
+    every position: Int {
+      time = @due_times(side).exact_time(position)
+      if part.start <= time < part.end and not any other in alike { other.stands_for(time) } {
+        covers(open, time) and any span in open { @due_times(side).is_in(position, span) }
       }
     }
   }

@@ -7,6 +7,7 @@ import ./miniseed { Record }
 import ./offer { Offer, Rank }
 import ./placing { keeps_instrument, keeps_instruments }
 import ./spans { Span }
+import ./timeline { has_label }
 import ./track { Piece }
 
 // Whether the channel has kept its pieces, and any new ones are from this archive's reply.
@@ -107,5 +108,9 @@ pub proof fn admitted_was_cut(
     prove keeps_instrument(offer, position, described)
   }
 
-  prove piece.sent_span.has(piece.sent_span.start) and piece.sent_span.has(piece.sent_span.end - 1)
+  prove any label in 0..described.epochs.size {
+    identical(described.epochs[label].instrument, piece.setup.instrument)
+      and has_label(described.times.entries, piece.sent_span.start, label)
+      and has_label(described.times.entries, piece.sent_span.end - 1, label)
+  }
 }

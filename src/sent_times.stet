@@ -53,7 +53,16 @@ pub fn SentTimes.span_of(self, positions: Positions) -> Span {
     @is_in(position, result) == (positions.first <= position < positions.end)
   }
 
-  @grid.span_of(Positions { first: positions.first - @first, end: positions.end - @first })
+  own = Positions { first: positions.first - @first, end: positions.end - @first }
+  span = @grid.span_of(own)
+  prove every position: Int {
+    @is_in(position, span) == (own.first <= position - @first < own.end)
+  } by {
+    proof in_order(@grid, own.first, position - @first)
+    proof in_order(@grid, own.end, position - @first)
+  }
+
+  span
 }
 
 // A record's sent span has the written times of just its own samples, since they haven't moved far.
@@ -96,4 +105,12 @@ proof fn floors_add(a: Int, b: Int, divisor: Int) {
 proof fn divides_at(grid: Grid, first: Int, time: Int) {
   require 0 <= grid.exact_time(first) - time < grid.rate.period()
   claim every position: Int { (grid.exact_time(position) >= time) == (position >= first) }
+}
+
+// A position is before another just if its time is over half a period before that one's.
+proof fn in_order(grid: Grid, first: Int, position: Int) {
+  spec time = grid.exact_time(first) - grid.rate.half_period()
+  claim (grid.exact_time(position) >= time) == (position >= first)
+
+  divides_at(grid, first, time)
 }
