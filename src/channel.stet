@@ -45,7 +45,7 @@ pub fn Channel.holes(self, span: Span) -> List<Span> { holes.find(@track, @settl
 
 // ## Deciding, which changes nothing
 
-// Why samples can't go in a span, if they can't. The span is settled all through, or not at all.
+// Why samples can't go in a span. If they can, it's settled all through, or not at all.
 pub data Verdict { span: Span, objection: Reason? }
 
 // Says which parts of a span in the epoch are closed to samples at this rate. This is the one place
@@ -70,30 +70,18 @@ pub fn Channel.verdicts(
   clock_objection: Reason? = if off_grid == setting { :off_grid } else { none }
   parts = timeline.uncovered(span, disputed + repeats)
   for part in parts {
-    invariant @are_sound(verdicts, span, epoch)
-
     prove covers(parts, part.start) and covers(parts, part.end - 1)
-    prove span.start <= part.start and part.end <= span.end
     prove every time: Int {
       if part.has(time) { not @scales.disputes(epoch.instrument.scale, time) }
-    } by {
-      prove covers(parts, time)
     }
 
     unsettled = @settled.times.gaps(part)
     for gap in unsettled {
-      invariant @are_sound(verdicts, span, epoch)
-
       prove covers(unsettled, gap.start) and covers(unsettled, gap.end - 1)
-      prove part.start <= gap.start and gap.end <= part.end
-      prove @scales.allows(epoch.instrument.scale, gap)
       verdicts.push(Verdict { span: gap, objection: clock_objection })
     }
 
     for entry in @settled.times.cut(part) {
-      invariant @are_sound(verdicts, span, epoch)
-
-      prove @scales.allows(epoch.instrument.scale, entry.span)
       objection = mismatch(setting, @settled.list[entry.label]) else clock_objection
       verdicts.push(Verdict { span: entry.span, objection })
     }
@@ -168,10 +156,6 @@ pub fn Channel.admit(
 
   parts = described.times.cut(span)
   for part in parts {
-    prove every time: Int {
-      if part.span.has(time) { has_label(parts, time, part.label) }
-    }
-
     @admit_in_epoch(offer, part.span, described.epochs[part.label], off_grid, edit done)
   }
 

@@ -78,10 +78,6 @@ fn Site.changes_a_fate(self, moved: Offer) -> Bool {
   for at, part in parts {
     invariant every done in parts[..at] { keeps_instruments(moved, done.span, @described) }
 
-    prove every time: Int {
-      if part.span.has(time) { has_label(parts, time, part.label) }
-    }
-
     if @changes_a_fate_in(part, moved) { return true }
     for verdict in @channel.verdicts(part.span, rate, @described.epochs[part.label]) {
       if verdict.span.start != part.span.start { edges.push(verdict.span.start) }

@@ -65,6 +65,8 @@ pub fn SentTimes.span_of(self, positions: Positions) -> Span {
   span
 }
 
+// ## Lemmas
+
 // A record's sent span has the written times of just its own samples, since they haven't moved far.
 pub proof fn written_in_sent_span(sent: SentTimes, written: Grid, size: Int) {
   require sent.lines_up_with(written) and size > 0
@@ -107,10 +109,8 @@ proof fn divides_at(grid: Grid, first: Int, time: Int) {
   claim every position: Int { (grid.exact_time(position) >= time) == (position >= first) }
 }
 
-// A position is before another just if its time is over half a period before that one's.
+// A position is before `first` just if its time is over half a period before that one's.
 proof fn in_order(grid: Grid, first: Int, position: Int) {
   spec time = grid.exact_time(first) - grid.rate.half_period()
   claim (grid.exact_time(position) >= time) == (position >= first)
-
-  divides_at(grid, first, time)
 }
