@@ -30,3 +30,14 @@ pub fn epochs(scale: Int = 1, hertz: Int = 1, span: Span = ms(-99_000, 99_000)) 
 
   ["Z", "N", "E"].map(channel => Epoch { channel, span, instrument, hertz: F64(hertz) })
 }
+
+pub fn without_rate(span: Span = ms(-99_000, 99_000)) -> List<Epoch> {
+  [Epoch { ..epochs(span: span)[0], hertz: none }]
+}
+
+// The best archive has seconds 0, 1 and 4 of five.
+pub fn with_gap() -> Patchwork {
+  var work = empty_patchwork(0, 5000)
+  work.patch(0, [record(4000, [14]), record(-1000, [9, 10, 11])], epochs())
+  work
+}
