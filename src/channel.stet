@@ -41,7 +41,12 @@ pub type Channel {
 pub fn Channel.new(name: Str) -> Channel { Channel { name } }
 
 // Returns the parts of the span in which samples are missing.
-pub fn Channel.holes(self, span: Span) -> List<Span> { holes.find(@track, @settled, span) }
+pub fn Channel.holes(self, span: Span) -> List<Span> {
+  // So the claims there are about this channel's holes.
+  claim result == holes.find(@track, @settled, span)
+
+  holes.find(@track, @settled, span)
+}
 
 // ## Deciding, which changes nothing
 

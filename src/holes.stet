@@ -31,7 +31,11 @@ pub fn find(track: Track, settled: Settlements, span: Span) -> List<Span> {
 
 type Gap { span: Span, sides: List<read Piece> }
 
-fn Gap.new(track: Track, span: Span) -> Gap { Gap { span, sides: track.sides_of(span) } }
+fn Gap.new(track: Track, span: Span) -> Gap {
+  claim result.span == span and identical(result.sides, track.sides_of(span))
+
+  Gap { span, sides: track.sides_of(span) }
+}
 
 // Whether the gap is only the time between two samples, as at the edge of a window or an epoch.
 fn Gap.is_sliver(self, settled: Settlements) -> Bool {
