@@ -167,6 +167,7 @@ pub fn Channel.admit(
   done
 }
 
+// Does the same for a span that's all in this epoch, and adds what it did to `done`.
 fn Channel.admit_in_epoch(
   edit self,
   offer: Offer,

@@ -8,7 +8,7 @@ import ./spans { Span }
 import ./timeline { Entry, Label, has_label }
 import ./track { Setting }
 
-// The hole that records are being placed in, and what their archive says of the channel.
+// The hole that a record is being placed in, and what its archive says of the channel.
 pub data Site { channel: read Channel, hole: Span, described: read Description }
 
 // Returns the grids to try, in order. It's better to close the hole than to continue the previous

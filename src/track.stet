@@ -7,7 +7,7 @@ import ./sent_times { SentTimes }
 import ./spans { Span, covers }
 import ./timeline { Entry, Label, Timeline, has_label }
 
-// Samples may be spliced only if their setups are equal.
+// Samples may be spliced only if their setups are equal. The grid has their written times.
 pub data Setup { grid: Grid, instrument: Instrument }
 
 // How a channel was set up, whatever its clock said.
@@ -42,6 +42,7 @@ pub spec fn Piece.is_cut_from(self, first: Int, values: [F64]) -> Bool {
     and identical(@values[..], values[@first - first..@first - first + @values.size])
 }
 
+// Whether it has some of the offer's samples, with both of their times and this instrument.
 pub spec fn Piece.is_part_of(self, offer: Offer, instrument: Instrument) -> Bool {
   @archive == offer.archive
     and identical(@setup, Setup { grid: offer.written, instrument })
@@ -70,7 +71,7 @@ pub fn Piece.uncut_sent_span(self) -> Span {
 pub fn Piece.cut(offer: Offer, instrument: Instrument, span: Span) -> Piece? {
   require not offer.values.is_empty()
 
-  // It has every position whose time is in the span, and takes no time outside it.
+  // It has every position whose written time is in the span, and takes no time outside it.
   claim every position: Int {
     (result is some(piece) and piece.has(position))
       == (offer.has(position) and offer.written.is_in(position, span))
@@ -181,7 +182,7 @@ pub type Run {
   pub readonly sent_span: Span,
   pub readonly positions: Positions,
 }
-  // It has the positions whose times are in its span, and the piece has a value for each.
+  // It has the positions whose written times are in its span, and the piece has a value for each.
   claim every position: Int {
     (@positions.first <= position < @positions.end)
       == (@sent_span.start <= @piece.setup.grid.exact_time(position) < @sent_span.end)
